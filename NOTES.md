@@ -1,0 +1,14 @@
+# Notes
+
+## Open questions
+- Should the command relay live traffic? The spec speaks of "test packets", so it reads a list of packets and prints each one's fate. It opens no socket.
+- Do a trace's two clocks tick at the same speed? We assume so. A fixed offset only spoils the base delay, but drift is taken for jitter, since it can't be told safely from a queue that fills slowly.
+- Should a burst of loss last a number of packets, or a length of time? We use the usual Gilbert model, which steps once for each packet, so bursts are shorter in time on denser traffic. Outages go by time.
+
+## Rules that must always hold
+1. The same profile, seed and traffic always give the same fate for every packet.
+2. A loss that a full queue explains is never counted again as random loss.
+3. Anything that the trace gives no evidence for is marked unknown, and what's unknown is never inflicted.
+4. A saved profile is at most a few hundred bytes, and reads back as it was saved.
+5. Each packet costs constant work, however long the traffic, its pauses or the queue.
+6. The imitation is like the original: fitting a known link's trace gives back about that link.
