@@ -1,0 +1,145 @@
+// A link's model, and the text that it's saved as. After its heading, that has a line for each
+// field, with a name and then a whole number or the word "unknown". A # starts a comment.
+
+must not panic
+
+import ./trace { Micros, max_time }
+
+const heading = "badnet-profile 1"
+
+pub const certain = 1_000_000
+pub const max_rate = 1_000_000_000_000
+pub const max_queue = 500_000_000_000  // So that it fits an Int in millionths of a bit.
+
+pub type Chance = Int where 0 <= it <= certain       // In parts per million.
+pub type Rate = Int where 1 <= it <= max_rate        // In bits per second.
+pub type QueueSize = Int where 0 <= it <= max_queue  // In bytes.
+pub type Period = Int where 1 <= it <= max_time      // In microseconds.
+
+// A field is none if it's unknown.
+pub data Profile {
+  delay: Micros? = none,   // The least that any packet takes, besides its time at the bottleneck.
+  jitter: Micros? = none,  // Each packet takes up to this much longer, but keeps its place.
+  rate: Rate? = none,
+  queue: QueueSize? = none,  // This includes what's left of the packet that's being sent.
+  outage_every: Period? = none,
+  outage_length: Micros? = none,
+  loss_start: Chance? = none,  // That a packet is lost at random, if the one before it wasn't.
+  loss_end: Chance? = none,    // That a packet isn't lost at random, if the one before it was.
+  reorder: Chance? = none,     // That a packet is held back, so that others can pass it.
+  reorder_delay: Micros? = none,
+}
+
+pub table Field    | least: Int | most: Int {
+  delay_us         | 0          | max_time
+  jitter_us        | 0          | max_time
+  rate_bits_per_s  | 1          | max_rate
+  queue_bytes      | 0          | max_queue
+  outage_every_us  | 1          | max_time
+  outage_length_us | 0          | max_time
+  loss_start_ppm   | 0          | certain
+  loss_end_ppm     | 0          | certain
+  reorder_ppm      | 0          | certain
+  reorder_delay_us | 0          | max_time
+}
+
+pub type Invalid =
+  | not_a_profile
+  | bad_line(Size)
+  | bad_value(Field)
+  | repeated(Field)
+  | missing(Field)
+  | outages_overlap
+
+Invalid is Shown {
+  fn text(self) -> Text {
+    match self {
+      :not_a_profile => "this isn't a profile, since it doesn't begin with \"{heading}\""
+      :bad_line(number) => "line {number}: expected a field's name and its value"
+      :bad_value(field) => "{field.name} must be \"unknown\", or from {field.least} to {field.most}"
+      :repeated(field) => "{field.name} is given twice"
+      :missing(field) => "{field.name} is missing"
+      :outages_overlap => "outage_length_us is more than outage_every_us"
+    }
+  }
+}
+
+pub fn Profile.get(self, field: Field) -> Int? {
+  match field {
+    :delay_us => @delay
+    :jitter_us => @jitter
+    :rate_bits_per_s => @rate
+    :queue_bytes => @queue
+    :outage_every_us => @outage_every
+    :outage_length_us => @outage_length
+    :loss_start_ppm => @loss_start
+    :loss_end_ppm => @loss_end
+    :reorder_ppm => @reorder
+    :reorder_delay_us => @reorder_delay
+  }
+}
+
+fn Profile.set(edit self, field: Field, value: Int) {
+  if value < field.least or value > field.most { fail Invalid.bad_value(field) }
+
+  match field {
+    :delay_us => @delay = value
+    :jitter_us => @jitter = value
+    :rate_bits_per_s => @rate = value
+    :queue_bytes => @queue = value
+    :outage_every_us => @outage_every = value
+    :outage_length_us => @outage_length = value
+    :loss_start_ppm => @loss_start = value
+    :loss_end_ppm => @loss_end = value
+    :reorder_ppm => @reorder = value
+    :reorder_delay_us => @reorder_delay = value
+  }
+}
+
+pub fn Profile.outages_overlap(self) -> Bool {
+  @outage_every is some(period) and @outage_length is some(length) and length > period
+}
+
+pub fn encode(profile: Profile) -> List<u8> {
+  var text = copy "{heading}\n".bytes
+  for field in Field.all {
+    text.extend(field.name)
+    text.push(' ')
+    if profile.get(field) is some(value) {
+      text.extend_number(value, 10)
+    } else {
+      text.extend("unknown")
+    }
+
+    text.push('\n')
+  }
+
+  text
+}
+
+pub fn decode(text: [u8]) -> Profile {
+  lines = text.lines()
+  first = lines.first() else fail Invalid.not_a_profile
+  if first.trim() != heading.bytes { fail Invalid.not_a_profile }
+
+  var profile = Profile {}, seen = List<Field>()
+  for at in 1..lines.size {
+    words = lines[at].cut('#').0.words().list()
+    if words.is_empty() { continue }
+    [name, value] = words else fail Invalid.bad_line(at + 1)
+    field = Field.from_name(name.utf8_lossy()) else fail Invalid.bad_line(at + 1)
+    if seen.has(field) { fail Invalid.repeated(field) }
+
+    seen.push(field)
+    if value != "unknown".bytes {
+      profile.set(field, value.parse_digits(10) else fail Invalid.bad_value(field))
+    }
+  }
+
+  for field in Field.all {
+    if not seen.has(field) { fail Invalid.missing(field) }
+  }
+
+  if profile.outages_overlap() { fail Invalid.outages_overlap }
+  profile
+}

@@ -1,0 +1,44 @@
+const cafe: [u8] = embed "../examples/cafe.profile"
+
+test "each line sets its own field" {
+  expect decode(cafe) == Profile {
+    delay: 25_000,
+    jitter: 3000,
+    rate: 2_000_000,
+    queue: 64_000,
+    outage_every: 30_000_000,
+    outage_length: 1_000_000,
+    loss_start: 5000,
+    loss_end: 300_000,
+    reorder: 10_000,
+    reorder_delay: 25_000,
+  }
+}
+
+test "a profile reads back as it was saved" (profile: Profile) {
+  if profile.outages_overlap() {
+    expect decode(encode(profile)) fails :outages_overlap
+  } else {
+    expect decode(encode(profile)) == profile
+  }
+}
+
+test "the largest profile is a few hundred bytes" {
+  var profile = Profile {}
+  for field in Field.all { profile.set(field, field.most) }
+  expect encode(profile).size == 295
+  expect decode(encode(profile)) == profile
+}
+
+test "a damaged profile is refused with its reason" {
+  expect decode(each("", "0 100 200\n", "badnet-profile 2\n")) fails :not_a_profile
+  expect decode(
+    cafe.replace("jitter_us 3000", each("jitter 3000", "jitter_us", "jitter_us 3 ms"))
+  ) fails :bad_line(4)
+  expect decode(
+    cafe.replace("s 2000000", each("s 0", "s -1", "s 2M", "s 1000000000001"))
+  ) fails :bad_value(:rate_bits_per_s)
+  expect decode(cafe.replace("jitter_us", "delay_us")) fails :repeated(:delay_us)
+  expect decode(cafe.replace("queue_bytes", "#")) fails :missing(:queue_bytes)
+  expect decode(cafe.replace("30000000", "999999")) fails :outages_overlap
+}
