@@ -2,11 +2,16 @@
 import cli
 import io
 import system
+import ./link { Link }
+import ./profile { Profile }
+import ./trace
 import ./traffic
 
 // Fits a small model of a bad connection to a packet trace, and inflicts it on other traffic.
 type Command =
   | traffic(TrafficOptions)  // make up test packets that look like a game's
+  // print what the imitation link does to each packet
+  | run(profile: cli.File, traffic: cli.FileOrDash, LinkOptions)
 
 data TrafficOptions {
   seconds: traffic.Seconds = 60,         // how long it lasts
@@ -15,7 +20,35 @@ data TrafficOptions {
   seed: Int = 1,                         // chooses the sizes
 }
 
+data LinkOptions {
+  seed: Int = 1,  // chooses the link's luck
+}
+
 Command is cli.Cli
+
+// What's wrong with the contents of a file.
+data BadInput { file: Text, problem: Text }
+
+fn load_profile(file: cli.File) -> Profile {
+  text = io.read(file.path())
+  profile.decode(text) catch e { fail BadInput { file: file.text(), problem: "{e}" } }
+}
+
+fn each_line(file: cli.FileOrDash, handle: fn([u8]) fails trace.Problem | link.Overrun | io.Error) {
+  var number = 0
+  io.reader_or_stdin(file.path()).each_line(line => {
+    number += 1
+    handle(line)
+  }) catch e {
+    message = match e {
+      trace.Problem(problem) => problem.message
+      link.Overrun(overrun) => overrun.message
+      io.Error(error) => fail error
+    }
+
+    fail BadInput { file: file.text(), problem: "line {number}: {message}" }
+  }
+}
 
 fn print_traffic(options: TrafficOptions) {
   pattern = traffic.Pattern {
@@ -33,9 +66,24 @@ fn print_traffic(options: TrafficOptions) {
   }))
 }
 
+// Prints a trace, a line at a time, with the cause of each loss in a comment.
+fn run(model: Profile, file: cli.FileOrDash, seed: Int) {
+  var imitation = Link.new(model, seed), parser = trace.Parser.new(), output = List<u8>()
+  io.with_stdout(print => each_line(file, line => {
+    packet = parser.packet(line) else return
+    fate = imitation.send(packet)
+    output.clear()
+    fate.record_of(packet).write(edit output)
+    if fate is :lost(cause) { output.extend(" # {cause.name}") }
+    output.push('\n')
+    print(output)
+  }))
+}
+
 fn perform(command: Command) {
   match command {
     :traffic(options) => print_traffic(options)
+    :run(saved, packets, options) => run(load_profile(saved), packets, options.seed)
   }
 }
 
@@ -45,6 +93,12 @@ fn report(exit_code: u8, message: Str) -> u8 {
 
 fn main() -> u8 {
   command = cli.read<Command>("badnet") catch e { return cli.report(e) }
-  perform(command) catch e { return report(2, "{e}") }
+  perform(command) catch e {
+    return match e {
+      BadInput(bad) => report(1, "{bad.file}: {bad.problem}")
+      io.Error(error) => report(2, error.unquoted())
+    }
+  }
+
   0
 }

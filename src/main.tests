@@ -1,7 +1,12 @@
 // These tests run the real main on a simulated machine.
-import server/scenarios { CommandResult, run_command, start_command }
+import server/scenarios { CommandResult, run_command, start_command, write_file }
 
-fn with_tool(scene: fn()) { scenarios.run(main, autostart: false, scene) }
+fn with_tool(scene: fn()) {
+  scenarios.run(main, autostart: false, () => {
+    write_file("slow", profile.encode(Profile { delay: 10_000, rate: 8_000_000, queue: 2500 }))
+    scene()
+  })
+}
 
 test "traffic prints a line for each packet" with scenarios {
   with_tool(() => {
@@ -17,5 +22,37 @@ test "a reader that goes away ends the tool with 141" with scenarios {
     process = start_command("traffic")
     process.close_output()
     expect process.wait_for_exit(1m) == 141
+  })
+}
+
+test "run prints each packet's fate" with scenarios {
+  with_tool(() => {
+    expect run_command("run slow -", input: "# A burst.\n0 1000\n0 1000 5\r\n0 1000")
+      == CommandResult { stdout: "0 1000 11000\n0 1000 12000\n0 1000 lost # queue\n" }
+    expect run_command("run slow -", input: "") == CommandResult {}
+  })
+}
+
+test "bad input exits with 1, and a missing file with 2" with scenarios {
+  with_tool(() => {
+    write_file("packets", "5 1000\n4 1000\n")
+    expect run_command("run slow packets") == CommandResult {
+      exit_code: 1,
+      stdout: "5 1000 11005\n",
+      stderr: "badnet: packets: line 2: this packet was sent before the one above it\n",
+    }
+
+    expect run_command("run slow -", input: "10000000000000000 1") == CommandResult {
+      exit_code: 1,
+      stderr: "badnet: -: line 1: this packet would arrive after 10^16 microseconds\n",
+    }
+
+    expect run_command("run packets slow") == CommandResult {
+      exit_code: 1,
+      stderr: "badnet: packets: this isn't a profile, since it doesn't begin with \"badnet-profile 1\"\n",
+    }
+
+    expect run_command("run slow nowhere")
+      == CommandResult { exit_code: 2, stderr: "badnet: nowhere: no such file or folder\n" }
   })
 }
