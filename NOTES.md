@@ -12,3 +12,7 @@
 4. A saved profile is at most a few hundred bytes, and reads back as it was saved.
 5. Each packet costs constant work, however long the traffic, its pauses or the queue.
 6. The imitation is like the original: fitting a known link's trace gives back about that link.
+
+## Other rules
+- A packet is lost for the first of these reasons that applies: an outage, a full queue, a random burst. A lost packet takes no room in the queue.
+- Outages are one to a period of `outage_every_us`, counted from time 0, and last from half to one and a half times `outage_length_us`.

@@ -5,7 +5,7 @@ must not panic
 
 import cost
 import random
-import ./profile { Profile, Rate, max_queue }
+import ./profile { Chance, Profile, Rate, certain, max_queue }
 import ./trace { Micros, Packet, Record }
 
 // The backlog is counted in millionths of a bit, so a rate in bits per second is exactly what
@@ -30,9 +30,11 @@ pub table Overrun | message: Str {
 
 pub type Link {
   profile: Profile,
+  seed: Int,
   rng: random.Rng,
-  now: Micros = 0,       // When the last packet was sent.
-  backlog: Backlog = 0,  // What the bottleneck still had to send at that time.
+  is_in_burst: Bool = false,  // The two-state model's state.
+  now: Micros = 0,            // When the last packet was sent.
+  backlog: Backlog = 0,       // What the bottleneck still had to send at that time.
   last_arrival: Micros = 0,
 }
   // The queue never holds more than its size.
@@ -40,7 +42,7 @@ pub type Link {
 
 // The link leaves out any condition that the profile doesn't know every part of.
 pub fn Link.new(profile: Profile, seed: Int) -> Link uses nothing {
-  Link { profile, rng: random.new(seed) }
+  Link { profile, seed, rng: random.new(seed) }
 }
 
 pub fn Link.send(edit self, packet: Packet) -> Fate uses nothing {
@@ -52,14 +54,67 @@ pub fn Link.send(edit self, packet: Packet) -> Fate uses nothing {
   // No packet arrives sooner than the link's delay allows.
   claim if succeeds and result is :arrived(time) { time >= packet.sent + (@profile.delay else 0) }
 
+  // Outside an outage, a packet is lost to the queue exactly when it doesn't fit, and so a loss
+  // that's called random is never one of those.
+  claim if succeeds and result is not :lost(:outage) {
+    (result is :lost(:queue)) == (old self).would_overflow(packet)
+  }
+
+  // What's unknown is never inflicted.
+  claim if succeeds and result is :lost(cause) {
+    match cause {
+      :queue => @profile.rate is not none and @profile.queue is not none
+      :outage => @profile.outage_every is not none and @profile.outage_length is not none
+      :random => @profile.loss_start is not none and @profile.loss_end is not none
+    }
+  }
+
+  claim if @profile == Profile {} and (old @last_arrival) <= packet.sent {
+    succeeds and result == :arrived(packet.sent)
+  }
+
+  // Every packet takes the same draws whatever its fate, so changing one of a profile's conditions
+  // leaves the luck of the others as it was.
   jitter = scale(@rng.next(), (@profile.jitter else 0) + 1)
+  is_held = happens(@rng.next(), @profile.reorder else 0)
+  @is_in_burst = next_is_in_burst(@profile, @is_in_burst, @rng.next())
 
   @drain_until(packet.sent)
+  if is_down(@profile, @seed, packet.sent) { return :lost(:outage) }
   if not @has_room_for(packet) { return :lost(:queue) }
+  if @is_in_burst { return :lost(:random) }
 
   time = packet.sent + @enqueue(packet) + (@profile.delay else 0) + jitter
   @last_arrival = Micros.of(max(time, @last_arrival)) else fail Overrun.time
-  :arrived(@last_arrival)
+  hold = if is_held { @profile.reorder_delay else 0 } else { 0 }
+  :arrived(Micros.of(@last_arrival + hold) else fail Overrun.time)
+}
+
+spec fn Link.would_overflow(self, packet: Packet) -> Bool {
+  rate = @profile.rate else return false
+  size = @profile.queue else return false
+  left = max(@backlog - rate * (packet.sent - @now), 0)
+  left + packet.size * microbits_per_byte > size * microbits_per_byte
+}
+
+fn next_is_in_burst(profile: Profile, is_in_burst: Bool, bits: u64) -> Bool {
+  start = profile.loss_start else return false
+  end = profile.loss_end else return false
+  if is_in_burst { not happens(bits, end) } else { happens(bits, start) }
+}
+
+// Time is cut into periods, and each has one outage, at a random place in it. That depends only on
+// the seed and the period's number, so a long pause needs no catching up.
+fn is_down(profile: Profile, seed: Int, time: Micros) -> Bool {
+  period = profile.outage_every else return false
+  mean = profile.outage_length else return false
+  if mean >= period { return true }
+
+  var rng = random.stream(seed, 1 + time / period)  // The packets draw from stream 0.
+  spread = min(mean / 2, period - mean)
+  length = mean - spread + scale(rng.next(), 2 * spread + 1)
+  start = scale(rng.next(), period - length + 1)
+  start <= time % period < start + length
 }
 
 fn Link.drain_until(edit self, time: Micros) {
@@ -89,6 +144,8 @@ fn Link.enqueue(edit self, packet: Packet) -> Backlog {
   @backlog = Backlog.of(@backlog + packet.size * microbits_per_byte) else fail Overrun.backlog
   @backlog.ceil_div(rate)
 }
+
+fn happens(bits: u64, chance: Chance) -> Bool { scale(bits, certain) < chance }
 
 // Turns 64 random bits into a number below `limit`. Unlike `Rng.below`, it never draws again.
 fn scale(bits: u64, limit: Int) -> Int {

@@ -65,3 +65,90 @@ test "the longest pause drains the fastest link, and a later arrival is refused"
   expect fates_of(profile, 1, evenly(2, max_time - 1, 100)) == [:arrived(1), :arrived(max_time)]
   expect fates_of(profile, 1, evenly(2, max_time, 100)) fails Overrun.time
 }
+
+// Returns the length of each run of losses.
+fn loss_runs(fates: [Fate]) -> List<Int> {
+  var runs = List<Int>()
+  for at, fate in fates {
+    if fate is :arrived(_) { continue }
+    if at == 0 or fates[at - 1] is :arrived(_) { runs.push(0) }
+    runs[runs.size - 1] += 1
+  }
+
+  runs
+}
+
+test "random losses come in bursts, as often and as long as the profile says" {
+  runs = loss_runs(
+    fates_of(Profile { loss_start: 20_000, loss_end: 250_000 }, 1, evenly(54_000, 1, 100))
+  )
+
+  // On average there are 50 packets between bursts, and 4 in each.
+  expect 900 <= runs.size <= 1100
+  expect 3600 <= runs.sum() <= 4400
+}
+
+test "chances of 0 and 1 are exact" {
+  packets = evenly(100, 1, 100)
+  expect loss_runs(fates_of(Profile { loss_start: 0, loss_end: 0 }, 1, packets)) == []
+  expect loss_runs(fates_of(Profile { loss_start: certain, loss_end: 0 }, 1, packets)) == [100]
+  expect loss_runs(fates_of(Profile { loss_start: certain, loss_end: certain }, 1, packets))
+    == List.filled(50, 1)
+}
+
+test "outages go by time, whatever the traffic" {
+  profile = Profile { outage_every: 1000, outage_length: 100 }
+  dense = fates_of(profile, 1, evenly(50_000, 1, 100))
+  for period in dense.chunks(1000) { expect loss_runs(period) is [length] and 50 <= length <= 150 }
+
+  expect 4600 <= loss_runs(dense).sum() <= 5400
+  for at, fate in fates_of(profile, 1, evenly(5000, 10, 100)) { expect fate == dense[at * 10] }
+}
+
+test "a held packet is late by the reordering delay, and holds up no others" {
+  times =
+    arrivals(fates_of(Profile { reorder: 100_000, reorder_delay: 25 }, 1, evenly(10_000, 10, 100)))
+  for at, time in times { expect time - at * 10 is 0 | 25 }
+  expect 900 <= times.count(time => time % 10 == 5) <= 1100
+}
+
+const lossy = Profile {
+  delay: 1000,
+  jitter: 500,
+  rate: 800_000,
+  queue: 300,
+  outage_every: 10_000,
+  outage_length: 1000,
+  loss_start: 200_000,
+  loss_end: 500_000,
+  reorder: 200_000,
+  reorder_delay: 3000,
+}
+
+test "the same profile, seed and traffic give the same fates" (seed: Int) {
+  packets = evenly(100, 500, 100)
+  expect fates_of(lossy, seed, packets) == fates_of(lossy, seed, packets)
+  expect fates_of(lossy, seed, packets) != fates_of(lossy, seed +% 1, packets)
+}
+
+// A saved bug report is a profile and a seed, so a change to these fates breaks every one of them.
+test "fates stay the same from one version to the next" {
+  expect fates_of(lossy, 7, evenly(16, 500, 100)) == [
+    :arrived(2350),
+    :arrived(3491),
+    :arrived(7030),
+    :arrived(5076),
+    :arrived(6470),
+    :lost(:queue),
+    :lost(:random),
+    :arrived(7326),
+    :lost(:random),
+    :arrived(11295),
+    :arrived(12043),
+    :lost(:outage),
+    :lost(:outage),
+    :arrived(10492),
+    :arrived(14280),
+    :lost(:queue),
+  ]
+}
