@@ -1,13 +1,5 @@
+import ./samples { evenly, fates_of }
 import ./trace { max_time }
-
-fn fates_of(profile: Profile, seed: Int, packets: [Packet]) -> List<Fate> {
-  var link = Link.new(profile, seed)
-  packets.map(packet => link.send(packet))
-}
-
-fn evenly(count: Size, gap: Int, size: Int) -> List<Packet> {
-  List.filled_by(count, i => Packet { sent: i * gap, size })
-}
 
 fn arrivals(fates: [Fate]) -> List<Int> {
   fates.filter_map(fate => if fate is :arrived(time) { time } else { none })

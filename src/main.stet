@@ -2,14 +2,16 @@
 import cli
 import io
 import system
+import ./fit
 import ./link { Link }
 import ./profile { Profile }
-import ./trace
+import ./trace { Record }
 import ./traffic
 
 // Fits a small model of a bad connection to a packet trace, and inflicts it on other traffic.
 type Command =
-  | traffic(TrafficOptions)  // make up test packets that look like a game's
+  | traffic(TrafficOptions)                 // make up test packets that look like a game's
+  | fit(trace: cli.FileOrDash, FitOptions)  // estimate a profile from a trace
   // print what the imitation link does to each packet
   | run(profile: cli.File, traffic: cli.FileOrDash, LinkOptions)
 
@@ -20,11 +22,16 @@ data TrafficOptions {
   seed: Int = 1,                         // chooses the sizes
 }
 
+data FitOptions {
+  out: cli.File?,  // save the profile here, and don't print it
+}
+
 data LinkOptions {
   seed: Int = 1,  // chooses the link's luck
 }
 
 Command is cli.Cli
+FitOptions is cli.Cli { out as "-o --out PROFILE" }
 
 // What's wrong with the contents of a file.
 data BadInput { file: Text, problem: Text }
@@ -50,6 +57,12 @@ fn each_line(file: cli.FileOrDash, handle: fn([u8]) fails trace.Problem | link.O
   }
 }
 
+fn load_trace(file: cli.FileOrDash) -> List<Record> {
+  var parser = trace.Parser.new(), records = List<Record>()
+  each_line(file, line => if parser.record(line) is some(record) { records.push(record) })
+  records
+}
+
 fn print_traffic(options: TrafficOptions) {
   pattern = traffic.Pattern {
     seconds: options.seconds,
@@ -64,6 +77,15 @@ fn print_traffic(options: TrafficOptions) {
     line.push('\n')
     print(line)
   }))
+}
+
+fn save_fit(file: cli.FileOrDash, out: Path?) {
+  if file.path() is some(source) and out is some(target) and io.is_same_file(source, target) {
+    fail BadInput { file: file.text(), problem: "the profile would overwrite this trace" }
+  }
+
+  text = profile.encode(fit.fit(load_trace(file)))
+  io.save_or_print(out, print => print(text))
 }
 
 // Prints a trace, a line at a time, with the cause of each loss in a comment.
@@ -83,6 +105,7 @@ fn run(model: Profile, file: cli.FileOrDash, seed: Int) {
 fn perform(command: Command) {
   match command {
     :traffic(options) => print_traffic(options)
+    :fit(file, options) => save_fit(file, options.out?.path())
     :run(saved, packets, options) => run(load_profile(saved), packets, options.seed)
   }
 }

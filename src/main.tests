@@ -1,5 +1,5 @@
 // These tests run the real main on a simulated machine.
-import server/scenarios { CommandResult, run_command, start_command, write_file }
+import server/scenarios { CommandResult, read_file, run_command, start_command, write_file }
 
 fn with_tool(scene: fn()) {
   scenarios.run(main, autostart: false, () => {
@@ -54,5 +54,38 @@ test "bad input exits with 1, and a missing file with 2" with scenarios {
 
     expect run_command("run slow nowhere")
       == CommandResult { exit_code: 2, stderr: "badnet: nowhere: no such file or folder\n" }
+  })
+}
+
+test "fit prints or saves a profile, but never over its trace" with scenarios {
+  with_tool(() => {
+    expected = """
+      badnet-profile 1
+      delay_us 20
+      jitter_us unknown
+      rate_bits_per_s unknown
+      queue_bytes unknown
+      outage_every_us unknown
+      outage_length_us unknown
+      loss_start_ppm unknown
+      loss_end_ppm unknown
+      reorder_ppm unknown
+      reorder_delay_us unknown
+
+      """
+    write_file("trace", "5 100 25\n")
+    expect run_command("fit trace") == CommandResult { stdout: expected }
+    expect run_command("fit trace -o saved") == CommandResult {}
+    expect read_file("saved") == expected
+
+    expect run_command("fit - -o saved", input: "5 100").exit_code == 1
+    expect read_file("saved") == expected
+
+    expect run_command("fit trace -o ./trace") == CommandResult {
+      exit_code: 1,
+      stderr: "badnet: trace: the profile would overwrite this trace\n",
+    }
+
+    expect read_file("trace") == "5 100 25\n"
   })
 }

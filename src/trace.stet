@@ -20,6 +20,9 @@ pub data Packet { sent: Micros, size: PacketSize }
 // A packet and what became of it.
 pub data Record { sent: Micros, size: PacketSize, arrived: Micros? }
 
+// This is negative if the receiver's clock is far enough behind.
+pub fn Record.delay(self) -> Int? { (try @arrived) - @sent }
+
 pub table Problem | message: Str {
   bad_send_time   | "expected a send time in whole microseconds, from 0 to 10^16"
   bad_size        | "expected a size from 1 to 65535 bytes"

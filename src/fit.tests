@@ -1,0 +1,67 @@
+import ./samples { evenly, game, is_near, trace_of }
+
+test "a train of packets shows the rate, worked by hand" {
+  // Each 1000 bytes take 1 ms, and then 10 ms to arrive.
+  records = List.filled_by(5, i => Record { sent: 0, size: 1000, arrived: 11_000 + 1000 * i })
+  fitted = fit(records)
+  expect fitted.delay == 10_000 and fitted.jitter == 0 and fitted.rate == 8_000_000
+}
+
+test "the rate, delay and jitter are recovered" (seed: u8) {
+  rate = each(300_000, 2_000_000, 10_000_000)
+  fitted = fit(trace_of(Profile { delay: 25_000, jitter: 3000, rate }, seed, game(30, seed)))
+  expect is_near(fitted.rate, rate, 2)
+  expect is_near(fitted.delay, 25_000, 1)
+  expect is_near(fitted.jitter, 3000, 10)
+}
+
+test "a link that's overloaded from start to finish shows its rate" (seed: u8) {
+  link = Profile { delay: 25_000, jitter: 3000, rate: 5_000_000, queue: 50_000 }
+  expect is_near(fit(trace_of(link, seed, evenly(2000, 1000, 1000))).rate, 5_000_000, 1)
+}
+
+test "equal packets that never wait say nothing about the rate" (seed: u8) {
+  link = Profile { delay: 25_000, jitter: each(0, 3000), rate: 1_000_000 }
+  expect fit(trace_of(link, seed, evenly(500, 16_000, 200))).rate is none
+}
+
+test "jitter isn't taken for a queue" (seed: u8) {
+  link = Profile { delay: 25_000, jitter: each(0, 1, 500, 50_000) }
+  expect fit(trace_of(link, seed, game(10, seed))).rate is none
+}
+
+test "clocks that were set differently spoil only the delay" {
+  records = trace_of(Profile { delay: 25_000, jitter: 3000, rate: 2_000_000 }, 1, game(10, 1))
+  unix_time = 1_800_000_000_000_000
+  shifted = each(
+    records.map(record => Record { ..record, sent: record.sent + unix_time }),
+    records.map(record => Record {
+      ..record,
+      arrived: record.arrived.map(time => time + unix_time),
+    }),
+  )
+  expect fit(shifted) == Profile { ..fit(records), delay: none }
+}
+
+test "a trace with no arrivals gives no evidence" {
+  expect fit(List.filled_by(each(0, 1, 500), i => Record {
+    sent: i * 1000,
+    size: 100,
+    arrived: none,
+  })) == Profile {}
+}
+
+test "one packet gives only a delay" {
+  expect fit([Record { sent: 5, size: 100, arrived: 25 }]) == Profile { delay: 20 }
+}
+
+test "any trace gives a profile that can be saved and loaded" (unsorted: List<Record>) {
+  fitted = fit(unsorted.sorted_by(record => record.sent))
+  expect profile.decode(profile.encode(fitted)) == fitted
+}
+
+// At a rate near this traffic's average, the gap has a false minimum.
+test "a false minimum at a low rate is passed over" {
+  link = Profile { delay: 25_000, jitter: 3000, rate: 2_000_000 }
+  expect is_near(fit(trace_of(link, 239, game(30, 239))).rate, 2_000_000, 1)
+}

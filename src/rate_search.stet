@@ -1,0 +1,87 @@
+// Finds the bottleneck rate that best explains a trace's delays.
+//
+// Replaying the delivered packets through a queue of some rate says how long each spent there. The
+// rest of its delay is its *residual*. Noise only ever adds delay, so the right rate is the one
+// that leaves the residuals closest, on average, to the least of them. A packet that was late for
+// some other reason doesn't move that minimum, however late it was.
+import ./link { microbits_per_byte }
+import ./profile { Rate, max_rate }
+import ./trace { Record }
+
+const lanes = 16   // How many rates one pass over the trace tries.
+const passes = 10  // Each narrows the range 8 times, so the last has 7 digits right.
+
+// Gaps that differ by less than this factor may differ only by noise.
+const gap_tolerance = 1.25
+
+data Trial {
+  gap: F64,           // The mean residual, less the least.
+  is_too_slow: Bool,  // Whether a slightly higher rate has a smaller gap.
+}
+
+// Returns none if no rate is fast enough. Any other answer may still be due to noise.
+pub fn best_rate(records: [Record], least_delay: Int) -> Rate? {
+  var best: F64? = none, low = 1.0, high = F64(max_rate)
+  for _ in 0..passes {
+    step = (high / low).pow(1.0 / F64(lanes))
+    var rates = [0.0; lanes]
+    for lane in 0..lanes { rates[lane] = low * step.powi(lane + 1) }
+
+    rate = rates[choose(try_rates(records, least_delay, rates)) else break]
+    (best, low, high) = (rate, rate / step, rate * step)
+  }
+
+  Rate.of(try (try best).round().to_int())
+}
+
+// The gap has false minima. At rates that are too low they're large, and at rates that are far too
+// high they're all about equal. So this takes the lowest rate that's fast enough and about the
+// best.
+fn choose(trials: [Trial]) -> Int? {
+  least_gap = try trials.filter(trial => not trial.is_too_slow).map(trial => trial.gap).min()
+  trials.find_where(trial => not trial.is_too_slow and trial.gap <= least_gap * gap_tolerance)
+}
+
+// Raising the rate raises each residual in proportion to the bytes that its packet waited for. So
+// it narrows the gap if the packet with the least residual waited for more bytes than the average.
+simd fn try_rates(records: [Record], least_delay: Int, rates: [F64; lanes]) -> [Trial; lanes] {
+  var micros_per_byte = [0.0; lanes]
+  for lane in 0..lanes {
+    micros_per_byte[lane] = F64(microbits_per_byte) / rates[lane]
+  }
+
+  var backlog = [0.0; lanes], busy_bytes = [0.0; lanes]  // The bytes are since it was last idle.
+  var least = [F64.infinity(); lanes], bytes_of_least = [0.0; lanes]
+  var total = [0.0; lanes], total_bytes = [0.0; lanes]
+  var now = 0, count = 0.0
+  for record in records {
+    delay = F64((record.delay() else continue) - least_delay)
+    elapsed = F64(record.sent - now)
+    size = F64(record.size)
+    (now, count) = (record.sent, count + 1.0)
+
+    for lane in 0..lanes {
+      is_busy = backlog[lane] > elapsed
+      wait = if is_busy { backlog[lane] - elapsed } else { 0.0 }
+      backlog[lane] = wait + size * micros_per_byte[lane]
+      busy_bytes[lane] = size + if is_busy { busy_bytes[lane] } else { 0.0 }
+
+      residual = delay - backlog[lane]
+      is_least = residual < least[lane]
+      least[lane] = if is_least { residual } else { least[lane] }
+      bytes_of_least[lane] = if is_least { busy_bytes[lane] } else { bytes_of_least[lane] }
+      total[lane] += residual
+      total_bytes[lane] += busy_bytes[lane]
+    }
+  }
+
+  var trials = [Trial { gap: 0.0, is_too_slow: false }; lanes]
+  for lane in 0..lanes {
+    trials[lane] = Trial {
+      gap: (total[lane] / count - least[lane]).abs(),  // Rounding can take a gap of 0 below 0.
+      is_too_slow: bytes_of_least[lane] * count > total_bytes[lane],
+    }
+  }
+
+  trials
+}

@@ -1,0 +1,30 @@
+// Traffic and traces that several modules' tests share.
+import ./link { Fate, Link }
+import ./profile { Profile }
+import ./trace { Packet, Record }
+import ./traffic
+
+pub fn evenly(count: Size, gap: Int, size: Int) -> List<Packet> {
+  List.filled_by(count, i => Packet { sent: i * gap, size })
+}
+
+pub fn game(seconds: Int, seed: Int) -> List<Packet> {
+  var packets = List<Packet>()
+  pattern = traffic.Pattern { seconds, tick_rate: 60, largest_download: 100 }
+  traffic.generate(pattern, seed, packet => packets.push(packet))
+  packets
+}
+
+pub fn fates_of(profile: Profile, seed: Int, packets: [Packet]) -> List<Fate> {
+  var link = Link.new(profile, seed)
+  packets.map(packet => link.send(packet))
+}
+
+pub fn trace_of(profile: Profile, seed: Int, packets: [Packet]) -> List<Record> {
+  fates = fates_of(profile, seed, packets)
+  List.filled_by(packets.size, at => fates[at].record_of(packets[at]))
+}
+
+pub fn is_near(estimate: Int?, truth: Int, percent: Int) -> Bool {
+  estimate is some(value) and (value - truth).abs() * 100 <= truth * percent
+}
