@@ -17,3 +17,4 @@
 - A packet is lost for the first of these reasons that applies: an outage, a full queue, a random burst. A lost packet takes no room in the queue.
 - Outages are one to a period of `outage_every_us`, counted from time 0, and last from half to one and a half times `outage_length_us`.
 - A base delay that's negative or over a minute is marked unknown, since the two clocks must differ.
+- A chance of 0 is stated only after 20 tries in which the thing could have happened and didn't. With fewer it's unknown.

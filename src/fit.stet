@@ -1,5 +1,6 @@
 // Fits a profile to a trace.
 import ./bottleneck
+import ./bursts { State }
 import ./profile { Profile }
 import ./trace { Micros, Record, second }
 
@@ -9,7 +10,19 @@ const max_real_delay = 60 * second
 // The records have to be in sending order.
 pub fn fit(records: [Record]) -> Profile uses nothing {
   timing = bottleneck.estimate(records) else return Profile {}
-  Profile { delay: real_delay(timing.floor), jitter: timing.jitter, rate: timing.rate }
+  steps = bursts.count_steps(records.map(record => if record.arrived is none {
+    State.bad
+  } else {
+    :good
+  }))
+
+  Profile {
+    delay: real_delay(timing.floor),
+    jitter: timing.jitter,
+    rate: timing.rate,
+    loss_start: steps.start_chance(),
+    loss_end: steps.end_chance(),
+  }
 }
 
 fn real_delay(floor: Int) -> Micros? {

@@ -65,3 +65,10 @@ test "a false minimum at a low rate is passed over" {
   link = Profile { delay: 25_000, jitter: 3000, rate: 2_000_000 }
   expect is_near(fit(trace_of(link, 239, game(30, 239))).rate, 2_000_000, 1)
 }
+
+test "bursts of loss are recovered" (seed: u8) {
+  fitted = fit(
+    trace_of(Profile { loss_start: 100_000, loss_end: 400_000 }, seed, evenly(10_000, 1000, 100))
+  )
+  expect is_near(fitted.loss_start, 100_000, 15) and is_near(fitted.loss_end, 400_000, 15)
+}

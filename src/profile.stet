@@ -16,6 +16,18 @@ pub type Rate = Int where 1 <= it <= max_rate        // In bits per second.
 pub type QueueSize = Int where 0 <= it <= max_queue  // In bytes.
 pub type Period = Int where 1 <= it <= max_time      // In microseconds.
 
+// With fewer tries than this, that something never happened is no evidence that it's rare.
+const min_tries = 20
+
+// Estimates a chance from counts. It rounds up, so that whatever was seen can happen again.
+pub fn share(hits: Size, misses: Size) -> Chance? {
+  claim (result is none) == (hits == 0 and misses < min_tries)
+  claim if result is some(chance) { (chance == 0) == (hits == 0) }
+
+  if hits == 0 and misses < min_tries { return none }
+  hits.mul_div(certain, hits + misses, :ceiling) else never
+}
+
 // A field is none if it's unknown.
 pub data Profile {
   delay: Micros? = none,   // The least that any packet takes, besides its time at the bottleneck.
