@@ -18,3 +18,4 @@
 - Outages are one to a period of `outage_every_us`, counted from time 0, and last from half to one and a half times `outage_length_us`.
 - A base delay that's negative or over a minute is marked unknown, since the two clocks must differ.
 - A chance of 0 is stated only after 20 tries in which the thing could have happened and didn't. With fewer it's unknown.
+- If nothing was reordered, only packets that arrived within 50 ms of the next count as such tries.

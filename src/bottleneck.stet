@@ -23,18 +23,21 @@ pub data Passage {
   excess: F64,  // How far its residual is above the floor, or 0 for a lost packet.
 }
 
-// Returns none if no packet arrived.
-pub fn estimate(records: [Record]) -> Timing? {
+// Returns none if no packet arrived. Overtaken packets, whose lateness isn't 0, don't count as
+// jitter.
+pub fn estimate(records: [Record], lateness: [Micros]) -> Timing? {
+  require lateness.size == records.size
+
   least_delay = try records.filter_map(record => record.delay()).min()
   if best_rate(records, least_delay) is some(rate) {
-    timing = timing_at(records, least_delay, rate)
+    timing = timing_at(records, lateness, least_delay, rate)
     if stands_out_from_jitter(records, timing) { return timing }
   }
 
-  timing_at(records, least_delay, none)
+  timing_at(records, lateness, least_delay, none)
 }
 
-fn timing_at(records: [Record], least_delay: Int, rate: Rate?) -> Timing {
+fn timing_at(records: [Record], lateness: [Micros], least_delay: Int, rate: Rate?) -> Timing {
   micros_per_byte = if rate is some(known) { F64(microbits_per_byte) / F64(known) } else { 0.0 }
   var passages = List<Passage>(), least = F64.infinity(), now = 0, backlog = 0.0
   for record in records {
@@ -54,7 +57,7 @@ fn timing_at(records: [Record], least_delay: Int, rate: Rate?) -> Timing {
   for at, record in records {
     if record.arrived is none { continue }
     passages[at].excess -= least
-    excesses.push(rounded(passages[at].excess))
+    if lateness[at] == 0 { excesses.push(rounded(passages[at].excess)) }
   }
 
   Timing { rate, floor: least_delay + rounded(least), jitter: uniform_width(excesses), passages }

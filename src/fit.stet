@@ -2,6 +2,7 @@
 import ./bottleneck
 import ./bursts { State }
 import ./profile { Profile }
+import ./reordering
 import ./trace { Micros, Record, second }
 
 // A base delay that's negative or longer than this means that the two clocks were set differently.
@@ -9,7 +10,9 @@ const max_real_delay = 60 * second
 
 // The records have to be in sending order.
 pub fn fit(records: [Record]) -> Profile uses nothing {
-  timing = bottleneck.estimate(records) else return Profile {}
+  lateness = reordering.lateness(records)
+  timing = bottleneck.estimate(records, lateness) else return Profile {}
+  holds = reordering.estimate(records, timing.passages, lateness)
   steps = bursts.count_steps(records.map(record => if record.arrived is none {
     State.bad
   } else {
@@ -22,6 +25,8 @@ pub fn fit(records: [Record]) -> Profile uses nothing {
     rate: timing.rate,
     loss_start: steps.start_chance(),
     loss_end: steps.end_chance(),
+    reorder: holds.chance,
+    reorder_delay: holds.delay,
   }
 }
 

@@ -72,3 +72,19 @@ test "bursts of loss are recovered" (seed: u8) {
   )
   expect is_near(fitted.loss_start, 100_000, 15) and is_near(fitted.loss_end, 400_000, 15)
 }
+
+test "reordering is recovered, and isn't taken for jitter" (seed: u8) {
+  link = Profile { jitter: 1000, reorder: 150_000, reorder_delay: 20_000 }
+  fitted = fit(trace_of(link, seed, evenly(5000, 5000, 100)))
+  expect is_near(fitted.reorder, 150_000, 15) and is_near(fitted.reorder_delay, 20_000, 2)
+  expect is_near(fitted.jitter, 1000, 10)
+}
+
+test "packets that are far apart say nothing about reordering" {
+  link = Profile { reorder: 50_000, reorder_delay: 20_000 }
+  sparse = fit(trace_of(link, 1, evenly(500, second, 100)))
+  expect sparse.reorder is none and sparse.reorder_delay is none
+
+  dense = fit(trace_of(Profile {}, 1, evenly(500, 5000, 100)))
+  expect dense.reorder == 0 and dense.reorder_delay is none
+}
