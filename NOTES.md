@@ -19,3 +19,5 @@
 - A base delay that's negative or over a minute is marked unknown, since the two clocks must differ.
 - A chance of 0 is stated only after 20 tries in which the thing could have happened and didn't. With fewer it's unknown.
 - If nothing was reordered, only packets that arrived within 50 ms of the next count as such tries.
+- A queue is counted in bytes, so its size is unknown whenever the rate is, even if losses are put down to it. A queue that never overflowed has an unknown size.
+- A loss within the jitter of a full queue is put down to the queue. No packet that close to a full queue counts for or against random loss, so a link that's overloaded throughout may have unknown random loss.

@@ -1,4 +1,6 @@
-import ./samples { evenly, game, is_near, trace_of }
+import ./samples { evenly, fates_of, game, is_near, trace_of }
+
+fn fit(records: [Record]) -> Profile { diagnose(records).profile }
 
 test "a train of packets shows the rate, worked by hand" {
   // Each 1000 bytes take 1 ms, and then 10 ms to arrive.
@@ -87,4 +89,93 @@ test "packets that are far apart say nothing about reordering" {
 
   dense = fit(trace_of(Profile {}, 1, evenly(500, 5000, 100)))
   expect dense.reorder == 0 and dense.reorder_delay is none
+}
+
+test "one overflow shows the queue, worked by hand" {
+  // 30 packets fit, and a 31st wouldn't have, so the depth is put halfway between.
+  link = Profile { delay: 10_000, rate: 8_000_000, queue: 30_200 }
+  found = diagnose(trace_of(link, 1, evenly(50, 0, 1000)))
+  expect found.profile.queue == 30_500
+  expect found.profile.loss_start == 0 and found.profile.loss_end is none
+  expect found.causes.count(loss => loss == :queue) == 20
+}
+
+test "a link that only overflows has no random loss" (seed: u8) {
+  link = Profile {
+    delay: 25_000,
+    jitter: each(0, 3000),
+    rate: each(500_000, 5_000_000),
+    queue: 30_000,
+  }
+
+  fitted = fit(trace_of(link, seed, game(30, seed)))
+  expect is_near(fitted.queue, 30_000, 5)
+  expect fitted.loss_start == 0 and fitted.loss_end is none
+}
+
+// The link knows why it dropped each packet, and the fit sees only the trace.
+test "no packet that the queue dropped is put down to random loss" (seed: u8) {
+  link = Profile {
+    delay: 25_000,
+    jitter: 3000,
+    rate: 2_000_000,
+    queue: 30_000,
+    loss_start: 20_000,
+    loss_end: 400_000,
+    reorder: 10_000,
+    reorder_delay: 25_000,
+  }
+
+  packets = each(game(40, seed), evenly(5000, 3000, 1000))
+  found = diagnose(trace_of(link, seed, packets))
+  for at, fate in fates_of(link, seed, packets) {
+    if fate is :lost(:queue) { expect found.causes[at] == :queue }
+  }
+
+  expect is_near(found.profile.queue, 30_000, 5)
+}
+
+test "random loss is recovered beside a queue that drops more" {
+  link = Profile {
+    jitter: 3000,
+    rate: 2_000_000,
+    queue: 20_000,
+    loss_start: 20_000,
+    loss_end: 400_000,
+  }
+
+  fitted = fit(trace_of(link, 1, game(300, 1)))
+  expect is_near(fitted.loss_start, 20_000, 15) and is_near(fitted.loss_end, 400_000, 15)
+}
+
+test "a queue that never overflows has an unknown depth" {
+  link = Profile {
+    jitter: 3000,
+    rate: 2_000_000,
+    queue: 500_000,
+    loss_start: each(0, 5000),
+    loss_end: 300_000,
+  }
+
+  seed = each(1..=10)
+  fitted = fit(trace_of(link, seed, game(30, seed)))
+  expect fitted.rate is not none and fitted.queue is none
+}
+
+test "a queue that someone else fills explains losses, though its size is unknown" {
+  // The delay climbs to 100 ms and stays there, while every third packet is lost.
+  records = List.filled_by(3000, i => {
+    phase = i % 300
+    arrived: Micros? = if 250 <= phase < 290 and i % 3 == 0 {
+      none
+    } else {
+      i * 20_000 + 10_000 + 2000 * (phase - 200).clamp(0, 50) - 10_000 * max(phase - 290, 0)
+    }
+
+    Record { sent: i * 20_000, size: 100, arrived }
+  })
+
+  found = diagnose(records)
+  expect found.causes.has(:queue) and not found.causes.has(:random)
+  expect found.profile.queue is none and found.profile.loss_start == 0
 }

@@ -84,7 +84,7 @@ fn save_fit(file: cli.FileOrDash, out: Path?) {
     fail BadInput { file: file.text(), problem: "the profile would overwrite this trace" }
   }
 
-  text = profile.encode(fit.fit(load_trace(file)))
+  text = profile.encode(fit.diagnose(load_trace(file)).profile)
   io.save_or_print(out, print => print(text))
 }
 
