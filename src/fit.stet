@@ -2,6 +2,7 @@
 import ./bottleneck
 import ./bursts { State }
 import ./link { Loss, microbits_per_byte }
+import ./outages
 import ./overflow
 import ./profile { Profile, QueueSize, Rate }
 import ./reordering
@@ -22,16 +23,17 @@ pub fn diagnose(records: [Record]) -> Diagnosis uses nothing {
     else return Diagnosis { profile: Profile {}, causes: [] }
   holds = reordering.estimate(records, timing.passages, lateness)
   queue = overflow.find(records, timing, lateness)
+  downtime = outages.find(records, queue.is_full)
+  (causes, states) = explain(records, queue.is_full, downtime.is_down)
+  steps = bursts.count_steps(states)
 
-  causes = List.filled_by(records.size, at => cause(records[at].arrived is none, queue.is_full[at]))
-  steps = bursts.count_steps(
-    List.filled_by(records.size, at => state(records[at].arrived is none, queue.is_full[at]))
-  )
   profile = Profile {
     delay: real_delay(timing.floor),
     jitter: timing.jitter,
     rate: timing.rate,
     queue: queue_size(queue.depth, timing.rate),
+    outage_every: downtime.period,
+    outage_length: downtime.length,
     loss_start: steps.start_chance(),
     loss_end: steps.end_chance(),
     reorder: holds.chance,
@@ -41,16 +43,34 @@ pub fn diagnose(records: [Record]) -> Diagnosis uses nothing {
   Diagnosis { profile, causes }
 }
 
-table cause(is_lost: Bool, is_full: Bool) -> Loss? {
-  false | _     => none
-  true  | true  => :queue
-  true  | false => :random
+// Gives each loss one cause, and says what each packet shows of the two-state model.
+fn explain(records: [Record], is_full: [Bool], is_down: [Bool]) -> (List<Loss?>, List<State>) {
+  require is_full.size == records.size, is_down.size == records.size
+  claim result.0.size == records.size and result.1.size == records.size
+  claim every at in 0..records.size { (result.0[at] is none) == (records[at].arrived is not none) }
+
+  // The model sees exactly the random losses, and none of those met a full queue or an outage.
+  claim every at in 0..records.size { (result.1[at] == :bad) == (result.0[at] == :random) }
+  claim every at in 0..records.size {
+    (result.0[at] == :random)
+      == (records[at].arrived is none and not is_full[at] and not is_down[at])
+  }
+
+  causes =
+    List.filled_by(records.size, at => cause(records[at].arrived is none, is_full[at], is_down[at]))
+  states = List.filled_by(records.size, at => state(causes[at], is_full[at]))
+  (causes, states)
 }
 
-table state(is_lost: Bool, is_full: Bool) -> State {
-  _     | true  => :hidden
-  false | false => :good
-  true  | false => :bad
+table cause(is_lost: Bool, is_full: Bool, is_down: Bool) -> Loss? {
+  false | _     | _     => none
+  true  | true  | _     => :queue
+  true  | false | true  => :outage
+  true  | false | false => :random
+}
+
+fn state(loss: Loss?, is_full: Bool) -> State {
+  if loss == :random { :bad } else if loss is none and not is_full { :good } else { :hidden }
 }
 
 fn queue_size(depth: F64?, rate: Rate?) -> QueueSize? {

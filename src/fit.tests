@@ -179,3 +179,27 @@ test "a queue that someone else fills explains losses, though its size is unknow
   expect found.causes.has(:queue) and not found.causes.has(:random)
   expect found.profile.queue is none and found.profile.loss_start == 0
 }
+
+test "outages are recovered, and aren't counted as random loss" {
+  link = Profile {
+    outage_every: 10 * second,
+    outage_length: second,
+    loss_start: 20_000,
+    loss_end: 400_000,
+  }
+
+  fitted = fit(trace_of(link, 1, evenly(30_000, 10_000, 100)))
+  expect is_near(fitted.outage_every, 10 * second, 10) and is_near(fitted.outage_length, second, 15)
+  expect is_near(fitted.loss_start, 20_000, 15) and is_near(fitted.loss_end, 400_000, 15)
+}
+
+test "bursts on sparse traffic aren't taken for outages" {
+  fitted = fit(
+    trace_of(
+      Profile { loss_start: 20_000, loss_end: 250_000 },
+      each(1..=5),
+      evenly(5000, 100_000, 100),
+    )
+  )
+  expect fitted.outage_every is none and fitted.outage_length is none
+}

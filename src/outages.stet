@@ -1,0 +1,94 @@
+// Tells outages from bursts of random loss. An outage is a run of losses that lasts a long time,
+// and has more packets than the trace's other bursts make believable.
+import ./profile { Period }
+import ./trace { Micros, Record }
+
+const min_duration = 200_000
+const min_packets = 5
+
+// A run is a burst if the trace was at least this likely to have one as long.
+const believable = 0.01
+const max_rounds = 16
+
+pub data Outages {
+  is_down: List<Bool>,  // Whether each packet was sent during one.
+  period: Period?,
+  length: Micros?,
+}
+
+// Consecutive losses. Those that a full queue explains don't count, and it doesn't begin or end
+// with one.
+data Run { first: Size, last: Size, packets: Size }
+
+pub fn find(records: [Record], is_full: [Bool]) -> Outages {
+  require is_full.size == records.size
+  claim result.is_down.size == records.size
+
+  runs = loss_runs(records, is_full)
+  longest_burst = longest_believable_burst(records, runs)
+  var is_down = List.filled(records.size, false)
+  var from = records.first()?.sent else 0, to = records.last()?.sent else 0
+  var count = 0, downtime = 0
+  for run in runs {
+    if not run.is_long(records) or F64(run.packets) <= longest_burst { continue }
+    is_down[run.first..=run.last].fill(true)
+
+    // One that the trace begins or ends in has no known length, so that time is left out.
+    if run.first == 0 {
+      from = records[run.last].sent
+    } else if run.last == records.size - 1 {
+      to = records[run.first].sent
+    } else {
+      count += 1
+      downtime += midpoint(records, run.last + 1) - midpoint(records, run.first)
+    }
+  }
+
+  if count == 0 { return Outages { is_down, period: none, length: none } }
+  Outages { is_down, period: (to - from) / count, length: downtime / count }
+}
+
+// Returns the time halfway between a packet and the one before it.
+fn midpoint(records: [Record], at: Int) -> Int { (records[at - 1].sent + records[at].sent) / 2 }
+
+fn loss_runs(records: [Record], is_full: [Bool]) -> List<Run> {
+  require is_full.size == records.size
+
+  var runs = List<Run>(), open: Run? = none
+  for at, record in records {
+    if record.arrived is not none {
+      if open.take() is some(run) { runs.push(run) }
+    } else if not is_full[at] {
+      open = Run { first: open?.first else at, last: at, packets: (open?.packets else 0) + 1 }
+    }
+  }
+
+  if open is some(run) { runs.push(run) }
+  runs
+}
+
+fn Run.is_long(self, records: [Record]) -> Bool {
+  @packets >= min_packets and records[@last].sent - records[@first].sent >= min_duration
+}
+
+// In the two-state model, each further packet makes a burst rarer by the same factor. We estimate
+// that from the short runs, and then again with the long ones that it makes believable.
+fn longest_believable_burst(records: [Record], runs: [Run]) -> F64 {
+  var longest = 0.0
+  for _ in 0..max_rounds {
+    // Starting with one burst of two packets gives a trace that has none an answer too.
+    var bursts = 1, packets = 2
+    for run in runs {
+      if run.is_long(records) and F64(run.packets) > longest { continue }
+      bursts += 1
+      packets += run.packets
+    }
+
+    chance_of_going_on = 1.0 - F64(bursts) / F64(packets)
+    next = 1.0 + (believable / F64(bursts)).ln() / chance_of_going_on.ln()
+    if next <= longest { break }
+    longest = next
+  }
+
+  longest
+}

@@ -1,0 +1,35 @@
+// Reads . as a delivery, x as a loss, and q as a loss at a full queue.
+fn outages_in(picture: Str, gap: Int = 100_000) -> Outages {
+  records = List.filled_by(picture.size, at => Record {
+    sent: at * gap,
+    size: 100,
+    arrived: if picture[at] == '.' { at * gap } else { none },
+  })
+
+  find(records, picture.bytes.map(c => c == 'q'))
+}
+
+test "the period and the length are averages, worked by hand" {
+  found = outages_in("...xxxxxxxxxx....xxxxxxxxxxxx..")
+  expect found.period == 1_500_000 and found.length == 1_100_000
+  expect found.is_down.count(is_down => is_down) == 22
+}
+
+test "a run that's brief, has few packets or met a full queue isn't an outage" {
+  found = each(
+    outages_in(".xxxxxxxxxxxxxxxxxxxx.", gap: 1000),
+    outages_in(".xxxx.", gap: 60_000_000),
+    outages_in(".qqqqqqqqqqqqqqqqqqqq."),
+  )
+  expect not found.is_down.has(true) and found.period is none and found.length is none
+}
+
+test "a long run among many bursts is one more burst" {
+  expect not outages_in(".xxxx.xxx.xxxxxx.x.xxxxxxxxxx.").is_down.has(true)
+}
+
+test "an outage at either end of the trace has no known length" {
+  found = outages_in("xxxxxxxxxx....xxxxxxxxxx")
+  expect found.is_down.count(is_down => is_down) == 20
+  expect found.period is none and found.length is none
+}
