@@ -24,7 +24,7 @@ pub fn Fate.record_of(self, packet: Packet) -> Record {
 }
 
 pub table Overrun | message: Str {
-  time            | "this packet would arrive after 10^16 microseconds"
+  time            | "a packet would arrive after 10^16 microseconds"
   backlog         | "the queue's size is unknown, and it would hold more than 500 GB"
 }
 

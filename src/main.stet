@@ -2,6 +2,7 @@
 import cli
 import io
 import system
+import ./comparison
 import ./fit
 import ./link { Link }
 import ./profile { Profile }
@@ -14,6 +15,8 @@ type Command =
   | fit(trace: cli.FileOrDash, FitOptions)  // estimate a profile from a trace
   // print what the imitation link does to each packet
   | run(profile: cli.File, traffic: cli.FileOrDash, LinkOptions)
+  // replay a trace's packets through the imitation link, and compare the statistics
+  | compare(profile: cli.File, trace: cli.FileOrDash, LinkOptions)
 
 data TrafficOptions {
   seconds: traffic.Seconds = 60,         // how long it lasts
@@ -102,11 +105,21 @@ fn run(model: Profile, file: cli.FileOrDash, seed: Int) {
   }))
 }
 
+fn compare(model: Profile, file: cli.FileOrDash, seed: Int) {
+  records = load_trace(file)
+  report = comparison.compare(records, model, seed) catch overrun {
+    fail BadInput { file: file.text(), problem: overrun.message }
+  }
+
+  io.with_stdout(print => print(report))
+}
+
 fn perform(command: Command) {
   match command {
     :traffic(options) => print_traffic(options)
     :fit(file, options) => save_fit(file, options.out?.path())
     :run(saved, packets, options) => run(load_profile(saved), packets, options.seed)
+    :compare(saved, file, options) => compare(load_profile(saved), file, options.seed)
   }
 }
 

@@ -44,7 +44,7 @@ test "bad input exits with 1, and a missing file with 2" with scenarios {
 
     expect run_command("run slow -", input: "10000000000000000 1") == CommandResult {
       exit_code: 1,
-      stderr: "badnet: -: line 1: this packet would arrive after 10^16 microseconds\n",
+      stderr: "badnet: -: line 1: a packet would arrive after 10^16 microseconds\n",
     }
 
     expect run_command("run packets slow") == CommandResult {
@@ -87,5 +87,19 @@ test "fit prints or saves a profile, but never over its trace" with scenarios {
     }
 
     expect read_file("trace") == "5 100 25\n"
+  })
+}
+
+test "compare sets a trace beside its imitation" with scenarios {
+  with_tool(() => {
+    result =
+      run_command("compare slow -", input: "0 1000 500\n0 1000 600\n0 1000 700\n0 1000 lost\n")
+    expect result.exit_code == 0
+    expect result.stdout.lines()[2].words().list() == ["lost", "25.00%", "50.00%"]
+
+    expect run_command("compare slow -", input: "10000000000000000 1 lost") == CommandResult {
+      exit_code: 1,
+      stderr: "badnet: -: a packet would arrive after 10^16 microseconds\n",
+    }
   })
 }

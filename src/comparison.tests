@@ -1,0 +1,47 @@
+import ./samples { game, is_near, trace_of }
+
+const cafe: [u8] = embed "../examples/cafe.profile"
+
+test "the statistics, worked by hand" {
+  arrivals: List<Int?> = [10_000, none, none, 390_000, 380_000, none]
+  records = List.filled_by(6, at => Record { sent: at * 90_000, size: 450, arrived: arrivals[at] })
+  expect compare(records, Profile { delay: 5000 }, 1) == """
+                               trace    imitation
+    packets                        6            6
+    lost                      50.00%        0.00%
+      to a full queue          0.00%        0.00%
+      in outages               0.00%        0.00%
+      at random               50.00%        0.00%
+    runs of losses                 2            0
+    longest run                    2            0
+    reordered                 33.33%        0.00%
+    least delay              10.0 ms       5.0 ms
+    extra delay, median      10.0 ms       0.0 ms
+    extra delay, 95%        110.0 ms       0.0 ms
+    extra delay, most       110.0 ms       0.0 ms
+    throughput           24.0 kbit/s  48.0 kbit/s
+
+    """
+}
+
+test "what can't be measured is unknown" {
+  expect measure([]).count(row => row.1 == unknown) == 10
+  expect measure([Record { sent: 0, size: 1, arrived: none }]).count(row => row.1 == unknown) == 9
+}
+
+test "a fitted profile treats other traffic as the original link does" {
+  original = profile.decode(cafe)
+  fitted = fit.diagnose(trace_of(original, 1, game(600, 1))).profile
+
+  // Both links get the same seed, since where the outages fall can change the losses by a tenth.
+  real = trace_of(original, 2, game(600, 2))
+  imitated = imitate(real, fitted, 2)
+
+  expect is_near(loss_runs(imitated).sum(), loss_runs(real).sum(), 3)
+  expect is_near(loss_runs(imitated).size, loss_runs(real).size, 5)
+  real_delays = Ranking.new(real.filter_map(record => record.delay()))
+  imitated_delays = Ranking.new(imitated.filter_map(record => record.delay()))
+  for rank in [5, 50, 95] {
+    expect is_near(imitated_delays.at(rank), real_delays.at(rank) else 0, 5)
+  }
+}
