@@ -9,6 +9,7 @@ import ./trace { Micros, Record }
 // A rate counts as seen once it explains more delay than noise could, for this many packets.
 const min_witnesses = 4
 const rounding_error = 2.0  // In microseconds, between two packets' times.
+const max_drift = 0.0005    // Between two clocks. It's the most that NTP will correct.
 
 pub data Timing {
   rate: Rate?,
@@ -31,19 +32,19 @@ pub fn estimate(records: [Record], lateness: [Micros]) -> Timing? {
   least_delay = try records.filter_map(record => record.delay()).min()
   if best_rate(records, least_delay) is some(rate) {
     timing = timing_at(records, lateness, least_delay, rate)
-    if stands_out_from_jitter(records, timing) { return timing }
+    if stands_out_from_noise(records, timing) { return timing }
   }
 
   timing_at(records, lateness, least_delay, none)
 }
 
 fn timing_at(records: [Record], lateness: [Micros], least_delay: Int, rate: Rate?) -> Timing {
-  micros_per_byte = if rate is some(known) { F64(microbits_per_byte) / F64(known) } else { 0.0 }
+  per_byte = micros_per_byte(rate)
   var passages = List<Passage>(), least = F64.infinity(), now = 0, backlog = 0.0
   for record in records {
     backlog = max(backlog - F64(record.sent - now), 0.0)
     now = record.sent
-    var passage = Passage { queued: backlog + F64(record.size) * micros_per_byte, excess: 0.0 }
+    var passage = Passage { queued: backlog + F64(record.size) * per_byte, excess: 0.0 }
     if record.delay() is some(delay) {
       backlog = passage.queued
       passage.excess = F64(delay - least_delay) - passage.queued
@@ -69,7 +70,8 @@ fn uniform_width(take values: List<Int>) -> Micros? {
   Micros.of((try Ranking.new(values).at(90)) * 10 / 9)
 }
 
-fn stands_out_from_jitter(records: [Record], timing: Timing) -> Bool {
+// Jitter can pass for a short queue, and clocks that drift apart for one that fills very slowly.
+fn stands_out_from_noise(records: [Record], timing: Timing) -> Bool {
   jitter = timing.jitter else return false
   var quickest = F64.infinity()
   for at, record in records {
@@ -77,13 +79,19 @@ fn stands_out_from_jitter(records: [Record], timing: Timing) -> Bool {
   }
 
   bar = quickest + 2.0 * F64(jitter) + rounding_error
-  var witnesses = 0
+  per_byte = micros_per_byte(timing.rate)
+  var witnesses = 0, busy_since = 0
   for at, record in records {
-    if record.arrived is not none and timing.passages[at].queued > bar { witnesses += 1 }
+    if record.arrived is none { continue }
+    queued = timing.passages[at].queued
+    if queued <= F64(record.size) * per_byte { busy_since = record.sent }
+    if queued > bar + max_drift * F64(record.sent - busy_since) { witnesses += 1 }
   }
 
   witnesses >= min_witnesses
 }
+
+fn micros_per_byte(rate: Rate?) -> F64 { F64(microbits_per_byte) / F64(rate else return 0.0) }
 
 pub fn rounded(micros: F64) -> Int {
   micros.round().to_int() else panic("a fitted delay is on the scale of the trace's own times")

@@ -203,3 +203,14 @@ test "bursts on sparse traffic aren't taken for outages" {
   )
   expect fitted.outage_every is none and fitted.outage_length is none
 }
+
+test "clocks that drift apart aren't taken for a bottleneck" {
+  records = trace_of(Profile { delay: 25_000, jitter: 300 }, 1, evenly(7200, 16_667, 200))
+  one_in = each(20_000, -20_000, 2500)
+  drifted = records.map(record => Record {
+    ..record,
+    arrived: record.arrived.map(time => time + time / one_in),
+  })
+
+  expect fit(drifted).rate is none
+}
