@@ -4,6 +4,7 @@ import ./link { microbits_per_byte }
 import ./profile { Rate }
 import ./quantile { Ranking }
 import ./rate_search { best_rate }
+import ./spacing { Spacing }
 import ./trace { Micros, Record }
 
 // A rate counts as seen once it explains more delay than noise could, for this many packets.
@@ -30,28 +31,63 @@ pub fn estimate(records: [Record], lateness: [Micros]) -> Timing? {
   require lateness.size == records.size
 
   least_delay = try records.filter_map(record => record.delay()).min()
-  if best_rate(records, least_delay) is some(rate) {
-    timing = timing_at(records, lateness, least_delay, rate)
-    if stands_out_from_noise(records, timing) { return timing }
+  replayed = replayed_timing(records, lateness, least_delay)
+
+  if spacing.estimate(records, lateness) is some(spaced) and has_lost_track(replayed, spaced) {
+    floor = least_idle_residual(records, least_delay, spaced.rate)
+    return Timing {
+      ..timing_at(records, lateness, least_delay, spaced.rate, floor),
+      jitter: spaced.jitter,
+    }
   }
 
-  timing_at(records, lateness, least_delay, none)
+  replayed else timing_at(records, lateness, least_delay, none)
 }
 
-fn timing_at(records: [Record], lateness: [Micros], least_delay: Int, rate: Rate?) -> Timing {
+fn replayed_timing(records: [Record], lateness: [Micros], least_delay: Int) -> Timing? {
+  timing = timing_at(records, lateness, least_delay, try best_rate(records, least_delay))
+  if stands_out_from_noise(records, timing) { timing } else { none }
+}
+
+// A replay that has lost track of the queue leaves far more noise than the gaps show.
+fn has_lost_track(replayed: Timing?, spaced: Spacing) -> Bool {
+  F64(replayed?.jitter else return true) > 2.0 * F64(spaced.jitter) + rounding_error
+}
+
+// Returns what the least residual would be if no packet had waited for another.
+fn least_idle_residual(records: [Record], least_delay: Int, rate: Rate) -> F64 {
+  var least = F64.infinity()
+  for record in records {
+    delay = record.delay() else continue
+    least = min(least, F64(delay - least_delay) - F64(record.size) * micros_per_byte(rate))
+  }
+
+  least
+}
+
+// Replays the trace, with residuals measured from `least_delay`. If their floor is known, no packet
+// is taken to have queued for longer than that allows, which keeps a rate's error from adding up.
+fn timing_at(
+  records: [Record],
+  lateness: [Micros],
+  least_delay: Int,
+  rate: Rate?,
+  known_floor: F64? = none,
+) -> Timing {
   per_byte = micros_per_byte(rate)
   var passages = List<Passage>(), least = F64.infinity(), now = 0, backlog = 0.0
   for record in records {
     backlog = max(backlog - F64(record.sent - now), 0.0)
     now = record.sent
-    var passage = Passage { queued: backlog + F64(record.size) * per_byte, excess: 0.0 }
-    if record.delay() is some(delay) {
-      backlog = passage.queued
-      passage.excess = F64(delay - least_delay) - passage.queued
-      least = min(least, passage.excess)
+    queued = backlog + F64(record.size) * per_byte
+    if record.delay() is some(whole_delay) {
+      delay = F64(whole_delay - least_delay)
+      backlog = if known_floor is some(floor) { min(queued, delay - floor) } else { queued }
+      least = min(least, delay - backlog)
+      passages.push(Passage { queued: backlog, excess: delay - backlog })
+    } else {
+      passages.push(Passage { queued, excess: 0.0 })
     }
-
-    passages.push(passage)
   }
 
   var excesses = List<Int>()
@@ -91,7 +127,7 @@ fn stands_out_from_noise(records: [Record], timing: Timing) -> Bool {
   witnesses >= min_witnesses
 }
 
-fn micros_per_byte(rate: Rate?) -> F64 { F64(microbits_per_byte) / F64(rate else return 0.0) }
+pub fn micros_per_byte(rate: Rate?) -> F64 { F64(microbits_per_byte) / F64(rate else return 0.0) }
 
 pub fn rounded(micros: F64) -> Int {
   micros.round().to_int() else panic("a fitted delay is on the scale of the trace's own times")

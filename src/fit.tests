@@ -1,4 +1,6 @@
+import random
 import ./samples { evenly, fates_of, game, is_near, trace_of }
+import ./trace { Packet }
 
 fn fit(records: [Record]) -> Profile { diagnose(records).profile }
 
@@ -213,4 +215,48 @@ test "clocks that drift apart aren't taken for a bottleneck" {
   })
 
   expect fit(drifted).rate is none
+}
+
+const bare_bottleneck = Profile { delay: 20_000, rate: 2_000_000, queue: 40_000 }
+
+test "packets that are lost behind the bottleneck don't spoil the fit" (seed: u8) {
+  var records = trace_of(bare_bottleneck, 1, each(game(60, 1), evenly(10_000, 3000, 1000)))
+  var rng = random.new(seed)
+
+  // Under overload, the first packet is the only one that shows the delay of an empty queue.
+  for edit record in records[1..] {
+    if rng.chance(0.03) { record.arrived = none }
+  }
+
+  fitted = fit(records)
+  expect fitted.rate == 2_000_000 and fitted.delay == 20_000 and fitted.jitter == 0
+  expect is_near(fitted.queue, 40_000, 5)
+}
+
+test "an overflow isn't called random because the packet that filled the queue was lost later" {
+  burst = evenly(60, 0, 1000)
+  packets = burst + burst.map(packet => Packet { ..packet, sent: second })
+  var records = trace_of(bare_bottleneck, 1, packets)
+  records[99].arrived = none
+  expect diagnose(records).causes[100..] == List.filled(20, some(Loss.queue))
+}
+
+test "someone else's downloads don't hide the bottleneck" {
+  // Theirs are marked by their size, and left out of the trace.
+  theirs = evenly(15_000, 4000, 1500).filter(packet => packet.sent % (7 * second) < second)
+  packets = (game(60, 1) + theirs).sorted_by(packet => packet.sent)
+  found = diagnose(trace_of(bare_bottleneck, 1, packets).filter(record => record.size != 1500))
+  expect is_near(found.profile.rate, 2_000_000, 1) and is_near(found.profile.queue, 40_000, 15)
+  expect not found.causes.has(:random)
+}
+
+test "a receiver that polls isn't taken for a bottleneck" {
+  frame = 16_667
+  records = evenly(2000, each(5000, 10_000, 12_000, 13_000, 16_000), 200).map(packet => Record {
+    sent: packet.sent,
+    size: packet.size,
+    arrived: (packet.sent + 20_000).round_up(frame),
+  })
+
+  expect fit(records).rate is none
 }

@@ -2,8 +2,8 @@
 //
 // A packet's *level* is how long it spent at the bottleneck, or would have. A queue that overflows
 // shows as a *wall*: a level above which losses are much more common than below it.
-import ./bottleneck { Timing }
-import ./trace { Micros, Record }
+import ./bottleneck { Timing, micros_per_byte }
+import ./trace { Micros, PacketSize, Record }
 
 const bins = 256  // Levels up to the highest delivered one are counted in this many bins.
 
@@ -44,10 +44,19 @@ pub fn find(records: [Record], timing: Timing, lateness: [Micros]) -> Overflow {
     (replayed_wall, replayed[..])
   }
 
-  // Even without a wall, a full queue explains a loss that needed more room than any delivery had.
   top = highest_delivered(records, replayed)
   safe_level = wall?.safe_level else F64.infinity()
-  is_full = List.filled_by(records.size, at => replayed[at] > top or levels[at] > safe_level)
+  var is_full = List<Bool>(), first_lost: PacketSize? = none
+  for at, record in records {
+    // The first of a run of losses may have taken its place in the queue, and been lost further on.
+    unseen = F64(first_lost else 0) * micros_per_byte(timing.rate)
+    first_lost = if record.arrived is none { first_lost else record.size } else { none }
+
+    // Even without a wall, a full queue explains a loss that needed more room than any delivery
+    // had.
+    is_full.push(replayed[at] > top or levels[at] + unseen > safe_level)
+  }
+
   Overflow { depth: wall?.level, is_full }
 }
 
@@ -116,7 +125,7 @@ fn find_wall(records: [Record], levels: [F64], jitter: F64, needed_at_top: F64) 
   if top == 0.0 { return none }
 
   // The extra bin is for levels above the top.
-  var tallies = [Tally {}; bins + 1], whole = Tally {}, least_above_top = F64.infinity()
+  var tallies = [Tally {}; bins + 1], least_above_top = F64.infinity()
   for at, record in records {
     level = levels[at]
     bin = if level > top { bins } else { (level / top * F64(bins)).to_int_clamped(0, bins - 1) }
@@ -128,20 +137,36 @@ fn find_wall(records: [Record], levels: [F64], jitter: F64, needed_at_top: F64) 
     }
   }
 
+  (wall_bin, evidence) = try best_split(tallies, needed_at_top)
+  bin_width = top / F64(bins)
+  edge = F64(wall_bin) * bin_width
+
+  // If the levels are noisy, losses begin to rise some way below the wall.
+  var foot = wall_bin
+  while best_split(tallies[..foot], needed_at_top) is some((lower, _)) { foot = lower }
+
+  // Noise that let deliveries get above the wall may have put its losses as far below.
+  noise = min(jitter + (top - edge), edge / 2.0)
+  Wall {
+    level: if wall_bin == bins { (top + least_above_top) / 2.0 } else { edge },
+    evidence,
+    safe_level: F64(foot - 1) * bin_width - noise,
+  }
+}
+
+// Returns the first bin of the lossier side, and the evidence that the two sides differ.
+fn best_split(tallies: [Tally], needed_at_top: F64) -> (Int, F64)? {
+  var whole = Tally {}, below = Tally {}, best: (Int, F64)? = none
   for tally in tallies { whole = whole.plus(tally) }
 
-  var best: Wall? = none, below = Tally {}
-  for bin in 1..=bins {
+  for bin in 1..tallies.size {
     below = below.plus(tallies[bin - 1])
     above = whole.minus(below)
     evidence = below.log_likelihood() + above.log_likelihood() - whole.log_likelihood()
     needed = if bin == bins { needed_at_top } else { min_evidence }
-    if not above.is_lossier_than(below) or evidence < needed { continue }
-    if best is some(wall) and wall.evidence >= evidence { continue }
-
-    edge = top * F64(bin) / F64(bins)
-    level = if bin == bins { (top + least_above_top) / 2.0 } else { edge }
-    best = Wall { level, evidence, safe_level: edge - top / F64(bins) - min(jitter, edge / 2.0) }
+    if above.is_lossier_than(below) and evidence >= needed and evidence > (best?.1 else 0.0) {
+      best = (bin, evidence)
+    }
   }
 
   best

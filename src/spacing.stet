@@ -1,0 +1,75 @@
+// Reads the bottleneck's rate from the gaps between packets that were sent close together.
+//
+// This needs the jitter to be small, and is less exact than rate_search.stet. But its errors don't
+// add up, so it still works if the queue holds packets that the trace doesn't show, such as other
+// people's, or ones that were lost further on.
+import ./link { microbits_per_byte }
+import ./profile { Rate }
+import ./quantile { Ranking }
+import ./trace { Micros, PacketSize, Record }
+
+const min_pairs = 20
+const tolerance = 0.2  // How far a gap may be from a packet's time at the bottleneck, and match it.
+
+// Nine tenths of the differences between two uniform draws are within this share of their range.
+const usual_difference = 0.684
+
+pub data Spacing { rate: Rate, jitter: Micros }
+
+// Two packets in a row that both arrived in order. The size is the second one's.
+data Pair { send_gap: F64, arrival_gap: F64, size: PacketSize }
+
+// Returns none unless the gaps agree on a rate.
+pub fn estimate(records: [Record], lateness: [Micros]) -> Spacing? {
+  // Pairs that were pulled apart give a first guess, which is biased toward long gaps.
+  pairs = pairs_of(records, lateness)
+  guess =
+    try median_rate(pairs.filter(pair => pair.send_gap < (1.0 - tolerance) * pair.arrival_gap))
+  rate = try median_rate(pairs.filter(pair => pair.must_wait(guess)))
+
+  // A receiver that polls also makes even gaps, but between them are gaps of nothing, which no
+  // bottleneck would let through.
+  waiting = pairs.filter(pair => pair.must_wait(rate))
+  matching = waiting.count(pair => pair.error(rate).abs() <= tolerance * pair.time_at(rate))
+  too_close = waiting.count(pair => pair.arrival_gap < 0.5 * pair.time_at(rate))
+  if matching < min_pairs or matching < waiting.size / 3 or too_close > waiting.size / 10 {
+    return none
+  }
+
+  errors =
+    Ranking.new(waiting.filter_map(pair => (pair.error(rate).abs() / usual_difference).to_int()))
+  Spacing { rate, jitter: try Micros.of(try errors.at(90)) }
+}
+
+fn pairs_of(records: [Record], lateness: [Micros]) -> List<Pair> {
+  require lateness.size == records.size
+
+  var pairs = List<Pair>()
+  for at in 1..records.size {
+    (first, second) = (records[at - 1], records[at])
+    if lateness[at - 1] > 0 or lateness[at] > 0 { continue }
+    arrival_gap = (second.arrived else continue) - (first.arrived else continue)
+    pairs.push(Pair {
+      send_gap: F64(second.sent - first.sent),
+      arrival_gap: F64(arrival_gap),
+      size: second.size,
+    })
+  }
+
+  pairs
+}
+
+fn median_rate(pairs: [Pair]) -> Rate? {
+  // A gap of nothing ranks as faster than any rate.
+  rates =
+    pairs.map(pair => (pair.microbits() / pair.arrival_gap).round().to_int() else Int.max_value())
+  Rate.of(try Ranking.new(rates).at(50))
+}
+
+fn Pair.microbits(self) -> F64 { F64(@size * microbits_per_byte) }
+
+fn Pair.time_at(self, rate: Rate) -> F64 { @microbits() / F64(rate) }
+
+fn Pair.must_wait(self, rate: Rate) -> Bool { @send_gap < (1.0 - tolerance) * @time_at(rate) }
+
+fn Pair.error(self, rate: Rate) -> F64 { @arrival_gap - @time_at(rate) }
