@@ -260,3 +260,13 @@ test "a receiver that polls isn't taken for a bottleneck" {
 
   expect fit(records).rate is none
 }
+
+test "a growing queue that only other losses drain has an unknown depth" {
+  link = each(
+    Profile { jitter: 100, rate: 305_000, loss_start: 60_000, loss_end: 200_000 },
+    Profile { jitter: 100, rate: 305_000, loss_start: 100_000, loss_end: 1_000_000 },
+    Profile { jitter: 100, rate: 305_000, outage_every: 10 * second, outage_length: second },
+  )
+  fitted = fit(trace_of(link, each(1..=5), evenly(6000, 5000, 200)))
+  expect fitted.queue is none and fitted.loss_start is not none
+}

@@ -7,10 +7,10 @@ import ./trace { Micros, PacketSize, Record }
 
 const bins = 256  // Levels up to the highest delivered one are counted in this many bins.
 
-// How much likelier a wall has to make the trace, as a natural logarithm. One above every delivered
-// packet needs less, since it wasn't picked from among hundreds.
+// How much likelier a wall has to make the trace, as a natural logarithm.
 const min_evidence = 12.0
-const min_evidence_at_top = 4.0
+
+const min_overflows = 3  // To state a depth, in a trace that has other losses too.
 
 // After a loss, what the last delivered packet showed of the queue is trusted for this much longer.
 const sighting_lifetime = 100_000.0
@@ -18,6 +18,14 @@ const sighting_lifetime = 100_000.0
 pub data Overflow {
   depth: F64?,          // In microseconds.
   is_full: List<Bool>,  // Whether each packet met a queue that was full, as far as we can tell.
+}
+
+// Replayed levels are free of jitter, so any loss above the highest delivery suggests a wall. Seen
+// ones include other people's traffic and don't need the rate, but the queue may have risen since
+// the last delivery, by a share of its depth that we call their staleness.
+table Source | needed_at_top: F64 | staleness: F64 {
+  replayed   | 0.0                | 0.0
+  seen       | min_evidence       | 0.1
 }
 
 data Wall {
@@ -30,13 +38,12 @@ pub fn find(records: [Record], timing: Timing, lateness: [Micros]) -> Overflow {
   require timing.passages.size == records.size, lateness.size == records.size
   claim result.is_full.size == records.size
 
-  // The replayed levels are free of jitter, but the seen ones include other people's traffic, and
-  // don't need the rate. We go by whichever explain the losses better.
+  // We go by whichever levels explain the losses better.
   jitter = F64(timing.jitter else 0)
   replayed = timing.passages.map(passage => passage.queued)
   seen = seen_levels(records, timing, lateness)
-  replayed_wall = find_wall(records, replayed, jitter, min_evidence_at_top)
-  seen_wall = find_wall(records, seen, jitter, min_evidence)
+  replayed_wall = find_wall(records, replayed, jitter, :replayed)
+  seen_wall = find_wall(records, seen, jitter, :seen)
   is_seen_better = (seen_wall?.evidence else 0.0) > (replayed_wall?.evidence else 0.0)
   (wall, levels) = if is_seen_better {
     (seen_wall, seen[..])
@@ -57,7 +64,26 @@ pub fn find(records: [Record], timing: Timing, lateness: [Micros]) -> Overflow {
     is_full.push(replayed[at] > top or levels[at] + unseen > safe_level)
   }
 
-  Overflow { depth: wall?.level, is_full }
+  Overflow { depth: if shows_depth(records, is_full) { wall?.level } else { none }, is_full }
+}
+
+// It takes less to suspect a full queue than to state its depth. If the queue grows until something
+// else is lost, then some loss is bound to be at the top, but it goes on as the queue drains, or
+// has others like it lower down.
+fn shows_depth(records: [Record], is_full: [Bool]) -> Bool {
+  require is_full.size == records.size
+
+  var overflows = 0, other_runs = 0, is_all_full = true
+  for at, record in records {
+    if record.arrived is not none { continue }
+    is_all_full = is_all_full and is_full[at]
+    if records.get(at + 1) is some(next) and next.arrived is none { continue }
+
+    if is_all_full { overflows += 1 } else { other_runs += 1 }
+    is_all_full = true
+  }
+
+  overflows >= min_overflows or (overflows > 0 and other_runs == 0)
 }
 
 // Adds to each replayed level the extra delay of the last packet that arrived in order.
@@ -94,7 +120,8 @@ fn highest_delivered(records: [Record], levels: [F64]) -> F64 {
   top
 }
 
-// A run of losses counts once, so that one random burst can't pass for a wall.
+// What became of the packets that followed a delivery. So a run of losses counts once, and one
+// random burst can't pass for a wall.
 data Tally { deliveries: Int = 0, loss_runs: Int = 0 }
 
 fn Tally.plus(self, other: Tally) -> Tally {
@@ -118,7 +145,7 @@ fn n_log_n(n: Int) -> F64 {
   if n == 0 { 0.0 } else { F64(n) * F64(n).ln() }
 }
 
-fn find_wall(records: [Record], levels: [F64], jitter: F64, needed_at_top: F64) -> Wall? {
+fn find_wall(records: [Record], levels: [F64], jitter: F64, source: Source) -> Wall? {
   require levels.size == records.size
 
   top = highest_delivered(records, levels)
@@ -130,23 +157,20 @@ fn find_wall(records: [Record], levels: [F64], jitter: F64, needed_at_top: F64) 
     level = levels[at]
     bin = if level > top { bins } else { (level / top * F64(bins)).to_int_clamped(0, bins - 1) }
     if level > top { least_above_top = min(least_above_top, level) }
-    if record.arrived is not none {
-      tallies[bin].deliveries += 1
-    } else if at > 0 and records[at - 1].arrived is not none {
-      tallies[bin].loss_runs += 1
-    }
+    if at == 0 or records[at - 1].arrived is none { continue }
+    if record.arrived is none { tallies[bin].loss_runs += 1 } else { tallies[bin].deliveries += 1 }
   }
 
-  (wall_bin, evidence) = try best_split(tallies, needed_at_top)
+  (wall_bin, evidence) = try best_split(tallies, source)
   bin_width = top / F64(bins)
   edge = F64(wall_bin) * bin_width
 
   // If the levels are noisy, losses begin to rise some way below the wall.
   var foot = wall_bin
-  while best_split(tallies[..foot], needed_at_top) is some((lower, _)) { foot = lower }
+  while best_split(tallies[..foot], source) is some((lower, _)) { foot = lower }
 
   // Noise that let deliveries get above the wall may have put its losses as far below.
-  noise = min(jitter + (top - edge), edge / 2.0)
+  noise = min(jitter + (top - edge) + source.staleness * edge, edge / 2.0)
   Wall {
     level: if wall_bin == bins { (top + least_above_top) / 2.0 } else { edge },
     evidence,
@@ -155,7 +179,7 @@ fn find_wall(records: [Record], levels: [F64], jitter: F64, needed_at_top: F64) 
 }
 
 // Returns the first bin of the lossier side, and the evidence that the two sides differ.
-fn best_split(tallies: [Tally], needed_at_top: F64) -> (Int, F64)? {
+fn best_split(tallies: [Tally], source: Source) -> (Int, F64)? {
   var whole = Tally {}, below = Tally {}, best: (Int, F64)? = none
   for tally in tallies { whole = whole.plus(tally) }
 
@@ -163,7 +187,7 @@ fn best_split(tallies: [Tally], needed_at_top: F64) -> (Int, F64)? {
     below = below.plus(tallies[bin - 1])
     above = whole.minus(below)
     evidence = below.log_likelihood() + above.log_likelihood() - whole.log_likelihood()
-    needed = if bin == bins { needed_at_top } else { min_evidence }
+    needed = if bin == bins { source.needed_at_top } else { min_evidence }
     if above.is_lossier_than(below) and evidence >= needed and evidence > (best?.1 else 0.0) {
       best = (bin, evidence)
     }
