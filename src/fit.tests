@@ -270,3 +270,8 @@ test "a growing queue that only other losses drain has an unknown depth" {
   fitted = fit(trace_of(link, each(1..=5), evenly(6000, 5000, 200)))
   expect fitted.queue is none and fitted.loss_start is not none
 }
+
+test "random losses near the top of a queue that never stops growing don't give it a depth" {
+  link = Profile { rate: 417_637, loss_start: 60_000, loss_end: 200_000 }
+  expect fit(trace_of(link, each(1..=10), evenly(6000, 1000, 200))).queue is none
+}

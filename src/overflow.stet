@@ -10,8 +10,6 @@ const bins = 256  // Levels up to the highest delivered one are counted in this 
 // How much likelier a wall has to make the trace, as a natural logarithm.
 const min_evidence = 12.0
 
-const min_overflows = 3  // To state a depth, in a trace that has other losses too.
-
 // After a loss, what the last delivered packet showed of the queue is trusted for this much longer.
 const sighting_lifetime = 100_000.0
 
@@ -31,6 +29,7 @@ table Source | needed_at_top: F64 | staleness: F64 {
 data Wall {
   level: F64,
   evidence: F64,
+  is_certain: Bool,
   safe_level: F64,  // Noise can't have moved a level above the wall to below this.
 }
 
@@ -53,7 +52,7 @@ pub fn find(records: [Record], timing: Timing, lateness: [Micros]) -> Overflow {
 
   top = highest_delivered(records, replayed)
   safe_level = wall?.safe_level else F64.infinity()
-  var is_full = List<Bool>(), first_lost: PacketSize? = none
+  var is_full = List<Bool>(), first_lost: PacketSize? = none, explains_all = true
   for at, record in records {
     // The first of a run of losses may have taken its place in the queue, and been lost further on.
     unseen = F64(first_lost else 0) * micros_per_byte(timing.rate)
@@ -62,28 +61,18 @@ pub fn find(records: [Record], timing: Timing, lateness: [Micros]) -> Overflow {
     // Even without a wall, a full queue explains a loss that needed more room than any delivery
     // had.
     is_full.push(replayed[at] > top or levels[at] + unseen > safe_level)
+    if record.arrived is none and not is_full[at] { explains_all = false }
   }
 
-  Overflow { depth: if shows_depth(records, is_full) { wall?.level } else { none }, is_full }
-}
-
-// It takes less to suspect a full queue than to state its depth. If the queue grows until something
-// else is lost, then some loss is bound to be at the top, but it goes on as the queue drains, or
-// has others like it lower down.
-fn shows_depth(records: [Record], is_full: [Bool]) -> Bool {
-  require is_full.size == records.size
-
-  var overflows = 0, other_runs = 0, is_all_full = true
-  for at, record in records {
-    if record.arrived is not none { continue }
-    is_all_full = is_all_full and is_full[at]
-    if records.get(at + 1) is some(next) and next.arrived is none { continue }
-
-    if is_all_full { overflows += 1 } else { other_runs += 1 }
-    is_all_full = true
+  // It takes less to suspect a full queue than to state its depth, unless nothing else loses
+  // packets.
+  depth: F64? = if wall is some(found) and (found.is_certain or explains_all) {
+    found.level
+  } else {
+    none
   }
 
-  overflows >= min_overflows or (overflows > 0 and other_runs == 0)
+  Overflow { depth, is_full }
 }
 
 // Adds to each replayed level the extra delay of the last packet that arrived in order.
@@ -174,6 +163,8 @@ fn find_wall(records: [Record], levels: [F64], jitter: F64, source: Source) -> W
   Wall {
     level: if wall_bin == bins { (top + least_above_top) / 2.0 } else { edge },
     evidence,
+    // If a queue grows until something else is lost, then one loss is bound to be at its top.
+    is_certain: evidence >= min_evidence and tallies[wall_bin..].sum(tally => tally.loss_runs) > 1,
     safe_level: F64(foot - 1) * bin_width - noise,
   }
 }
