@@ -275,3 +275,20 @@ test "random losses near the top of a queue that never stops growing don't give 
   link = Profile { rate: 417_637, loss_start: 60_000, loss_end: 200_000 }
   expect fit(trace_of(link, each(1..=10), evenly(6000, 1000, 200))).queue is none
 }
+
+// Small packets slip into a full queue more often than large ones, which gives the gap a false
+// slope.
+test "a small queue that's flooded with packets of all sizes shows its rate" {
+  seed = each(1..=30)
+  var rng = random.new(seed)
+  packets = List.filled_by(6000, i => Packet { sent: i * 1000, size: rng.between(60, 1400) })
+  link = Profile {
+    jitter: 5000,
+    rate: 350_000,
+    queue: 4880,
+    outage_every: 3 * second,
+    outage_length: second,
+  }
+
+  expect is_near(fit(trace_of(link, seed, packets)).rate, 350_000, 1)
+}

@@ -8,8 +8,9 @@ import ./link { microbits_per_byte }
 import ./profile { Rate, max_rate }
 import ./trace { Record }
 
-const lanes = 16   // How many rates one pass over the trace tries.
-const passes = 10  // Each narrows the range 8 times, so the last has 7 digits right.
+const lanes = 16         // How many rates one pass over the trace tries.
+const passes = 10        // Each narrows the range 8 times, so the last has 7 digits right.
+const coarse_passes = 2  // After these, the range is within a quarter of the rate.
 
 // Gaps that differ by less than this factor may differ only by noise.
 const gap_tolerance = 1.25
@@ -22,24 +23,27 @@ data Trial {
 // Returns none if no rate is fast enough. Any other answer may still be due to noise.
 pub fn best_rate(records: [Record], least_delay: Int) -> Rate? {
   var best: F64? = none, low = 1.0, high = F64(max_rate)
-  for _ in 0..passes {
+  for pass in 0..passes {
     step = (high / low).pow(1.0 / F64(lanes))
     var rates = [0.0; lanes]
     for lane in 0..lanes { rates[lane] = low * step.powi(lane + 1) }
 
-    rate = rates[choose(try_rates(records, least_delay, rates)) else break]
+    trials = try_rates(records, least_delay, rates)
+    rate = rates[choose(trials, is_coarse: pass < coarse_passes) else break]
     (best, low, high) = (rate, rate / step, rate * step)
   }
 
   Rate.of(try (try best).round().to_int())
 }
 
-// The gap has false minima. At rates that are too low they're large, and at rates that are far too
-// high they're all about equal. So this takes the lowest rate that's fast enough and about the
-// best.
-fn choose(trials: [Trial]) -> Int? {
-  least_gap = try trials.filter(trial => not trial.is_too_slow).map(trial => trial.gap).min()
-  trials.find_where(trial => not trial.is_too_slow and trial.gap <= least_gap * gap_tolerance)
+// Returns the lowest rate whose gap is about the best. Far from the right rate the gap has false
+// minima, so its slope only counts once we're close.
+fn choose(trials: [Trial], is_coarse: Bool) -> Int? {
+  gaps =
+    trials.map(trial => if is_coarse or not trial.is_too_slow { trial.gap } else { F64.infinity() })
+  least = try gaps.min()
+  if least == F64.infinity() { return none }
+  gaps.find_where(gap => gap <= least * gap_tolerance)
 }
 
 // Raising the rate raises each residual in proportion to the bytes that its packet waited for. So
