@@ -292,3 +292,8 @@ test "a small queue that's flooded with packets of all sizes shows its rate" {
 
   expect is_near(fit(trace_of(link, seed, packets)).rate, 350_000, 1)
 }
+
+test "a flooded queue of two packets shows its depth beside outages" {
+  link = Profile { rate: 200_000, queue: 2500, outage_every: 3 * second, outage_length: second }
+  expect is_near(fit(trace_of(link, each(1..=5), evenly(9000, 1000, 1000))).queue, 2500, 20)
+}

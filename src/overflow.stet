@@ -9,6 +9,7 @@ const bins = 256  // Levels up to the highest delivered one are counted in this 
 
 // How much likelier a wall has to make the trace, as a natural logarithm.
 const min_evidence = 12.0
+const many_overflows = 10
 
 // After a loss, what the last delivered packet showed of the queue is trusted for this much longer.
 const sighting_lifetime = 100_000.0
@@ -160,16 +161,22 @@ fn find_wall(records: [Record], levels: [F64], jitter: F64, source: Source) -> W
 
   // Noise that let deliveries get above the wall may have put its losses as far below.
   noise = min(jitter + (top - edge) + source.staleness * edge, edge / 2.0)
+
+  // If a queue grows until something else is lost, then one loss is bound to be at its top. A tiny
+  // queue that's flooded gives little to compare with, but loses packet after packet above its top.
+  overflows = tallies[wall_bin..].sum(tally => tally.loss_runs)
+  is_certain =
+    (evidence >= min_evidence and overflows > 1) or tallies[bins].loss_runs >= many_overflows
   Wall {
     level: if wall_bin == bins { (top + least_above_top) / 2.0 } else { edge },
     evidence,
-    // If a queue grows until something else is lost, then one loss is bound to be at its top.
-    is_certain: evidence >= min_evidence and tallies[wall_bin..].sum(tally => tally.loss_runs) > 1,
+    is_certain,
     safe_level: F64(foot - 1) * bin_width - noise,
   }
 }
 
-// Returns the first bin of the lossier side, and the evidence that the two sides differ.
+// Returns the first bin of the lossier side, and the evidence that the two sides differ. Ties go to
+// the higher bin.
 fn best_split(tallies: [Tally], source: Source) -> (Int, F64)? {
   var whole = Tally {}, below = Tally {}, best: (Int, F64)? = none
   for tally in tallies { whole = whole.plus(tally) }
@@ -179,7 +186,7 @@ fn best_split(tallies: [Tally], source: Source) -> (Int, F64)? {
     above = whole.minus(below)
     evidence = below.log_likelihood() + above.log_likelihood() - whole.log_likelihood()
     needed = if bin == bins { source.needed_at_top } else { min_evidence }
-    if above.is_lossier_than(below) and evidence >= needed and evidence > (best?.1 else 0.0) {
+    if above.is_lossier_than(below) and evidence >= needed and evidence >= (best?.1 else 0.0) {
       best = (bin, evidence)
     }
   }
