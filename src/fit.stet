@@ -6,7 +6,7 @@ import ./outages
 import ./overflow
 import ./profile { Profile, QueueSize, Rate }
 import ./reordering
-import ./trace { Micros, Record, second }
+import ./trace { Micros, Record, all_arrived, second }
 
 // A base delay that's negative or longer than this means that the two clocks were set differently.
 const max_real_delay = 60 * second
@@ -18,6 +18,17 @@ pub data Diagnosis {
 
 // The records have to be in sending order.
 pub fn diagnose(records: [Record]) -> Diagnosis uses nothing {
+  // What the trace gives no evidence for is unknown.
+  claim if records.all(record => record.arrived is none) { result.profile == Profile {} }
+  claim if all_arrived(records) {
+    result.profile.queue is none
+      and result.profile.loss_end is none
+      and result.profile.outage_every is none
+      and result.profile.outage_length is none
+  }
+
+  claim if result.profile.rate is none { result.profile.queue is none }
+
   lateness = reordering.lateness(records)
   timing = bottleneck.estimate(records, lateness)
     else return Diagnosis { profile: Profile {}, causes: [] }

@@ -1,7 +1,7 @@
 // Tells outages from bursts of random loss. An outage is a run of losses that lasts a long time,
 // and has more packets than the trace's other bursts make believable.
 import ./profile { Period }
-import ./trace { Micros, Record }
+import ./trace { Micros, Record, all_arrived }
 
 const min_duration = 200_000
 const min_packets = 5
@@ -23,6 +23,7 @@ data Run { first: Size, last: Size, packets: Size }
 pub fn find(records: [Record], is_full: [Bool]) -> Outages {
   require is_full.size == records.size
   claim result.is_down.size == records.size
+  claim if all_arrived(records) { result.period is none and result.length is none }
 
   runs = loss_runs(records, is_full)
   longest_burst = longest_believable_burst(records, runs)
@@ -53,6 +54,7 @@ fn midpoint(records: [Record], at: Int) -> Int { (records[at - 1].sent + records
 
 fn loss_runs(records: [Record], is_full: [Bool]) -> List<Run> {
   require is_full.size == records.size
+  claim if all_arrived(records) { result.is_empty() }
 
   var runs = List<Run>(), open: Run? = none
   for at, record in records {

@@ -3,7 +3,7 @@
 // A packet's *level* is how long it spent at the bottleneck, or would have. A queue that overflows
 // shows as a *wall*: a level above which losses are much more common than below it.
 import ./bottleneck { Timing, micros_per_byte }
-import ./trace { Micros, PacketSize, Record }
+import ./trace { Micros, PacketSize, Record, all_arrived }
 
 const bins = 256  // Levels up to the highest delivered one are counted in this many bins.
 
@@ -37,6 +37,13 @@ data Wall {
 pub fn find(records: [Record], timing: Timing, lateness: [Micros]) -> Overflow {
   require timing.passages.size == records.size, lateness.size == records.size
   claim result.is_full.size == records.size
+  claim if all_arrived(records) { result.depth is none }
+
+  // A packet that needed more room than any delivered one had is always taken to have met a full
+  // queue.
+  claim every at in 0..records.size {
+    if needed_more_than_any_delivery(records, timing, at) { result.is_full[at] }
+  }
 
   // We go by whichever levels explain the losses better.
   jitter = F64(timing.jitter else 0)
@@ -59,8 +66,6 @@ pub fn find(records: [Record], timing: Timing, lateness: [Micros]) -> Overflow {
     unseen = F64(first_lost else 0) * micros_per_byte(timing.rate)
     first_lost = if record.arrived is none { first_lost else record.size } else { none }
 
-    // Even without a wall, a full queue explains a loss that needed more room than any delivery
-    // had.
     is_full.push(replayed[at] > top or levels[at] + unseen > safe_level)
     if record.arrived is none and not is_full[at] { explains_all = false }
   }
@@ -74,6 +79,17 @@ pub fn find(records: [Record], timing: Timing, lateness: [Micros]) -> Overflow {
   }
 
   Overflow { depth, is_full }
+}
+
+spec fn needed_more_than_any_delivery(records: [Record], timing: Timing, at: Int) -> Bool {
+  0 <= at < records.size
+    and timing.passages.size == records.size
+    and timing.passages[at].queued > 0.0
+    and every other in 0..records.size {
+      if records[other].arrived is not none {
+        timing.passages[at].queued > timing.passages[other].queued
+      }
+    }
 }
 
 // Adds to each replayed level the extra delay of the last packet that arrived in order.
@@ -101,6 +117,9 @@ fn seen_levels(records: [Record], timing: Timing, lateness: [Micros]) -> List<F6
 
 fn highest_delivered(records: [Record], levels: [F64]) -> F64 {
   require levels.size == records.size
+  claim identical(result, 0.0) or any at in 0..records.size {
+    records[at].arrived is not none and identical(result, levels[at])
+  }
 
   var top = 0.0
   for at, record in records {
@@ -137,6 +156,7 @@ fn n_log_n(n: Int) -> F64 {
 
 fn find_wall(records: [Record], levels: [F64], jitter: F64, source: Source) -> Wall? {
   require levels.size == records.size
+  claim if all_arrived(records) { result is none }
 
   top = highest_delivered(records, levels)
   if top == 0.0 { return none }
@@ -144,6 +164,10 @@ fn find_wall(records: [Record], levels: [F64], jitter: F64, source: Source) -> W
   // The extra bin is for levels above the top.
   var tallies = [Tally {}; bins + 1], least_above_top = F64.infinity()
   for at, record in records {
+    invariant if all_arrived(records) {
+      every tally in tallies { tally.loss_runs == 0 }
+    }
+
     level = levels[at]
     bin = if level > top { bins } else { (level / top * F64(bins)).to_int_clamped(0, bins - 1) }
     if level > top { least_above_top = min(least_above_top, level) }
@@ -178,8 +202,11 @@ fn find_wall(records: [Record], levels: [F64], jitter: F64, source: Source) -> W
 // Returns the first bin of the lossier side, and the evidence that the two sides differ. Ties go to
 // the higher bin.
 fn best_split(tallies: [Tally], source: Source) -> (Int, F64)? {
+  claim if tallies.all(tally => tally.loss_runs == 0) { result is none }
+
   var whole = Tally {}, below = Tally {}, best: (Int, F64)? = none
   for tally in tallies { whole = whole.plus(tally) }
+  if whole.loss_runs == 0 { return none }
 
   for bin in 1..tallies.size {
     below = below.plus(tallies[bin - 1])

@@ -113,6 +113,8 @@ pub fn Profile.outages_overlap(self) -> Bool {
 }
 
 pub fn encode(profile: Profile) -> List<u8> {
+  claim result.size <= 400
+
   var text = copy "{heading}\n".bytes
   for field in Field.all {
     text.extend(field.name)

@@ -23,6 +23,10 @@ pub data Record { sent: Micros, size: PacketSize, arrived: Micros? }
 // This is negative if the receiver's clock is far enough behind.
 pub fn Record.delay(self) -> Int? { (try @arrived) - @sent }
 
+pub spec fn all_arrived(records: [Record]) -> Bool {
+  every record in records { record.arrived is not none }
+}
+
 pub table Problem | message: Str {
   bad_send_time   | "expected a send time in whole microseconds, from 0 to 10^16"
   bad_size        | "expected a size from 1 to 65535 bytes"
