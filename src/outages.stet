@@ -6,8 +6,10 @@ import ./trace { Micros, Record, all_arrived }
 const min_duration = 200_000
 const min_packets = 5
 
-// A run is a burst if the trace was at least this likely to have one as long.
-const believable = 0.01
+// How many bursts we can expect to mistake for outages: a few in a thousand outages, or one in a
+// hundred traces.
+const mistakes_per_outage = 0.002
+const mistakes_per_trace = 0.01
 const max_rounds = 16
 
 pub data Outages {
@@ -31,7 +33,7 @@ pub fn find(records: [Record], is_full: [Bool]) -> Outages {
   var from = records.first()?.sent else 0, to = records.last()?.sent else 0
   var count = 0, downtime = 0
   for run in runs {
-    if not run.is_long(records) or F64(run.packets) <= longest_burst { continue }
+    if not run.is_outage(records, longest_burst) { continue }
     is_down[run.first..=run.last].fill(true)
 
     // One that the trace begins or ends in has no known length, so that time is left out.
@@ -69,8 +71,9 @@ fn loss_runs(records: [Record], is_full: [Bool]) -> List<Run> {
   runs
 }
 
-fn Run.is_long(self, records: [Record]) -> Bool {
-  @packets >= min_packets and records[@last].sent - records[@first].sent >= min_duration
+fn Run.is_outage(self, records: [Record], longest_burst: F64) -> Bool {
+  duration = records[@last].sent - records[@first].sent
+  duration >= min_duration and @packets >= min_packets and F64(@packets) > longest_burst
 }
 
 // In the two-state model, each further packet makes a burst rarer by the same factor. We estimate
@@ -79,15 +82,19 @@ fn longest_believable_burst(records: [Record], runs: [Run]) -> F64 {
   var longest = 0.0
   for _ in 0..max_rounds {
     // Starting with one burst of two packets gives a trace that has none an answer too.
-    var bursts = 1, packets = 2
+    var bursts = 1, packets = 2, outages = 0
     for run in runs {
-      if run.is_long(records) and F64(run.packets) > longest { continue }
-      bursts += 1
-      packets += run.packets
+      if run.is_outage(records, longest) {
+        outages += 1
+      } else {
+        bursts += 1
+        packets += run.packets
+      }
     }
 
     chance_of_going_on = 1.0 - F64(bursts) / F64(packets)
-    next = 1.0 + (believable / F64(bursts)).ln() / chance_of_going_on.ln()
+    mistakes = max(mistakes_per_outage * F64(outages), mistakes_per_trace)
+    next = 1.0 + (mistakes / F64(bursts)).ln() / chance_of_going_on.ln()
     if next <= longest { break }
     longest = next
   }

@@ -33,3 +33,10 @@ test "an outage at either end of the trace has no known length" {
   expect found.is_down.count(is_down => is_down) == 20
   expect found.period is none and found.length is none
 }
+
+// A trace this long could have one burst of 30 packets, but not 200 of them.
+test "short outages aren't absorbed by the bursts of a long trace" {
+  bursts = ".x.x.x.x.x.xx.xx.xx.xxx.xxx.xxxx.xxxxxx.xxxxxxxxx"
+  found = outages_in((bursts.repeat(10) + "." + "x".repeat(30)).repeat(200) + ".", gap: 20_000)
+  expect found.length == 600_000 and found.is_down.count(is_down => is_down) == 6000
+}
