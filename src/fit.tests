@@ -297,3 +297,26 @@ test "a flooded queue of two packets shows its depth beside outages" {
   link = Profile { rate: 200_000, queue: 2500, outage_every: 3 * second, outage_length: second }
   expect is_near(fit(trace_of(link, each(1..=5), evenly(9000, 1000, 1000))).queue, 2500, 20)
 }
+
+// Unlike our link, most routers free a packet's room only once all of it has been sent.
+fn through_router(packets: [Packet], micros_per_byte: Int, room: Int) -> List<Record> {
+  var records = List<Record>(), waiting = List<(Int, Int)>()
+  for packet in packets {
+    waiting.retain(((leaves, _)) => leaves > packet.sent)
+    var arrived: Micros? = none
+    if waiting.sum(((_, size)) => size) + packet.size <= room {
+      leaves = (waiting.last()?.0 else packet.sent) + packet.size * micros_per_byte
+      waiting.push((leaves, packet.size))
+      arrived = leaves
+    }
+
+    records.push(Record { sent: packet.sent, size: packet.size, arrived })
+  }
+
+  records
+}
+
+test "a queue that frees a whole packet at a time has no random loss" {
+  found = diagnose(through_router(game(30, each(1..=10)), 22, each(3800, 5200, 6700, 40_000)))
+  expect found.causes.has(:queue) and not found.causes.has(:random)
+}

@@ -46,11 +46,11 @@ pub fn find(records: [Record], timing: Timing, lateness: [Micros]) -> Overflow {
   }
 
   // We go by whichever levels explain the losses better.
-  jitter = F64(timing.jitter else 0)
+  blur = level_blur(records, timing)
   replayed = timing.passages.map(passage => passage.queued)
   seen = seen_levels(records, timing, lateness)
-  replayed_wall = find_wall(records, replayed, jitter, :replayed)
-  seen_wall = find_wall(records, seen, jitter, :seen)
+  replayed_wall = find_wall(records, replayed, blur, :replayed)
+  seen_wall = find_wall(records, seen, blur, :seen)
   is_seen_better = (seen_wall?.evidence else 0.0) > (replayed_wall?.evidence else 0.0)
   (wall, levels) = if is_seen_better {
     (seen_wall, seen[..])
@@ -90,6 +90,13 @@ spec fn needed_more_than_any_delivery(records: [Record], timing: Timing, at: Int
         timing.passages[at].queued > timing.passages[other].queued
       }
     }
+}
+
+// How far a level can be from what the queue counted. Most routers free a packet's room only once
+// all of it has been sent.
+fn level_blur(records: [Record], timing: Timing) -> F64 {
+  largest = records.max_by(record => record.size)?.size else 0
+  F64(timing.jitter else 0) + F64(largest) * micros_per_byte(timing.rate)
 }
 
 // Adds to each replayed level the extra delay of the last packet that arrived in order.
@@ -154,7 +161,7 @@ fn n_log_n(n: Int) -> F64 {
   if n == 0 { 0.0 } else { F64(n) * F64(n).ln() }
 }
 
-fn find_wall(records: [Record], levels: [F64], jitter: F64, source: Source) -> Wall? {
+fn find_wall(records: [Record], levels: [F64], blur: F64, source: Source) -> Wall? {
   require levels.size == records.size
   claim if all_arrived(records) { result is none }
 
@@ -184,7 +191,7 @@ fn find_wall(records: [Record], levels: [F64], jitter: F64, source: Source) -> W
   while best_split(tallies[..foot], source) is some((lower, _)) { foot = lower }
 
   // Noise that let deliveries get above the wall may have put its losses as far below.
-  noise = min(jitter + (top - edge) + source.staleness * edge, edge / 2.0)
+  noise = min(blur + (top - edge) + source.staleness * edge, edge / 2.0)
 
   // If a queue grows until something else is lost, then one loss is bound to be at its top. A tiny
   // queue that's flooded gives little to compare with, but loses packet after packet above its top.
