@@ -320,3 +320,43 @@ test "a queue that frees a whole packet at a time has no random loss" {
   found = diagnose(through_router(game(30, each(1..=10)), 22, each(3800, 5200, 6700, 40_000)))
   expect found.causes.has(:queue) and not found.causes.has(:random)
 }
+
+// The queue holds half a millisecond, which the jitter hides.
+const shallow_queue = Profile { jitter: 15_000, rate: 60_000_000, queue: 4000 }
+
+// Each packet gets its own jitter, so one's delay says nothing about the next one's.
+fn scattered(link: Profile, seed: Int, packets: [Packet]) -> List<Record> {
+  var rng = random.new(seed)
+  trace_of(Profile { ..link, jitter: 0 }, seed, packets).map(record => Record {
+    ..record,
+    arrived: record.arrived.map(time => time + rng.between(0, link.jitter else 0)),
+  })
+}
+
+fn to_whole_milliseconds(records: [Record]) -> List<Record> {
+  records.map(record => Record {
+    ..record,
+    sent: record.sent / 1000 * 1000,
+    arrived: record.arrived.map(time => time / 1000 * 1000),
+  })
+}
+
+test "overflows of a queue that's too shallow to show in the delays aren't random loss" {
+  seed = each(1..=10)
+  records = scattered(shallow_queue, seed, game(30, seed))
+  found = diagnose(each(records, to_whole_milliseconds(records)))
+  expect found.causes.has(:queue) and not found.causes.has(:random)
+  expect found.profile.rate is none and found.profile.loss_start == 0
+}
+
+test "random loss is recovered beside a queue that's too shallow to show, or with no queue" {
+  link = Profile { ..each(shallow_queue, Profile {}), loss_start: 20_000, loss_end: 400_000 }
+  fitted = fit(scattered(link, 1, game(300, 1)))
+  expect is_near(fitted.loss_start, 20_000, 15) and is_near(fitted.loss_end, 400_000, 15)
+}
+
+test "random losses during downloads aren't put down to a queue that isn't there" {
+  link = Profile { jitter: 15_000, loss_start: 20_000, loss_end: 400_000 }
+  seed = each(1..=10)
+  expect not diagnose(scattered(link, seed, game(30, seed))).causes.has(:queue)
+}

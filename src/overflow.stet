@@ -9,10 +9,15 @@ const bins = 256  // Levels up to the highest delivered one are counted in this 
 
 // How much likelier a wall has to make the trace, as a natural logarithm.
 const min_evidence = 12.0
+const min_suspicion = 8.0  // For a wall that only keeps losses out of the random ones.
 const many_overflows = 10
 
 // After a loss, what the last delivered packet showed of the queue is trusted for this much longer.
 const sighting_lifetime = 100_000.0
+
+// If the rate is unknown, we guess that it's this many times the sender's average. A low guess is
+// the safer one, since a high one would drain in the middle of an overflow.
+const guessed_speedup = 4.0
 
 pub data Overflow {
   depth: F64?,          // In microseconds.
@@ -21,11 +26,16 @@ pub data Overflow {
 
 // Replayed levels are free of jitter, so any loss above the highest delivery suggests a wall. Seen
 // ones include other people's traffic and don't need the rate, but the queue may have risen since
-// the last delivery, by a share of its depth that we call their staleness.
-table Source | needed_at_top: F64 | staleness: F64 {
-  replayed   | 0.0                | 0.0
-  seen       | min_evidence       | 0.1
+// the last delivery, by a share of its depth that we call their staleness. Guessed levels are for a
+// queue that's too shallow to show in the delays, and go only by how densely packets were sent.
+table Source | needed: F64   | needed_at_top: F64 | staleness: F64 {
+  replayed   | min_evidence  | 0.0                | 0.0
+  seen       | min_evidence  | min_evidence       | 0.1
+  guessed    | min_suspicion | min_suspicion      | 0.5
 }
+
+// Each packet's level by one source, and the wall that they show.
+data Reading { levels: List<F64>, wall: Wall? }
 
 data Wall {
   level: F64,
@@ -45,19 +55,12 @@ pub fn find(records: [Record], timing: Timing, lateness: [Micros]) -> Overflow {
     if needed_more_than_any_delivery(records, timing, at) { result.is_full[at] }
   }
 
-  // We go by whichever levels explain the losses better.
-  blur = level_blur(records, timing)
-  replayed = timing.passages.map(passage => passage.queued)
-  seen = seen_levels(records, timing, lateness)
-  replayed_wall = find_wall(records, replayed, blur, :replayed)
-  seen_wall = find_wall(records, seen, blur, :seen)
-  is_seen_better = (seen_wall?.evidence else 0.0) > (replayed_wall?.evidence else 0.0)
-  (wall, levels) = if is_seen_better {
-    (seen_wall, seen[..])
-  } else {
-    (replayed_wall, replayed[..])
-  }
-
+  // We go by whichever levels explain the losses best. A guess that shows a wall counts either way,
+  // since jitter can hide some of a shallow queue's overflows from the others.
+  guess = guessed_reading(records, timing)
+  measured = best_measurement(records, timing, lateness)
+  Reading { levels, wall } = if guess.is_better_than(measured) { guess } else { measured }
+  replayed = replayed_levels(timing)
   top = highest_delivered(records, replayed)
   safe_level = wall?.safe_level else F64.infinity()
   var is_full = List<Bool>(), first_lost: PacketSize? = none, explains_all = true
@@ -66,7 +69,7 @@ pub fn find(records: [Record], timing: Timing, lateness: [Micros]) -> Overflow {
     unseen = F64(first_lost else 0) * micros_per_byte(timing.rate)
     first_lost = if record.arrived is none { first_lost else record.size } else { none }
 
-    is_full.push(replayed[at] > top or levels[at] + unseen > safe_level)
+    is_full.push(replayed[at] > top or levels[at] + unseen > safe_level or guess.is_full(at))
     if record.arrived is none and not is_full[at] { explains_all = false }
   }
 
@@ -92,12 +95,46 @@ spec fn needed_more_than_any_delivery(records: [Record], timing: Timing, at: Int
     }
 }
 
+fn best_measurement(records: [Record], timing: Timing, lateness: [Micros]) -> Reading {
+  require timing.passages.size == records.size, lateness.size == records.size
+  claim if all_arrived(records) { result.wall is none }
+
+  blur = level_blur(records, timing)
+  replayed = Reading.new(records, replayed_levels(timing), blur, :replayed)
+  seen = Reading.new(records, seen_levels(records, timing, lateness), blur, :seen)
+  if seen.is_better_than(replayed) { seen } else { replayed }
+}
+
+// Returns an empty reading if the rate is known.
+fn guessed_reading(records: [Record], timing: Timing) -> Reading {
+  claim if all_arrived(records) { result.wall is none }
+
+  if timing.rate is not none { return Reading { levels: [], wall: none } }
+  Reading.new(records, guessed_levels(records), 0.0, :guessed)
+}
+
+fn Reading.new(records: [Record], take levels: List<F64>, blur: F64, source: Source) -> Reading {
+  require levels.size == records.size
+  claim if all_arrived(records) { result.wall is none }
+
+  wall = find_wall(records, levels, blur, source)
+  Reading { levels, wall }
+}
+
+fn Reading.is_better_than(self, other: Reading) -> Bool {
+  (@wall?.evidence else 0.0) > (other.wall?.evidence else 0.0)
+}
+
+fn Reading.is_full(self, at: Size) -> Bool { @wall is some(wall) and @levels[at] > wall.safe_level }
+
 // How far a level can be from what the queue counted. Most routers free a packet's room only once
 // all of it has been sent.
 fn level_blur(records: [Record], timing: Timing) -> F64 {
   largest = records.max_by(record => record.size)?.size else 0
   F64(timing.jitter else 0) + F64(largest) * micros_per_byte(timing.rate)
 }
+
+fn replayed_levels(timing: Timing) -> List<F64> { timing.passages.map(passage => passage.queued) }
 
 // Adds to each replayed level the extra delay of the last packet that arrived in order.
 fn seen_levels(records: [Record], timing: Timing, lateness: [Micros]) -> List<F64> {
@@ -117,6 +154,24 @@ fn seen_levels(records: [Record], timing: Timing, lateness: [Micros]) -> List<F6
     } else if lateness[at] == 0 {
       (excess, lost_since) = (timing.passages[at].excess, none)
     }
+  }
+
+  levels
+}
+
+// How long each packet would have waited at the guessed rate, if none were lost. Its own size is
+// left out, since radio noise also loses more of the large ones.
+fn guessed_levels(records: [Record]) -> List<F64> {
+  claim result.size == records.size
+
+  span = (records.last()?.sent else 0) - (records.first()?.sent else 0)
+  per_byte = F64(span) / F64(records.sum(record => record.size)) / guessed_speedup
+  var levels = List<F64>(), now = 0, backlog = 0.0
+  for record in records {
+    backlog = max(backlog - F64(record.sent - now), 0.0)
+    now = record.sent
+    levels.push(backlog)
+    backlog += F64(record.size) * per_byte
   }
 
   levels
@@ -219,7 +274,7 @@ fn best_split(tallies: [Tally], source: Source) -> (Int, F64)? {
     below = below.plus(tallies[bin - 1])
     above = whole.minus(below)
     evidence = below.log_likelihood() + above.log_likelihood() - whole.log_likelihood()
-    needed = if bin == bins { source.needed_at_top } else { min_evidence }
+    needed = if bin == bins { source.needed_at_top } else { source.needed }
     if above.is_lossier_than(below) and evidence >= needed and evidence >= (best?.1 else 0.0) {
       best = (bin, evidence)
     }
