@@ -9,8 +9,7 @@ import ./trace { Micros, Record }
 
 // A rate counts as seen once it explains more delay than noise could, for this many packets.
 const min_witnesses = 4
-const rounding_error = 2.0  // In microseconds, between two packets' times.
-const max_drift = 0.0005    // Between two clocks. It's the most that NTP will correct.
+const max_drift = 0.0005  // Between two clocks. It's the most that NTP will correct.
 
 pub data Timing {
   rate: Rate?,
@@ -33,7 +32,8 @@ pub fn estimate(records: [Record], lateness: [Micros]) -> Timing? {
   least_delay = try records.filter_map(record => record.delay()).min()
   replayed = replayed_timing(records, lateness, least_delay)
 
-  if spacing.estimate(records, lateness) is some(spaced) and has_lost_track(replayed, spaced) {
+  if spacing.estimate(records, lateness) is some(spaced)
+      and has_lost_track(records, replayed, spaced) {
     floor = least_idle_residual(records, least_delay, spaced.rate)
     return Timing {
       ..timing_at(records, lateness, least_delay, spaced.rate, floor),
@@ -50,8 +50,29 @@ fn replayed_timing(records: [Record], lateness: [Micros], least_delay: Int) -> T
 }
 
 // A replay that has lost track of the queue leaves far more noise than the gaps show.
-fn has_lost_track(replayed: Timing?, spaced: Spacing) -> Bool {
-  F64(replayed?.jitter else return true) > 2.0 * F64(spaced.jitter) + rounding_error
+fn has_lost_track(records: [Record], replayed: Timing?, spaced: Spacing) -> Bool {
+  timing = replayed else return true
+  F64(timing.jitter else return true) > 2.0 * F64(spaced.jitter) + rounding_error(records, timing)
+}
+
+// How far rounding can move the difference between two packets' delays. Round times that the replay
+// explains exactly weren't rounded.
+fn rounding_error(records: [Record], timing: Timing) -> F64 {
+  unexplained = timing.passages.max_by(passage => passage.excess)?.excess else 0.0
+  2.0 * max(min(F64(clock_tick(records)), unexplained), 1.0)
+}
+
+// Many programs log whole milliseconds. Returns 0 if no two arrival times differ.
+fn clock_tick(records: [Record]) -> Int {
+  var tick = 0, previous: Micros? = none
+  for record in records {
+    arrived = record.arrived else continue
+    tick = tick.gcd((arrived - (previous else arrived)).abs())
+    previous = arrived
+    if tick == 1 { break }
+  }
+
+  tick
 }
 
 // Returns what the least residual would be if no packet had waited for another.
@@ -114,7 +135,7 @@ fn stands_out_from_noise(records: [Record], timing: Timing) -> Bool {
     if record.arrived is not none { quickest = min(quickest, timing.passages[at].queued) }
   }
 
-  bar = quickest + 2.0 * F64(jitter) + rounding_error
+  bar = quickest + 2.0 * F64(jitter) + rounding_error(records, timing)
   per_byte = micros_per_byte(timing.rate)
   var witnesses = 0, busy_since = 0
   for at, record in records {

@@ -360,3 +360,19 @@ test "random losses during downloads aren't put down to a queue that isn't there
   seed = each(1..=10)
   expect not diagnose(scattered(link, seed, game(30, seed))).causes.has(:queue)
 }
+
+test "a clock that counts milliseconds doesn't round the rate" {
+  link = Profile { delay: 20_000, jitter: each(1000, 2000), rate: 2_000_000, queue: 40_000 }
+  seed = each(1..=10)
+  expect is_near(
+    fit(to_whole_milliseconds(trace_of(link, seed, game(30, seed)))).rate,
+    2_000_000,
+    1,
+  )
+}
+
+test "a clock's rounding isn't taken for a very fast bottleneck" {
+  link = Profile { delay: 20_000, rate: 12_700_000, queue: 4400 }
+  rate = fit(to_whole_milliseconds(trace_of(link, 1, game(30, each(1..=10))))).rate
+  expect rate is none or is_near(rate, 12_700_000, 25)
+}
