@@ -144,3 +144,20 @@ test "fates stay the same from one version to the next" {
     :lost(:queue),
   ]
 }
+
+test "a condition is left out if any part of it is unknown" {
+  (partly_unknown, without) = each(
+    (Profile { ..lossy, delay: none }, Profile { ..lossy, delay: 0 }),
+    (Profile { ..lossy, jitter: none }, Profile { ..lossy, jitter: 0 }),
+    (Profile { ..lossy, queue: none }, Profile { ..lossy, queue: max_queue }),
+    (Profile { ..lossy, outage_every: none }, Profile { ..lossy, outage_length: 0 }),
+    (Profile { ..lossy, outage_length: none }, Profile { ..lossy, outage_length: 0 }),
+    (Profile { ..lossy, loss_start: none }, Profile { ..lossy, loss_start: 0 }),
+    (Profile { ..lossy, loss_end: none }, Profile { ..lossy, loss_start: 0 }),
+    (Profile { ..lossy, reorder: none }, Profile { ..lossy, reorder: 0 }),
+    (Profile { ..lossy, reorder_delay: none }, Profile { ..lossy, reorder: 0 }),
+  )
+  packets = evenly(100, 500, 100)
+  expect fates_of(partly_unknown, 1, packets) == fates_of(without, 1, packets)
+  expect fates_of(partly_unknown, 1, packets) != fates_of(lossy, 1, packets)
+}
