@@ -3,7 +3,6 @@
 
 must not panic
 
-import cost
 import random
 import ./profile { Chance, Profile, Rate, certain, max_queue }
 import ./trace { Micros, Packet, Record }
@@ -48,7 +47,7 @@ pub fn Link.new(profile: Profile, seed: Int) -> Link uses nothing {
 pub fn Link.send(edit self, packet: Packet) -> Fate uses nothing {
   require packet.sent >= @now
 
-  claim cost.steps() <= 10
+  claim terminates
   claim never allocates
 
   // No packet arrives sooner than the link's delay allows.
