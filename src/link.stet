@@ -5,7 +5,7 @@ must not panic
 
 import random
 import ./profile { Chance, Profile, Rate, certain, max_queue }
-import ./trace { Micros, Packet, Record }
+import ./trace { Micros, Packet, Record, max_time }
 
 // The backlog is counted in millionths of a bit, so a rate in bits per second is exactly what
 // drains in a microsecond, and no rounding error builds up.
@@ -41,6 +41,8 @@ pub type Link {
 
 // The link leaves out any condition that the profile doesn't know every part of.
 pub fn Link.new(profile: Profile, seed: Int) -> Link uses nothing {
+  claim result.profile == profile and result.backlog == 0
+
   Link { profile, seed, rng: random.new(seed) }
 }
 
@@ -49,6 +51,26 @@ pub fn Link.send(edit self, packet: Packet) -> Fate uses nothing {
 
   claim terminates
   claim never allocates
+
+  claim @profile == old @profile and @now == packet.sent
+
+  // A lost packet takes no room in the queue, and a delivered one takes exactly its size.
+  spec ahead = (old self).backlog_at(packet.sent)
+  claim if succeeds {
+    is_queued = result is :arrived(_) and @profile.rate is not none
+    @backlog == ahead + if is_queued { packet.size * microbits_per_byte } else { 0 }
+  }
+
+  // So no later packet waits longer, or finds less room, because of one that was lost.
+  claim if succeeds and result is :lost(_) {
+    every later in packet.sent..=max_time { @backlog_at(later) == (old self).backlog_at(later) }
+  }
+
+  // No packet arrives before the bottleneck could have sent it, and all that was ahead of it.
+  claim if succeeds and result is :arrived(time) and @profile.rate is some(rate) {
+    (time - (@profile.delay else 0) - packet.sent) * rate
+      >= ahead + packet.size * microbits_per_byte
+  }
 
   // No packet arrives sooner than the link's delay allows.
   claim if succeeds and result is :arrived(time) { time >= packet.sent + (@profile.delay else 0) }
@@ -89,11 +111,15 @@ pub fn Link.send(edit self, packet: Packet) -> Fate uses nothing {
   :arrived(Micros.of(@last_arrival + hold) else fail Overrun.time)
 }
 
+// What the bottleneck will still have to send at a later time, if no more packets come.
+spec fn Link.backlog_at(self, time: Int) -> Int {
+  max(@backlog - (@profile.rate else 0) * (time - @now), 0)
+}
+
 spec fn Link.would_overflow(self, packet: Packet) -> Bool {
-  rate = @profile.rate else return false
   size = @profile.queue else return false
-  left = max(@backlog - rate * (packet.sent - @now), 0)
-  left + packet.size * microbits_per_byte > size * microbits_per_byte
+  @profile.rate is not none
+    and @backlog_at(packet.sent) + packet.size * microbits_per_byte > size * microbits_per_byte
 }
 
 fn next_is_in_burst(profile: Profile, is_in_burst: Bool, bits: u64) -> Bool {

@@ -1,5 +1,4 @@
 import ./samples { evenly, fates_of }
-import ./trace { max_time }
 
 fn arrivals(fates: [Fate]) -> List<Int> {
   fates.filter_map(fate => if fate is :arrived(time) { time } else { none })
@@ -40,6 +39,40 @@ test "the bottleneck agrees with a plain queue" (steps: List<(u8, u8)>, queue: u
       expect fate == :arrived(now + waiting.size)
     }
   }
+}
+
+type SlowRate = Int where 1 <= it <= 100_000_000
+
+// The plain version keeps the time at which the bottleneck will be free, multiplied by the rate.
+test "the queue is kept at any rate, beside outages and random losses" (
+  steps: List<(u16, u8)>,
+  rate: SlowRate,
+  queue: u16,
+  seed: Int,
+) {
+  profile = Profile { ..lossy, rate, queue: Int(queue) % 1000, delay: 0, jitter: 0, reorder: 0 }
+  var link = Link.new(profile, seed), now = 0, free_at = 0
+  for (gap, extra) in steps {
+    now += gap
+    size = 1 + Int(extra)
+    done_at = max(free_at, now * rate) + size * 8_000_000
+    fits = done_at - now * rate <= Int(queue) % 1000 * 8_000_000
+    match link.send(Packet { sent: now, size }) {
+      :arrived(time) => {
+        expect fits and time == done_at.ceil_div(rate)
+        free_at = done_at
+      }
+      :lost(:queue) => expect not fits
+      :lost(:random) => expect fits
+      :lost(:outage) => {}
+    }
+  }
+}
+
+test "a queue of unknown size holds 500 GB, and refuses more" {
+  var link = Link { ..Link.new(Profile { rate: 1_000_000 }, 1), backlog: max_backlog - 8_000_000 }
+  expect link.send(Packet { sent: 0, size: 1 }) == :arrived(4_000_000_000_000)
+  expect link.send(Packet { sent: 0, size: 1 }) fails Overrun.backlog
 }
 
 test "jitter covers its range, and keeps the order" {
