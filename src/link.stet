@@ -18,6 +18,9 @@ pub type Loss = queue | outage | random
 pub type Fate = arrived(Micros) | lost(Loss)
 
 pub fn Fate.record_of(self, packet: Packet) -> Record {
+  claim result.sent == packet.sent and result.size == packet.size
+  claim if self is :arrived(time) { result.arrived == time } else { result.arrived is none }
+
   arrived: Micros? = if self is :arrived(time) { time } else { none }
   Record { sent: packet.sent, size: packet.size, arrived }
 }
@@ -41,7 +44,7 @@ pub type Link {
 
 // The link leaves out any condition that the profile doesn't know every part of.
 pub fn Link.new(profile: Profile, seed: Int) -> Link uses nothing {
-  claim result.profile == profile and result.backlog == 0
+  claim result.profile == profile and result.backlog == 0 and result.last_arrival == 0
 
   Link { profile, seed, rng: random.new(seed) }
 }
@@ -90,6 +93,31 @@ pub fn Link.send(edit self, packet: Packet) -> Fate uses nothing {
     }
   }
 
+  // Nor is any delay that the profile doesn't give. A packet that isn't held back arrives with its
+  // own jitter, or with the one before it.
+  claim if succeeds {
+    if result is :arrived(time) {
+      soonest = @soonest_arrival()
+      hold = if (@profile.reorder else 0) > 0 { @profile.reorder_delay else 0 } else { 0 }
+      max(soonest, old @last_arrival) <= @last_arrival
+        and @last_arrival <= max(soonest + (@profile.jitter else 0), old @last_arrival)
+        and (time == @last_arrival or time == @last_arrival + hold)
+    } else {
+      @last_arrival == old @last_arrival
+    }
+  }
+
+  // A packet is refused only if it could arrive too late, or would overfill a queue of unknown
+  // size.
+  claim if fails Overrun.time {
+    latest = @soonest_arrival() + (@profile.jitter else 0)
+    max(latest, old @last_arrival) + (@profile.reorder_delay else 0) > max_time
+  }
+
+  claim if fails Overrun.backlog {
+    @profile.queue is none and ahead + packet.size * microbits_per_byte > max_backlog
+  }
+
   claim if @profile == Profile {} and (old @last_arrival) <= packet.sent {
     succeeds and result == :arrived(packet.sent)
   }
@@ -114,6 +142,12 @@ pub fn Link.send(edit self, packet: Packet) -> Fate uses nothing {
 // What the bottleneck will still have to send at a later time, if no more packets come.
 spec fn Link.backlog_at(self, time: Int) -> Int {
   max(@backlog - (@profile.rate else 0) * (time - @now), 0)
+}
+
+// When the last byte in the queue would arrive, with no jitter or reordering.
+spec fn Link.soonest_arrival(self) -> Int {
+  wait = if @profile.rate is some(rate) { @backlog.ceil_div(rate) } else { 0 }
+  @now + wait + (@profile.delay else 0)
 }
 
 spec fn Link.would_overflow(self, packet: Packet) -> Bool {

@@ -91,6 +91,12 @@ test "the longest pause drains the fastest link, and a later arrival is refused"
   expect fates_of(profile, 1, evenly(2, max_time, 100)) fails Overrun.time
 }
 
+test "a packet that would be held past the last time is refused" {
+  profile = Profile { reorder: certain, reorder_delay: max_time }
+  expect fates_of(profile, 1, evenly(1, 1, 100)) == [:arrived(max_time)]
+  expect fates_of(profile, 1, evenly(2, 1, 100)) fails Overrun.time
+}
+
 // Returns the length of each run of losses.
 fn loss_runs(fates: [Fate]) -> List<Int> {
   var runs = List<Int>()
@@ -128,6 +134,11 @@ test "outages go by time, whatever the traffic" {
 
   expect 4600 <= loss_runs(dense).sum() <= 5400
   for at, fate in fates_of(profile, 1, evenly(5000, 10, 100)) { expect fate == dense[at * 10] }
+}
+
+test "an outage as long as its period never ends" (seed: Int) {
+  fates = fates_of(Profile { outage_every: 7, outage_length: 7 }, seed, evenly(20, 1, 100))
+  expect fates.all(fate => fate is :lost(:outage))
 }
 
 test "a held packet is late by the reordering delay, and holds up no others" {
