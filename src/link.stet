@@ -52,8 +52,11 @@ pub fn Link.new(profile: Profile, seed: Int) -> Link uses nothing {
 pub fn Link.send(edit self, packet: Packet) -> Fate uses nothing {
   require packet.sent >= @now
 
+  // The work is constant. `never panics` rules out recursion, and link.tests rules out loops.
   claim terminates
+  claim never panics
   claim never allocates
+  claim random.Rng.next.calls.size <= 5 and random.stream.calls.size <= 1
 
   claim @profile == old @profile and @now == packet.sent
 

@@ -205,3 +205,16 @@ test "a condition is left out if any part of it is unknown" {
   expect fates_of(partly_unknown, 1, packets) == fates_of(without, 1, packets)
   expect fates_of(partly_unknown, 1, packets) != fates_of(lossy, 1, packets)
 }
+
+const source: [u8] = embed "link.stet"
+const outside_names = ascii_set_where(c => c is not 'a'..='z' | '0'..='9' | '_')
+
+// `claim terminates` would allow a loop over the queue or over a pause. test/work.sh counts the
+// instructions, and so also sees a loop in another module.
+test "the link has no loop" {
+  for line in source.utf8_lossy().lines() {
+    for word in line.cut_text("//").0.split_in(outside_names) {
+      expect not ["for", "while", "loop"].has(word)
+    }
+  }
+}
