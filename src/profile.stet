@@ -3,6 +3,8 @@
 
 must not panic
 
+part proofs/profile
+
 import ./trace { Micros, max_time }
 
 const heading = "badnet-profile 1"
@@ -92,6 +94,13 @@ pub fn Profile.get(self, field: Field) -> Int? {
 }
 
 fn Profile.set(edit self, field: Field, value: Int) {
+  claim succeeds == (field.least <= value <= field.most)
+  claim if succeeds {
+    every other: Field {
+      @get(other) == if other == field { some(value) } else { (old self).get(other) }
+    }
+  }
+
   if value < field.least or value > field.most { fail Invalid.bad_value(field) }
 
   match field {
@@ -112,11 +121,20 @@ pub fn Profile.outages_overlap(self) -> Bool {
   @outage_every is some(period) and @outage_length is some(length) and length > period
 }
 
+// What's saved reads back exactly, unless its outages are longer than their period.
+pub proof fn reads_back(profile: Profile) {
+  require not profile.outages_overlap()
+  claim decode(encode(profile)) == profile by { lines_read_back(profile, Field.all.size, []) }
+}
+
 pub fn encode(profile: Profile) -> List<u8> {
   claim result.size <= 400
+  claim result == saved_text(profile, Field.all.size)
 
   var text = copy "{heading}\n".bytes
-  for field in Field.all {
+  for done, field in Field.all {
+    invariant text == saved_text(profile, done)
+
     text.extend(field.name)
     text.push(' ')
     if profile.get(field) is some(value) {
@@ -132,12 +150,35 @@ pub fn encode(profile: Profile) -> List<u8> {
 }
 
 pub fn decode(text: [u8]) -> Profile {
+  claim every saved: Profile {
+    if text.line_list() == saved_lines(saved, Field.all.size) and not saved.outages_overlap() {
+      succeeds and result == saved
+    }
+  }
+
   lines = text.lines()
   first = lines.first() else fail Invalid.not_a_profile
   if first.trim() != heading.bytes { fail Invalid.not_a_profile }
 
   var profile = Profile {}, seen = List<Field>()
   for at in 1..lines.size {
+    invariant every saved: Profile {
+      if text.line_list() == saved_lines(saved, Field.all.size) {
+        every field: Field {
+          seen.has(field) == (Int(field) < at - 1)
+            and profile.get(field) == if Int(field) < at - 1 { saved.get(field) } else { none }
+        }
+      }
+    }
+
+    prove every saved: Profile {
+      if text.line_list() == saved_lines(saved, Field.all.size) {
+        reads_as(lines[at], Field.all[at - 1], saved.get(Field.all[at - 1]))
+      }
+    } by {
+      field_reads_back(saved, Field.all[at - 1])
+    }
+
     words = lines[at].cut('#').0.words().list()
     if words.is_empty() { continue }
     [name, value] = words else fail Invalid.bad_line(at + 1)
@@ -154,6 +195,38 @@ pub fn decode(text: [u8]) -> Profile {
     if not seen.has(field) { fail Invalid.missing(field) }
   }
 
+  prove every saved: Profile {
+    if text.line_list() == saved_lines(saved, Field.all.size) { profile == saved }
+  } by {
+    same_fields(profile, saved)
+  }
+
   if profile.outages_overlap() { fail Invalid.outages_overlap }
   profile
+}
+
+// The heading and the first `count` fields, as they're saved.
+spec fn saved_text(profile: Profile, count: Int) -> [u8] {
+  require 0 <= count <= Field.all.size
+
+  if count == 0 { return heading.bytes + ['\n'] }
+  saved_text(profile, count - 1) + field_line(profile, Field.all[count - 1]) + ['\n']
+}
+
+spec fn saved_lines(profile: Profile, count: Int) -> List<List<u8>> {
+  require 0 <= count <= Field.all.size
+  claim result.size == count + 1 and result[0] == heading.bytes
+  claim every at in 1..result.size { result[at] == field_line(profile, Field.all[at - 1]) }
+
+  if count == 0 { return [heading.bytes] }
+  saved_lines(profile, count - 1) + [field_line(profile, Field.all[count - 1])]
+}
+
+spec fn field_line(profile: Profile, field: Field) -> [u8] {
+  opaque
+  field.name.bytes + [' '] + value_text(profile.get(field))
+}
+
+spec fn value_text(value: Int?) -> [u8] {
+  if value is some(number) { signed_decimal(number) } else { "unknown".bytes }
 }
