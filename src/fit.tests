@@ -195,6 +195,22 @@ test "outages are recovered, and aren't counted as random loss" {
   expect is_near(fitted.loss_start, 20_000, 15) and is_near(fitted.loss_end, 400_000, 15)
 }
 
+test "a trace that ends in its only outage, with a large packet, gives no length for it" {
+  link = Profile { delay: 20_000, jitter: 1000, rate: 2_000_000 }
+  records = trace_of(link, 1, evenly(30, 0, 200) + evenly(200, 20_000, 200)[1..])
+  lost = evenly(100, 20_000, 200) + [Packet { sent: 2 * second, size: 9000 }]
+  found = diagnose(
+    records + lost.map(packet => Record {
+      sent: packet.sent + 4 * second,
+      size: packet.size,
+      arrived: none,
+    })
+  )
+  expect found.causes.last() == some(some(Loss.queue))
+    and found.causes.count(loss => loss == :outage) == 100
+  expect found.profile.outage_every is none and found.profile.outage_length is none
+}
+
 test "bursts on sparse traffic aren't taken for outages" {
   fitted = fit(
     trace_of(

@@ -29,6 +29,8 @@ pub fn find(records: [Record], is_full: [Bool]) -> Outages {
 
   runs = loss_runs(records, is_full)
   longest_burst = longest_believable_burst(records, runs)
+  first_delivery = records.find_where(record => record.arrived is not none) else records.size
+  last_delivery = records.find_last_where(record => record.arrived is not none) else 0
   var is_down = List.filled(records.size, false)
   var from = records.first()?.sent else 0, to = records.last()?.sent else 0
   var count = 0, downtime = 0
@@ -37,9 +39,9 @@ pub fn find(records: [Record], is_full: [Bool]) -> Outages {
     is_down[run.first..=run.last].fill(true)
 
     // One that the trace begins or ends in has no known length, so that time is left out.
-    if run.first == 0 {
+    if run.first < first_delivery {
       from = records[run.last].sent
-    } else if run.last == records.size - 1 {
+    } else if run.last > last_delivery {
       to = records[run.first].sent
     } else {
       count += 1

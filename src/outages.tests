@@ -34,6 +34,12 @@ test "an outage at either end of the trace has no known length" {
   expect found.period is none and found.length is none
 }
 
+test "an outage at either end isn't measured, even if the end packet met a full queue" {
+  found = outages_in(each("qxxxxxxxxxx....", "....xxxxxxxxxxq", "qxxxxxxxxxxq"))
+  expect found.is_down.count(is_down => is_down) == 10
+  expect found.period is none and found.length is none
+}
+
 // A trace this long could have one burst of 30 packets, but not 200 of them.
 test "short outages aren't absorbed by the bursts of a long trace" {
   bursts = ".x.x.x.x.x.xx.xx.xx.xxx.xxx.xxxx.xxxxxx.xxxxxxxxx"
