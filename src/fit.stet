@@ -16,8 +16,14 @@ pub data Diagnosis {
   causes: List<Loss?>,  // Why each packet was lost. It's empty if nothing arrived.
 }
 
-// The records have to be in sending order.
 pub fn diagnose(records: [Record]) -> Diagnosis uses nothing {
+  require records.is_sorted_by(record => record.sent)
+
+  // Whatever the trace, its profile can be saved and loaded again, unchanged.
+  claim profile.decode(profile.encode(result.profile)) == result.profile by {
+    profile.reads_back(result.profile)
+  }
+
   // What the trace gives no evidence for is unknown.
   claim if records.all(record => record.arrived is none) { result.profile == Profile {} }
   claim if all_arrived(records) {
@@ -38,7 +44,7 @@ pub fn diagnose(records: [Record]) -> Diagnosis uses nothing {
   (causes, states) = explain(records, queue.is_full, downtime.is_down)
   steps = bursts.count_steps(states)
 
-  profile = Profile {
+  fitted = Profile {
     delay: real_delay(timing.floor),
     jitter: timing.jitter,
     rate: timing.rate,
@@ -51,7 +57,7 @@ pub fn diagnose(records: [Record]) -> Diagnosis uses nothing {
     reorder_delay: holds.delay,
   }
 
-  Diagnosis { profile, causes }
+  Diagnosis { profile: fitted, causes }
 }
 
 // Gives each loss one cause, and says what each packet shows of the two-state model.

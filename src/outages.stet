@@ -1,7 +1,7 @@
 // Tells outages from bursts of random loss. An outage is a run of losses that lasts a long time,
 // and has more packets than the trace's other bursts make believable.
 import ./profile { Period }
-import ./trace { Micros, Record, all_arrived }
+import ./trace { Micros, Record, all_arrived, in_sending_order }
 
 const min_duration = 200_000
 const min_packets = 5
@@ -24,8 +24,11 @@ data Run { first: Size, last: Size, packets: Size }
 
 pub fn find(records: [Record], is_full: [Bool]) -> Outages {
   require is_full.size == records.size
+  proved require in_sending_order(records)
   claim result.is_down.size == records.size
   claim if all_arrived(records) { result.period is none and result.length is none }
+  claim (result.period is none) == (result.length is none)
+  claim if result.period is some(period) and result.length is some(length) { length <= period }
 
   runs = loss_runs(records, is_full)
   longest_burst = longest_believable_burst(records, runs)
@@ -34,7 +37,21 @@ pub fn find(records: [Record], is_full: [Bool]) -> Outages {
   var is_down = List.filled(records.size, false)
   var from = records.first()?.sent else 0, to = records.last()?.sent else 0
   var count = 0, downtime = 0
-  for run in runs {
+  spec var resumed = 0  // The packet that followed the last whole outage.
+  for done, run in runs {
+    invariant count >= 0 and if count == 0 { downtime == 0 }
+    invariant every later in runs[done..] {
+      later.first == 0 or from <= records[later.first - 1].sent
+    }
+
+    invariant if count > 0 {
+      first_delivery <= resumed <= last_delivery
+        and downtime <= records[resumed].sent - from
+        and every later in runs[done..] { resumed < later.first }
+    }
+
+    invariant if last_delivery < records.size { records[last_delivery].sent <= to }
+
     if not run.is_outage(records, longest_burst) { continue }
     is_down[run.first..=run.last].fill(true)
 
@@ -44,6 +61,7 @@ pub fn find(records: [Record], is_full: [Bool]) -> Outages {
     } else if run.last > last_delivery {
       to = records[run.first].sent
     } else {
+      spec resumed = run.last + 1
       count += 1
       downtime += midpoint(records, run.last + 1) - midpoint(records, run.first)
     }
@@ -59,9 +77,19 @@ fn midpoint(records: [Record], at: Int) -> Int { (records[at - 1].sent + records
 fn loss_runs(records: [Record], is_full: [Bool]) -> List<Run> {
   require is_full.size == records.size
   claim if all_arrived(records) { result.is_empty() }
+  claim every run in result { run.is_within(records, records.size) }
+  claim are_apart(result)
 
   var runs = List<Run>(), open: Run? = none
   for at, record in records {
+    invariant every run in runs { run.is_within(records, at - 1) }
+    invariant are_apart(runs)
+    invariant if open is some(current) {
+      current.is_within(records, at)
+        and every run in runs { run.last + 1 < current.first }
+        and every other in current.first..at { records[other].arrived is none }
+    }
+
     if record.arrived is not none {
       if open.take() is some(run) { runs.push(run) }
     } else if not is_full[at] {
@@ -71,6 +99,19 @@ fn loss_runs(records: [Record], is_full: [Bool]) -> List<Run> {
 
   if open is some(run) { runs.push(run) }
   runs
+}
+
+// Whether it's a run of these records' losses, and ends before `end`.
+spec fn Run.is_within(self, records: [Record], end: Int) -> Bool {
+  @first <= @last < end <= records.size
+    and @packets <= @last + 1 - @first
+    and every at in @first..=@last { records[at].arrived is none }
+}
+
+spec fn are_apart(runs: [Run]) -> Bool {
+  every later in 0..runs.size {
+    every earlier in 0..later { runs[earlier].last + 1 < runs[later].first }
+  }
 }
 
 fn Run.is_outage(self, records: [Record], longest_burst: F64) -> Bool {

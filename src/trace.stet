@@ -27,6 +27,12 @@ pub spec fn all_arrived(records: [Record]) -> Bool {
   every record in records { record.arrived is not none }
 }
 
+pub spec fn in_sending_order(records: [Record]) -> Bool {
+  every later in 0..records.size {
+    every earlier in 0..later { records[earlier].sent <= records[later].sent }
+  }
+}
+
 pub table Problem | message: Str {
   bad_send_time   | "expected a send time in whole microseconds, from 0 to 10^16"
   bad_size        | "expected a size from 1 to 65535 bytes"
