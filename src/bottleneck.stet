@@ -28,6 +28,7 @@ pub data Passage {
 // jitter.
 pub fn estimate(records: [Record], lateness: [Micros]) -> Timing? {
   require lateness.size == records.size
+  claim (result is none) == records.all(record => record.arrived is none)
 
   least_delay = try records.filter_map(record => record.delay()).min()
   replayed = replayed_timing(records, lateness, least_delay)

@@ -29,7 +29,7 @@ pub fn count_steps(states: [State]) -> Steps {
   steps
 }
 
-spec fn steps_between(states: [State], from: State, to: State) -> Int {
+pub spec fn steps_between(states: [State], from: State, to: State) -> Int {
   range_list(1, states.size).count(at => states[at - 1] == from and states[at] == to)
 }
 

@@ -1,10 +1,13 @@
 // Fits a profile to a trace.
+
+part proofs/fit
+
 import ./bottleneck
-import ./bursts { State }
+import ./bursts { State, steps_between }
 import ./link { Loss, microbits_per_byte }
 import ./outages
 import ./overflow
-import ./profile { Profile, QueueSize, Rate }
+import ./profile { Profile, QueueSize, Rate, is_share }
 import ./reordering
 import ./trace { Micros, Record, all_arrived, second }
 
@@ -22,6 +25,31 @@ pub fn diagnose(records: [Record]) -> Diagnosis uses nothing {
   // Whatever the trace, its profile can be saved and loaded again, unchanged.
   claim profile.decode(profile.encode(result.profile)) == result.profile by {
     profile.reads_back(result.profile)
+  }
+
+  // Each loss has one cause. That's the queue whenever the packet was found to have met a full one,
+  // as is any that needed more room than every delivered packet had.
+  spec overtaking = reordering.lateness(records)
+  claim result.causes.size
+    == if records.all(record => record.arrived is none) { 0 } else { records.size }
+  claim if bottleneck.estimate(records, overtaking) is some(timing) {
+    is_full = overflow.find(records, timing, overtaking).is_full
+    result.profile.rate == timing.rate and every at, loss in result.causes {
+      (loss is none) == (records[at].arrived is not none)
+        and (loss == :queue) == (records[at].arrived is none and is_full[at])
+        and if overflow.needed_more_than_any_delivery(records, timing, at) { loss == :queue }
+    }
+  }
+
+  // The chances of loss are counted from the random losses alone.
+  claim if bottleneck.estimate(records, overtaking) is some(timing) {
+    is_full = overflow.find(records, timing, overtaking).is_full
+    counts_only_random_losses(result, is_full)
+  }
+
+  // So a link whose losses are all explained is never given random ones.
+  claim if not result.causes.has(:random) {
+    (result.profile.loss_start else 0) == 0 and result.profile.loss_end is none
   }
 
   // What the trace gives no evidence for is unknown.
@@ -43,6 +71,7 @@ pub fn diagnose(records: [Record]) -> Diagnosis uses nothing {
   downtime = outages.find(records, queue.is_full)
   (causes, states) = explain(records, queue.is_full, downtime.is_down)
   steps = bursts.count_steps(states)
+  proof steps_are_pairs(causes, queue.is_full, states)
 
   fitted = Profile {
     delay: real_delay(timing.floor),
@@ -60,11 +89,46 @@ pub fn diagnose(records: [Record]) -> Diagnosis uses nothing {
   Diagnosis { profile: fitted, causes }
 }
 
+spec fn counts_only_random_losses(found: Diagnosis, is_full: [Bool]) -> Bool {
+  if is_full.size != found.causes.size { return false }
+  starts = count_pairs(found.causes, is_full, false, true)
+  stays_clear = count_pairs(found.causes, is_full, false, false)
+  ends = count_pairs(found.causes, is_full, true, false)
+  goes_on = count_pairs(found.causes, is_full, true, true)
+
+  Profile { loss_start, loss_end, .. } = found.profile
+  is_share(loss_start, starts, stays_clear)
+    and if ends == 0 { loss_end is none } else { is_share(loss_end, ends, goes_on) }
+}
+
+// Counts the pairs of packets in a row, by whether each was lost at random.
+spec fn count_pairs(causes: [Loss?], is_full: [Bool], first_lost: Bool, second_lost: Bool) -> Int {
+  require is_full.size == causes.size
+
+  range_list(1, causes.size).count(
+    at => shows(causes[at - 1], is_full[at - 1], first_lost)
+      and shows(causes[at], is_full[at], second_lost)
+  )
+}
+
+// A packet counts only if it was lost at random, or was delivered with room to spare.
+spec fn shows(loss: Loss?, is_full: Bool, is_lost: Bool) -> Bool {
+  if is_lost { loss == :random } else { loss is none and not is_full }
+}
+
 // Gives each loss one cause, and says what each packet shows of the two-state model.
 fn explain(records: [Record], is_full: [Bool], is_down: [Bool]) -> (List<Loss?>, List<State>) {
   require is_full.size == records.size, is_down.size == records.size
   claim result.0.size == records.size and result.1.size == records.size
   claim every at in 0..records.size { (result.0[at] is none) == (records[at].arrived is not none) }
+
+  claim every at in 0..records.size {
+    (result.0[at] == :queue) == (records[at].arrived is none and is_full[at])
+  }
+
+  claim every at in 0..records.size {
+    (result.1[at] == :good) == (result.0[at] is none and not is_full[at])
+  }
 
   // The model sees exactly the random losses, and none of those met a full queue or an outage.
   claim every at in 0..records.size { (result.1[at] == :bad) == (result.0[at] == :random) }

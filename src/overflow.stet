@@ -84,7 +84,7 @@ pub fn find(records: [Record], timing: Timing, lateness: [Micros]) -> Overflow {
   Overflow { depth, is_full }
 }
 
-spec fn needed_more_than_any_delivery(records: [Record], timing: Timing, at: Int) -> Bool {
+pub spec fn needed_more_than_any_delivery(records: [Record], timing: Timing, at: Int) -> Bool {
   0 <= at < records.size
     and timing.passages.size == records.size
     and timing.passages[at].queued > 0.0

@@ -23,11 +23,19 @@ const min_tries = 20
 
 // Estimates a chance from counts. It rounds up, so that whatever was seen can happen again.
 pub fn share(hits: Size, misses: Size) -> Chance? {
+  claim is_share(result, hits, misses)
   claim (result is none) == (hits == 0 and misses < min_tries)
   claim if result is some(chance) { (chance == 0) == (hits == 0) }
 
   if hits == 0 and misses < min_tries { return none }
   hits.mul_div(certain, hits + misses, :ceiling) else never
+}
+
+// Whether this is the hits' share of all the tries, rounded up, or none if there's no evidence.
+pub spec fn is_share(chance: Int?, hits: Int, misses: Int) -> Bool {
+  ppm = chance else return hits == 0 and misses < 20
+  tries = hits + misses
+  (hits > 0 or misses >= 20) and (ppm - 1) * tries < hits * 1_000_000 <= ppm * tries
 }
 
 // A field is none if it's unknown.
