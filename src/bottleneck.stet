@@ -5,7 +5,7 @@ import ./profile { Rate }
 import ./quantile { Ranking }
 import ./rate_search { best_rate }
 import ./spacing { Spacing }
-import ./trace { Micros, Record }
+import ./trace { Micros, Record, count_arrived }
 
 // A rate counts as seen once it explains more delay than noise could, for this many packets.
 const min_witnesses = 4
@@ -29,6 +29,10 @@ pub data Passage {
 pub fn estimate(records: [Record], lateness: [Micros]) -> Timing? {
   require lateness.size == records.size
   claim (result is none) == records.all(record => record.arrived is none)
+  claim if result is some(timing) {
+    (timing.rate is none or count_arrived(records) >= 4)
+      and (timing.jitter is none or count_arrived(records) >= 2)
+  }
 
   least_delay = try records.filter_map(record => record.delay()).min()
   replayed = replayed_timing(records, lateness, least_delay)
@@ -96,6 +100,9 @@ fn timing_at(
   rate: Rate?,
   known_floor: F64? = none,
 ) -> Timing {
+  claim result.rate == rate
+  claim if result.jitter is not none { count_arrived(records) >= 2 }
+
   per_byte = micros_per_byte(rate)
   var passages = List<Passage>(), least = F64.infinity(), now = 0, backlog = 0.0
   for record in records {
@@ -114,6 +121,8 @@ fn timing_at(
 
   var excesses = List<Int>()
   for at, record in records {
+    invariant excesses.size <= count_arrived(records[..at])
+
     if record.arrived is none { continue }
     passages[at].excess -= least
     if lateness[at] == 0 { excesses.push(rounded(passages[at].excess)) }
@@ -130,6 +139,8 @@ fn uniform_width(take values: List<Int>) -> Micros? {
 
 // Jitter can pass for a short queue, and clocks that drift apart for one that fills very slowly.
 fn stands_out_from_noise(records: [Record], timing: Timing) -> Bool {
+  claim if result { count_arrived(records) >= min_witnesses }
+
   jitter = timing.jitter else return false
   var quickest = F64.infinity()
   for at, record in records {
@@ -140,6 +151,8 @@ fn stands_out_from_noise(records: [Record], timing: Timing) -> Bool {
   per_byte = micros_per_byte(timing.rate)
   var witnesses = 0, busy_since = 0
   for at, record in records {
+    invariant witnesses <= count_arrived(records[..at])
+
     if record.arrived is none { continue }
     queued = timing.passages[at].queued
     if queued <= F64(record.size) * per_byte { busy_since = record.sent }

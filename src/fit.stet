@@ -9,7 +9,7 @@ import ./outages
 import ./overflow
 import ./profile { Profile, QueueSize, Rate, is_share }
 import ./reordering
-import ./trace { Micros, Record, all_arrived, second }
+import ./trace { Micros, Record, all_arrived, count_arrived, second }
 
 // A base delay that's negative or longer than this means that the two clocks were set differently.
 const max_real_delay = 60 * second
@@ -62,6 +62,21 @@ pub fn diagnose(records: [Record]) -> Diagnosis uses nothing {
   }
 
   claim if result.profile.rate is none { result.profile.queue is none }
+  claim if count_arrived(records) < 4 { result.profile.rate is none }
+  claim if count_arrived(records) < 2 { result.profile.jitter is none }
+  claim if result.profile.delay is some(delay) { delay <= 60 * second }
+
+  // Reordering is inflicted only if it was seen, and ruled out only after 20 tries.
+  claim if reordering.any_overtaken(records) {
+    result.profile.reorder is some(ppm) and ppm > 0
+  } else {
+    result.profile.reorder_delay is none
+      and is_share(result.profile.reorder, 0, reordering.count_close_arrivals(records))
+  }
+
+  // Random loss is ruled out only after 20 tries, and bursts are never said to last forever.
+  claim if result.profile.loss_start == 0 { count_deliveries_in_a_row(records) >= 20 }
+  claim result.profile.loss_end != 0
 
   lateness = reordering.lateness(records)
   timing = bottleneck.estimate(records, lateness)
@@ -114,6 +129,11 @@ spec fn count_pairs(causes: [Loss?], is_full: [Bool], first_lost: Bool, second_l
 // A packet counts only if it was lost at random, or was delivered with room to spare.
 spec fn shows(loss: Loss?, is_full: Bool, is_lost: Bool) -> Bool {
   if is_lost { loss == :random } else { loss is none and not is_full }
+}
+
+spec fn count_deliveries_in_a_row(records: [Record]) -> Int {
+  range_list(1, records.size)
+    .count(at => records[at - 1].arrived is not none and records[at].arrived is not none)
 }
 
 // Gives each loss one cause, and says what each packet shows of the two-state model.

@@ -1,6 +1,6 @@
 // Estimates how often a packet is held back, and for how long.
 import ./bottleneck { Passage, rounded }
-import ./profile { Chance, share }
+import ./profile { Chance, is_share, share }
 import ./quantile { Ranking }
 import ./trace { Micros, Record }
 
@@ -12,9 +12,20 @@ pub data Reordering { chance: Chance?, delay: Micros? }
 // For each record, how long after some later packet it arrived, or 0 if it wasn't overtaken.
 pub fn lateness(records: [Record]) -> List<Micros> {
   claim result.size == records.size
+  claim every at in 0..records.size { (result[at] > 0) == was_overtaken(records, at) }
 
   var lateness: List<Micros> = List.filled(records.size, 0), earliest: Micros? = none
   for at, record in reverse records {
+    invariant every done in 0..records.size {
+      (lateness[done] > 0) == (done >= at and was_overtaken(records, done))
+    }
+
+    invariant every done in at..records.size {
+      if records[done].arrived is some(time) { earliest is some(first) and first <= time }
+    }
+
+    invariant earliest is none or any done in at..records.size { records[done].arrived == earliest }
+
     arrived = record.arrived else continue
     if earliest is some(later) and later < arrived {
       lateness[at] = arrived - later
@@ -26,12 +37,44 @@ pub fn lateness(records: [Record]) -> List<Micros> {
   lateness
 }
 
+spec fn was_overtaken(records: [Record], at: Int) -> Bool {
+  require 0 <= at < records.size
+
+  time = records[at].arrived else return false
+  any later in at + 1..records.size { records[later].arrived is some(other) and other < time }
+}
+
+pub spec fn any_overtaken(records: [Record]) -> Bool {
+  any at in 0..records.size { was_overtaken(records, at) }
+}
+
+// Counts the packets that arrived less than 50 ms after one that was sent before them.
+pub spec fn count_close_arrivals(records: [Record]) -> Int {
+  range_list(0, records.size).count(at => follows_within(records, at, 50_000))
+}
+
+spec fn follows_within(records: [Record], at: Int, gap: Int) -> Bool {
+  if at < 0 or at >= records.size { return false }
+  time = records[at].arrived else return false
+  any earlier in 0..at {
+    records[earlier].arrived is some(other) and time - other < gap
+  }
+}
+
 pub fn estimate(records: [Record], passages: [Passage], lateness: [Micros]) -> Reordering {
   require passages.size == records.size, lateness.size == records.size
+  proved require every at in 0..records.size { (lateness[at] > 0) == was_overtaken(records, at) }
+  claim if any_overtaken(records) {
+    result.chance is some(ppm) and ppm > 0
+  } else {
+    result.delay is none and is_share(result.chance, 0, count_close_arrivals(records))
+  }
 
   // Comparing with the last packet that kept its place cancels any delay that the two shared.
   var holds = List<Int>(), usual_excess = 0.0
   for at, record in records {
+    invariant holds.is_empty() == every done in 0..at { lateness[done] == 0 }
+
     if lateness[at] > 0 {
       holds.push(max(rounded(passages[at].excess - usual_excess), lateness[at]))
     } else if record.arrived is not none {
@@ -49,9 +92,21 @@ pub fn estimate(records: [Record], passages: [Passage], lateness: [Micros]) -> R
 // The others may have been held without anyone seeing.
 fn count_exposed(records: [Record], lateness: [Micros], hold: Int) -> Size {
   require lateness.size == records.size
+  spec is_in_order = not any_overtaken(records) and lateness.all(late => late == 0)
+  claim if is_in_order {
+    result == range_list(0, records.size).count(at => follows_within(records, at, hold))
+  }
 
   var exposed = 0, previous: Micros? = none
   for at, record in records {
+    invariant previous is none or any done in 0..at { records[done].arrived == previous }
+    invariant if is_in_order {
+      exposed == range_list(0, at).count(done => follows_within(records, done, hold))
+        and every done in 0..at {
+          if records[done].arrived is some(time) { previous is some(latest) and time <= latest }
+        }
+    }
+
     arrived = record.arrived else continue
     if lateness[at] > 0 { continue }
     if previous is some(earlier) and arrived - earlier < hold { exposed += 1 }

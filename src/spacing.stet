@@ -6,7 +6,7 @@
 import ./link { microbits_per_byte }
 import ./profile { Rate }
 import ./quantile { Ranking }
-import ./trace { Micros, PacketSize, Record }
+import ./trace { Micros, PacketSize, Record, count_arrived }
 
 const min_pairs = 20
 const tolerance = 0.2  // How far a gap may be from a packet's time at the bottleneck, and match it.
@@ -21,6 +21,8 @@ data Pair { send_gap: F64, arrival_gap: F64, size: PacketSize }
 
 // Returns none unless the gaps agree on a rate.
 pub fn estimate(records: [Record], lateness: [Micros]) -> Spacing? {
+  claim if result is not none { count_arrived(records) >= min_pairs }
+
   // Pairs that were pulled apart give a first guess, which is biased toward long gaps.
   pairs = pairs_of(records, lateness)
   guess =
@@ -43,9 +45,12 @@ pub fn estimate(records: [Record], lateness: [Micros]) -> Spacing? {
 
 fn pairs_of(records: [Record], lateness: [Micros]) -> List<Pair> {
   require lateness.size == records.size
+  claim result.size <= count_arrived(records)
 
   var pairs = List<Pair>()
   for at in 1..records.size {
+    invariant pairs.size <= count_arrived(records[..min(at, records.size)])
+
     (first, second) = (records[at - 1], records[at])
     if lateness[at - 1] > 0 or lateness[at] > 0 { continue }
     arrival_gap = (second.arrived else continue) - (first.arrived else continue)

@@ -27,6 +27,10 @@ pub spec fn all_arrived(records: [Record]) -> Bool {
   every record in records { record.arrived is not none }
 }
 
+pub spec fn count_arrived(records: [Record]) -> Int {
+  records.count(record => record.arrived is not none)
+}
+
 pub spec fn in_sending_order(records: [Record]) -> Bool {
   every later in 0..records.size {
     every earlier in 0..later { records[earlier].sent <= records[later].sent }
