@@ -66,6 +66,15 @@ pub fn diagnose(records: [Record]) -> Diagnosis uses nothing {
   claim if count_arrived(records) < 2 { result.profile.jitter is none }
   claim if result.profile.delay is some(delay) { delay <= 60 * second }
 
+  // An outage is a long run of losses, and is measured only if the trace has both of its ends.
+  claim every at, loss in result.causes {
+    if loss == :outage { outages.is_in_long_silence(records, at) }
+  }
+
+  claim if not outages.has_whole_outage(records) {
+    result.profile.outage_every is none and result.profile.outage_length is none
+  }
+
   // Reordering is inflicted only if it was seen, and ruled out only after 20 tries.
   claim if reordering.any_overtaken(records) {
     result.profile.reorder is some(ppm) and ppm > 0

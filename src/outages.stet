@@ -29,6 +29,10 @@ pub fn find(records: [Record], is_full: [Bool]) -> Outages {
   claim if all_arrived(records) { result.period is none and result.length is none }
   claim (result.period is none) == (result.length is none)
   claim if result.period is some(period) and result.length is some(length) { length <= period }
+  claim if result.period is not none { has_whole_outage(records) }
+  claim every at in 0..records.size {
+    if result.is_down[at] { is_in_long_silence(records, at) }
+  }
 
   runs = loss_runs(records, is_full)
   longest_burst = longest_believable_burst(records, runs)
@@ -50,9 +54,16 @@ pub fn find(records: [Record], is_full: [Bool]) -> Outages {
         and every later in runs[done..] { resumed < later.first }
     }
 
+    invariant if count > 0 { has_whole_outage(records) }
+    invariant is_down.size == records.size
+    invariant every at in 0..records.size {
+      if is_down[at] { is_in_long_silence(records, at) }
+    }
+
     invariant if last_delivery < records.size { records[last_delivery].sent <= to }
 
     if not run.is_outage(records, longest_burst) { continue }
+    prove is_long_silence(records, run.first, run.last)
     is_down[run.first..=run.last].fill(true)
 
     // One that the trace begins or ends in has no known length, so that time is left out.
@@ -61,6 +72,9 @@ pub fn find(records: [Record], is_full: [Bool]) -> Outages {
     } else if run.last > last_delivery {
       to = records[run.first].sent
     } else {
+      prove is_in_long_silence(records, run.first)
+      prove first_delivery < run.first and records[first_delivery].arrived is not none
+      prove records[last_delivery].arrived is not none
       spec resumed = run.last + 1
       count += 1
       downtime += midpoint(records, run.last + 1) - midpoint(records, run.first)
@@ -69,6 +83,29 @@ pub fn find(records: [Record], is_full: [Bool]) -> Outages {
 
   if count == 0 { return Outages { is_down, period: none, length: none } }
   Outages { is_down, period: (to - from) / count, length: downtime / count }
+}
+
+// Whether these packets were all lost, and are at least 5, sent over at least 200 ms.
+spec fn is_long_silence(records: [Record], first: Int, last: Int) -> Bool {
+  0 <= first
+    and first + 4 <= last < records.size
+    and records[last].sent - records[first].sent >= 200_000
+    and every at in first..=last { records[at].arrived is none }
+}
+
+pub spec fn is_in_long_silence(records: [Record], at: Int) -> Bool {
+  any first in 0..=at {
+    any last in at..records.size { is_long_silence(records, first, last) }
+  }
+}
+
+// Whether a long silence came after one delivery, and before another.
+pub spec fn has_whole_outage(records: [Record]) -> Bool {
+  any at in 0..records.size {
+    is_in_long_silence(records, at)
+      and (any earlier in 0..at { records[earlier].arrived is not none })
+      and (any later in at..records.size { records[later].arrived is not none })
+  }
 }
 
 // Returns the time halfway between a packet and the one before it.
