@@ -3,7 +3,7 @@
 import ./link { microbits_per_byte }
 import ./profile { Rate }
 import ./quantile { Ranking }
-import ./rate_search { best_rate }
+import ./rate_search { best_rate, flooded_rate }
 import ./spacing { Spacing }
 import ./trace { Micros, Record, count_arrived }
 
@@ -35,7 +35,8 @@ pub fn estimate(records: [Record], lateness: [Micros]) -> Timing? {
   }
 
   least_delay = try records.filter_map(record => record.delay()).min()
-  replayed = replayed_timing(records, lateness, least_delay)
+  replayed = replayed_timing(records, lateness, least_delay, best_rate(records, least_delay))
+    else flooded_timing(records, lateness, least_delay)
 
   if spacing.estimate(records, lateness) is some(spaced)
       and has_lost_track(records, replayed, spaced) {
@@ -49,9 +50,21 @@ pub fn estimate(records: [Record], lateness: [Micros]) -> Timing? {
   replayed else timing_at(records, lateness, least_delay, none)
 }
 
-fn replayed_timing(records: [Record], lateness: [Micros], least_delay: Int) -> Timing? {
-  timing = timing_at(records, lateness, least_delay, try best_rate(records, least_delay))
+fn replayed_timing(
+  records: [Record],
+  lateness: [Micros],
+  least_delay: Int,
+  rate: Rate?,
+) -> Timing? {
+  timing = timing_at(records, lateness, least_delay, try rate)
   if stands_out_from_noise(records, timing) { timing } else { none }
+}
+
+// Any replay builds a queue at a rate this low, so it has to explain the delays better than none.
+fn flooded_timing(records: [Record], lateness: [Micros], least_delay: Int) -> Timing? {
+  timing = try replayed_timing(records, lateness, least_delay, flooded_rate(records, least_delay))
+  without_rate = timing_at(records, lateness, least_delay, none)
+  if (try timing.jitter) < (try without_rate.jitter) { timing } else { none }
 }
 
 // A replay that has lost track of the queue leaves far more noise than the gaps show.

@@ -1,5 +1,5 @@
 import random
-import ./samples { evenly, fates_of, game, is_near, trace_of }
+import ./samples { evenly, fates_of, game, is_near, of_all_sizes, trace_of }
 import ./trace { Packet }
 
 fn fit(records: [Record]) -> Profile { diagnose(records).profile }
@@ -296,8 +296,7 @@ test "random losses near the top of a queue that never stops growing don't give 
 // slope.
 test "a small queue that's flooded with packets of all sizes shows its rate" {
   seed = each(1..=30)
-  var rng = random.new(seed)
-  packets = List.filled_by(6000, i => Packet { sent: i * 1000, size: rng.between(60, 1400) })
+  packets = of_all_sizes(6000, 1000, seed)
   link = Profile {
     jitter: 5000,
     rate: 350_000,
@@ -307,6 +306,22 @@ test "a small queue that's flooded with packets of all sizes shows its rate" {
   }
 
   expect is_near(fit(trace_of(link, seed, packets)).rate, 350_000, 1)
+}
+
+// The coarse passes of the search for a rate step over this one.
+test "the overflows of a tiny queue that's flooded throughout aren't random loss" {
+  seed = each(1..=10)
+  link = Profile { jitter: 5000, rate: 400_000, queue: 2300 }
+  found = diagnose(trace_of(link, seed, of_all_sizes(2000, 500, seed)))
+  expect not found.causes.has(:random)
+  expect is_near(found.profile.rate, 400_000, 1) and is_near(found.profile.queue, 2300, 5)
+}
+
+// With these seeds, a replay at about the rate of the deliveries stands out from its own noise.
+test "heavy random loss isn't taken for a flood" {
+  link = Profile { jitter: 7500, loss_start: 400_000, loss_end: 400_000 }
+  seed = each(1476, 1934, 3092)
+  expect fit(trace_of(link, seed, of_all_sizes(300, 5000, seed))).rate is none
 }
 
 test "a flooded queue of two packets shows its depth beside outages" {

@@ -15,6 +15,8 @@ const coarse_passes = 2  // After these, the range is within a quarter of the ra
 // Gaps that differ by less than this factor may differ only by noise.
 const gap_tolerance = 1.25
 
+const min_flood_loss = 0.1  // The share of its packets that a flooded link loses, at least.
+
 data Trial {
   gap: F64,           // The mean residual, less the least.
   is_too_slow: Bool,  // Whether a slightly higher rate has a smaller gap.
@@ -22,14 +24,30 @@ data Trial {
 
 // Returns none if no rate is fast enough. Any other answer may still be due to noise.
 pub fn best_rate(records: [Record], least_delay: Int) -> Rate? {
-  var best: F64? = none, low = 1.0, high = F64(max_rate)
+  search(records, least_delay, 1.0, F64(max_rate), coarse_passes)
+}
+
+// A small queue that's flooded throughout has so narrow a minimum that the coarse passes can step
+// over it. But that link is hardly ever idle, so its rate is near the rate of its deliveries.
+pub fn flooded_rate(records: [Record], least_delay: Int) -> Rate? {
+  lost = records.count(record => record.arrived is none)
+  span = (try records.last()).sent - (try records.first()).sent
+  if F64(lost) < min_flood_loss * F64(records.size) or span == 0 { return none }
+
+  bytes = records.sum(record => if record.arrived is none { 0 } else { record.size })
+  delivery_rate = F64(bytes) * F64(microbits_per_byte) / F64(span)
+  search(records, least_delay, 0.9 * delivery_rate, 2.0 * delivery_rate, 0)
+}
+
+fn search(records: [Record], least_delay: Int, slowest: F64, fastest: F64, coarse: Int) -> Rate? {
+  var best: F64? = none, low = slowest, high = fastest
   for pass in 0..passes {
     step = (high / low).pow(1.0 / F64(lanes))
     var rates = [0.0; lanes]
     for lane in 0..lanes { rates[lane] = low * step.powi(lane + 1) }
 
     trials = try_rates(records, least_delay, rates)
-    rate = rates[choose(trials, is_coarse: pass < coarse_passes) else break]
+    rate = rates[choose(trials, is_coarse: pass < coarse) else break]
     (best, low, high) = (rate, rate / step, rate * step)
   }
 

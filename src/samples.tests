@@ -1,4 +1,5 @@
 // Traffic and traces that several modules' tests share.
+import random
 import ./link { Fate, Link }
 import ./profile { Profile }
 import ./trace { Packet, Record }
@@ -6,6 +7,11 @@ import ./traffic
 
 pub fn evenly(count: Size, gap: Int, size: Int) -> List<Packet> {
   List.filled_by(count, i => Packet { sent: i * gap, size })
+}
+
+pub fn of_all_sizes(count: Size, gap: Int, seed: Int) -> List<Packet> {
+  var rng = random.new(seed)
+  List.filled_by(count, i => Packet { sent: i * gap, size: rng.between(60, 1400) })
 }
 
 pub fn game(seconds: Int, seed: Int) -> List<Packet> {
