@@ -41,9 +41,15 @@ pub fn estimate(records: [Record], lateness: [Micros]) -> Timing? {
   if spacing.estimate(records, lateness) is some(spaced)
       and has_lost_track(records, replayed, spaced) {
     floor = least_idle_residual(records, least_delay, spaced.rate)
-    return Timing {
+    timing = Timing {
       ..timing_at(records, lateness, least_delay, spaced.rate, floor),
       jitter: spaced.jitter,
+    }
+
+    // The gaps only suggest a rate. The delays have to show it too.
+    if delays_vary_beyond_rounding(records, least_delay)
+        and stands_out_from_noise(records, timing) {
+      return timing
     }
   }
 
@@ -78,6 +84,11 @@ fn has_lost_track(records: [Record], replayed: Timing?, spaced: Spacing) -> Bool
 fn rounding_error(records: [Record], timing: Timing) -> F64 {
   unexplained = timing.passages.max_by(passage => passage.excess)?.excess else 0.0
   2.0 * max(min(F64(clock_tick(records)), unexplained), 1.0)
+}
+
+fn delays_vary_beyond_rounding(records: [Record], least_delay: Int) -> Bool {
+  rounding = 2 * clock_tick(records)
+  records.any(record => record.delay() is some(delay) and delay - least_delay > rounding)
 }
 
 // Many programs log whole milliseconds. Returns 0 if no two arrival times differ.

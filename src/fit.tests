@@ -407,3 +407,23 @@ test "a clock's rounding isn't taken for a very fast bottleneck" {
   rate = fit(to_whole_milliseconds(trace_of(link, 1, game(30, each(1..=10))))).rate
   expect rate is none or is_near(rate, 12_700_000, 25)
 }
+
+// The gaps before the largest packets can match some rate by chance.
+test "jitter on evenly sent packets of all sizes isn't taken for a bottleneck" {
+  link = Profile { delay: 20_000, jitter: each(300, 400, 500, 700) }
+  seed = each(1..=5)
+  expect fit(trace_of(link, seed, of_all_sizes(2000, 1100, seed))).rate is none
+}
+
+test "nor is the rounding of their times to milliseconds" {
+  link = Profile {
+    delay: each(633, 1614),
+    jitter: each(5, 60),
+    loss_start: each(0, 400_000),
+    loss_end: 400_000,
+  }
+
+  seed = each(1..=3)
+  records = trace_of(link, seed, of_all_sizes(2000, each(850, 1300, 2885), seed))
+  expect fit(to_whole_milliseconds(records)).rate is none
+}

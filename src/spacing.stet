@@ -38,6 +38,10 @@ pub fn estimate(records: [Record], lateness: [Micros]) -> Spacing? {
     return none
   }
 
+  // Gaps that stayed as they were sent can match a rate by chance, for packets of some sizes.
+  changed = waiting.count(pair => pair.error(rate).abs() < (pair.arrival_gap - pair.send_gap).abs())
+  if 3 * changed < 2 * waiting.size { return none }
+
   errors =
     Ranking.new(waiting.filter_map(pair => (pair.error(rate).abs() / usual_difference).to_int()))
   Spacing { rate, jitter: try Micros.of(try errors.at(90)) }
