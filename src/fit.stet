@@ -41,6 +41,16 @@ pub fn diagnose(records: [Record]) -> Diagnosis uses nothing {
     }
   }
 
+  // A loss that's too much for the queue that's saved is never counted as random too.
+  claim if bottleneck.estimate(records, overtaking) is some(timing)
+      and result.profile.queue is some(bytes) {
+    overflow.find(records, timing, overtaking).depth is some(depth)
+      and queue_size(depth, timing.rate) == bytes
+      and every at, loss in result.causes {
+        if timing.passages[at].queued > depth { loss != :random }
+      }
+  }
+
   // The chances of loss are counted from the random losses alone.
   claim if bottleneck.estimate(records, overtaking) is some(timing) {
     is_full = overflow.find(records, timing, overtaking).is_full

@@ -427,3 +427,75 @@ test "nor is the rounding of their times to milliseconds" {
   records = trace_of(link, seed, of_all_sizes(2000, each(850, 1300, 2885), seed))
   expect fit(to_whole_milliseconds(records)).rate is none
 }
+
+// Draws a number so that each order of magnitude is as likely.
+fn any_scale(edit rng: random.Rng, low: Int, high: Int) -> Int {
+  (F64(low) * (F64(high) / F64(low)).pow(rng.float())).to_int_clamped(low, high)
+}
+
+fn made_up_link(seed: Int) -> (Profile, List<Packet>) {
+  var rng = random.new(seed)
+  link = Profile {
+    delay: any_scale(edit rng, 100, 200_000),
+    jitter: any_scale(edit rng, 1, 20_000) - 1,
+    rate: any_scale(edit rng, 200_000, 50_000_000),
+    queue: any_scale(edit rng, 2000, 200_000),
+    outage_every: 5 * second,
+    outage_length: if rng.chance(0.3) { second / 2 } else { 0 },
+    loss_start: if rng.chance(0.5) { any_scale(edit rng, 1000, 50_000) } else { 0 },
+    loss_end: any_scale(edit rng, 200_000, 1_000_000),
+    reorder: if rng.chance(0.3) { 20_000 } else { 0 },
+    reorder_delay: 20_000,
+  }
+
+  gap = any_scale(edit rng, 200, 10_000)
+  (link, if rng.chance(0.5) { game(20, seed) } else { of_all_sizes(2000, gap, seed) })
+}
+
+// The claims take the fit's replay of the queue on trust. This one is in whole numbers.
+test "no loss that the saved queue would drop is also counted as random" {
+  seed = each(0..200)
+  (link, packets) = made_up_link(seed)
+  records = trace_of(link, seed, packets)
+  found = diagnose(records)
+  (some(rate), some(queue)) = (found.profile.rate, found.profile.queue) else return
+  expect found.causes.has(:queue)
+
+  var free_at = 0  // When the bottleneck will be free, multiplied by the rate.
+  for at, record in records {
+    done_at = max(free_at, record.sent * rate) + record.size * 8_000_000
+    if record.arrived is not none {
+      free_at = done_at
+    } else if done_at - record.sent * rate > queue * 8_000_000 {
+      expect found.causes[at] == :queue
+    }
+  }
+}
+
+test "delays that never vary show no rate, jitter or reordering" (
+  sent: List<(u16, u16, Bool)>,
+  delay: u16,
+) {
+  records = sent.sorted().map(((time, size, is_lost)) => Record {
+    sent: Int(time),
+    size: max(Int(size), 1),
+    arrived: if is_lost { none } else { Int(time) + delay },
+  })
+
+  fitted = fit(records)
+  expect fitted.rate is none and (fitted.jitter else 0) == 0 and (fitted.reorder else 0) == 0
+  expect fitted.delay
+    == if records.any(record => record.arrived is not none) { some(Int(delay)) } else { none }
+}
+
+test "the fitted delay is never more than a packet took" (sent: List<(u16, u8, u16?)>) {
+  records = sent.sorted_by(packet => packet.0).map(((time, size, delay)) => Record {
+    sent: Int(time),
+    size: 1 + 256 * Int(size),
+    arrived: delay.map(micros => Int(time) + micros),
+  })
+
+  if fit(records).delay is some(least) {
+    expect records.all(record => (record.delay() else least) >= least)
+  }
+}

@@ -55,6 +55,13 @@ pub fn find(records: [Record], timing: Timing, lateness: [Micros]) -> Overflow {
     if needed_more_than_any_delivery(records, timing, at) { result.is_full[at] }
   }
 
+  // So is one that needed more than the depth that's stated.
+  claim if result.depth is some(depth) {
+    every at in 0..records.size {
+      if timing.passages[at].queued > depth { result.is_full[at] }
+    }
+  }
+
   // We go by whichever levels explain the losses best. A guess that shows a wall counts either way,
   // since jitter can hide some of a shallow queue's overflows from the others.
   guess = guessed_reading(records, timing)
@@ -62,6 +69,7 @@ pub fn find(records: [Record], timing: Timing, lateness: [Micros]) -> Overflow {
   Reading { levels, wall } = if guess.is_better_than(measured) { guess } else { measured }
   replayed = replayed_levels(timing)
   top = highest_delivered(records, replayed)
+  wall_level = wall?.level else F64.infinity()
   safe_level = wall?.safe_level else F64.infinity()
   var is_full = List<Bool>(), first_lost: PacketSize? = none, explains_all = true
   for at, record in records {
@@ -69,7 +77,8 @@ pub fn find(records: [Record], timing: Timing, lateness: [Micros]) -> Overflow {
     unseen = F64(first_lost else 0) * micros_per_byte(timing.rate)
     first_lost = if record.arrived is none { first_lost else record.size } else { none }
 
-    is_full.push(replayed[at] > top or levels[at] + unseen > safe_level or guess.is_full(at))
+    had_no_room = replayed[at] > top or replayed[at] > wall_level
+    is_full.push(had_no_room or levels[at] + unseen > safe_level or guess.is_full(at))
     if record.arrived is none and not is_full[at] { explains_all = false }
   }
 
