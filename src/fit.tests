@@ -472,6 +472,29 @@ test "no loss that the saved queue would drop is also counted as random" {
   }
 }
 
+test "made-up links' rates are recovered, and their overflows aren't called random" {
+  var missed_overflows = List<Int>(), wrong_rate = List<Int>(), rates = 0
+  for seed in 0..200 {
+    (link, packets) = made_up_link(seed)
+    found = diagnose(trace_of(link, seed, packets))
+    for at, fate in fates_of(link, seed, packets) {
+      if fate is :lost(:queue) and found.causes[at] == :random {
+        missed_overflows.push_unique(seed)
+      }
+    }
+
+    if found.profile.rate is none { continue }
+    rates += 1
+    if not is_near(found.profile.rate, link.rate else 0, 20) { wrong_rate.push(seed) }
+  }
+
+  expect wrong_rate == [] and rates >= 172
+
+  // This link is flooded steadily, and its queue holds 3 ms under 16 ms of jitter. Neither the
+  // delays nor the sending pattern show that queue, which README.md gives as a limit.
+  expect missed_overflows == [36]
+}
+
 test "delays that never vary show no rate, jitter or reordering" (
   sent: List<(u16, u16, Bool)>,
   delay: u16,

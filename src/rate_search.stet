@@ -10,7 +10,7 @@ import ./trace { Record }
 
 const lanes = 16         // How many rates one pass over the trace tries.
 const passes = 10        // Each narrows the range 8 times, so the last has 7 digits right.
-const coarse_passes = 2  // After these, the range is within a quarter of the rate.
+const coarse_passes = 2  // After these, the range is usually within a quarter of the rate.
 
 // Gaps that differ by less than this factor may differ only by noise.
 const gap_tolerance = 1.25
@@ -47,7 +47,14 @@ fn search(records: [Record], least_delay: Int, slowest: F64, fastest: F64, coars
     for lane in 0..lanes { rates[lane] = low * step.powi(lane + 1) }
 
     trials = try_rates(records, least_delay, rates)
-    rate = rates[choose(trials, is_coarse: pass < coarse) else break]
+    chosen = choose(trials, is_coarse: pass < coarse) else {
+      // The coarse passes favor low rates, so the first fine one may have to look higher.
+      if coarse == 0 or pass != coarse { break }
+      (low, high) = (high, 2.0 * high)
+      continue
+    }
+
+    rate = rates[chosen]
     (best, low, high) = (rate, rate / step, rate * step)
   }
 
