@@ -9,6 +9,11 @@ import ./profile { Profile }
 import ./trace { Record }
 import ./traffic
 
+// The same profile, seed and traffic always give the same fates, so nothing may choose its own
+// luck.
+claim never uses Random
+claim never uses Clock
+
 // Fits a small model of a bad connection to a packet trace, and inflicts it on other traffic.
 type Command =
   | traffic(TrafficOptions)                 // make up test packets that look like a game's
@@ -96,6 +101,9 @@ fn save_fit(file: cli.FileOrDash, out: Path?) {
 
 // Prints a trace, a line at a time, with the cause of each loss in a comment.
 fn run(model: Profile, file: cli.FileOrDash, seed: Int) {
+  claim before Link.new(given, luck) { given == model and luck == seed }
+  claim Link.new.calls.size <= 1
+
   var imitation = Link.new(model, seed), parser = trace.Parser.new(), output = List<u8>()
   io.with_stdout(print => each_line(file, line => {
     packet = parser.packet(line) else return

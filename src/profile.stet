@@ -158,6 +158,7 @@ pub fn encode(profile: Profile) -> List<u8> {
 }
 
 pub fn decode(text: [u8]) -> Profile {
+  claim if succeeds { not result.outages_overlap() }
   claim every saved: Profile {
     if text.line_list() == saved_lines(saved, Field.all.size) and not saved.outages_overlap() {
       succeeds and result == saved

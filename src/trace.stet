@@ -52,6 +52,8 @@ pub fn Parser.new() -> Parser { Parser { last_sent: 0 } }
 
 // Returns none for a line with no packet. A trace can serve as traffic, so it may have an arrival.
 pub fn Parser.packet(edit self, line: [u8]) -> Packet? {
+  claim if succeeds { @keeps_order(old self, result?.sent) }
+
   (packet, arrival) = try @split(line)
   if arrival is some(word) { _ = parse_arrival(word) }
   packet
@@ -59,9 +61,16 @@ pub fn Parser.packet(edit self, line: [u8]) -> Packet? {
 
 // Returns none for a line with no packet.
 pub fn Parser.record(edit self, line: [u8]) -> Record? {
+  claim if succeeds { @keeps_order(old self, result?.sent) }
+
   (packet, arrival) = try @split(line)
   word = arrival else fail Problem.bad_arrival
   Record { sent: packet.sent, size: packet.size, arrived: parse_arrival(word) }
+}
+
+// No packet is sent before the last one that was read, however many other lines lie between them.
+spec fn Parser.keeps_order(self, earlier: Parser, sent: Int?) -> Bool {
+  @last_sent == (sent else earlier.last_sent) and @last_sent >= earlier.last_sent
 }
 
 // Returns a line's packet and its third field.
