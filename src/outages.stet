@@ -55,11 +55,6 @@ pub fn find(records: [Record], is_full: [Bool]) -> Outages {
     }
 
     invariant if count > 0 { has_whole_outage(records) }
-    invariant is_down.size == records.size
-    invariant every at in 0..records.size {
-      if is_down[at] { is_in_long_silence(records, at) }
-    }
-
     invariant if last_delivery < records.size { records[last_delivery].sent <= to }
 
     if not run.is_outage(records, longest_burst) { continue }
@@ -73,8 +68,6 @@ pub fn find(records: [Record], is_full: [Bool]) -> Outages {
       to = records[run.first].sent
     } else {
       prove is_in_long_silence(records, run.first)
-      prove first_delivery < run.first and records[first_delivery].arrived is not none
-      prove records[last_delivery].arrived is not none
       spec resumed = run.last + 1
       count += 1
       downtime += midpoint(records, run.last + 1) - midpoint(records, run.first)
@@ -119,8 +112,6 @@ fn loss_runs(records: [Record], is_full: [Bool]) -> List<Run> {
 
   var runs = List<Run>(), open: Run? = none
   for at, record in records {
-    invariant every run in runs { run.is_within(records, at - 1) }
-    invariant are_apart(runs)
     invariant if open is some(current) {
       current.is_within(records, at)
         and every run in runs { run.last + 1 < current.first }

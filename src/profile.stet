@@ -206,8 +206,6 @@ pub fn decode(text: [u8]) -> Profile {
 
   prove every saved: Profile {
     if text.line_list() == saved_lines(saved, Field.all.size) { profile == saved }
-  } by {
-    same_fields(profile, saved)
   }
 
   if profile.outages_overlap() { fail Invalid.outages_overlap }

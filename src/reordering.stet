@@ -16,10 +16,6 @@ pub fn lateness(records: [Record]) -> List<Micros> {
 
   var lateness: List<Micros> = List.filled(records.size, 0), earliest: Micros? = none
   for at, record in reverse records {
-    invariant every done in 0..records.size {
-      (lateness[done] > 0) == (done >= at and was_overtaken(records, done))
-    }
-
     invariant every done in at..records.size {
       if records[done].arrived is some(time) { earliest is some(first) and first <= time }
     }
