@@ -4,6 +4,7 @@
 - Should the command relay live traffic? The spec speaks of "test packets", so it reads a list of packets and prints each one's fate. It opens no socket.
 - Do a trace's two clocks tick at the same speed? We assume so. A fixed offset only spoils the base delay, but drift is taken for jitter, since it can't be told safely from a queue that fills slowly.
 - Should a burst of loss last a number of packets, or a length of time? We use the usual Gilbert model, which steps once for each packet, so bursts are shorter in time on denser traffic. Outages go by time.
+- Should losses that favor large packets be put down to a queue? If steady traffic floods a queue that the jitter hides, that's the only sign of it. But radio noise favors large packets too, so we call those losses random, and rule 2 then fails for a queue that was really there.
 
 ## Rules that must always hold
 1. The same profile, seed and traffic always give the same fate for every packet.
@@ -17,9 +18,10 @@
 - A packet is lost for the first of these reasons that applies: an outage, a full queue, a random burst. A lost packet takes no room in the queue.
 - Outages are one to a period of `outage_every_us`, counted from time 0, and last from half to one and a half times `outage_length_us`.
 - A base delay that's negative or over a minute is marked unknown, since the two clocks must differ.
+- A rate is stated only if at least 4 packets were delayed by more than jitter, clock drift and the clock's rounding can explain.
 - A chance of 0 is stated only after 20 tries in which the thing could have happened and didn't. With fewer it's unknown.
 - If nothing was reordered, only packets that arrived within 50 ms of the next count as such tries.
 - A queue is counted in bytes, so its size is unknown whenever the rate is, even if losses are put down to it. A queue that never overflowed has an unknown size.
 - A loss that's within one packet and the trace's noise of a full queue is put down to the queue. No packet that close to a full queue counts for or against random loss, so a link that's overloaded throughout may have unknown random loss.
 - If the delays show no rate, losses that rise sharply when packets are sent densely are still put down to a queue. Its size is unknown, so the imitation leaves those losses out.
-- An outage is a run of losses of at least 200 ms and 5 packets, and so long that the trace's bursts had only a 1% chance of producing one, or would explain only 0.2% of such runs. One that the trace begins or ends in isn't random loss, but isn't measured either. With no whole outage, both outage fields are unknown.
+- An outage is a run of losses of at least 200 ms and 5 packets, and so long that the trace's bursts had only a 1% chance of producing one, or would explain only 0.2% of such runs. One with no delivery before it, or none after it, isn't random loss, but isn't measured either. With no whole outage, both outage fields are unknown.
