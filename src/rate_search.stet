@@ -24,7 +24,7 @@ data Trial {
 
 // Returns none if no rate is fast enough. Any other answer may still be due to noise.
 pub fn best_rate(records: [Record], least_delay: Int) -> Rate? {
-  search(records, least_delay, 1.0, F64(max_rate), coarse_passes)
+  search(records, least_delay, 1.0, F64(max_rate), first_pass: 0)
 }
 
 // A small queue that's flooded throughout has so narrow a minimum that the coarse passes can step
@@ -36,20 +36,26 @@ pub fn flooded_rate(records: [Record], least_delay: Int) -> Rate? {
 
   bytes = records.sum(record => if record.arrived is none { 0 } else { record.size })
   delivery_rate = F64(bytes) * F64(microbits_per_byte) / F64(span)
-  search(records, least_delay, 0.9 * delivery_rate, 2.0 * delivery_rate, 0)
+  search(records, least_delay, 0.9 * delivery_rate, 2.0 * delivery_rate, first_pass: coarse_passes)
 }
 
-fn search(records: [Record], least_delay: Int, slowest: F64, fastest: F64, coarse: Int) -> Rate? {
+fn search(
+  records: [Record],
+  least_delay: Int,
+  slowest: F64,
+  fastest: F64,
+  first_pass: Int,
+) -> Rate? {
   var best: F64? = none, low = slowest, high = fastest
-  for pass in 0..passes {
+  for pass in first_pass..passes {
     step = (high / low).pow(1.0 / F64(lanes))
     var rates = [0.0; lanes]
     for lane in 0..lanes { rates[lane] = low * step.powi(lane + 1) }
 
     trials = try_rates(records, least_delay, rates)
-    chosen = choose(trials, is_coarse: pass < coarse) else {
+    chosen = choose(trials, is_coarse: pass < coarse_passes) else {
       // The coarse passes favor low rates, so the first fine one may have to look higher.
-      if coarse == 0 or pass != coarse { break }
+      if best is none or pass != coarse_passes { break }
       (low, high) = (high, 2.0 * high)
       continue
     }
