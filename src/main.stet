@@ -91,7 +91,8 @@ fn save_fit(file: cli.FileOrDash, out: Path?) {
   // The fit's claims are about its own answer, so nothing may change that before it's encoded.
   claim before profile.encode(saved) { last fit.diagnose returned found and found.profile == saved }
 
-  if file.path() is some(source) and out is some(target) and io.is_same_file(source, target) {
+  source: Path = file.path() else "/dev/stdin"  // Standard input may be redirected from a file.
+  if out is some(target) and io.is_same_file(source, target) {
     fail BadInput { file: file.text(), problem: "the profile would overwrite this trace" }
   }
 
