@@ -522,3 +522,45 @@ test "the fitted delay is never more than a packet took" (sent: List<(u16, u8, u
     expect records.all(record => (record.delay() else least) >= least)
   }
 }
+
+// Puts off every packet from `first` on, as if the game had been closed for a while.
+fn with_pause(records: [Record], first: Size, pause: Micros) -> List<Record> {
+  records[..first] + records[first..].map(record => Record {
+    sent: record.sent + pause,
+    size: record.size,
+    arrived: record.arrived.map(time => time + pause),
+  })
+}
+
+const hour = 3600 * second
+
+test "a pause after an outage isn't part of it, worked by hand" {
+  // After 10 s the link is down for 2 s, and the player gives up. Later they play for 10 s more.
+  records = List.filled_by(1100, at => Record {
+    sent: at * 20_000,
+    size: 100,
+    arrived: if 500 <= at < 600 { none } else { at * 20_000 + 5000 },
+  })
+
+  // Another such outage could have been missed in any gap of 2 s, so the pause counts as that long.
+  fitted = fit(with_pause(records, 600, hour))
+  expect is_near(fitted.outage_length, 3 * second, 2)
+    and is_near(fitted.outage_every, 24 * second, 1)
+}
+
+test "a pause between two sessions doesn't make outages rarer" {
+  link = Profile { outage_every: 10 * second, outage_length: second }
+  fitted = fit(with_pause(trace_of(link, 1, evenly(10_000, 20_000, 100)), 5000, 24 * hour))
+  expect is_near(fitted.outage_every, 10 * second, 5) and is_near(fitted.outage_length, second, 15)
+}
+
+test "a pause doesn't turn a shallow or flooded queue's overflows into random loss" {
+  seed = each(1..=10)
+  flooded = Profile { jitter: 5000, rate: 400_000, queue: 2300 }
+  records = each(
+    scattered(shallow_queue, seed, game(30, seed)),
+    trace_of(flooded, seed, of_all_sizes(6000, 500, seed)),
+  )
+  found = diagnose(with_pause(records, records.size / 2, 24 * hour))
+  expect found.causes.has(:queue) and not found.causes.has(:random)
+}
