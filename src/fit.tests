@@ -564,3 +564,13 @@ test "a pause doesn't turn a shallow or flooded queue's overflows into random lo
   found = diagnose(with_pause(records, records.size / 2, 24 * hour))
   expect found.causes.has(:queue) and not found.causes.has(:random)
 }
+
+// A trace shows nothing of the link while nothing is sent. Every queue here drains in a minute.
+test "how long a pause lasts makes no difference to the fit" {
+  seed = each(0..100)
+  (link, packets) = made_up_link(seed)
+  records = trace_of(link, seed, packets)
+  first = each(records.size / 2, (records.find_last_where(record => record.arrived is none) else 0))
+  expect diagnose(with_pause(records, first, 60 * second))
+    == diagnose(with_pause(records, first, 10_000 * hour))
+}
