@@ -554,14 +554,18 @@ test "a pause between two sessions doesn't make outages rarer" {
   expect is_near(fitted.outage_every, 10 * second, 5) and is_near(fitted.outage_length, second, 15)
 }
 
+fn on_two_days(packets: [Packet]) -> List<Packet> {
+  packets + packets.map(packet => Packet { ..packet, sent: packet.sent + 24 * hour })
+}
+
 test "a pause doesn't turn a shallow or flooded queue's overflows into random loss" {
-  seed = each(1..=10)
+  seed = each(1..=30)
   flooded = Profile { jitter: 5000, rate: 400_000, queue: 2300 }
   records = each(
-    scattered(shallow_queue, seed, game(30, seed)),
-    trace_of(flooded, seed, of_all_sizes(6000, 500, seed)),
+    scattered(shallow_queue, seed, on_two_days(game(15, seed))),
+    trace_of(flooded, seed, on_two_days(of_all_sizes(each(1000, 3000), 500, seed))),
   )
-  found = diagnose(with_pause(records, records.size / 2, 24 * hour))
+  found = diagnose(records)
   expect found.causes.has(:queue) and not found.causes.has(:random)
 }
 

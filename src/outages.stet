@@ -1,5 +1,6 @@
 // Tells outages from bursts of random loss. An outage is a run of losses that lasts a long time,
 // and has more packets than the trace's other bursts make believable.
+import ./pauses { shortest_pause }
 import ./profile { Period }
 import ./trace { Micros, Record, all_arrived, in_sending_order }
 
@@ -36,26 +37,25 @@ pub fn find(records: [Record], is_full: [Bool]) -> Outages {
 
   runs = loss_runs(records, is_full)
   longest_burst = longest_believable_burst(records, runs)
+  times = pauses.active_times(records, longest_watched_gap(records, runs, longest_burst))
   first_delivery = records.find_where(record => record.arrived is not none) else records.size
   last_delivery = records.find_last_where(record => record.arrived is not none) else 0
   var is_down = List.filled(records.size, false)
-  var from = records.first()?.sent else 0, to = records.last()?.sent else 0
+  var from = times.first() else 0, to = times.last() else 0
   var count = 0, downtime = 0
   spec var resumed = 0  // The packet that followed the last whole outage.
   for done, run in runs {
     invariant count >= 0 and if count == 0 { downtime == 0 }
-    invariant every later in runs[done..] {
-      later.first == 0 or from <= records[later.first - 1].sent
-    }
+    invariant every later in runs[done..] { later.first == 0 or from <= times[later.first - 1] }
 
     invariant if count > 0 {
       first_delivery <= resumed <= last_delivery
-        and downtime <= records[resumed].sent - from
+        and downtime <= times[resumed] - from
         and every later in runs[done..] { resumed < later.first }
     }
 
     invariant if count > 0 { has_whole_outage(records) }
-    invariant if last_delivery < records.size { records[last_delivery].sent <= to }
+    invariant if last_delivery < records.size { times[last_delivery] <= to }
 
     if not run.is_outage(records, longest_burst) { continue }
     prove is_long_silence(records, run.first, run.last)
@@ -63,14 +63,14 @@ pub fn find(records: [Record], is_full: [Bool]) -> Outages {
 
     // One that the trace begins or ends in has no known length, so that time is left out.
     if run.first < first_delivery {
-      from = records[run.last].sent
+      from = times[run.last]
     } else if run.last > last_delivery {
-      to = records[run.first].sent
+      to = times[run.first]
     } else {
       prove is_in_long_silence(records, run.first)
       spec resumed = run.last + 1
       count += 1
-      downtime += midpoint(records, run.last + 1) - midpoint(records, run.first)
+      downtime += midpoint(times, run.last + 1) - midpoint(times, run.first)
     }
   }
 
@@ -102,7 +102,25 @@ pub spec fn has_whole_outage(records: [Record]) -> Bool {
 }
 
 // Returns the time halfway between a packet and the one before it.
-fn midpoint(records: [Record], at: Int) -> Int { (records[at - 1].sent + records[at].sent) / 2 }
+fn midpoint(times: [Int], at: Int) -> Int { (times[at - 1] + times[at]) / 2 }
+
+// A gap between packets is a pause if even the longest outage could have come and gone in it.
+fn longest_watched_gap(records: [Record], runs: [Run], longest_burst: F64) -> Int {
+  var longest = shortest_pause
+  for run in runs {
+    if not run.is_outage(records, longest_burst) { continue }
+
+    // Its widest gap is left out, since that may be a pause itself.
+    var widest = 0
+    for at in run.first..run.last {
+      widest = max(widest, records[at + 1].sent - records[at].sent)
+    }
+
+    longest = max(longest, run.duration(records) - widest)
+  }
+
+  longest
+}
 
 fn loss_runs(records: [Record], is_full: [Bool]) -> List<Run> {
   require is_full.size == records.size
@@ -142,9 +160,10 @@ spec fn are_apart(runs: [Run]) -> Bool {
   }
 }
 
+fn Run.duration(self, records: [Record]) -> Int { records[@last].sent - records[@first].sent }
+
 fn Run.is_outage(self, records: [Record], longest_burst: F64) -> Bool {
-  duration = records[@last].sent - records[@first].sent
-  duration >= min_duration and @packets >= min_packets and F64(@packets) > longest_burst
+  @duration(records) >= min_duration and @packets >= min_packets and F64(@packets) > longest_burst
 }
 
 // In the two-state model, each further packet makes a burst rarer by the same factor. We estimate

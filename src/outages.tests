@@ -46,3 +46,8 @@ test "short outages aren't absorbed by the bursts of a long trace" {
   found = outages_in((bursts.repeat(10) + "." + "x".repeat(30)).repeat(200) + ".", gap: 20_000)
   expect found.length == 600_000 and found.is_down.count(is_down => is_down) == 6000
 }
+
+test "gaps that are too short to hide an outage count in full" {
+  found = outages_in("...xxxxxxxxxx....xxxxxxxxxxxx..", gap: 60_000_000)
+  expect found.period == 900_000_000 and found.length == 660_000_000
+}

@@ -3,6 +3,7 @@
 // A packet's *level* is how long it spent at the bottleneck, or would have. A queue that overflows
 // shows as a *wall*: a level above which losses are much more common than below it.
 import ./bottleneck { Timing, micros_per_byte }
+import ./pauses
 import ./trace { Micros, PacketSize, Record, all_arrived }
 
 const bins = 256  // Levels up to the highest delivered one are counted in this many bins.
@@ -173,7 +174,7 @@ fn seen_levels(records: [Record], timing: Timing, lateness: [Micros]) -> List<F6
 fn guessed_levels(records: [Record]) -> List<F64> {
   claim result.size == records.size
 
-  span = (records.last()?.sent else 0) - (records.first()?.sent else 0)
+  span = pauses.active_span(records)
   per_byte = F64(span) / F64(records.sum(record => record.size)) / guessed_speedup
   var levels = List<F64>(), now = 0, backlog = 0.0
   for record in records {

@@ -5,6 +5,7 @@
 // that leaves the residuals closest, on average, to the least of them. A packet that was late for
 // some other reason doesn't move that minimum, however late it was.
 import ./link { microbits_per_byte }
+import ./pauses
 import ./profile { Rate, max_rate }
 import ./trace { Record }
 
@@ -31,8 +32,10 @@ pub fn best_rate(records: [Record], least_delay: Int) -> Rate? {
 // over it. But that link is hardly ever idle, so its rate is near the rate of its deliveries.
 pub fn flooded_rate(records: [Record], least_delay: Int) -> Rate? {
   lost = records.count(record => record.arrived is none)
-  span = (try records.last()).sent - (try records.first()).sent
-  if F64(lost) < min_flood_loss * F64(records.size) or span == 0 { return none }
+  if F64(lost) < min_flood_loss * F64(records.size) { return none }
+
+  span = pauses.active_span(records)
+  if span == 0 { return none }
 
   bytes = records.sum(record => if record.arrived is none { 0 } else { record.size })
   delivery_rate = F64(bytes) * F64(microbits_per_byte) / F64(span)
