@@ -578,3 +578,19 @@ test "how long a pause lasts makes no difference to the fit" {
   expect diagnose(with_pause(records, first, 60 * second))
     == diagnose(with_pause(records, first, 10_000 * hour))
 }
+
+// Nothing overtakes a held packet if those behind it are lost, so it looks like a rise in a queue.
+test "a packet that's held back just before an outage doesn't show a queue" {
+  link = Profile {
+    delay: 10_000,
+    rate: 12_000_000,
+    outage_every: 8 * second,
+    outage_length: 2 * second,
+    reorder: 150_000,
+    reorder_delay: 50_000,
+  }
+
+  seed = each(1..=10)
+  found = diagnose(trace_of(link, seed, of_all_sizes(12_000, 8000, seed)))
+  expect found.profile.queue is none and not found.causes.has(:queue)
+}
