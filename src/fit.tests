@@ -594,3 +594,26 @@ test "a packet that's held back just before an outage doesn't show a queue" {
   found = diagnose(trace_of(link, seed, of_all_sizes(12_000, 8000, seed)))
   expect found.profile.queue is none and not found.causes.has(:queue)
 }
+
+// Their traffic is light, so these links' losses have nothing to do with how long a packet waits.
+test "made-up links that never overflow are given no queue" {
+  var given_size = List<Int>(), blamed = List<Int>()
+  for seed in 0..200 {
+    var rng = random.new(seed)
+    link = Profile {
+      ..made_up_link(seed).0,
+      rate: any_scale(edit rng, 2_000_000, 50_000_000),
+      queue: none,
+      reorder: any_scale(edit rng, 10_000, 200_000),
+      reorder_delay: any_scale(edit rng, 2000, 200_000),
+    }
+
+    found = diagnose(trace_of(link, seed, of_all_sizes(4000, 8000, seed)))
+    if found.profile.queue is not none { given_size.push(seed) }
+    if found.causes.has(:queue) { blamed.push(seed) }
+  }
+
+  // In these two, a lost packet happened to need more room than any that was delivered. That's
+  // enough to suspect a full queue, which NOTES.md asks about, but not to state its size.
+  expect (given_size, blamed) == ([], [35, 150])
+}
