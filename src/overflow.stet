@@ -27,11 +27,13 @@ pub data Overflow {
 
 // Replayed levels are free of jitter, so any loss above the highest delivery suggests a wall. Seen
 // ones include other people's traffic and don't need the rate, but the queue may have risen since
-// the last delivery, by a share of its depth that we call their staleness. Guessed levels are for a
-// queue that's too shallow to show in the delays, and go only by how densely packets were sent.
+// the last delivery, by a share of its depth that we call their staleness. Held ones are seen in
+// overtaken packets too, and only confirm a seen wall. Guessed levels are for a queue that's too
+// shallow to show in the delays, and go only by how densely packets were sent.
 table Source | needed: F64   | needed_at_top: F64 | staleness: F64 {
   replayed   | min_evidence  | 0.0                | 0.0
   seen       | min_evidence  | min_evidence       | 0.1
+  held       | min_suspicion | min_suspicion      | 0.1
   guessed    | min_suspicion | min_suspicion      | 0.5
 }
 
@@ -112,7 +114,12 @@ fn best_measurement(records: [Record], timing: Timing, lateness: [Micros]) -> Re
   blur = level_blur(records, timing)
   replayed = Reading.new(records, replayed_levels(timing), blur, :replayed)
   seen = Reading.new(records, seen_levels(records, timing, lateness), blur, :seen)
-  if seen.is_better_than(replayed) { seen } else { replayed }
+  if not seen.is_better_than(replayed) { return replayed }
+
+  // Nothing overtakes a held packet if those behind it are lost. So leaving out the overtaken ones
+  // leaves just the holds that come before losses, and the wall has to show with them all in too.
+  with_holds = seen_levels(records, timing, List.filled(records.size, 0))
+  if find_wall(records, with_holds, blur, :held) is none { replayed } else { seen }
 }
 
 // Returns an empty reading if the rate is known.
