@@ -1,6 +1,7 @@
 import random
 import ./samples { evenly, fates_of, game, is_near, of_all_sizes, trace_of }
 import ./trace { Packet }
+import ./traffic
 
 fn fit(records: [Record]) -> Profile { diagnose(records).profile }
 
@@ -616,4 +617,13 @@ test "made-up links that never overflow are given no queue" {
   // In these two, a lost packet happened to need more room than any that was delivered. That's
   // enough to suspect a full queue, which NOTES.md asks about, but not to state its size.
   expect (given_size, blamed) == ([], [35, 150])
+}
+
+// Large packets take longer, which widens the gaps before them, though none has to wait.
+test "a slow link that game traffic never fills isn't taken for a much slower one" {
+  var packets = List<Packet>()
+  pattern = traffic.Pattern { seconds: 60, tick_rate: 128, largest_download: 0 }
+  traffic.generate(pattern, 1, packet => packets.push(packet))
+  rate = fit(trace_of(Profile { delay: 20_000, jitter: 2000, rate: 700_000 }, 1, packets)).rate
+  expect rate is none or is_near(rate, 700_000, 20)
 }
