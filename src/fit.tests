@@ -627,3 +627,20 @@ test "a slow link that game traffic never fills isn't taken for a much slower on
   rate = fit(trace_of(Profile { delay: 20_000, jitter: 2000, rate: 700_000 }, 1, packets)).rate
   expect rate is none or is_near(rate, 700_000, 20)
 }
+
+test "a rate that's stated for a link with room to spare is about right" {
+  var wrong_rate = List<Int>(), rates = 0
+  for seed in 0..300 {
+    var rng = random.new(seed)
+    gap = any_scale(edit rng, 2000, 50_000)
+    sent_rate = 730 * 8 * second / gap  // These packets average 730 bytes.
+    rate = any_scale(edit rng, sent_rate * 3 / 2, sent_rate * 8)
+    link = Profile { delay: 20_000, jitter: any_scale(edit rng, gap / 50, gap), rate }
+    fitted = fit(trace_of(link, seed, of_all_sizes(3000, gap, seed)))
+    if fitted.rate is none { continue }
+    rates += 1
+    if not is_near(fitted.rate, rate, 20) { wrong_rate.push(seed) }
+  }
+
+  expect wrong_rate == [] and rates >= 197
+}
