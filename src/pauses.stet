@@ -27,3 +27,14 @@ pub fn active_times(records: [Record], longest_gap: Int) -> List<Int> {
 
 // Returns the active time from the first packet to the last.
 pub fn active_span(records: [Record]) -> Int { active_times(records, shortest_pause).last() else 0 }
+
+// Returns the time from the first packet to the last, with nothing at all for a pause.
+pub fn busy_span(records: [Record]) -> Int {
+  var span = 0
+  for at in 1..records.size {
+    gap = records[at].sent - records[at - 1].sent
+    if gap <= shortest_pause { span += gap }
+  }
+
+  span
+}

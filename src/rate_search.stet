@@ -34,7 +34,7 @@ pub fn flooded_rate(records: [Record], least_delay: Int) -> Rate? {
   lost = records.count(record => record.arrived is none)
   if F64(lost) < min_flood_loss * F64(records.size) { return none }
 
-  span = pauses.active_span(records)
+  span = pauses.busy_span(records)
   if span == 0 { return none }
 
   bytes = records.sum(record => if record.arrived is none { 0 } else { record.size })
