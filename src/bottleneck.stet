@@ -35,9 +35,13 @@ pub fn estimate(records: [Record], lateness: [Micros]) -> Timing? {
   }
 
   least_delay = try records.filter_map(record => record.delay()).min()
-  replayed = replayed_timing(records, lateness, least_delay, best_rate(records, least_delay))
-    else flooded_timing(records, lateness, least_delay)
+  var replayed = timing_at(records, lateness, least_delay, best_rate(records, least_delay))
+  var shows_rate = replayed.rate is not none and stands_out_from_noise(records, replayed)
+  if not shows_rate and flooded_timing(records, lateness, least_delay) is some(flooded) {
+    (replayed, shows_rate) = (flooded, true)
+  }
 
+  // A replay whose rate is too faint to state may still explain the delays as well as the gaps do.
   if spacing.estimate(records, lateness) is some(spaced)
       and has_lost_track(records, replayed, spaced) {
     floor = least_idle_residual(records, least_delay, spaced.rate)
@@ -53,29 +57,20 @@ pub fn estimate(records: [Record], lateness: [Micros]) -> Timing? {
     }
   }
 
-  replayed else timing_at(records, lateness, least_delay, none)
-}
-
-fn replayed_timing(
-  records: [Record],
-  lateness: [Micros],
-  least_delay: Int,
-  rate: Rate?,
-) -> Timing? {
-  timing = timing_at(records, lateness, least_delay, try rate)
-  if stands_out_from_noise(records, timing) { timing } else { none }
+  if shows_rate { replayed } else { timing_at(records, lateness, least_delay, none) }
 }
 
 // Any replay builds a queue at a rate this low, so it has to explain the delays better than none.
 fn flooded_timing(records: [Record], lateness: [Micros], least_delay: Int) -> Timing? {
-  timing = try replayed_timing(records, lateness, least_delay, flooded_rate(records, least_delay))
+  timing = timing_at(records, lateness, least_delay, try flooded_rate(records, least_delay))
+  if not stands_out_from_noise(records, timing) { return none }
+
   without_rate = timing_at(records, lateness, least_delay, none)
   if (try timing.jitter) < (try without_rate.jitter) { timing } else { none }
 }
 
 // A replay that has lost track of the queue leaves far more noise than the gaps show.
-fn has_lost_track(records: [Record], replayed: Timing?, spaced: Spacing) -> Bool {
-  timing = replayed else return true
+fn has_lost_track(records: [Record], timing: Timing, spaced: Spacing) -> Bool {
   F64(timing.jitter else return true) > 2.0 * F64(spaced.jitter) + rounding_error(records, timing)
 }
 
