@@ -103,3 +103,16 @@ test "compare sets a trace beside its imitation" with scenarios {
     }
   })
 }
+
+test "a trace that's cut short in its last arrival time is refused" with scenarios {
+  with_tool(() => {
+    write_file("trace", "1000000 100 1020000\n2000000 100 2020000\n3000000 100 3020")
+    refusal = CommandResult {
+      exit_code: 1,
+      stderr: "badnet: trace: line 3: this arrival time seems cut short. If it's whole, end the line with a line break\n",
+    }
+
+    expect run_command("fit trace") == refusal
+    expect run_command("compare slow trace") == refusal
+  })
+}
