@@ -116,3 +116,17 @@ test "a trace that's cut short in its last arrival time is refused" with scenari
     expect run_command("compare slow trace") == refusal
   })
 }
+
+test "wherever a trace is cut, it's refused or fits as its whole lines do" with scenarios {
+  with_tool(() => {
+    packets = "1000000 1000\n1000000 1000\n1000000 1000\n1020000 500\n1040000 1000\n"
+    whole = run_command("run slow -", input: packets).stdout
+    for size in 1..=whole.size {
+      line_end = size - 1 + whole.bytes[size - 1..].find_or_end('\n')
+      expected = run_command("fit -", input: whole[..line_end + 1])
+      found = run_command("fit -", input: whole[..size])
+      expect expected.exit_code == 0
+      expect found == expected or (found.exit_code == 1 and found.stdout.is_empty())
+    }
+  })
+}
