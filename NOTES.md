@@ -15,6 +15,8 @@
 6. The imitation is like the original: fitting a known link's trace gives back about that link.
 
 ## Other rules
+- `fit` and `compare` refuse a trace that ends in an arrival time with no line break, if no earlier packet was as quick as that one. Other cuts that leave a valid line aren't noticed, as in a profile's last number.
+- `fit` won't save over the file that it reads, even as standard input. It can't tell if that file comes through a pipe.
 - A packet is lost for the first of these reasons that applies: an outage, a full queue, a random burst. A lost packet takes no room in the queue.
 - Outages are one to a period of `outage_every_us`, counted from time 0, and last from half to one and a half times `outage_length_us`.
 - A base delay that's negative or over a minute is marked unknown, since the two clocks must differ.

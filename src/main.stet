@@ -1,6 +1,7 @@
 // The command line, and all of the program's input and output.
 import cli
 import io
+import streams
 import system
 import ./comparison
 import ./fit
@@ -49,25 +50,36 @@ fn load_profile(file: cli.File) -> Profile {
   profile.decode(text) catch e { fail BadInput { file: file.text(), problem: "{e}" } }
 }
 
+const byte_order_mark: [u8] = [0xEF, 0xBB, 0xBF]
+
+// Passes on each line with its line break, which the last may lack.
 fn each_line(file: cli.FileOrDash, handle: fn([u8]) fails trace.Problem | link.Overrun | io.Error) {
-  var number = 0
-  io.reader_or_stdin(file.path()).each_line(line => {
-    number += 1
-    handle(line)
-  }) catch e {
+  var input = io.reader_or_stdin(file.path()), lines = streams.LineReader.new(system.no_limit)
+  {
+    while lines.next(() => input.next()) {
+      line = lines.line_with_ending()
+      handle(if lines.number == 1 { line.strip_prefix(byte_order_mark) else line } else { line })
+    }
+  } catch e {
     message = match e {
       trace.Problem(problem) => problem.message
       link.Overrun(overrun) => overrun.message
       io.Error(error) => fail error
+      streams.LineTooLong(_) => panic("lines have no limit")
     }
 
-    fail BadInput { file: file.text(), problem: "line {number}: {message}" }
+    fail BadInput { file: file.text(), problem: "line {lines.number}: {message}" }
   }
 }
 
 fn load_trace(file: cli.FileOrDash) -> List<Record> {
   var parser = trace.Parser.new(), records = List<Record>()
-  each_line(file, line => if parser.record(line) is some(record) { records.push(record) })
+  each_line(file, line => {
+    record = parser.record(line) else return
+    if trace.seems_cut_short(line, record, records) { fail trace.Problem.cut_short }
+    records.push(record)
+  })
+
   records
 }
 

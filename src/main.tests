@@ -130,3 +130,11 @@ test "wherever a trace is cut, it's refused or fits as its whole lines do" with 
     }
   })
 }
+
+test "a trace may have a byte-order mark, CR LF, and no line break at its end" with scenarios {
+  with_tool(() => {
+    last = each("5 100 25", "5 100 26", "5 100 lost", "5 100 24 # packet 2", "5 100 24\r")
+    found = run_command("fit -", input: "\u{FEFF}0 100 20\r\n{last}")
+    expect found.exit_code == 0 and found == run_command("fit -", input: "0 100 20\n{last}\n")
+  })
+}

@@ -43,6 +43,7 @@ pub table Problem | message: Str {
   bad_arrival     | "expected \"lost\", or an arrival time in whole microseconds, from 0 to 10^16"
   extra_field     | "there are more than three fields"
   out_of_order    | "this packet was sent before the one above it"
+  cut_short       | "this arrival time seems cut short. If it's whole, end the line with a line break"
 }
 
 // Reads the lines of one file, in order.
@@ -84,6 +85,14 @@ fn Parser.split(edit self, line: [u8]) -> (Packet, [u8]?)? {
 
   @last_sent = sent
   (Packet { sent, size }, arrival)
+}
+
+// Whether the file may have ended in the middle of this line's arrival time. A time that has lost
+// digits is far too early, so one that leaves some earlier packet as quick is taken to be whole.
+pub fn seems_cut_short(line: [u8], record: Record, earlier: [Record]) -> Bool {
+  if line.last() is not some('0'..='9') or line.has('#') { return false }
+  delay = record.delay() else return false
+  earlier.all(other => (other.delay() else Int.max_value()) > delay)
 }
 
 fn parse_time(word: [u8]) -> Micros? { Micros.of(try word.parse_digits(10)) }
