@@ -2,9 +2,12 @@
 
 ## Open questions
 - Should the command relay live traffic? The spec speaks of "test packets", so it reads a list of packets and prints each one's fate. It opens no socket.
-- Do a trace's two clocks tick at the same speed? We assume so. A fixed offset only spoils the base delay, but drift is taken for jitter, since it can't be told safely from a queue that fills slowly.
+- Do a trace's two clocks tick at the same speed? We assume so. A fixed offset only spoils the base delay, but drift is taken for jitter, since it can't be told safely from a queue that fills slowly. So is a clock that's reset partway. On a trace with no downloads, a drift of 50 ppm for 10 minutes turns 3 ms of jitter into 32 ms, and a step of 200 ms turns it into 225 ms, with no warning.
 - Should a burst of loss last a number of packets, or a length of time? We use the usual Gilbert model, which steps once for each packet, so bursts are shorter in time on denser traffic. Outages go by time.
 - Should losses that favor large packets be put down to a queue? If steady traffic floods a queue that the jitter hides, that's the only sign of it. But radio noise favors large packets too, so we call those losses random, and rule 2 then fails for a queue that was really there.
+- Does random loss strike before the bottleneck, or behind it? We assume before, and allow for one packet of each burst having taken room in the queue. If whole bursts are lost behind it, as on wifi after a slow line, the overflows that follow can be called random, against rule 2. That overstated the random losses on 6 of 100 such links, at worst by three quarters. Allowing for whole bursts would put more of each outage down to the queue.
+- Should the imitation inflict a full queue's losses when the queue's size is unknown? We leave them out, by rule 3. So a line with a rate limiter that drops without queueing, or one that others fill, can lose a third of its packets where its imitation loses none. Only `compare` shows that.
+- Is one lost packet that needed more room than any delivered one enough to suspect a full queue? We say so, for the sake of rule 2. On about 1 in 300 links that never overflow, `compare` then blames the queue for some of the random losses, or even most.
 
 ## Rules that must always hold
 1. The same profile, seed and traffic always give the same fate for every packet.

@@ -53,7 +53,7 @@ printf '0 1200\n100 1200\n16667 200\n' | tmp/main run tmp/customer.profile - --s
 ```
 A trace has a line for each packet, in sending order: the send time, the size in bytes, and the arrival time or `lost`. Times are whole microseconds, and `#` starts a comment. Traffic needs only the first two fields, and `-` reads standard input. The exit code is 1 if a file's contents are wrong, and 2 for a wrong option or a file that can't be read or written.
 
-A field that the trace gives no evidence for is `unknown`, and the link leaves that condition out. To show the rate and the queue, a trace needs bursts that fill the link, like the downloads that `traffic` makes. The fit is rough if the queue holds only about twice the jitter, or 15 ticks of the trace's clock: the rate and the queue can then be off by half. A trace may not show its queue at all, and its overflows are then taken for random losses. That happens if it's short and noisy with just a few of them, if steady traffic floods a queue that holds little more than the jitter, or if the queue holds packets that the trace doesn't show. NOTES.md has the finer rules.
+A field that the trace gives no evidence for is `unknown`, and the link leaves that condition out. To show the rate and the queue, a trace needs bursts that fill the link, like the downloads that `traffic` makes. The fit is rough if the queue holds only about twice the jitter, or 15 ticks of the trace's clock: the rate and the queue can then be off by half. A trace may not show its queue at all, and its overflows are then taken for random losses. That happens if it's short and noisy with just a few of them, if steady traffic floods a queue that holds little more than the jitter, or if the queue holds packets that the trace doesn't show. Outages that lose only a few times as many packets as a burst does may be taken for bursts. NOTES.md has the finer rules.
 
 `run` takes about 0.1 µs a packet, in fixed memory. `fit` and `compare` hold the whole trace, and take up to about 0.3 µs and 100 bytes a packet. That was measured from a million packets to 100 million.
 
@@ -72,14 +72,14 @@ These hold for every call that returns. The fit isn't proved never to panic.
 **A full queue's losses**
 - Each loss has one cause, unless nothing arrived. It's the queue if the packet was found to have met a full one. That includes any packet that the fit's replay shows to have needed more room than every delivered one, or more than the depth that's saved.
 - `loss_start_ppm` and `loss_end_ppm` are exactly the shares, rounded up, that come from counting only the random losses and the deliveries with room to spare, or are unknown if those are too few. If no loss is random, the profile inflicts none.
-- These proofs stop at the fit's picture of the queue. Replaying it, turning its depth into bytes, and finding the other packets that met it full are only tested.
+- These proofs stop at the fit's picture of the queue. Replaying it, turning its depth into bytes, finding the other packets that met it full, and not blaming it for too many losses are only tested.
 
 **What's unknown**
 - If nothing arrived, every field is unknown. If nothing was lost, the queue, the outages and the length of bursts are unknown.
 - A jitter needs 2 arrivals, a rate needs 4, and a queue needs a rate. That the delays really show that rate is only tested.
 - The chance of reordering is above 0 exactly when a packet was overtaken. Otherwise its delay is unknown, and the chance is 0 if 20 packets arrived less than 50 ms after another, and unknown if fewer did.
 - Random loss is ruled out only after 20 deliveries that each followed another.
-- A loss is put down to an outage only in a run of at least 5 losses and 200 ms. Outages are measured only if such a run lies between two deliveries. Telling those runs from long bursts is only tested.
+- A loss is put down to an outage only in a run of at least 5 losses and 200 ms. Outages are measured only if such a run lies between two deliveries. Telling those runs from long bursts, and the period and length that are measured, are only tested.
 
 **Profiles**
 - A saved profile is at most 400 bytes, and reads back exactly. The exception is one whose outages are longer than their period, which never loads.
@@ -88,9 +88,11 @@ These hold for every call that returns. The fit isn't proved never to panic.
 ## What's only tested
 - The same profile, seed and traffic give the same fates, from run to run and from version to version.
 - Fitting a known link's trace gives back about that link, and its overflows aren't called random. Of 200 made-up links, one has a queue that the fit misses, and none gets a rate that's off by more than a fifth.
+- Of 200 links that never overflow, none is given a queue's size. Of 300 with room to spare, none gets a rate that's off by more than a fifth.
+- A pause in the traffic gives the same fit whether it lasts a minute or a year.
 - Jitter, drifting or coarse clocks and a receiver that polls aren't taken for a bottleneck.
 - Each packet costs constant work. A test keeps loops out of src/link.stet. test/work.sh counts instructions with 8 times the traffic, a very deep queue, and very long pauses, bursts and holds, and allows a packet 10% more in `run`, and 30% more in `fit` and `compare`. It's skipped without valgrind. test/run.sh runs a million packets under a time limit.
-- The statistics that `compare` prints, and the text of a trace.
+- The statistics that `compare` prints, the text of a trace, and refusing one that's cut short.
 
 ## What's checked at run time
 Every number's range, and the order of the packets, are checked as they're read. The link and the fit check that order again.
