@@ -54,6 +54,7 @@ pub fn find(records: [Record], is_full: [Bool]) -> Outages {
         and every later in runs[done..] { resumed < later.first }
     }
 
+    // Each run that's counted is a long silence with a delivery on either side.
     invariant if count > 0 { has_whole_outage(records) }
     invariant if last_delivery < records.size { times[last_delivery] <= to }
 

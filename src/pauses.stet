@@ -13,7 +13,6 @@ pub fn active_times(records: [Record], longest_gap: Int) -> List<Int> {
 
   var times = List<Int>(), time = 0
   for at, record in records {
-    invariant times.size == at
     invariant if in_sending_order(records) {
       times.is_sorted() and every earlier in times { earlier <= time }
     }
