@@ -1,13 +1,9 @@
 # Notes
 
 ## Open questions
-- Should the command relay live traffic? The spec speaks of "test packets", so it reads a list of packets and prints each one's fate. It opens no socket.
 - Do a trace's two clocks tick at the same speed? We assume so. A fixed offset only spoils the base delay, but drift is taken for jitter, since it can't be told safely from a queue that fills slowly. So is a clock that's reset partway. On a trace with no downloads, a drift of 50 ppm for 10 minutes turns 3 ms of jitter into 32 ms, and a step of 200 ms turns it into 225 ms, with no warning.
-- Should a burst of loss last a number of packets, or a length of time? We use the usual Gilbert model, which steps once for each packet, so bursts are shorter in time on denser traffic. Outages go by time.
-- Should losses that favor large packets be put down to a queue? If steady traffic floods a queue that the jitter hides, that's the only sign of it. But radio noise favors large packets too, so we call those losses random, and rule 2 then fails for a queue that was really there.
 - Does random loss strike before the bottleneck, or behind it? We assume before, and allow for one packet of each burst having taken room in the queue. If whole bursts are lost behind it, as on wifi after a slow line, the overflows that follow can be called random, against rule 2. That overstated the random losses on 6 of 100 such links, at worst by three quarters. Allowing for whole bursts would put more of each outage down to the queue.
 - Should the imitation inflict a full queue's losses when the queue's size is unknown? We leave them out, by rule 3. So a line with a rate limiter that drops without queueing, or one that others fill, can lose a third of its packets where its imitation loses none. Only `compare` shows that.
-- Is one lost packet that needed more room than any delivered one enough to suspect a full queue? We say so, for the sake of rule 2. On about 1 in 300 links that never overflow, `compare` then blames the queue for some of the random losses, or even most.
 
 ## Rules that must always hold
 1. The same profile, seed and traffic always give the same fate for every packet.
@@ -21,6 +17,7 @@
 - `fit` and `compare` refuse a trace that ends in an arrival time with no line break, if no earlier packet was as quick as that one. Other cuts that leave a valid line aren't noticed, as in a profile's last number.
 - `fit` won't save over the file that it reads, even as standard input. It can't tell if that file comes through a pipe.
 - A packet is lost for the first of these reasons that applies: an outage, a full queue, a random burst. A lost packet takes no room in the queue.
+- A burst of loss lasts a number of packets, so it's shorter in time on denser traffic. Outages go by time.
 - Outages are one to a period of `outage_every_us`, counted from time 0, and last from half to one and a half times `outage_length_us`.
 - A base delay that's negative or over a minute is marked unknown, since the two clocks must differ.
 - A rate is stated only if at least 4 packets were delayed by more than jitter, clock drift and the clock's rounding can explain.
@@ -28,6 +25,8 @@
 - If nothing was reordered, only packets that arrived within 50 ms of the next count as such tries.
 - A queue is counted in bytes, so its size is unknown whenever the rate is, even if losses are put down to it. A queue that never overflowed has an unknown size.
 - A loss that's within one packet and the trace's noise of a full queue is put down to the queue. No packet that close to a full queue counts for or against random loss, so a link that's overloaded throughout may have unknown random loss.
+- One loss that needed more room than any delivery is enough to suspect a full queue. So on about 1 in 300 links that never overflow, `compare` blames the queue for some of the random losses, or even most.
+- Losses that merely favor large packets are random, since radio noise favors them too.
 - If the delays show no rate, losses that rise sharply when packets are sent densely are still put down to a queue. Its size is unknown, so the imitation leaves those losses out.
 - A pause in the traffic, as between two sessions, isn't time in which the link was watched. In measuring outages, a gap between packets counts for at most a second, or about as long as the longest outage if that's more.
 - An outage is a run of losses of at least 200 ms and 5 packets, and so long that the trace's bursts had only a 1% chance of producing one, or would explain only 0.2% of such runs. One with no delivery before it, or none after it, isn't random loss, but isn't measured either. With no whole outage, both outage fields are unknown.

@@ -1,6 +1,6 @@
 # Bad Network Imitator
 
-`badnet` fits a small model of a bad connection to a packet trace, and inflicts it on other traffic. The model has a delay, jitter, a bottleneck with a queue, outages, two-state bursty loss and reordering.
+`badnet` fits a small model of a bad connection to a packet trace, and inflicts it on other traffic. The model has a delay, jitter, a bottleneck with a queue, outages, two-state bursty loss and reordering. It works on lists of packets, and doesn't relay live traffic.
 
 ## Running it
 `stet build` writes the program to tmp/main. This makes up a customer's trace, and fits a profile to it:

@@ -615,7 +615,7 @@ test "made-up links that never overflow are given no queue" {
   }
 
   // In these two, a lost packet happened to need more room than any that was delivered. That's
-  // enough to suspect a full queue, which NOTES.md asks about, but not to state its size.
+  // enough to suspect a full queue, but not to state its size.
   expect (given_size, blamed) == ([], [35, 150])
 }
 
