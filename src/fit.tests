@@ -644,3 +644,19 @@ test "a rate that's stated for a link with room to spare is about right" {
 
   expect wrong_rate == [] and rates >= 197
 }
+
+const quiet_link = Profile { delay: 20_000, jitter: 1000 }
+
+test "overflows aren't called random when wifi follows a slow line" {
+  var records = trace_of(Profile { ..quiet_link, rate: 2_000_000, queue: 12_000 }, 1, game(600, 1))
+  var deliveries = 0
+  for edit record in records {
+    if record.arrived is none { continue }
+    if deliveries % 500 >= 490 { record.arrived = none }
+    deliveries += 1
+  }
+
+  // The wifi lost 1.51%.
+  at_random = diagnose(records).causes.count(loss => loss == :random)
+  expect 120 <= at_random * 10_000 / records.size < 155
+}
