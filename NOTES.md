@@ -2,12 +2,11 @@
 
 ## Open questions
 - Do a trace's two clocks tick at the same speed? We assume so. A fixed offset only spoils the base delay, but drift is taken for jitter, since it can't be told safely from a queue that fills slowly. So is a clock that's reset partway. On a trace with no downloads, a drift of 50 ppm for 10 minutes turns 3 ms of jitter into 32 ms, and a step of 200 ms turns it into 225 ms, with no warning.
-- Does random loss strike before the bottleneck, or behind it? We assume before, and allow for one packet of each burst having taken room in the queue. If whole bursts are lost behind it, as on wifi after a slow line, the overflows that follow can be called random, against rule 2. That overstated the random losses on 6 of 100 such links, at worst by three quarters. Allowing for whole bursts would put more of each outage down to the queue.
 - Should the imitation inflict a full queue's losses when the queue's size is unknown? We leave them out, by rule 3. So a line with a rate limiter that drops without queueing, or one that others fill, can lose a third of its packets where its imitation loses none. Only `compare` shows that.
 
 ## Rules that must always hold
 1. The same profile, seed and traffic always give the same fate for every packet.
-2. A loss that a full queue explains is never counted again as random loss.
+2. A loss that a full queue explains is never counted again as random loss, on whichever side of the bottleneck the bursts strike.
 3. Anything that the trace gives no evidence for is marked unknown, and what's unknown is never inflicted.
 4. A saved profile is at most a few hundred bytes, and reads back as it was saved.
 5. Each packet costs constant work, however long the traffic, its pauses or the queue.
@@ -16,7 +15,7 @@
 ## Other rules
 - `fit` and `compare` refuse a trace that ends in an arrival time with no line break, if no earlier packet was as quick as that one. Other cuts that leave a valid line aren't noticed, as in a profile's last number.
 - `fit` won't save over the file that it reads, even as standard input. It can't tell if that file comes through a pipe.
-- A packet is lost for the first of these reasons that applies: an outage, a full queue, a random burst. A lost packet takes no room in the queue.
+- In the imitation, a packet is lost for the first of these reasons that applies: an outage, a full queue, a random burst. A lost packet takes no room in the queue.
 - A burst of loss lasts a number of packets, so it's shorter in time on denser traffic. Outages go by time.
 - Outages are one to a period of `outage_every_us`, counted from time 0, and last from half to one and a half times `outage_length_us`.
 - A base delay that's negative or over a minute is marked unknown, since the two clocks must differ.
@@ -24,6 +23,7 @@
 - A chance of 0 is stated only after 20 tries in which the thing could have happened and didn't. With fewer it's unknown.
 - If nothing was reordered, only packets that arrived within 50 ms of the next count as such tries.
 - A queue is counted in bytes, so its size is unknown whenever the rate is, even if losses are put down to it. A queue that never overflowed has an unknown size.
+- A loss is the queue's if it would have met a full one had the earlier random losses taken their room. Packets lost in an outage take none, so a burst that's long enough to pass for an outage keeps the overflows that it caused.
 - A loss that's within one packet and the trace's noise of a full queue is put down to the queue. No packet that close to a full queue counts for or against random loss, so a link that's overloaded throughout may have unknown random loss.
 - One loss that needed more room than any delivery is enough to suspect a full queue. So on about 1 in 300 links that never overflow, `compare` blames the queue for some of the random losses, or even most.
 - Losses that merely favor large packets are random, since radio noise favors them too.

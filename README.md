@@ -72,7 +72,7 @@ These hold for every call that returns. The fit isn't proved never to panic.
 **A full queue's losses**
 - Each loss has one cause, unless nothing arrived. It's the queue if the packet was found to have met a full one. That includes any packet that the fit's replay shows to have needed more room than every delivered one, or more than the depth that's saved.
 - `loss_start_ppm` and `loss_end_ppm` are exactly the shares, rounded up, that come from counting only the random losses and the deliveries with room to spare, or are unknown if those are too few. If no loss is random, the profile inflicts none.
-- These proofs stop at the fit's picture of the queue. Replaying it, turning its depth into bytes, finding the other packets that met it full, and not blaming it for too many losses are only tested.
+- These proofs stop at the fit's picture of the queue. Replaying it, turning its depth into bytes, finding the other packets that met it full, such as those that a burst crowded out, and not blaming it for too many losses are only tested.
 
 **What's unknown**
 - If nothing arrived, every field is unknown. If nothing was lost, the queue, the outages and the length of bursts are unknown.
@@ -87,7 +87,7 @@ These hold for every call that returns. The fit isn't proved never to panic.
 
 ## What's only tested
 - The same profile, seed and traffic give the same fates, from run to run and from version to version.
-- Fitting a known link's trace gives back about that link, and its overflows aren't called random. Of 200 made-up links, one has a queue that the fit misses, and none gets a rate that's off by more than a fifth.
+- Fitting a known link's trace gives back about that link, and its overflows aren't called random, on whichever side of the bottleneck its bursts strike. Of 200 made-up links, one has a queue that the fit misses, and none gets a rate that's off by more than a fifth.
 - Of 200 links that never overflow, none is given a queue's size. Of 300 with room to spare, none gets a rate that's off by more than a fifth.
 - A pause in the traffic gives the same fit whether it lasts a minute or a year.
 - Jitter, drifting or coarse clocks and a receiver that polls aren't taken for a bottleneck.

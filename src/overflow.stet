@@ -3,8 +3,9 @@
 // A packet's *level* is how long it spent at the bottleneck, or would have. A queue that overflows
 // shows as a *wall*: a level above which losses are much more common than below it.
 import ./bottleneck { Timing, micros_per_byte }
+import ./crowding
 import ./pauses
-import ./trace { Micros, PacketSize, Record, all_arrived }
+import ./trace { Micros, Record, all_arrived, in_sending_order }
 
 const bins = 256  // Levels up to the highest delivered one are counted in this many bins.
 
@@ -49,6 +50,7 @@ data Wall {
 
 pub fn find(records: [Record], timing: Timing, lateness: [Micros]) -> Overflow {
   require timing.passages.size == records.size, lateness.size == records.size
+  proved require in_sending_order(records)
   claim result.is_full.size == records.size
   claim if all_arrived(records) { result.depth is none }
 
@@ -74,14 +76,10 @@ pub fn find(records: [Record], timing: Timing, lateness: [Micros]) -> Overflow {
   top = highest_delivered(records, replayed)
   wall_level = wall?.level else F64.infinity()
   safe_level = wall?.safe_level else F64.infinity()
-  var is_full = List<Bool>(), first_lost: PacketSize? = none, explains_all = true
+  var is_full = List<Bool>(), explains_all = true
   for at, record in records {
-    // The first of a run of losses may have taken its place in the queue, and been lost further on.
-    unseen = F64(first_lost else 0) * micros_per_byte(timing.rate)
-    first_lost = if record.arrived is none { first_lost else record.size } else { none }
-
     had_no_room = replayed[at] > top or replayed[at] > wall_level
-    is_full.push(had_no_room or levels[at] + unseen > safe_level or guess.is_full(at))
+    is_full.push(had_no_room or levels[at] > safe_level or guess.is_full(at))
     if record.arrived is none and not is_full[at] { explains_all = false }
   }
 
@@ -93,7 +91,29 @@ pub fn find(records: [Record], timing: Timing, lateness: [Micros]) -> Overflow {
     none
   }
 
-  Overflow { depth, is_full }
+  if explains_all or timing.rate is none { return Overflow { depth, is_full } }
+
+  room = wall?.level else longest_stay(records, timing, lateness)
+  queue = crowding.Queue {
+    room,
+    safe_level: wall?.safe_level else room,
+    is_stated: depth is not none,
+  }
+
+  Overflow { depth, is_full: crowding.add_crowded_out(records, timing, queue, is_full) }
+}
+
+// The longest that a delivered packet spent at the bottleneck. Any delay that isn't jitter or a
+// hold counts, since it may have waited behind packets that the replay leaves out.
+fn longest_stay(records: [Record], timing: Timing, lateness: [Micros]) -> F64 {
+  var longest = 0.0
+  for at, passage in timing.passages {
+    if records[at].arrived is none { continue }
+    unexplained = if lateness[at] == 0 { passage.excess - F64(timing.jitter else 0) } else { 0.0 }
+    longest = max(longest, passage.queued + max(unexplained, 0.0))
+  }
+
+  longest
 }
 
 pub spec fn needed_more_than_any_delivery(records: [Record], timing: Timing, at: Int) -> Bool {
