@@ -1,6 +1,6 @@
 import random
 import ./link { Fate, Link }
-import ./samples { evenly, fates_of, game, is_near, of_all_sizes, trace_of }
+import ./samples { evenly, fates_of, game, is_near, of_all_sizes, trace_of, with_drift }
 import ./trace { Packet }
 import ./traffic
 
@@ -731,4 +731,17 @@ test "a burst's packets take room in the queue, and an outage's take none, worke
   }
 
   expect diagnose(records).causes.count(loss => loss == :queue) == overflows
+}
+
+fn ticks(seconds: Int) -> List<Packet> { game(seconds, 1, largest_download: 0) }
+
+test "clock drift isn't saved as jitter" {
+  fitted = fit(with_drift(trace_of(quiet_link, 1, ticks(600)), each(50, -50)))
+  expect is_near(fitted.delay, 20_000, 10) and is_near(fitted.jitter, 1000, 10)
+}
+
+test "drift with no noise is removed exactly" {
+  records = trace_of(Profile { delay: 20_000 }, 1, evenly(121, 500_000, 200))
+  expect fit(with_drift(records, each(50, -400, 500, -500)))
+    == Profile { delay: 20_000, jitter: 0, loss_start: 0 }
 }

@@ -14,9 +14,9 @@ pub fn of_all_sizes(count: Size, gap: Int, seed: Int) -> List<Packet> {
   List.filled_by(count, i => Packet { sent: i * gap, size: rng.between(60, 1400) })
 }
 
-pub fn game(seconds: Int, seed: Int) -> List<Packet> {
+pub fn game(seconds: Int, seed: Int, largest_download: Int = 100) -> List<Packet> {
   var packets = List<Packet>()
-  pattern = traffic.Pattern { seconds, tick_rate: 60, largest_download: 100 }
+  pattern = traffic.Pattern { seconds, tick_rate: 60, largest_download }
   traffic.generate(pattern, seed, packet => packets.push(packet))
   packets
 }
@@ -29,6 +29,14 @@ pub fn fates_of(profile: Profile, seed: Int, packets: [Packet]) -> List<Fate> {
 pub fn trace_of(profile: Profile, seed: Int, packets: [Packet]) -> List<Record> {
   fates = fates_of(profile, seed, packets)
   List.filled_by(packets.size, at => fates[at].record_of(packets[at]))
+}
+
+// The receiver's clock gains this many microseconds in each second.
+pub fn with_drift(records: [Record], ppm: Int) -> List<Record> {
+  records.map(record => Record {
+    ..record,
+    arrived: record.arrived.map(time => time + record.sent * ppm / 1_000_000),
+  })
 }
 
 pub fn is_near(estimate: Int?, truth: Int, percent: Int) -> Bool {
