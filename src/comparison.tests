@@ -1,4 +1,4 @@
-import ./samples { game, is_near, trace_of }
+import ./samples { game, is_near, of_all_sizes, trace_of, with_drift }
 
 const cafe: [u8] = embed "../examples/cafe.profile"
 
@@ -44,4 +44,28 @@ test "a fitted profile treats other traffic as the original link does" {
   for rank in [5, 50, 95] {
     expect is_near(imitated_delays.at(rank), real_delays.at(rank) else 0, 5)
   }
+}
+
+fn delay_rows(records: [Record]) -> List<Text> {
+  measure(records).filter(row => row.0.contains("delay")).map(row => row.1)
+}
+
+test "clock drift is left out of the delays" {
+  link = Profile { delay: 20_000, jitter: 800, rate: 2_000_000, queue: 12_000 }
+  records = trace_of(link, 1, game(120, 1))
+  expect delay_rows(with_drift(records, each(50, -50, 500))) == delay_rows(records)
+}
+
+test "a queue that the trace itself fills slowly isn't taken for drift" {
+  // These are sent at 2 Mbit/s, which is 200 or 400 ppm more than the link can take.
+  seed = each(1..=5)
+  var packets = of_all_sizes(10_000, 0, seed)
+  for at in 1..packets.size {
+    packets[at].sent = packets[at - 1].sent + 4 * packets[at - 1].size
+  }
+
+  link = Profile { delay: 20_000, jitter: each(0, 1000), rate: each(1_999_600, 1_999_200) }
+  records = trace_of(link, seed, packets)
+  delays = records.filter_map(record => record.delay()).sorted()
+  expect delay_rows(records).last() == milliseconds(delays[delays.size - 1] - delays[0])
 }
