@@ -1,7 +1,7 @@
 # Notes
 
 ## Open questions
-- Do a trace's two clocks tick at the same speed? We assume so. A fixed offset only spoils the base delay, but drift is taken for jitter, since it can't be told safely from a queue that fills slowly. So is a clock that's reset partway. On a trace with no downloads, a drift of 50 ppm for 10 minutes turns 3 ms of jitter into 32 ms, and a step of 200 ms turns it into 225 ms, with no warning.
+- Is a steady rise drift or queueing, if equal packets are sent evenly and nothing else shows a bottleneck? A link that's up to 500 ppm too slow for them would give the same trace. We take it for drift, as the far likelier cause.
 - Should the imitation inflict a full queue's losses when the queue's size is unknown? We leave them out, by rule 3. So a line with a rate limiter that drops without queueing, or one that others fill, can lose a third of its packets where its imitation loses none. Only `compare` shows that.
 
 ## Rules that must always hold
@@ -18,6 +18,8 @@
 - In the imitation, a packet is lost for the first of these reasons that applies: an outage, a full queue, a random burst. A lost packet takes no room in the queue.
 - A burst of loss lasts a number of packets, so it's shorter in time on denser traffic. Outages go by time.
 - Outages are one to a period of `outage_every_us`, counted from time 0, and last from half to one and a half times `outage_length_us`.
+- A steady rise or fall of the base delay across the whole trace, up to 500 ppm, is the clocks' drift. It's left out of the profile and of `compare`'s delays, and the base delay is the one when the first packet was sent. Nothing is removed where noise or the trace's own queueing explains the slope.
+- Drift is judged by the deliveries that didn't queue, and needs 8 of them. It's steady if they come down to one line in the first and last eighths of their time, and in at least 4 of the other 6.
 - A base delay that's negative or over a minute is marked unknown, since the two clocks must differ.
 - A rate is stated only if at least 4 packets were delayed by more than jitter, clock drift and the clock's rounding can explain.
 - A chance of 0 is stated only after 20 tries in which the thing could have happened and didn't. With fewer it's unknown.

@@ -53,7 +53,11 @@ printf '0 1200\n100 1200\n16667 200\n' | tmp/main run tmp/customer.profile - --s
 ```
 A trace has a line for each packet, in sending order: the send time, the size in bytes, and the arrival time or `lost`. Times are whole microseconds, and `#` starts a comment. Traffic needs only the first two fields, and `-` reads standard input. The exit code is 1 if a file's contents are wrong, and 2 for a wrong option or a file that can't be read or written.
 
-A field that the trace gives no evidence for is `unknown`, and the link leaves that condition out. To show the rate and the queue, a trace needs bursts that fill the link, like the downloads that `traffic` makes. The fit is rough if the queue holds only about twice the jitter, or 15 ticks of the trace's clock: the rate and the queue can then be off by half. A trace may not show its queue at all, and its overflows are then taken for random losses. That happens if it's short and noisy with just a few of them, if steady traffic floods a queue that holds little more than the jitter, or if the queue holds packets that the trace doesn't show. Outages that lose only a few times as many packets as a burst does may be taken for bursts. NOTES.md has the finer rules.
+A field that the trace gives no evidence for is `unknown`, and the link leaves that condition out. To show the rate and the queue, a trace needs bursts that fill the link, like the downloads that `traffic` makes. The fit is rough if the queue holds only about twice the jitter, or 15 ticks of the trace's clock: the rate and the queue can then be off by half. A trace may not show its queue at all, and its overflows are then taken for random losses. That happens if it's short and noisy with just a few of them, if steady traffic floods a queue that holds little more than the jitter, or if the queue holds packets that the trace doesn't show. Outages that lose only a few times as many packets as a burst does may be taken for bursts.
+
+A trace's two clocks may drift apart steadily, by up to 500 ppm, and that's left out of the profile and of `compare`'s delays. A clock that's reset partway can't be told from a new route, so its step is taken for jitter. If the trace keeps the queue busy throughout, its drift can't be told from a slightly different rate, and the queue's size is then off by as much as the clocks drifted.
+
+NOTES.md has the finer rules.
 
 `run` takes about 0.1 µs a packet, in fixed memory. `fit` and `compare` hold the whole trace, and take up to about 0.3 µs and 100 bytes a packet. That was measured from a million packets to 100 million.
 
@@ -89,7 +93,8 @@ These hold for every call that returns. The fit isn't proved never to panic.
 - The same profile, seed and traffic give the same fates, from run to run and from version to version.
 - Fitting a known link's trace gives back about that link, and its overflows aren't called random, on whichever side of the bottleneck its bursts strike. Of 200 made-up links, one has a queue that the fit misses, and none gets a rate that's off by more than a fifth.
 - Of 200 links that never overflow, none is given a queue's size. Of 300 with room to spare, none gets a rate that's off by more than a fifth.
-- A pause in the traffic gives the same fit whether it lasts a minute or a year.
+- If the clocks don't drift, a pause in the traffic gives the same fit whether it lasts a minute or a year.
+- On 200 made-up links, drift moves neither the delay nor the jitter by more than about a quarter of the jitter. Noise, steps, partial ramps and a known bottleneck that fills slowly aren't taken for drift.
 - Jitter, drifting or coarse clocks and a receiver that polls aren't taken for a bottleneck.
 - Each packet costs constant work. A test keeps loops out of src/link.stet. test/work.sh counts instructions with 8 times the traffic, a very deep queue, and very long pauses, bursts and holds, and allows a packet 10% more in `run`, and 30% more in `fit` and `compare`. It's skipped without valgrind. test/run.sh runs a million packets under a time limit.
 - The statistics that `compare` prints, the text of a trace, and refusing one that's cut short.

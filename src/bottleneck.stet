@@ -1,19 +1,20 @@
 // Estimates a link's rate, delay and jitter. A packet's *residual* is its delay, less its time at
-// the bottleneck.
+// the bottleneck and the clocks' drift.
+import ./drift { Baseline, Drift, Point, Trend, max_drift }
 import ./link { microbits_per_byte }
 import ./profile { Rate }
 import ./quantile { Ranking }
-import ./rate_search { best_rate, flooded_rate }
+import ./rate_search { best_rate, filling_rate, flooded_rate }
 import ./spacing { Spacing }
 import ./trace { Micros, Record, count_arrived }
 
 // A rate counts as seen once it explains more delay than noise could, for this many packets.
 const min_witnesses = 4
-const max_drift = 0.0005  // Between two clocks. It's the most that NTP will correct.
 
 pub data Timing {
   rate: Rate?,
   floor: Int,  // The least residual. It includes any offset between the two clocks.
+  drift: Drift,
   jitter: Micros?,
   passages: List<Passage>,  // One for each record.
 }
@@ -29,43 +30,95 @@ pub data Passage {
 pub fn estimate(records: [Record], lateness: [Micros]) -> Timing? {
   require lateness.size == records.size
   claim (result is none) == records.all(record => record.arrived is none)
-  claim if result is some(timing) {
-    (timing.rate is none or count_arrived(records) >= 4)
-      and (timing.jitter is none or count_arrived(records) >= 2)
+  claim if result is some(timing) { timing.has_enough_arrivals(records) }
+
+  as_logged = estimate_from(records, lateness, try Baseline.under(records, Drift {}))
+  without_drift(records, lateness, as_logged) else as_logged
+}
+
+spec fn Timing.has_enough_arrivals(self, records: [Record]) -> Bool {
+  (@rate is none or count_arrived(records) >= 4)
+    and (@jitter is none or count_arrived(records) >= 2)
+}
+
+// Returns none unless the residuals show a drift. One can hide the rate or bend it, so the first
+// trend is only a guess, and we judge the one that shows once the rate has been found again.
+fn without_drift(records: [Record], lateness: [Micros], as_logged: Timing) -> Timing? {
+  require lateness.size == records.size
+  claim if result is some(timing) { timing.has_enough_arrivals(records) }
+
+  guess = try as_logged.trend(records)
+  if not guess.is_plausible() { return none }
+
+  trend =
+    try estimate_from(records, lateness, try Baseline.under(records, guess.drift)).trend(records)
+  if not trend.is_steady() { return none }
+
+  timing = estimate_from(records, lateness, try Baseline.under(records, trend.drift))
+
+  // The trace's own queueing may explain the slope as well. The search can miss the one rate at
+  // which the queue would grow just so, so that's tried too, if the delays show a bottleneck.
+  var otherwise = as_logged.mean_excess(records)
+  if timing.rate is not none and filling_rate(records, trend.drift.slope) is some(rate) {
+    filling = timing_at(records, lateness, try Baseline.under(records, Drift {}), rate)
+    otherwise = min(otherwise, filling.mean_excess(records))
   }
 
-  least_delay = try records.filter_map(record => record.delay()).min()
-  var replayed = timing_at(records, lateness, least_delay, best_rate(records, least_delay))
+  if trend.is_borne_out_by(otherwise - timing.mean_excess(records)) { timing } else { none }
+}
+
+// It goes by the packets that didn't wait, since an error in the rate hardly moves their residuals.
+fn Timing.trend(self, records: [Record]) -> Trend? {
+  per_byte = micros_per_byte(@rate)
+  var points = List<Point>()
+  for at, record in records {
+    Passage { queued, excess } = @passages[at]
+    if record.arrived is none or queued > F64(record.size) * per_byte { continue }
+    points.push(Point { time: record.sent, height: excess + F64(@drift.at(record.sent)) })
+  }
+
+  Trend.of(points, start: (try records.first()).sent)
+}
+
+fn Timing.mean_excess(self, records: [Record]) -> F64 {
+  @passages.sum(passage => passage.excess)
+    / F64(records.count(record => record.arrived is not none))
+}
+
+fn estimate_from(records: [Record], lateness: [Micros], baseline: Baseline) -> Timing {
+  require lateness.size == records.size
+  claim result.has_enough_arrivals(records)
+
+  var replayed = timing_at(records, lateness, baseline, best_rate(records, baseline))
   var shows_rate = replayed.rate is not none and stands_out_from_noise(records, replayed)
-  if not shows_rate and flooded_timing(records, lateness, least_delay) is some(flooded) {
+  if not shows_rate and flooded_timing(records, lateness, baseline) is some(flooded) {
     (replayed, shows_rate) = (flooded, true)
   }
 
   // A replay whose rate is too faint to state may still explain the delays as well as the gaps do.
   if spacing.estimate(records, lateness) is some(spaced)
       and has_lost_track(records, replayed, spaced) {
-    floor = least_idle_residual(records, least_delay, spaced.rate)
+    floor = least_idle_residual(records, baseline, spaced.rate)
     timing = Timing {
-      ..timing_at(records, lateness, least_delay, spaced.rate, floor),
+      ..timing_at(records, lateness, baseline, spaced.rate, floor),
       jitter: spaced.jitter,
     }
 
     // The gaps only suggest a rate. The delays have to show it too.
-    if delays_vary_beyond_rounding(records, least_delay)
-        and stands_out_from_noise(records, timing) {
+    if delays_vary_beyond_rounding(records, baseline) and stands_out_from_noise(records, timing) {
       return timing
     }
   }
 
-  if shows_rate { replayed } else { timing_at(records, lateness, least_delay, none) }
+  if shows_rate { replayed } else { timing_at(records, lateness, baseline, none) }
 }
 
 // Any replay builds a queue at a rate this low, so it has to explain the delays better than none.
-fn flooded_timing(records: [Record], lateness: [Micros], least_delay: Int) -> Timing? {
-  timing = timing_at(records, lateness, least_delay, try flooded_rate(records, least_delay))
+fn flooded_timing(records: [Record], lateness: [Micros], baseline: Baseline) -> Timing? {
+  timing = timing_at(records, lateness, baseline, try flooded_rate(records, baseline))
   if not stands_out_from_noise(records, timing) { return none }
 
-  without_rate = timing_at(records, lateness, least_delay, none)
+  without_rate = timing_at(records, lateness, baseline, none)
   if (try timing.jitter) < (try without_rate.jitter) { timing } else { none }
 }
 
@@ -81,9 +134,9 @@ fn rounding_error(records: [Record], timing: Timing) -> F64 {
   2.0 * max(min(F64(clock_tick(records)), unexplained), 1.0)
 }
 
-fn delays_vary_beyond_rounding(records: [Record], least_delay: Int) -> Bool {
+fn delays_vary_beyond_rounding(records: [Record], baseline: Baseline) -> Bool {
   rounding = 2 * clock_tick(records)
-  records.any(record => record.delay() is some(delay) and delay - least_delay > rounding)
+  records.any(record => baseline.height_of(record) is some(delay) and delay > rounding)
 }
 
 // Many programs log whole milliseconds. Returns 0 if no two arrival times differ.
@@ -100,22 +153,22 @@ fn clock_tick(records: [Record]) -> Int {
 }
 
 // Returns what the least residual would be if no packet had waited for another.
-fn least_idle_residual(records: [Record], least_delay: Int, rate: Rate) -> F64 {
+fn least_idle_residual(records: [Record], baseline: Baseline, rate: Rate) -> F64 {
   var least = F64.infinity()
   for record in records {
-    delay = record.delay() else continue
-    least = min(least, F64(delay - least_delay) - F64(record.size) * micros_per_byte(rate))
+    delay = baseline.height_of(record) else continue
+    least = min(least, F64(delay) - F64(record.size) * micros_per_byte(rate))
   }
 
   least
 }
 
-// Replays the trace, with residuals measured from `least_delay`. If their floor is known, no packet
+// Replays the trace, with residuals measured from the baseline. If their floor is known, no packet
 // is taken to have queued for longer than that allows, which keeps a rate's error from adding up.
 fn timing_at(
   records: [Record],
   lateness: [Micros],
-  least_delay: Int,
+  baseline: Baseline,
   rate: Rate?,
   known_floor: F64? = none,
 ) -> Timing {
@@ -128,8 +181,8 @@ fn timing_at(
     backlog = max(backlog - F64(record.sent - now), 0.0)
     now = record.sent
     queued = backlog + F64(record.size) * per_byte
-    if record.delay() is some(whole_delay) {
-      delay = F64(whole_delay - least_delay)
+    if baseline.height_of(record) is some(height) {
+      delay = F64(height)
       backlog = if known_floor is some(floor) { min(queued, delay - floor) } else { queued }
       least = min(least, delay - backlog)
       passages.push(Passage { queued: backlog, excess: delay - backlog })
@@ -147,7 +200,13 @@ fn timing_at(
     if lateness[at] == 0 { excesses.push(rounded(passages[at].excess)) }
   }
 
-  Timing { rate, floor: least_delay + rounded(least), jitter: uniform_width(excesses), passages }
+  Timing {
+    rate,
+    floor: baseline.least_delay + rounded(least),
+    drift: baseline.drift,
+    jitter: uniform_width(excesses),
+    passages,
+  }
 }
 
 // Returns the width of a uniform spread that matches the values, ignoring their highest tenth.

@@ -29,10 +29,10 @@ fn imitate(records: [Record], model: Profile, seed: Int) -> List<Record> {
 
 // Returns a label and a value for each statistic.
 fn measure(records: [Record]) -> List<(Text, Text)> {
-  causes = fit.diagnose(records).causes
+  fit.Diagnosis { causes, drift, .. } = fit.diagnose(records)
   runs = loss_runs(records)
   overtaken = reordering.lateness(records).count(lateness => lateness > 0)
-  delays = records.filter_map(record => record.delay())
+  delays = records.filter_map(record => drift.delay_of(record))
   (delivered, least) = (delays.size, delays.min())
   ranking = Ranking.new(delays)
   [

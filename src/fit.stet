@@ -4,6 +4,7 @@ part proofs/fit
 
 import ./bottleneck
 import ./bursts { State, steps_between }
+import ./drift { Drift }
 import ./link { Loss, microbits_per_byte }
 import ./outages
 import ./overflow
@@ -17,6 +18,7 @@ const max_real_delay = 60 * second
 pub data Diagnosis {
   profile: Profile,
   causes: List<Loss?>,  // Why each packet was lost. It's empty if nothing arrived.
+  drift: Drift,         // Between the two clocks. The profile leaves it out.
 }
 
 pub fn diagnose(records: [Record]) -> Diagnosis uses nothing {
@@ -99,7 +101,7 @@ pub fn diagnose(records: [Record]) -> Diagnosis uses nothing {
 
   lateness = reordering.lateness(records)
   timing = bottleneck.estimate(records, lateness)
-    else return Diagnosis { profile: Profile {}, causes: [] }
+    else return Diagnosis { profile: Profile {}, causes: [], drift: Drift {} }
   holds = reordering.estimate(records, timing.passages, lateness)
   queue = overflow.find(records, timing, lateness)
   downtime = outages.find(records, queue.is_full)
@@ -120,7 +122,7 @@ pub fn diagnose(records: [Record]) -> Diagnosis uses nothing {
     reorder_delay: holds.delay,
   }
 
-  Diagnosis { profile: fitted, causes }
+  Diagnosis { profile: fitted, causes, drift: timing.drift }
 }
 
 spec fn counts_only_random_losses(found: Diagnosis, is_full: [Bool]) -> Bool {

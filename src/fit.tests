@@ -782,6 +782,17 @@ test "the base delay is the one at the trace's start, whatever is lost or paused
   expect ((fitted.delay else 0) - 380_000).abs() < 20 and is_near(fitted.jitter, 1000, 5)
 }
 
+test "drift is found across a spell of congestion" {
+  records = trace_of(quiet_link, 1, ticks(120)).map(record => Record {
+    ..record,
+    arrived: record.arrived.map(
+      time => time + max(20 * second - (record.sent - 60 * second).abs(), 0) / 200
+    ),
+  })
+
+  expect (diagnose(with_drift(records, -100)).drift.slope + 0.0001).abs() < 0.000001
+}
+
 // Delays that aren't one steady slope of up to 500 ppm. Each changes by 6 ms or more in a minute.
 type Unsteady = early_step | late_step | early_ramp | late_ramp | hill | steep_rise | steep_fall
 

@@ -4,6 +4,7 @@
 // rest of its delay is its *residual*. Noise only ever adds delay, so the right rate is the one
 // that leaves the residuals closest, on average, to the least of them. A packet that was late for
 // some other reason doesn't move that minimum, however late it was.
+import ./drift { Baseline }
 import ./link { microbits_per_byte }
 import ./pauses
 import ./profile { Rate, max_rate }
@@ -24,27 +25,39 @@ data Trial {
 }
 
 // Returns none if no rate is fast enough. Any other answer may still be due to noise.
-pub fn best_rate(records: [Record], least_delay: Int) -> Rate? {
-  search(records, least_delay, 1.0, F64(max_rate), first_pass: 0)
+pub fn best_rate(records: [Record], baseline: Baseline) -> Rate? {
+  search(records, baseline, 1.0, F64(max_rate), first_pass: 0)
 }
 
 // A small queue that's flooded throughout has so narrow a minimum that the coarse passes can step
 // over it. But that link is hardly ever idle, so its rate is near the rate of its deliveries.
-pub fn flooded_rate(records: [Record], least_delay: Int) -> Rate? {
+pub fn flooded_rate(records: [Record], baseline: Baseline) -> Rate? {
   lost = records.count(record => record.arrived is none)
   if F64(lost) < min_flood_loss * F64(records.size) { return none }
 
   span = pauses.busy_span(records)
   if span == 0 { return none }
 
+  delivery_rate = delivered_microbits(records) / F64(span)
+  search(records, baseline, 0.9 * delivery_rate, 2.0 * delivery_rate, first_pass: coarse_passes)
+}
+
+// Returns the rate at which the deliveries would build a queue whose delay rises at this slope.
+pub fn filling_rate(records: [Record], slope: F64) -> Rate? {
+  first = try records.find_where(record => record.arrived is not none)
+  last = try records.find_last_where(record => record.arrived is not none)
+  time = F64(records[last].sent - records[first].sent) * (1.0 + slope)
+  Rate.of(try (delivered_microbits(records[first..last]) / time).round().to_int())
+}
+
+fn delivered_microbits(records: [Record]) -> F64 {
   bytes = records.sum(record => if record.arrived is none { 0 } else { record.size })
-  delivery_rate = F64(bytes) * F64(microbits_per_byte) / F64(span)
-  search(records, least_delay, 0.9 * delivery_rate, 2.0 * delivery_rate, first_pass: coarse_passes)
+  F64(bytes) * F64(microbits_per_byte)
 }
 
 fn search(
   records: [Record],
-  least_delay: Int,
+  baseline: Baseline,
   slowest: F64,
   fastest: F64,
   first_pass: Int,
@@ -55,7 +68,7 @@ fn search(
     var rates = [0.0; lanes]
     for lane in 0..lanes { rates[lane] = low * step.powi(lane + 1) }
 
-    trials = try_rates(records, least_delay, rates)
+    trials = try_rates(records, baseline, rates)
     chosen = choose(trials, is_coarse: pass < coarse_passes) else {
       // The coarse passes favor low rates, so the first fine one may have to look higher.
       if best is none or pass != coarse_passes { break }
@@ -82,7 +95,7 @@ fn choose(trials: [Trial], is_coarse: Bool) -> Int? {
 
 // Raising the rate raises each residual in proportion to the bytes that its packet waited for. So
 // it narrows the gap if the packet with the least residual waited for more bytes than the average.
-simd fn try_rates(records: [Record], least_delay: Int, rates: [F64; lanes]) -> [Trial; lanes] {
+simd fn try_rates(records: [Record], baseline: Baseline, rates: [F64; lanes]) -> [Trial; lanes] {
   var micros_per_byte = [0.0; lanes]
   for lane in 0..lanes {
     micros_per_byte[lane] = F64(microbits_per_byte) / rates[lane]
@@ -93,7 +106,7 @@ simd fn try_rates(records: [Record], least_delay: Int, rates: [F64; lanes]) -> [
   var total = [0.0; lanes], total_bytes = [0.0; lanes]
   var now = 0, count = 0.0
   for record in records {
-    delay = F64((record.delay() else continue) - least_delay)
+    delay = F64(baseline.height_of(record) else continue)
     elapsed = F64(record.sent - now)
     size = F64(record.size)
     (now, count) = (record.sent, count + 1.0)
