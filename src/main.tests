@@ -1,5 +1,8 @@
 // These tests run the real main on a simulated machine.
-import server/scenarios { CommandResult, read_file, run_command, start_command, write_file }
+import server/scenarios {
+  CommandResult, read_file, read_file_bytes, run_command, start_command, write_file,
+}
+import ./samples { game }
 
 fn with_tool(scene: fn()) {
   scenarios.run(main, autostart: false, () => {
@@ -136,5 +139,60 @@ test "a trace may have a byte-order mark, CR LF, and no line break at its end" w
     last = each("5 100 25", "5 100 26", "5 100 lost", "5 100 24 # packet 2", "5 100 24\r")
     found = run_command("fit -", input: "\u{FEFF}0 100 20\r\n{last}")
     expect found.exit_code == 0 and found == run_command("fit -", input: "0 100 20\n{last}\n")
+  })
+}
+
+// A limiter that drops what lacks credit, and never queues. Credit is in eighths of a byte, so that
+// 1 Mbit/s refills one each microsecond.
+fn through_limiter(packets: [trace.Packet]) -> List<Record> {
+  most = 15_000 * 8
+  var credit = most, now = 0
+  packets.map(packet => {
+    (credit, now) = (min(credit + packet.sent - now, most), packet.sent)
+    if packet.size * 8 > credit {
+      return Record { sent: now, size: packet.size, arrived: none }
+    }
+
+    credit -= packet.size * 8
+    Record { sent: now, size: packet.size, arrived: now + 20_000 }
+  })
+}
+
+fn text_of(records: [Record]) -> List<u8> {
+  var text = List<u8>()
+  for record in records {
+    record.write(edit text)
+    text.push('\n')
+  }
+
+  text
+}
+
+test "fit says that the profile leaves out a limiter's losses" with scenarios {
+  with_tool(() => {
+    write_file("trace", text_of(through_limiter(game(600, 1))))
+    expect run_command("fit trace -o saved")
+      == CommandResult { stderr: "badnet: the profile leaves out 11469 of 11469 losses\n" }
+    expect read_file_bytes("saved")
+      == profile.encode(Profile { delay: 20_000, jitter: 0, loss_start: 0, reorder: 0 })
+  })
+}
+
+test "fit says so too if the only outage has no end, or nothing arrived" with scenarios {
+  with_tool(() => {
+    (arrived, lost, expected) = each(
+      (100, 60, Profile { delay: 20_000, jitter: 0, loss_start: 0, reorder: 0 }),
+      (0, 3, Profile {}),
+    )
+    write_file("trace", text_of(List.filled_by(arrived + lost, at => Record {
+      sent: at * 20_000,
+      size: 200,
+      arrived: if at < arrived { (at + 1) * 20_000 } else { none },
+    })))
+
+    expect run_command("fit trace") == CommandResult {
+      stdout: profile.encode(expected).utf8_lossy(),
+      stderr: "badnet: the profile leaves out {lost} of {lost} losses\n",
+    }
   })
 }
