@@ -2,7 +2,7 @@
 import server/scenarios {
   CommandResult, read_file, read_file_bytes, run_command, start_command, write_file,
 }
-import ./samples { game }
+import ./samples { fates_of, game }
 
 fn with_tool(scene: fn()) {
   scenarios.run(main, autostart: false, () => {
@@ -194,5 +194,55 @@ test "fit says so too if the only outage has no end, or nothing arrived" with sc
       stdout: profile.encode(expected).utf8_lossy(),
       stderr: "badnet: the profile leaves out {lost} of {lost} losses\n",
     }
+  })
+}
+
+table Spell | packets: Int | gap: Int | size: Int | is_lost: Bool {
+  calm      | 25           | 20_000   | 100       | false
+  download  | 8            | 0        | 1000      | false
+  burst     | 2            | 20_000   | 100       | true
+  outage    | 40           | 20_000   | 100       | true
+}
+
+type Spells = List<Spell> where it.size <= 12
+
+fn trace_of_spells(spells: [Spell], line: Profile) -> List<Record> {
+  var bottleneck = Link.new(line, 1), records = List<Record>(), now = 0
+  for spell in spells {
+    for _ in 0..spell.packets {
+      now += spell.gap
+      packet = trace.Packet { sent: now, size: spell.size }
+      fate: link.Fate = if spell.is_lost { :lost(:random) } else { bottleneck.send(packet) }
+      records.push(fate.record_of(packet))
+    }
+  }
+
+  records
+}
+
+// We find out what the saved profile inflicts by sending it plenty of packets, some of them huge.
+test "fit counts just the losses of the kinds that its imitation lacks" (spells: Spells)
+    with scenarios {
+  with_tool(() => {
+    records = trace_of_spells(spells, Profile { rate: 8_000_000, queue: each(1000, 5500) })
+    write_file("trace", text_of(records))
+    result = run_command("fit trace")
+
+    probes = List.filled_by(5000, at => trace.Packet {
+      sent: at * 100_000,
+      size: if at % 100 == 0 { 65_535 } else { 1 },
+    })
+
+    fates = fates_of(profile.decode(result.stdout), 1, probes)
+    causes = fit.diagnose(records).causes
+    imitated = link.Loss.all.sum(cause => if fates.has(:lost(cause)) {
+      causes.count(loss => loss == cause)
+    } else {
+      0
+    })
+
+    lost = records.count(record => record.arrived is none)
+    warning = "badnet: the profile leaves out {lost - imitated} of {lost} losses\n"
+    expect result.exit_code == 0 and result.stderr == if imitated == lost { "" } else { warning }
   })
 }
