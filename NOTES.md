@@ -2,7 +2,6 @@
 
 ## Open questions
 - Is a steady rise drift or queueing, if equal packets are sent evenly and nothing else shows a bottleneck? A link that's up to 500 ppm too slow for them would give the same trace. We take it for drift, as the far likelier cause.
-- Should the imitation inflict a full queue's losses when the queue's size is unknown? We leave them out, by rule 3. So a line with a rate limiter that drops without queueing, or one that others fill, can lose a third of its packets where its imitation loses none. Only `compare` shows that.
 
 ## Rules that must always hold
 1. The same profile, seed and traffic always give the same fate for every packet.
@@ -11,6 +10,8 @@
 4. A saved profile is at most a few hundred bytes, and reads back as it was saved.
 5. Each packet costs constant work, however long the traffic, its pauses or the queue.
 6. The imitation is like the original: fitting a known link's trace gives back about that link.
+7. `fit` never leaves a kind of loss out of the profile without saying so.
+8. A profile that an earlier version loaded still loads, and gives the same fates for the same seed and traffic.
 
 ## Other rules
 - `fit` and `compare` refuse a trace that ends in an arrival time with no line break, if no earlier packet was as quick as that one. Other cuts that leave a valid line aren't noticed, as in a profile's last number.

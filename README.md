@@ -53,7 +53,13 @@ printf '0 1200\n100 1200\n16667 200\n' | tmp/main run tmp/customer.profile - --s
 ```
 A trace has a line for each packet, in sending order: the send time, the size in bytes, and the arrival time or `lost`. Times are whole microseconds, and `#` starts a comment. Traffic needs only the first two fields, and `-` reads standard input. The exit code is 1 if a file's contents are wrong, and 2 for a wrong option or a file that can't be read or written.
 
-A field that the trace gives no evidence for is `unknown`, and the link leaves that condition out. To show the rate and the queue, a trace needs bursts that fill the link, like the downloads that `traffic` makes. The fit is rough if the queue holds only about twice the jitter, or 15 ticks of the trace's clock: the rate and the queue can then be off by half. A trace may not show its queue at all, and its overflows are then taken for random losses. That happens if it's short and noisy with just a few of them, if steady traffic floods a queue that holds little more than the jitter, or if the queue holds packets that the trace doesn't show. Outages that lose only a few times as many packets as a burst does may be taken for bursts.
+A field that the trace gives no evidence for is `unknown`, and the link leaves that condition out. If that leaves out some of the trace's losses, `fit` says so on standard error, and still exits with 0:
+```text
+badnet: the profile leaves out 11469 of 11469 losses
+```
+The first number counts each loss whose cause (queue, outage or random) the profile never inflicts, or all of them if nothing arrived. That happens with a rate limiter that drops without queueing, or an outage that the trace ends in.
+
+To show the rate and the queue, a trace needs bursts that fill the link, like the downloads that `traffic` makes. The fit is rough if the queue holds only about twice the jitter, or 15 ticks of the trace's clock: the rate and the queue can then be off by half. A trace may not show its queue at all, and its overflows are then taken for random losses. That happens if it's short and noisy with just a few of them, if steady traffic floods a queue that holds little more than the jitter, or if the queue holds packets that the trace doesn't show. Outages that lose only a few times as many packets as a burst does may be taken for bursts.
 
 A trace's two clocks may drift apart steadily, by up to 500 ppm, and that's left out of the profile and of `compare`'s delays. A clock that's reset partway can't be told from a new route, so its step is taken for jitter. If the trace keeps the queue busy throughout, its drift can't be told from a slightly different rate, and the queue's size is then off by as much as the clocks drifted.
 
@@ -88,6 +94,7 @@ These hold for every call that returns. The fit isn't proved never to panic.
 **Profiles**
 - A saved profile is at most 400 bytes, and reads back exactly. The exception is one whose outages are longer than their period, which never loads.
 - The fit never makes one of those, so every fitted profile loads. Writing its bytes to the file is only tested.
+- If `fit` counts no loss as left out, the profile has all that the link needs to inflict each loss's cause. If it counts any, it prints a message. The message's words and numbers are only tested.
 
 ## What's only tested
 - The same profile, seed and traffic give the same fates, from run to run and from version to version.

@@ -10,7 +10,7 @@ import ./outages
 import ./overflow
 import ./profile { Profile, QueueSize, Rate, is_share }
 import ./reordering
-import ./trace { Micros, Record, all_arrived, count_arrived, second }
+import ./trace { Micros, Record, all_arrived, count_arrived, count_lost, second }
 
 // A base delay that's negative or longer than this means that the two clocks were set differently.
 const max_real_delay = 60 * second
@@ -32,6 +32,7 @@ pub fn diagnose(records: [Record]) -> Diagnosis uses nothing {
   // Each loss has one cause. That's the queue whenever the packet was found to have met a full one,
   // as is any that needed more room than every delivered packet had.
   spec overtaking = reordering.lateness(records)
+  claim result.is_about(records)
   claim result.causes.size
     == if records.all(record => record.arrived is none) { 0 } else { records.size }
   claim if bottleneck.estimate(records, overtaking) is some(timing) {
@@ -108,6 +109,7 @@ pub fn diagnose(records: [Record]) -> Diagnosis uses nothing {
   (causes, states) = explain(records, queue.is_full, downtime.is_down)
   steps = bursts.count_steps(states)
   proof steps_are_pairs(causes, queue.is_full, states)
+  proof good_steps_are_deliveries(records, states)
 
   fitted = Profile {
     delay: real_delay(timing.floor),
@@ -123,6 +125,26 @@ pub fn diagnose(records: [Record]) -> Diagnosis uses nothing {
   }
 
   Diagnosis { profile: fitted, causes, drift: timing.drift }
+}
+
+// Counts the trace's losses whose cause the profile never inflicts, or that have no known cause.
+pub fn Diagnosis.count_left_out(self, records: [Record]) -> Size {
+  proved require @is_about(records)
+
+  // If none is counted, then every loss has a cause that the imitation inflicts too.
+  claim if result == 0 {
+    every at, record in records {
+      record.arrived is not none or (@causes[at] is some(kind) and link.inflicts(@profile, kind))
+    }
+  }
+
+  if @causes.is_empty() { return count_lost(records) }
+  @causes.count(loss => loss is some(kind) and not link.inflicts(@profile, kind))
+}
+
+pub spec fn Diagnosis.is_about(self, records: [Record]) -> Bool {
+  (@causes.is_empty() or @causes.size == records.size)
+    and every at, loss in @causes { (loss is none) == (records[at].arrived is not none) }
 }
 
 spec fn counts_only_random_losses(found: Diagnosis, is_full: [Bool]) -> Bool {

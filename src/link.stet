@@ -25,6 +25,15 @@ pub fn Fate.record_of(self, packet: Packet) -> Record {
   Record { sent: packet.sent, size: packet.size, arrived }
 }
 
+// Whether a link with this profile ever loses a packet for this reason.
+pub fn inflicts(profile: Profile, cause: Loss) -> Bool {
+  match cause {
+    :queue => profile.rate is not none and profile.queue is not none
+    :outage => profile.outage_every is not none and (profile.outage_length else 0) > 0
+    :random => (profile.loss_start else 0) > 0 and profile.loss_end is not none
+  }
+}
+
 pub table Overrun | message: Str {
   time            | "a packet would arrive after 10^16 microseconds"
   backlog         | "the queue's size is unknown, and it would hold more than 500 GB"
@@ -41,6 +50,7 @@ pub type Link {
 }
   // The queue never holds more than its size.
   claim if @profile.queue is some(size) { @backlog <= size * microbits_per_byte }
+  claim if @is_in_burst { inflicts(@profile, :random) }
 
 // The link leaves out any condition that the profile doesn't know every part of.
 pub fn Link.new(profile: Profile, seed: Int) -> Link uses nothing {
@@ -86,6 +96,9 @@ pub fn Link.send(edit self, packet: Packet) -> Fate uses nothing {
   claim if succeeds and result is not :lost(:outage) {
     (result is :lost(:queue)) == (old self).would_overflow(packet)
   }
+
+  // A kind of loss that `fit` reports as left out never happens.
+  claim if succeeds and result is :lost(cause) { inflicts(@profile, cause) }
 
   // What's unknown is never inflicted.
   claim if succeeds and result is :lost(cause) {

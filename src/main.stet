@@ -103,13 +103,24 @@ fn save_fit(file: cli.FileOrDash, out: Path?) {
   // The fit's claims are about its own answer, so nothing may change that before it's encoded.
   claim before profile.encode(saved) { last fit.diagnose returned found and found.profile == saved }
 
+  // No loss is left out of a saved profile without a warning.
+  claim after fit.Diagnosis.count_left_out returned count { count == 0 or report called }
+  claim if succeeds { fit.Diagnosis.count_left_out called }
+
   source: Path = file.path() else "/dev/stdin"  // Standard input may be redirected from a file.
   if out is some(target) and io.is_same_file(source, target) {
     fail BadInput { file: file.text(), problem: "the profile would overwrite this trace" }
   }
 
-  text = profile.encode(fit.diagnose(load_trace(file)).profile)
+  records = load_trace(file)
+  diagnosis = fit.diagnose(records)
+  text = profile.encode(diagnosis.profile)
   io.save_or_print(out, print => print(text))
+
+  left_out = diagnosis.count_left_out(records)
+  if left_out > 0 {
+    _ = report(0, "the profile leaves out {left_out} of {trace.count_lost(records)} losses")
+  }
 }
 
 // Prints a trace, a line at a time, with the cause of each loss in a comment.

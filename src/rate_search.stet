@@ -8,7 +8,7 @@ import ./drift { Baseline }
 import ./link { microbits_per_byte }
 import ./pauses
 import ./profile { Rate, max_rate }
-import ./trace { Record }
+import ./trace { Record, count_lost }
 
 const lanes = 16         // How many rates one pass over the trace tries.
 const passes = 10        // Each narrows the range 8 times, so the last has 7 digits right.
@@ -32,8 +32,7 @@ pub fn best_rate(records: [Record], baseline: Baseline) -> Rate? {
 // A small queue that's flooded throughout has so narrow a minimum that the coarse passes can step
 // over it. But that link is hardly ever idle, so its rate is near the rate of its deliveries.
 pub fn flooded_rate(records: [Record], baseline: Baseline) -> Rate? {
-  lost = records.count(record => record.arrived is none)
-  if F64(lost) < min_flood_loss * F64(records.size) { return none }
+  if F64(count_lost(records)) < min_flood_loss * F64(records.size) { return none }
 
   span = pauses.busy_span(records)
   if span == 0 { return none }

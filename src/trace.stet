@@ -23,6 +23,8 @@ pub data Record { sent: Micros, size: PacketSize, arrived: Micros? }
 // This is negative if the receiver's clock is far enough behind.
 pub fn Record.delay(self) -> Int? { (try @arrived) - @sent }
 
+pub fn count_lost(records: [Record]) -> Size { records.count(record => record.arrived is none) }
+
 pub spec fn all_arrived(records: [Record]) -> Bool {
   every record in records { record.arrived is not none }
 }

@@ -16,3 +16,12 @@ proof fn steps_are_pairs(causes: [Loss?], is_full: [Bool], states: [State]) {
     steps_between(states, :good, :bad) == 0 and steps_between(states, :bad, :good) == 0
   }
 }
+
+proof fn good_steps_are_deliveries(records: [Record], states: [State]) {
+  require states.size == records.size
+  require every at in 0..records.size {
+    if states[at] == :good { records[at].arrived is not none }
+  }
+
+  claim steps_between(states, :good, :good) <= count_deliveries_in_a_row(records)
+}
