@@ -246,3 +246,24 @@ test "fit counts just the losses of the kinds that its imitation lacks" (spells:
     expect result.exit_code == 0 and result.stderr == if imitated == lost { "" } else { warning }
   })
 }
+
+const logged_with_zero = "0 100 20000\n16667 100 36667\n33333 100 0\n50000 100 70000\n"
+
+test "a log that writes 0 for a lost packet is refused" with scenarios {
+  with_tool(() => {
+    command = each("fit -", "fit - -o saved", "compare slow -")
+    expect run_command(command, input: logged_with_zero) == CommandResult {
+      exit_code: 1,
+      stderr: "badnet: -: line 3: this packet can't have arrived at 0. If it never arrived, write \"lost\"\n",
+    }
+
+    expect read_file("saved") is none
+  })
+}
+
+test "a receiver's clock may start at 0" with scenarios {
+  with_tool(() => {
+    expect run_command("fit -", input: "5000 100 0\n6000 100 1000\n7000 100 2000\n")
+      == CommandResult { stdout: profile.encode(Profile { jitter: 0 }).utf8_lossy() }
+  })
+}
