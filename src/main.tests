@@ -267,3 +267,37 @@ test "a receiver's clock may start at 0" with scenarios {
       == CommandResult { stdout: profile.encode(Profile { jitter: 0 }).utf8_lossy() }
   })
 }
+
+table Arrival | word: Str {
+  zero        | "0"
+  zeros       | "00"
+  soon        | "1"
+  lost        | "lost"
+}
+
+type Lines = List<(Bool, Arrival)> where it.size <= 6
+
+test "fit and compare refuse just the zeros that can't be arrivals, and run takes them all" (
+  lines: Lines,
+) with scenarios {
+  var text = "# A comment counts as a line.\n", sent = 0, refused: Int? = none
+  for at, (is_later, arrival) in lines {
+    if is_later { sent += 1 }
+    text.add("{sent} 100 {arrival.word}\n")
+    if arrival is :zero | :zeros and sent > 0 and lines[..at].any(line => line.1 is :soon) {
+      refused = refused else (at + 2)
+    }
+  }
+
+  with_tool(() => {
+    expect run_command("run slow -", input: text).exit_code == 0
+    result = run_command(each("fit -", "compare slow -"), input: text)
+    if refused is some(number) {
+      expect result.exit_code == 1
+        and result.stdout == ""
+        and result.stderr.contains("line {number}: ")
+    } else {
+      expect result.exit_code == 0
+    }
+  })
+}
