@@ -15,6 +15,7 @@
 
 ## Other rules
 - `fit` and `compare` refuse a trace that ends in an arrival time with no line break, if no earlier packet was as quick as that one. Other cuts that leave a valid line aren't noticed, as in a profile's last number.
+- `fit` and `compare` refuse an arrival of 0 if its send time is above 0 and an earlier line's arrival is above 0. They name the line, and say to write `lost`. Other zeros are accepted, and `run` accepts them all.
 - `fit` won't save over the file that it reads, even as standard input. It can't tell if that file comes through a pipe.
 - In the imitation, a packet is lost for the first of these reasons that applies: an outage, a full queue, a random burst. A lost packet takes no room in the queue.
 - A burst of loss lasts a number of packets, so it's shorter in time on denser traffic. Outages go by time.

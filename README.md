@@ -104,7 +104,7 @@ These hold for every call that returns. The fit isn't proved never to panic.
 - On 200 made-up links, drift moves neither the delay nor the jitter by more than about a quarter of the jitter. Noise, steps, partial ramps and a known bottleneck that fills slowly aren't taken for drift.
 - Jitter, drifting or coarse clocks and a receiver that polls aren't taken for a bottleneck.
 - Each packet costs constant work. A test keeps loops out of src/link.stet. test/work.sh counts instructions with 8 times the traffic, a very deep queue, and very long pauses, bursts and holds, and allows a packet 10% more in `run`, and 30% more in `fit` and `compare`. It's skipped without valgrind. test/run.sh runs a million packets under a time limit.
-- The statistics that `compare` prints, the text of a trace, and refusing one that's cut short.
+- The statistics that `compare` prints, the text of a trace, and refusing one that's cut short or has 0 for a lost packet.
 
 ## What's checked at run time
 Every number's range, and the order of the packets, are checked as they're read. The link and the fit check that order again.

@@ -45,11 +45,15 @@ pub table Problem | message: Str {
   bad_arrival     | "expected \"lost\", or an arrival time in whole microseconds, from 0 to 10^16"
   extra_field     | "there are more than three fields"
   out_of_order    | "this packet was sent before the one above it"
+  zero_for_lost   | "this packet can't have arrived at 0. If it never arrived, write \"lost\""
   cut_short       | "this arrival time seems cut short. If it's whole, end the line with a line break"
 }
 
 // Reads the lines of one file, in order.
-pub type Parser { last_sent: Micros }
+pub type Parser {
+  last_sent: Micros,
+  is_past_zero: Bool = false,  // Whether a record has arrived later than 0.
+}
 
 pub fn Parser.new() -> Parser { Parser { last_sent: 0 } }
 
@@ -68,7 +72,12 @@ pub fn Parser.record(edit self, line: [u8]) -> Record? {
 
   (packet, arrival) = try @split(line)
   word = arrival else fail Problem.bad_arrival
-  Record { sent: packet.sent, size: packet.size, arrived: parse_arrival(word) }
+  arrived = parse_arrival(word)
+
+  // A receiver's clock may start at 0, but some logs also write that for a lost packet.
+  if arrived == 0 and packet.sent > 0 and @is_past_zero { fail Problem.zero_for_lost }
+  if arrived is some(time) and time > 0 { @is_past_zero = true }
+  Record { sent: packet.sent, size: packet.size, arrived }
 }
 
 // No packet is sent before the last one that was read, however many other lines lie between them.
