@@ -829,3 +829,9 @@ fn expect_nothing_removed(records: [Record]) {
   expect fitted.delay == delays[0]
   expect fitted.jitter == (delays[(delays.size * 9).ceil_div(10) - 1] - delays[0]) * 10 / 9
 }
+
+test "holds that nothing overtook aren't counted again as jitter" {
+  link = Profile { ..quiet_link, reorder: 150_000, reorder_delay: 10_000 }
+  fitted = fit(trace_of(link, 1, game(600, 1)))
+  expect is_near(fitted.reorder_delay, 10_000, 2) and is_near(fitted.jitter, 1000, 10)
+}
