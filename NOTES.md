@@ -25,6 +25,7 @@
 - A base delay that's negative or over a minute is marked unknown, since the two clocks must differ.
 - A rate is stated only if at least 4 packets were delayed by more than jitter, clock drift and the clock's rounding can explain.
 - A chance of 0 is stated only after 20 tries in which the thing could have happened and didn't. With fewer it's unknown.
+- A hold isn't counted again as jitter, even in packets that nothing overtook. But if no packet at all was overtaken, the trace shows no holds, and their delay is jitter.
 - If nothing was reordered, only packets that arrived within 50 ms of the next count as such tries.
 - A queue is counted in bytes, so its size is unknown whenever the rate is, even if losses are put down to it. A queue that never overflowed has an unknown size.
 - A loss is the queue's if it would have met a full one had the earlier random losses taken their room. Packets lost in an outage take none, so a burst that's long enough to pass for an outage keeps the overflows that it caused.

@@ -102,6 +102,7 @@ These hold for every call that returns. The fit isn't proved never to panic.
 - Of 200 links that never overflow, none is given a queue's size. Of 300 with room to spare, none gets a rate that's off by more than a fifth.
 - If the clocks don't drift, a pause in the traffic gives the same fit whether it lasts a minute or a year.
 - On 200 made-up links, drift moves neither the delay nor the jitter by more than about a quarter of the jitter. Noise, steps, partial ramps and a known bottleneck that fills slowly aren't taken for drift.
+- Holds aren't counted again as jitter. Of 200 made-up links that hold back 5% to 40% of their packets, 5 show holds and still get a jitter that's off by over half, since the hold or the rate is missed.
 - Jitter, drifting or coarse clocks and a receiver that polls aren't taken for a bottleneck.
 - Each packet costs constant work. A test keeps loops out of src/link.stet. test/work.sh counts instructions with 8 times the traffic, a very deep queue, and very long pauses, bursts and holds, and allows a packet 10% more in `run`, and 30% more in `fit` and `compare`. It's skipped without valgrind. test/run.sh runs a million packets under a time limit.
 - The statistics that `compare` prints, the text of a trace, and refusing one that's cut short or has 0 for a lost packet.

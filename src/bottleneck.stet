@@ -1,12 +1,13 @@
 // Estimates a link's rate, delay and jitter. A packet's *residual* is its delay, less its time at
 // the bottleneck and the clocks' drift.
 import ./drift { Baseline, Drift, Point, Trend, max_drift }
+import ./jitter
 import ./link { microbits_per_byte }
 import ./profile { Rate }
-import ./quantile { Ranking }
 import ./rate_search { best_rate, filling_rate, flooded_rate }
 import ./spacing { Spacing }
 import ./trace { Micros, Record, count_arrived }
+import ./reordering
 
 // A rate counts as seen once it explains more delay than noise could, for this many packets.
 const min_witnesses = 4
@@ -25,8 +26,7 @@ pub data Passage {
   excess: F64,  // How far its residual is above the floor, or 0 for a lost packet.
 }
 
-// Returns none if no packet arrived. Overtaken packets, whose lateness isn't 0, don't count as
-// jitter.
+// Returns none if no packet arrived.
 pub fn estimate(records: [Record], lateness: [Micros]) -> Timing? {
   require lateness.size == records.size
   claim (result is none) == records.all(record => record.arrived is none)
@@ -96,7 +96,8 @@ fn estimate_from(records: [Record], lateness: [Micros], baseline: Baseline) -> T
   }
 
   // A replay whose rate is too faint to state may still explain the delays as well as the gaps do.
-  if spacing.estimate(records, lateness) is some(spaced)
+  hold = reordering.usual_hold(records, replayed.passages, lateness)
+  if spacing.estimate(records, lateness, hold) is some(spaced)
       and has_lost_track(records, replayed, spaced) {
     floor = least_idle_residual(records, baseline, spaced.rate)
     timing = Timing {
@@ -191,41 +192,30 @@ fn timing_at(
     }
   }
 
-  var excesses = List<Int>()
   for at, record in records {
-    invariant excesses.size <= count_arrived(records[..at])
-
-    if record.arrived is none { continue }
-    passages[at].excess -= least
-    if lateness[at] == 0 { excesses.push(rounded(passages[at].excess)) }
+    if record.arrived is not none { passages[at].excess -= least }
   }
 
   Timing {
     rate,
     floor: baseline.least_delay + rounded(least),
     drift: baseline.drift,
-    jitter: uniform_width(excesses),
+    jitter: jitter.estimate(records, passages, lateness),
     passages,
   }
-}
-
-// Returns the width of a uniform spread that matches the values, ignoring their highest tenth.
-fn uniform_width(take values: List<Int>) -> Micros? {
-  if values.size < 2 { return none }
-  Micros.of((try Ranking.new(values).at(90)) * 10 / 9)
 }
 
 // Jitter can pass for a short queue, and clocks that drift apart for one that fills very slowly.
 fn stands_out_from_noise(records: [Record], timing: Timing) -> Bool {
   claim if result { count_arrived(records) >= min_witnesses }
 
-  jitter = timing.jitter else return false
+  noise = timing.jitter else return false
   var quickest = F64.infinity()
   for at, record in records {
     if record.arrived is not none { quickest = min(quickest, timing.passages[at].queued) }
   }
 
-  bar = quickest + 2.0 * F64(jitter) + rounding_error(records, timing)
+  bar = quickest + 2.0 * F64(noise) + rounding_error(records, timing)
   per_byte = micros_per_byte(timing.rate)
   var witnesses = 0, busy_since = 0
   for at, record in records {

@@ -31,7 +31,7 @@ fn imitate(records: [Record], model: Profile, seed: Int) -> List<Record> {
 fn measure(records: [Record]) -> List<(Text, Text)> {
   fit.Diagnosis { causes, drift, .. } = fit.diagnose(records)
   runs = loss_runs(records)
-  overtaken = reordering.lateness(records).count(lateness => lateness > 0)
+  overtaken = reordering.count_overtaken(reordering.lateness(records))
   delays = records.filter_map(record => drift.delay_of(record))
   (delivered, least) = (delays.size, delays.min())
   ranking = Ranking.new(delays)

@@ -2,7 +2,7 @@
 import ./bottleneck { Passage, rounded }
 import ./profile { Chance, is_share, share }
 import ./quantile { Ranking }
-import ./trace { Micros, Record }
+import ./trace { Micros, Record, count_lost }
 
 // If no packet was overtaken, only those that arrived this close together count as evidence.
 const plausible_delay = 50_000
@@ -66,6 +66,17 @@ pub fn estimate(records: [Record], passages: [Passage], lateness: [Micros]) -> R
     result.delay is none and is_share(result.chance, 0, count_close_arrivals(records))
   }
 
+  hold = usual_hold(records, passages, lateness)
+  chance =
+    share(count_overtaken(lateness), count_exposed(records, lateness, hold else plausible_delay))
+  Reordering { chance, delay: if hold is some(micros) { Micros.of(micros) } else { none } }
+}
+
+// Returns the median of the overtaken packets' holds.
+pub fn usual_hold(records: [Record], passages: [Passage], lateness: [Micros]) -> Int? {
+  require lateness.size == records.size
+  claim if lateness.all(late => late == 0) { result is none }
+
   // Comparing with the last packet that kept its place cancels any delay that the two shared.
   var holds = List<Int>(), usual_excess = 0.0
   for at, record in records {
@@ -78,11 +89,20 @@ pub fn estimate(records: [Record], passages: [Passage], lateness: [Micros]) -> R
     }
   }
 
-  overtaken = holds.size
-  hold = Ranking.new(holds).at(50)
-  chance = share(overtaken, count_exposed(records, lateness, hold else plausible_delay))
-  Reordering { chance, delay: if hold is some(micros) { Micros.of(micros) } else { none } }
+  Ranking.new(holds).at(50)
 }
+
+// Estimates what share of the packets that kept their place were held all the same.
+pub fn hidden_share(records: [Record], lateness: [Micros], hold: Int) -> F64 {
+  require count_overtaken(lateness) > 0
+
+  overtaken = count_overtaken(lateness)
+  in_place = records.size - count_lost(records) - overtaken
+  exposed = count_exposed(records, lateness, hold)
+  F64(overtaken) / F64(overtaken + exposed) * F64(in_place - exposed) / F64(in_place)
+}
+
+pub fn count_overtaken(lateness: [Micros]) -> Size { lateness.count(late => late > 0) }
 
 // Counts the packets that kept their place, but would have lost it if they'd been held this long.
 // The others may have been held without anyone seeing.

@@ -3,6 +3,8 @@
 // This needs the jitter to be small, and is less exact than rate_search.stet. But its errors don't
 // add up, so it still works if the queue holds packets that the trace doesn't show, such as other
 // people's, or ones that were lost further on.
+import ./bottleneck { rounded }
+import ./jitter
 import ./link { microbits_per_byte }
 import ./profile { Rate }
 import ./quantile { Ranking }
@@ -19,8 +21,8 @@ pub data Spacing { rate: Rate, jitter: Micros }
 // Two packets in a row that both arrived in order. The size is the second one's.
 data Pair { send_gap: F64, arrival_gap: F64, size: PacketSize }
 
-// Returns none unless the gaps agree on a rate.
-pub fn estimate(records: [Record], lateness: [Micros]) -> Spacing? {
+// Returns none unless the gaps agree on a rate. `hold` is how long reordered packets are held back.
+pub fn estimate(records: [Record], lateness: [Micros], hold: Int?) -> Spacing? {
   claim if result is not none { count_arrived(records) >= min_pairs }
 
   // Pairs that were pulled apart give a first guess, which is biased toward long gaps.
@@ -42,8 +44,12 @@ pub fn estimate(records: [Record], lateness: [Micros]) -> Spacing? {
   changed = waiting.count(pair => pair.error(rate).abs() < (pair.arrival_gap - pair.send_gap).abs())
   if 3 * changed < 2 * waiting.size { return none }
 
-  errors =
+  var errors =
     Ranking.new(waiting.filter_map(pair => (pair.error(rate).abs() / usual_difference).to_int()))
+  if hold is some(micros) {
+    _ = jitter.remove_hidden_holds(edit errors, rounded(F64(micros) / usual_difference))
+  }
+
   Spacing { rate, jitter: try Micros.of(try errors.at(90)) }
 }
 
