@@ -301,3 +301,12 @@ test "fit and compare refuse just the zeros that can't be arrivals, and run take
     }
   })
 }
+
+test "a profile may begin with a byte-order mark" with scenarios {
+  with_tool(() => {
+    write_file("marked", concat(["\u{FEFF}", profile.encode(Profile { delay: 20_000 })]))
+    expect run_command("run marked -", input: logged_with_zero) == CommandResult {
+      stdout: "0 100 20000\n16667 100 36667\n33333 100 53333\n50000 100 70000\n",
+    }
+  })
+}
