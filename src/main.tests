@@ -310,3 +310,19 @@ test "a profile may begin with a byte-order mark" with scenarios {
     }
   })
 }
+
+fn as_an_editor_saves(text: [u8]) -> List<u8> {
+  ending = each("\n", "\r\n")
+  concat([each("", "\u{FEFF}"), text.trim_end().replace("\n", ending), each(ending, "")])
+}
+
+test "every file reads the same, however an editor marks it and ends its lines" with scenarios {
+  with_tool(() => {
+    write_file("trace", "0 1000 11000\n0 1000 12000\n0 1000 lost\n")
+    command = each("fit trace", "run slow trace", "compare slow trace")
+    expected = run_command(command)
+    file = each("slow", "trace")
+    write_file(file, as_an_editor_saves(read_file_bytes(file) else []))
+    expect expected.exit_code == 0 and run_command(command) == expected
+  })
+}
