@@ -14,7 +14,9 @@
 8. A profile that an earlier version loaded still loads, and gives the same fates for the same seed and traffic.
 
 ## Other rules
-- `fit` and `compare` refuse a trace that ends in an arrival time with no line break, if no earlier packet was as quick as that one. Other cuts that leave a valid line aren't noticed, as in a profile's last number.
+- `fit` and `compare` refuse a trace that ends in an arrival time with no line break, if no earlier packet was as quick as that one. Other cuts that leave a valid line aren't noticed.
+- A profile loads even if its last line has no line break, so a cut in its last number isn't noticed.
+- A profile, a trace or traffic may begin with a byte-order mark.
 - `fit` and `compare` refuse an arrival of 0 if its send time is above 0 and an earlier line's arrival is above 0. They name the line, and say to write `lost`. Other zeros are accepted, and `run` accepts them all.
 - `fit` won't save over the file that it reads, even as standard input. It can't tell if that file comes through a pipe.
 - In the imitation, a packet is lost for the first of these reasons that applies: an outage, a full queue, a random burst. A lost packet takes no room in the queue.
@@ -30,7 +32,7 @@
 - A queue is counted in bytes, so its size is unknown whenever the rate is, even if losses are put down to it. A queue that never overflowed has an unknown size.
 - A loss is the queue's if it would have met a full one had the earlier random losses taken their room. Packets lost in an outage take none, so a burst that's long enough to pass for an outage keeps the overflows that it caused.
 - A loss that's within one packet and the trace's noise of a full queue is put down to the queue. No packet that close to a full queue counts for or against random loss, so a link that's overloaded throughout may have unknown random loss.
-- One loss that needed more room than any delivery is enough to suspect a full queue. So on about 1 in 300 links that never overflow, `compare` blames the queue for some of the random losses, or even most.
+- One loss that needed more room than any delivery is enough to suspect a full queue. So on a few in 100 links that never overflow, `compare` blames the queue for some of the other losses, or even most.
 - Losses that merely favor large packets are random, since radio noise favors them too.
 - If the delays show no rate, losses that rise sharply when packets are sent densely are still put down to a queue. Its size is unknown, so the imitation leaves those losses out.
 - A pause in the traffic, as between two sessions, isn't time in which the link was watched. In measuring outages, a gap between packets counts for at most a second, or about as long as the longest outage if that's more.

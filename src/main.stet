@@ -45,12 +45,14 @@ FitOptions is cli.Cli { out as "-o --out PROFILE" }
 // What's wrong with the contents of a file.
 data BadInput { file: Text, problem: Text }
 
+const byte_order_mark: [u8] = [0xEF, 0xBB, 0xBF]
+
+fn without_mark(text: [u8]) -> [u8] { text.strip_prefix(byte_order_mark) else text }
+
 fn load_profile(file: cli.File) -> Profile {
   text = io.read(file.path())
-  profile.decode(text) catch e { fail BadInput { file: file.text(), problem: "{e}" } }
+  profile.decode(without_mark(text)) catch e { fail BadInput { file: file.text(), problem: "{e}" } }
 }
-
-const byte_order_mark: [u8] = [0xEF, 0xBB, 0xBF]
 
 // Passes on each line with its line break, which the last may lack.
 fn each_line(file: cli.FileOrDash, handle: fn([u8]) fails trace.Problem | link.Overrun | io.Error) {
@@ -58,7 +60,7 @@ fn each_line(file: cli.FileOrDash, handle: fn([u8]) fails trace.Problem | link.O
   {
     while lines.next(() => input.next()) {
       line = lines.line_with_ending()
-      handle(if lines.number == 1 { line.strip_prefix(byte_order_mark) else line } else { line })
+      handle(if lines.number == 1 { without_mark(line) } else { line })
     }
   } catch e {
     message = match e {
