@@ -39,7 +39,9 @@ fn is_borne_out(hold: Int, lateness: [Micros]) -> Bool {
   2 * lateness.count(late => late > hold / 20) > reordering.count_overtaken(lateness)
 }
 
-fn width(at_usual_rank: Int?) -> Micros? { Micros.of((try at_usual_rank) * 100 / usual_rank) }
+fn width(at_usual_rank: Int?) -> Micros? {
+  Micros.of(try (try at_usual_rank).mul_div(100, usual_rank, :floor))
+}
 
 // Returns false unless they stand apart from the other delays. That takes jitter that thins out
 // well before a hold's length, and delays that grow common again there.
