@@ -33,7 +33,14 @@ if cmp -s other trace; then exit 1; fi
 # The fitted profile is small, and each of its fields is within 5% of the truth.
 badnet fit trace -o fitted
 test "$(wc -c < fitted)" -le 400
-paste original fitted | awk '$1 != $3 || $4 + 0 < 0.95 * $2 || $4 + 0 > 1.05 * $2 { print; exit 1 }'
+is_near_original() {
+  paste original "$1" | awk '$1 != $3 || $4 + 0 < 0.95 * $2 || $4 + 0 > 1.05 * $2 { print; exit 1 }'
+}
+is_near_original fitted
+
+# That's still so if the receiver's clock gains 400 ppm.
+awk '$3 != "lost" { $3 = sprintf("%.0f", $3 * 1.0004) } { print }' trace | badnet fit - -o drifted
+is_near_original drifted
 
 # The imitation loses as many packets, to within half a percent of those sent.
 badnet compare fitted trace > table
