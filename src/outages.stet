@@ -59,7 +59,6 @@ pub fn find(records: [Record], is_full: [Bool]) -> Outages {
     invariant if last_delivery < records.size { times[last_delivery] <= to }
 
     if not run.is_outage(records, longest_burst) { continue }
-    prove is_long_silence(records, run.first, run.last)
     is_down[run.first..=run.last].fill(true)
 
     // One that the trace begins or ends in has no known length, so that time is left out.

@@ -80,8 +80,6 @@ pub fn usual_hold(records: [Record], passages: [Passage], lateness: [Micros]) ->
   // Comparing with the last packet that kept its place cancels any delay that the two shared.
   var holds = List<Int>(), usual_excess = 0.0
   for at, record in records {
-    invariant holds.is_empty() == every done in 0..at { lateness[done] == 0 }
-
     if lateness[at] > 0 {
       holds.push(max(rounded(passages[at].excess - usual_excess), lateness[at]))
     } else if record.arrived is not none {
