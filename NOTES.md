@@ -2,6 +2,7 @@
 
 ## Open questions
 - Is a steady rise drift or queueing, if equal packets are sent evenly and nothing else shows a bottleneck? A link that's up to 500 ppm too slow for them would give the same trace. We take it for drift, as the far likelier cause.
+- Should a packet that's overtaken by just a microsecond count as reordered? We say so, since the trace shows it. Real drift never does that, but subtracting a share of each send time can, if packets arrived together. The profile then gets short holds that the link didn't have.
 
 ## Rules that must always hold
 1. The same profile, seed and traffic always give the same fate for every packet.

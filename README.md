@@ -12,13 +12,13 @@ cat tmp/customer.profile
 ```text
 badnet-profile 1
 delay_us 25000
-jitter_us 2995
+jitter_us 2994
 rate_bits_per_s 2000000
 queue_bytes 64001
 outage_every_us 29999166
 outage_length_us 984166
-loss_start_ppm 5112
-loss_end_ppm 293018
+loss_start_ppm 5154
+loss_end_ppm 291092
 reorder_ppm 10565
 reorder_delay_us 25086
 ```
@@ -29,18 +29,18 @@ tmp/main compare tmp/customer.profile tmp/customer.trace --seed 2
 ```text
                             trace     imitation
 packets                     50932         50932
-lost                       10.18%         9.68%
-  to a full queue           5.45%         5.45%
+lost                       10.18%         9.69%
+  to a full queue           5.45%         5.44%
   in outages                3.16%         2.96%
-  at random                 1.58%         1.27%
-runs of losses                396           365
+  at random                 1.57%         1.28%
+runs of losses                396           368
 longest run                   162           154
 reordered                   1.04%         1.07%
 least delay               25.3 ms       25.2 ms
 extra delay, median        2.9 ms        2.9 ms
-extra delay, 95%         202.7 ms      203.2 ms
+extra delay, 95%         202.7 ms      203.1 ms
 extra delay, most        280.8 ms      283.3 ms
-throughput           288.9 kbit/s  292.2 kbit/s
+throughput           288.9 kbit/s  292.1 kbit/s
 ```
 And this gives the fates of other packets:
 ```sh
@@ -48,8 +48,8 @@ printf '0 1200\n100 1200\n16667 200\n' | tmp/main run tmp/customer.profile - --s
 ```
 ```text
 0 1200 31898
-100 1200 37539
-16667 200 42649
+100 1200 37538
+16667 200 42648
 ```
 A trace has a line for each packet, in sending order: the send time, the size in bytes, and the arrival time or `lost`. Times are whole microseconds, and `#` starts a comment. Traffic needs only the first two fields, and `-` reads standard input. The exit code is 1 if a file's contents are wrong, and 2 for a wrong option or a file that can't be read or written.
 
@@ -59,13 +59,13 @@ badnet: the profile leaves out 11469 of 11469 losses
 ```
 The first number counts each loss whose cause (queue, outage or random) the profile never inflicts, or all of them if nothing arrived. That happens with a rate limiter that drops without queueing, or an outage that the trace ends in.
 
-To show the rate and the queue, a trace needs bursts that fill the link, like the downloads that `traffic` makes. The fit is rough if the queue holds only about twice the jitter, or 15 ticks of the trace's clock: the rate and the queue can then be off by half. A trace may not show its queue at all, and its overflows are then taken for random losses. That happens if it's short and noisy with just a few of them, if steady traffic floods a queue that holds little more than the jitter, or if the queue holds packets that the trace doesn't show. Outages that lose only a few times as many packets as a burst does may be taken for bursts.
+To show the rate and the queue, a trace needs bursts that fill the link, like the downloads that `traffic` makes. The fit is rough if the queue holds only about twice the jitter, or 15 ticks of the trace's clock: the rate and the queue can then be off by half. A trace may not show its queue at all, and its overflows are then taken for random losses. That happens if it's short and noisy with just a few of them, if steady traffic floods a queue that holds little more than the jitter, or if the queue holds packets that the trace doesn't show. Outages that lose only a few times as many packets as a burst does may be taken for bursts. A hold that's shorter than most gaps between packets gets too low a chance of reordering, by as much as half or more.
 
 A trace's two clocks may drift apart steadily, by up to 500 ppm, and that's left out of the profile and of `compare`'s delays. A clock that's reset partway can't be told from a new route, so its step is taken for jitter. If the trace keeps the queue busy throughout, its drift can't be told from a slightly different rate, and the queue's size is then off by as much as the clocks drifted.
 
 NOTES.md has the finer rules.
 
-`run` takes about 0.1 µs a packet, in fixed memory. `fit` and `compare` hold the whole trace, and take up to about 0.3 µs and 100 bytes a packet. That was measured from a million packets to 100 million.
+`run` takes about 0.1 µs a packet, in fixed memory. `fit` and `compare` hold the whole trace, and take about 0.3 to 0.8 µs and 100 bytes a packet, or up to 1.5 µs and 120 bytes if the clocks drift. That was measured from a million packets to 40 million.
 
 ## What's proved
 These hold for every call that returns. The fit isn't proved never to panic.
