@@ -1,18 +1,18 @@
 # Notes
 
 ## Open questions
-- Is a steady rise drift or queueing, if equal packets are sent evenly and nothing else shows a bottleneck? A link that's up to 500 ppm too slow for them would give the same trace. We take it for drift, as the far likelier cause.
-- Should a packet that's overtaken by just a microsecond count as reordered? We say so, since the trace shows it. Real drift never does that, but subtracting a share of each send time can, if packets arrived together. The profile then gets short holds that the link didn't have.
+- Does a stall that the trace begins or ends in count as time watched? We say so, since the ticket leaves out only pauses. For outages that time is left out.
 
 ## Rules that must always hold
 1. The same profile, seed and traffic always give the same fate for every packet.
-2. A loss that a full queue explains is never counted again as random loss, on whichever side of the bottleneck the bursts strike.
+2. A loss that a full queue explains is never called random or an outage, on whichever side of the bottleneck the bursts strike, and even if a stall filled the queue.
 3. Anything that the trace gives no evidence for is marked unknown, and what's unknown is never inflicted.
 4. A saved profile is at most a few hundred bytes, and reads back as it was saved.
-5. Each packet costs constant work, however long the traffic, its pauses or the queue.
+5. Each packet costs constant work, however long the traffic, its pauses or the queue, and however many stalls it waits through.
 6. The imitation is like the original: fitting a known link's trace gives back about that link.
 7. `fit` never leaves a kind of loss out of the profile without saying so.
 8. A profile that an earlier version loaded still loads, and gives the same fates for the same seed and traffic.
+9. Nothing leaves the bottleneck during a stall, and a stall loses no packet that the queue has room for.
 
 ## Other rules
 - `fit` and `compare` refuse a trace that ends in an arrival time with no line break, if no earlier packet was as quick as that one. Other cuts that leave a valid line aren't noticed.
@@ -24,10 +24,12 @@
 - A burst of loss lasts a number of packets, so it's shorter in time on denser traffic. Outages go by time.
 - Outages are one to a period of `outage_every_us`, counted from time 0, and last from half to one and a half times `outage_length_us`.
 - A steady rise or fall of the base delay across the whole trace, up to 500 ppm, is the clocks' drift. It's left out of the profile and of `compare`'s delays, and the base delay is the one when the first packet was sent. Nothing is removed where noise or the trace's own queueing explains the slope.
+- A steady rise with no other sign of a bottleneck is drift, though a link that's up to 500 ppm too slow for equal, even packets would give the same trace.
 - Drift is judged by the deliveries that didn't queue, and needs 8 of them. It's steady if they come down to one line in the first and last eighths of their time, and in at least 4 of the other 6.
 - A base delay that's negative or over a minute is marked unknown, since the two clocks must differ.
 - A rate is stated only if at least 4 packets were delayed by more than jitter, clock drift and the clock's rounding can explain.
 - A chance of 0 is stated only after 20 tries in which the thing could have happened and didn't. With fewer it's unknown.
+- A packet that's overtaken by just a microsecond counts as reordered.
 - A hold isn't counted again as jitter, even in packets that nothing overtook. But if no packet at all was overtaken, the trace shows no holds, and their delay is jitter.
 - If nothing was reordered, only packets that arrived within 50 ms of the next count as such tries.
 - A queue is counted in bytes, so its size is unknown whenever the rate is, even if losses are put down to it. A queue that never overflowed has an unknown size.
@@ -38,3 +40,9 @@
 - If the delays show no rate, losses that rise sharply when packets are sent densely are still put down to a queue. Its size is unknown, so the imitation leaves those losses out.
 - A pause in the traffic, as between two sessions, isn't time in which the link was watched. In measuring outages, a gap between packets counts for at most a second, or about as long as the longest outage if that's more.
 - An outage is a run of losses of at least 200 ms and 5 packets, and so long that the trace's bursts had only a 1% chance of producing one, or would explain only 0.2% of such runs. One with no delivery before it, or none after it, isn't random loss, but isn't measured either. With no whole outage, both outage fields are unknown.
+- A profile may omit `stall_every_us` or `stall_length_us`, which means unknown. If either is unknown, or the length is 0, there are no stalls. A length that isn't less than the period is refused.
+- In the imitation, stalls begin exactly a period apart, at all times. The seed chooses where, unless `--stall-at` does, and that option is refused if the profile has no stalls. They don't change any other condition's luck.
+- A stall includes its first instant, and not its end. The bottleneck sends nothing in it, even partway through a packet, but one that's finished just as it begins isn't delayed. If the rate is unknown, a packet that's sent in a stall leaves at its end. Delay, jitter and holds are added after that.
+- In a trace, a stall is a halt in arrivals, after which the packets that were due catch up. It lasts at least 100 ms and delays at least 3 packets, beyond what jitter, queueing, holds and drift explain. Losses, pauses and lasting steps in delay aren't stalls.
+- A stall's length is the most that it delayed any packet. The profile has the mean length, and the time watched over the count, with pauses left out as for outages. One that the trace begins or ends in isn't measured, and with no whole stall both fields are unknown.
+- A stall's delay isn't counted again as jitter, a hold, a slower rate or a deeper queue.
