@@ -74,6 +74,8 @@ test "fit prints or saves a profile, but never over its trace" with scenarios {
       loss_end_ppm unknown
       reorder_ppm unknown
       reorder_delay_us unknown
+      stall_every_us unknown
+      stall_length_us unknown
 
       """
     write_file("trace", "5 100 25\n")

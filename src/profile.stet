@@ -50,19 +50,24 @@ pub data Profile {
   loss_end: Chance? = none,    // That a packet isn't lost at random, if the one before it was.
   reorder: Chance? = none,     // That a packet is held back, so that others can pass it.
   reorder_delay: Micros? = none,
+  stall_every: Period? = none,
+  stall_length: Micros? = none,
 }
 
-pub table Field    | least: Int | most: Int {
-  delay_us         | 0          | max_time
-  jitter_us        | 0          | max_time
-  rate_bits_per_s  | 1          | max_rate
-  queue_bytes      | 0          | max_queue
-  outage_every_us  | 1          | max_time
-  outage_length_us | 0          | max_time
-  loss_start_ppm   | 0          | certain
-  loss_end_ppm     | 0          | certain
-  reorder_ppm      | 0          | certain
-  reorder_delay_us | 0          | max_time
+// Profiles that were saved before there were stalls lack those fields.
+pub table Field    | least: Int | most: Int | is_required: Bool {
+  delay_us         | 0          | max_time  | true
+  jitter_us        | 0          | max_time  | true
+  rate_bits_per_s  | 1          | max_rate  | true
+  queue_bytes      | 0          | max_queue | true
+  outage_every_us  | 1          | max_time  | true
+  outage_length_us | 0          | max_time  | true
+  loss_start_ppm   | 0          | certain   | true
+  loss_end_ppm     | 0          | certain   | true
+  reorder_ppm      | 0          | certain   | true
+  reorder_delay_us | 0          | max_time  | true
+  stall_every_us   | 1          | max_time  | false
+  stall_length_us  | 0          | max_time  | false
 }
 
 pub type Invalid =
@@ -72,6 +77,7 @@ pub type Invalid =
   | repeated(Field)
   | missing(Field)
   | outages_overlap
+  | endless_stall
 
 Invalid is Shown {
   fn text(self) -> Text {
@@ -82,6 +88,7 @@ Invalid is Shown {
       :repeated(field) => "{field.name} is given twice"
       :missing(field) => "{field.name} is missing"
       :outages_overlap => "outage_length_us is more than outage_every_us"
+      :endless_stall => "stall_length_us must be less than stall_every_us"
     }
   }
 }
@@ -98,6 +105,8 @@ pub fn Profile.get(self, field: Field) -> Int? {
     :loss_end_ppm => @loss_end
     :reorder_ppm => @reorder
     :reorder_delay_us => @reorder_delay
+    :stall_every_us => @stall_every
+    :stall_length_us => @stall_length
   }
 }
 
@@ -122,6 +131,8 @@ fn Profile.set(edit self, field: Field, value: Int) {
     :loss_end_ppm => @loss_end = value
     :reorder_ppm => @reorder = value
     :reorder_delay_us => @reorder_delay = value
+    :stall_every_us => @stall_every = value
+    :stall_length_us => @stall_length = value
   }
 }
 
@@ -129,9 +140,13 @@ pub fn Profile.outages_overlap(self) -> Bool {
   @outage_every is some(period) and @outage_length is some(length) and length > period
 }
 
-// What's saved reads back exactly, unless its outages are longer than their period.
+pub fn Profile.has_endless_stall(self) -> Bool {
+  @stall_every is some(period) and @stall_length is some(length) and length >= period
+}
+
+// What's saved reads back exactly, unless its outages or its stalls don't fit their period.
 pub proof fn reads_back(profile: Profile) {
-  require not profile.outages_overlap()
+  require not profile.outages_overlap(), not profile.has_endless_stall()
   claim decode(encode(profile)) == profile by { lines_read_back(profile, Field.all.size, []) }
 }
 
@@ -158,9 +173,14 @@ pub fn encode(profile: Profile) -> List<u8> {
 }
 
 pub fn decode(text: [u8]) -> Profile {
-  claim if succeeds { not result.outages_overlap() }
+  claim if succeeds {
+    not result.outages_overlap() and not result.has_endless_stall()
+  }
+
   claim every saved: Profile {
-    if text.line_list() == saved_lines(saved, Field.all.size) and not saved.outages_overlap() {
+    if text.line_list() == saved_lines(saved, Field.all.size)
+        and not saved.outages_overlap()
+        and not saved.has_endless_stall() {
       succeeds and result == saved
     }
   }
@@ -201,7 +221,7 @@ pub fn decode(text: [u8]) -> Profile {
   }
 
   for field in Field.all {
-    if not seen.has(field) { fail Invalid.missing(field) }
+    if field.is_required and not seen.has(field) { fail Invalid.missing(field) }
   }
 
   prove every saved: Profile {
@@ -209,6 +229,7 @@ pub fn decode(text: [u8]) -> Profile {
   }
 
   if profile.outages_overlap() { fail Invalid.outages_overlap }
+  if profile.has_endless_stall() { fail Invalid.endless_stall }
   profile
 }
 

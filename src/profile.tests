@@ -18,6 +18,8 @@ test "each line sets its own field" {
 test "a profile reads back as it was saved" (profile: Profile) {
   if profile.outages_overlap() {
     expect decode(encode(profile)) fails :outages_overlap
+  } else if profile.has_endless_stall() {
+    expect decode(encode(profile)) fails :endless_stall
   } else {
     expect decode(encode(profile)) == profile
   }
@@ -26,7 +28,9 @@ test "a profile reads back as it was saved" (profile: Profile) {
 test "the largest profile is a few hundred bytes" {
   var profile = Profile {}
   for field in Field.all { profile.set(field, field.most) }
-  expect encode(profile).size == 295
+  expect encode(profile).size == 362
+
+  profile.stall_length = max_time - 1
   expect decode(encode(profile)) == profile
 }
 
@@ -41,4 +45,20 @@ test "a damaged profile is refused with its reason" {
   expect decode(cafe.replace("jitter_us", "delay_us")) fails :repeated(:delay_us)
   expect decode(cafe.replace("queue_bytes", "#")) fails :missing(:queue_bytes)
   expect decode(cafe.replace("30000000", "999999")) fails :outages_overlap
+}
+
+test "either stall field may be left out" {
+  plain = decode(cafe)
+  expect decode(concat([cafe, "stall_every_us 9\n"])) == Profile { ..plain, stall_every: 9 }
+  expect decode(concat([cafe, "stall_length_us 9\n"])) == Profile { ..plain, stall_length: 9 }
+  expect decode(concat([cafe, "stall_length_us 8\nstall_every_us 9\n"]))
+    == Profile { ..plain, stall_every: 9, stall_length: 8 }
+}
+
+test "a stall has to be shorter than its period" {
+  expect decode(concat([
+    cafe,
+    "stall_every_us 9\nstall_length_us {each(9, 10)}\n",
+  ])) fails :endless_stall
+  expect decode(concat([cafe, "stall_every_us 0\n"])) fails :bad_value(:stall_every_us)
 }

@@ -34,9 +34,11 @@ if cmp -s other trace; then exit 1; fi
 badnet fit trace -o fitted
 test "$(wc -c < fitted)" -le 400
 is_near_original() {
-  paste original "$1" | awk '$1 != $3 || $4 + 0 < 0.95 * $2 || $4 + 0 > 1.05 * $2 { print; exit 1 }'
+  head -n "$(wc -l < original)" "$1" | paste original - |
+    awk '$1 != $3 || $4 + 0 < 0.95 * $2 || $4 + 0 > 1.05 * $2 { print; exit 1 }'
 }
 is_near_original fitted
+grep -qx 'stall_length_us unknown' fitted
 
 # That's still so if the receiver's clock gains 400 ppm.
 awk '$3 != "lost" { $3 = sprintf("%.0f", $3 * 1.0004) } { print }' trace | badnet fit - -o drifted
