@@ -5,6 +5,7 @@ must not panic
 
 import random
 import ./profile { Chance, Profile, Rate, certain, max_queue }
+import ./schedule { Schedule }
 import ./trace { Micros, Packet, Record, max_time }
 
 // The backlog is counted in millionths of a bit, so a rate in bits per second is exactly what
@@ -13,6 +14,9 @@ pub const microbits_per_byte = 8_000_000
 const max_backlog = max_queue * microbits_per_byte
 
 type Backlog = Int where 0 <= it <= max_backlog
+
+// The packets draw from stream 0, and the outages from those above it.
+const stall_stream = -1
 
 pub type Loss = queue | outage | random
 pub type Fate = arrived(Micros) | lost(Loss)
@@ -34,6 +38,10 @@ pub fn inflicts(profile: Profile, cause: Loss) -> Bool {
   }
 }
 
+pub fn has_stalls(profile: Profile) -> Bool {
+  profile.stall_every is some(period) and 0 < (profile.stall_length else 0) < period
+}
+
 pub table Overrun | message: Str {
   time            | "a packet would arrive after 10^16 microseconds"
   backlog         | "the queue's size is unknown, and it would hold more than 500 GB"
@@ -43,6 +51,7 @@ pub type Link {
   profile: Profile,
   seed: Int,
   rng: random.Rng,
+  stalls: Schedule?,
   is_in_burst: Bool = false,  // The two-state model's state.
   now: Micros = 0,            // When the last packet was sent.
   backlog: Backlog = 0,       // What the bottleneck still had to send at that time.
@@ -52,11 +61,32 @@ pub type Link {
   claim if @profile.queue is some(size) { @backlog <= size * microbits_per_byte }
   claim if @is_in_burst { inflicts(@profile, :random) }
 
-// The link leaves out any condition that the profile doesn't know every part of.
-pub fn Link.new(profile: Profile, seed: Int) -> Link uses nothing {
-  claim result.profile == profile and result.backlog == 0 and result.last_arrival == 0
+  // It has exactly the profile's stalls, and none if they're unknown.
+  claim if @stalls is some(stalls) {
+    @profile.stall_every == stalls.period and @profile.stall_length == stalls.length
+  } else {
+    not has_stalls(@profile)
+  }
 
-  Link { profile, seed, rng: random.new(seed) }
+// The link leaves out any condition that the profile doesn't know every part of. One of its stalls
+// begins at `stall_at`, or else where the seed chooses.
+pub fn Link.new(profile: Profile, seed: Int, stall_at: Micros? = none) -> Link uses nothing {
+  claim result.profile == profile and result.backlog == 0 and result.last_arrival == 0
+  claim if result.stalls is some(stalls) and stall_at is some(time) { stalls.start == time }
+
+  Link { profile, seed, rng: random.new(seed), stalls: schedule_of(profile, seed, stall_at) }
+}
+
+fn schedule_of(profile: Profile, seed: Int, stall_at: Micros?) -> Schedule? {
+  if not has_stalls(profile) { return none }
+
+  var rng = random.stream(seed, stall_stream)
+  period = try profile.stall_every
+  Schedule {
+    start: stall_at else scale(rng.next(), period),
+    period,
+    length: try profile.stall_length,
+  }
 }
 
 pub fn Link.send(edit self, packet: Packet) -> Fate uses nothing {
@@ -68,7 +98,7 @@ pub fn Link.send(edit self, packet: Packet) -> Fate uses nothing {
   claim never allocates
   claim random.Rng.next.calls.size <= 5 and random.stream.calls.size <= 1
 
-  claim @profile == old @profile and @now == packet.sent
+  claim @profile == old @profile and @stalls == old @stalls and @now == packet.sent
 
   // A lost packet takes no room in the queue, and a delivered one takes exactly its size.
   spec ahead = (old self).backlog_at(packet.sent)
@@ -86,6 +116,18 @@ pub fn Link.send(edit self, packet: Packet) -> Fate uses nothing {
   claim if succeeds and result is :arrived(time) and @profile.rate is some(rate) {
     (time - (@profile.delay else 0) - packet.sent) * rate
       >= ahead + packet.size * microbits_per_byte
+  }
+
+  // Nothing leaves the bottleneck during a stall. A packet leaves once it has had just the working
+  // time that the queue needs, so its last microsecond there is outside any stall.
+  claim if succeeds and result is :arrived(_) and @stalls is some(stalls) {
+    leaves = @departure()
+    if @profile.rate is some(rate) {
+      not stalls.is_stalled(leaves - 1)
+        and @time_sending(leaves) == (ahead + packet.size * microbits_per_byte).ceil_div(rate)
+    } else {
+      not stalls.is_stalled(leaves) and @time_sending(leaves) == 0
+    }
   }
 
   // No packet arrives sooner than the link's delay allows.
@@ -149,7 +191,9 @@ pub fn Link.send(edit self, packet: Packet) -> Fate uses nothing {
   if not @has_room_for(packet) { return :lost(:queue) }
   if @is_in_burst { return :lost(:random) }
 
-  time = packet.sent + @enqueue(packet) + (@profile.delay else 0) + jitter
+  work = @enqueue(packet)
+  leaves = Micros.of(finish(@stalls, packet.sent, work)) else fail Overrun.time
+  time = leaves + (@profile.delay else 0) + jitter
   @last_arrival = Micros.of(max(time, @last_arrival)) else fail Overrun.time
   hold = if is_held { @profile.reorder_delay else 0 } else { 0 }
   :arrived(Micros.of(@last_arrival + hold) else fail Overrun.time)
@@ -157,14 +201,22 @@ pub fn Link.send(edit self, packet: Packet) -> Fate uses nothing {
 
 // What the bottleneck will still have to send at a later time, if no more packets come.
 spec fn Link.backlog_at(self, time: Int) -> Int {
-  max(@backlog - (@profile.rate else 0) * (time - @now), 0)
+  max(@backlog - (@profile.rate else 0) * @time_sending(time), 0)
+}
+
+// How long the bottleneck isn't stalled for, from now until a later time.
+spec fn Link.time_sending(self, time: Int) -> Int {
+  if @stalls is some(stalls) { stalls.clock(time) - stalls.clock(@now) } else { time - @now }
+}
+
+// When the last byte in the queue will leave the bottleneck.
+spec fn Link.departure(self) -> Int {
+  work = if @profile.rate is some(rate) { @backlog.ceil_div(rate) } else { 0 }
+  if @stalls is some(stalls) { stalls.finish(@now, work) } else { @now + work }
 }
 
 // When the last byte in the queue would arrive, with no jitter or reordering.
-spec fn Link.soonest_arrival(self) -> Int {
-  wait = if @profile.rate is some(rate) { @backlog.ceil_div(rate) } else { 0 }
-  @now + wait + (@profile.delay else 0)
-}
+spec fn Link.soonest_arrival(self) -> Int { @departure() + (@profile.delay else 0) }
 
 spec fn Link.would_overflow(self, packet: Packet) -> Bool {
   size = @profile.queue else return false
@@ -185,7 +237,7 @@ fn is_down(profile: Profile, seed: Int, time: Micros) -> Bool {
   mean = profile.outage_length else return false
   if mean >= period { return true }
 
-  var rng = random.stream(seed, 1 + time / period)  // The packets draw from stream 0.
+  var rng = random.stream(seed, 1 + time / period)
   spread = min(mean / 2, period - mean)
   length = mean - spread + scale(rng.next(), 2 * spread + 1)
   start = scale(rng.next(), period - length + 1)
@@ -195,8 +247,16 @@ fn is_down(profile: Profile, seed: Int, time: Micros) -> Bool {
 fn Link.drain_until(edit self, time: Micros) {
   require time >= @now
 
-  if @profile.rate is some(rate) { @backlog = drained(@backlog, rate, time - @now) }
+  if @profile.rate is some(rate) {
+    elapsed = if @stalls is some(stalls) { stalls.working_time(@now, time) } else { time - @now }
+    @backlog = drained(@backlog, rate, elapsed)
+  }
+
   @now = time
+}
+
+fn finish(stalls: Schedule?, from: Micros, work: Backlog) -> i128 {
+  if stalls is some(schedule) { schedule.finish(from, work) } else { from + work }
 }
 
 fn drained(backlog: Backlog, rate: Rate, elapsed: Micros) -> Backlog {
@@ -211,7 +271,7 @@ fn Link.has_room_for(self, packet: Packet) -> Bool {
   @profile.rate is none or @backlog + packet.size * microbits_per_byte <= size * microbits_per_byte
 }
 
-// Returns how long the packet takes to get through the bottleneck.
+// Returns how long the packet takes to get through the bottleneck, besides any stalls.
 fn Link.enqueue(edit self, packet: Packet) -> Backlog {
   proved require @has_room_for(packet)
 

@@ -206,13 +206,140 @@ test "a condition is left out if any part of it is unknown" {
   expect fates_of(partly_unknown, 1, packets) != fates_of(lossy, 1, packets)
 }
 
+const stalling = Profile { delay: 20_000, stall_every: 1_000_000, stall_length: 300_000 }
+
+test "with no rate, a packet that's sent in a stall leaves at its end" {
+  sent = [0, 99_999, 100_000, 799_999, 800_000, 950_000, 1_099_999, 1_100_000, 1_800_000, 5_900_000]
+  packets = sent.map(time => Packet { sent: time, size: 100 })
+  expect arrivals(fates_of(stalling, 1, packets, stall_at: 2_800_000)) == [
+    120_000, 120_000, 120_000, 819_999, 1_120_000, 1_120_000, 1_120_000, 1_120_000, 2_120_000,
+    6_120_000,
+  ]
+}
+
+test "a stall fills a queue, worked by hand" {
+  steps: List<(Int, Int, Fate)> = [
+    (99_500, 1000, :arrived(420_500)),  // It's half sent when the stall begins.
+    (200_000, 1000, :arrived(421_500)),
+    (250_000, 1000, :arrived(422_500)),
+    (300_000, 1000, :lost(:queue)),
+    (350_000, 500, :arrived(423_000)),
+    (399_999, 1, :lost(:queue)),
+    (401_000, 1000, :arrived(424_000)),
+    (1_099_000, 1000, :arrived(1_120_000)),  // It's finished just as the next begins.
+    (1_100_000, 1000, :arrived(1_421_000)),
+    (1_500_000, 1000, :arrived(1_521_000)),
+  ]
+
+  var link = Link.new(Profile { ..stalling, rate: 8_000_000, queue: 3000 }, 1, stall_at: 100_000)
+  for (sent, size, fate) in steps { expect link.send(Packet { sent, size }) == fate }
+}
+
+test "a packet waits through half a trillion stalls, and is refused if they'd make it too late" {
+  profile = Profile { rate: 1, stall_every: 2, stall_length: 1 }
+  packets = evenly(2, 1, 65_535) + [Packet { sent: 1_000_000_000_000_001, size: 1 }]
+  expect arrivals(fates_of(profile, 1, packets, stall_at: 0))
+    == [1_048_560_000_000, 2_097_120_000_000, 1_000_000_016_000_000]
+
+  longest = Profile { ..profile, stall_every: max_time, stall_length: max_time - 1 }
+  expect fates_of(longest, 1, packets, stall_at: each(0, max_time)) fails Overrun.time
+}
+
+// The plain version goes a microsecond at a time, and sends three bytes in each that isn't stalled.
+test "stalls agree with a plain queue" (
+  steps: List<(u8, u8)>,
+  queue: u8,
+  stall: u8,
+  calm: u8,
+  stall_at: u16,
+) {
+  (length, period) = (Int(stall) % 20, Int(stall) % 20 + 1 + Int(calm) % 20)
+  profile = Profile {
+    rate: 24_000_000,
+    queue: 2 * Int(queue),
+    stall_every: period,
+    stall_length: length,
+  }
+
+  var link = Link.new(profile, 1, Int(stall_at)), waiting = 0, now = 0
+  for (gap, extra) in steps {
+    for _ in 0..Int(gap) {
+      if (now - stall_at).floor_mod(period) >= length { waiting = max(waiting - 3, 0) }
+      now += 1
+    }
+
+    size = 1 + Int(extra)
+    fate = link.send(Packet { sent: now, size })
+    if waiting + size > 2 * Int(queue) {
+      expect fate == :lost(:queue)
+      continue
+    }
+
+    waiting += size
+    var left = waiting, time = now
+    while left > 0 {
+      if (time - stall_at).floor_mod(period) >= length { left -= 3 }
+      time += 1
+    }
+
+    expect fate == :arrived(time)
+  }
+}
+
+test "the seed chooses where the stalls fall, and they're regular" {
+  var starts = Set<Int>()
+  for seed in 0..100 {
+    times =
+      arrivals(fates_of(Profile { stall_every: 10, stall_length: 3 }, seed, evenly(50, 1, 100)))
+    waits = List.filled_by(50, at => times[at] - at)
+    expect waits[..10].sorted() == [0, 0, 0, 0, 0, 0, 0, 1, 2, 3] and waits[10..] == waits[..40]
+    starts.add(waits.find(3) else never)
+  }
+
+  expect starts.size == 10
+}
+
+test "stalls change no other condition's luck" (seed: Int) {
+  // These are too far apart to wait for each other, and every other one is sent as a stall begins.
+  packets = evenly(200, 10_500, 100)
+  expected = fates_of(lossy, seed, packets)
+  profile = Profile { ..lossy, stall_every: 21_000, stall_length: 2000 }
+  for at, fate in fates_of(profile, seed, packets, stall_at: 0) {
+    expect fate
+      == if at % 2 == 0 and expected[at] is :arrived(time) {
+        :arrived(time + 2000)
+      } else {
+        expected[at]
+      }
+  }
+
+  for at, fate in fates_of(profile, seed, packets) {
+    expect (fate is :lost(_)) == (expected[at] is :lost(_))
+  }
+}
+
+test "there are no stalls if either field is unknown, or the length is 0" {
+  profile = each(
+    Profile { ..lossy, stall_every: 1000 },
+    Profile { ..lossy, stall_length: 500 },
+    Profile { ..lossy, stall_every: 1000, stall_length: 0 },
+  )
+  packets = evenly(100, 500, 100)
+  expect fates_of(profile, 1, packets) == fates_of(lossy, 1, packets)
+}
+
+test "where a seed puts the stalls stays the same from one version to the next" {
+  expect Link.new(stalling, 7).stalls?.start == 865_699
+}
+
 const source: [u8] = embed "link.stet"
+const schedule_source: [u8] = embed "schedule.stet"
 const outside_names = ascii_set_where(c => c is not 'a'..='z' | '0'..='9' | '_')
 
 // `claim terminates` would allow a loop over the queue or over a pause. test/work.sh counts the
 // instructions, and so also sees a loop in another module.
 test "the link has no loop" {
-  for line in source.utf8_lossy().lines() {
+  for line in each(source, schedule_source).utf8_lossy().lines() {
     for word in line.cut_text("//").0.split_in(outside_names) {
       expect not ["for", "while", "loop"].has(word)
     }

@@ -2,7 +2,7 @@
 import random
 import ./link { Fate, Link }
 import ./profile { Profile }
-import ./trace { Packet, Record }
+import ./trace { Micros, Packet, Record }
 import ./traffic
 
 pub fn evenly(count: Size, gap: Int, size: Int) -> List<Packet> {
@@ -21,13 +21,23 @@ pub fn game(seconds: Int, seed: Int, largest_download: Int = 100) -> List<Packet
   packets
 }
 
-pub fn fates_of(profile: Profile, seed: Int, packets: [Packet]) -> List<Fate> {
-  var link = Link.new(profile, seed)
+pub fn fates_of(
+  profile: Profile,
+  seed: Int,
+  packets: [Packet],
+  stall_at: Micros? = none,
+) -> List<Fate> {
+  var link = Link.new(profile, seed, stall_at)
   packets.map(packet => link.send(packet))
 }
 
-pub fn trace_of(profile: Profile, seed: Int, packets: [Packet]) -> List<Record> {
-  fates = fates_of(profile, seed, packets)
+pub fn trace_of(
+  profile: Profile,
+  seed: Int,
+  packets: [Packet],
+  stall_at: Micros? = none,
+) -> List<Record> {
+  fates = fates_of(profile, seed, packets, stall_at)
   List.filled_by(packets.size, at => fates[at].record_of(packets[at]))
 }
 
