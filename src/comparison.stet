@@ -5,22 +5,23 @@ import ./link { Link, Loss }
 import ./profile { Profile }
 import ./quantile { Percent, Ranking }
 import ./reordering
-import ./trace { Packet, Record, second }
+import ./trace { Micros, Packet, Record, second }
 
 const unknown = "unknown"
 
 // Sends the trace's own packets through the profile's link, and returns a table of both.
-pub fn compare(records: [Record], model: Profile, seed: Int) -> Text uses nothing {
+pub fn compare(records: [Record], model: Profile, seed: Int, stall_at: Micros? = none) -> Text
+    uses nothing {
   original = measure(records)
-  imitated = measure(imitate(records, model, seed))
+  imitated = measure(imitate(records, model, seed, stall_at))
 
   var rows: List<List<Text>> = [["", "trace", "imitation"]]
   for at, (label, value) in original { rows.push([label, value, imitated[at].1]) }
   unicode.format_table(rows, [:left, :right, :right])
 }
 
-fn imitate(records: [Record], model: Profile, seed: Int) -> List<Record> {
-  var imitation = Link.new(model, seed)
+fn imitate(records: [Record], model: Profile, seed: Int, stall_at: Micros? = none) -> List<Record> {
+  var imitation = Link.new(model, seed, stall_at)
   records.map(record => {
     packet = Packet { sent: record.sent, size: record.size }
     imitation.send(packet).record_of(packet)

@@ -36,22 +36,35 @@ data FitOptions {
 }
 
 data LinkOptions {
-  seed: Int = 1,  // chooses the link's luck
+  seed: Int = 1,            // chooses the link's luck
+  stall_at: trace.Micros?,  // begin one of the profile's stalls at this time, in microseconds
 }
 
 Command is cli.Cli
 FitOptions is cli.Cli { out as "-o --out PROFILE" }
+LinkOptions is cli.Cli { stall_at as "--stall-at TIME" }
 
 // What's wrong with the contents of a file.
 data BadInput { file: Text, problem: Text }
+
+// --stall-at was given with this profile, which has no stalls.
+data NoStalls { file: Text }
 
 const byte_order_mark: [u8] = [0xEF, 0xBB, 0xBF]
 
 fn without_mark(text: [u8]) -> [u8] { text.strip_prefix(byte_order_mark) else text }
 
-fn load_profile(file: cli.File) -> Profile {
+fn load_profile(file: cli.File, options: LinkOptions) -> Profile {
   text = io.read(file.path())
-  profile.decode(without_mark(text)) catch e { fail BadInput { file: file.text(), problem: "{e}" } }
+  model = profile.decode(without_mark(text)) catch e {
+    fail BadInput { file: file.text(), problem: "{e}" }
+  }
+
+  if options.stall_at is not none and not link.has_stalls(model) {
+    fail NoStalls { file: file.text() }
+  }
+
+  model
 }
 
 // Passes on each line with its line break, which the last may lack.
@@ -126,11 +139,15 @@ fn save_fit(file: cli.FileOrDash, out: Path?) {
 }
 
 // Prints a trace, a line at a time, with the cause of each loss in a comment.
-fn run(model: Profile, file: cli.FileOrDash, seed: Int) {
-  claim before Link.new(given, luck) { given == model and luck == seed }
+fn run(model: Profile, file: cli.FileOrDash, options: LinkOptions) {
+  claim before Link.new(given, seed, stall_at) {
+    given == model and seed == options.seed and stall_at == options.stall_at
+  }
+
   claim Link.new.calls.size <= 1
 
-  var imitation = Link.new(model, seed), parser = trace.Parser.new(), output = List<u8>()
+  var imitation = Link.new(model, options.seed, options.stall_at)
+  var parser = trace.Parser.new(), output = List<u8>()
   io.with_stdout(print => each_line(file, line => {
     packet = parser.packet(line) else return
     fate = imitation.send(packet)
@@ -142,9 +159,9 @@ fn run(model: Profile, file: cli.FileOrDash, seed: Int) {
   }))
 }
 
-fn compare(model: Profile, file: cli.FileOrDash, seed: Int) {
+fn compare(model: Profile, file: cli.FileOrDash, options: LinkOptions) {
   records = load_trace(file)
-  report = comparison.compare(records, model, seed) catch overrun {
+  report = comparison.compare(records, model, options.seed, options.stall_at) catch overrun {
     fail BadInput { file: file.text(), problem: overrun.message }
   }
 
@@ -155,8 +172,8 @@ fn perform(command: Command) {
   match command {
     :traffic(options) => print_traffic(options)
     :fit(file, options) => save_fit(file, options.out?.path())
-    :run(saved, packets, options) => run(load_profile(saved), packets, options.seed)
-    :compare(saved, file, options) => compare(load_profile(saved), file, options.seed)
+    :run(saved, packets, options) => run(load_profile(saved, options), packets, options)
+    :compare(saved, file, options) => compare(load_profile(saved, options), file, options)
   }
 }
 
@@ -169,6 +186,7 @@ fn main() -> u8 {
   perform(command) catch e {
     return match e {
       BadInput(bad) => report(1, "{bad.file}: {bad.problem}")
+      NoStalls(bad) => report(2, "--stall-at needs a profile with stalls, and {bad.file} has none")
       io.Error(error) => report(2, error.unquoted())
     }
   }

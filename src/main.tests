@@ -328,3 +328,44 @@ test "every file reads the same, however an editor marks it and ends its lines" 
     expect expected.exit_code == 0 and run_command(command) == expected
   })
 }
+
+const stalling = Profile { delay: 20_000, stall_every: 1_000_000, stall_length: 300_000 }
+
+test "--stall-at aims a stall" with scenarios {
+  with_tool(() => {
+    write_file("stalling", profile.encode(stalling))
+    time = each(800_000, 2_800_000, 9_999_999_999_800_000)
+    expect run_command("run stalling - --stall-at {time}", input: "799999 100\n800000 100\n")
+      == CommandResult { stdout: "799999 100 819999\n800000 100 1120000\n" }
+
+    table_text =
+      run_command("compare stalling - --stall-at {time}", input: "800000 100 820000\n").stdout
+    expect table_text.lines()[9].words().list() == ["least", "delay", "20.0", "ms", "320.0", "ms"]
+  })
+}
+
+test "--stall-at is refused if the profile has no stalls, or the time is out of range"
+    with scenarios {
+  with_tool(() => {
+    (model, time) = each(
+      (Profile { ..stalling, stall_every: none }, "0"),
+      (Profile { ..stalling, stall_length: none }, "0"),
+      (Profile { ..stalling, stall_length: 0 }, "0"),
+      (stalling, "-1"),
+      (stalling, "10000000000000001"),
+    )
+    write_file("link", profile.encode(model))
+    result = run_command("{each("run", "compare")} link - --stall-at {time}", input: "0 100 5\n")
+    expect result.exit_code == 2 and result.stdout == "" and result.stderr.contains("--stall-at")
+  })
+}
+
+test "a stall that's as long as its period is refused by name" with scenarios {
+  with_tool(() => {
+    write_file("link", profile.encode(Profile { stall_every: 300_000, stall_length: 300_000 }))
+    expect run_command("run link -", input: "0 100\n") == CommandResult {
+      exit_code: 1,
+      stderr: "badnet: link: stall_length_us must be less than stall_every_us\n",
+    }
+  })
+}
