@@ -30,7 +30,7 @@ fn imitate(records: [Record], model: Profile, seed: Int, stall_at: Micros? = non
 
 // Returns a label and a value for each statistic.
 fn measure(records: [Record]) -> List<(Text, Text)> {
-  fit.Diagnosis { causes, drift, .. } = fit.diagnose(records)
+  fit.Diagnosis { causes, drift, stalls, .. } = fit.diagnose(records)
   runs = loss_runs(records)
   overtaken = reordering.count_overtaken(reordering.lateness(records))
   delays = records.filter_map(record => drift.delay_of(record))
@@ -49,6 +49,8 @@ fn measure(records: [Record]) -> List<(Text, Text)> {
     ("extra delay, median", milliseconds(extra_delay(ranking, 50, least))),
     ("extra delay, 95%", milliseconds(extra_delay(ranking, 95, least))),
     ("extra delay, most", milliseconds(extra_delay(ranking, 100, least))),
+    ("stalls", "{stalls.count}"),
+    ("longest stall", milliseconds(stalls.longest)),
     ("throughput", throughput(records)),
   ]
 }

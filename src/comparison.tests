@@ -1,4 +1,4 @@
-import ./samples { game, is_near, of_all_sizes, trace_of, with_drift }
+import ./samples { at_50_hz, game, is_near, of_all_sizes, trace_of, with_drift, with_freezes }
 
 const cafe: [u8] = embed "../examples/cafe.profile"
 
@@ -19,6 +19,8 @@ test "the statistics, worked by hand" {
     extra delay, median      10.0 ms       0.0 ms
     extra delay, 95%        110.0 ms       0.0 ms
     extra delay, most       110.0 ms       0.0 ms
+    stalls                         0            0
+    longest stall             0.0 ms       0.0 ms
     throughput           24.0 kbit/s  48.0 kbit/s
 
     """
@@ -68,4 +70,28 @@ test "a queue that the trace itself fills slowly isn't taken for drift" {
   records = trace_of(link, seed, packets)
   delays = records.filter_map(record => record.delay()).sorted()
   expect delay_rows(records).last() == milliseconds(delays[delays.size - 1] - delays[0])
+}
+
+test "stalls are counted in both columns, worked by hand" {
+  records = with_freezes(at_50_hz(4), [(1_000_000, 200_000), (3_000_000, 400_000)])
+  link = Profile { delay: 20_000, stall_every: 2_000_000, stall_length: 300_000 }
+  expect compare(records, link, 1, stall_at: 1_000_000) == """
+                               trace    imitation
+    packets                      201          201
+    lost                       0.00%        0.00%
+      to a full queue          0.00%        0.00%
+      in outages               0.00%        0.00%
+      at random                0.00%        0.00%
+    runs of losses                 0            0
+    longest run                    0            0
+    reordered                  0.00%        0.00%
+    least delay              20.0 ms      20.0 ms
+    extra delay, median       0.0 ms       0.0 ms
+    extra delay, 95%        200.0 ms     200.0 ms
+    extra delay, most       400.0 ms     300.0 ms
+    stalls                         2            2
+    longest stall           400.0 ms     300.0 ms
+    throughput           80.4 kbit/s  80.4 kbit/s
+
+    """
 }

@@ -5,11 +5,13 @@ part proofs/fit
 import ./bottleneck
 import ./bursts { State, steps_between }
 import ./drift { Drift }
+import ./halts
 import ./link { Loss, microbits_per_byte }
 import ./outages
 import ./overflow
 import ./profile { Profile, QueueSize, Rate, is_share }
 import ./reordering
+import ./stalls { Stalls }
 import ./trace { Micros, Record, all_arrived, count_arrived, count_lost, second }
 
 // A base delay that's negative or longer than this means that the two clocks were set differently.
@@ -19,6 +21,7 @@ pub data Diagnosis {
   profile: Profile,
   causes: List<Loss?>,  // Why each packet was lost. It's empty if nothing arrived.
   drift: Drift,         // Between the two clocks. The profile leaves it out.
+  stalls: Stalls,
 }
 
 pub fn diagnose(records: [Record]) -> Diagnosis uses nothing {
@@ -102,7 +105,11 @@ pub fn diagnose(records: [Record]) -> Diagnosis uses nothing {
 
   lateness = reordering.lateness(records)
   timing = bottleneck.estimate(records, lateness)
-    else return Diagnosis { profile: Profile {}, causes: [], drift: Drift {} }
+    else return Diagnosis { profile: Profile {}, causes: [], drift: Drift {}, stalls: Stalls {} }
+  stalled = stalls.measure(
+    records,
+    halts.find(records, lateness, timing, halts.noise_in(records, lateness, timing)),
+  )
   holds = reordering.estimate(records, timing.passages, lateness)
   queue = overflow.find(records, timing, lateness)
   downtime = outages.find(records, queue.is_full)
@@ -122,9 +129,11 @@ pub fn diagnose(records: [Record]) -> Diagnosis uses nothing {
     loss_end: steps.end_chance(),
     reorder: holds.chance,
     reorder_delay: holds.delay,
+    stall_every: stalled.period,
+    stall_length: stalled.length,
   }
 
-  Diagnosis { profile: fitted, causes, drift: timing.drift }
+  Diagnosis { profile: fitted, causes, drift: timing.drift, stalls: stalled }
 }
 
 // Counts the trace's losses whose cause the profile never inflicts, or that have no known cause.

@@ -49,6 +49,21 @@ pub fn with_drift(records: [Record], ppm: Int) -> List<Record> {
   })
 }
 
+// Small packets that each take 20 ms.
+pub fn at_50_hz(seconds: Int) -> List<Record> {
+  trace_of(Profile { delay: 20_000 }, 1, evenly(50 * seconds + 1, 20_000, 200))
+}
+
+// Each freeze is a start and a length. What was due in it, 20 ms later, arrives at its end.
+pub fn with_freezes(records: [Record], freezes: [(Int, Int)]) -> List<Record> {
+  records.map(record => {
+    due = (record.arrived else return record) - 20_000
+    (start, length) =
+      freezes.first_where(((from, span)) => from <= due < from + span) else return record
+    Record { ..record, arrived: start + length + 20_000 }
+  })
+}
+
 pub fn is_near(estimate: Int?, truth: Int, percent: Int) -> Bool {
   estimate is some(value) and (value - truth).abs() * 100 <= truth * percent
 }
