@@ -1,6 +1,7 @@
 // Estimates a link's rate, delay and jitter. A packet's *residual* is its delay, less its time at
 // the bottleneck and the clocks' drift.
 import ./drift { Baseline, Drift, Point, Trend, max_drift }
+import ./halts { Halt }
 import ./jitter
 import ./link { microbits_per_byte }
 import ./profile { Rate }
@@ -18,49 +19,56 @@ pub data Timing {
   drift: Drift,
   jitter: Micros?,
   passages: List<Passage>,  // One for each record.
+  halts: List<Halt> = [],   // The stalls that the rest allows for.
 }
 
 // Both are in microseconds.
 pub data Passage {
   queued: F64,  // Its time at the bottleneck, or for a lost packet, what that would have been.
-  excess: F64,  // How far its residual is above the floor, or 0 for a lost packet.
+  excess: F64,  // How far its residual is above the floor, or 0 for a lost or a frozen packet.
 }
 
-// Returns none if no packet arrived.
-pub fn estimate(records: [Record], lateness: [Micros]) -> Timing? {
+// Returns none if no packet arrived. A *frozen* packet took its room in the queue, but was then
+// delayed by a stall, so its arrival shows nothing.
+pub fn estimate(records: [Record], lateness: [Micros], is_frozen: [Bool]) -> Timing? {
   require lateness.size == records.size
   claim (result is none) == records.all(record => record.arrived is none)
   claim if result is some(timing) { timing.has_enough_arrivals(records) }
 
-  as_logged = estimate_from(records, lateness, try Baseline.under(records, Drift {}))
-  without_drift(records, lateness, as_logged) else as_logged
+  as_logged = estimate_from(records, lateness, is_frozen, try Baseline.under(records, Drift {}))
+  without_drift(records, lateness, is_frozen, as_logged) else as_logged
 }
 
-spec fn Timing.has_enough_arrivals(self, records: [Record]) -> Bool {
+pub spec fn Timing.has_enough_arrivals(self, records: [Record]) -> Bool {
   (@rate is none or count_arrived(records) >= 4)
     and (@jitter is none or count_arrived(records) >= 2)
 }
 
 // Returns none unless the residuals show a drift. One can hide the rate or bend it, so the first
 // trend is only a guess, and we judge the one that shows once the rate has been found again.
-fn without_drift(records: [Record], lateness: [Micros], as_logged: Timing) -> Timing? {
+fn without_drift(
+  records: [Record],
+  lateness: [Micros],
+  is_frozen: [Bool],
+  as_logged: Timing,
+) -> Timing? {
   require lateness.size == records.size
   claim if result is some(timing) { timing.has_enough_arrivals(records) }
 
-  guess = try as_logged.trend(records)
+  guess = try as_logged.trend(records, is_frozen)
   if not guess.is_plausible() { return none }
 
-  trend =
-    try estimate_from(records, lateness, try Baseline.under(records, guess.drift)).trend(records)
+  trend = try estimate_from(records, lateness, is_frozen, try Baseline.under(records, guess.drift))
+    .trend(records, is_frozen)
   if not trend.is_steady() { return none }
 
-  timing = estimate_from(records, lateness, try Baseline.under(records, trend.drift))
+  timing = estimate_from(records, lateness, is_frozen, try Baseline.under(records, trend.drift))
 
   // The trace's own queueing may explain the slope as well. The search can miss the one rate at
   // which the queue would grow just so, so that's tried too, if the delays show a bottleneck.
   var otherwise = as_logged.mean_excess(records)
   if timing.rate is not none and filling_rate(records, trend.drift.slope) is some(rate) {
-    filling = timing_at(records, lateness, try Baseline.under(records, Drift {}), rate)
+    filling = timing_at(records, lateness, is_frozen, try Baseline.under(records, Drift {}), rate)
     otherwise = min(otherwise, filling.mean_excess(records))
   }
 
@@ -68,12 +76,12 @@ fn without_drift(records: [Record], lateness: [Micros], as_logged: Timing) -> Ti
 }
 
 // It goes by the packets that didn't wait, since an error in the rate hardly moves their residuals.
-fn Timing.trend(self, records: [Record]) -> Trend? {
+fn Timing.trend(self, records: [Record], is_frozen: [Bool]) -> Trend? {
   per_byte = micros_per_byte(@rate)
   var points = List<Point>()
   for at, record in records {
     Passage { queued, excess } = @passages[at]
-    if record.arrived is none or queued > F64(record.size) * per_byte { continue }
+    if record.arrived is none or is_frozen[at] or queued > F64(record.size) * per_byte { continue }
     points.push(Point { time: record.sent, height: excess + F64(@drift.at(record.sent)) })
   }
 
@@ -85,41 +93,59 @@ fn Timing.mean_excess(self, records: [Record]) -> F64 {
     / F64(records.count(record => record.arrived is not none))
 }
 
-fn estimate_from(records: [Record], lateness: [Micros], baseline: Baseline) -> Timing {
+fn estimate_from(
+  records: [Record],
+  lateness: [Micros],
+  is_frozen: [Bool],
+  baseline: Baseline,
+) -> Timing {
   require lateness.size == records.size
   claim result.has_enough_arrivals(records)
 
-  var replayed = timing_at(records, lateness, baseline, best_rate(records, baseline))
-  var shows_rate = replayed.rate is not none and stands_out_from_noise(records, replayed)
-  if not shows_rate and flooded_timing(records, lateness, baseline) is some(flooded) {
+  var replayed =
+    timing_at(records, lateness, is_frozen, baseline, best_rate(records, is_frozen, baseline))
+  var shows_rate = replayed.rate is not none and stands_out_from_noise(records, is_frozen, replayed)
+  if not shows_rate and flooded_timing(records, lateness, is_frozen, baseline) is some(flooded) {
     (replayed, shows_rate) = (flooded, true)
   }
 
   // A replay whose rate is too faint to state may still explain the delays as well as the gaps do.
   hold = reordering.usual_hold(records, replayed.passages, lateness)
-  if spacing.estimate(records, lateness, hold) is some(spaced)
+  if spacing.estimate(records, lateness, is_frozen, hold) is some(spaced)
       and has_lost_track(records, replayed, spaced) {
     floor = least_idle_residual(records, baseline, spaced.rate)
     timing = Timing {
-      ..timing_at(records, lateness, baseline, spaced.rate, floor),
+      ..timing_at(records, lateness, is_frozen, baseline, spaced.rate, floor),
       jitter: spaced.jitter,
     }
 
     // The gaps only suggest a rate. The delays have to show it too.
-    if delays_vary_beyond_rounding(records, baseline) and stands_out_from_noise(records, timing) {
+    if delays_vary_beyond_rounding(records, baseline)
+        and stands_out_from_noise(records, is_frozen, timing) {
       return timing
     }
   }
 
-  if shows_rate { replayed } else { timing_at(records, lateness, baseline, none) }
+  if shows_rate { replayed } else { timing_at(records, lateness, is_frozen, baseline, none) }
 }
 
 // Any replay builds a queue at a rate this low, so it has to explain the delays better than none.
-fn flooded_timing(records: [Record], lateness: [Micros], baseline: Baseline) -> Timing? {
-  timing = timing_at(records, lateness, baseline, try flooded_rate(records, baseline))
-  if not stands_out_from_noise(records, timing) { return none }
+fn flooded_timing(
+  records: [Record],
+  lateness: [Micros],
+  is_frozen: [Bool],
+  baseline: Baseline,
+) -> Timing? {
+  timing = timing_at(
+    records,
+    lateness,
+    is_frozen,
+    baseline,
+    try flooded_rate(records, is_frozen, baseline),
+  )
+  if not stands_out_from_noise(records, is_frozen, timing) { return none }
 
-  without_rate = timing_at(records, lateness, baseline, none)
+  without_rate = timing_at(records, lateness, is_frozen, baseline, none)
   if (try timing.jitter) < (try without_rate.jitter) { timing } else { none }
 }
 
@@ -169,6 +195,7 @@ fn least_idle_residual(records: [Record], baseline: Baseline, rate: Rate) -> F64
 fn timing_at(
   records: [Record],
   lateness: [Micros],
+  is_frozen: [Bool],
   baseline: Baseline,
   rate: Rate?,
   known_floor: F64? = none,
@@ -193,20 +220,21 @@ fn timing_at(
   }
 
   for at, record in records {
-    if record.arrived is not none { passages[at].excess -= least }
+    if record.arrived is none { continue }
+    passages[at].excess = if is_frozen[at] { 0.0 } else { passages[at].excess - least }
   }
 
   Timing {
     rate,
     floor: baseline.least_delay + rounded(least),
     drift: baseline.drift,
-    jitter: jitter.estimate(records, passages, lateness),
+    jitter: jitter.estimate(records, passages, lateness, is_frozen),
     passages,
   }
 }
 
 // Jitter can pass for a short queue, and clocks that drift apart for one that fills very slowly.
-fn stands_out_from_noise(records: [Record], timing: Timing) -> Bool {
+fn stands_out_from_noise(records: [Record], is_frozen: [Bool], timing: Timing) -> Bool {
   claim if result { count_arrived(records) >= min_witnesses }
 
   noise = timing.jitter else return false
@@ -224,7 +252,9 @@ fn stands_out_from_noise(records: [Record], timing: Timing) -> Bool {
     if record.arrived is none { continue }
     queued = timing.passages[at].queued
     if queued <= F64(record.size) * per_byte { busy_since = record.sent }
-    if queued > bar + max_drift * F64(record.sent - busy_since) { witnesses += 1 }
+    if not is_frozen[at] and queued > bar + max_drift * F64(record.sent - busy_since) {
+      witnesses += 1
+    }
   }
 
   witnesses >= min_witnesses

@@ -2,10 +2,8 @@
 
 part proofs/fit
 
-import ./bottleneck
 import ./bursts { State, steps_between }
 import ./drift { Drift }
-import ./halts
 import ./link { Loss, microbits_per_byte }
 import ./outages
 import ./overflow
@@ -38,7 +36,7 @@ pub fn diagnose(records: [Record]) -> Diagnosis uses nothing {
   claim result.is_about(records)
   claim result.causes.size
     == if records.all(record => record.arrived is none) { 0 } else { records.size }
-  claim if bottleneck.estimate(records, overtaking) is some(timing) {
+  claim if stalls.timing_of(records, overtaking) is some(timing) {
     is_full = overflow.find(records, timing, overtaking).is_full
     result.profile.rate == timing.rate and every at, loss in result.causes {
       (loss is none) == (records[at].arrived is not none)
@@ -48,7 +46,7 @@ pub fn diagnose(records: [Record]) -> Diagnosis uses nothing {
   }
 
   // A loss that's too much for the queue that's saved is never counted as random too.
-  claim if bottleneck.estimate(records, overtaking) is some(timing)
+  claim if stalls.timing_of(records, overtaking) is some(timing)
       and result.profile.queue is some(bytes) {
     overflow.find(records, timing, overtaking).depth is some(depth)
       and queue_size(depth, timing.rate) == bytes
@@ -58,7 +56,7 @@ pub fn diagnose(records: [Record]) -> Diagnosis uses nothing {
   }
 
   // The chances of loss are counted from the random losses alone.
-  claim if bottleneck.estimate(records, overtaking) is some(timing) {
+  claim if stalls.timing_of(records, overtaking) is some(timing) {
     is_full = overflow.find(records, timing, overtaking).is_full
     counts_only_random_losses(result, is_full)
   }
@@ -104,12 +102,9 @@ pub fn diagnose(records: [Record]) -> Diagnosis uses nothing {
   claim result.profile.loss_end != 0
 
   lateness = reordering.lateness(records)
-  timing = bottleneck.estimate(records, lateness)
+  timing = stalls.timing_of(records, lateness)
     else return Diagnosis { profile: Profile {}, causes: [], drift: Drift {}, stalls: Stalls {} }
-  stalled = stalls.measure(
-    records,
-    halts.find(records, lateness, timing, halts.noise_in(records, lateness, timing)),
-  )
+  stalled = stalls.measure(records, timing.halts)
   holds = reordering.estimate(records, timing.passages, lateness)
   queue = overflow.find(records, timing, lateness)
   downtime = outages.find(records, queue.is_full)

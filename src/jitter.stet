@@ -10,14 +10,19 @@ import ./trace { Micros, Record, count_arrived }
 const usual_rank = 90   // The highest tenth of the delays is ignored.
 const min_share = 0.05  // So fewer hidden holds than this hardly matter.
 
-pub fn estimate(records: [Record], passages: [Passage], lateness: [Micros]) -> Micros? {
+pub fn estimate(
+  records: [Record],
+  passages: [Passage],
+  lateness: [Micros],
+  is_frozen: [Bool],
+) -> Micros? {
   claim if result is not none { count_arrived(records) >= 2 }
 
   var values = List<Int>()
   for at, record in records {
     invariant values.size <= count_arrived(records[..at])
 
-    if record.arrived is not none and lateness[at] == 0 {
+    if record.arrived is not none and lateness[at] == 0 and not is_frozen[at] {
       values.push(rounded(passages[at].excess))
     }
   }

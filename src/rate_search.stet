@@ -25,20 +25,27 @@ data Trial {
 }
 
 // Returns none if no rate is fast enough. Any other answer may still be due to noise.
-pub fn best_rate(records: [Record], baseline: Baseline) -> Rate? {
-  search(records, baseline, 1.0, F64(max_rate), first_pass: 0)
+pub fn best_rate(records: [Record], is_frozen: [Bool], baseline: Baseline) -> Rate? {
+  search(records, is_frozen, baseline, 1.0, F64(max_rate), first_pass: 0)
 }
 
 // A small queue that's flooded throughout has so narrow a minimum that the coarse passes can step
 // over it. But that link is hardly ever idle, so its rate is near the rate of its deliveries.
-pub fn flooded_rate(records: [Record], baseline: Baseline) -> Rate? {
+pub fn flooded_rate(records: [Record], is_frozen: [Bool], baseline: Baseline) -> Rate? {
   if F64(count_lost(records)) < min_flood_loss * F64(records.size) { return none }
 
   span = pauses.busy_span(records)
   if span == 0 { return none }
 
   delivery_rate = delivered_microbits(records) / F64(span)
-  search(records, baseline, 0.9 * delivery_rate, 2.0 * delivery_rate, first_pass: coarse_passes)
+  search(
+    records,
+    is_frozen,
+    baseline,
+    0.9 * delivery_rate,
+    2.0 * delivery_rate,
+    first_pass: coarse_passes,
+  )
 }
 
 // Returns the rate at which the deliveries would build a queue whose delay rises at this slope.
@@ -56,6 +63,7 @@ fn delivered_microbits(records: [Record]) -> F64 {
 
 fn search(
   records: [Record],
+  is_frozen: [Bool],
   baseline: Baseline,
   slowest: F64,
   fastest: F64,
@@ -67,7 +75,7 @@ fn search(
     var rates = [0.0; lanes]
     for lane in 0..lanes { rates[lane] = low * step.powi(lane + 1) }
 
-    trials = try_rates(records, baseline, rates)
+    trials = try_rates(records, is_frozen, baseline, rates)
     chosen = choose(trials, is_coarse: pass < coarse_passes) else {
       // The coarse passes favor low rates, so the first fine one may have to look higher.
       if best is none or pass != coarse_passes { break }
@@ -94,7 +102,12 @@ fn choose(trials: [Trial], is_coarse: Bool) -> Int? {
 
 // Raising the rate raises each residual in proportion to the bytes that its packet waited for. So
 // it narrows the gap if the packet with the least residual waited for more bytes than the average.
-simd fn try_rates(records: [Record], baseline: Baseline, rates: [F64; lanes]) -> [Trial; lanes] {
+simd fn try_rates(
+  records: [Record],
+  is_frozen: [Bool],
+  baseline: Baseline,
+  rates: [F64; lanes],
+) -> [Trial; lanes] {
   var micros_per_byte = [0.0; lanes]
   for lane in 0..lanes {
     micros_per_byte[lane] = F64(microbits_per_byte) / rates[lane]
@@ -104,18 +117,21 @@ simd fn try_rates(records: [Record], baseline: Baseline, rates: [F64; lanes]) ->
   var least = [F64.infinity(); lanes], bytes_of_least = [0.0; lanes]
   var total = [0.0; lanes], total_bytes = [0.0; lanes]
   var now = 0, count = 0.0
-  for record in records {
+  for at, record in records {
     delay = F64(baseline.height_of(record) else continue)
     elapsed = F64(record.sent - now)
     size = F64(record.size)
-    (now, count) = (record.sent, count + 1.0)
-
+    now = record.sent
     for lane in 0..lanes {
       is_busy = backlog[lane] > elapsed
       wait = if is_busy { backlog[lane] - elapsed } else { 0.0 }
       backlog[lane] = wait + size * micros_per_byte[lane]
       busy_bytes[lane] = size + if is_busy { busy_bytes[lane] } else { 0.0 }
+    }
 
+    if is_frozen[at] { continue }
+    count += 1.0
+    for lane in 0..lanes {
       residual = delay - backlog[lane]
       is_least = residual < least[lane]
       least[lane] = if is_least { residual } else { least[lane] }

@@ -22,11 +22,11 @@ pub data Spacing { rate: Rate, jitter: Micros }
 data Pair { send_gap: F64, arrival_gap: F64, size: PacketSize }
 
 // Returns none unless the gaps agree on a rate. `hold` is how long reordered packets are held back.
-pub fn estimate(records: [Record], lateness: [Micros], hold: Int?) -> Spacing? {
+pub fn estimate(records: [Record], lateness: [Micros], is_frozen: [Bool], hold: Int?) -> Spacing? {
   claim if result is not none { count_arrived(records) >= min_pairs }
 
   // Pairs that were pulled apart give a first guess, which is biased toward long gaps.
-  pairs = pairs_of(records, lateness)
+  pairs = pairs_of(records, lateness, is_frozen)
   guess =
     try median_rate(pairs.filter(pair => pair.send_gap < (1.0 - tolerance) * pair.arrival_gap))
   rate = try median_rate(pairs.filter(pair => pair.must_wait(guess)))
@@ -53,7 +53,7 @@ pub fn estimate(records: [Record], lateness: [Micros], hold: Int?) -> Spacing? {
   Spacing { rate, jitter: try Micros.of(try errors.at(90)) }
 }
 
-fn pairs_of(records: [Record], lateness: [Micros]) -> List<Pair> {
+fn pairs_of(records: [Record], lateness: [Micros], is_frozen: [Bool]) -> List<Pair> {
   require lateness.size == records.size
   claim result.size <= count_arrived(records)
 
@@ -62,7 +62,7 @@ fn pairs_of(records: [Record], lateness: [Micros]) -> List<Pair> {
     invariant pairs.size <= count_arrived(records[..min(at, records.size)])
 
     (first, second) = (records[at - 1], records[at])
-    if lateness[at - 1] > 0 or lateness[at] > 0 { continue }
+    if lateness[at - 1] > 0 or lateness[at] > 0 or is_frozen[at - 1] or is_frozen[at] { continue }
     arrival_gap = (second.arrived else continue) - (first.arrived else continue)
     pairs.push(Pair {
       send_gap: F64(second.sent - first.sent),

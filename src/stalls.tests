@@ -1,3 +1,4 @@
+import random
 import ./fit
 import ./profile { Profile }
 import ./samples { at_50_hz, evenly, game, is_near, of_all_sizes, trace_of, with_freezes }
@@ -119,4 +120,56 @@ test "the link's stalls are recovered" (seed: u8) {
   link = Profile { jitter: 1000, rate: 2_000_000, stall_every: 10_300_000, stall_length: 300_000 }
   found = stalls_in(trace_of(link, seed, game(120, seed)))
   expect is_near(found.period, 10_300_000, 10) and is_near(found.length, 300_000, 5)
+}
+
+const line = Profile { delay: 20_000, jitter: 1000, rate: 2_000_000, queue: 64_000 }
+
+fn regular_freezes(period: Int, length: Int) -> List<(Int, Int)> {
+  List.filled_by(60 * second / period - 1, at => ((at + 1) * period, length))
+}
+
+test "a freeze's delay isn't jitter, worked by hand" {
+  records = with_freezes(at_50_hz(4), [(second, 200_000), (3 * second, 400_000)])
+  expect fit.diagnose(records).profile == Profile {
+    delay: 20_000,
+    jitter: 0,
+    loss_start: 0,
+    reorder: 0,
+    stall_every: 2 * second,
+    stall_length: 300_000,
+  }
+}
+
+test "nor is it if the trace begins or ends in the freeze" {
+  records = with_freezes(at_50_hz(2), [each((0, second), (1_200_000, second))])
+  expect fit.diagnose(records).profile
+    == Profile { delay: 20_000, jitter: 0, loss_start: 0, reorder: 0 }
+}
+
+test "freezes behind the bottleneck leave its rate, queue and jitter as they were" {
+  (seed, period) = (each(1..=3), each(730_000, 5_100_000))
+  link = Profile { ..line, rate: each(2_000_000, 20_000_000), queue: 40_000 }
+  fitted = fit.diagnose(
+    with_freezes(trace_of(link, seed, game(60, seed)), regular_freezes(period, 300_000))
+  ).profile
+  expect is_near(fitted.rate, link.rate else 0, 2) and is_near(fitted.queue, 40_000, 5)
+  expect is_near(fitted.delay, 20_000, 1) and is_near(fitted.jitter, 1000, 15)
+  expect is_near(fitted.stall_every, 60 * second / regular_freezes(period, 300_000).size, 1)
+    and is_near(fitted.stall_length, 300_000, 5)
+  expect fitted.loss_start == 0 and fitted.reorder == 0
+}
+
+test "a freeze isn't a hold, even if jitter shuffles the packets that catch up" (seed: u8) {
+  var records = with_freezes(at_50_hz(60), regular_freezes(5 * second, 300_000))
+  var rng = random.new(seed)
+  for edit record in records {
+    record.arrived = record.arrived.map(time => time + rng.below(1000))
+  }
+
+  fitted = fit.diagnose(records).profile
+  expect is_near(fitted.stall_every, 60 * second / 11, 1)
+    and is_near(fitted.stall_length, 300_000, 1)
+
+  // The shuffling is reordering, so the jitter's spread is shared with a short hold.
+  expect is_near((fitted.reorder_delay else 0) + (fitted.jitter else 0), 1000, 10)
 }
