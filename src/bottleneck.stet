@@ -112,7 +112,7 @@ fn estimate_from(
   // A replay whose rate is too faint to state may still explain the delays as well as the gaps do.
   hold = reordering.usual_hold(records, replayed.passages, lateness)
   if spacing.estimate(records, lateness, is_frozen, hold) is some(spaced)
-      and has_lost_track(records, replayed, spaced) {
+      and has_lost_track(records, is_frozen, replayed, spaced) {
     floor = least_idle_residual(records, baseline, spaced.rate)
     timing = Timing {
       ..timing_at(records, lateness, is_frozen, baseline, spaced.rate, floor),
@@ -120,7 +120,7 @@ fn estimate_from(
     }
 
     // The gaps only suggest a rate. The delays have to show it too.
-    if delays_vary_beyond_rounding(records, baseline)
+    if delays_vary_beyond_rounding(records, is_frozen, baseline)
         and stands_out_from_noise(records, is_frozen, timing) {
       return timing
     }
@@ -150,28 +150,31 @@ fn flooded_timing(
 }
 
 // A replay that has lost track of the queue leaves far more noise than the gaps show.
-fn has_lost_track(records: [Record], timing: Timing, spaced: Spacing) -> Bool {
-  F64(timing.jitter else return true) > 2.0 * F64(spaced.jitter) + rounding_error(records, timing)
+fn has_lost_track(records: [Record], is_frozen: [Bool], timing: Timing, spaced: Spacing) -> Bool {
+  F64(timing.jitter else return true)
+    > 2.0 * F64(spaced.jitter) + rounding_error(records, is_frozen, timing)
 }
 
 // How far rounding can move the difference between two packets' delays. Round times that the replay
 // explains exactly weren't rounded.
-fn rounding_error(records: [Record], timing: Timing) -> F64 {
+fn rounding_error(records: [Record], is_frozen: [Bool], timing: Timing) -> F64 {
   unexplained = timing.passages.max_by(passage => passage.excess)?.excess else 0.0
-  2.0 * max(min(F64(clock_tick(records)), unexplained), 1.0)
+  2.0 * max(min(F64(clock_tick(records, is_frozen)), unexplained), 1.0)
 }
 
-fn delays_vary_beyond_rounding(records: [Record], baseline: Baseline) -> Bool {
-  rounding = 2 * clock_tick(records)
+fn delays_vary_beyond_rounding(records: [Record], is_frozen: [Bool], baseline: Baseline) -> Bool {
+  rounding = 2 * clock_tick(records, is_frozen)
   records.any(record => baseline.height_of(record) is some(delay) and delay > rounding)
 }
 
 // Many programs log whole milliseconds. Returns 0 if no two arrival times differ.
-fn clock_tick(records: [Record]) -> Int {
+fn clock_tick(records: [Record], is_frozen: [Bool]) -> Int {
   var tick = 0, previous: Micros? = none
-  for record in records {
+  for at, record in records {
     arrived = record.arrived else continue
-    tick = tick.gcd((arrived - (previous else arrived)).abs())
+
+    // A stall that was cut out just before a packet needn't have been whole ticks.
+    if not is_frozen[at] { tick = tick.gcd((arrived - (previous else arrived)).abs()) }
     previous = arrived
     if tick == 1 { break }
   }
@@ -205,14 +208,14 @@ fn timing_at(
 
   per_byte = micros_per_byte(rate)
   var passages = List<Passage>(), least = F64.infinity(), now = 0, backlog = 0.0
-  for record in records {
+  for at, record in records {
     backlog = max(backlog - F64(record.sent - now), 0.0)
     now = record.sent
     queued = backlog + F64(record.size) * per_byte
     if baseline.height_of(record) is some(height) {
       delay = F64(height)
       backlog = if known_floor is some(floor) { min(queued, delay - floor) } else { queued }
-      least = min(least, delay - backlog)
+      if not is_frozen[at] { least = min(least, delay - backlog) }
       passages.push(Passage { queued: backlog, excess: delay - backlog })
     } else {
       passages.push(Passage { queued, excess: 0.0 })
@@ -243,7 +246,7 @@ fn stands_out_from_noise(records: [Record], is_frozen: [Bool], timing: Timing) -
     if record.arrived is not none { quickest = min(quickest, timing.passages[at].queued) }
   }
 
-  bar = quickest + 2.0 * F64(noise) + rounding_error(records, timing)
+  bar = quickest + 2.0 * F64(noise) + rounding_error(records, is_frozen, timing)
   per_byte = micros_per_byte(timing.rate)
   var witnesses = 0, busy_since = 0
   for at, record in records {

@@ -3,6 +3,7 @@
 // A burst can strike behind the bottleneck, as on wifi that follows a slow line. Its packets have
 // then taken their room in the queue, which a replay of just the deliveries doesn't show.
 import ./bottleneck { Timing, micros_per_byte }
+import ./halts { Stopwatch }
 import ./outages
 import ./trace { Record, in_sending_order }
 
@@ -57,10 +58,12 @@ fn replay(
 
   per_byte = micros_per_byte(timing.rate)
   var crowded = copy is_full, now = 0, supposed = 0.0, possible = 0.0
+  var stalled = Stopwatch.new(timing.halts)
   for at, record in records {
-    supposed = max(supposed - F64(record.sent - now), 0.0)
-    possible = max(possible - F64(record.sent - now), 0.0)
-    now = record.sent
+    time = record.sent - stalled.at(record.sent)
+    supposed = max(supposed - F64(time - now), 0.0)
+    possible = max(possible - F64(time - now), 0.0)
+    now = time
 
     needed = F64(record.size) * per_byte
     if queue.is_stated and supposed + needed > queue.room { crowded[at] = true }

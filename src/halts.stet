@@ -4,11 +4,12 @@
 // a stall, the excess then falls again as fast as the link has time to spare, and if it was a step
 // in the delay, it stays. Only nearby packets are compared, so a rough timing is enough.
 import ./bottleneck { Timing, micros_per_byte, rounded }
+import ./profile { Rate }
 import ./quantile { Ranking }
 import ./reordering
 import ./trace { Micros, Record }
 
-const min_length = 100_000.0
+pub const min_length = 100_000
 const min_delayed = 3
 
 const history = 32         // How many deliveries show the usual excess before a halt.
@@ -22,9 +23,30 @@ const min_block_time = 500_000
 pub data Halt {
   first: Size,  // The first and the last of the records that it delayed.
   last: Size,
-  start: Int,      // On the sender's clock, as it would be at the bottleneck.
   length: Micros,  // The most that it delayed any packet.
+  start: Int,      // When the bottleneck stopped and went on, if it did, by the sender's clock.
+  end: Int,
+  is_at_bottleneck: Bool,  // Whether the packets caught up at its rate, and not all at once.
   is_measured: Bool,
+}
+
+// Says how long the bottleneck had been stalled for, at times that never go back.
+pub type Stopwatch { ahead: [Halt], past: Int = 0, resumed: Int = 0 }
+
+pub fn Stopwatch.new(halts: [Halt]) -> Stopwatch { Stopwatch { ahead: halts } }
+
+pub fn Stopwatch.at(edit self, time: Int) -> Int {
+  while @ahead.first() is some(halt) {
+    if halt.is_at_bottleneck {
+      start = max(halt.start, @resumed)
+      if time < halt.end { return @past + max(time - start, 0) }
+      (@past, @resumed) = (@past + max(halt.end - start, 0), max(halt.end, start))
+    }
+
+    @ahead = @ahead[1..]
+  }
+
+  @past
 }
 
 // All that the search goes by. Its amounts are in microseconds.
@@ -39,10 +61,10 @@ data Scene {
 
 // Returns how far jitter may spread the delays. The fitted jitter takes in steps and congestion
 // too, so it counts for no more than 4 times the spread in a typical block of the trace.
-pub fn noise_in(records: [Record], lateness: [Micros], timing: Timing) -> Int {
+pub fn noise_in(records: [Record], lateness: [Micros], is_frozen: [Bool], timing: Timing) -> Int {
   var spreads = List<Int>(), count = 0, from = 0, low = 0.0, high = 0.0
   for at, record in records {
-    if record.arrived is none or lateness[at] > 0 { continue }
+    if record.arrived is none or lateness[at] > 0 or is_frozen[at] { continue }
     excess = timing.passages[at].excess
     if count == 0 { (from, low, high) = (record.sent, excess, excess) }
     (count, low, high) = (count + 1, min(low, excess), max(high, excess))
@@ -56,14 +78,20 @@ pub fn noise_in(records: [Record], lateness: [Micros], timing: Timing) -> Int {
   min(jitter, 4 * (Ranking.new(spreads).at(50) else jitter))
 }
 
-pub fn find(records: [Record], lateness: [Micros], timing: Timing, noise: Int) -> List<Halt> {
+pub fn find(
+  records: [Record],
+  lateness: [Micros],
+  timing: Timing,
+  rate: Rate?,
+  noise: Int,
+) -> List<Halt> {
   require lateness.size == records.size
 
   scene = Scene {
     records,
     lateness,
     timing,
-    per_byte: micros_per_byte(timing.rate),
+    per_byte: micros_per_byte(rate),
     noise: F64(noise),
     hold: reordering.usual_hold(records, timing.passages, lateness).map(hold => F64(hold)),
   }
@@ -74,17 +102,21 @@ pub fn find(records: [Record], lateness: [Micros], timing: Timing, noise: Int) -
   for at, record in records {
     wait = replay.wait_at(record.sent)
     with_losses = replay.with_losses
-    excess = replay.add(scene, at) else continue
+    var excess = replay.add(scene, at) else continue
 
     // Packets that were lost further on leave a gap too, as far as the queue had room for them.
     explained = max(min(with_losses, deepest) - wait, 0.0)
-    if at >= followed_to and excess - previous - explained >= min_length {
+    if at >= followed_to and excess - previous - explained >= F64(min_length) {
       base = if seen == 0 { 0.0 } else { max(recent.min() else never, previous - scene.noise) }
       course = scene.follow(at, replay, base, peak: excess - base, previous_delay)
       followed_to = course.next
       if scene.judge(course, start: record.sent + rounded(wait), is_first: seen == 0)
           is some(halt) {
         halts.push(halt)
+        if halt.is_at_bottleneck {
+          replay.stall(F64(halt.length))
+          excess -= F64(halt.length)
+        }
       }
     }
 
@@ -129,6 +161,11 @@ fn Replay.wait_at(edit self, time: Micros) -> F64 {
   @backlog
 }
 
+fn Replay.stall(edit self, length: F64) {
+  @backlog += length
+  @with_losses = @backlog
+}
+
 // Returns the packet's excess, or none if it was lost or held back.
 fn Replay.add(edit self, scene: Scene, at: Size) -> F64? {
   record = scene.records[at]
@@ -154,6 +191,8 @@ data Course {
   level: F64,        // What the excess had fallen to, when it last fell by more than noise.
   spare: F64 = 0.0,  // How much time the bottleneck has had to spare since then.
   delayed: Size,
+  due: F64 = 0.0,  // How long the bottleneck needs for the other packets that were due in the halt.
+  least: F64,  // The longest stall at the bottleneck that none of those arrived too soon for.
   is_back: Bool = false,  // Whether some packet's whole delay was no more than before the jump.
 }
 
@@ -167,18 +206,32 @@ fn Scene.follow(
   delay_before: F64,
 ) -> Course {
   var replay = Replay { ..from, idle: 0.0 }, previous = peak, idle_at_level = 0.0
-  var course = Course { first, last: first, next: @records.size, peak, level: peak, delayed: 0 }
+  var course = Course {
+    first,
+    last: first,
+    next: @records.size,
+    peak,
+    level: peak,
+    least: peak,
+    delayed: 0,
+  }
+
   var delayed = if @is_hold(first, peak) { 0 } else { 1 }
   course.delayed = delayed
   for at in first + 1..@records.size {
     _ = replay.wait_at(@records[at].sent)
     excess = (replay.add(self, at) else continue) - base
-    if excess - previous >= min_length
+    if excess - previous >= F64(min_length)
         or (delayed == 0 and excess > peak and not @is_hold(at, excess)) {
       return Course { ..course, next: at, ending: :next_halt, last: at - 1, delayed }
     }
 
-    if excess <= @noise {
+    if replay.idle + course.due < peak {
+      course.due += F64(@records[at].size) * @per_byte
+      course.least = min(course.least, excess + replay.idle)
+    }
+
+    if excess <= @noise and (replay.idle >= course.least or not @is_at_bottleneck(course)) {
       return Course { ..course, next: at, ending: :caught_up, last: at - 1, delayed }
     }
 
@@ -191,20 +244,26 @@ fn Scene.follow(
     }
 
     if excess + base + replay.backlog <= delay_before + @noise { course.is_back = true }
-    if not @is_hold(at, excess) { delayed += 1 }
+    if excess > @noise and not @is_hold(at, excess) { delayed += 1 }
     previous = excess
   }
 
   Course { ..course, last: @records.size - 1, delayed }
 }
 
+// After a freeze behind the bottleneck, packets come much sooner than its rate allows.
+fn Scene.is_at_bottleneck(self, course: Course) -> Bool {
+  @per_byte > 0.0 and course.peak - course.least <= course.due / 2.0 + @noise
+}
+
 // Returns none unless it was a stall.
 fn Scene.judge(self, course: Course, start: Int, is_first: Bool) -> Halt? {
   // Any delay that's left once it has settled is a lasting step.
   step = if course.ending is :settled { course.level } else { 0.0 }
-  length = course.peak - step
+  is_at_bottleneck = @is_at_bottleneck(course)
+  length = (if is_at_bottleneck { course.least } else { course.peak }) - step
   if step > length { return none }
-  if length < max(min_length, @noise) + @noise or course.delayed < min_delayed { return none }
+  if length < max(F64(min_length), @noise) + @noise or course.delayed < min_delayed { return none }
 
   is_cut_off = course.ending is :next_halt | :end_of_trace
   if is_cut_off and min_recovery * course.spare > @noise { return none }
@@ -215,6 +274,8 @@ fn Scene.judge(self, course: Course, start: Int, is_first: Bool) -> Halt? {
     first: course.first,
     last: course.last,
     start,
+    end: start + rounded(length / (1.0 + @timing.drift.slope)),
+    is_at_bottleneck,
     length: try Micros.of(rounded(length)),
     is_measured: has_end and not is_first,
   }

@@ -1,14 +1,18 @@
 // Measures a trace's stalls, and keeps their delay out of the rest of the fit.
 import ./bottleneck { Timing }
-import ./halts { Halt }
+import ./drift { Drift }
+import ./halts { Halt, Stopwatch }
+import ./link { microbits_per_byte }
 import ./pauses { shortest_pause }
-import ./profile { Period }
-import ./trace { Micros, Record }
+import ./profile { Period, Rate }
+import ./trace { Micros, Record, count_lost }
 
 const max_rounds = 4
 
 // Frequent stalls can pass for jitter, so the first round allows for no more of it than this.
-const first_noise = 10_000
+const first_noise = 2000
+
+const min_flood_share = 5  // Runs of losses for each 100 deliveries.
 
 pub data Stalls {
   count: Size = 0,  // Of the whole ones.
@@ -39,41 +43,180 @@ pub fn timing_of(records: [Record], lateness: [Micros]) -> Timing? {
   claim (result is none) == records.all(record => record.arrived is none)
   claim if result is some(timing) { timing.has_enough_arrivals(records) }
 
-  plain = try bottleneck.estimate(records, lateness, List.filled(records.size, false))
-  with_stalls(records, lateness, plain) else plain
-}
-
-// Returns none if there are no stalls.
-fn with_stalls(records: [Record], lateness: [Micros], plain: Timing) -> Timing? {
-  require lateness.size == records.size
-  claim if result is some(timing) { timing.has_enough_arrivals(records) }
-
-  var noise = min(halts.noise_in(records, lateness, plain), first_noise), rate = plain.rate
-  var timing = try allowing_for(records, lateness, halts.find(records, lateness, plain, noise))
+  is_frozen = List.filled(records.size, false)
+  plain = try bottleneck.estimate(records, lateness, is_frozen)
+  var noise = min(halts.noise_in(records, lateness, is_frozen, plain), first_noise)
+  var rate = plain.rate
+  var best = refine(records, lateness, plain, noise) else return plain
   for _ in 1..max_rounds {
-    new_noise = halts.noise_in(records, lateness, timing)
-    if is_within(new_noise, noise, one_in: 10)
-        and is_within(timing.rate else 0, rate else 0, one_in: 1000) {
+    invariant best.timing.has_enough_arrivals(records)
+
+    if is_within(best.noise, noise, one_in: 10)
+        and is_within(best.timing.rate else 0, rate else 0, one_in: 1000) {
       break
     }
 
-    (noise, rate) = (new_noise, timing.rate)
-    timing = try allowing_for(records, lateness, halts.find(records, lateness, timing, noise))
+    (noise, rate) = (best.noise, best.timing.rate)
+    best = refine(records, lateness, best.timing, noise) else return plain
   }
 
-  timing
+  best.timing
 }
 
 fn is_within(a: Int, b: Int, one_in: Int) -> Bool { (a - b).abs() <= b / one_in }
 
-// Returns none if there are no halts.
-fn allowing_for(records: [Record], lateness: [Micros], take found: List<Halt>) -> Timing? {
+// Finds the stalls by a rough timing, and returns a better one, or none if there are no stalls.
+fn refine(records: [Record], lateness: [Micros], rough: Timing, noise: Int) -> Attempt? {
   require lateness.size == records.size
-  claim if result is some(timing) { timing.has_enough_arrivals(records) }
+  claim if result is some(attempt) { attempt.timing.has_enough_arrivals(records) }
+
+  found = halts.find(records, lateness, rough, rough.rate, noise)
+  calm = Attempt.of(records, lateness, found, uses_delayed: false)
+  rate = if calm is some(attempt) { attempt.timing.rate } else { rough.rate }
+
+  // The rate may show only in how the packets caught up, or be hidden by the stalls themselves.
+  paced = if rate is none
+      and busy_rate(records, lateness, found, calm?.noise else noise) is some(pace) {
+    halts.find(records, lateness, rough, pace, noise)
+  } else {
+    found
+  }
+
+  // An error in a stall's length bends the rate, so the packets that it delayed are used only if
+  // the others leave much more unexplained.
+  if paced.any(halt => halt.is_at_bottleneck)
+      and Attempt.of(records, lateness, paced, uses_delayed: true) is some(all)
+      and all.timing.rate is not none
+      and (rate is none or all.is_far_better_than(calm)) {
+    return all
+  }
+
+  calm
+}
+
+// Returns the rate at which packets arrived while the link must have been busy. That's as they
+// caught up, or throughout if it's so flooded that losses keep coming between the deliveries.
+fn busy_rate(records: [Record], lateness: [Micros], found: [Halt], jitter: Int) -> Rate? {
+  var loss_runs = 0
+  for at in 1..records.size {
+    if records[at].arrived is none and records[at - 1].arrived is not none { loss_runs += 1 }
+  }
+
+  is_flooded = loss_runs > min_flood_share * (records.size - count_lost(records)) / 100
+  spans: List<(Int, Int)> = if is_flooded {
+    [(0, Int.max_value())]
+  } else {
+    found.map(halt => (halt.first, halt.end))
+  }
+
+  var bytes = 0, time = 0
+  for (first, end) in spans {
+    var previous: Int? = none, since = 0
+    for at in first..records.size {
+      if records[at].sent >= end { break }
+      arrived = records[at].arrived else continue
+      since += records[at].size
+      if lateness[at] > 0 { continue }
+      if previous is some(earlier) and arrived - earlier < halts.min_length {
+        bytes += since
+        time += arrived - earlier
+      }
+
+      (previous, since) = (arrived, 0)
+    }
+  }
+
+  // Jitter spreads out even the packets that catch up all at once.
+  if time <= jitter * spans.size { return none }
+  Rate.of(try bytes.mul_div(microbits_per_byte, time, :half_even))
+}
+
+// A timing that allows for some stalls.
+data Attempt {
+  timing: Timing,
+  noise: Int,   // How far jitter spreads the delays.
+  misfit: F64,  // The total delay that it leaves unexplained.
+}
+
+// `uses_delayed` is whether it goes by the packets that stalls delayed at the bottleneck, too.
+// Returns none if there are no halts, or nothing else.
+fn Attempt.of(
+  records: [Record],
+  lateness: [Micros],
+  found: [Halt],
+  uses_delayed: Bool,
+) -> Attempt? {
+  require lateness.size == records.size
+  claim if result is some(attempt) { attempt.timing.has_enough_arrivals(records) }
 
   if found.is_empty() { return none }
+  is_frozen = frozen_by(found, records.size, uses_delayed)
+  if not has_calm_delivery(records, is_frozen) { return none }
 
-  var is_frozen = List.filled(records.size, false)
-  for halt in found { is_frozen[halt.first..=halt.last].fill(true) }
-  Timing { ..try bottleneck.estimate(records, lateness, is_frozen), halts: found }
+  cut = try cut_out(records, found)
+  timing = try bottleneck.estimate(cut, lateness, is_frozen)
+  is_unexplainable = frozen_by(found, records.size, uses_delayed: true)
+  var misfit = 0.0
+  for at, record in cut {
+    if lateness[at] > 0 or is_unexplainable[at] { continue }
+    delay = timing.drift.delay_of(record) else continue
+    misfit += (F64(delay - timing.floor) - timing.passages[at].queued).abs()
+  }
+
+  drift = Drift { ..timing.drift, start: (try records.first()).sent }
+  noise = halts.noise_in(records, lateness, is_frozen, timing)
+  Attempt { timing: Timing { ..timing, drift, halts: found }, noise, misfit }
+}
+
+fn Attempt.is_far_better_than(self, other: Attempt?) -> Bool {
+  rival = other else return true
+  (jitter, rival_jitter) = (@timing.jitter else 0, rival.timing.jitter else 0)
+  2 * jitter < rival_jitter or (1.5 * @misfit < rival.misfit and jitter <= 3 * (rival_jitter + 1))
+}
+
+// A stall's first packet is always frozen, since its arrival went to measure the stall.
+fn frozen_by(found: [Halt], packets: Size, uses_delayed: Bool) -> List<Bool> {
+  var is_frozen = List.filled(packets, false)
+  for halt in found {
+    last = if uses_delayed and halt.is_at_bottleneck { halt.first } else { halt.last }
+    is_frozen[halt.first..=last].fill(true)
+  }
+
+  is_frozen
+}
+
+fn has_calm_delivery(records: [Record], is_frozen: [Bool]) -> Bool {
+  for at, record in records {
+    if record.arrived is not none and not is_frozen[at] { return true }
+  }
+
+  false
+}
+
+// Cuts the bottleneck's stalls out of both clocks, so that the packets that were sent in one become
+// a burst. Earlier times move forward, since a receiver's clock may start at 0. Returns none if
+// that would take one past the last time.
+fn cut_out(records: [Record], found: [Halt]) -> List<Record>? {
+  var stopwatch = Stopwatch.new(found)
+  total = stopwatch.at(Int.max_value())
+  stopwatch = Stopwatch.new(found)
+
+  var cut = List<Record>(), ahead = found, waited = 0
+  for at, record in records {
+    if ahead.first() is some(halt) and halt.first == at {
+      if halt.is_at_bottleneck { waited += halt.length }
+      ahead = ahead[1..]
+    }
+
+    sent = try Micros.of(record.sent + total - stopwatch.at(record.sent))
+    arrived: Micros? = if record.arrived is some(time) {
+      try Micros.of(time + total - waited)
+    } else {
+      none
+    }
+
+    cut.push(Record { sent, size: record.size, arrived })
+  }
+
+  cut
 }

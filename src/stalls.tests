@@ -1,7 +1,9 @@
 import random
 import ./fit
-import ./profile { Profile }
-import ./samples { at_50_hz, evenly, game, is_near, of_all_sizes, trace_of, with_freezes }
+import ./profile { Field, Profile }
+import ./samples {
+  at_50_hz, evenly, game, is_near, of_all_sizes, trace_of, with_drift, with_freezes,
+}
 import ./trace { second }
 
 fn stalls_in(records: [Record]) -> Stalls { fit.diagnose(records).stalls }
@@ -172,4 +174,78 @@ test "a freeze isn't a hold, even if jitter shuffles the packets that catch up" 
 
   // The shuffling is reordering, so the jitter's spread is shared with a short hold.
   expect is_near((fitted.reorder_delay else 0) + (fitted.jitter else 0), 1000, 10)
+}
+
+const scanning = Profile { ..line, stall_every: 10_300_000, stall_length: 300_000 }
+
+fn expect_like(fitted: Profile, link: Profile, percent: Int) {
+  for field in [
+    Field.delay_us,
+    :jitter_us,
+    :rate_bits_per_s,
+    :queue_bytes,
+    :stall_every_us,
+    :stall_length_us,
+  ] {
+    if link.get(field) is some(truth) {
+      expect is_near(fitted.get(field), truth, percent)
+    } else {
+      expect fitted.get(field) is none
+    }
+  }
+
+  expect (fitted.loss_start else 0) == 0 and fitted.outage_every is none and fitted.reorder == 0
+}
+
+test "wifi that scans for networks is recovered to within a tenth" {
+  expect_like(fit.diagnose(trace_of(scanning, each(1, 3, 31), game(600, 1))).profile, scanning, 10)
+}
+
+test "so are long or frequent stalls, a slow line, a small queue and no bottleneck" {
+  link = each(
+    Profile { ..scanning, stall_length: 2 * second },
+    Profile { ..scanning, stall_every: 700_000 },
+    Profile { ..scanning, stall_every: 2_100_000, rate: 300_000 },
+    Profile { ..scanning, queue: 8000 },
+    Profile { ..scanning, rate: none, queue: none },
+  )
+  seed = each(1..=3)
+  expect_like(fit.diagnose(trace_of(link, seed, game(150, seed))).profile, link, 10)
+}
+
+test "drift and stalls are both left out of the delays" {
+  records = with_drift(trace_of(scanning, 1, game(150, 1)), each(400, -50))
+
+  // Taking a share of each send time off swaps some packets that arrived together.
+  expect_like(Profile { ..fit.diagnose(records).profile, reorder: 0 }, scanning, 10)
+}
+
+test "a link that's never idle isn't slowed by its stalls" {
+  link = Profile { ..scanning, stall_every: 2 * second, queue: each(30_000, 120_000) }
+  fitted =
+    fit.diagnose(trace_of(link, each(1..=3), evenly(10_000, 3000, 1000), stall_at: second)).profile
+  expect_like(fitted, link, 25)
+  expect is_near(fitted.rate, 2_000_000, 1)
+}
+
+test "the rate and the queue may show only as the packets catch up" {
+  link = Profile { ..scanning, stall_every: 2_010_000, queue: 2100 }
+  fitted = fit.diagnose(trace_of(link, each(1..=3), evenly(3000, 20_000, 200))).profile
+  expect_like(fitted, link, 10)
+}
+
+test "stalls and holds aren't taken for each other" {
+  link = Profile { ..scanning, reorder: 100_000, reorder_delay: each(25_000, 200_000, 300_000) }
+  fitted = fit.diagnose(trace_of(link, 1, game(150, 1))).profile
+  expect is_near(fitted.reorder_delay, link.reorder_delay else 0, 1)
+    and is_near(fitted.reorder, 100_000, 10)
+  expect_like(Profile { ..fitted, reorder: 0 }, link, 10)
+}
+
+test "a receiver's clock may start at 0 as a stall ends" {
+  records = trace_of(scanning, 1, game(60, 1), stall_at: 0)
+  start = records[0].arrived else never
+  shifted =
+    records.map(record => Record { ..record, arrived: record.arrived.map(time => time - start) })
+  expect fit.diagnose(shifted).profile == Profile { ..fit.diagnose(records).profile, delay: none }
 }
