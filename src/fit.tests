@@ -877,3 +877,43 @@ test "nor do they if the rate is read from the gaps, as when packets are lost fu
 
   expect is_near(fit(records).jitter, 200, 20)
 }
+
+fn with_stalls(link: Profile, seed: Int) -> Profile {
+  var rng = random.stream(seed, 2)
+  length = any_scale(edit rng, 160_000, 600_000)
+  Profile {
+    ..link,
+    stall_every: length * any_scale(edit rng, 300, 800) / 100,
+    stall_length: length,
+  }
+}
+
+test "made-up links' stalls are recovered, and their overflows aren't called anything else" {
+  var missed_overflows = List<Int>(), wrong_rate = List<Int>(), wrong_stalls = List<Int>()
+  for seed in 0..200 {
+    link = with_stalls(made_up_link(seed).0, seed)
+    packets = if seed % 2 == 0 { game(30, seed) } else { of_all_sizes(5000, 6000, seed) }
+    found = diagnose(trace_of(link, seed, packets))
+    for at, fate in fates_of(link, seed, packets) {
+      if fate is :lost(:queue) and found.causes[at] != :queue { missed_overflows.push_unique(seed) }
+    }
+
+    // An outage can hide a stall, or a part of one.
+    Profile { rate, stall_every, stall_length, .. } = found.profile
+    if rate is not none and not is_near(rate, link.rate else 0, 20) { wrong_rate.push(seed) }
+    if not is_near(stall_every, link.stall_every else 0, 30)
+        or not is_near(stall_length, link.stall_length else 0, 15) {
+      wrong_stalls.push(seed)
+    }
+  }
+
+  expect (missed_overflows, wrong_rate, wrong_stalls) == ([], [], [])
+}
+
+test "made-up links with no stalls are given none" {
+  seed = each(0..200)
+  (line, packets) = made_up_link(seed)
+  fates = each(fates_of(line, seed, packets), with_bursts_behind(line, seed, packets))
+  expect diagnose(List.filled_by(packets.size, at => fates[at].record_of(packets[at]))).stalls
+    == Stalls {}
+}

@@ -9,7 +9,13 @@ import ./quantile { Ranking }
 import ./reordering
 import ./trace { Micros, Record }
 
-pub const min_length = 100_000
+// Packets that are lost behind the bottleneck leave a gap in the arrivals too. It's no stall, but
+// it still shows that the others were waiting.
+pub table Search | shortest: Int | allows_for_losses: Bool {
+  stalls         | 100_000       | true
+  any_wait       | 5000          | false
+}
+
 const min_delayed = 3
 
 const history = 32         // How many deliveries show the usual excess before a halt.
@@ -56,6 +62,7 @@ data Scene {
   timing: read Timing,
   per_byte: F64,
   noise: F64,
+  shortest: F64,
   hold: F64?,
 }
 
@@ -78,12 +85,14 @@ pub fn noise_in(records: [Record], lateness: [Micros], is_frozen: [Bool], timing
   min(jitter, 4 * (Ranking.new(spreads).at(50) else jitter))
 }
 
+// `rate` may stand in for the timing's own.
 pub fn find(
   records: [Record],
   lateness: [Micros],
   timing: Timing,
   rate: Rate?,
   noise: Int,
+  search: Search = :stalls,
 ) -> List<Halt> {
   require lateness.size == records.size
 
@@ -93,21 +102,25 @@ pub fn find(
     timing,
     per_byte: micros_per_byte(rate),
     noise: F64(noise),
+    shortest: F64(max(search.shortest, noise)),
     hold: reordering.usual_hold(records, timing.passages, lateness).map(hold => F64(hold)),
   }
 
-  deepest = scene.deepest_queue()
-  var halts = List<Halt>(), replay = Replay {}, followed_to = 0
-  var recent = [F64.infinity(); history], seen = 0, previous = 0.0, previous_delay = 0.0
+  deepest = if search.allows_for_losses { scene.deepest_queue() } else { 0.0 }
+  var halts = List<Halt>(), replay = Replay {}, followed_to = 0, frozen_to = 0
+  var recent = [F64.infinity(); history]
+  var seen = 0
+  var previous = scene.least_excess()
+  var previous_delay = 0.0
   for at, record in records {
     wait = replay.wait_at(record.sent)
     with_losses = replay.with_losses
     var excess = replay.add(scene, at) else continue
 
-    // Packets that were lost further on leave a gap too, as far as the queue had room for them.
+    // Lost packets explain a gap only as far as the queue had room for them.
     explained = max(min(with_losses, deepest) - wait, 0.0)
-    if at >= followed_to and excess - previous - explained >= F64(min_length) {
-      base = if seen == 0 { 0.0 } else { max(recent.min() else never, previous - scene.noise) }
+    if at >= followed_to and excess - previous - explained >= scene.shortest {
+      base = if seen == 0 { previous } else { max(recent.min() else never, previous - scene.noise) }
       course = scene.follow(at, replay, base, peak: excess - base, previous_delay)
       followed_to = course.next
       if scene.judge(course, start: record.sent + rounded(wait), is_first: seen == 0)
@@ -116,11 +129,13 @@ pub fn find(
         if halt.is_at_bottleneck {
           replay.stall(F64(halt.length))
           excess -= F64(halt.length)
+        } else if course.ending is :caught_up {
+          frozen_to = course.next
         }
       }
     }
 
-    if lateness[at] == 0 and not scene.is_hold(at, excess - previous) {
+    if at >= frozen_to and lateness[at] == 0 and not scene.is_hold(at, excess - previous) {
       (previous, previous_delay) = (excess, excess + replay.backlog)
       recent[seen % history] = excess
       seen += 1
@@ -137,6 +152,18 @@ fn Scene.deepest_queue(self) -> F64 {
   }
 
   deepest
+}
+
+// The excess that a first packet is compared with. A rate that's too low drags the floor down, so
+// this leaves out all queueing.
+fn Scene.least_excess(self) -> F64 {
+  var least = F64.infinity()
+  for record in @records {
+    delay = @timing.drift.delay_of(record) else continue
+    least = min(least, F64(delay - @timing.floor) - F64(record.size) * @per_byte)
+  }
+
+  least
 }
 
 // Nothing overtakes a held packet if those behind it are stalled or lost.
@@ -205,7 +232,7 @@ fn Scene.follow(
   peak: F64,
   delay_before: F64,
 ) -> Course {
-  var replay = Replay { ..from, idle: 0.0 }, previous = peak, idle_at_level = 0.0
+  var replay = Replay { ..from, idle: 0.0 }, previous = peak, idle_at_level = 0.0, idle_before = 0.0
   var course = Course {
     first,
     last: first,
@@ -221,7 +248,7 @@ fn Scene.follow(
   for at in first + 1..@records.size {
     _ = replay.wait_at(@records[at].sent)
     excess = (replay.add(self, at) else continue) - base
-    if excess - previous >= F64(min_length)
+    if excess - previous >= @shortest
         or (delayed == 0 and excess > peak and not @is_hold(at, excess)) {
       return Course { ..course, next: at, ending: :next_halt, last: at - 1, delayed }
     }
@@ -235,7 +262,12 @@ fn Scene.follow(
       return Course { ..course, next: at, ending: :caught_up, last: at - 1, delayed }
     }
 
+    // If it was catching up when the deliveries stopped, a delay much later is a new halt's.
     course.spare = replay.idle - idle_at_level
+    if course.level < peak and replay.idle - idle_before >= peak and excess >= @shortest {
+      return Course { ..course, next: at, ending: :caught_up, last: at - 1, delayed }
+    }
+
     if course.level - excess > max(min_recovery * min(course.spare, peak), @noise) {
       course = Course { ..course, last: at - 1, level: excess, spare: 0.0, delayed }
       idle_at_level = replay.idle
@@ -245,7 +277,7 @@ fn Scene.follow(
 
     if excess + base + replay.backlog <= delay_before + @noise { course.is_back = true }
     if excess > @noise and not @is_hold(at, excess) { delayed += 1 }
-    previous = excess
+    (previous, idle_before) = (excess, replay.idle)
   }
 
   Course { ..course, last: @records.size - 1, delayed }
@@ -256,6 +288,16 @@ fn Scene.is_at_bottleneck(self, course: Course) -> Bool {
   @per_byte > 0.0 and course.peak - course.least <= course.due / 2.0 + @noise
 }
 
+// A queue of one or two packets delays too few for a stall to be counted. But it still explains the
+// losses, if they end just as the halt does.
+fn Scene.is_overflowing(self, course: Course, end: Int) -> Bool {
+  drained = F64(@records[course.first].size) * @per_byte + @noise
+  lost = @records[course.first..course.next].filter(record => record.arrived is none)
+  course.delayed > 0
+    and lost.size >= min_delayed
+    and lost.all(record => F64(record.sent - end) <= drained)
+}
+
 // Returns none unless it was a stall.
 fn Scene.judge(self, course: Course, start: Int, is_first: Bool) -> Halt? {
   // Any delay that's left once it has settled is a lasting step.
@@ -263,7 +305,11 @@ fn Scene.judge(self, course: Course, start: Int, is_first: Bool) -> Halt? {
   is_at_bottleneck = @is_at_bottleneck(course)
   length = (if is_at_bottleneck { course.least } else { course.peak }) - step
   if step > length { return none }
-  if length < max(F64(min_length), @noise) + @noise or course.delayed < min_delayed { return none }
+  if length < @shortest + @noise { return none }
+
+  end = start + rounded(length / (1.0 + @timing.drift.slope))
+  is_stall = course.delayed >= min_delayed
+  if not is_stall and not @is_overflowing(course, end) { return none }
 
   is_cut_off = course.ending is :next_halt | :end_of_trace
   if is_cut_off and min_recovery * course.spare > @noise { return none }
@@ -274,9 +320,9 @@ fn Scene.judge(self, course: Course, start: Int, is_first: Bool) -> Halt? {
     first: course.first,
     last: course.last,
     start,
-    end: start + rounded(length / (1.0 + @timing.drift.slope)),
+    end,
     is_at_bottleneck,
     length: try Micros.of(rounded(length)),
-    is_measured: has_end and not is_first,
+    is_measured: is_stall and has_end and not is_first,
   }
 }

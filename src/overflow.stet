@@ -3,6 +3,7 @@
 // A packet's *level* is how long it spent at the bottleneck, or would have. A queue that overflows
 // shows as a *wall*: a level above which losses are much more common than below it.
 import ./bottleneck { Timing, micros_per_byte }
+import ./buffering
 import ./crowding
 import ./pauses
 import ./trace { Micros, Record, all_arrived, in_sending_order }
@@ -67,6 +68,11 @@ pub fn find(records: [Record], timing: Timing, lateness: [Micros]) -> Overflow {
     }
   }
 
+  // And so is one that a stall had no room for, even if the replay doesn't show that stall.
+  claim every at, is_full in buffering.find_full(records, timing, lateness) {
+    if is_full { result.is_full[at] }
+  }
+
   // We go by whichever levels explain the losses best. A guess that shows a wall counts either way,
   // since jitter can hide some of a shallow queue's overflows from the others.
   guess = guessed_reading(records, timing)
@@ -76,10 +82,11 @@ pub fn find(records: [Record], timing: Timing, lateness: [Micros]) -> Overflow {
   top = highest_delivered(records, replayed)
   wall_level = wall?.level else F64.infinity()
   safe_level = wall?.safe_level else F64.infinity()
+  in_full_stall = buffering.find_full(records, timing, lateness)
   var is_full = List<Bool>(), explains_all = true
   for at, record in records {
     had_no_room = replayed[at] > top or replayed[at] > wall_level
-    is_full.push(had_no_room or levels[at] > safe_level or guess.is_full(at))
+    is_full.push(had_no_room or levels[at] > safe_level or guess.is_full(at) or in_full_stall[at])
     if record.arrived is none and not is_full[at] { explains_all = false }
   }
 

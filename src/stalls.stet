@@ -1,7 +1,7 @@
 // Measures a trace's stalls, and keeps their delay out of the rest of the fit.
 import ./bottleneck { Timing }
 import ./drift { Drift }
-import ./halts { Halt, Stopwatch }
+import ./halts { Halt, Search, Stopwatch }
 import ./link { microbits_per_byte }
 import ./pauses { shortest_pause }
 import ./profile { Period, Rate }
@@ -75,8 +75,8 @@ fn refine(records: [Record], lateness: [Micros], rough: Timing, noise: Int) -> A
   rate = if calm is some(attempt) { attempt.timing.rate } else { rough.rate }
 
   // The rate may show only in how the packets caught up, or be hidden by the stalls themselves.
-  paced = if rate is none
-      and busy_rate(records, lateness, found, calm?.noise else noise) is some(pace) {
+  paced = if rate is none {
+    pace = busy_rate(records, lateness, found, noise) else return calm
     halts.find(records, lateness, rough, pace, noise)
   } else {
     found
@@ -103,21 +103,21 @@ fn busy_rate(records: [Record], lateness: [Micros], found: [Halt], jitter: Int) 
   }
 
   is_flooded = loss_runs > min_flood_share * (records.size - count_lost(records)) / 100
-  spans: List<(Int, Int)> = if is_flooded {
-    [(0, Int.max_value())]
+  spans: List<(Int, Int, Int)> = if is_flooded {
+    [(0, records.size - 1, Int.max_value())]
   } else {
-    found.map(halt => (halt.first, halt.end))
+    found.map(halt => (halt.first, halt.last, halt.end))
   }
 
   var bytes = 0, time = 0
-  for (first, end) in spans {
+  for (first, last, end) in spans {
     var previous: Int? = none, since = 0
-    for at in first..records.size {
+    for at in first..=last {
       if records[at].sent >= end { break }
       arrived = records[at].arrived else continue
       since += records[at].size
       if lateness[at] > 0 { continue }
-      if previous is some(earlier) and arrived - earlier < halts.min_length {
+      if previous is some(earlier) and arrived - earlier < Search.stalls.shortest {
         bytes += since
         time += arrived - earlier
       }

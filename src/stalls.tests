@@ -1,5 +1,6 @@
 import random
 import ./fit
+import ./link { Loss }
 import ./profile { Field, Profile }
 import ./samples {
   at_50_hz, evenly, game, is_near, of_all_sizes, trace_of, with_drift, with_freezes,
@@ -248,4 +249,36 @@ test "a receiver's clock may start at 0 as a stall ends" {
   shifted =
     records.map(record => Record { ..record, arrived: record.arrived.map(time => time - start) })
   expect fit.diagnose(shifted).profile == Profile { ..fit.diagnose(records).profile, delay: none }
+}
+
+fn causes_in(records: [Record]) -> List<Loss> {
+  fit.diagnose(records).causes.filter_map(loss => loss)
+}
+
+test "a freeze that fills a buffer loses packets to a queue, even if no rate shows" {
+  // The buffer holds 10 packets, or too few for the freeze to be counted as a stall.
+  (room, count) = each((10, 1), (2, 0), (1, 0))
+  records =
+    with_losses(with_freezes(at_50_hz(10), [(second, second)]), second + room * 20_000, 2 * second)
+  expect causes_in(records) == List.filled(50 - room, Loss.queue)
+  expect stalls_in(records).count == count
+}
+
+test "so does one that the trace ends in, or one behind a deeper queue" {
+  var records = with_freezes(trace_of(line, 1, game(each(30, 60), 1)), [(29_500_000, second)])
+  records = with_losses(records, 29_700_000, 30_490_000)
+  expect causes_in(records).all(loss => loss == :queue)
+}
+
+test "so does a stall of which the trace shows only the last moments" {
+  link = Profile { ..scanning, queue: 6000, stall_every: 2 * second }
+  records =
+    trace_of(link, 1, of_all_sizes(5000, 4000, 1), stall_at: each(1_730_000, 1_760_000, 1_790_000))
+  expect causes_in(records).all(loss => loss == :queue)
+}
+
+test "an outage or a burst that a stall had room for isn't the queue's" {
+  stalled = with_freezes(at_50_hz(10), [(second, 500_000), (5 * second, 500_000)])
+  records = with_losses(with_losses(stalled, 1_200_000, 1_240_000), 5_200_000, 6 * second)
+  expect causes_in(records) == List.filled(2, Loss.random) + List.filled(40, Loss.outage)
 }
