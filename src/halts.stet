@@ -7,7 +7,7 @@ import ./bottleneck { Timing, micros_per_byte, rounded }
 import ./profile { Rate }
 import ./quantile { Ranking }
 import ./reordering
-import ./trace { Micros, Record }
+import ./trace { Micros, Record, count_lost }
 
 // Packets that are lost behind the bottleneck leave a gap in the arrivals too. It's no stall, but
 // it still shows that the others were waiting.
@@ -81,7 +81,12 @@ pub fn noise_in(records: [Record], lateness: [Micros], is_frozen: [Bool], timing
     }
   }
 
+  // If most packets are overtaken, then the holds are part of the usual spread too.
   jitter = timing.jitter else 0
+  if 2 * reordering.count_overtaken(lateness) > records.size - count_lost(records) {
+    return jitter + (reordering.usual_hold(records, timing.passages, lateness) else 0)
+  }
+
   min(jitter, 4 * (Ranking.new(spreads).at(50) else jitter))
 }
 
@@ -206,7 +211,7 @@ fn Replay.add(edit self, scene: Scene, at: Size) -> F64? {
   if scene.lateness[at] >= max_shuffle { none } else { delay - @backlog }
 }
 
-type Ending = caught_up | settled | next_halt | end_of_trace
+type Ending = caught_up | settled | undone | next_halt | end_of_trace
 
 // What followed a jump in the excess. Its levels are counted from the usual excess before the jump.
 data Course {
@@ -256,6 +261,10 @@ fn Scene.follow(
     if replay.idle + course.due < peak {
       course.due += F64(@records[at].size) * @per_byte
       course.least = min(course.least, excess + replay.idle)
+    } else if @is_at_bottleneck(course)
+        and previous - excess - (replay.idle - idle_before) > peak / 2.0 + @noise {
+      // No bottleneck could make up so much at once, so it was a step that has ended.
+      return Course { ..course, next: at, ending: :undone }
     }
 
     if excess <= @noise and (replay.idle >= course.least or not @is_at_bottleneck(course)) {
@@ -304,10 +313,10 @@ fn Scene.judge(self, course: Course, start: Int, is_first: Bool) -> Halt? {
   step = if course.ending is :settled { course.level } else { 0.0 }
   is_at_bottleneck = @is_at_bottleneck(course)
   length = (if is_at_bottleneck { course.least } else { course.peak }) - step
-  if step > length { return none }
+  if step > length or course.ending is :undone { return none }
   if length < @shortest + @noise { return none }
 
-  end = start + rounded(length / (1.0 + @timing.drift.slope))
+  end = start + rounded(length * (1.0 - @timing.drift.slope))
   is_stall = course.delayed >= min_delayed
   if not is_stall and not @is_overflowing(course, end) { return none }
 
@@ -315,7 +324,7 @@ fn Scene.judge(self, course: Course, start: Int, is_first: Bool) -> Halt? {
   if is_cut_off and min_recovery * course.spare > @noise { return none }
 
   has_end = F64((try @records.last()).sent - start) >= length
-    and (course.ending is not :end_of_trace or course.is_back or course.level < course.peak)
+    and (course.ending is not :end_of_trace or course.is_back or course.level < 0.9 * course.peak)
   Halt {
     first: course.first,
     last: course.last,

@@ -44,10 +44,15 @@ pub fn timing_of(records: [Record], lateness: [Micros]) -> Timing? {
   claim if result is some(timing) { timing.has_enough_arrivals(records) }
 
   is_frozen = List.filled(records.size, false)
-  plain = try bottleneck.estimate(records, lateness, is_frozen)
-  var noise = min(halts.noise_in(records, lateness, is_frozen, plain), first_noise)
-  var rate = plain.rate
-  var best = refine(records, lateness, plain, noise) else return plain
+  timing = try bottleneck.estimate(records, lateness, is_frozen)
+  plain = Attempt {
+    noise: halts.noise_in(records, lateness, is_frozen, timing),
+    timing,
+    misfit: 0.0,
+  }
+
+  var noise = min(plain.noise, first_noise), rate = plain.timing.rate
+  var best = refine(records, lateness, plain, noise) else return plain.timing
   for _ in 1..max_rounds {
     invariant best.timing.has_enough_arrivals(records)
 
@@ -57,7 +62,7 @@ pub fn timing_of(records: [Record], lateness: [Micros]) -> Timing? {
     }
 
     (noise, rate) = (best.noise, best.timing.rate)
-    best = refine(records, lateness, best.timing, noise) else return plain
+    best = refine(records, lateness, best, noise) else return plain.timing
   }
 
   best.timing
@@ -66,18 +71,18 @@ pub fn timing_of(records: [Record], lateness: [Micros]) -> Timing? {
 fn is_within(a: Int, b: Int, one_in: Int) -> Bool { (a - b).abs() <= b / one_in }
 
 // Finds the stalls by a rough timing, and returns a better one, or none if there are no stalls.
-fn refine(records: [Record], lateness: [Micros], rough: Timing, noise: Int) -> Attempt? {
+fn refine(records: [Record], lateness: [Micros], rough: Attempt, noise: Int) -> Attempt? {
   require lateness.size == records.size
   claim if result is some(attempt) { attempt.timing.has_enough_arrivals(records) }
 
-  found = halts.find(records, lateness, rough, rough.rate, noise)
+  found = halts.find(records, lateness, rough.timing, rough.timing.rate, noise)
   calm = Attempt.of(records, lateness, found, uses_delayed: false)
-  rate = if calm is some(attempt) { attempt.timing.rate } else { rough.rate }
+  rate = if calm is some(attempt) { attempt.timing.rate } else { rough.timing.rate }
 
   // The rate may show only in how the packets caught up, or be hidden by the stalls themselves.
   paced = if rate is none {
     pace = busy_rate(records, lateness, found, noise) else return calm
-    halts.find(records, lateness, rough, pace, noise)
+    halts.find(records, lateness, rough.timing, pace, noise)
   } else {
     found
   }
@@ -87,7 +92,11 @@ fn refine(records: [Record], lateness: [Micros], rough: Timing, noise: Int) -> A
   if paced.any(halt => halt.is_at_bottleneck)
       and Attempt.of(records, lateness, paced, uses_delayed: true) is some(all)
       and all.timing.rate is not none
-      and (rate is none or all.is_far_better_than(calm)) {
+      and if rate is none {
+        all.keeps_track(calm?.noise else rough.noise)
+      } else {
+        all.is_far_better_than(calm)
+      } {
     return all
   }
 
@@ -166,6 +175,12 @@ fn Attempt.of(
   drift = Drift { ..timing.drift, start: (try records.first()).sent }
   noise = halts.noise_in(records, lateness, is_frozen, timing)
   Attempt { timing: Timing { ..timing, drift, halts: found }, noise, misfit }
+}
+
+// A made-up bottleneck that's never idle can explain a step, but the delays then wander off from
+// it.
+fn Attempt.keeps_track(self, noise: Int) -> Bool {
+  2 * (@timing.jitter else 0) <= 3 * (min(noise, @noise) + 1)
 }
 
 fn Attempt.is_far_better_than(self, other: Attempt?) -> Bool {

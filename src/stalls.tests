@@ -2,10 +2,11 @@ import random
 import ./fit
 import ./link { Loss }
 import ./profile { Field, Profile }
+import ./reordering
 import ./samples {
   at_50_hz, evenly, game, is_near, of_all_sizes, trace_of, with_drift, with_freezes,
 }
-import ./trace { second }
+import ./trace { max_time, second }
 
 fn stalls_in(records: [Record]) -> Stalls { fit.diagnose(records).stalls }
 
@@ -63,6 +64,27 @@ test "a step in the delay isn't a stall, even in a download, or if it's undone l
     == Stalls {}
 }
 
+test "a step on a lossy link isn't a stall at a bottleneck that's never idle" {
+  link = Profile {
+    jitter: each(0, 1000, 10_000),
+    loss_start: each(100_000, 300_000),
+    loss_end: 900_000,
+  }
+
+  seed = each(1..=5)
+  records = trace_of(link, seed, game(20, seed, largest_download: 0))
+  stepped = with_step(records, 8 * second, 99 * second, each(300_000, second))
+  lateness = reordering.lateness(stepped)
+  expect timing_of(stepped, lateness)
+    == bottleneck.estimate(stepped, lateness, List.filled(stepped.size, false))
+}
+
+test "nor is a step that's undone while the link is busy" {
+  records =
+    trace_of(Profile { jitter: 100, rate: 2_000_000, queue: 200_000 }, 1, evenly(7000, 3000, 1000))
+  expect stalls_in(with_step(records, 5 * second, 10 * second, 300_000)) == Stalls {}
+}
+
 test "a step doesn't hide a stall, or add to it" {
   stalled = with_freezes(at_50_hz(20), [(each(5, 15) * second, 300_000)])
   expect stalls_in(with_step(stalled, 10 * second, 99 * second, each(30_000, second)))
@@ -92,6 +114,18 @@ test "heavy jitter and slow links halt the arrivals too, but aren't stalls" {
   seed = each(1..=5)
   packets = of_all_sizes(2000, each(16_667, 50_000, 120_000), seed)
   expect stalls_in(trace_of(link, seed, packets)) == Stalls {}
+}
+
+test "nor is heavy jitter that shuffles most packets" {
+  (seed, spread) = (each(1..=5), each(180_000, 400_000))
+  var records =
+    trace_of(Profile { outage_every: 5 * second, outage_length: 500_000 }, seed, game(60, seed))
+  var rng = random.new(seed)
+  for edit record in records {
+    record.arrived = record.arrived.map(time => time + rng.below(spread))
+  }
+
+  expect stalls_in(records) == Stalls {}
 }
 
 test "nor are long holds, even if the packets behind them are lost" {
@@ -281,4 +315,45 @@ test "an outage or a burst that a stall had room for isn't the queue's" {
   stalled = with_freezes(at_50_hz(10), [(second, 500_000), (5 * second, 500_000)])
   records = with_losses(with_losses(stalled, 1_200_000, 1_240_000), 5_200_000, 6 * second)
   expect causes_in(records) == List.filled(2, Loss.random) + List.filled(40, Loss.outage)
+}
+
+table Event   | gap: Int           | size: Int | halt: Int           | is_lost: Bool {
+  ticks       | 20_000             | 100       | 0                   | false
+  download    | 0                  | 65_535    | 0                   | false
+  losses      | 20_000             | 1         | 0                   | true
+  freeze      | 20_000             | 100       | 150_000             | false
+  long_freeze | 1                  | 1         | 100_000_000_000_000 | false
+  pause       | 10_000_000_000_000 | 1000      | 0                   | false
+}
+
+type Events = List<Event> where it.size <= 12
+
+test "any mix of freezes gives a profile that loads, even at the end of time" (
+  events: Events,
+  is_late: Bool,
+) {
+  var records = List<Record>(), now = 0, free_at = 0
+  for event in events {
+    free_at = max(free_at, now) + event.halt
+    for _ in 0..10 {
+      now += event.gap
+      if not event.is_lost { free_at = max(free_at, now) + event.size * 4 }
+      records.push(Record {
+        sent: now,
+        size: event.size,
+        arrived: if event.is_lost { none } else { free_at },
+      })
+    }
+  }
+
+  if is_late {
+    for edit record in records {
+      record.sent += max_time - now
+      record.arrived = record.arrived.map(time => time + max_time - free_at)
+    }
+  }
+
+  found = fit.diagnose(records)
+  expect profile.decode(profile.encode(found.profile)) == found.profile
+  expect (found.stalls.count == 0) == (found.profile.stall_length is none)
 }
