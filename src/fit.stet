@@ -89,6 +89,11 @@ pub fn diagnose(records: [Record]) -> Diagnosis uses nothing {
     result.profile.outage_every is none and result.profile.outage_length is none
   }
 
+  // Stalls are inflicted only if a whole one was found.
+  claim if result.stalls.count == 0 {
+    result.profile.stall_every is none and result.profile.stall_length is none
+  }
+
   // Reordering is inflicted only if it was seen, and ruled out only after 20 tries.
   claim if reordering.any_overtaken(records) {
     result.profile.reorder is some(ppm) and ppm > 0

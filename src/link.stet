@@ -187,6 +187,18 @@ pub fn Link.send(edit self, packet: Packet) -> Fate uses nothing {
   @is_in_burst = next_is_in_burst(@profile, @is_in_burst, @rng.next())
 
   @drain_until(packet.sent)
+  prove every later in packet.sent..=max_time {
+    @backlog_at(later) == (old self).backlog_at(later)
+  } by {
+    if @stalls is some(stalls) { schedule.clock_never_goes_back(stalls, packet.sent, later) }
+    drains_in_steps(
+      old @backlog,
+      @profile.rate else 0,
+      (old self).time_sending(packet.sent),
+      @time_sending(later),
+    )
+  }
+
   if is_down(@profile, @seed, packet.sent) { return :lost(:outage) }
   if not @has_room_for(packet) { return :lost(:queue) }
   if @is_in_burst { return :lost(:random) }
@@ -217,6 +229,12 @@ spec fn Link.departure(self) -> Int {
 
 // When the last byte in the queue would arrive, with no jitter or reordering.
 spec fn Link.soonest_arrival(self) -> Int { @departure() + (@profile.delay else 0) }
+
+proof fn drains_in_steps(backlog: Int, rate: Int, first: Int, second: Int) {
+  require rate >= 0, second >= 0
+  claim max(max(backlog - rate * first, 0) - rate * second, 0)
+    == max(backlog - rate * (first + second), 0)
+}
 
 spec fn Link.would_overflow(self, packet: Packet) -> Bool {
   size = @profile.queue else return false
@@ -256,7 +274,7 @@ fn Link.drain_until(edit self, time: Micros) {
 }
 
 fn finish(stalls: Schedule?, from: Micros, work: Backlog) -> i128 {
-  if stalls is some(schedule) { schedule.finish(from, work) } else { from + work }
+  if stalls is some(known) { known.finish(from, work) } else { from + work }
 }
 
 fn drained(backlog: Backlog, rate: Rate, elapsed: Micros) -> Backlog {

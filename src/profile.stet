@@ -157,6 +157,7 @@ pub fn encode(profile: Profile) -> List<u8> {
   var text = copy "{heading}\n".bytes
   for done, field in Field.all {
     invariant text == saved_text(profile, done)
+    invariant text.size <= most_saved(done)
 
     text.extend(field.name)
     text.push(' ')

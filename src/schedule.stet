@@ -25,6 +25,11 @@ pub proof fn clock_skips_stalls(schedule: Schedule, time: Int) {
     == if schedule.is_stalled(time) { 0 } else { 1 }
 }
 
+pub proof fn clock_never_goes_back(schedule: Schedule, earlier: Int, later: Int) {
+  require earlier <= later
+  claim schedule.clock(earlier) <= schedule.clock(later)
+}
+
 // How much of this time the bottleneck spends sending.
 pub fn Schedule.working_time(self, from: Micros, to: Micros) -> Micros {
   proved require from <= to

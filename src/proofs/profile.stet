@@ -1,5 +1,11 @@
-// The steps that show that a saved profile reads back.
+// The steps that show that a saved profile is small, and reads back.
 part of profile
+
+// The most bytes that the heading and the first `count` fields take. A line has at most 35, but the
+// first has 8 fewer, and the three chances have 12 fewer.
+spec fn most_saved(count: Int) -> Int {
+  17 + 35 * count - 12 * (count - 6).clamp(0, 3) - 8 * min(count, 1)
+}
 
 spec fn is_word(text: [u8]) -> Bool {
   text.size > 0 and every c in text { '#' < c < 128 }
