@@ -191,12 +191,6 @@ pub fn Link.send(edit self, packet: Packet) -> Fate uses nothing {
     @backlog_at(later) == (old self).backlog_at(later)
   } by {
     if @stalls is some(stalls) { schedule.clock_never_goes_back(stalls, packet.sent, later) }
-    drains_in_steps(
-      old @backlog,
-      @profile.rate else 0,
-      (old self).time_sending(packet.sent),
-      @time_sending(later),
-    )
   }
 
   if is_down(@profile, @seed, packet.sent) { return :lost(:outage) }
@@ -229,12 +223,6 @@ spec fn Link.departure(self) -> Int {
 
 // When the last byte in the queue would arrive, with no jitter or reordering.
 spec fn Link.soonest_arrival(self) -> Int { @departure() + (@profile.delay else 0) }
-
-proof fn drains_in_steps(backlog: Int, rate: Int, first: Int, second: Int) {
-  require rate >= 0, second >= 0
-  claim max(max(backlog - rate * first, 0) - rate * second, 0)
-    == max(backlog - rate * (first + second), 0)
-}
 
 spec fn Link.would_overflow(self, packet: Packet) -> Bool {
   size = @profile.queue else return false

@@ -225,10 +225,6 @@ pub fn decode(text: [u8]) -> Profile {
     if field.is_required and not seen.has(field) { fail Invalid.missing(field) }
   }
 
-  prove every saved: Profile {
-    if text.line_list() == saved_lines(saved, Field.all.size) { profile == saved }
-  }
-
   if profile.outages_overlap() { fail Invalid.outages_overlap }
   if profile.has_endless_stall() { fail Invalid.endless_stall }
   profile

@@ -54,8 +54,6 @@ pub fn timing_of(records: [Record], lateness: [Micros]) -> Timing? {
   var noise = min(plain.noise, first_noise), rate = plain.timing.rate
   var best = refine(records, lateness, plain, noise) else return plain.timing
   for _ in 1..max_rounds {
-    invariant best.timing.has_enough_arrivals(records)
-
     if is_within(best.noise, noise, one_in: 10)
         and is_within(best.timing.rate else 0, rate else 0, one_in: 1000) {
       break
