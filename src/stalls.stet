@@ -77,9 +77,10 @@ fn refine(records: [Record], lateness: [Micros], rough: Attempt, noise: Int) -> 
   calm = Attempt.of(records, lateness, found, uses_delayed: false)
   rate = if calm is some(attempt) { attempt.timing.rate } else { rough.timing.rate }
 
-  // The rate may show only in how the packets caught up, or be hidden by the stalls themselves.
-  paced = if rate is none {
-    pace = busy_rate(records, lateness, found, noise) else return calm
+  // The rate may show only in how the packets caught up, or be hidden or slowed by the stalls.
+  pace = busy_rate(records, lateness, found, noise)
+  if rate is none and pace is none { return calm }
+  paced = if rate is none or (pace else 0) * 10 > (rough.timing.rate else 0) * 11 {
     halts.find(records, lateness, rough.timing, pace, noise)
   } else {
     found
