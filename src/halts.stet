@@ -13,6 +13,7 @@ import ./trace { Micros, Record, count_lost }
 // it still shows that the others were waiting.
 pub table Search | shortest: Int | allows_for_losses: Bool {
   stalls         | 100_000       | true
+  suspects       | 98_000        | true  // For when the noise is a guess, and may really be none.
   any_wait       | 5000          | false
 }
 
@@ -97,7 +98,7 @@ pub fn find(
   timing: Timing,
   rate: Rate?,
   noise: Int,
-  search: Search = :stalls,
+  search: Search,
 ) -> List<Halt> {
   require lateness.size == records.size
 

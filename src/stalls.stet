@@ -73,7 +73,8 @@ fn refine(records: [Record], lateness: [Micros], rough: Attempt, noise: Int) -> 
   require lateness.size == records.size
   claim if result is some(attempt) { attempt.timing.has_enough_arrivals(records) }
 
-  found = halts.find(records, lateness, rough.timing, rough.timing.rate, noise)
+  search: Search = if noise < rough.noise { :suspects } else { :stalls }
+  found = halts.find(records, lateness, rough.timing, rough.timing.rate, noise, search)
   calm = Attempt.of(records, lateness, found, uses_delayed: false)
   rate = if calm is some(attempt) { attempt.timing.rate } else { rough.timing.rate }
 
@@ -81,7 +82,7 @@ fn refine(records: [Record], lateness: [Micros], rough: Attempt, noise: Int) -> 
   pace = busy_rate(records, lateness, found, noise)
   if rate is none and pace is none { return calm }
   paced = if rate is none or (pace else 0) * 10 > (rough.timing.rate else 0) * 11 {
-    halts.find(records, lateness, rough.timing, pace, noise)
+    halts.find(records, lateness, rough.timing, pace, noise, search)
   } else {
     found
   }

@@ -34,6 +34,9 @@ test "the period and the length are averages, worked by hand" {
 test "a stall lasts at least 100 ms" {
   (length, count) = each((99_999, 0), (100_000, 1))
   expect stalls_in(with_freezes(at_50_hz(4), [(second, length)])).count == count
+
+  // In so short a trace, the stall is most of what passes for jitter at first.
+  expect stalls_in(with_freezes(at_50_hz(1)[..15], [(100_000, length)])).count == count
 }
 
 test "a stall delays at least 3 packets" {
