@@ -2,6 +2,7 @@
 
 ## Open questions
 - Does a stall that the trace begins or ends in count as time watched? We say so, since the ticket leaves out only pauses. For outages that time is left out.
+- Is "100 ms beyond what jitter explains" 100 ms plus the jitter? We say so, and at least twice the jitter. So a stall of just 100 ms is counted only on a link with no jitter.
 
 ## Rules that must always hold
 1. The same profile, seed and traffic always give the same fate for every packet.
@@ -44,5 +45,10 @@
 - In the imitation, stalls begin exactly a period apart, at all times. The seed chooses where, unless `--stall-at` does, and that option is refused if the profile has no stalls. They don't change any other condition's luck.
 - A stall includes its first instant, and not its end. The bottleneck sends nothing in it, even partway through a packet, but one that's finished just as it begins isn't delayed. If the rate is unknown, a packet that's sent in a stall leaves at its end. Delay, jitter and holds are added after that.
 - In a trace, a stall is a halt in arrivals, after which the packets that were due catch up. It lasts at least 100 ms and delays at least 3 packets, beyond what jitter, queueing, holds and drift explain. Losses, pauses and lasting steps in delay aren't stalls.
-- A stall's length is the most that it delayed any packet. The profile has the mean length, and the time watched over the count, with pauses left out as for outages. One that the trace begins or ends in isn't measured, and with no whole stall both fields are unknown.
+- A stall's length is the most that it delayed any packet. The profile has the mean length, and the time watched over the count, and a gap between packets counts for at most a second, or as long as the longest stall if that's more. One that the trace begins or ends in isn't measured, and with no whole stall both fields are unknown.
 - A stall's delay isn't counted again as jitter, a hold, a slower rate or a deeper queue.
+- In judging a stall, the jitter is what nearby packets show, so a step elsewhere doesn't hide it. If most packets are overtaken, their usual hold counts as jitter too.
+- If some of a stall's delay lasts, that part is a step, and isn't in its length. If over half lasts, it isn't a stall.
+- If stalls would take up all of the time watched, both fields are unknown.
+- A loss in a stall is the queue's if more would have been waiting than any stall held, in bytes or in packets, or within one packet of that if some loss needed more. That holds with no known rate, and behind the bottleneck, though the queue's size is then left unknown.
+- A halt of 100 ms that delays only one or two packets isn't counted as a stall. But if at least 3 more are lost, and the losses end as it does, they're the queue's. If a trace has stalls, shorter halts can explain losses too.

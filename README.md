@@ -1,6 +1,6 @@
 # Bad Network Imitator
 
-`badnet` fits a small model of a bad connection to a packet trace, and inflicts it on other traffic. The model has a delay, jitter, a bottleneck with a queue, outages, two-state bursty loss and reordering. It works on lists of packets, and doesn't relay live traffic.
+`badnet` fits a small model of a bad connection to a packet trace, and inflicts it on other traffic. The model has a delay, jitter, a bottleneck with a queue, stalls, outages, two-state bursty loss and reordering. It works on lists of packets, and doesn't relay live traffic.
 
 ## Running it
 `stet build` writes the program to tmp/main. This makes up a customer's trace, and fits a profile to it:
@@ -21,6 +21,8 @@ loss_start_ppm 5154
 loss_end_ppm 291092
 reorder_ppm 10565
 reorder_delay_us 25086
+stall_every_us unknown
+stall_length_us unknown
 ```
 This sends the trace's packets through the imitation link, and compares the two:
 ```sh
@@ -40,6 +42,8 @@ least delay               25.3 ms       25.2 ms
 extra delay, median        2.9 ms        2.9 ms
 extra delay, 95%         202.7 ms      203.1 ms
 extra delay, most        280.8 ms      283.3 ms
+stalls                          0             0
+longest stall              0.0 ms        0.0 ms
 throughput           288.9 kbit/s  292.1 kbit/s
 ```
 And this gives the fates of other packets:
@@ -61,20 +65,33 @@ The first number counts each loss whose cause (queue, outage or random) the prof
 
 To show the rate and the queue, a trace needs bursts that fill the link, like the downloads that `traffic` makes. The fit is rough if the queue holds only about twice the jitter, or 15 ticks of the trace's clock: the rate and the queue can then be off by half. A trace may not show its queue at all, and its overflows are then taken for random losses. That happens if it's short and noisy with just a few of them, if steady traffic floods a queue that holds little more than the jitter, or if the queue holds packets that the trace doesn't show. Outages that lose only a few times as many packets as a burst does may be taken for bursts. A hold that's shorter than most gaps between packets gets too low a chance of reordering, by as much as half or more.
 
+A *stall* is a freeze after which the waiting packets catch up, as when wifi scans for networks. The imitation's stalls are regular, equal and at the bottleneck, whatever the trace's were. The seed chooses where they fall, or `--stall-at TIME` on `run` or `compare` begins one at that microsecond:
+```sh
+cp tmp/customer.profile tmp/wifi.profile
+sed -i 's/^stall_every_us .*/stall_every_us 10300000/; s/^stall_length_us .*/stall_length_us 300000/' tmp/wifi.profile
+printf '0 200\n16667 200\n' | tmp/main run tmp/wifi.profile - --stall-at 10000
+```
+```text
+0 200 27905
+16667 200 336972
+```
+`fit` and `compare` count a stall if it lasts at least 100 ms more than the jitter, and delays at least 3 packets. One that an outage or someone else's traffic hides may be missed, and its overflows with it. On a link that's never idle, a step in the delay or a long burst behind the bottleneck can pass for a stall, and the jitter may come out too high by half or more. If such a trace also begins in a stall, it never shows an empty queue, so the delay comes out too long and the queue too small. A rate that shows only as packets catch up is rough unless that takes several times the jitter.
+
 A trace's two clocks may drift apart steadily, by up to 500 ppm, and that's left out of the profile and of `compare`'s delays. A clock that's reset partway can't be told from a new route, so its step is taken for jitter. If the trace keeps the queue busy throughout, its drift can't be told from a slightly different rate, and the queue's size is then off by as much as the clocks drifted.
 
 NOTES.md has the finer rules.
 
-`run` takes about 0.1 µs a packet, in fixed memory. `fit` and `compare` hold the whole trace, and take about 0.3 to 0.8 µs and 100 bytes a packet, or up to 1.5 µs and 120 bytes if the clocks drift. That was measured from a million packets to 40 million.
+`run` takes about 0.1 µs a packet, in fixed memory. `fit` and `compare` hold the whole trace, and take about 0.3 to 0.8 µs and 100 bytes a packet, or up to 1.5 µs and 120 bytes if the clocks drift. That was measured from a million packets to 40 million. With stalls, `fit` takes about 1 to 2 µs and 170 bytes a packet, and `compare` twice as long, measured up to 20 million.
 
 ## What's proved
 These hold for every call that returns. The fit isn't proved never to panic.
 
 **The link**
 - It uses no clock, file or outside randomness, and nor does the fit.
-- A lost packet takes no room in the queue. A delivered one takes exactly its size, if the rate is known, and the queue drains at exactly that rate.
-- Outside an outage, a packet is lost to the queue exactly when it doesn't fit.
-- No packet arrives sooner than the queue and the delay allow, or later than the jitter, the packets ahead of it and one reordering delay allow.
+- A lost packet takes no room in the queue. A delivered one takes exactly its size, if the rate is known, and the queue drains at exactly that rate outside stalls, and not at all in them.
+- Nothing leaves the bottleneck during a stall, and a packet leaves as soon as the time outside stalls allows. Stalls have exactly the profile's period and length, and in `run` one begins at `--stall-at`. Where the seed puts them is only tested.
+- Outside an outage, a packet is lost to the queue exactly when it doesn't fit, in a stall too.
+- No packet arrives sooner than the queue, the stalls and the delay allow, or later than the jitter, the packets ahead of it and one reordering delay allow.
 - What the profile marks unknown is never inflicted, whether it's a loss or a delay. How often a known condition strikes is only tested.
 - A packet is refused only if it could arrive after 10^16 microseconds, or would put over 500 GB in a queue of unknown size.
 - Sending a packet ends, doesn't recurse, allocate or panic, and draws at most 5 random numbers. No bound on its steps is proved.
@@ -82,17 +99,18 @@ These hold for every call that returns. The fit isn't proved never to panic.
 **A full queue's losses**
 - Each loss has one cause, unless nothing arrived. It's the queue if the packet was found to have met a full one. That includes any packet that the fit's replay shows to have needed more room than every delivered one, or more than the depth that's saved.
 - `loss_start_ppm` and `loss_end_ppm` are exactly the shares, rounded up, that come from counting only the random losses and the deliveries with room to spare, or are unknown if those are too few. If no loss is random, the profile inflicts none.
-- These proofs stop at the fit's picture of the queue. Replaying it, turning its depth into bytes, finding the other packets that met it full, such as those that a burst crowded out, and not blaming it for too many losses are only tested.
+- These proofs stop at the fit's picture of the queue. Replaying it, with its stalls, turning its depth into bytes, finding the other packets that met it full, such as those that a burst crowded out or a stall had no room for, and not blaming it for too many losses are only tested.
 
 **What's unknown**
 - If nothing arrived, every field is unknown. If nothing was lost, the queue, the outages and the length of bursts are unknown.
 - A jitter needs 2 arrivals, a rate needs 4, and a queue needs a rate. That the delays really show that rate is only tested.
 - The chance of reordering is above 0 exactly when a packet was overtaken. Otherwise its delay is unknown, and the chance is 0 if 20 packets arrived less than 50 ms after another, and unknown if fewer did.
 - Random loss is ruled out only after 20 deliveries that each followed another.
+- Both stall fields are unknown unless a whole stall was counted. Finding stalls, and their period and length, are only tested.
 - A loss is put down to an outage only in a run of at least 5 losses and 200 ms. Outages are measured only if such a run lies between two deliveries. Telling those runs from long bursts, and the period and length that are measured, are only tested.
 
 **Profiles**
-- A saved profile is at most 400 bytes, and reads back exactly. The exception is one whose outages are longer than their period, which never loads.
+- A saved profile is at most 400 bytes, and reads back exactly. The exception is one whose outages are longer than their period, or whose stalls aren't shorter than theirs, which never loads.
 - The fit never makes one of those, so every fitted profile loads. Writing its bytes to the file is only tested.
 - If `fit` counts no loss as left out, the profile has all that the link needs to inflict each loss's cause. If it counts any, it prints a message. The message's words and numbers are only tested.
 
@@ -103,8 +121,10 @@ These hold for every call that returns. The fit isn't proved never to panic.
 - If the clocks don't drift, a pause in the traffic gives the same fit whether it lasts a minute or a year.
 - On 200 made-up links, drift moves neither the delay nor the jitter by more than about a quarter of the jitter. Noise, steps, partial ramps and a known bottleneck that fills slowly aren't taken for drift.
 - Holds aren't counted again as jitter. Of 200 made-up links that hold back 5% to 40% of their packets, 5 show holds and still get a jitter that's off by over half, since the hold or the rate is missed.
+- Stalls are found at the bottleneck or behind it, and their delay isn't counted again. With stalls added to 200 made-up links, the period is right to within 30% and the length to within 15%, and no overflow is called random or an outage. Without them, none is given any. Steps, pauses, losses, holds and heavy jitter aren't taken for stalls.
+- Stalls change no other condition's luck.
 - Jitter, drifting or coarse clocks and a receiver that polls aren't taken for a bottleneck.
-- Each packet costs constant work. A test keeps loops out of src/link.stet. test/work.sh counts instructions with 8 times the traffic, a very deep queue, and very long pauses, bursts and holds, and allows a packet 10% more in `run`, and 30% more in `fit` and `compare`. It's skipped without valgrind. test/run.sh runs a million packets under a time limit.
+- Each packet costs constant work. A test keeps loops out of src/link.stet and src/schedule.stet. test/work.sh counts instructions with 8 times the traffic, a very deep queue, and very long pauses, bursts and holds, and allows a packet 10% more in `run`, and 30% more in `fit` and `compare`. It's skipped without valgrind. test/run.sh runs a million packets under a time limit, and test/stalls.sh does so with stalls. That also allows `run` 10% more for a packet that waits through billions of them.
 - The statistics that `compare` prints, the text of a trace, and refusing one that's cut short or has 0 for a lost packet.
 
 ## What's checked at run time
