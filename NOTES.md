@@ -2,6 +2,7 @@
 
 ## Open questions
 - Does a stall that the trace begins or ends in count as time watched? We say so, since the ticket leaves out only pauses. For outages that time is left out.
+- What if a queue drains through several stalls during a pause in the traffic? The pause isn't time watched, so the period comes out too short. If the length then isn't less than it, the profile couldn't load (rule 4), so we leave both fields unknown.
 - Is "100 ms beyond what jitter explains" 100 ms plus the jitter? We say so, and at least twice the jitter. So a stall of just 100 ms is counted only on a link with no jitter.
 
 ## Rules that must always hold
@@ -49,6 +50,5 @@
 - A stall's delay isn't counted again as jitter, a hold, a slower rate or a deeper queue.
 - In judging a stall, the jitter is what nearby packets show, so a step elsewhere doesn't hide it. If most packets are overtaken, their usual hold counts as jitter too.
 - If some of a stall's delay lasts, that part is a step, and isn't in its length. If over half lasts, it isn't a stall.
-- If stalls would take up all of the time watched, both fields are unknown.
 - A loss in a stall is the queue's if more would have been waiting than any stall held, in bytes or in packets, or within one packet of that if some loss needed more. That holds with no known rate, and behind the bottleneck, though the queue's size is then left unknown.
 - A halt of 100 ms that delays only one or two packets isn't counted as a stall. But if at least 3 more are lost, and the losses end as it does, they're the queue's. If a trace has stalls, shorter halts can explain losses too.

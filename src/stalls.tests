@@ -6,7 +6,7 @@ import ./reordering
 import ./samples {
   at_50_hz, evenly, game, is_near, of_all_sizes, trace_of, with_drift, with_freezes,
 }
-import ./trace { max_time, second }
+import ./trace { Packet, max_time, second }
 
 fn stalls_in(records: [Record]) -> Stalls { fit.diagnose(records).stalls }
 
@@ -358,5 +358,19 @@ test "any mix of freezes gives a profile that loads, even at the end of time" (
 
   found = fit.diagnose(records)
   expect profile.decode(profile.encode(found.profile)) == found.profile
-  expect (found.stalls.count == 0) == (found.profile.stall_length is none)
+
+  // Stalls that were found are saved, unless they're too long for the time watched.
+  if found.stalls.count == 0 {
+    expect found.profile.stall_length is none
+  } else if found.stalls.count * (found.stalls.longest + 1) <= pauses.active_span(records) {
+    expect found.profile.stall_length is not none
+  }
+}
+
+test "stalls that a queue drains through in a pause may leave no period that could load" {
+  // All but the last of these are sent at once. The pause counts for only a second.
+  packets = evenly(100, 0, 1000) + [Packet { sent: 60 * second, size: 1000 }]
+  link = Profile { rate: 800_000, stall_every: 600_000, stall_length: 400_000 }
+  found = stalls_in(trace_of(link, 1, packets, stall_at: 200_000))
+  expect found.count == 4 and found.period is none and found.length is none
 }
