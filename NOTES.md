@@ -1,9 +1,7 @@
 # Notes
 
 ## Open questions
-- Does a stall that the trace begins or ends in count as time watched? We say so, since the ticket leaves out only pauses. For outages that time is left out.
-- What if a queue drains through several stalls during a pause in the traffic? The pause isn't time watched, so the period comes out too short. If the length then isn't less than it, the profile couldn't load (rule 4), so we leave both fields unknown.
-- Is "100 ms beyond what jitter explains" 100 ms plus the jitter? We say so, and at least twice the jitter. So a stall of just 100 ms is counted only on a link with no jitter.
+None.
 
 ## Rules that must always hold
 1. The same profile, seed and traffic always give the same fate for every packet.
@@ -46,7 +44,9 @@
 - In the imitation, stalls begin exactly a period apart, at all times. The seed chooses where, unless `--stall-at` does, and that option is refused if the profile has no stalls. They don't change any other condition's luck.
 - A stall includes its first instant, and not its end. The bottleneck sends nothing in it, even partway through a packet, but one that's finished just as it begins isn't delayed. If the rate is unknown, a packet that's sent in a stall leaves at its end. Delay, jitter and holds are added after that.
 - In a trace, a stall is a halt in arrivals, after which the packets that were due catch up. It lasts at least 100 ms and delays at least 3 packets, beyond what jitter, queueing, holds and drift explain. Losses, pauses and lasting steps in delay aren't stalls.
-- A stall's length is the most that it delayed any packet. The profile has the mean length, and the time watched over the count, and a gap between packets counts for at most a second, or as long as the longest stall if that's more. One that the trace begins or ends in isn't measured, and with no whole stall both fields are unknown.
+- To count, a stall has to last 100 ms plus the jitter, and at least twice the jitter. So one of just 100 ms is counted only on a link with no jitter.
+- A stall's length is the most that it delayed any packet. The profile has the mean length, and the time watched over the count, and a gap between packets counts for at most a second, or as long as the longest stall if that's more. One that the trace begins or ends in counts as time watched, but isn't measured, and with no whole stall both fields are unknown.
+- If a queue drains through several stalls during a pause in the traffic, the period comes out too short. If the length then isn't less than it, both fields are unknown.
 - A stall's delay isn't counted again as jitter, a hold, a slower rate or a deeper queue.
 - In judging a stall, the jitter is what nearby packets show, so a step elsewhere doesn't hide it. If most packets are overtaken, their usual hold counts as jitter too.
 - If some of a stall's delay lasts, that part is a step, and isn't in its length. If over half lasts, it isn't a stall.
