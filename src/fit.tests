@@ -1,7 +1,9 @@
 import random
 import ./link { Fate, Link }
 import ./profile { Field }
-import ./samples { evenly, fates_of, game, is_near, of_all_sizes, trace_of, with_drift }
+import ./samples {
+  any_scale, evenly, fates_of, game, is_near, made_up_link, of_all_sizes, trace_of, with_drift,
+}
 import ./trace { Packet }
 import ./traffic
 
@@ -429,30 +431,6 @@ test "nor is the rounding of their times to milliseconds" {
   seed = each(1..=3)
   records = trace_of(link, seed, of_all_sizes(2000, each(850, 1300, 2885), seed))
   expect fit(to_whole_milliseconds(records)).rate is none
-}
-
-// Draws a number so that each order of magnitude is as likely.
-fn any_scale(edit rng: random.Rng, low: Int, high: Int) -> Int {
-  (F64(low) * (F64(high) / F64(low)).pow(rng.float())).to_int_clamped(low, high)
-}
-
-fn made_up_link(seed: Int) -> (Profile, List<Packet>) {
-  var rng = random.new(seed)
-  link = Profile {
-    delay: any_scale(edit rng, 100, 200_000),
-    jitter: any_scale(edit rng, 1, 20_000) - 1,
-    rate: any_scale(edit rng, 200_000, 50_000_000),
-    queue: any_scale(edit rng, 2000, 200_000),
-    outage_every: 5 * second,
-    outage_length: if rng.chance(0.3) { second / 2 } else { 0 },
-    loss_start: if rng.chance(0.5) { any_scale(edit rng, 1000, 50_000) } else { 0 },
-    loss_end: any_scale(edit rng, 200_000, 1_000_000),
-    reorder: if rng.chance(0.3) { 20_000 } else { 0 },
-    reorder_delay: 20_000,
-  }
-
-  gap = any_scale(edit rng, 200, 10_000)
-  (link, if rng.chance(0.5) { game(20, seed) } else { of_all_sizes(2000, gap, seed) })
 }
 
 // The claims take the fit's replay of the queue on trust. This one is in whole numbers.

@@ -2,7 +2,7 @@
 import random
 import ./link { Fate, Link }
 import ./profile { Profile }
-import ./trace { Micros, Packet, Record }
+import ./trace { Micros, Packet, Record, second }
 import ./traffic
 
 pub fn evenly(count: Size, gap: Int, size: Int) -> List<Packet> {
@@ -37,7 +37,10 @@ pub fn trace_of(
   packets: [Packet],
   stall_at: Micros? = none,
 ) -> List<Record> {
-  fates = fates_of(profile, seed, packets, stall_at)
+  records_of(packets, fates_of(profile, seed, packets, stall_at))
+}
+
+pub fn records_of(packets: [Packet], fates: [Fate]) -> List<Record> {
   List.filled_by(packets.size, at => fates[at].record_of(packets[at]))
 }
 
@@ -66,4 +69,28 @@ pub fn with_freezes(records: [Record], freezes: [(Int, Int)]) -> List<Record> {
 
 pub fn is_near(estimate: Int?, truth: Int, percent: Int) -> Bool {
   estimate is some(value) and (value - truth).abs() * 100 <= truth * percent
+}
+
+// Draws a number so that each order of magnitude is as likely.
+pub fn any_scale(edit rng: random.Rng, low: Int, high: Int) -> Int {
+  (F64(low) * (F64(high) / F64(low)).pow(rng.float())).to_int_clamped(low, high)
+}
+
+pub fn made_up_link(seed: Int) -> (Profile, List<Packet>) {
+  var rng = random.new(seed)
+  link = Profile {
+    delay: any_scale(edit rng, 100, 200_000),
+    jitter: any_scale(edit rng, 1, 20_000) - 1,
+    rate: any_scale(edit rng, 200_000, 50_000_000),
+    queue: any_scale(edit rng, 2000, 200_000),
+    outage_every: 5 * second,
+    outage_length: if rng.chance(0.3) { second / 2 } else { 0 },
+    loss_start: if rng.chance(0.5) { any_scale(edit rng, 1000, 50_000) } else { 0 },
+    loss_end: any_scale(edit rng, 200_000, 1_000_000),
+    reorder: if rng.chance(0.3) { 20_000 } else { 0 },
+    reorder_delay: 20_000,
+  }
+
+  gap = any_scale(edit rng, 200, 10_000)
+  (link, if rng.chance(0.5) { game(20, seed) } else { of_all_sizes(2000, gap, seed) })
 }
