@@ -55,6 +55,17 @@ pub fn diagnose(records: [Record]) -> Diagnosis uses nothing {
       }
   }
 
+  // The queue that's saved has room for any packet that was delivered. None of those needed more
+  // than its depth either, beyond the jitter and one packet.
+  claim if result.profile.queue is some(bytes) {
+    every record in records { record.arrived is none or record.size <= bytes }
+  }
+
+  claim if stalls.timing_of(records, overtaking) is some(timing)
+      and overflow.find(records, timing, overtaking).depth is some(depth) {
+    not overflow.is_plainly_exceeded(records, timing, depth)
+  }
+
   // The chances of loss are counted from the random losses alone.
   claim if stalls.timing_of(records, overtaking) is some(timing) {
     is_full = overflow.find(records, timing, overtaking).is_full

@@ -6,7 +6,7 @@ import ./bottleneck { Timing, micros_per_byte }
 import ./buffering
 import ./crowding
 import ./pauses
-import ./trace { Micros, Record, all_arrived, in_sending_order }
+import ./trace { Micros, Record, all_arrived, in_sending_order, largest_delivered }
 
 const bins = 256  // Levels up to the highest delivered one are counted in this many bins.
 
@@ -132,6 +132,14 @@ pub spec fn needed_more_than_any_delivery(records: [Record], timing: Timing, at:
         timing.passages[at].queued > timing.passages[other].queued
       }
     }
+}
+
+pub spec fn is_plainly_exceeded(records: [Record], timing: Timing, depth: F64) -> Bool {
+  one_packet = F64(largest_delivered(records)) * micros_per_byte(timing.rate)
+  timing.passages.size == records.size and any at, record in records {
+    record.arrived is not none
+      and timing.passages[at].queued > depth + (F64(timing.jitter else 0) + one_packet)
+  }
 }
 
 fn best_measurement(records: [Record], timing: Timing, lateness: [Micros]) -> Reading {

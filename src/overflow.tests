@@ -1,7 +1,8 @@
+import random
 import ./fit { diagnose }
 import ./link { Fate }
 import ./profile { Profile }
-import ./samples { fates_of, game, records_of }
+import ./samples { any_scale, fates_of, game, made_up_link, records_of }
 import ./trace { Packet, second }
 
 const calm = Profile { delay: 20_000, jitter: 1000 }
@@ -41,4 +42,36 @@ test "a bad spell doesn't give a size to a queue that never overflowed" {
   fitted = diagnose(records_of(packets, fates)).profile
   expect fitted.rate is not none
   expect fitted.queue == none
+}
+
+// The claims take the fit's replay of the queue on trust. This one is in whole numbers.
+test "no delivery plainly exceeds the saved queue, whatever changes for a while" {
+  seed = each(0..200)
+  var rng = random.stream(seed, 3)
+  (line, packets) = made_up_link(seed)
+  link = Profile { ..line, queue: if rng.chance(0.5) { line.queue } else { none } }
+  changed = Profile {
+    ..roughened(link, any_scale(edit rng, 1, 20_000)),
+    delay: (link.delay else 0) + any_scale(edit rng, 1, 20_000),
+    queue: if rng.chance(0.3) { any_scale(edit rng, 500, 20_000) } else { link.queue },
+  }
+
+  fifth = (packets.last()?.sent else 0) / 5
+  spell = Span { start: 2 * fifth, length: fifth }
+  records = records_of(packets, with_spells(link, changed, [spell], seed, packets))
+  Profile { rate: some(rate), queue: some(queue), jitter: some(jitter), .. } =
+    diagnose(records).profile else return
+
+  delivered = records.filter(record => record.arrived is not none)
+  largest = delivered.map(record => record.size).max() else 0
+  noise = largest + jitter * rate / 8_000_000 + 1
+  var free_at = 0  // When the bottleneck will be free, multiplied by the rate.
+  for record in delivered {
+    done_at = max(free_at, record.sent * rate) + record.size * 8_000_000
+
+    // The fitted rate may be a little low, but nothing left later than its arrival allows.
+    free_at = min(done_at, ((record.arrived else 0) - (link.delay else 0)) * rate)
+    expect record.size <= queue
+    expect (free_at - record.sent * rate) / 8_000_000 <= queue + noise
+  }
 }

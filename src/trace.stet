@@ -25,6 +25,19 @@ pub fn Record.delay(self) -> Int? { (try @arrived) - @sent }
 
 pub fn count_lost(records: [Record]) -> Size { records.count(record => record.arrived is none) }
 
+// Returns 0 if nothing arrived.
+pub fn largest_delivered(records: [Record]) -> Int {
+  claim every record in records { record.arrived is none or record.size <= result }
+  claim result == 0 or records.any(record => record.arrived is not none and record.size == result)
+
+  var largest = 0
+  for record in records {
+    if record.arrived is not none { largest = max(largest, record.size) }
+  }
+
+  largest
+}
+
 pub spec fn all_arrived(records: [Record]) -> Bool {
   every record in records { record.arrived is not none }
 }
