@@ -13,6 +13,7 @@ None.
 7. `fit` never leaves a kind of loss out of the profile without saying so.
 8. A profile that an earlier version loaded still loads, and gives the same fates for the same seed and traffic.
 9. Nothing leaves the bottleneck during a stall, and a stall loses no packet that the queue has room for.
+10. A profile never gives a queue a size that the trace's own deliveries plainly exceed, beyond noise.
 
 ## Other rules
 - `fit` and `compare` refuse a trace that ends in an arrival time with no line break, if no earlier packet was as quick as that one. Other cuts that leave a valid line aren't noticed.
@@ -33,6 +34,7 @@ None.
 - A hold isn't counted again as jitter, even in packets that nothing overtook. But if no packet at all was overtaken, the trace shows no holds, and their delay is jitter.
 - If nothing was reordered, only packets that arrived within 50 ms of the next count as such tries.
 - A queue is counted in bytes, so its size is unknown whenever the rate is, even if losses are put down to it. A queue that never overflowed has an unknown size.
+- A size is ruled out if a delivered packet was larger, or needed more room by over the jitter and the largest delivered packet. The size is then the most room that a delivery needed, if that's at most a quarter more. Otherwise it comes from the losses that needed more room than any delivery, or is unknown if those are too few. The other losses may still be a queue's.
 - A loss is the queue's if it would have met a full one had the earlier random losses taken their room. Packets lost in an outage take none, so a burst that's long enough to pass for an outage keeps the overflows that it caused.
 - A loss that's within one packet and the trace's noise of a full queue is put down to the queue. No packet that close to a full queue counts for or against random loss, so a link that's overloaded throughout may have unknown random loss.
 - One loss that needed more room than any delivery is enough to suspect a full queue. So on a few in 100 links that never overflow, `compare` blames the queue for some of the other losses, or even most.

@@ -4,10 +4,10 @@ part proofs/fit
 
 import ./bursts { State, steps_between }
 import ./drift { Drift }
-import ./link { Loss, microbits_per_byte }
+import ./link { Loss }
 import ./outages
-import ./overflow
-import ./profile { Profile, QueueSize, Rate, is_share }
+import ./overflow { queue_size }
+import ./profile { Profile, is_share }
 import ./reordering
 import ./stalls { Stalls }
 import ./trace { Micros, Record, all_arrived, count_arrived, count_lost, second }
@@ -235,10 +235,6 @@ table cause(is_lost: Bool, is_full: Bool, is_down: Bool) -> Loss? {
 
 fn state(loss: Loss?, is_full: Bool) -> State {
   if loss == :random { :bad } else if loss is none and not is_full { :good } else { :hidden }
-}
-
-fn queue_size(depth: F64?, rate: Rate?) -> QueueSize? {
-  QueueSize.of(try ((try depth) * F64(try rate) / F64(microbits_per_byte)).round().to_int())
 }
 
 fn real_delay(floor: Int) -> Micros? {

@@ -5,7 +5,9 @@
 import ./bottleneck { Timing, micros_per_byte }
 import ./buffering
 import ./crowding
+import ./link { microbits_per_byte }
 import ./pauses
+import ./profile { QueueSize, Rate }
 import ./trace { Micros, Record, all_arrived, in_sending_order, largest_delivered }
 
 const bins = 256  // Levels up to the highest delivered one are counted in this many bins.
@@ -14,6 +16,7 @@ const bins = 256  // Levels up to the highest delivered one are counted in this 
 const min_evidence = 12.0
 const min_suspicion = 8.0  // For a wall that only keeps losses out of the random ones.
 const many_overflows = 10
+const max_deepening = 1.25  // A wall can still be the end of a queue this many times as deep.
 
 // After a loss, what the last delivered packet showed of the queue is trusted for this much longer.
 const sighting_lifetime = 100_000.0
@@ -31,12 +34,14 @@ pub data Overflow {
 // ones include other people's traffic and don't need the rate, but the queue may have risen since
 // the last delivery, by a share of its depth that we call their staleness. Held ones are seen in
 // overtaken packets too, and only confirm a seen wall. Guessed levels are for a queue that's too
-// shallow to show in the delays, and go only by how densely packets were sent.
-table Source | needed: F64   | needed_at_top: F64 | staleness: F64 {
-  replayed   | min_evidence  | 0.0                | 0.0
-  seen       | min_evidence  | min_evidence       | 0.1
-  held       | min_suspicion | min_suspicion      | 0.1
-  guessed    | min_suspicion | min_suspicion      | 0.5
+// shallow to show in the delays, and go only by how densely packets were sent. Topmost ones are
+// replayed too, but can show a wall only above the highest delivery.
+table Source | needed: F64    | needed_at_top: F64 | staleness: F64 {
+  replayed   | min_evidence   | 0.0                | 0.0
+  seen       | min_evidence   | min_evidence       | 0.1
+  held       | min_suspicion  | min_suspicion      | 0.1
+  guessed    | min_suspicion  | min_suspicion      | 0.5
+  topmost    | F64.infinity() | 0.0                | 0.0
 }
 
 // Each packet's level by one source, and the wall that they show.
@@ -73,6 +78,9 @@ pub fn find(records: [Record], timing: Timing, lateness: [Micros]) -> Overflow {
     if is_full { result.is_full[at] }
   }
 
+  // No depth is stated that the deliveries rule out.
+  claim if result.depth is some(depth) { holds_deliveries(records, timing, depth) }
+
   // We go by whichever levels explain the losses best. A guess that shows a wall counts either way,
   // since jitter can hide some of a shallow queue's overflows from the others.
   guess = guessed_reading(records, timing)
@@ -93,7 +101,7 @@ pub fn find(records: [Record], timing: Timing, lateness: [Micros]) -> Overflow {
   // It takes less to suspect a full queue than to state its depth, unless nothing else loses
   // packets.
   depth: F64? = if wall is some(found) and (found.is_certain or explains_all) {
-    found.level
+    believable_depth(records, timing, found.level)
   } else {
     none
   }
@@ -108,6 +116,40 @@ pub fn find(records: [Record], timing: Timing, lateness: [Micros]) -> Overflow {
   }
 
   Overflow { depth, is_full: crowding.add_crowded_out(records, timing, queue, is_full) }
+}
+
+pub fn queue_size(depth: F64?, rate: Rate?) -> QueueSize? {
+  QueueSize.of(try ((try depth) * F64(try rate) / F64(microbits_per_byte)).round().to_int())
+}
+
+// A wall shows where losses rise, but the deliveries may show that the queue is deeper than that.
+// If it's much deeper, only the losses above all of them can give its depth.
+fn believable_depth(records: [Record], timing: Timing, wall_level: F64) -> F64? {
+  require timing.passages.size == records.size
+
+  if holds_deliveries(records, timing, wall_level) { return wall_level }
+  levels = replayed_levels(timing)
+  var depth = highest_delivered(records, levels)
+  if depth > max_deepening * wall_level {
+    higher = try find_wall(records, levels, 0.0, :topmost)
+    if not higher.is_certain { return none }
+    depth = higher.level
+  }
+
+  if depth > wall_level and holds_deliveries(records, timing, depth) { depth } else { none }
+}
+
+// Noise can make a packet's level seem higher than it was, but can't make the packet larger.
+fn holds_deliveries(records: [Record], timing: Timing, depth: F64) -> Bool {
+  require timing.passages.size == records.size
+
+  largest = largest_delivered(records)
+  noise = F64(timing.jitter else 0) + F64(largest) * micros_per_byte(timing.rate)
+  for at, record in records {
+    if record.arrived is not none and timing.passages[at].queued > depth + noise { return false }
+  }
+
+  queue_size(depth, timing.rate) is some(bytes) and largest <= bytes
 }
 
 // The longest that a delivered packet spent at the bottleneck. Any delay that isn't jitter or a

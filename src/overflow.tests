@@ -2,7 +2,7 @@ import random
 import ./fit { diagnose }
 import ./link { Fate }
 import ./profile { Profile }
-import ./samples { any_scale, fates_of, game, made_up_link, records_of }
+import ./samples { any_scale, fates_of, game, is_near, made_up_link, records_of }
 import ./trace { Packet, second }
 
 const calm = Profile { delay: 20_000, jitter: 1000 }
@@ -74,4 +74,13 @@ test "no delivery plainly exceeds the saved queue, whatever changes for a while"
     expect record.size <= queue
     expect (free_at - record.sent * rate) / 8_000_000 <= queue + noise
   }
+}
+
+test "a queue keeps its size if losses also rise well below it" {
+  // The spell's delay stays up, so it passes for someone else's traffic in a shallower queue.
+  link = Profile { ..calm, rate: 2_000_000, queue: 100_000 }
+  longer = Profile { ..roughened(link), delay: 40_000 }
+  packets = game(300, 1)
+  fates = with_spells(link, longer, [seconds(120, 180)], 1, packets)
+  expect is_near(diagnose(records_of(packets, fates)).profile.queue, 100_000, 2)
 }
