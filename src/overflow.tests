@@ -2,8 +2,8 @@ import random
 import ./fit { diagnose }
 import ./link { Fate }
 import ./profile { Profile }
-import ./samples { any_scale, fates_of, game, is_near, made_up_link, records_of }
-import ./trace { Packet, second }
+import ./samples { any_scale, evenly, fates_of, game, is_near, made_up_link, records_of, trace_of }
+import ./trace { Packet, count_lost, second }
 
 const calm = Profile { delay: 20_000, jitter: 1000 }
 
@@ -83,4 +83,53 @@ test "a queue keeps its size if losses also rise well below it" {
   packets = game(300, 1)
   fates = with_spells(link, longer, [seconds(120, 180)], 1, packets)
   expect is_near(diagnose(records_of(packets, fates)).profile.queue, 100_000, 2)
+}
+
+fn expect_all_random(records: [Record]) -> Profile {
+  found = diagnose(records)
+  expect found.causes.count(loss => loss == :random) == count_lost(records)
+  expect found.profile.queue is none and found.count_left_out(records) == 0
+  found.profile
+}
+
+test "a bad spell's losses are random, and the imitation loses about as many" {
+  one_minute: List<Span> = [seconds(120, 180)]
+  (rate, largest_download, jitter, spans) = each<(Rate?, Int, Int, List<Span>)>(
+    (2_000_000, 100, 8000, one_minute),
+    (10_000_000, 100, 8000, one_minute),
+    (none, 100, 8000, one_minute),
+    (none, 0, 8000, one_minute),
+    (none, 100, 8000, List.filled_by(6, i => seconds(20 + 45 * i, 25 + 45 * i))),
+    (none, 100, 2000, one_minute),
+  )
+  link = Profile { ..calm, rate }
+  packets = game(300, 1, largest_download)
+  records = records_of(packets, with_spells(link, roughened(link, jitter), spans, 1, packets))
+  fitted = expect_all_random(records)
+  expect is_near(count_lost(trace_of(fitted, 1, packets)), count_lost(records), 20)
+}
+
+// Ticks at 50 Hz for 40 s, with a download every 2 s.
+fn short_session() -> List<Packet> {
+  var packets = evenly(2000, 20_000, 200)
+  for i in 0..20 {
+    for packet in evenly([40, 60, 20, 50, 30][i % 5], 100, 1200) {
+      packets.push(Packet { ..packet, sent: packet.sent + (2 * i + 1) * second })
+    }
+  }
+
+  packets.sorted_by(packet => packet.sent)
+}
+
+test "so are a short trace's, with one spell or three" {
+  ticks = evenly(2000, 20_000, 200)
+  one: List<Span> = [seconds(14, 26)]
+  three: List<Span> = [seconds(6, 9), seconds(18, 21), seconds(30, 34)]
+  (link, packets, jitter, spans) = each(
+    (Profile { ..calm, rate: 8_000_000 }, short_session(), 8000, one),
+    (calm, ticks, 8000, one),
+    (calm, ticks, 4000, three),
+  )
+  fates = with_spells(link, roughened(link, jitter), spans, each(1..=10), packets)
+  _ = expect_all_random(records_of(packets, fates))
 }
