@@ -1,5 +1,5 @@
 import random
-import ./fit { diagnose }
+import ./fit { Diagnosis, diagnose }
 import ./link { Fate }
 import ./profile { Profile }
 import ./samples { any_scale, evenly, fates_of, game, is_near, made_up_link, records_of, trace_of }
@@ -132,4 +132,106 @@ test "so are a short trace's, with one spell or three" {
   )
   fates = with_spells(link, roughened(link, jitter), spans, each(1..=10), packets)
   _ = expect_all_random(records_of(packets, fates))
+}
+
+// From one spell to eight, each of 1 to 12 s, in a minute.
+fn made_up_spans(edit rng: random.Rng) -> List<Span> {
+  length = any_scale(edit rng, second, 12 * second)
+  List.filled_by(rng.between(1, 8), _ => Span { start: rng.below(60 * second), length })
+}
+
+// Each link is also fitted with the same losses, but no more jitter in its spells.
+test "more jitter in made-up spells doesn't turn their random losses into a queue's" {
+  var turned = List<Int>()
+  for seed in 0..200 {
+    var rng = random.stream(seed, 3)
+    link = Profile {
+      delay: any_scale(edit rng, 100, 200_000),
+      jitter: any_scale(edit rng, 1, 2000) - 1,
+      rate: if rng.chance(0.5) { any_scale(edit rng, 1_000_000, 10_000_000) } else { none },
+      loss_start: if rng.chance(0.3) { 2000 } else { 0 },
+      loss_end: 400_000,
+      reorder: if rng.chance(0.3) { 20_000 } else { 0 },
+      reorder_delay: 20_000,
+    }
+
+    packets = game(60, seed, largest_download: if rng.chance(0.5) { 100 } else { 0 })
+    spans = made_up_spans(edit rng)
+    at_random = [link.jitter else 0, any_scale(edit rng, 2000, 30_000)].map(jitter => {
+      fates = with_spells(link, roughened(link, jitter), spans, seed, packets)
+      diagnose(records_of(packets, fates)).causes.count(loss => loss == :random)
+    })
+
+    // A loss that's within the jitter of the highest delivery is still suspect.
+    if at_random[1] < at_random[0] * 95 / 100 { turned.push(seed) }
+  }
+
+  expect turned == []
+}
+
+fn expect_overflows_found(packets: [Packet], fates: [Fate]) -> Diagnosis {
+  found = diagnose(records_of(packets, fates))
+  expect fates.has(:lost(:queue))
+  for at, fate in fates {
+    if fate is :lost(:queue) { expect found.causes[at] == :queue }
+  }
+
+  found
+}
+
+fn expect_most_random_found(found: Diagnosis, fates: [Fate]) {
+  expect found.causes.count(loss => loss == :random)
+    >= fates.count(fate => fate is :lost(:random)) * 3 / 4
+}
+
+test "a spell of jitter alone leaves a queue's overflows and its size as they are" {
+  link = Profile { ..calm, rate: 2_000_000, queue: 32_000 }
+  jittery = Profile { ..link, jitter: 8000 }
+  packets = short_session()
+  fates = with_spells(link, jittery, [seconds(12, 22)], each(1..=10), packets)
+  fitted = expect_overflows_found(packets, fates).profile
+  expect is_near(fitted.queue, 32_000, 2) and fitted.loss_start == 0
+}
+
+test "downloads' overflows are told from a bad spell's losses" {
+  (rate, queue) = each((2_000_000, 30_000), (2_000_000, 90_000), (10_000_000, 80_000))
+  link = Profile { ..calm, rate, queue }
+  seed = each(1..=10)
+  packets = game(120, seed)
+  fates = with_spells(link, roughened(link), [seconds(40, 80)], seed, packets)
+  found = expect_overflows_found(packets, fates)
+  expect_most_random_found(found, fates)
+  expect is_near(found.profile.queue, queue, 5)
+}
+
+// Returns our packets' fates, if someone else sends 5 Mbit/s for a while, and there's a bad spell
+// from 20 s to 40 s.
+fn beside_other_traffic(link: Profile, busy: Span, seed: Int, ours: [Packet]) -> List<Fate> {
+  var rng = random.stream(seed, 3), packets = copy ours
+  for time in busy.start..busy.start + busy.length by 2400 {
+    packets.push(Packet { sent: time + rng.below(2400), size: 1500 })  // That marks it as theirs.
+  }
+
+  packets.sort_by(packet => packet.sent)
+  var fates = List<Fate>()
+  for at, fate in with_spells(link, roughened(link), [seconds(20, 40)], seed, packets) {
+    if packets[at].size != 1500 { fates.push(fate) }
+  }
+
+  fates
+}
+
+test "a queue that someone else fills explains its losses, in a bad spell or apart from it" {
+  link = Profile { ..calm, rate: 4_000_000, queue: each(20_000, 40_000, 100_000) }
+  ours = evenly(5000, 20_000, 1200)
+  fates = beside_other_traffic(link, each(seconds(30, 32), seconds(60, 68)), each(1..=10), ours)
+  expect_most_random_found(expect_overflows_found(ours, fates), fates)
+}
+
+// Small packets mostly slip into a full queue.
+test "it does even if it loses fewer than the spell does" {
+  link = Profile { ..calm, rate: 4_000_000, queue: 40_000 }
+  ours = evenly(5000, 20_000, 300)
+  fates = beside_other_traffic(link, seconds(60, 68), each(1..=10), ours)
+  expect_most_random_found(expect_overflows_found(ours, fates), fates)
 }
