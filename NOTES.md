@@ -1,11 +1,11 @@
 # Notes
 
 ## Open questions
-None.
+- What if someone else's traffic fills a queue of only a few packets, or one that holds less than about twice a spell's jitter? Its delay can then jump about and keep coming back near the base, just as in a bad spell, so rules 2 and 11 can't both be kept. We take that delay for jitter, and call those overflows random.
 
 ## Rules that must always hold
 1. The same profile, seed and traffic always give the same fate for every packet.
-2. A loss that a full queue explains is never called random or an outage, on whichever side of the bottleneck the bursts strike, and even if a stall filled the queue.
+2. A loss that a full queue explains is never called random or an outage, on whichever side of the bottleneck the bursts strike, even if a stall filled the queue, and in a bad spell too.
 3. Anything that the trace gives no evidence for is marked unknown, and what's unknown is never inflicted.
 4. A saved profile is at most a few hundred bytes, and reads back as it was saved.
 5. Each packet costs constant work, however long the traffic, its pauses or the queue, and however many stalls it waits through.
@@ -14,6 +14,7 @@ None.
 8. A profile that an earlier version loaded still loads, and gives the same fates for the same seed and traffic.
 9. Nothing leaves the bottleneck during a stall, and a stall loses no packet that the queue has room for.
 10. A profile never gives a queue a size that the trace's own deliveries plainly exceed, beyond noise.
+11. A spell of more jitter doesn't by itself turn random losses into a queue's.
 
 ## Other rules
 - `fit` and `compare` refuse a trace that ends in an arrival time with no line break, if no earlier packet was as quick as that one. Other cuts that leave a valid line aren't noticed.
@@ -38,6 +39,10 @@ None.
 - A loss is the queue's if it would have met a full one had the earlier random losses taken their room. Packets lost in an outage take none, so a burst that's long enough to pass for an outage keeps the overflows that it caused.
 - A loss that's within one packet and the trace's noise of a full queue is put down to the queue. No packet that close to a full queue counts for or against random loss, so a link that's overloaded throughout may have unknown random loss.
 - One loss that needed more room than any delivery is enough to suspect a full queue. So on a few in 100 links that never overflow, `compare` blames the queue for some of the other losses, or even most.
+- Delay that jumps about from packet to packet, and keeps coming back near the base, is jitter, and no sign of a full queue. Delay that stays up while packets are lost is a sign. Both are judged by the jitter of nearby packets.
+- Delay stays up if one packet's is about 6 times that jitter, 4 in a row have twice it, or 40 have over half of it. Packets within 8 ms count as one.
+- A trace has a bad spell if more is lost where the delay jumps more, and it's near the base beside at least a fifth of those runs of losses. Without one, all of the delay can be a sign of a queue.
+- In a trace with a bad spell, even a few losses are a queue's if the delay stays up beyond all of the trace's own queueing, and more is lost at such times than at calm ones.
 - Losses that merely favor large packets are random, since radio noise favors them too.
 - If the delays show no rate, losses that rise sharply when packets are sent densely are still put down to a queue. Its size is unknown, so the imitation leaves those losses out.
 - A pause in the traffic, as between two sessions, isn't time in which the link was watched. In measuring outages, a gap between packets counts for at most a second, or about as long as the longest outage if that's more.

@@ -2,12 +2,13 @@
 //
 // A packet's *level* is how long it spent at the bottleneck, or would have. A queue that overflows
 // shows as a *wall*: a level above which losses are much more common than below it.
-import ./bottleneck { Timing, micros_per_byte }
+import ./bottleneck { Passage, Timing, micros_per_byte }
 import ./buffering
 import ./crowding
 import ./link { microbits_per_byte }
 import ./pauses
 import ./profile { QueueSize, Rate }
+import ./spells { Sighting }
 import ./trace { Micros, Record, all_arrived, in_sending_order, largest_delivered }
 
 const bins = 256  // Levels up to the highest delivered one are counted in this many bins.
@@ -17,6 +18,10 @@ const min_evidence = 12.0
 const min_suspicion = 8.0  // For a wall that only keeps losses out of the random ones.
 const many_overflows = 10
 const max_deepening = 1.25  // A wall can still be the end of a queue this many times as deep.
+
+// In a bad spell, the delay is near the base beside at least this share of the runs of losses. For
+// even jitter it's over half.
+const min_percent_near_base = 20
 
 // After a loss, what the last delivered packet showed of the queue is trusted for this much longer.
 const sighting_lifetime = 100_000.0
@@ -35,17 +40,19 @@ pub data Overflow {
 // the last delivery, by a share of its depth that we call their staleness. Held ones are seen in
 // overtaken packets too, and only confirm a seen wall. Guessed levels are for a queue that's too
 // shallow to show in the delays, and go only by how densely packets were sent. Topmost ones are
-// replayed too, but can show a wall only above the highest delivery.
+// replayed too, but can show a wall only above the highest delivery. Usual jumps in the delay
+// aren't levels, but a wall in them shows a bad spell.
 table Source | needed: F64    | needed_at_top: F64 | staleness: F64 {
   replayed   | min_evidence   | 0.0                | 0.0
   seen       | min_evidence   | min_evidence       | 0.1
   held       | min_suspicion  | min_suspicion      | 0.1
   guessed    | min_suspicion  | min_suspicion      | 0.5
   topmost    | F64.infinity() | 0.0                | 0.0
+  jumps      | 6.0            | 6.0                | 0.0
 }
 
 // Each packet's level by one source, and the wall that they show.
-data Reading { levels: List<F64>, wall: Wall? }
+data Reading { levels: List<F64> = [], wall: Wall? = none }
 
 data Wall {
   level: F64,
@@ -84,7 +91,7 @@ pub fn find(records: [Record], timing: Timing, lateness: [Micros]) -> Overflow {
   // We go by whichever levels explain the losses best. A guess that shows a wall counts either way,
   // since jitter can hide some of a shallow queue's overflows from the others.
   guess = guessed_reading(records, timing)
-  measured = best_measurement(records, timing, lateness)
+  (measured, standing) = best_measurement(records, timing, lateness)
   Reading { levels, wall } = if guess.is_better_than(measured) { guess } else { measured }
   replayed = replayed_levels(timing)
   top = highest_delivered(records, replayed)
@@ -94,7 +101,8 @@ pub fn find(records: [Record], timing: Timing, lateness: [Micros]) -> Overflow {
   var is_full = List<Bool>(), explains_all = true
   for at, record in records {
     had_no_room = replayed[at] > top or replayed[at] > wall_level
-    is_full.push(had_no_room or levels[at] > safe_level or guess.is_full(at) or in_full_stall[at])
+    is_near_wall = levels[at] > safe_level or guess.is_full(at) or standing.is_full(at)
+    is_full.push(had_no_room or is_near_wall or in_full_stall[at])
     if record.arrived is none and not is_full[at] { explains_all = false }
   }
 
@@ -184,26 +192,84 @@ pub spec fn is_plainly_exceeded(records: [Record], timing: Timing, depth: F64) -
   }
 }
 
-fn best_measurement(records: [Record], timing: Timing, lateness: [Micros]) -> Reading {
+// The second reading is for delay that stays up, and is empty unless the trace has a bad spell.
+fn best_measurement(records: [Record], timing: Timing, lateness: [Micros]) -> (Reading, Reading) {
   require timing.passages.size == records.size, lateness.size == records.size
-  claim if all_arrived(records) { result.wall is none }
+  claim if all_arrived(records) { result.0.wall is none }
 
   blur = level_blur(records, timing)
   replayed = Reading.new(records, replayed_levels(timing), blur, :replayed)
-  seen = Reading.new(records, seen_levels(records, timing, lateness), blur, :seen)
-  if not seen.is_better_than(replayed) { return replayed }
+  seen = Reading.new(records, seen_levels(records, timing.passages, lateness), blur, :seen)
+  if not seen.is_better_than(replayed) { return (replayed, Reading {}) }
 
   // Nothing overtakes a held packet if those behind it are lost. So leaving out the overtaken ones
   // leaves just the holds that come before losses, and the wall has to show with them all in too.
-  with_holds = seen_levels(records, timing, List.filled(records.size, 0))
-  if find_wall(records, with_holds, blur, :held) is none { replayed } else { seen }
+  with_holds = seen_levels(records, timing.passages, List.filled(records.size, 0))
+  if find_wall(records, with_holds, blur, :held) is none { return (replayed, Reading {}) }
+
+  // A bad spell makes a wall of its own, just above the calm jitter. So if there is one, we look
+  // again without the jitter.
+  sightings = spells.sightings_in(records, timing.passages, lateness)
+  if not has_bad_spell(records, sightings) { return (seen, Reading {}) }
+
+  passages = spells.without_jitter(timing.passages, sightings)
+  steady = Reading.new(records, seen_levels(records, passages, lateness), blur, :seen)
+  standing = seen.where_delay_stays_up(records, passages, sightings)
+  (if steady.is_better_than(replayed) { steady } else { replayed }, standing)
+}
+
+// Whether jitter and loss rise together. A very shallow queue makes the delay jump about too, but
+// it's seldom near the base just as that overflows.
+fn has_bad_spell(records: [Record], sightings: [Sighting]) -> Bool {
+  var tallies = [Tally {}; bins], near_base = [Tally {}; bins]
+  for next in 1..sightings.size {
+    (before, after) = (sightings[next - 1], sightings[next])
+    if before.stays_up or after.stays_up { continue }
+
+    // Jitter comes on any scale, so each bin is about an eighth higher than the last.
+    bin = (8.0 * before.usual_jump.ln()).to_int_clamped(0, bins - 1)
+    tallies[bin].count(records[before.at + 1])
+    if before.is_near_base or after.is_near_base { near_base[bin].count(records[before.at + 1]) }
+  }
+
+  (rough, _) = best_split(tallies, :jumps) else return false
+  100 * near_base[rough..].sum(tally => tally.loss_runs)
+    >= min_percent_near_base * tallies[rough..].sum(tally => tally.loss_runs)
+}
+
+// A few overflows make no wall beside a spell's many losses. So this reading's wall still counts
+// where the delay stays up above any replayed delivery, if more is lost there than below the wall.
+fn Reading.where_delay_stays_up(
+  self,
+  records: [Record],
+  steady: [Passage],
+  sightings: [Sighting],
+) -> Reading {
+  require steady.size == records.size
+
+  top = highest_delivered(records, steady.map(passage => passage.queued))
+  var standing = Reading { levels: List.filled(records.size, -F64.infinity()), wall: @wall }
+  var up = Tally {}, calm = Tally {}
+  for index, sighting in sightings {
+    (before, after) = (sighting.at, sightings.get(index + 1)?.at else (records.size - 1))
+    if before == after { break }
+    excess = max(steady[before].excess, steady[after].excess)
+    for at in before + 1..=after {
+      if steady[at].queued + excess > top { standing.levels[at] = @levels[at] }
+    }
+
+    if standing.is_full(before + 1) { up.count(records[before + 1]) }
+    if not @is_full(before + 1) { calm.count(records[before + 1]) }
+  }
+
+  if up.is_lossier_than(calm) { standing } else { Reading {} }
 }
 
 // Returns an empty reading if the rate is known.
 fn guessed_reading(records: [Record], timing: Timing) -> Reading {
   claim if all_arrived(records) { result.wall is none }
 
-  if timing.rate is not none { return Reading { levels: [], wall: none } }
+  if timing.rate is not none { return Reading {} }
   Reading.new(records, guessed_levels(records), 0.0, :guessed)
 }
 
@@ -231,8 +297,8 @@ fn level_blur(records: [Record], timing: Timing) -> F64 {
 fn replayed_levels(timing: Timing) -> List<F64> { timing.passages.map(passage => passage.queued) }
 
 // Adds to each replayed level the extra delay of the last packet that arrived in order.
-fn seen_levels(records: [Record], timing: Timing, lateness: [Micros]) -> List<F64> {
-  require timing.passages.size == records.size, lateness.size == records.size
+fn seen_levels(records: [Record], passages: [Passage], lateness: [Micros]) -> List<F64> {
+  require passages.size == records.size, lateness.size == records.size
   claim result.size == records.size
 
   var levels = List<F64>(), excess = 0.0, lost_since: Micros? = none
@@ -241,12 +307,12 @@ fn seen_levels(records: [Record], timing: Timing, lateness: [Micros]) -> List<F6
       excess = 0.0
     }
 
-    levels.push(timing.passages[at].queued + excess)
+    levels.push(passages[at].queued + excess)
 
     if record.arrived is none {
       lost_since = lost_since else record.sent
     } else if lateness[at] == 0 {
-      (excess, lost_since) = (timing.passages[at].excess, none)
+      (excess, lost_since) = (passages[at].excess, none)
     }
   }
 
@@ -289,6 +355,10 @@ fn highest_delivered(records: [Record], levels: [F64]) -> F64 {
 // random burst can't pass for a wall.
 data Tally { deliveries: Int = 0, loss_runs: Int = 0 }
 
+fn Tally.count(edit self, record: Record) {
+  if record.arrived is none { @loss_runs += 1 } else { @deliveries += 1 }
+}
+
 fn Tally.plus(self, other: Tally) -> Tally {
   Tally { deliveries: @deliveries + other.deliveries, loss_runs: @loss_runs + other.loss_runs }
 }
@@ -328,7 +398,7 @@ fn find_wall(records: [Record], levels: [F64], blur: F64, source: Source) -> Wal
     bin = if level > top { bins } else { (level / top * F64(bins)).to_int_clamped(0, bins - 1) }
     if level > top { least_above_top = min(least_above_top, level) }
     if at == 0 or records[at - 1].arrived is none { continue }
-    if record.arrived is none { tallies[bin].loss_runs += 1 } else { tallies[bin].deliveries += 1 }
+    tallies[bin].count(record)
   }
 
   (wall_bin, evidence) = try best_split(tallies, source)

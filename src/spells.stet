@@ -1,0 +1,108 @@
+// Tells the jitter of a *bad spell*, in which random loss rises too, from the delay of a queue.
+//
+// Jitter jumps about from packet to packet, and keeps coming back near the base. A queue's delay
+// stays up. Both are judged by the *usual jump* among nearby packets, since a spell has its own.
+import ./bottleneck { Passage }
+import ./trace { Micros, Record }
+
+// Packets that leave the bottleneck together hold each other up, and so share their jitter. So we
+// go by the least delay in each *slot* of this many microseconds.
+const slot_length = 8000.0
+const block = 16  // How many slots show a usual jump.
+
+// Heights are counted in usual jumps. Even jitter is about 4 of those wide.
+const near_base = 1.3
+
+// A *rise* is a stretch of delay above some level. It's more than jitter if its heights above that
+// add up to over the limit. Each slot counts once, and for no more than the cap.
+table Rise | level: F64 | cap: F64       | limit: F64 {
+  high     | 3.0        | F64.infinity() | 20.0
+  long     | 2.0        | 0.25           | 10.0
+}
+
+// What a packet that arrived in order shows of the delay that the replay doesn't explain.
+pub data Sighting {
+  at: Size,
+  slot: Size,
+  excess: F64,
+  usual_jump: F64 = 0.0,
+  is_near_base: Bool = false,
+  stays_up: Bool = false,
+}
+
+pub fn sightings_in(records: [Record], passages: [Passage], lateness: [Micros]) -> List<Sighting> {
+  var sightings = List<Sighting>(), lows = List<F64>(), slot_end = 0.0
+  for at, record in records {
+    if record.arrived is none or lateness[at] > 0 { continue }
+    Passage { queued, excess } = passages[at]
+    left_at = F64(record.sent - records[0].sent) + queued
+    if lows.is_empty() or left_at >= slot_end {
+      lows.push(excess)
+      slot_end = left_at + slot_length
+    }
+
+    slot = lows.size - 1
+    lows[slot] = min(lows[slot], excess)
+    sightings.push(Sighting { at, slot, excess })
+  }
+
+  jumps = usual_jumps(lows)
+  for edit sighting in sightings {
+    sighting.usual_jump = jumps[sighting.slot / block]
+    sighting.is_near_base = lows[sighting.slot] <= near_base * sighting.usual_jump
+  }
+
+  for rise in Rise.all { mark_rises(edit sightings, rise) }
+  sightings
+}
+
+// Returns one for each block. That's the greatest that it or a neighbor shows, since a spell may
+// begin or end partway through it.
+fn usual_jumps(lows: [F64]) -> List<F64> {
+  var jumps = List.filled(lows.size.round_up(block), 0.0)
+  for slot in 2..lows.size {
+    // A queue that goes on filling or draining at the same pace makes no jump.
+    (change, last_change) = (lows[slot] - lows[slot - 1], lows[slot - 1] - lows[slot - 2])
+    jumps[slot] = min(change.abs(), (change - last_change).abs())
+  }
+
+  own = jumps.chunks(block).map(chunk => middling(chunk))
+  List.filled_by(own.size, at => own[max(at - 1, 0)..min(at + 2, own.size)].max() else never)
+}
+
+// A plain median would go in whole ticks of a coarse clock, so this is the mean of the middle five.
+fn middling(jumps: [F64]) -> F64 {
+  jumps.sorted_by(jump => jump)[block / 2 - 2..=block / 2 + 2].sum() / 5.0
+}
+
+// Marks the whole of each rise of this kind that's more than jitter.
+fn mark_rises(edit sightings: [Sighting], rise: Rise) {
+  var unmarked = 0, total = 0.0
+  for at in 0..sightings.size {
+    Sighting { slot, excess, usual_jump, .. } = sightings[at]
+    if excess <= rise.level * usual_jump {
+      (unmarked, total) = (at + 1, 0.0)
+      continue
+    }
+
+    height = min(excess / usual_jump - rise.level, rise.cap)  // With no jitter, that's the cap.
+    is_new_slot = at == 0 or sightings[at - 1].slot != slot
+    total = if is_new_slot { total + height } else { max(total, height) }
+    if total > rise.limit {
+      for edit sighting in sightings[unmarked..=at] { sighting.stays_up = true }
+      unmarked = at + 1
+    }
+  }
+}
+
+// Leaves only the excess that stays up.
+pub fn without_jitter(passages: [Passage], sightings: [Sighting]) -> List<Passage> {
+  claim result.size == passages.size
+
+  var steady = copy passages
+  for sighting in sightings {
+    if not sighting.stays_up { steady[sighting.at].excess = 0.0 }
+  }
+
+  steady
+}
