@@ -10,8 +10,8 @@ import ./trace { Record, in_sending_order }
 // Its levels are times at the bottleneck, in microseconds.
 pub data Queue {
   room: F64,
-  safe_level: F64,  // Above this, noise may hide that it's full.
-  is_stated: Bool,  // Whether the profile gives it that room, or we only suspect it.
+  safe_level: F64,   // Above this, noise may hide that it's full.
+  is_certain: Bool,  // Whether the losses plainly show that room, or we only suspect it.
 }
 
 // Returns `is_full`, with those packets added.
@@ -66,7 +66,7 @@ fn replay(
     now = time
 
     needed = F64(record.size) * per_byte
-    if queue.is_stated and supposed + needed > queue.room { crowded[at] = true }
+    if queue.is_certain and supposed + needed > queue.room { crowded[at] = true }
     if is_down[at] { continue }
     if possible + needed > queue.safe_level { crowded[at] = true }
 

@@ -2,7 +2,8 @@ import random
 import ./link { Fate, Link }
 import ./profile { Field }
 import ./samples {
-  any_scale, evenly, fates_of, game, is_near, made_up_link, of_all_sizes, trace_of, with_drift,
+  any_scale, evenly, fates_of, game, is_near, made_up_link, of_all_sizes, to_whole_milliseconds,
+  trace_of, with_drift,
 }
 import ./trace { Packet }
 import ./traffic
@@ -366,14 +367,6 @@ fn scattered(link: Profile, seed: Int, packets: [Packet]) -> List<Record> {
   trace_of(Profile { ..link, jitter: 0 }, seed, packets).map(record => Record {
     ..record,
     arrived: record.arrived.map(time => time + rng.between(0, link.jitter else 0)),
-  })
-}
-
-fn to_whole_milliseconds(records: [Record]) -> List<Record> {
-  records.map(record => Record {
-    ..record,
-    sent: record.sent / 1000 * 1000,
-    arrived: record.arrived.map(time => time / 1000 * 1000),
   })
 }
 

@@ -120,7 +120,7 @@ pub fn find(records: [Record], timing: Timing, lateness: [Micros]) -> Overflow {
   queue = crowding.Queue {
     room,
     safe_level: wall?.safe_level else room,
-    is_stated: depth is not none,
+    is_certain: wall?.is_certain else false,
   }
 
   Overflow { depth, is_full: crowding.add_crowded_out(records, timing, queue, is_full) }
@@ -262,7 +262,8 @@ fn Reading.where_delay_stays_up(
     if not @is_full(before + 1) { calm.count(records[before + 1]) }
   }
 
-  if up.is_lossier_than(calm) { standing } else { Reading {} }
+  // A wall can be so low that nothing is below it.
+  if up.loss_runs > 0 and not calm.is_lossier_than(up) { standing } else { Reading {} }
 }
 
 // Returns an empty reading if the rate is known.

@@ -2,7 +2,10 @@ import random
 import ./fit { Diagnosis, diagnose }
 import ./link { Fate }
 import ./profile { Profile }
-import ./samples { any_scale, evenly, fates_of, game, is_near, made_up_link, records_of, trace_of }
+import ./samples {
+  any_scale, evenly, fates_of, game, is_near, made_up_link, records_of, to_whole_milliseconds,
+  trace_of,
+}
 import ./trace { Packet, count_lost, second }
 
 const calm = Profile { delay: 20_000, jitter: 1000 }
@@ -230,8 +233,30 @@ test "a queue that someone else fills explains its losses, in a bad spell or apa
 
 // Small packets mostly slip into a full queue.
 test "it does even if it loses fewer than the spell does" {
-  link = Profile { ..calm, rate: 4_000_000, queue: 40_000 }
+  link = Profile { ..calm, rate: 4_000_000, queue: each(40_000, 300_000) }
   ours = evenly(5000, 20_000, 300)
   fates = beside_other_traffic(link, seconds(60, 68), each(1..=10), ours)
   expect_most_random_found(expect_overflows_found(ours, fates), fates)
+}
+
+test "a spell doesn't make a lasting step in the delay pass for a queue" {
+  link = Profile { ..calm, loss_start: 3000, loss_end: 400_000 }
+  seed = each(1..=10)
+  packets = game(300, seed)
+  fates = with_spells(link, roughened(link), [seconds(60, 120)], seed, packets)
+  _ = expect_all_random(records_of(packets, fates).map(record => Record {
+    ..record,
+    arrived: record.arrived.map(time => if record.sent < 240 * second {
+      time
+    } else {
+      time + 10_000
+    }),
+  }))
+}
+
+test "a slight spell is found on a clock that counts milliseconds" {
+  seed = each(1..=10)
+  packets = game(120, seed)
+  fates = with_spells(calm, roughened(calm, 3000), [seconds(40, 70)], seed, packets)
+  _ = expect_all_random(to_whole_milliseconds(records_of(packets, fates)))
 }

@@ -52,6 +52,14 @@ pub fn with_drift(records: [Record], ppm: Int) -> List<Record> {
   })
 }
 
+pub fn to_whole_milliseconds(records: [Record]) -> List<Record> {
+  records.map(record => Record {
+    ..record,
+    sent: record.sent / 1000 * 1000,
+    arrived: record.arrived.map(time => time / 1000 * 1000),
+  })
+}
+
 // Small packets that each take 20 ms.
 pub fn at_50_hz(seconds: Int) -> List<Record> {
   trace_of(Profile { delay: 20_000 }, 1, evenly(50 * seconds + 1, 20_000, 200))
