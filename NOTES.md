@@ -42,7 +42,7 @@
 - Delay that jumps about from packet to packet, and keeps coming back near the base, is jitter, and no sign of a full queue. Delay that stays up while packets are lost is a sign. Both are judged by the jitter of nearby packets.
 - Delay stays up if one packet's is about 6 times that jitter, 4 in a row have twice it, or 40 have over half of it. Packets within 8 ms count as one.
 - A trace has a bad spell if more is lost where the delay jumps more, and it's near the base beside at least a fifth of those runs of losses. Without one, all of the delay can be a sign of a queue.
-- In a trace with a bad spell, even a few losses are a queue's if the delay stays up beyond all of the trace's own queueing, and more is lost at such times than at calm ones.
+- In a trace with a bad spell, even a few losses are a queue's if the delay stays up beyond all of the trace's own queueing, unless calm times lose more than such times do.
 - Losses that merely favor large packets are random, since radio noise favors them too.
 - If the delays show no rate, losses that rise sharply when packets are sent densely are still put down to a queue. Its size is unknown, so the imitation leaves those losses out.
 - A pause in the traffic, as between two sessions, isn't time in which the link was watched. In measuring outages, a gap between packets counts for at most a second, or about as long as the longest outage if that's more.

@@ -65,6 +65,12 @@ The first number counts each loss whose cause (queue, outage or random) the prof
 
 To show the rate and the queue, a trace needs bursts that fill the link, like the downloads that `traffic` makes. The fit is rough if the queue holds only about twice the jitter, or 15 ticks of the trace's clock: the rate and the queue can then be off by half. A trace may not show its queue at all, and its overflows are then taken for random losses. That happens if it's short and noisy with just a few of them, if steady traffic floods a queue that holds little more than the jitter, or if the queue holds packets that the trace doesn't show. Outages that lose only a few times as many packets as a burst does may be taken for bursts. A hold that's shorter than most gaps between packets gets too low a chance of reordering, by as much as half or more.
 
+In a *bad spell*, jitter and random loss rise together, as they often do on wifi. Its losses count as random, and the imitation loses about as much as the trace. But the profile has no spells, so the imitation spreads those losses over the whole run, with one jitter throughout.
+
+Delay that jumps about from packet to packet, and keeps coming back near the base, is taken for jitter. Delay that stays up while packets are lost is taken for a full queue. A trace can't always tell the two apart:
+- A spell's delay stays up too if its base rises by about half its jitter or more, or if the jitter is over about 4 times the gap between packets, so that they hold each other up. Some or all of its losses are then put down to a queue, and `fit` says if it leaves them out. So are the losses beside a spike far above the rest of the jitter, or while someone else's traffic keeps the delay up, and now and then those of a spell with only a few bursts.
+- A queue's delay can jump about like jitter if someone else fills it, and it holds under about 10 packets or twice the jitter, or is full for only a few of the trace's packets at a time. Its overflows may then be called random.
+
 A *stall* is a freeze after which the waiting packets catch up, as when wifi scans for networks. The imitation's stalls are regular, equal and at the bottleneck, whatever the trace's were. The seed chooses where they fall, or `--stall-at TIME` on `run` or `compare` begins one at that microsecond:
 ```sh
 cp tmp/customer.profile tmp/wifi.profile
@@ -81,7 +87,7 @@ A trace's two clocks may drift apart steadily, by up to 500 ppm, and that's left
 
 NOTES.md has the finer rules.
 
-`run` takes about 0.1 µs a packet, in fixed memory. `fit` and `compare` hold the whole trace, and take about 0.3 to 0.8 µs and 100 bytes a packet, or up to 1.5 µs and 120 bytes if the clocks drift. That was measured from a million packets to 40 million. With stalls, `fit` takes about 1 to 2 µs and 170 bytes a packet, and `compare` twice as long, measured up to 20 million.
+`run` takes about 0.1 µs a packet, in fixed memory. `fit` and `compare` hold the whole trace, and take about 0.3 to 0.8 µs and 100 bytes a packet, or up to 1.5 µs and 120 bytes if the clocks drift. That was measured from a million packets to 40 million. With bad spells, `fit` takes about 0.7 µs and 130 bytes a packet, and `compare` 1.2 µs, measured at 20 million. With stalls, `fit` takes about 1 to 2 µs and 170 bytes a packet, and `compare` twice as long, measured up to 20 million.
 
 ## What's proved
 These hold for every call that returns. The fit isn't proved never to panic.
@@ -99,6 +105,7 @@ These hold for every call that returns. The fit isn't proved never to panic.
 **A full queue's losses**
 - Each loss has one cause, unless nothing arrived. It's the queue if the packet was found to have met a full one. That includes any packet that the fit's replay shows to have needed more room than every delivered one, or more than the depth that's saved.
 - `loss_start_ppm` and `loss_end_ppm` are exactly the shares, rounded up, that come from counting only the random losses and the deliveries with room to spare, or are unknown if those are too few. If no loss is random, the profile inflicts none.
+- The saved queue has room for the largest packet that was delivered. In the fit's replay, no delivery needed more than its depth, beyond the fitted jitter and one such packet. That's checked on every call, and a size that fails is raised or left unknown. That a real queue still gets its size is only tested.
 - These proofs stop at the fit's picture of the queue. Replaying it, with its stalls, turning its depth into bytes, finding the other packets that met it full, such as those that a burst crowded out or a stall had no room for, and not blaming it for too many losses are only tested.
 
 **What's unknown**
@@ -118,13 +125,14 @@ These hold for every call that returns. The fit isn't proved never to panic.
 - The same profile, seed and traffic give the same fates, from run to run and from version to version.
 - Fitting a known link's trace gives back about that link, and its overflows aren't called random, on whichever side of the bottleneck its bursts strike. Of 200 made-up links, one has a queue that the fit misses, and none gets a rate that's off by more than a fifth.
 - Of 200 links that never overflow, none is given a queue's size. Of 300 with room to spare, none gets a rate that's off by more than a fifth.
+- On 200 made-up links with bad spells, the extra jitter never turns more than 5% of the random losses into a queue's. Overflows in a spell or beside it are still the queue's, whether the trace's own traffic fills it or someone else's.
 - If the clocks don't drift, a pause in the traffic gives the same fit whether it lasts a minute or a year.
 - On 200 made-up links, drift moves neither the delay nor the jitter by more than about a quarter of the jitter. Noise, steps, partial ramps and a known bottleneck that fills slowly aren't taken for drift.
 - Holds aren't counted again as jitter. Of 200 made-up links that hold back 5% to 40% of their packets, 5 show holds and still get a jitter that's off by over half, since the hold or the rate is missed.
 - Stalls are found at the bottleneck or behind it, and their delay isn't counted again. With stalls added to 200 made-up links, the period is right to within 30% and the length to within 15%, and no overflow is called random or an outage. Without them, none is given any. Steps, pauses, losses, holds and heavy jitter aren't taken for stalls.
 - Stalls change no other condition's luck.
 - Jitter, drifting or coarse clocks and a receiver that polls aren't taken for a bottleneck.
-- Each packet costs constant work. A test keeps loops out of src/link.stet and src/schedule.stet. test/work.sh counts instructions with 8 times the traffic, a very deep queue, and very long pauses, bursts and holds, and allows a packet 10% more in `run`, and 30% more in `fit` and `compare`. It's skipped without valgrind. test/run.sh runs a million packets under a time limit, and test/stalls.sh does so with stalls. That also allows `run` 10% more for a packet that waits through billions of them.
+- Each packet costs constant work. A test keeps loops out of src/link.stet and src/schedule.stet. test/work.sh counts instructions with 8 times the traffic, a very deep queue, and very long pauses, bursts and holds, and allows a packet 10% more in `run`, and 30% more in `fit` and `compare`. It's skipped without valgrind. test/run.sh runs a million packets under a time limit, test/spells.sh does so with bad spells, and test/stalls.sh with stalls. That also allows `run` 10% more for a packet that waits through billions of them.
 - The statistics that `compare` prints, the text of a trace, and refusing one that's cut short or has 0 for a lost packet.
 
 ## What's checked at run time

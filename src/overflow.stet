@@ -238,7 +238,7 @@ fn has_bad_spell(records: [Record], sightings: [Sighting]) -> Bool {
 }
 
 // A few overflows make no wall beside a spell's many losses. So this reading's wall still counts
-// where the delay stays up above any replayed delivery, if more is lost there than below the wall.
+// where the delay stays up above any replayed delivery, unless more is lost below the wall.
 fn Reading.where_delay_stays_up(
   self,
   records: [Record],
