@@ -68,7 +68,7 @@ To show the rate and the queue, a trace needs bursts that fill the link, like th
 In a *bad spell*, jitter and random loss rise together, as they often do on wifi. Its losses count as random, and the imitation loses about as much as the trace. But the profile has no spells, so the imitation spreads those losses over the whole run, with one jitter throughout.
 
 Delay that jumps about from packet to packet, and keeps coming back near the base, is taken for jitter. Delay that stays up while packets are lost is taken for a full queue. A trace can't always tell the two apart:
-- A spell's delay stays up too if its base rises by about half its jitter or more, or if the jitter is over about 4 times the gap between packets, so that they hold each other up. Some or all of its losses are then put down to a queue, and `fit` says if it leaves them out. So are the losses beside a spike far above the rest of the jitter, or while someone else's traffic keeps the delay up, and now and then those of a spell with only a few bursts.
+- A spell's delay stays up too if its base rises by about half its jitter or more, or if the jitter is over about 4 times the gap between packets, so that they hold each other up. Some or all of its losses are then put down to a queue, and left out of the imitation. `fit` says so, unless real overflows give the queue a size. The same goes for the losses beside a spike far above the rest of the jitter, or while someone else's traffic keeps the delay up, and now and then those of a spell with only a few bursts.
 - A queue's delay can jump about like jitter if someone else fills it, and it holds under about 10 packets or twice the jitter, or is full for only a few of the trace's packets at a time. Its overflows may then be called random.
 
 A *stall* is a freeze after which the waiting packets catch up, as when wifi scans for networks. The imitation's stalls are regular, equal and at the bottleneck, whatever the trace's were. The seed chooses where they fall, or `--stall-at TIME` on `run` or `compare` begins one at that microsecond:
