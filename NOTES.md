@@ -1,11 +1,11 @@
 # Notes
 
 ## Open questions
-- What if someone else's traffic fills a queue of only a few packets, or one that holds less than about twice a spell's jitter? Its delay can then jump about and keep coming back near the base, just as in a bad spell, so rules 2 and 11 can't both be kept. We take that delay for jitter, and call those overflows random.
+None.
 
 ## Rules that must always hold
 1. The same profile, seed and traffic always give the same fate for every packet.
-2. A loss that a full queue explains is never called random or an outage, on whichever side of the bottleneck the bursts strike, even if a stall filled the queue, and in a bad spell too.
+2. A loss that a full queue explains is never called random or an outage, on whichever side of the bottleneck the bursts strike, even if a stall filled the queue, and in a bad spell too. Delay that passes for jitter explains none.
 3. Anything that the trace gives no evidence for is marked unknown, and what's unknown is never inflicted.
 4. A saved profile is at most a few hundred bytes, and reads back as it was saved.
 5. Each packet costs constant work, however long the traffic, its pauses or the queue, and however many stalls it waits through.
@@ -15,6 +15,9 @@
 9. Nothing leaves the bottleneck during a stall, and a stall loses no packet that the queue has room for.
 10. A profile never gives a queue a size that the trace's own deliveries plainly exceed, beyond noise.
 11. A spell of more jitter doesn't by itself turn random losses into a queue's.
+12. Without `--from` and `--until`, or with a stretch that takes in every packet, every answer is the whole trace's.
+13. A loss outside a stretch is never counted as one of its losses.
+14. In `compare`, choosing a stretch never changes a packet's fate in the imitation.
 
 ## Other rules
 - `fit` and `compare` refuse a trace that ends in an arrival time with no line break, if no earlier packet was as quick as that one. Other cuts that leave a valid line aren't noticed.
@@ -39,7 +42,7 @@
 - A loss is the queue's if it would have met a full one had the earlier random losses taken their room. Packets lost in an outage take none, so a burst that's long enough to pass for an outage keeps the overflows that it caused.
 - A loss that's within one packet and the trace's noise of a full queue is put down to the queue. No packet that close to a full queue counts for or against random loss, so a link that's overloaded throughout may have unknown random loss.
 - One loss that needed more room than any delivery is enough to suspect a full queue. So on a few in 100 links that never overflow, `compare` blames the queue for some of the other losses, or even most.
-- Delay that jumps about from packet to packet, and keeps coming back near the base, is jitter, and no sign of a full queue. Delay that stays up while packets are lost is a sign. Both are judged by the jitter of nearby packets.
+- Delay that jumps about from packet to packet, and keeps coming back near the base, is jitter, and no sign of a full queue. Delay that stays up while packets are lost is a sign. Both are judged by the jitter of nearby packets. That holds even if someone else's traffic in a very shallow queue made it jump, so those overflows are random.
 - Delay stays up if one packet's is about 6 times that jitter, 4 in a row have twice it, or 40 have over half of it. Packets within 8 ms count as one.
 - A trace has a bad spell if more is lost where the delay jumps more, and it's near the base beside at least a fifth of those runs of losses. Without one, all of the delay can be a sign of a queue.
 - In a trace with a bad spell, even a few losses are a queue's if the delay stays up beyond all of the trace's own queueing, unless calm times lose more than such times do.
@@ -59,3 +62,7 @@
 - If some of a stall's delay lasts, that part is a step, and isn't in its length. If over half lasts, it isn't a stall.
 - A loss in a stall is the queue's if more would have been waiting than any stall held, in bytes or in packets, or within one packet of that if some loss needed more. That holds with no known rate, and behind the bottleneck, though the queue's size is then left unknown.
 - A halt of 100 ms that delays only one or two packets isn't counted as a stall. But if at least 3 more are lost, and the losses end as it does, they're the queue's. If a trace has stalls, shorter halts can explain losses too.
+- A stretch is the packets sent at or after `--from`, and before `--until`. Its chances are counted among them, and its time watched runs from the first to the last. A field that it doesn't show is unknown.
+- An outage or a stall that a stretch begins or ends in isn't measured. What's left of it in the stretch isn't random loss or jitter either, however little that is.
+- A stretch may begin with a queue that earlier packets filled. That wait isn't its base delay, and those overflows aren't random.
+- With both options, `--from` has to be less than `--until`. With either, a stretch of no packets is refused, even in an empty trace. The whole file is checked first.
