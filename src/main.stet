@@ -7,6 +7,7 @@ import ./comparison
 import ./fit
 import ./link { Link }
 import ./profile { Profile }
+import ./stretch { Stretch }
 import ./trace { Record }
 import ./traffic
 
@@ -32,8 +33,10 @@ data TrafficOptions {
 }
 
 data FitOptions {
-  out: cli.File?,  // save the profile here, and don't print it
-}
+  out: cli.File?,        // save the profile here, and don't print it
+  from: trace.Micros?,   // use only the packets sent at or after this time, in microseconds
+  until: trace.Micros?,  // use only the packets sent before this time
+} where is_in_order(from, until), "--from must be less than --until"
 
 data LinkOptions {
   seed: Int = 1,            // chooses the link's luck
@@ -41,14 +44,25 @@ data LinkOptions {
 }
 
 Command is cli.Cli
-FitOptions is cli.Cli { out as "-o --out PROFILE" }
+
+FitOptions is cli.Cli {
+  out as "-o --out PROFILE", from as "--from TIME", until as "--until TIME"
+}
+
 LinkOptions is cli.Cli { stall_at as "--stall-at TIME" }
+
+fn is_in_order(from: trace.Micros?, until: trace.Micros?) -> Bool {
+  (from else return true) < (until else return true)
+}
 
 // What's wrong with the contents of a file.
 data BadInput { file: Text, problem: Text }
 
 // --stall-at was given with this profile, which has no stalls.
 data NoStalls { file: Text }
+
+// --from and --until leave none of this trace's packets.
+data EmptyStretch { file: Text }
 
 const byte_order_mark: [u8] = [0xEF, 0xBB, 0xBF]
 
@@ -87,13 +101,18 @@ fn each_line(file: cli.FileOrDash, handle: fn([u8]) fails trace.Problem | link.O
   }
 }
 
-fn load_trace(file: cli.FileOrDash) -> List<Record> {
+// Returns the whole trace, and fails if it has nothing in a stretch that was chosen.
+fn load_trace(file: cli.FileOrDash, chosen: Stretch) -> List<Record> {
   var parser = trace.Parser.new(), records = List<Record>()
   each_line(file, line => {
     record = parser.record(line) else return
     if trace.seems_cut_short(line, record, records) { fail trace.Problem.cut_short }
     records.push(record)
   })
+
+  if chosen != (Stretch {}) and chosen.of(records).is_empty() {
+    fail EmptyStretch { file: file.text() }
+  }
 
   records
 }
@@ -114,7 +133,7 @@ fn print_traffic(options: TrafficOptions) {
   }))
 }
 
-fn save_fit(file: cli.FileOrDash, out: Path?) {
+fn save_fit(file: cli.FileOrDash, out: Path?, chosen: Stretch) {
   // The fit's claims are about its own answer, so nothing may change that before it's encoded.
   claim before profile.encode(saved) { last fit.diagnose returned found and found.profile == saved }
 
@@ -127,7 +146,8 @@ fn save_fit(file: cli.FileOrDash, out: Path?) {
     fail BadInput { file: file.text(), problem: "the profile would overwrite this trace" }
   }
 
-  records = load_trace(file)
+  whole = load_trace(file, chosen)
+  records = chosen.of(whole)
   diagnosis = fit.diagnose(records)
   text = profile.encode(diagnosis.profile)
   io.save_or_print(out, print => print(text))
@@ -160,7 +180,7 @@ fn run(model: Profile, file: cli.FileOrDash, options: LinkOptions) {
 }
 
 fn compare(model: Profile, file: cli.FileOrDash, options: LinkOptions) {
-  records = load_trace(file)
+  records = load_trace(file, Stretch {})
   report = comparison.compare(records, model, options.seed, options.stall_at) catch overrun {
     fail BadInput { file: file.text(), problem: overrun.message }
   }
@@ -171,7 +191,9 @@ fn compare(model: Profile, file: cli.FileOrDash, options: LinkOptions) {
 fn perform(command: Command) {
   match command {
     :traffic(options) => print_traffic(options)
-    :fit(file, options) => save_fit(file, options.out?.path())
+    :fit(file, options) => {
+      save_fit(file, options.out?.path(), Stretch { from: options.from, until: options.until })
+    }
     :run(saved, packets, options) => run(load_profile(saved, options), packets, options)
     :compare(saved, file, options) => compare(load_profile(saved, options), file, options)
   }
@@ -187,6 +209,7 @@ fn main() -> u8 {
     return match e {
       BadInput(bad) => report(1, "{bad.file}: {bad.problem}")
       NoStalls(bad) => report(2, "--stall-at needs a profile with stalls, and {bad.file} has none")
+      EmptyStretch(bad) => report(2, "{bad.file} has no packets in that stretch")
       io.Error(error) => report(2, error.unquoted())
     }
   }

@@ -2,7 +2,7 @@
 import server/scenarios {
   CommandResult, read_file, read_file_bytes, run_command, start_command, write_file,
 }
-import ./samples { fates_of, game }
+import ./samples { fates_of, game, with_freezes }
 
 fn with_tool(scene: fn()) {
   scenarios.run(main, autostart: false, () => {
@@ -367,5 +367,100 @@ test "a stall that's as long as its period is refused by name" with scenarios {
       exit_code: 1,
       stderr: "badnet: link: stall_length_us must be less than stall_every_us\n",
     }
+  })
+}
+
+// Packets of 100 bytes that each take 20 ms, unless they're sent at one of these milliseconds.
+fn losing(count: Size, gap: Int, lost_at: [Int]) -> List<Record> {
+  List.filled_by(count, at => Record {
+    sent: at * gap,
+    size: 100,
+    arrived: if lost_at.has(at * gap / 1000) { none } else { at * gap + 20_000 },
+  })
+}
+
+fn with_bad_second() -> List<Record> {
+  losing(300, 10_000, [400, 1100, 1110, 1300, 1500, 1510, 1520, 1700, 2000, 2600])
+}
+
+const clean = Profile { delay: 20_000, jitter: 0, loss_start: 0, reorder: 0 }
+
+fn expect_fit(options: Str, records: [Record], expected: Profile, stderr: Str = "") {
+  expect run_command("fit - {options}", input: text_of(records).utf8_lossy())
+    == CommandResult { stdout: profile.encode(expected).utf8_lossy(), stderr }
+}
+
+test "a stretch's chances are counted among its packets" with scenarios {
+  with_tool(() => {
+    expected = Profile { ..clean, loss_start: 43_479, loss_end: 571_429 }
+    expect_fit("--from 1000000 --until 2000000", with_bad_second(), expected)
+  })
+}
+
+test "a stretch has its own delay" with scenarios {
+  with_tool(() => {
+    var records = losing(200, 20_000, [200, 600, 620])
+    for edit record in records[100..] { record.arrived = record.sent + 35_000 }
+    expect_fit("--from 2500000", records, Profile { ..clean, delay: 35_000 })
+  })
+}
+
+test "an outage that a stretch ends in isn't measured, and only its own losses are left out"
+    with scenarios {
+  with_tool(() => {
+    records = losing(200, 20_000, List.filled_by(50, at => 2000 + 20 * at))
+    expect_fit(
+      "--until 2600000",
+      records,
+      clean,
+      "badnet: the profile leaves out 30 of 30 losses\n",
+    )
+  })
+}
+
+test "a stretch is watched from its first packet to its last" with scenarios {
+  with_tool(() => {
+    freezes = [(500_000, 200_000), (3_000_000, 400_000), (5_000_000, 200_000)]
+    records = with_freezes(losing(300, 20_000, []), freezes)
+    expected = Profile { ..clean, stall_every: 2_000_000, stall_length: 400_000 }
+    expect_fit("--from 1990000 --until 4010000", records, expected)
+  })
+}
+
+test "a stretch that takes in every packet changes no answer" with scenarios {
+  with_tool(() => {
+    write_file("trace", text_of(with_bad_second()))
+    command = "fit trace"
+    options = each("--from 0", "--until 2990001", "--from 0 --until 10000000000000000")
+    expect run_command("{command} {options}") == run_command(command)
+  })
+}
+
+test "a stretch that's backwards, out of range or empty is refused, and nothing is saved"
+    with scenarios {
+  with_tool(() => {
+    (options, words) = each(
+      ("--from 10000 --until 10000", "--from must be less than --until"),
+      ("--until 10000 --from 10001", "--from must be less than --until"),
+      ("--from -1", "--from"),
+      ("--from 1.5", "--from"),
+      ("--until 10000000000000001", "--until"),
+      ("--from 10001 --until 20000", "no packets"),
+      ("--from 10000000000000000", "no packets"),
+      ("--until 0", "no packets"),
+    )
+    write_file("saved", "as it was")
+    input = each("0 100 20000\n10000 100 30000\n20000 100 40000\n", "")
+    result = run_command("{each("fit -", "fit - -o saved")} {options}", input: input)
+    expect result.exit_code == 2 and result.stdout == "" and result.stderr.contains(words)
+    expect read_file("saved") == "as it was"
+  })
+}
+
+test "a bad line outside the stretch is still refused" with scenarios {
+  with_tool(() => {
+    input = "0 100 20000\n10000 100 30000\n20000 100 40000\n30000 100 soon\n"
+    result = run_command("fit - {each("--until 20000", "--from 40000")}", input: input)
+    expect result.exit_code == 1 and result.stdout == "" and result.stderr.contains("line 4")
   })
 }
