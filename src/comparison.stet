@@ -5,15 +5,22 @@ import ./link { Link, Loss }
 import ./profile { Profile }
 import ./quantile { Percent, Ranking }
 import ./reordering
+import ./stretch { Stretch }
 import ./trace { Micros, Packet, Record, second }
 
 const unknown = "unknown"
 
-// Sends the trace's own packets through the profile's link, and returns a table of both.
-pub fn compare(records: [Record], model: Profile, seed: Int, stall_at: Micros? = none) -> Text
-    uses nothing {
-  original = measure(records)
-  imitated = measure(imitate(records, model, seed, stall_at))
+// Sends the trace's own packets through the profile's link, and returns a table of both. They
+// all go through, since those before the stretch use up luck and fill the queue.
+pub fn compare(
+  records: [Record],
+  model: Profile,
+  seed: Int,
+  stall_at: Micros? = none,
+  chosen: Stretch = Stretch {},
+) -> Text uses nothing {
+  original = measure(records, chosen)
+  imitated = measure(imitate(records, model, seed, stall_at), chosen)
 
   var rows: List<List<Text>> = [["", "trace", "imitation"]]
   for at, (label, value) in original { rows.push([label, value, imitated[at].1]) }
@@ -29,7 +36,8 @@ fn imitate(records: [Record], model: Profile, seed: Int, stall_at: Micros? = non
 }
 
 // Returns a label and a value for each statistic.
-fn measure(records: [Record]) -> List<(Text, Text)> {
+fn measure(whole: [Record], chosen: Stretch = Stretch {}) -> List<(Text, Text)> {
+  records = chosen.of(whole)
   fit.Diagnosis { causes, drift, stalls, .. } = fit.diagnose(records)
   runs = loss_runs(records)
   overtaken = reordering.count_overtaken(reordering.lateness(records))

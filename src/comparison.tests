@@ -95,3 +95,26 @@ test "stalls are counted in both columns, worked by hand" {
 
     """
 }
+
+// Returns the imitation's value in the row that has this label.
+fn imitated_value(report: Str, label: Str) -> Text {
+  row = report.lines().first_where(line => line.starts_with(label)) else panic("no such row")
+  words = row.words().list()
+  words.last_items(if words.last() == "ms" { 2 } else { 1 }).join(" ")
+}
+
+test "choosing a stretch changes no packet's fate in the imitation" {
+  link = Profile { ..profile.decode(cafe), stall_every: 1_700_000, stall_length: 300_000 }
+  (seed, stall_at) = each<(Int, Micros?)>((1, none), (2, 900_000))
+  packets = game(6, 1)
+  records = trace_of(Profile { delay: 5000 }, 1, packets)
+  imitated = trace_of(link, seed, packets, stall_at)
+  for from in 0..5_900_000 by 100_001 {
+    chosen = Stretch { from, until: from + 50_000 }
+    report = compare(records, link, seed, stall_at, chosen)
+    own = imitated.filter(record => from <= record.sent < from + 50_000)
+    expect imitated_value(report, "lost") == percent(trace.count_lost(own), own.size)
+    expect imitated_value(report, "least delay")
+      == milliseconds(own.filter_map(record => record.delay()).min())
+  }
+}

@@ -23,7 +23,7 @@ type Command =
   // print what the imitation link does to each packet
   | run(profile: cli.File, traffic: cli.FileOrDash, LinkOptions)
   // replay a trace's packets through the imitation link, and compare the statistics
-  | compare(profile: cli.File, trace: cli.FileOrDash, LinkOptions)
+  | compare(profile: cli.File, trace: cli.FileOrDash, CompareOptions)
 
 data TrafficOptions {
   seconds: traffic.Seconds = 60,         // how long it lasts
@@ -43,6 +43,13 @@ data LinkOptions {
   stall_at: trace.Micros?,  // begin one of the profile's stalls at this time, in microseconds
 }
 
+data CompareOptions {
+  seed: Int = 1,            // chooses the link's luck
+  stall_at: trace.Micros?,  // begin one of the profile's stalls at this time, in microseconds
+  from: trace.Micros?,      // measure only the packets sent at or after this time
+  until: trace.Micros?,     // measure only the packets sent before this time
+} where is_in_order(from, until), "--from must be less than --until"
+
 Command is cli.Cli
 
 FitOptions is cli.Cli {
@@ -50,6 +57,10 @@ FitOptions is cli.Cli {
 }
 
 LinkOptions is cli.Cli { stall_at as "--stall-at TIME" }
+
+CompareOptions is cli.Cli {
+  stall_at as "--stall-at TIME", from as "--from TIME", until as "--until TIME"
+}
 
 fn is_in_order(from: trace.Micros?, until: trace.Micros?) -> Bool {
   (from else return true) < (until else return true)
@@ -68,15 +79,13 @@ const byte_order_mark: [u8] = [0xEF, 0xBB, 0xBF]
 
 fn without_mark(text: [u8]) -> [u8] { text.strip_prefix(byte_order_mark) else text }
 
-fn load_profile(file: cli.File, options: LinkOptions) -> Profile {
+fn load_profile(file: cli.File, stall_at: trace.Micros?) -> Profile {
   text = io.read(file.path())
   model = profile.decode(without_mark(text)) catch e {
     fail BadInput { file: file.text(), problem: "{e}" }
   }
 
-  if options.stall_at is not none and not link.has_stalls(model) {
-    fail NoStalls { file: file.text() }
-  }
+  if stall_at is not none and not link.has_stalls(model) { fail NoStalls { file: file.text() } }
 
   model
 }
@@ -179,9 +188,12 @@ fn run(model: Profile, file: cli.FileOrDash, options: LinkOptions) {
   }))
 }
 
-fn compare(model: Profile, file: cli.FileOrDash, options: LinkOptions) {
-  records = load_trace(file, Stretch {})
-  report = comparison.compare(records, model, options.seed, options.stall_at) catch overrun {
+fn compare(model: Profile, file: cli.FileOrDash, options: CompareOptions) {
+  chosen = Stretch { from: options.from, until: options.until }
+  records = load_trace(file, chosen)
+  report = comparison.compare(
+    records, model, options.seed, options.stall_at, chosen,
+  ) catch overrun {
     fail BadInput { file: file.text(), problem: overrun.message }
   }
 
@@ -194,8 +206,8 @@ fn perform(command: Command) {
     :fit(file, options) => {
       save_fit(file, options.out?.path(), Stretch { from: options.from, until: options.until })
     }
-    :run(saved, packets, options) => run(load_profile(saved, options), packets, options)
-    :compare(saved, file, options) => compare(load_profile(saved, options), file, options)
+    :run(saved, packets, options) => run(load_profile(saved, options.stall_at), packets, options)
+    :compare(saved, file, options) => compare(load_profile(saved, options.stall_at), file, options)
   }
 }
 

@@ -430,7 +430,7 @@ test "a stretch is watched from its first packet to its last" with scenarios {
 test "a stretch that takes in every packet changes no answer" with scenarios {
   with_tool(() => {
     write_file("trace", text_of(with_bad_second()))
-    command = "fit trace"
+    command = each("fit trace", "compare slow trace")
     options = each("--from 0", "--until 2990001", "--from 0 --until 10000000000000000")
     expect run_command("{command} {options}") == run_command(command)
   })
@@ -451,7 +451,8 @@ test "a stretch that's backwards, out of range or empty is refused, and nothing 
     )
     write_file("saved", "as it was")
     input = each("0 100 20000\n10000 100 30000\n20000 100 40000\n", "")
-    result = run_command("{each("fit -", "fit - -o saved")} {options}", input: input)
+    command = each("fit -", "fit - -o saved", "compare slow -")
+    result = run_command("{command} {options}", input: input)
     expect result.exit_code == 2 and result.stdout == "" and result.stderr.contains(words)
     expect read_file("saved") == "as it was"
   })
@@ -460,7 +461,48 @@ test "a stretch that's backwards, out of range or empty is refused, and nothing 
 test "a bad line outside the stretch is still refused" with scenarios {
   with_tool(() => {
     input = "0 100 20000\n10000 100 30000\n20000 100 40000\n30000 100 soon\n"
-    result = run_command("fit - {each("--until 20000", "--from 40000")}", input: input)
+    command = each("fit -", "compare slow -")
+    result = run_command("{command} {each("--until 20000", "--from 40000")}", input: input)
     expect result.exit_code == 1 and result.stdout == "" and result.stderr.contains("line 4")
+  })
+}
+
+test "both of compare's columns cover just the stretch" with scenarios {
+  with_tool(() => {
+    model = Profile { ..clean, delay: 30_000, loss_start: 50_000, loss_end: 500_000 }
+    write_file("link", profile.encode(model))
+    write_file("trace", text_of(with_bad_second()))
+    expect run_command("compare link trace --seed 3 --from 1000000 --until 2000000")
+      == CommandResult {
+        stdout: """
+                                     trace    imitation
+          packets                      100          100
+          lost                       7.00%        9.00%
+            to a full queue          0.00%        0.00%
+            in outages               0.00%        0.00%
+            at random                7.00%        9.00%
+          runs of losses                 4            5
+          longest run                    3            3
+          reordered                  0.00%        0.00%
+          least delay              20.0 ms      30.0 ms
+          extra delay, median       0.0 ms       0.0 ms
+          extra delay, 95%          0.0 ms       0.0 ms
+          extra delay, most         0.0 ms       0.0 ms
+          stalls                         0            0
+          longest stall             0.0 ms       0.0 ms
+          throughput           75.2 kbit/s  73.5 kbit/s
+
+          """,
+      }
+  })
+}
+
+test "the help shows --from and --until for just the commands that take them" with scenarios {
+  with_tool(() => {
+    (command, takes_them) =
+      each(("fit", true), ("compare", true), ("run", false), ("traffic", false))
+    option = each("--from", "--until")
+    expect run_command("{command} --help").stdout.contains("{option} TIME") == takes_them
+    expect run_command("run slow - {option} 5", input: "0 100\n").exit_code == 2
   })
 }
