@@ -1,5 +1,6 @@
 // Measures a trace and its imitation in the same way, and sets them side by side.
 import unicode
+import ./context
 import ./fit
 import ./link { Link, Loss }
 import ./profile { Profile }
@@ -38,7 +39,7 @@ fn imitate(records: [Record], model: Profile, seed: Int, stall_at: Micros? = non
 // Returns a label and a value for each statistic.
 fn measure(whole: [Record], chosen: Stretch = Stretch {}) -> List<(Text, Text)> {
   records = chosen.of(whole)
-  fit.Diagnosis { causes, drift, stalls, .. } = fit.diagnose(records)
+  fit.Diagnosis { causes, drift, stalls, .. } = context.diagnose(whole, chosen)
   runs = loss_runs(records)
   overtaken = reordering.count_overtaken(reordering.lateness(records))
   delays = records.filter_map(record => drift.delay_of(record))

@@ -10,6 +10,7 @@ import ./overflow { queue_size }
 import ./profile { Profile, is_share }
 import ./reordering
 import ./stalls { Stalls }
+import ./stretch { Stretch }
 import ./trace { Micros, Record, all_arrived, count_arrived, count_lost, second }
 
 // A base delay that's negative or longer than this means that the two clocks were set differently.
@@ -17,12 +18,14 @@ const max_real_delay = 60 * second
 
 pub data Diagnosis {
   profile: Profile,
-  causes: List<Loss?>,  // Why each packet was lost. It's empty if nothing arrived.
-  drift: Drift,         // Between the two clocks. The profile leaves it out.
+  // Why each of the stretch's packets was lost. It's empty if nothing arrived.
+  causes: List<Loss?>,
+  drift: Drift,  // Between the two clocks. The profile leaves it out.
   stalls: Stalls,
 }
 
-pub fn diagnose(records: [Record]) -> Diagnosis uses nothing {
+// Describes the chosen stretch. The other records are its context, which context.stet picks out.
+pub fn diagnose(records: [Record], chosen: Stretch = Stretch {}) -> Diagnosis uses nothing {
   require records.is_sorted_by(record => record.sent)
 
   // Whatever the trace, its profile can be saved and loaded again, unchanged.
@@ -33,15 +36,19 @@ pub fn diagnose(records: [Record]) -> Diagnosis uses nothing {
   // Each loss has one cause. That's the queue whenever the packet was found to have met a full one,
   // as is any that needed more room than every delivered packet had.
   spec overtaking = reordering.lateness(records)
-  claim result.is_about(records)
+  spec offset = chosen.bounds(records).0
+  spec own = chosen.of(records)
+  claim result.is_about(own)
   claim result.causes.size
-    == if records.all(record => record.arrived is none) { 0 } else { records.size }
+    == if records.all(record => record.arrived is none) { 0 } else { own.size }
   claim if stalls.timing_of(records, overtaking) is some(timing) {
     is_full = overflow.find(records, timing, overtaking).is_full
     result.profile.rate == timing.rate and every at, loss in result.causes {
-      (loss is none) == (records[at].arrived is not none)
-        and (loss == :queue) == (records[at].arrived is none and is_full[at])
-        and if overflow.needed_more_than_any_delivery(records, timing, at) { loss == :queue }
+      (loss is none) == (own[at].arrived is not none)
+        and (loss == :queue) == (own[at].arrived is none and is_full[offset + at])
+        and if overflow.needed_more_than_any_delivery(records, timing, offset + at) {
+          loss == :queue
+        }
     }
   }
 
@@ -51,7 +58,7 @@ pub fn diagnose(records: [Record]) -> Diagnosis uses nothing {
     overflow.find(records, timing, overtaking).depth is some(depth)
       and queue_size(depth, timing.rate) == bytes
       and every at, loss in result.causes {
-        if timing.passages[at].queued > depth { loss != :random }
+        if timing.passages[offset + at].queued > depth { loss != :random }
       }
   }
 
@@ -69,7 +76,7 @@ pub fn diagnose(records: [Record]) -> Diagnosis uses nothing {
   // The chances of loss are counted from the random losses alone.
   claim if stalls.timing_of(records, overtaking) is some(timing) {
     is_full = overflow.find(records, timing, overtaking).is_full
-    counts_only_random_losses(result, is_full)
+    counts_only_random_losses(result, is_full[offset..offset + own.size])
   }
 
   // So a link whose losses are all explained is never given random ones.
@@ -93,10 +100,10 @@ pub fn diagnose(records: [Record]) -> Diagnosis uses nothing {
 
   // An outage is a long run of losses, and is measured only if the trace has both of its ends.
   claim every at, loss in result.causes {
-    if loss == :outage { outages.is_in_long_silence(records, at) }
+    if loss == :outage { outages.is_in_long_silence(records, offset + at) }
   }
 
-  claim if not outages.has_whole_outage(records) {
+  claim if not outages.has_whole_outage(records, chosen) {
     result.profile.outage_every is none and result.profile.outage_length is none
   }
 
@@ -114,20 +121,22 @@ pub fn diagnose(records: [Record]) -> Diagnosis uses nothing {
   }
 
   // Random loss is ruled out only after 20 tries, and bursts are never said to last forever.
-  claim if result.profile.loss_start == 0 { count_deliveries_in_a_row(records) >= 20 }
+  claim if result.profile.loss_start == 0 { count_deliveries_in_a_row(own) >= 20 }
   claim result.profile.loss_end != 0
 
+  (first, end) = chosen.bounds(records)
   lateness = reordering.lateness(records)
   timing = stalls.timing_of(records, lateness)
     else return Diagnosis { profile: Profile {}, causes: [], drift: Drift {}, stalls: Stalls {} }
   stalled = stalls.measure(records, timing.halts)
   holds = reordering.estimate(records, timing.passages, lateness)
   queue = overflow.find(records, timing, lateness)
-  downtime = outages.find(records, queue.is_full)
-  (causes, states) = explain(records, queue.is_full, downtime.is_down)
+  downtime = outages.find(records, queue.is_full, chosen)
+  is_full = queue.is_full[first..end]
+  (causes, states) = explain(records[first..end], is_full, downtime.is_down[first..end])
   steps = bursts.count_steps(states)
-  proof steps_are_pairs(causes, queue.is_full, states)
-  proof good_steps_are_deliveries(records, states)
+  proof steps_are_pairs(causes, is_full, states)
+  proof good_steps_are_deliveries(own, states)
 
   fitted = Profile {
     delay: real_delay(timing.floor),

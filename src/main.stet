@@ -4,6 +4,7 @@ import io
 import streams
 import system
 import ./comparison
+import ./context
 import ./fit
 import ./link { Link }
 import ./profile { Profile }
@@ -144,7 +145,9 @@ fn print_traffic(options: TrafficOptions) {
 
 fn save_fit(file: cli.FileOrDash, out: Path?, chosen: Stretch) {
   // The fit's claims are about its own answer, so nothing may change that before it's encoded.
-  claim before profile.encode(saved) { last fit.diagnose returned found and found.profile == saved }
+  claim before profile.encode(saved) {
+    last context.diagnose returned found and found.profile == saved
+  }
 
   // No loss is left out of a saved profile without a warning.
   claim after fit.Diagnosis.count_left_out returned count { count == 0 or report called }
@@ -157,7 +160,7 @@ fn save_fit(file: cli.FileOrDash, out: Path?, chosen: Stretch) {
 
   whole = load_trace(file, chosen)
   records = chosen.of(whole)
-  diagnosis = fit.diagnose(records)
+  diagnosis = context.diagnose(whole, chosen)
   text = profile.encode(diagnosis.profile)
   io.save_or_print(out, print => print(text))
 

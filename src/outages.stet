@@ -2,6 +2,7 @@
 // and has more packets than the trace's other bursts make believable.
 import ./pauses { shortest_pause }
 import ./profile { Period }
+import ./stretch { Stretch }
 import ./trace { Micros, Record, all_arrived, in_sending_order }
 
 const min_duration = 200_000
@@ -23,14 +24,15 @@ pub data Outages {
 // with one.
 data Run { first: Size, last: Size, packets: Size }
 
-pub fn find(records: [Record], is_full: [Bool]) -> Outages {
+// Only those within the chosen stretch are measured.
+pub fn find(records: [Record], is_full: [Bool], chosen: Stretch = Stretch {}) -> Outages {
   require is_full.size == records.size
   proved require in_sending_order(records)
   claim result.is_down.size == records.size
-  claim if all_arrived(records) { result.period is none and result.length is none }
+  claim if all_arrived(chosen.of(records)) { result.period is none and result.length is none }
   claim (result.period is none) == (result.length is none)
   claim if result.period is some(period) and result.length is some(length) { length <= period }
-  claim if result.period is not none { has_whole_outage(records) }
+  claim if result.period is not none { has_whole_outage(records, chosen) }
   claim every at in 0..records.size {
     if result.is_down[at] { is_in_long_silence(records, at) }
   }
@@ -38,10 +40,12 @@ pub fn find(records: [Record], is_full: [Bool]) -> Outages {
   runs = loss_runs(records, is_full)
   longest_burst = longest_believable_burst(records, runs)
   times = pauses.active_times(records, longest_watched_gap(records, runs, longest_burst))
-  first_delivery = records.find_where(record => record.arrived is not none) else records.size
-  last_delivery = records.find_last_where(record => record.arrived is not none) else 0
+  (first, end) = chosen.bounds(records)
+  own = records[first..end]
+  first_delivery = first + (own.find_where(record => record.arrived is not none) else own.size)
+  last_delivery = first + (own.find_last_where(record => record.arrived is not none) else 0)
   var is_down = List.filled(records.size, false)
-  var from = times.first() else 0, to = times.last() else 0
+  var from = times[first..end].first() else 0, to = times[first..end].last() else 0
   var count = 0, downtime = 0
   spec var resumed = 0  // The packet that followed the last whole outage.
   for done, run in runs {
@@ -55,17 +59,17 @@ pub fn find(records: [Record], is_full: [Bool]) -> Outages {
     }
 
     // Each run that's counted is a long silence with a delivery on either side.
-    invariant if count > 0 { has_whole_outage(records) }
+    invariant if count > 0 { has_whole_outage(records, chosen) }
     invariant if last_delivery < records.size { times[last_delivery] <= to }
 
     if not run.is_outage(records, longest_burst) { continue }
     is_down[run.first..=run.last].fill(true)
 
-    // One that the trace begins or ends in has no known length, so that time is left out.
+    // One that the stretch begins or ends in has no known length, so that time is left out.
     if run.first < first_delivery {
-      from = times[run.last]
+      from = max(from, times[run.last])
     } else if run.last > last_delivery {
-      to = times[run.first]
+      to = min(to, times[run.first])
     } else {
       prove is_in_long_silence(records, run.first)
       spec resumed = run.last + 1
@@ -92,12 +96,13 @@ pub spec fn is_in_long_silence(records: [Record], at: Int) -> Bool {
   }
 }
 
-// Whether a long silence came after one delivery, and before another.
-pub spec fn has_whole_outage(records: [Record]) -> Bool {
+// Whether a long silence came after one delivery, and before another, both in the stretch.
+pub spec fn has_whole_outage(records: [Record], chosen: Stretch) -> Bool {
+  (first, end) = chosen.bounds(records)
   any at in 0..records.size {
     is_in_long_silence(records, at)
-      and (any earlier in 0..at { records[earlier].arrived is not none })
-      and (any later in at..records.size { records[later].arrived is not none })
+      and (any earlier in first..at { records[earlier].arrived is not none })
+      and (any later in at..end { records[later].arrived is not none })
   }
 }
 

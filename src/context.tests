@@ -1,0 +1,46 @@
+import ./profile { Profile }
+import ./samples { at_50_hz }
+import ./trace { count_lost, second }
+
+const clean = Profile { delay: 20_000, jitter: 0, loss_start: 0, reorder: 0 }
+
+// Each outage takes one whole second.
+fn with_outages(records: [Record], seconds: [Int]) -> List<Record> {
+  records.map(record => Record {
+    ..record,
+    arrived: if seconds.has(record.sent / second) { none } else { record.arrived },
+  })
+}
+
+test "however little of an outage a stretch has, it isn't random loss, and isn't measured" {
+  records = with_outages(at_50_hz(10), [2, 7])
+  (early, late) = (each(0, 1, 4, 9, 50), each(0, 1, 4, 9, 50))
+  chosen = Stretch { from: 3 * second - early * 20_000, until: 7 * second + late * 20_000 }
+  found = diagnose(records, chosen)
+  expect found.profile == clean
+  expect found.causes.count(loss => loss == :outage) == early + late
+  expect found.count_left_out(chosen.of(records)) == early + late
+}
+
+test "a stretch's whole outages are measured over its own time, less those at its ends" {
+  records = with_outages(at_50_hz(20), [2, 7, 12, 15])
+  (from, until, period) = each(
+    (5_000_000, 10_000_001, 5_000_000),
+    (2_960_000, 10_000_001, 7_020_000),
+    (5_000_000, 12_040_001, 7_000_000),
+  )
+  expect diagnose(records, Stretch { from, until }).profile
+    == Profile { ..clean, outage_every: period, outage_length: second }
+}
+
+test "a burst that a stretch cuts counts only for its own packets" {
+  var records = at_50_hz(4)
+  for edit record in records[48..52] { record.arrived = none }
+  for edit record in records[148..153] { record.arrived = none }
+
+  // Of its 96 deliveries, one is followed by a loss. Of the 3 losses before its last, one isn't.
+  chosen = Stretch { from: second, until: 3 * second }
+  found = diagnose(records, chosen)
+  expect found.profile == Profile { ..clean, loss_start: 10_417, loss_end: 333_334 }
+  expect found.causes.count(loss => loss == :random) == 4 and count_lost(chosen.of(records)) == 4
+}
