@@ -20,6 +20,9 @@ pub data Timing {
   jitter: Micros?,
   passages: List<Passage>,  // One for each record.
   halts: List<Halt> = [],   // The stalls that the rest allows for.
+  // Whether it goes by the packets that they delayed at the bottleneck.
+  uses_delayed: Bool = false,
+  goes_by_gaps: Bool = false,  // Whether the rate and the jitter come from spacing.stet.
 }
 
 // Both are in microseconds.
@@ -117,6 +120,7 @@ fn estimate_from(
     timing = Timing {
       ..timing_at(records, lateness, is_frozen, baseline, spaced.rate, floor),
       jitter: spaced.jitter,
+      goes_by_gaps: true,
     }
 
     // The gaps only suggest a rate. The delays have to show it too.
@@ -240,13 +244,7 @@ fn timing_at(
 fn stands_out_from_noise(records: [Record], is_frozen: [Bool], timing: Timing) -> Bool {
   claim if result { count_arrived(records) >= min_witnesses }
 
-  noise = timing.jitter else return false
-  var quickest = F64.infinity()
-  for at, record in records {
-    if record.arrived is not none { quickest = min(quickest, timing.passages[at].queued) }
-  }
-
-  bar = quickest + 2.0 * F64(noise) + rounding_error(records, is_frozen, timing)
+  bar = noise_bar(records, is_frozen, timing) else return false
   per_byte = micros_per_byte(timing.rate)
   var witnesses = 0, busy_since = 0
   for at, record in records {
@@ -261,6 +259,40 @@ fn stands_out_from_noise(records: [Record], is_frozen: [Bool], timing: Timing) -
   }
 
   witnesses >= min_witnesses
+}
+
+// Whether enough of the packets from `first` to `end` show a rate that the whole of these do.
+pub fn is_witnessed(
+  records: [Record],
+  is_frozen: [Bool],
+  timing: Timing,
+  first: Size,
+  end: Size,
+) -> Bool {
+  require first <= end <= records.size
+  claim if result { count_arrived(records[first..end]) >= min_witnesses }
+
+  bar = noise_bar(records, is_frozen, timing) else return false
+  var witnesses = 0
+  for at, record in records[first..end] {
+    invariant witnesses <= count_arrived(records[first..end][..at])
+
+    if record.arrived is none or is_frozen[first + at] { continue }
+    if timing.passages[first + at].queued > bar { witnesses += 1 }
+  }
+
+  witnesses >= min_witnesses
+}
+
+// Returns the longest time at the bottleneck that jitter and rounding could explain.
+fn noise_bar(records: [Record], is_frozen: [Bool], timing: Timing) -> F64? {
+  noise = try timing.jitter
+  var quickest = F64.infinity()
+  for at, record in records {
+    if record.arrived is not none { quickest = min(quickest, timing.passages[at].queued) }
+  }
+
+  quickest + 2.0 * F64(noise) + rounding_error(records, is_frozen, timing)
 }
 
 pub fn micros_per_byte(rate: Rate?) -> F64 { F64(microbits_per_byte) / F64(rate else return 0.0) }

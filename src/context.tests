@@ -1,5 +1,5 @@
 import ./profile { Profile }
-import ./samples { at_50_hz }
+import ./samples { at_50_hz, with_freezes }
 import ./trace { count_lost, second }
 
 const clean = Profile { delay: 20_000, jitter: 0, loss_start: 0, reorder: 0 }
@@ -43,4 +43,25 @@ test "a burst that a stretch cuts counts only for its own packets" {
   found = diagnose(records, chosen)
   expect found.profile == Profile { ..clean, loss_start: 10_417, loss_end: 333_334 }
   expect found.causes.count(loss => loss == :random) == 4 and count_lost(chosen.of(records)) == 4
+}
+
+test "however little of a stall a stretch has, it isn't jitter, and isn't measured" {
+  records = with_freezes(at_50_hz(6), [(2_000_000, 400_000), (3_000_000, 400_000)])
+  (early, late) = (each(0, 1, 4, 9, 20), each(0, 1, 2, 9, 20))
+  chosen = Stretch { from: 2_400_000 - early * 20_000, until: 3_000_000 + late * 20_000 }
+  found = diagnose(records, chosen)
+  expect found.profile == clean and found.stalls.count == 0
+}
+
+test "a stretch that's all in one stall shows no delay or jitter" {
+  records = with_freezes(at_50_hz(6), [(2_000_000, 400_000)])
+  expect diagnose(records, Stretch { from: 2_100_000, until: 2_300_000 }).profile == Profile {}
+}
+
+test "a stretch's whole stalls are measured, though it begins and ends in others" {
+  freezes = [(1_000_000, 500_000), (2_000_000, 200_000), (3_000_000, 500_000)]
+  found =
+    diagnose(with_freezes(at_50_hz(6), freezes), Stretch { from: 1_200_000, until: 3_200_001 })
+  expect found.profile == Profile { ..clean, stall_every: 2 * second, stall_length: 200_000 }
+  expect found.stalls.count == 1 and found.stalls.longest == 200_000
 }

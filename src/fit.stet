@@ -7,6 +7,7 @@ import ./drift { Drift }
 import ./link { Loss }
 import ./outages
 import ./overflow { queue_size }
+import ./own_timing
 import ./profile { Profile, is_share }
 import ./reordering
 import ./stalls { Stalls }
@@ -43,13 +44,14 @@ pub fn diagnose(records: [Record], chosen: Stretch = Stretch {}) -> Diagnosis us
     == if records.all(record => record.arrived is none) { 0 } else { own.size }
   claim if stalls.timing_of(records, overtaking) is some(timing) {
     is_full = overflow.find(records, timing, overtaking).is_full
-    result.profile.rate == timing.rate and every at, loss in result.causes {
-      (loss is none) == (own[at].arrived is not none)
-        and (loss == :queue) == (own[at].arrived is none and is_full[offset + at])
-        and if overflow.needed_more_than_any_delivery(records, timing, offset + at) {
-          loss == :queue
-        }
-    }
+    (own.size < records.size or result.profile.rate == timing.rate)
+      and every at, loss in result.causes {
+        (loss is none) == (own[at].arrived is not none)
+          and (loss == :queue) == (own[at].arrived is none and is_full[offset + at])
+          and if overflow.needed_more_than_any_delivery(records, timing, offset + at) {
+            loss == :queue
+          }
+      }
   }
 
   // A loss that's too much for the queue that's saved is never counted as random too.
@@ -85,8 +87,8 @@ pub fn diagnose(records: [Record], chosen: Stretch = Stretch {}) -> Diagnosis us
   }
 
   // What the trace gives no evidence for is unknown.
-  claim if records.all(record => record.arrived is none) { result.profile == Profile {} }
-  claim if all_arrived(records) {
+  claim if own.all(record => record.arrived is none) { result.profile == Profile {} }
+  claim if all_arrived(own) {
     result.profile.queue is none
       and result.profile.loss_end is none
       and result.profile.outage_every is none
@@ -94,8 +96,8 @@ pub fn diagnose(records: [Record], chosen: Stretch = Stretch {}) -> Diagnosis us
   }
 
   claim if result.profile.rate is none { result.profile.queue is none }
-  claim if count_arrived(records) < 4 { result.profile.rate is none }
-  claim if count_arrived(records) < 2 { result.profile.jitter is none }
+  claim if count_arrived(own) < 4 { result.profile.rate is none }
+  claim if count_arrived(own) < 2 { result.profile.jitter is none }
   claim if result.profile.delay is some(delay) { delay <= 60 * second }
 
   // An outage is a long run of losses, and is measured only if the trace has both of its ends.
@@ -113,11 +115,11 @@ pub fn diagnose(records: [Record], chosen: Stretch = Stretch {}) -> Diagnosis us
   }
 
   // Reordering is inflicted only if it was seen, and ruled out only after 20 tries.
-  claim if reordering.any_overtaken(records) {
+  claim if reordering.any_overtaken(records, offset, offset + own.size) {
     result.profile.reorder is some(ppm) and ppm > 0
   } else {
     result.profile.reorder_delay is none
-      and is_share(result.profile.reorder, 0, reordering.count_close_arrivals(records))
+      and is_share(result.profile.reorder, 0, reordering.count_close_arrivals(own))
   }
 
   // Random loss is ruled out only after 20 tries, and bursts are never said to last forever.
@@ -128,8 +130,10 @@ pub fn diagnose(records: [Record], chosen: Stretch = Stretch {}) -> Diagnosis us
   lateness = reordering.lateness(records)
   timing = stalls.timing_of(records, lateness)
     else return Diagnosis { profile: Profile {}, causes: [], drift: Drift {}, stalls: Stalls {} }
-  stalled = stalls.measure(records, timing.halts)
-  holds = reordering.estimate(records, timing.passages, lateness)
+  shown = own_timing.measure(records, lateness, timing, chosen)
+  stalled = stalls.measure(records, timing.halts, chosen)
+  holds =
+    reordering.estimate(records[first..end], timing.passages[first..end], lateness[first..end])
   queue = overflow.find(records, timing, lateness)
   downtime = outages.find(records, queue.is_full, chosen)
   is_full = queue.is_full[first..end]
@@ -139,10 +143,10 @@ pub fn diagnose(records: [Record], chosen: Stretch = Stretch {}) -> Diagnosis us
   proof good_steps_are_deliveries(own, states)
 
   fitted = Profile {
-    delay: real_delay(timing.floor),
-    jitter: timing.jitter,
-    rate: timing.rate,
-    queue: queue_size(queue.depth, timing.rate),
+    delay: if shown.floor is some(floor) { real_delay(floor) } else { none },
+    jitter: shown.jitter,
+    rate: shown.rate,
+    queue: if causes.has(:queue) { queue_size(queue.depth, shown.rate) } else { none },
     outage_every: downtime.period,
     outage_length: downtime.length,
     loss_start: steps.start_chance(),

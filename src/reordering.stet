@@ -40,8 +40,9 @@ spec fn was_overtaken(records: [Record], at: Int) -> Bool {
   any later in at + 1..records.size { records[later].arrived is some(other) and other < time }
 }
 
-pub spec fn any_overtaken(records: [Record]) -> Bool {
-  any at in 0..records.size { was_overtaken(records, at) }
+// Whether any of the packets from `first` to `end` was, even by one beyond them.
+pub spec fn any_overtaken(records: [Record], first: Int, end: Int) -> Bool {
+  any at in 0..records.size { first <= at < end and was_overtaken(records, at) }
 }
 
 // Counts the packets that arrived less than 50 ms after one that was sent before them.
@@ -59,8 +60,11 @@ spec fn follows_within(records: [Record], at: Int, gap: Int) -> Bool {
 
 pub fn estimate(records: [Record], passages: [Passage], lateness: [Micros]) -> Reordering {
   require passages.size == records.size, lateness.size == records.size
-  proved require every at in 0..records.size { (lateness[at] > 0) == was_overtaken(records, at) }
-  claim if any_overtaken(records) {
+  proved require every at in 0..records.size {
+    if was_overtaken(records, at) { lateness[at] > 0 }
+  }
+
+  claim if lateness.any(late => late > 0) {
     result.chance is some(ppm) and ppm > 0
   } else {
     result.delay is none and is_share(result.chance, 0, count_close_arrivals(records))
@@ -106,7 +110,7 @@ pub fn count_overtaken(lateness: [Micros]) -> Size { lateness.count(late => late
 // The others may have been held without anyone seeing.
 fn count_exposed(records: [Record], lateness: [Micros], hold: Int) -> Size {
   require lateness.size == records.size
-  spec is_in_order = not any_overtaken(records) and lateness.all(late => late == 0)
+  spec is_in_order = not any_overtaken(records, 0, records.size) and lateness.all(late => late == 0)
   claim if is_in_order {
     result == range_list(0, records.size).count(at => follows_within(records, at, hold))
   }

@@ -5,6 +5,7 @@ import ./halts { Halt, Search, Stopwatch }
 import ./link { microbits_per_byte }
 import ./pauses { shortest_pause }
 import ./profile { Period, Rate }
+import ./stretch { Stretch }
 import ./trace { Micros, Record, count_lost }
 
 const max_rounds = 4
@@ -21,16 +22,27 @@ pub data Stalls {
   length: Micros? = none,
 }
 
-pub fn measure(records: [Record], found: [Halt]) -> Stalls {
+// Measures those that begin and end within the chosen stretch.
+pub fn measure(records: [Record], found: [Halt], chosen: Stretch) -> Stalls {
   claim (result.period is none) == (result.length is none)
   claim if result.period is some(period) and result.length is some(length) { length < period }
   claim if result.count == 0 { result.period is none }
 
-  lengths = found.filter(halt => halt.is_measured).map(halt => halt.length)
+  (first, end) = chosen.bounds(records)
+  own = records[first..end]
+  first_delivery =
+    first + (own.find_where(record => record.arrived is not none) else return Stalls {})
+  lengths = found
+    .filter(
+      halt => halt.is_measured
+        and first_delivery < halt.first < end
+        and halt.start + halt.length <= records[end - 1].sent
+    )
+    .map(halt => halt.length)
   longest = lengths.max() else return Stalls {}
 
   // A gap between packets is a pause if even the longest stall could have come and gone in it.
-  watched = pauses.active_times(records, max(shortest_pause, longest)).last() else never
+  watched = pauses.active_times(own, max(shortest_pause, longest)).last() else never
   (period, length) = (watched / lengths.size, lengths.sum() / lengths.size)
   stalls = Stalls { count: lengths.size, longest }
   if length < period { Stalls { ..stalls, period, length } } else { stalls }
@@ -174,7 +186,7 @@ fn Attempt.of(
 
   drift = Drift { ..timing.drift, start: (try records.first()).sent }
   noise = halts.noise_in(records, lateness, is_frozen, timing)
-  Attempt { timing: Timing { ..timing, drift, halts: found }, noise, misfit }
+  Attempt { timing: Timing { ..timing, drift, halts: found, uses_delayed }, noise, misfit }
 }
 
 // A made-up bottleneck that's never idle can explain a step, but the delays then wander off from
@@ -190,7 +202,7 @@ fn Attempt.is_far_better_than(self, other: Attempt?) -> Bool {
 }
 
 // A stall's first packet is always frozen, since its arrival went to measure the stall.
-fn frozen_by(found: [Halt], packets: Size, uses_delayed: Bool) -> List<Bool> {
+pub fn frozen_by(found: [Halt], packets: Size, uses_delayed: Bool) -> List<Bool> {
   var is_frozen = List.filled(packets, false)
   for halt in found {
     last = if uses_delayed and halt.is_at_bottleneck { halt.first } else { halt.last }

@@ -1,0 +1,61 @@
+// What a stretch's own packets show of the timing that was fitted to them and their context.
+import ./bottleneck { Passage, Timing, rounded }
+import ./jitter
+import ./profile { Rate }
+import ./reordering
+import ./spacing
+import ./stalls
+import ./stretch { Stretch }
+import ./trace { Micros, Record, count_arrived }
+
+pub data OwnTiming {
+  floor: Int? = none,  // As in a Timing. It's none if stalls delayed every delivery.
+  jitter: Micros? = none,
+  rate: Rate? = none,
+}
+
+pub fn measure(
+  records: [Record],
+  lateness: [Micros],
+  timing: Timing,
+  chosen: Stretch,
+) -> OwnTiming {
+  require lateness.size == records.size, timing.passages.size == records.size
+
+  (first, end) = chosen.bounds(records)
+  if end - first == records.size {
+    return OwnTiming { floor: timing.floor, jitter: timing.jitter, rate: timing.rate }
+  }
+
+  (own, own_lateness) = (records[first..end], lateness[first..end])
+  all_frozen = stalls.frozen_by(timing.halts, records.size, timing.uses_delayed)
+  is_frozen = all_frozen[first..end]
+  var passages = copy timing.passages[first..end]
+  least = least_excess(own, passages, is_frozen) else return OwnTiming {}
+  for edit passage in passages { passage.excess = max(passage.excess - least, 0.0) }
+
+  var spread = jitter.estimate(own, passages, own_lateness, is_frozen)
+  if timing.goes_by_gaps {
+    hold = reordering.usual_hold(own, passages, own_lateness)
+    if spacing.estimate(own, own_lateness, is_frozen, hold) is some(spaced) {
+      spread = spaced.jitter
+    }
+  }
+
+  shows_rate = bottleneck.is_witnessed(records, all_frozen, timing, first, end)
+  OwnTiming {
+    floor: timing.floor + rounded(least),
+    jitter: spread,
+    rate: if shows_rate { timing.rate } else { none },
+  }
+}
+
+fn least_excess(records: [Record], passages: [Passage], is_frozen: [Bool]) -> F64? {
+  var least: F64? = none
+  for at, record in records {
+    if record.arrived is none or is_frozen[at] { continue }
+    least = min(least else F64.infinity(), passages[at].excess)
+  }
+
+  least
+}
