@@ -1,22 +1,85 @@
 // Fits a stretch with the packets around it, its *context*.
 //
-// A stretch can begin or end partway through an outage or a stall. Cut out by itself, it would
-// show what's left of those as random loss or jitter.
-import ./fit { Diagnosis }
+// A stretch can begin or end partway through an outage, a stall or a queue that earlier packets
+// filled. Cut out by itself, it would show those as random loss, jitter or a longer delay. But the
+// link may be a different one outside the stretch, so the context is no wider than it has to be.
+import ./bottleneck { Timing, micros_per_byte }
+import ./fit { Diagnosis, Hints }
 import ./halts { Halt }
+import ./own_timing
+import ./pauses
 import ./reordering
 import ./stalls
 import ./stretch { Stretch }
-import ./trace { Record }
+import ./trace { Record, count_lost }
+
+// With fewer, a stretch suits a timing of its own so well that it can't speak against another.
+const min_deliveries = 20
+
+const min_busy_share = 0.95
 
 pub fn diagnose(records: [Record], chosen: Stretch) -> Diagnosis uses nothing {
   (first, end) = chosen.bounds(records)
   if end - first == records.size { return fit.diagnose(records, chosen) }
 
-  whole = stalls.timing_of(records, reordering.lateness(records))
-    else return fit.diagnose(records, chosen)
-  start = lead_in(records, first, whole.halts)
-  fit.diagnose(records[start..lead_out(records, end, whole.halts)], chosen)
+  // With no delivery of its own, only the rest of the trace can say why its packets were lost.
+  lost = count_lost(records[first..end])
+  if lost == end - first { return fit.diagnose(records, chosen) }
+
+  whole = stalls.timing_of(records, reordering.lateness(records)) else never
+  finish = lead_out(records, end, whole.halts)
+  var best = Candidate.new(records[..finish], lead_in(records, first, whole.halts), chosen)
+
+  // The stretch's own base delay may include a queue that never emptied, so the trace's is tried
+  // too.
+  var hides_base = false
+  for idle in [last_idle(records, best.start, best.timing), last_idle(records, best.start, whole)] {
+    if idle >= best.start { continue }
+    wider = Candidate.new(records[..finish], lead_in(records, idle, whole.halts), chosen)
+    if not wider.is_busy_at(best.start) { continue }
+    if end - first - lost < min_deliveries or wider.misfit <= 2.0 * best.misfit + 1.0 {
+      (best, hides_base) = (wider, false)
+    } else {
+      // That queue was built at another rate, so it can't be replayed.
+      hides_base = best.is_never_idle()
+    }
+  }
+
+  fit.diagnose(best.records, chosen, Hints { hides_base })
+}
+
+// A context that begins at `start`, and how well its timing suits the stretch.
+data Candidate { start: Size, records: [Record], timing: Timing, misfit: F64 }
+
+fn Candidate.new(records: [Record], start: Size, chosen: Stretch) -> Candidate {
+  part = records[start..]
+  lateness = reordering.lateness(part)
+  timing = stalls.timing_of(part, lateness) else panic("the stretch has a delivery")
+  misfit = own_timing.measure(part, lateness, timing, chosen).misfit
+  Candidate { start, records: part, timing, misfit }
+}
+
+// Whether this packet of the whole trace had to wait.
+fn Candidate.is_busy_at(self, at: Size) -> Bool {
+  service = F64(@records[at - @start].size) * micros_per_byte(@timing.rate)
+  @timing.passages[at - @start].queued > service
+}
+
+fn Candidate.is_never_idle(self) -> Bool {
+  bytes = @records.sum(record => if record.arrived is none { 0 } else { record.size })
+  F64(bytes) * micros_per_byte(@timing.rate) > min_busy_share * F64(pauses.active_span(@records))
+}
+
+// Returns the last packet up to `start` that can't have waited for another, by this base delay.
+fn last_idle(records: [Record], start: Size, timing: Timing) -> Size {
+  var idle = start
+  for at, record in reverse records[..start] {
+    delay = timing.drift.delay_of(record) else continue
+    if record.sent + delay - timing.floor <= records[idle].sent { break }
+    idle = at
+  }
+
+  idle
 }
 
 // Returns where the context begins, so that it cuts no stall and no run of losses. A stall shows

@@ -1,5 +1,7 @@
 import ./profile { Profile }
-import ./samples { at_50_hz, with_freezes }
+import ./samples {
+  at_50_hz, evenly, fates_of, game, is_near, of_all_sizes, records_of, trace_of, with_freezes,
+}
 import ./trace { count_lost, second }
 
 const clean = Profile { delay: 20_000, jitter: 0, loss_start: 0, reorder: 0 }
@@ -64,4 +66,71 @@ test "a stretch's whole stalls are measured, though it begins and ends in others
     diagnose(with_freezes(at_50_hz(6), freezes), Stretch { from: 1_200_000, until: 3_200_001 })
   expect found.profile == Profile { ..clean, stall_every: 2 * second, stall_length: 200_000 }
   expect found.stalls.count == 1 and found.stalls.longest == 200_000
+}
+
+const narrow = Profile { delay: 20_000, jitter: 1000, rate: 2_000_000, queue: 30_000 }
+
+// Takes what's sent from `from` to `until` from another trace of the same packets.
+fn spliced(usual: [Record], other: [Record], from: Int, until: Int) -> List<Record> {
+  List.filled_by(usual.size, at => if from <= usual[at].sent < until {
+    other[at]
+  } else {
+    usual[at]
+  })
+}
+
+fn expect_like_narrow(found: Diagnosis) {
+  Profile { delay, jitter, rate, queue, loss_start, .. } = found.profile
+  expect is_near(delay, 20_000, 2) and is_near(jitter, 1000, 25)
+  expect is_near(rate, 2_000_000, 1) and is_near(queue, 30_000, 5)
+  expect found.causes.has(:queue) and not found.causes.has(:random) and (loss_start else 0) == 0
+}
+
+test "a stretch that begins in a download finds the queue that's already there" {
+  packets = game(20, 1)
+  fates = fates_of(narrow, 1, packets)
+  overflow = packets[fates.find(:lost(:queue)) else never].sent
+  from = overflow - each(0, 100, 1000, 2400)
+  expect_like_narrow(diagnose(records_of(packets, fates), Stretch { from, until: from + second }))
+}
+
+test "so does one in a flood that keeps the queue full" {
+  records = trace_of(narrow, 1, evenly(10_000, each(2400, 4000), 1200))
+  expect_like_narrow(diagnose(records, Stretch { from: 10 * second, until: 11 * second }))
+}
+
+test "so does one in which the link is slower than in the rest of the trace" {
+  fast = Profile { delay: each(20_000, 5000), jitter: 300, rate: 20_000_000, queue: 90_000 }
+  packets = if each(true, false) { game(60, 1) } else { evenly(15_000, 4000, 1200) }
+  slow = trace_of(narrow, 1, packets.filter(packet => 20 * second <= packet.sent < 30 * second))
+  usual = trace_of(fast, 1, packets)
+  records = usual.filter(record => record.sent < 20 * second)
+    + slow
+    + usual.filter(record => record.sent >= 30 * second)
+  from = (slow.first_where(record => record.arrived is none) else never).sent
+  expect_like_narrow(diagnose(records, Stretch { from, until: 29 * second }))
+}
+
+test "a rate and a queue that show only outside the stretch are unknown" {
+  records = trace_of(narrow, 1, game(20, 1))
+  fitted = diagnose(records, Stretch { from: 4 * second, until: 5 * second }).profile
+  expect fitted.rate is none and fitted.queue is none and fitted.loss_start == 0
+}
+
+test "a queue that overflowed only before the stretch has no size in it" {
+  records = trace_of(narrow, 1, game(20, 1))
+  first = records.find_where(record => record.arrived is none) else never
+  from = records[first].sent + 40_000
+  fitted = diagnose(records, Stretch { from, until: from + second }).profile
+  expect is_near(fitted.rate, 2_000_000, 1) and is_near(fitted.delay, 20_000, 2)
+  expect fitted.queue is none and fitted.loss_end is none
+}
+
+test "a queue that has stood since the rate was another hides the delay and its own size" {
+  packets = of_all_sizes(20_000, 2000, 1)
+  slower = trace_of(Profile { ..narrow, rate: 1_000_000 }, 1, packets)
+  records = spliced(trace_of(narrow, 1, packets), slower, 30 * second, 40 * second)
+  found = diagnose(records, Stretch { from: 32 * second, until: 38 * second })
+  expect found.profile.delay is none and found.profile.queue is none
+  expect is_near(found.profile.rate, 1_000_000, 2) and not found.causes.has(:random)
 }

@@ -25,8 +25,17 @@ pub data Diagnosis {
   stalls: Stalls,
 }
 
+// What the rest of a trace says about a stretch.
+pub data Hints {
+  hides_base: Bool = false,  // Whether it has a queue of unknown length throughout.
+}
+
 // Describes the chosen stretch. The other records are its context, which context.stet picks out.
-pub fn diagnose(records: [Record], chosen: Stretch = Stretch {}) -> Diagnosis uses nothing {
+pub fn diagnose(
+  records: [Record],
+  chosen: Stretch = Stretch {},
+  hints: Hints = Hints {},
+) -> Diagnosis uses nothing {
   require records.is_sorted_by(record => record.sent)
 
   // Whatever the trace, its profile can be saved and loaded again, unchanged.
@@ -130,7 +139,12 @@ pub fn diagnose(records: [Record], chosen: Stretch = Stretch {}) -> Diagnosis us
   lateness = reordering.lateness(records)
   timing = stalls.timing_of(records, lateness)
     else return Diagnosis { profile: Profile {}, causes: [], drift: Drift {}, stalls: Stalls {} }
-  shown = own_timing.measure(records, lateness, timing, chosen)
+  shown = if end - first == records.size {
+    own_timing.OwnTiming { floor: timing.floor, jitter: timing.jitter, rate: timing.rate }
+  } else {
+    own_timing.measure(records, lateness, timing, chosen)
+  }
+
   stalled = stalls.measure(records, timing.halts, chosen)
   holds =
     reordering.estimate(records[first..end], timing.passages[first..end], lateness[first..end])
@@ -143,10 +157,18 @@ pub fn diagnose(records: [Record], chosen: Stretch = Stretch {}) -> Diagnosis us
   proof good_steps_are_deliveries(own, states)
 
   fitted = Profile {
-    delay: if shown.floor is some(floor) { real_delay(floor) } else { none },
+    delay: if not hints.hides_base and shown.floor is some(floor) {
+      real_delay(floor)
+    } else {
+      none
+    },
     jitter: shown.jitter,
     rate: shown.rate,
-    queue: if causes.has(:queue) { queue_size(queue.depth, shown.rate) } else { none },
+    queue: if not hints.hides_base and causes.has(:queue) {
+      queue_size(queue.depth, shown.rate)
+    } else {
+      none
+    },
     outage_every: downtime.period,
     outage_length: downtime.length,
     loss_start: steps.start_chance(),

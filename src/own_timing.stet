@@ -12,6 +12,7 @@ pub data OwnTiming {
   floor: Int? = none,  // As in a Timing. It's none if stalls delayed every delivery.
   jitter: Micros? = none,
   rate: Rate? = none,
+  misfit: F64 = 0.0,  // The mean delay that it leaves unexplained.
 }
 
 pub fn measure(
@@ -23,10 +24,6 @@ pub fn measure(
   require lateness.size == records.size, timing.passages.size == records.size
 
   (first, end) = chosen.bounds(records)
-  if end - first == records.size {
-    return OwnTiming { floor: timing.floor, jitter: timing.jitter, rate: timing.rate }
-  }
-
   (own, own_lateness) = (records[first..end], lateness[first..end])
   all_frozen = stalls.frozen_by(timing.halts, records.size, timing.uses_delayed)
   is_frozen = all_frozen[first..end]
@@ -47,6 +44,7 @@ pub fn measure(
     floor: timing.floor + rounded(least),
     jitter: spread,
     rate: if shows_rate { timing.rate } else { none },
+    misfit: passages.sum(passage => passage.excess) / F64(own.size),
   }
 }
 
