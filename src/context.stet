@@ -4,19 +4,22 @@
 // filled. Cut out by itself, it would show those as random loss, jitter or a longer delay. But the
 // link may be a different one outside the stretch, so the context is no wider than it has to be.
 import ./bottleneck { Timing, micros_per_byte }
+import ./drift { Drift }
 import ./fit { Diagnosis, Hints }
 import ./halts { Halt }
+import ./overflow
 import ./own_timing
 import ./pauses
 import ./reordering
 import ./stalls
 import ./stretch { Stretch }
-import ./trace { Record, count_lost }
+import ./trace { Micros, Record, count_lost }
 
 // With fewer, a stretch suits a timing of its own so well that it can't speak against another.
 const min_deliveries = 20
 
 const min_busy_share = 0.95
+const min_climb = 3  // Jitter can hide part of a step, but can't make it look like this many.
 
 pub fn diagnose(records: [Record], chosen: Stretch) -> Diagnosis uses nothing {
   (first, end) = chosen.bounds(records)
@@ -26,14 +29,16 @@ pub fn diagnose(records: [Record], chosen: Stretch) -> Diagnosis uses nothing {
   lost = count_lost(records[first..end])
   if lost == end - first { return fit.diagnose(records, chosen) }
 
-  whole = stalls.timing_of(records, reordering.lateness(records)) else never
+  lateness = reordering.lateness(records)
+  whole = stalls.timing_of(records, lateness) else never
   finish = lead_out(records, end, whole.halts)
   var best = Candidate.new(records[..finish], lead_in(records, first, whole.halts), chosen)
 
   // The stretch's own base delay may include a queue that never emptied, so the trace's is tried
   // too.
   var hides_base = false
-  for idle in [last_idle(records, best.start, best.timing), last_idle(records, best.start, whole)] {
+  earliest = last_idle(records, best.start, whole)
+  for idle in [last_idle(records, best.start, best.timing), earliest] {
     if idle >= best.start { continue }
     wider = Candidate.new(records[..finish], lead_in(records, idle, whole.halts), chosen)
     if not wider.is_busy_at(best.start) { continue }
@@ -45,7 +50,45 @@ pub fn diagnose(records: [Record], chosen: Stretch) -> Diagnosis uses nothing {
     }
   }
 
-  fit.diagnose(best.records, chosen, Hints { hides_base })
+  found = fit.diagnose(best.records, chosen, Hints { hides_base })
+  if found.profile.queue is not none { return found }
+
+  // A stretch may have too few overflows to show them. But the whole trace takes any lossy time
+  // with a longer delay for a full queue, so it's believed only if the context bears it out.
+  is_full = overflow.find(records, whole, lateness).is_full
+  if not misses_overflows(found, is_full[first..end]) { return found }
+  (near, near_is_full) = (records[earliest..finish], is_full[earliest..finish])
+  is_borne_out = overflow.is_borne_out(near, near_is_full)
+    or (best.timing.rate is none
+      and climbs_to_losses(near, near_is_full, lateness[earliest..finish], whole.drift))
+  if not is_borne_out { return found }
+
+  fit.diagnose(best.records, chosen, Hints { hides_base, is_full: is_full[best.start..finish] })
+}
+
+fn misses_overflows(found: Diagnosis, is_full: [Bool]) -> Bool {
+  for at, loss in found.causes {
+    if is_full[at] and loss is some(:random | :outage) { return true }
+  }
+
+  false
+}
+
+// Whether most losses met a full queue after the delay had climbed bit by bit, as it does when
+// someone else fills one. A new route's delay comes in one step.
+fn climbs_to_losses(records: [Record], is_full: [Bool], lateness: [Micros], clocks: Drift) -> Bool {
+  var previous: Int? = none, least = Int.max_value(), steepest = 0, climbed = 0
+  for at, record in records {
+    if lateness[at] > 0 { continue }
+    if clocks.delay_of(record) is some(delay) {
+      (least, steepest) = (min(least, delay), max(steepest, delay - (previous else delay)))
+      previous = delay
+    } else if is_full[at] and previous is some(delay) and delay - least > min_climb * steepest {
+      climbed += 1
+    }
+  }
+
+  2 * climbed > count_lost(records)
 }
 
 // A context that begins at `start`, and how well its timing suits the stretch.
@@ -70,12 +113,16 @@ fn Candidate.is_never_idle(self) -> Bool {
   F64(bytes) * micros_per_byte(@timing.rate) > min_busy_share * F64(pauses.active_span(@records))
 }
 
-// Returns the last packet up to `start` that can't have waited for another, by this base delay.
+// Returns the last packet up to `start` that follows a delivery and can't have waited for it, by
+// this base delay.
 fn last_idle(records: [Record], start: Size, timing: Timing) -> Size {
   var idle = start
   for at, record in reverse records[..start] {
-    delay = timing.drift.delay_of(record) else continue
-    if record.sent + delay - timing.floor <= records[idle].sent { break }
+    if timing.drift.delay_of(record) is some(delay)
+        and record.sent + delay - timing.floor <= records[idle].sent {
+      break
+    }
+
     idle = at
   }
 

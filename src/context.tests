@@ -1,8 +1,10 @@
+import random
 import ./profile { Profile }
 import ./samples {
-  at_50_hz, evenly, fates_of, game, is_near, of_all_sizes, records_of, trace_of, with_freezes,
+  any_scale, at_50_hz, evenly, made_up_link, fates_of, game, is_near, of_all_sizes, records_of,
+  trace_of, with_freezes,
 }
-import ./trace { count_lost, second }
+import ./trace { Packet, count_lost, second }
 
 const clean = Profile { delay: 20_000, jitter: 0, loss_start: 0, reorder: 0 }
 
@@ -133,4 +135,78 @@ test "a queue that has stood since the rate was another hides the delay and its 
   found = diagnose(records, Stretch { from: 32 * second, until: 38 * second })
   expect found.profile.delay is none and found.profile.queue is none
   expect is_near(found.profile.rate, 1_000_000, 2) and not found.causes.has(:random)
+}
+
+// Each stretch begins or ends at an overflow that the whole trace's fit finds.
+test "a stretch of a made-up link calls no overflow random or an outage" {
+  set_time_limit(120s)
+  var missed = List<Int>(), tried = 0
+  for seed in 0..200 {
+    var rng = random.stream(seed, 3)
+    (line, packets) = made_up_link(seed)
+    link = Profile {
+      ..line,
+      stall_every: 3 * second,
+      stall_length: if rng.chance(0.3) { 300_000 } else { 0 },
+    }
+
+    fates = fates_of(link, seed, packets)
+    records = records_of(packets, fates)
+    causes = fit.diagnose(records).causes
+    overflows = List
+      .filled_by(packets.size, at => at)
+      .filter(at => fates[at] is :lost(:queue) and causes[at] == :queue)
+    time = packets[rng.choice(overflows) else continue].sent
+    length = any_scale(edit rng, 10_000, 10 * second)
+    chosen = if rng.chance(0.5) {
+      Stretch { from: time, until: time + length }
+    } else {
+      Stretch { from: max(time - length, 0), until: time + 1 }
+    }
+
+    (first, end) = chosen.bounds(records)
+    found = diagnose(records, chosen)
+    tried += 1
+    if overflows.any(at => first <= at < end and found.causes[at - first] != :queue) {
+      missed.push(seed)
+    }
+  }
+
+  expect tried > 100 and missed == []
+}
+
+test "a stretch in a queue that someone else keeps full has no random loss" {
+  link = Profile { delay: 20_000, jitter: 1000, rate: 4_000_000, queue: each(60_000, 200_000) }
+  seed = each(1..=5)
+  var rng = random.stream(seed, 3), packets = evenly(3000, 20_000, 1200)
+  for time in 20 * second..30 * second by 2400 {
+    packets.push(Packet { sent: time + rng.below(2400), size: 1500 })  // That marks it as theirs.
+  }
+
+  packets.sort_by(packet => packet.sent)
+  records = trace_of(link, seed, packets).filter(record => record.size != 1500)
+  found = diagnose(records, Stretch { from: 24 * second, until: 28 * second })
+  expect found.causes.has(:queue) and not found.causes.has(:random)
+}
+
+test "bad minutes have random losses, whatever else is worse in them" {
+  usual = Profile { delay: 20_000, jitter: 1000, rate: each<profile.Rate?>(none, 8_000_000) }
+  lossy = Profile { ..usual, loss_start: 50_000, loss_end: 400_000 }
+  bad = each(
+    Profile { ..lossy, jitter: 30_000 },
+    Profile { ..lossy, delay: 25_000 },
+    Profile { ..lossy, delay: 200_000, jitter: 8000 },
+    Profile { ..lossy, delay: 60_000, rate: 2_000_000 },
+  )
+  packets = game(300, 1)
+  records =
+    spliced(trace_of(usual, 1, packets), trace_of(bad, 1, packets), 60 * second, 180 * second)
+  chosen = Stretch { from: each(60 * second, 91_005_000), until: 180 * second }
+  found = diagnose(records, chosen)
+
+  // As in any trace, a loss that needed more room than every delivery is suspect.
+  expect 100 * found.count_left_out(chosen.of(records)) <= count_lost(chosen.of(records))
+  expect is_near(found.profile.loss_start, 50_000, 10)
+    and is_near(found.profile.loss_end, 400_000, 10)
+  expect is_near(found.profile.delay, bad.delay else 0, 1) and found.profile.reorder == 0
 }

@@ -28,6 +28,7 @@ pub data Diagnosis {
 // What the rest of a trace says about a stretch.
 pub data Hints {
   hides_base: Bool = false,  // Whether it has a queue of unknown length throughout.
+  is_full: [Bool] = [],      // Whether each record met a full queue. It may be empty.
 }
 
 // Describes the chosen stretch. The other records are its context, which context.stet picks out.
@@ -149,8 +150,9 @@ pub fn diagnose(
   holds =
     reordering.estimate(records[first..end], timing.passages[first..end], lateness[first..end])
   queue = overflow.find(records, timing, lateness)
-  downtime = outages.find(records, queue.is_full, chosen)
-  is_full = queue.is_full[first..end]
+  met_full = List.filled_by(records.size, at => queue.is_full[at] or hints.is_full.get(at) == true)
+  downtime = outages.find(records, met_full, chosen)
+  is_full = met_full[first..end]
   (causes, states) = explain(records[first..end], is_full, downtime.is_down[first..end])
   steps = bursts.count_steps(states)
   proof steps_are_pairs(causes, is_full, states)

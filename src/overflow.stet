@@ -15,7 +15,9 @@ const bins = 256  // Levels up to the highest delivered one are counted in this 
 
 // How much likelier a wall has to make the trace, as a natural logarithm.
 const min_evidence = 12.0
-const min_suspicion = 8.0  // For a wall that only keeps losses out of the random ones.
+const min_suspicion = 8.0     // For a wall that only keeps losses out of the random ones.
+const min_confirmation = 3.0  // For one that a longer trace has already shown.
+const min_objections = 20     // Fewer deliveries above such a wall don't speak against it.
 const many_overflows = 10
 const max_deepening = 1.25  // A wall can still be the end of a queue this many times as deep.
 
@@ -124,6 +126,22 @@ pub fn find(records: [Record], timing: Timing, lateness: [Micros]) -> Overflow {
   }
 
   Overflow { depth, is_full: crowding.add_crowded_out(records, timing, queue, is_full) }
+}
+
+// Whether the packets that are said to have met a full queue plainly lose more than the others, or
+// are too few to say otherwise.
+pub fn is_borne_out(records: [Record], is_full: [Bool]) -> Bool {
+  require is_full.size == records.size
+
+  var full = Tally {}, others = Tally {}
+  for at, record in records {
+    if at > 0 and records[at - 1].arrived is none { continue }
+    if is_full[at] { full.count(record) } else { others.count(record) }
+  }
+
+  evidence = full.log_likelihood() + others.log_likelihood() - full.plus(others).log_likelihood()
+  full.deliveries < min_objections
+    or (full.is_lossier_than(others) and evidence >= min_confirmation)
 }
 
 pub fn queue_size(depth: F64?, rate: Rate?) -> QueueSize? {
