@@ -5,7 +5,6 @@ import ./fit
 import ./link { Link, Loss }
 import ./profile { Profile }
 import ./quantile { Percent, Ranking }
-import ./reordering
 import ./stretch { Stretch }
 import ./trace { Micros, Packet, Record, second }
 
@@ -39,9 +38,8 @@ fn imitate(records: [Record], model: Profile, seed: Int, stall_at: Micros? = non
 // Returns a label and a value for each statistic.
 fn measure(whole: [Record], chosen: Stretch = Stretch {}) -> List<(Text, Text)> {
   records = chosen.of(whole)
-  fit.Diagnosis { causes, drift, stalls, .. } = context.diagnose(whole, chosen)
+  fit.Diagnosis { causes, drift, stalls, overtaken, .. } = context.diagnose(whole, chosen)
   runs = loss_runs(records)
-  overtaken = reordering.count_overtaken(reordering.lateness(records))
   delays = records.filter_map(record => drift.delay_of(record))
   (delivered, least) = (delays.size, delays.min())
   ranking = Ranking.new(delays)

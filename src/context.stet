@@ -31,7 +31,7 @@ pub fn diagnose(records: [Record], chosen: Stretch) -> Diagnosis uses nothing {
 
   lateness = reordering.lateness(records)
   whole = stalls.timing_of(records, lateness) else never
-  finish = lead_out(records, end, whole.halts)
+  finish = lead_out(records, past_overtakers(records, first, end), whole.halts)
   var best = Candidate.new(records[..finish], lead_in(records, first, whole.halts), chosen)
 
   // The stretch's own base delay may include a queue that never emptied, so the trace's is tried
@@ -50,7 +50,8 @@ pub fn diagnose(records: [Record], chosen: Stretch) -> Diagnosis uses nothing {
     }
   }
 
-  found = fit.diagnose(best.records, chosen, Hints { hides_base })
+  hints = Hints { hides_base, drift: if whole.drift.slope == 0.0 { none } else { whole.drift } }
+  found = fit.diagnose(best.records, chosen, hints)
   if found.profile.queue is not none { return found }
 
   // A stretch may have too few overflows to show them. But the whole trace takes any lossy time
@@ -63,7 +64,7 @@ pub fn diagnose(records: [Record], chosen: Stretch) -> Diagnosis uses nothing {
       and climbs_to_losses(near, near_is_full, lateness[earliest..finish], whole.drift))
   if not is_borne_out { return found }
 
-  fit.diagnose(best.records, chosen, Hints { hides_base, is_full: is_full[best.start..finish] })
+  fit.diagnose(best.records, chosen, Hints { ..hints, is_full: is_full[best.start..finish] })
 }
 
 fn misses_overflows(found: Diagnosis, is_full: [Bool]) -> Bool {
@@ -127,6 +128,21 @@ fn last_idle(records: [Record], start: Size, timing: Timing) -> Size {
   }
 
   idle
+}
+
+// Returns where the packets that overtook the stretch's own end. One that was quicker than all of
+// those shows a drop in the delay, and no hold.
+fn past_overtakers(records: [Record], first: Size, end: Size) -> Size {
+  least = records[first..end].filter_map(record => record.delay()).min() else return end
+  latest = records[first..end].filter_map(record => record.arrived).max() else return end
+  var finish = end
+  for at in end..records.size {
+    Record { sent, arrived, .. } = records[at]
+    if sent + least >= latest or (records[at].delay() else least) < least { break }
+    if arrived is some(time) and time < latest { finish = at + 1 }
+  }
+
+  finish
 }
 
 // Returns where the context begins, so that it cuts no stall and no run of losses. A stall shows

@@ -2,7 +2,7 @@ import random
 import ./profile { Profile }
 import ./samples {
   any_scale, at_50_hz, evenly, made_up_link, fates_of, game, is_near, of_all_sizes, records_of,
-  trace_of, with_freezes,
+  trace_of, with_drift, with_freezes,
 }
 import ./trace { Packet, count_lost, second }
 
@@ -209,4 +209,32 @@ test "bad minutes have random losses, whatever else is worse in them" {
   expect is_near(found.profile.loss_start, 50_000, 10)
     and is_near(found.profile.loss_end, 400_000, 10)
   expect is_near(found.profile.delay, bad.delay else 0, 1) and found.profile.reorder == 0
+}
+
+test "the drift since the trace began isn't part of a stretch's delay" {
+  records = with_drift(trace_of(narrow, 1, game(300, 1)), each(400, -400))
+  chosen = Stretch { from: 280 * second, until: each(290 * second, 300 * second) }
+  found = diagnose(records, chosen)
+  expect_like_narrow(found)
+  expect is_near(
+    chosen.of(records).filter_map(record => found.drift.delay_of(record)).min(),
+    20_500,
+    3,
+  )
+}
+
+test "a stretch's last packet is reordered if one after the stretch overtook it" {
+  var records = at_50_hz(4)
+  records[99].arrived = records[99].sent + 70_000
+  found = diagnose(records, Stretch { from: second, until: 2 * second })
+  expect found.overtaken == 1
+  expect found.profile == Profile { ..clean, reorder: 20_409, reorder_delay: 50_000 }
+  expect diagnose(records, Stretch { from: 2 * second }).profile == clean
+}
+
+test "it isn't if the delay just drops as the stretch ends" {
+  slow = trace_of(Profile { delay: 90_000 }, 1, evenly(201, 20_000, 200))
+  records = spliced(at_50_hz(4), slow, second, 2 * second)
+  expect diagnose(records, Stretch { from: second, until: 2 * second }).profile
+    == Profile { ..clean, delay: 90_000 }
 }

@@ -23,10 +23,12 @@ pub data Diagnosis {
   causes: List<Loss?>,
   drift: Drift,  // Between the two clocks. The profile leaves it out.
   stalls: Stalls,
+  overtaken: Size = 0,  // How many of its packets a later one passed.
 }
 
 // What the rest of a trace says about a stretch.
 pub data Hints {
+  drift: Drift? = none,      // The whole trace's.
   hides_base: Bool = false,  // Whether it has a queue of unknown length throughout.
   is_full: [Bool] = [],      // Whether each record met a full queue. It may be empty.
 }
@@ -158,9 +160,13 @@ pub fn diagnose(
   proof steps_are_pairs(causes, is_full, states)
   proof good_steps_are_deliveries(own, states)
 
+  // The stretch's delays have drifted since the trace began.
+  clocks = hints.drift else timing.drift
+  drifted = clocks.at(records[first].sent) - timing.drift.at(records[first].sent)
+
   fitted = Profile {
     delay: if not hints.hides_base and shown.floor is some(floor) {
-      real_delay(floor)
+      real_delay(floor - drifted)
     } else {
       none
     },
@@ -181,7 +187,13 @@ pub fn diagnose(
     stall_length: stalled.length,
   }
 
-  Diagnosis { profile: fitted, causes, drift: timing.drift, stalls: stalled }
+  Diagnosis {
+    profile: fitted,
+    causes,
+    drift: clocks,
+    stalls: stalled,
+    overtaken: reordering.count_overtaken(lateness[first..end]),
+  }
 }
 
 // Counts the trace's losses whose cause the profile never inflicts, or that have no known cause.
