@@ -33,6 +33,13 @@ pub data Hints {
   is_full: [Bool] = [],      // Whether each record met a full queue. It may be empty.
 }
 
+fn Hints.added_to(self, is_full: [Bool]) -> List<Bool> {
+  claim result.size == is_full.size
+  claim every at in 0..is_full.size { result[at] == (is_full[at] or @is_full.get(at) == true) }
+
+  List.filled_by(is_full.size, at => is_full[at] or @is_full.get(at) == true)
+}
+
 // Describes the chosen stretch. The other records are its context, which context.stet picks out.
 pub fn diagnose(
   records: [Record],
@@ -55,8 +62,9 @@ pub fn diagnose(
   claim result.causes.size
     == if records.all(record => record.arrived is none) { 0 } else { own.size }
   claim if stalls.timing_of(records, overtaking) is some(timing) {
-    is_full = overflow.find(records, timing, overtaking).is_full
-    (own.size < records.size or result.profile.rate == timing.rate)
+    is_full = hints.added_to(overflow.find(records, timing, overtaking).is_full)
+    (result.profile.rate == timing.rate
+        or (own.size < records.size and result.profile.rate is none))
       and every at, loss in result.causes {
         (loss is none) == (own[at].arrived is not none)
           and (loss == :queue) == (own[at].arrived is none and is_full[offset + at])
@@ -89,7 +97,7 @@ pub fn diagnose(
 
   // The chances of loss are counted from the random losses alone.
   claim if stalls.timing_of(records, overtaking) is some(timing) {
-    is_full = overflow.find(records, timing, overtaking).is_full
+    is_full = hints.added_to(overflow.find(records, timing, overtaking).is_full)
     counts_only_random_losses(result, is_full[offset..offset + own.size])
   }
 
@@ -98,7 +106,7 @@ pub fn diagnose(
     (result.profile.loss_start else 0) == 0 and result.profile.loss_end is none
   }
 
-  // What the trace gives no evidence for is unknown.
+  // What the stretch gives no evidence for is unknown.
   claim if own.all(record => record.arrived is none) { result.profile == Profile {} }
   claim if all_arrived(own) {
     result.profile.queue is none
@@ -112,7 +120,7 @@ pub fn diagnose(
   claim if count_arrived(own) < 2 { result.profile.jitter is none }
   claim if result.profile.delay is some(delay) { delay <= 60 * second }
 
-  // An outage is a long run of losses, and is measured only if the trace has both of its ends.
+  // An outage is a long run of losses, and is measured only if the stretch has both of its ends.
   claim every at, loss in result.causes {
     if loss == :outage { outages.is_in_long_silence(records, offset + at) }
   }
@@ -142,17 +150,12 @@ pub fn diagnose(
   lateness = reordering.lateness(records)
   timing = stalls.timing_of(records, lateness)
     else return Diagnosis { profile: Profile {}, causes: [], drift: Drift {}, stalls: Stalls {} }
-  shown = if end - first == records.size {
-    own_timing.OwnTiming { floor: timing.floor, jitter: timing.jitter, rate: timing.rate }
-  } else {
-    own_timing.measure(records, lateness, timing, chosen)
-  }
-
+  shown = own_timing.of(records, lateness, timing, chosen)
   stalled = stalls.measure(records, timing.halts, chosen)
   holds =
     reordering.estimate(records[first..end], timing.passages[first..end], lateness[first..end])
   queue = overflow.find(records, timing, lateness)
-  met_full = List.filled_by(records.size, at => queue.is_full[at] or hints.is_full.get(at) == true)
+  met_full = hints.added_to(queue.is_full)
   downtime = outages.find(records, met_full, chosen)
   is_full = met_full[first..end]
   (causes, states) = explain(records[first..end], is_full, downtime.is_down[first..end])
@@ -160,23 +163,38 @@ pub fn diagnose(
   proof steps_are_pairs(causes, is_full, states)
   proof good_steps_are_deliveries(own, states)
 
-  // The stretch's delays have drifted since the trace began.
-  clocks = hints.drift else timing.drift
-  drifted = clocks.at(records[first].sent) - timing.drift.at(records[first].sent)
+  spec is_all_lost = own.all(record => record.arrived is none)
+  prove if is_all_lost {
+    every state in states { state != :good }
+  }
 
+  prove if is_all_lost {
+    steps.good_to_good == 0 and steps.good_to_bad == 0 and steps.bad_to_good == 0
+  }
+
+  prove if is_all_lost {
+    every late in lateness[first..end] { late == 0 }
+  }
+
+  prove if is_all_lost { reordering.count_close_arrivals(own) == 0 }
+  prove if is_all_lost { holds.chance is none and holds.delay is none }
+  prove if is_all_lost { stalled.count == 0 }
+
+  // The clocks may have drifted before the stretch began.
+  clocks = hints.drift else timing.drift
+  delay: Micros? = if shown.floor is some(floor) and not hints.hides_base {
+    start = records[first].sent
+    real_delay(floor + timing.drift.at(start) - clocks.at(start))
+  } else {
+    none
+  }
+
+  shows_queue = causes.has(:queue) and not hints.hides_base
   fitted = Profile {
-    delay: if not hints.hides_base and shown.floor is some(floor) {
-      real_delay(floor - drifted)
-    } else {
-      none
-    },
+    delay,
     jitter: shown.jitter,
     rate: shown.rate,
-    queue: if not hints.hides_base and causes.has(:queue) {
-      queue_size(queue.depth, shown.rate)
-    } else {
-      none
-    },
+    queue: if shows_queue { queue_size(queue.depth, shown.rate) } else { none },
     outage_every: downtime.period,
     outage_length: downtime.length,
     loss_start: steps.start_chance(),

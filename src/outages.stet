@@ -30,6 +30,7 @@ pub fn find(records: [Record], is_full: [Bool], chosen: Stretch = Stretch {}) ->
   proved require in_sending_order(records)
   claim result.is_down.size == records.size
   claim if all_arrived(chosen.of(records)) { result.period is none and result.length is none }
+  claim if chosen.of(records).all(record => record.arrived is none) { result.period is none }
   claim (result.period is none) == (result.length is none)
   claim if result.period is some(period) and result.length is some(length) { length <= period }
   claim if result.period is not none { has_whole_outage(records, chosen) }
@@ -42,7 +43,12 @@ pub fn find(records: [Record], is_full: [Bool], chosen: Stretch = Stretch {}) ->
   times = pauses.active_times(records, longest_watched_gap(records, runs, longest_burst))
   (first, end) = chosen.bounds(records)
   own = records[first..end]
-  first_delivery = first + (own.find_where(record => record.arrived is not none) else own.size)
+  first_delivery = if own.find_where(record => record.arrived is not none) is some(at) {
+    first + at
+  } else {
+    records.size
+  }
+
   last_delivery = first + (own.find_last_where(record => record.arrived is not none) else 0)
   var is_down = List.filled(records.size, false)
   var from = times[first..end].first() else 0, to = times[first..end].last() else 0
@@ -50,7 +56,7 @@ pub fn find(records: [Record], is_full: [Bool], chosen: Stretch = Stretch {}) ->
   spec var resumed = 0  // The packet that followed the last whole outage.
   for done, run in runs {
     invariant count >= 0 and if count == 0 { downtime == 0 }
-    invariant every later in runs[done..] { later.first == 0 or from <= times[later.first - 1] }
+    invariant if first_delivery < records.size { from <= times[first_delivery] }
 
     invariant if count > 0 {
       first_delivery <= resumed <= last_delivery
@@ -60,7 +66,7 @@ pub fn find(records: [Record], is_full: [Bool], chosen: Stretch = Stretch {}) ->
 
     // Each run that's counted is a long silence with a delivery on either side.
     invariant if count > 0 { has_whole_outage(records, chosen) }
-    invariant if last_delivery < records.size { times[last_delivery] <= to }
+    invariant if first_delivery < records.size { times[last_delivery] <= to }
 
     if not run.is_outage(records, longest_burst) { continue }
     is_down[run.first..=run.last].fill(true)

@@ -15,6 +15,22 @@ pub data OwnTiming {
   misfit: F64 = 0.0,  // The mean delay that it leaves unexplained.
 }
 
+// Returns the timing's own values if the stretch is all of the records.
+pub fn of(records: [Record], lateness: [Micros], timing: Timing, chosen: Stretch) -> OwnTiming {
+  proved require timing.has_enough_arrivals(records)
+  proved require not records.all(record => record.arrived is none)
+  spec own = chosen.of(records)
+  claim result.rate == timing.rate or (own.size < records.size and result.rate is none)
+  claim result.rate is none or count_arrived(own) >= 4
+  claim result.jitter is none or count_arrived(own) >= 2
+  claim if own.all(record => record.arrived is none) {
+    result.floor is none and result.jitter is none and result.rate is none
+  }
+
+  if chosen.of(records).size < records.size { return measure(records, lateness, timing, chosen) }
+  OwnTiming { floor: timing.floor, jitter: timing.jitter, rate: timing.rate }
+}
+
 pub fn measure(
   records: [Record],
   lateness: [Micros],
@@ -22,6 +38,10 @@ pub fn measure(
   chosen: Stretch,
 ) -> OwnTiming {
   require lateness.size == records.size, timing.passages.size == records.size
+  spec arrivals = count_arrived(chosen.of(records))
+  claim result.rate is none or (result.rate == timing.rate and arrivals >= 4)
+  claim result.jitter is none or arrivals >= 2
+  claim if chosen.of(records).all(record => record.arrived is none) { result.floor is none }
 
   (first, end) = chosen.bounds(records)
   (own, own_lateness) = (records[first..end], lateness[first..end])
@@ -49,6 +69,8 @@ pub fn measure(
 }
 
 fn least_excess(records: [Record], passages: [Passage], is_frozen: [Bool]) -> F64? {
+  claim if records.all(record => record.arrived is none) { result is none }
+
   var least: F64? = none
   for at, record in records {
     if record.arrived is none or is_frozen[at] { continue }

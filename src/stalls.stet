@@ -27,6 +27,7 @@ pub fn measure(records: [Record], found: [Halt], chosen: Stretch) -> Stalls {
   claim (result.period is none) == (result.length is none)
   claim if result.period is some(period) and result.length is some(length) { length < period }
   claim if result.count == 0 { result.period is none }
+  claim if chosen.of(records).all(record => record.arrived is none) { result.count == 0 }
 
   (first, end) = chosen.bounds(records)
   own = records[first..end]

@@ -21,6 +21,22 @@ pub fn Stretch.bounds(self, records: [Record]) -> (Size, Size) {
   (first, max(first, end))
 }
 
+// A stretch is the same packets in any part of the trace that has them all.
+pub proof fn is_same_in_part(chosen: Stretch, records: [Record], start: Size, finish: Size) {
+  require records.is_sorted_by(record => record.sent)
+  require start <= chosen.bounds(records).0 < chosen.bounds(records).1 <= finish <= records.size
+  claim chosen.of(records[start..finish]) == chosen.of(records)
+
+  (first, end) = chosen.bounds(records)
+  part = records[start..finish]
+  prove part.is_sorted_by(record => record.sent)
+  (low, high) = chosen.bounds(part)
+  prove chosen.has(part[first - start]) and chosen.has(part[end - 1 - start])
+  prove low <= first - start and end - start <= high
+  prove chosen.has(records[start + low]) and chosen.has(records[start + high - 1])
+  prove low == first - start and high == end - start
+}
+
 pub spec fn Stretch.has(self, record: Record) -> Bool {
   (@from is none or (@from is some(from) and from <= record.sent))
     and (@until is none or (@until is some(until) and record.sent < until))
