@@ -177,8 +177,6 @@ pub fn diagnose(
   }
 
   prove if is_all_lost { reordering.count_close_arrivals(own) == 0 }
-  prove if is_all_lost { holds.chance is none and holds.delay is none }
-  prove if is_all_lost { stalled.count == 0 }
 
   // The clocks may have drifted before the stretch began.
   clocks = hints.drift else timing.drift

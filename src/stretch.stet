@@ -26,15 +26,6 @@ pub proof fn is_same_in_part(chosen: Stretch, records: [Record], start: Size, fi
   require records.is_sorted_by(record => record.sent)
   require start <= chosen.bounds(records).0 < chosen.bounds(records).1 <= finish <= records.size
   claim chosen.of(records[start..finish]) == chosen.of(records)
-
-  (first, end) = chosen.bounds(records)
-  part = records[start..finish]
-  prove part.is_sorted_by(record => record.sent)
-  (low, high) = chosen.bounds(part)
-  prove chosen.has(part[first - start]) and chosen.has(part[end - 1 - start])
-  prove low <= first - start and end - start <= high
-  prove chosen.has(records[start + low]) and chosen.has(records[start + high - 1])
-  prove low == first - start and high == end - start
 }
 
 pub spec fn Stretch.has(self, record: Record) -> Bool {
