@@ -238,3 +238,16 @@ test "it isn't if the delay just drops as the stretch ends" {
   expect diagnose(records, Stretch { from: second, until: 2 * second }).profile
     == Profile { ..clean, delay: 90_000 }
 }
+
+test "stalls at the bottleneck that a stretch cuts are neither measured nor taken for anything else" {
+  link = Profile { ..narrow, stall_every: 4_300_000, stall_length: 400_000 }
+  records = trace_of(link, 1, game(30, 1), stall_at: 900_000)  // The first one meets a download.
+  chosen = Stretch {
+    from: 900_000 + each(0, 105_000, 390_000),
+    until: 13_800_000 + each(20_000, 390_000),
+  }
+
+  found = diagnose(records, chosen)
+  expect_like_narrow(found)
+  expect found.stalls.count == 2 and is_near(found.profile.stall_length, 400_000, 5)
+}
