@@ -1,7 +1,7 @@
 # Notes
 
 ## Open questions
-None.
+- What if a stretch lies wholly in a lossy time whose delay is longer than the rest of the trace's? That may be a new route with random loss, or a queue that someone else keeps full, and rule 2 needs them told apart. We take it for a queue if the delay climbed there bit by bit, and for a new route if it came in one step, though the whole trace's fit blames a queue for both.
 
 ## Rules that must always hold
 1. The same profile, seed and traffic always give the same fate for every packet.
@@ -64,5 +64,10 @@ None.
 - A halt of 100 ms that delays only one or two packets isn't counted as a stall. But if at least 3 more are lost, and the losses end as it does, they're the queue's. If a trace has stalls, shorter halts can explain losses too.
 - A stretch is the packets sent at or after `--from`, and before `--until`. Its chances are counted among them, and its time watched runs from the first to the last. A field that it doesn't show is unknown.
 - An outage or a stall that a stretch begins or ends in isn't measured. What's left of it in the stretch isn't random loss or jitter either, however little that is.
-- A stretch may begin with a queue that earlier packets filled. That wait isn't its base delay, and those overflows aren't random.
+- A stretch may begin with a queue that earlier packets filled. That wait isn't its base delay, and those overflows aren't random. If that queue has stood since the rate was a different one, the delay and the queue's size are unknown.
+- A stretch shows a rate only if 4 of its own packets do, and a queue's size only if it has an overflow. Rule 10 goes by its deliveries and those in the queue that it begins with, since the queue may be another size elsewhere. If stalls delayed all of its deliveries, its delay and jitter are unknown.
+- If a stretch shows no queue's size, a loss that the whole trace puts down to the queue is still the queue's, unless 20 or more of the deliveries there were as near a full queue, and such packets aren't plainly lossier than the rest. Even then it is, if no rate shows and the delay climbed to most of the losses by over 3 times its steepest step.
+- If nothing in a stretch arrived, every field is unknown, and `compare` gives its losses the causes that the whole trace does.
+- A stretch's packet counts as reordered if one after the stretch overtook it, unless that one was quicker than all of the stretch's, which is a drop in the delay.
+- The whole trace's drift is left out of a stretch, so its base delay is as of the trace's first packet. If the whole trace shows none, a steady rise or fall across the stretch is drift.
 - With both options, `--from` has to be less than `--until`. With either, a stretch of no packets is refused, even in an empty trace. The whole file is checked first.

@@ -57,6 +57,13 @@ printf '0 1200\n100 1200\n16667 200\n' | tmp/main run tmp/customer.profile - --s
 ```
 A trace has a line for each packet, in sending order: the send time, the size in bytes, and the arrival time or `lost`. Times are whole microseconds, and `#` starts a comment. Traffic needs only the first two fields, and `-` reads standard input. The exit code is 1 if a file's contents are wrong, and 2 for a wrong option or a file that can't be read or written.
 
+To imitate just the minutes in which a bug struck, give `fit` and `compare` a *stretch*: the packets sent at or after `--from`, and before `--until`, in microseconds on the trace's send clock. Either may be given alone. This takes the fifth and sixth minutes:
+```sh
+tmp/main fit tmp/customer.trace --from 240000000 --until 360000000 -o tmp/bug.profile
+tmp/main compare tmp/bug.profile tmp/customer.trace --from 240000000 --until 360000000
+```
+The profile, the message about losses that are left out and both of `compare`'s columns then cover only the stretch. `compare` still sends the whole trace through the imitation, so no packet's fate changes. The whole file is still checked, and a stretch with no packets exits with 2. Use these options in place of cutting the file, since the packets around a stretch show whether it begins or ends in a full queue, an outage or a stall.
+
 A field that the trace gives no evidence for is `unknown`, and the link leaves that condition out. If that leaves out some of the trace's losses, `fit` says so on standard error, and still exits with 0:
 ```text
 badnet: the profile leaves out 11469 of 11469 losses
@@ -85,9 +92,13 @@ printf '0 200\n16667 200\n' | tmp/main run tmp/wifi.profile - --stall-at 10000
 
 A trace's two clocks may drift apart steadily, by up to 500 ppm, and that's left out of the profile and of `compare`'s delays. A clock that's reset partway can't be told from a new route, so its step is taken for jitter. If the trace keeps the queue busy throughout, its drift can't be told from a slightly different rate, and the queue's size is then off by as much as the clocks drifted.
 
+A stretch has a trace's limits, so choose one that's all bad: if it takes in calm time with a shorter delay, its losses may be put down to a queue. It has some of its own too:
+- If someone else keeps a queue full throughout it, that wait counts as its delay. Its overflows are still the queue's if the delay climbed bit by bit beforehand. A queue that filled within a few packets looks like a new route, and they may then be called random.
+- If the trace's own traffic has kept the queue busy since the rate was a different one, the delay and the queue's size are unknown. If the fit misses that, as it often does in a stretch of a second or two, the delay comes out too long and the queue too small.
+
 NOTES.md has the finer rules.
 
-`run` takes about 0.1 µs a packet, in fixed memory. `fit` and `compare` hold the whole trace, and take about 0.3 to 0.8 µs and 100 bytes a packet, or up to 1.5 µs and 120 bytes if the clocks drift. That was measured from a million packets to 40 million. With bad spells, `fit` takes about 0.7 µs and 130 bytes a packet, and `compare` 1.2 µs, measured at 20 million. With stalls, `fit` takes about 1 to 2 µs and 170 bytes a packet, and `compare` twice as long, measured up to 20 million.
+`run` takes about 0.1 µs a packet, in fixed memory. `fit` and `compare` hold the whole trace, and take about 0.3 to 0.8 µs and 100 bytes a packet, or up to 1.5 µs and 120 bytes if the clocks drift. That was measured from a million packets to 40 million. With bad spells, `fit` takes about 0.7 µs and 130 bytes a packet, and `compare` 1.2 µs, measured at 20 million. With stalls, `fit` takes about 1 to 2 µs and 170 bytes a packet, and `compare` twice as long, measured up to 20 million. A short stretch costs about what the whole trace does. A very long one, or one in a flood, takes up to 3 times as long and 1.7 times the memory, measured at 20 million.
 
 ## What's proved
 These hold for every call that returns. The fit isn't proved never to panic.
@@ -116,6 +127,11 @@ These hold for every call that returns. The fit isn't proved never to panic.
 - Both stall fields are unknown unless a whole stall was counted. Finding stalls, and their period and length, are only tested.
 - A loss is put down to an outage only in a run of at least 5 losses and 200 ms. Outages are measured only if such a run lies between two deliveries. Telling those runs from long bursts, and the period and length that are measured, are only tested.
 
+**Stretches**
+- A stretch is exactly the packets sent at or after `--from`, and before `--until`. Only those are given a cause of loss, and counted in the chances of loss or as left out. If it lost none, the profile inflicts no loss.
+- It's fitted with its *context*, a part of the trace that has all of it. The two lists above hold for it, and the arrivals, deliveries and tries that they ask for have to be its own, as do the deliveries on each side of a measured outage. But the replay and the deliveries that the queue must hold are the context's, and an outage's run or an overtaking packet may reach into that. Choosing the context, and the overflows that only the whole trace shows, are only tested.
+- A stretch that takes in every packet is fitted as the whole trace, with nothing added.
+
 **Profiles**
 - A saved profile is at most 400 bytes, and reads back exactly. The exception is one whose outages are longer than their period, or whose stalls aren't shorter than theirs, which never loads.
 - The fit never makes one of those, so every fitted profile loads. Writing its bytes to the file is only tested.
@@ -130,9 +146,11 @@ These hold for every call that returns. The fit isn't proved never to panic.
 - On 200 made-up links, drift moves neither the delay nor the jitter by more than about a quarter of the jitter. Noise, steps, partial ramps and a known bottleneck that fills slowly aren't taken for drift.
 - Holds aren't counted again as jitter. Of 200 made-up links that hold back 5% to 40% of their packets, 5 show holds and still get a jitter that's off by over half, since the hold or the rate is missed.
 - Stalls are found at the bottleneck or behind it, and their delay isn't counted again. With stalls added to 200 made-up links, the period is right to within 30% and the length to within 15%, and no overflow is called random or an outage. Without them, none is given any. Steps, pauses, losses, holds and heavy jitter aren't taken for stalls.
+- A stretch that cuts an outage or a stall doesn't measure it, or take it for random loss or jitter. One that begins with a full queue gets about the link's delay, rate and queue, and the trace's drift is left out. On stretches of 200 made-up links, no overflow that the whole trace shows is called random or an outage. Bad minutes keep their random losses, even with a longer delay, more jitter or a lower rate.
+- In `compare`, a stretch changes no packet's fate.
 - Stalls change no other condition's luck.
 - Jitter, drifting or coarse clocks and a receiver that polls aren't taken for a bottleneck.
-- Each packet costs constant work. A test keeps loops out of src/link.stet and src/schedule.stet. test/work.sh counts instructions with 8 times the traffic, a very deep queue, and very long pauses, bursts and holds, and allows a packet 10% more in `run`, and 30% more in `fit` and `compare`. It's skipped without valgrind. test/run.sh runs a million packets under a time limit, test/spells.sh does so with bad spells, and test/stalls.sh with stalls. That also allows `run` 10% more for a packet that waits through billions of them.
+- Each packet costs constant work. A test keeps loops out of src/link.stet and src/schedule.stet. test/work.sh counts instructions with 8 times the traffic, a very deep queue, and very long pauses, bursts and holds, and allows a packet 10% more in `run`, and 30% more in `fit` and `compare`. It's skipped without valgrind. test/run.sh runs a million packets under a time limit, test/spells.sh does so with bad spells, test/stretch.sh with stretches, and test/stalls.sh with stalls. That also allows `run` 10% more for a packet that waits through billions of them.
 - The statistics that `compare` prints, the text of a trace, and refusing one that's cut short or has 0 for a lost packet.
 
 ## What's checked at run time
