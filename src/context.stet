@@ -25,10 +25,12 @@ const min_climb = 3  // Jitter can hide part of a step, but can't make it look l
 pub fn diagnose(records: [Record], chosen: Stretch) -> Diagnosis uses nothing {
   require records.is_sorted_by(record => record.sent)
 
-  // Every fit has all of the stretch and no other, so fit.diagnose's claims hold for its packets.
+  // The answer is a fit of just the stretch's packets, so fit.diagnose's claims hold for them.
   claim before fit.diagnose(part, given, _) {
     given == chosen and chosen.of(part) == chosen.of(records)
   }
+
+  claim last fit.diagnose returned fitted and identical(fitted, result)
 
   // Its losses are the ones that are given a cause, and no others.
   claim result.is_about(chosen.of(records))
