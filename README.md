@@ -101,7 +101,7 @@ NOTES.md has the finer rules.
 `run` takes about 0.1 µs a packet, in fixed memory. `fit` and `compare` hold the whole trace, and take about 0.3 to 0.8 µs and 100 bytes a packet, or up to 1.5 µs and 120 bytes if the clocks drift. That was measured from a million packets to 40 million. With bad spells, `fit` takes about 0.7 µs and 130 bytes a packet, and `compare` 1.2 µs, measured at 20 million. With stalls, `fit` takes about 1 to 2 µs and 170 bytes a packet, and `compare` twice as long, measured up to 20 million. A short stretch costs about what the whole trace does. A very long one, or one in a flood, takes up to 3 times as long and 1.7 times the memory, measured at 20 million.
 
 ## What's proved
-These hold for every call that returns. The fit isn't proved never to panic.
+These hold for every call that returns. The fit isn't proved never to panic, or to give back a link like the real one. Reading the options and the packets, and all that `run` and `compare` print, are only tested. REVIEWS.md has cases that the fit gets wrong.
 
 **The link**
 - It uses no clock, file or outside randomness, and nor does the fit.
@@ -114,10 +114,10 @@ These hold for every call that returns. The fit isn't proved never to panic.
 - Sending a packet ends, doesn't recurse, allocate or panic, and draws at most 5 random numbers. No bound on its steps is proved.
 
 **A full queue's losses**
-- Each loss has one cause, unless nothing arrived. It's the queue if the packet was found to have met a full one. That includes any packet that the fit's replay shows to have needed more room than every delivered one, or more than the depth that's saved.
+- Each loss has one cause, unless nothing arrived. It's the queue if the packet was found to have met a full one. The fit *replays* the deliveries through a queue at the fitted rate. A packet always counts as having met a full one if it needed more room there than every delivered packet, or more than the saved queue's depth.
 - `loss_start_ppm` and `loss_end_ppm` are exactly the shares, rounded up, that come from counting only the random losses and the deliveries with room to spare, or are unknown if those are too few. If no loss is random, the profile inflicts none.
 - The saved queue has room for the largest packet that was delivered. In the fit's replay, no delivery needed more than its depth, beyond the fitted jitter and one such packet. That's checked on every call, and a size that fails is raised or left unknown. That a real queue still gets its size is only tested.
-- These proofs stop at the fit's picture of the queue. Replaying it, with its stalls, turning its depth into bytes, finding the other packets that met it full, such as those that a burst crowded out or a stall had no room for, and not blaming it for too many losses are only tested.
+- These proofs take the replay as right, so if it's wrong, a real overflow can still be called random. The replay and turning its depth into bytes are only tested. So are finding the other overflows, such as those that a burst or a stall caused, and not blaming the queue for too many losses.
 
 **What's unknown**
 - If nothing arrived, every field is unknown. If nothing was lost, the queue, the outages and the length of bursts are unknown.
@@ -128,13 +128,15 @@ These hold for every call that returns. The fit isn't proved never to panic.
 - A loss is put down to an outage only in a run of at least 5 losses and 200 ms. Outages are measured only if such a run lies between two deliveries. Telling those runs from long bursts, and the period and length that are measured, are only tested.
 
 **Stretches**
-- A stretch is exactly the packets sent at or after `--from`, and before `--until`. Only those are given a cause of loss, and counted in the chances of loss or as left out. If it lost none, the profile inflicts no loss.
-- It's fitted with its *context*, a part of the trace that has all of it. The two lists above hold for it, and the arrivals, deliveries and tries that they ask for have to be its own, as do the deliveries on each side of a measured outage. But the replay and the deliveries that the queue must hold are the context's, and an outage's run or an overtaking packet may reach into that. Choosing the context, and the overflows that only the whole trace shows, are only tested.
-- A stretch that takes in every packet is fitted as the whole trace, with nothing added.
+- A stretch is exactly the packets sent at or after `--from`, and before `--until`. Only those are given a cause of loss, or counted in the chances of loss. If it lost none, the profile inflicts no loss. That the message about losses left out counts only its own is only tested.
+- The rules for a full queue's losses and for what's unknown hold for a stretch too. The arrivals and deliveries that a field needs have to be its own, including those on each side of a measured outage.
+- It's fitted with its *context*, which is the stretch and some packets around it. The queue's replay, and the deliveries that the queue must hold, are the context's. An outage's run of losses may reach into the context, and a packet counts as overtaken only by one in it.
+- Choosing the context is only tested, and so is finding the overflows that only the whole trace shows. So a stretch isn't proved to get the delay, rate or queue that the whole trace does, even on a link that never changes.
+- A stretch that takes in every packet is fitted from the whole trace, with nothing added. That every answer is then the same as without the options is only tested.
 
 **Profiles**
 - A saved profile is at most 400 bytes, and reads back exactly. The exception is one whose outages are longer than their period, or whose stalls aren't shorter than theirs, which never loads.
-- The fit never makes one of those, so every fitted profile loads. Writing its bytes to the file is only tested.
+- The fit never makes one of those, so every fitted profile loads. Writing its bytes to the file is only tested, and so is reading a profile that has comments or omits the stall fields.
 - If `fit` counts no loss as left out, the profile has all that the link needs to inflict each loss's cause. If it counts any, it prints a message. The message's words and numbers are only tested.
 
 ## What's only tested
