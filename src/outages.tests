@@ -1,3 +1,8 @@
+import ./fit
+import ./profile { Profile }
+import ./samples { cafe, evenly, game, is_near, trace_of }
+import ./trace { second }
+
 // Reads . as a delivery, x as a loss, and q as a loss at a full queue.
 fn outages_in(picture: Str, gap: Int = 100_000) -> Outages {
   records = List.filled_by(picture.size, at => Record {
@@ -50,4 +55,47 @@ test "short outages aren't absorbed by the bursts of a long trace" {
 test "gaps that are too short to hide an outage count in full" {
   found = outages_in("...xxxxxxxxxx....xxxxxxxxxxxx..", gap: 60_000_000)
   expect found.period == 900_000_000 and found.length == 660_000_000
+}
+
+// Fits 100 s at 20 Hz. Each run of losses is its first packet and its length.
+fn fit_at_20_hz(runs: [(Int, Int)]) -> Profile {
+  var records = trace_of(Profile { delay: 20_000 }, 1, evenly(2001, 50_000, 100))
+  for (first, length) in runs {
+    for edit record in records[first..first + length] { record.arrived = none }
+  }
+
+  fit.diagnose(records).profile
+}
+
+test "long runs are outages if there are far too many for the shorter bursts to explain" {
+  lengths = [
+    6, 3, 2, 20, 2, 5, 1, 20, 1, 10, 1, 20, 4, 2, 8, 20, 3, 2, 1, 20, 3, 4, 1, 20, 2, 4, 2, 20, 3,
+    1, 1, 20, 1, 5, 6, 20, 7, 3, 1, 20,
+  ]
+  runs = List.filled_by(40, at => (at / 4 * 200 + [25, 65, 105, 150][at % 4], lengths[at]))
+  expect fit_at_20_hz(runs) == Profile {
+    delay: 20_000,
+    jitter: 0,
+    outage_every: 10 * second,
+    outage_length: second,
+    loss_start: 17_700,
+    loss_end: 315_790,
+  }
+}
+
+test "they aren't if the bursts thin out steadily to that length" {
+  lengths = [
+    6, 1, 3, 1, 18, 11, 1, 2, 4, 9, 13, 5, 22, 6, 8, 6, 2, 12, 5, 15, 29, 3, 8, 5, 3, 3, 1, 4, 1, 2,
+    7, 7, 10, 9, 11, 2, 4, 1, 16, 2,
+  ]
+  expect fit_at_20_hz(List.filled_by(40, at => (10 + 50 * at, lengths[at])))
+    == Profile { delay: 20_000, jitter: 0, loss_start: 23_229, loss_end: 143_885 }
+}
+
+test "a game that sends few packets in each outage still shows them" {
+  (tick_rate, length) = each((30, second), (20, second), (60, second / 2))
+  packets = game(600, 1, largest_download: 0, tick_rate: tick_rate)
+  fitted = fit.diagnose(trace_of(Profile { ..cafe, outage_length: length }, 1, packets)).profile
+  expect is_near(fitted.outage_every, 30 * second, 20) and is_near(fitted.outage_length, length, 20)
+  expect is_near(fitted.loss_end, 300_000, 20)
 }

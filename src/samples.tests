@@ -5,6 +5,20 @@ import ./profile { Profile }
 import ./trace { Micros, Packet, Record, second }
 import ./traffic
 
+// The link in examples/cafe.profile.
+pub const cafe = Profile {
+  delay: 25_000,
+  jitter: 3000,
+  rate: 2_000_000,
+  queue: 64_000,
+  outage_every: 30 * second,
+  outage_length: second,
+  loss_start: 5000,
+  loss_end: 300_000,
+  reorder: 10_000,
+  reorder_delay: 25_000,
+}
+
 pub fn evenly(count: Size, gap: Int, size: Int) -> List<Packet> {
   List.filled_by(count, i => Packet { sent: i * gap, size })
 }
@@ -14,9 +28,9 @@ pub fn of_all_sizes(count: Size, gap: Int, seed: Int) -> List<Packet> {
   List.filled_by(count, i => Packet { sent: i * gap, size: rng.between(60, 1400) })
 }
 
-pub fn game(seconds: Int, seed: Int, largest_download: Int = 100) -> List<Packet> {
+pub fn game(seconds: Int, seed: Int, largest_download: Int = 100, tick_rate: Int = 60) -> List<Packet> {
   var packets = List<Packet>()
-  pattern = traffic.Pattern { seconds, tick_rate: 60, largest_download }
+  pattern = traffic.Pattern { seconds, tick_rate, largest_download }
   traffic.generate(pattern, seed, packet => packets.push(packet))
   packets
 }
