@@ -1,7 +1,8 @@
+import random
 import ./fit
 import ./profile { Profile }
-import ./samples { cafe, evenly, game, is_near, trace_of }
-import ./trace { second }
+import ./samples { any_scale, cafe, evenly, game, is_near, trace_of }
+import ./trace { Packet, second }
 
 // Reads . as a delivery, x as a loss, and q as a loss at a full queue.
 fn outages_in(picture: Str, gap: Int = 100_000) -> Outages {
@@ -98,4 +99,47 @@ test "a game that sends few packets in each outage still shows them" {
   fitted = fit.diagnose(trace_of(Profile { ..cafe, outage_length: length }, 1, packets)).profile
   expect is_near(fitted.outage_every, 30 * second, 20) and is_near(fitted.outage_length, length, 20)
   expect is_near(fitted.loss_end, 300_000, 20)
+}
+
+fn outages_of(link: Profile, seed: Int, packets: [Packet]) -> Outages {
+  find(trace_of(link, seed, packets), List.filled(packets.size, false))
+}
+
+// Each trace has 20 outages, and from 20 to 100 bursts.
+test "made-up links' outages are found if they lose 7 times as many packets as a burst" {
+  var missed = List<Int>()
+  for seed in 0..200 {
+    var rng = random.stream(seed, 3)
+    (length, loss_end) = (any_scale(edit rng, 500_000, 2 * second), rng.between(200_000, 500_000))
+    in_outage = rng.between(7_000_000, 12_000_000) / loss_end
+    link = Profile {
+      outage_every: 30 * length,
+      outage_length: length,
+      loss_start: rng.between(20, 100) * 1_000_000 / (600 * in_outage),
+      loss_end,
+    }
+
+    found = outages_of(link, seed, evenly(600 * in_outage, length / in_outage, 100))
+    if not is_near(found.period, 30 * length, 35) or not is_near(found.length, length, 25) {
+      missed.push(seed)
+    }
+  }
+
+  // The shortest outages are no longer than the longest bursts, so luck hides a few.
+  expect missed.size <= 4
+}
+
+test "made-up links that have only bursts are seldom given outages" {
+  var given = 0
+  for seed in 0..1000 {
+    var rng = random.stream(seed, 3)
+    link = Profile {
+      loss_start: any_scale(edit rng, 10_000, 50_000),
+      loss_end: any_scale(edit rng, 50_000, 700_000),
+    }
+
+    if outages_of(link, seed, evenly(4000, 50_000, 100)).is_down.has(true) { given += 1 }
+  }
+
+  expect given <= 20
 }
