@@ -49,7 +49,7 @@
 - Losses that merely favor large packets are random, since radio noise favors them too.
 - If the delays show no rate, losses that rise sharply when packets are sent densely are still put down to a queue. Its size is unknown, so the imitation leaves those losses out.
 - A pause in the traffic, as between two sessions, isn't time in which the link was watched. In measuring outages, a gap between packets counts for at most a second, or about as long as the longest outage if that's more.
-- An outage is a run of losses of at least 200 ms and 5 packets, and so long that the trace's bursts had only a 1% chance of producing one, or would explain only 0.2% of such runs. One with no delivery before it, or none after it, isn't random loss, but isn't measured either. With no whole outage, both outage fields are unknown.
+- An outage is a run of losses of at least 200 ms and 5 packets, and so long that the trace's bursts had only a 1% chance of producing one, or would explain only 0.2% of such runs. Shorter ones are outages too if there are far too many for the still shorter bursts to explain: at least 5 times as many as those would give, and more than luck is likely to. One with no delivery before it, or none after it, isn't random loss, but isn't measured either. With no whole outage, both outage fields are unknown.
 - A profile may omit `stall_every_us` or `stall_length_us`, which means unknown. If either is unknown, or the length is 0, there are no stalls. A length that isn't less than the period is refused.
 - In the imitation, stalls begin exactly a period apart, at all times. The seed chooses where, unless `--stall-at` does, and that option is refused if the profile has no stalls. They don't change any other condition's luck.
 - A stall includes its first instant, and not its end. The bottleneck sends nothing in it, even partway through a packet, but one that's finished just as it begins isn't delayed. If the rate is unknown, a packet that's sent in a stall leaves at its end. Delay, jitter and holds are added after that.

@@ -70,7 +70,7 @@ badnet: the profile leaves out 11469 of 11469 losses
 ```
 The first number counts each loss whose cause (queue, outage or random) the profile never inflicts, or all of them if nothing arrived. That happens with a rate limiter that drops without queueing, or an outage that the trace ends in.
 
-To show the rate and the queue, a trace needs bursts that fill the link, like the downloads that `traffic` makes. The fit is rough if the queue holds only about twice the jitter, or 15 ticks of the trace's clock: the rate and the queue can then be off by half. A trace may not show its queue at all, and its overflows are then taken for random losses. That happens if it's short and noisy with just a few of them, if steady traffic floods a queue that holds little more than the jitter, or if the queue holds packets that the trace doesn't show. Outages that lose only a few times as many packets as a burst does may be taken for bursts. A hold that's shorter than most gaps between packets gets too low a chance of reordering, by as much as half or more.
+To show the rate and the queue, a trace needs bursts that fill the link, like the downloads that `traffic` makes. The fit is rough if the queue holds only about twice the jitter, or 15 ticks of the trace's clock: the rate and the queue can then be off by half. A trace may not show its queue at all, and its overflows are then taken for random losses. That happens if it's short and noisy with just a few of them, if steady traffic floods a queue that holds little more than the jitter, or if the queue holds packets that the trace doesn't show. Long runs of losses are outages if there are far too many for the shorter bursts to explain. So outages that lose under about 7 times as many packets as a burst does may be taken for bursts, and so may somewhat longer ones if there are only a few. Where their lengths overlap, some of each are taken for the other: at 20 Hz, the example link's outages often come out too rare, most of all beside downloads. A hold that's shorter than most gaps between packets gets too low a chance of reordering, by as much as half or more.
 
 In a *bad spell*, jitter and random loss rise together, as they often do on wifi. Its losses count as random, and the imitation loses about as much as the trace. But the profile has no spells, so the imitation spreads those losses over the whole run, with one jitter throughout.
 

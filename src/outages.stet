@@ -1,5 +1,7 @@
 // Tells outages from bursts of random loss. An outage is a run of losses that lasts a long time,
-// and has more packets than the trace's other bursts make believable.
+// and has more packets than the trace's other bursts make believable, or is one of far too many
+// that are as long.
+import ./likelihood
 import ./pauses { shortest_pause }
 import ./profile { Period }
 import ./stretch { Stretch }
@@ -13,6 +15,12 @@ const min_packets = 5
 const mistakes_per_outage = 0.002
 const mistakes_per_trace = 0.01
 const max_rounds = 16
+
+// Long runs are far too many if they're this many times what the shorter ones lead us to expect.
+const min_surplus = 5.0
+
+// How much likelier it has to make the trace to take them for outages, as a natural logarithm.
+const min_evidence = 5.0
 
 pub data Outages {
   is_down: List<Bool>,  // Whether each packet was sent during one.
@@ -39,7 +47,7 @@ pub fn find(records: [Record], is_full: [Bool], chosen: Stretch = Stretch {}) ->
   }
 
   runs = loss_runs(records, is_full)
-  longest_burst = longest_believable_burst(records, runs)
+  longest_burst = without_surplus(records, runs, longest_believable_burst(records, runs))
   times = pauses.active_times(records, longest_watched_gap(records, runs, longest_burst))
   (first, end) = chosen.bounds(records)
   own = records[first..end]
@@ -182,23 +190,73 @@ fn Run.is_outage(self, records: [Record], longest_burst: F64) -> Bool {
 fn longest_believable_burst(records: [Record], runs: [Run]) -> F64 {
   var longest = 0.0
   for _ in 0..max_rounds {
-    // Starting with one burst of two packets gives a trace that has none an answer too.
-    var bursts = 1, packets = 2, outages = 0
+    var bursts = Bursts {}, outages = 0
     for run in runs {
-      if run.is_outage(records, longest) {
-        outages += 1
-      } else {
-        bursts += 1
-        packets += run.packets
-      }
+      if run.is_outage(records, longest) { outages += 1 } else { bursts.add(run.packets) }
     }
 
-    chance_of_going_on = 1.0 - F64(bursts) / F64(packets)
     mistakes = max(mistakes_per_outage * F64(outages), mistakes_per_trace)
-    next = 1.0 + (mistakes / F64(bursts)).ln() / chance_of_going_on.ln()
+    next = 1.0 + (mistakes / F64(bursts.count)).ln() / bursts.chance_of_going_on().ln()
     if next <= longest { break }
     longest = next
   }
 
   longest
+}
+
+// Many short outages can make each other believable as bursts. So we also try each lower limit that
+// has far too many runs above it, and return the likeliest, if it's much likelier than
+// `believable`.
+fn without_surplus(records: [Record], runs: [Run], believable: F64) -> F64 {
+  var bursts = Bursts {}, lengths = List<Int>()
+  for run in runs {
+    if not run.is_outage(records, 0.0) {
+      bursts.add(run.packets)
+    } else if not run.is_outage(records, 2.0 * believable) {
+      lengths.push(run.packets)  // Much longer outages say nothing about the short ones.
+    }
+  }
+
+  lengths.sort_by_int(length => length)
+  doubtful = lengths.count(length => F64(length) <= believable)
+  var longest = believable, best = -F64.infinity()
+  for at, length in lengths[..doubtful] {
+    if (at == 0 or length > lengths[at - 1])
+        and F64(lengths.size - at) >= min_surplus * bursts.expected_to_reach(length) {
+      score = bursts.log_likelihood_beside(lengths[at..])
+      if score > best { (longest, best) = (F64(length - 1), score) }
+    }
+
+    bursts.add(length)
+  }
+
+  if best >= bursts.log_likelihood_beside(lengths[doubtful..]) + min_evidence {
+    longest
+  } else {
+    believable
+  }
+}
+
+// Starting with one burst of two packets gives a trace that has none an answer too.
+data Bursts { count: Int = 1, packets: Int = 2 }
+
+fn Bursts.add(edit self, packets: Int) {
+  @count += 1
+  @packets += packets
+}
+
+fn Bursts.chance_of_going_on(self) -> F64 { 1.0 - F64(@count) / F64(@packets) }
+
+fn Bursts.expected_to_reach(self, length: Int) -> F64 {
+  F64(@count) * @chance_of_going_on().pow(F64(length - 1))
+}
+
+// The outages' lengths are sorted, and are taken to be spread evenly. If they're few, their real
+// range is wider than the one that they show.
+fn Bursts.log_likelihood_beside(self, outages: [Int]) -> F64 {
+  alone = likelihood.of_counts(@count, @packets - @count)
+  shortest = outages.first() else return alone
+  found = F64(outages.size)
+  range = F64(outages[outages.size - 1] - shortest + 1) + 2.0 * F64(shortest) / found
+  alone + likelihood.of_counts(@count, outages.size) - found * range.ln()
 }

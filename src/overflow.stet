@@ -5,6 +5,7 @@
 import ./bottleneck { Passage, Timing, micros_per_byte }
 import ./buffering
 import ./crowding
+import ./likelihood
 import ./link { microbits_per_byte }
 import ./pauses
 import ./profile { QueueSize, Rate }
@@ -390,14 +391,7 @@ fn Tally.is_lossier_than(self, other: Tally) -> Bool {
   F64(@loss_runs) * F64(other.deliveries) > F64(other.loss_runs) * F64(@deliveries)
 }
 
-// Of these counts, under the one chance of loss that suits them best.
-fn Tally.log_likelihood(self) -> F64 {
-  n_log_n(@deliveries) + n_log_n(@loss_runs) - n_log_n(@deliveries + @loss_runs)
-}
-
-fn n_log_n(n: Int) -> F64 {
-  if n == 0 { 0.0 } else { F64(n) * F64(n).ln() }
-}
+fn Tally.log_likelihood(self) -> F64 { likelihood.of_counts(@deliveries, @loss_runs) }
 
 fn find_wall(records: [Record], levels: [F64], blur: F64, source: Source) -> Wall? {
   require levels.size == records.size

@@ -28,7 +28,12 @@ pub fn of_all_sizes(count: Size, gap: Int, seed: Int) -> List<Packet> {
   List.filled_by(count, i => Packet { sent: i * gap, size: rng.between(60, 1400) })
 }
 
-pub fn game(seconds: Int, seed: Int, largest_download: Int = 100, tick_rate: Int = 60) -> List<Packet> {
+pub fn game(
+  seconds: Int,
+  seed: Int,
+  largest_download: Int = 100,
+  tick_rate: Int = 60,
+) -> List<Packet> {
   var packets = List<Packet>()
   pattern = traffic.Pattern { seconds, tick_rate, largest_download }
   traffic.generate(pattern, seed, packet => packets.push(packet))
