@@ -4,7 +4,7 @@ import ./link { Loss }
 import ./profile { Field, Profile }
 import ./reordering
 import ./samples {
-  at_50_hz, evenly, game, is_near, of_all_sizes, trace_of, with_drift, with_freezes,
+  at_50_hz, cafe, evenly, game, is_near, of_all_sizes, trace_of, with_drift, with_freezes,
 }
 import ./trace { Packet, max_time, second }
 
@@ -373,4 +373,48 @@ test "stalls that a queue drains through in a pause may leave no period that cou
   link = Profile { rate: 800_000, stall_every: 600_000, stall_length: 400_000 }
   found = stalls_in(trace_of(link, 1, packets, stall_at: 200_000))
   expect found.count == 4 and found.period is none and found.length is none
+}
+
+// Ticks at 25 Hz for 36 s, with a small download and a stall every 3 s. In these seconds, an outage
+// follows the stall's first packet.
+fn with_outages_in_stalls(seconds: [Int]) -> List<Record> {
+  var packets = evenly(901, 40_000, 100)
+  for start in 10_000..36 * second by 3 * second {
+    packets += evenly(6, 100, 1000).map(packet => Packet { ..packet, sent: packet.sent + start })
+  }
+
+  link = Profile { delay: 25_000, rate: 2_000_000, stall_every: 3 * second, stall_length: 200_000 }
+  var records = trace_of(link, 1, packets.sorted_by(packet => packet.sent), stall_at: second)
+  for start in seconds {
+    records = with_losses(records, start * second + 1, (start + 1) * second + 1)
+  }
+
+  records
+}
+
+test "the wait in a stall that an outage hides isn't a full queue's" {
+  records = with_outages_in_stalls([7, 16, 25])
+  expect causes_in(records) == List.filled(75, Loss.outage)
+  expect fit.diagnose(records).profile == Profile {
+    delay: 25_000,
+    jitter: 0,
+    rate: 2_000_000,
+    outage_every: 12 * second,
+    outage_length: second,
+    loss_start: 0,
+    reorder: 0,
+    stall_every: 4 * second,
+    stall_length: 200_000,
+  }
+}
+
+test "nor does it give the queue a size if outages hide every stall" {
+  records = with_outages_in_stalls(List.filled_by(12, at => 1 + 3 * at))
+  expect fit.diagnose(records).profile.queue is none
+}
+
+test "an hour of stalls, outages and bursts gives no size to a queue that never overflowed" {
+  link = Profile { ..cafe, queue: 4_000_000, stall_every: 3_100_000, stall_length: 200_000 }
+  found = fit.diagnose(trace_of(link, 1, game(3600, 1, largest_download: 10, tick_rate: 30)))
+  expect found.profile.queue is none and not found.causes.has(:queue)
 }
