@@ -4,9 +4,10 @@ import ./link { Loss }
 import ./profile { Field, Profile }
 import ./reordering
 import ./samples {
-  at_50_hz, cafe, evenly, game, is_near, of_all_sizes, trace_of, with_drift, with_freezes,
+  any_scale, at_50_hz, cafe, evenly, game, is_near, of_all_sizes, trace_of, with_drift,
+  with_freezes,
 }
-import ./trace { Packet, max_time, second }
+import ./trace { Packet, count_lost, max_time, second }
 
 fn stalls_in(records: [Record]) -> Stalls { fit.diagnose(records).stalls }
 
@@ -417,4 +418,52 @@ test "an hour of stalls, outages and bursts gives no size to a queue that never 
   link = Profile { ..cafe, queue: 4_000_000, stall_every: 3_100_000, stall_length: 200_000 }
   found = fit.diagnose(trace_of(link, 1, game(3600, 1, largest_download: 10, tick_rate: 30)))
   expect found.profile.queue is none and not found.causes.has(:queue)
+}
+
+// Each stall delays only a few of the ticks, so losses often hide one.
+fn made_up_stalls(seed: Int) -> (Profile, List<Packet>) {
+  var rng = random.stream(seed, 3)
+  link = Profile {
+    delay: 25_000,
+    jitter: any_scale(edit rng, 1, 10_000),
+    rate: any_scale(edit rng, 1_000_000, 20_000_000),
+    stall_every: any_scale(edit rng, 2 * second, 5 * second),
+    stall_length: any_scale(edit rng, 180_000, 400_000),
+  }
+
+  (link, game(300, seed, largest_download: 10, tick_rate: rng.between(20, 60)))
+}
+
+test "made-up links with stalls and losses are given no queue if they never overflow" {
+  var given_size = List<Int>(), blamed = List<Int>()
+  for seed in 0..100 {
+    (stalling, packets) = made_up_stalls(seed)
+    link = Profile {
+      ..stalling,
+      outage_every: 5 * second,
+      outage_length: if seed % 3 == 0 { 0 } else { second },
+      loss_start: if seed % 3 == 1 { 0 } else { 20_000 },
+      loss_end: 300_000,
+    }
+
+    records = trace_of(link, seed, packets)
+    found = fit.diagnose(records)
+    if found.profile.queue is not none { given_size.push(seed) }
+
+    // As in any trace, a loss that needed more room than every delivery is suspect.
+    if 50 * found.causes.count(loss => loss == :queue) > count_lost(records) { blamed.push(seed) }
+  }
+
+  expect (given_size, blamed) == ([], [])
+}
+
+test "overflows that hide their own stall are still the queue's" {
+  var missed = List<Int>()
+  for seed in 0..100 {
+    (link, packets) = made_up_stalls(seed)
+    records = trace_of(Profile { ..link, queue: 400 + 10 * seed }, seed, packets)
+    if causes_in(records).any(loss => loss != :queue) { missed.push(seed) }
+  }
+
+  expect missed == []
 }
