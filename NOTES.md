@@ -18,6 +18,7 @@
 12. Without `--from` and `--until`, or with a stretch that takes in every packet, every answer is the whole trace's.
 13. A loss outside a stretch is never counted as one of its losses.
 14. In `compare`, choosing a stretch never changes a packet's fate in the imitation.
+15. A wait in a stall doesn't by itself give a queue a size.
 
 ## Other rules
 - `fit` and `compare` refuse a trace that ends in an arrival time with no line break, if no earlier packet was as quick as that one. Other cuts that leave a valid line aren't noticed.
@@ -62,6 +63,7 @@
 - If some of a stall's delay lasts, that part is a step, and isn't in its length. If over half lasts, it isn't a stall.
 - A loss in a stall is the queue's if more would have been waiting than any stall held, in bytes or in packets, or within one packet of that if some loss needed more. That holds with no known rate, and behind the bottleneck, though the queue's size is then left unknown.
 - A halt of 100 ms that delays only one or two packets isn't counted as a stall. But if at least 3 more are lost, and the losses end as it does, they're the queue's. If a trace has stalls, shorter halts can explain losses too.
+- A jump in the delay that's soon made up may be a stall that losses hid, if it comes to 100 ms with the gap before it. It isn't counted, and gives the queue no size. If the trace has stalls, the losses beside it are judged as in any stall. If it has none, they may still be a queue's.
 - A stretch is the packets sent at or after `--from`, and before `--until`. Its chances are counted among them, and its time watched runs from the first to the last. A field that it doesn't show is unknown.
 - An outage or a stall that a stretch begins or ends in isn't measured. What's left of it in the stretch isn't random loss or jitter either, however little that is.
 - A stretch may begin with a queue that earlier packets filled. That wait isn't its base delay, and those overflows aren't random. If that queue has stood since the rate was a different one, the delay and the queue's size are unknown.

@@ -88,7 +88,7 @@ printf '0 200\n16667 200\n' | tmp/main run tmp/wifi.profile - --stall-at 10000
 0 200 27905
 16667 200 336972
 ```
-`fit` and `compare` count a stall if it lasts at least 100 ms more than the jitter, and delays at least 3 packets. One that an outage or someone else's traffic hides may be missed, and its overflows with it. On a link that's never idle, a step in the delay or a long burst behind the bottleneck can pass for a stall, and the jitter may come out too high by half or more. If such a trace also begins in a stall, it never shows an empty queue, so the delay comes out too long and the queue too small. A rate that shows only as packets catch up is rough unless that takes several times the jitter.
+`fit` and `compare` count a stall if it lasts at least 100 ms more than the jitter, and delays at least 3 packets. One that an outage or someone else's traffic hides may be missed, and its overflows with it. A wait in a stall doesn't by itself give the queue a size. But if losses hide every stall, that looks like a queue that someone else filled at once, so those losses may be put down to a queue of unknown size. On a link that's never idle, a step in the delay or a long burst behind the bottleneck can pass for a stall, and the jitter may come out too high by half or more. If such a trace also begins in a stall, it never shows an empty queue, so the delay comes out too long and the queue too small. A rate that shows only as packets catch up is rough unless that takes several times the jitter.
 
 A trace's two clocks may drift apart steadily, by up to 500 ppm, and that's left out of the profile and of `compare`'s delays. A clock that's reset partway can't be told from a new route, so its step is taken for jitter. If the trace keeps the queue busy throughout, its drift can't be told from a slightly different rate, and the queue's size is then off by as much as the clocks drifted.
 

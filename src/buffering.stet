@@ -54,7 +54,9 @@ fn halts_of_any_length(records: [Record], timing: Timing, lateness: [Micros]) ->
   require lateness.size == records.size
 
   if timing.halts.is_empty() { return [] }
-  timing.halts + halts.find(records, lateness, timing, timing.rate, timing.jitter else 0, :any_wait)
+  timing.halts
+    + halts.find(records, lateness, timing, timing.rate, timing.jitter else 0, :any_wait)
+    + halts.find_hidden(records, lateness, timing)
 }
 
 fn visits_in(halt: Halt, records: [Record], timing: Timing) -> List<Visit> {

@@ -3,7 +3,7 @@
 // We replay the deliveries, and watch each one's *excess* delay. A halt makes that jump. If it was
 // a stall, the excess then falls again as fast as the link has time to spare, and if it was a step
 // in the delay, it stays. Only nearby packets are compared, so a rough timing is enough.
-import ./bottleneck { Timing, micros_per_byte, rounded }
+import ./bottleneck { Passage, Timing, micros_per_byte, rounded }
 import ./profile { Rate }
 import ./quantile { Ranking }
 import ./reordering
@@ -149,6 +149,41 @@ pub fn find(
   }
 
   halts
+}
+
+// A stall is *hidden* if losses leave too little of it for `find`. This returns each other jump in
+// the excess that could be one, and that the packets soon made up.
+pub fn find_hidden(records: [Record], lateness: [Micros], timing: Timing) -> List<Halt> {
+  noise = F64(2 * (timing.jitter else 0) + Search.any_wait.shortest)
+  var hidden = List<Halt>(), open: Halt? = none, usual = 0.0, last_sent = records[0].sent
+  for at, record in records {
+    if record.arrived is none or lateness[at] > 0 { continue }
+    Passage { queued, excess } = timing.passages[at]
+    if excess - usual <= noise {
+      if open.take() is some(halt) { hidden.push(Halt { ..halt, last: at - 1 }) }
+    } else if open is some(halt) {
+      // Catching up may take as long again as the stall.
+      if record.sent > halt.end + halt.length { open = none }
+    } else if Micros.of(rounded(excess - usual)) is some(length)
+        and length + record.sent - last_sent >= Search.stalls.shortest {
+      start = record.sent + rounded(queued - F64(record.size) * micros_per_byte(timing.rate))
+      open = Halt {
+        first: at,
+        last: records.size - 1,
+        length,
+        start,
+        end: start + length,
+        is_at_bottleneck: false,
+        is_measured: false,
+      }
+    }
+
+    if open is none { usual = excess }
+    last_sent = record.sent
+  }
+
+  if open is some(halt) { hidden.push(halt) }
+  hidden
 }
 
 fn Scene.deepest_queue(self) -> F64 {

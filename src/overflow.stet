@@ -11,6 +11,7 @@ import ./pauses
 import ./profile { QueueSize, Rate }
 import ./spells { Sighting }
 import ./trace { Micros, Record, all_arrived, in_sending_order, largest_delivered }
+import ./halts
 
 const bins = 256  // Levels up to the highest delivered one are counted in this many bins.
 
@@ -55,7 +56,7 @@ table Source | needed: F64    | needed_at_top: F64 | staleness: F64 {
 }
 
 // Each packet's level by one source, and the wall that they show.
-data Reading { levels: List<F64> = [], wall: Wall? = none }
+data Reading { levels: List<F64> = [], wall: Wall? = none, shows_depth: Bool = true }
 
 data Wall {
   level: F64,
@@ -95,7 +96,12 @@ pub fn find(records: [Record], timing: Timing, lateness: [Micros]) -> Overflow {
   // since jitter can hide some of a shallow queue's overflows from the others.
   guess = guessed_reading(records, timing)
   (measured, standing) = best_measurement(records, timing, lateness)
-  Reading { levels, wall } = if guess.is_better_than(measured) { guess } else { measured }
+  Reading { levels, wall, shows_depth } = if guess.is_better_than(measured) {
+    guess
+  } else {
+    measured
+  }
+
   replayed = replayed_levels(timing)
   top = highest_delivered(records, replayed)
   wall_level = wall?.level else F64.infinity()
@@ -111,7 +117,7 @@ pub fn find(records: [Record], timing: Timing, lateness: [Micros]) -> Overflow {
 
   // It takes less to suspect a full queue than to state its depth, unless nothing else loses
   // packets.
-  depth: F64? = if wall is some(found) and (found.is_certain or explains_all) {
+  depth: F64? = if shows_depth and wall is some(found) and (found.is_certain or explains_all) {
     believable_depth(records, timing, found.level)
   } else {
     none
@@ -216,22 +222,54 @@ fn best_measurement(records: [Record], timing: Timing, lateness: [Micros]) -> (R
   require timing.passages.size == records.size, lateness.size == records.size
   claim if all_arrived(records) { result.0.wall is none }
 
+  hidden = halts.find_hidden(records, lateness, timing)
+  if hidden.is_empty() { return measure(records, timing, timing.passages, lateness) }
+
+  // Stalls are hidden just where losses are, so their waits would make a wall.
+  var passages = copy timing.passages
+  for halt in hidden {
+    for edit passage in passages[halt.first..=halt.last] {
+      passage.excess = max(passage.excess - F64(halt.length), 0.0)
+    }
+  }
+
+  (calm, calm_standing) = measure(records, timing, passages, lateness)
+  if not timing.halts.is_empty() { return (calm, calm_standing) }
+
+  // If no stall was found, those waits may have been in a queue that someone else filled at once.
+  (seen, standing) = measure(records, timing, timing.passages, lateness)
+  shows_depth = calm.wall?.is_certain == true or not seen.is_better_than(calm)
+  (Reading { ..seen, shows_depth }, standing)
+}
+
+// The seen levels are read from `shown`, in place of the timing's own passages.
+fn measure(
+  records: [Record],
+  timing: Timing,
+  shown: [Passage],
+  lateness: [Micros],
+) -> (Reading, Reading) {
+  require timing.passages.size == records.size,
+    shown.size == records.size,
+    lateness.size == records.size
+  claim if all_arrived(records) { result.0.wall is none }
+
   blur = level_blur(records, timing)
   replayed = Reading.new(records, replayed_levels(timing), blur, :replayed)
-  seen = Reading.new(records, seen_levels(records, timing.passages, lateness), blur, :seen)
+  seen = Reading.new(records, seen_levels(records, shown, lateness), blur, :seen)
   if not seen.is_better_than(replayed) { return (replayed, Reading {}) }
 
   // Nothing overtakes a held packet if those behind it are lost. So leaving out the overtaken ones
   // leaves just the holds that come before losses, and the wall has to show with them all in too.
-  with_holds = seen_levels(records, timing.passages, List.filled(records.size, 0))
+  with_holds = seen_levels(records, shown, List.filled(records.size, 0))
   if find_wall(records, with_holds, blur, :held) is none { return (replayed, Reading {}) }
 
   // A bad spell makes a wall of its own, just above the calm jitter. So if there is one, we look
   // again without the jitter.
-  sightings = spells.sightings_in(records, timing.passages, lateness)
+  sightings = spells.sightings_in(records, shown, lateness)
   if not has_bad_spell(records, sightings) { return (seen, Reading {}) }
 
-  passages = spells.without_jitter(timing.passages, sightings)
+  passages = spells.without_jitter(shown, sightings)
   steady = Reading.new(records, seen_levels(records, passages, lateness), blur, :seen)
   standing = seen.where_delay_stays_up(records, passages, sightings)
   (if steady.is_better_than(replayed) { steady } else { replayed }, standing)
