@@ -7,6 +7,7 @@ import ./bottleneck { Passage, Timing, micros_per_byte, rounded }
 import ./profile { Rate }
 import ./quantile { Ranking }
 import ./reordering
+import ./stalls { frozen_by }
 import ./trace { Micros, Record, count_lost }
 
 // Packets that are lost behind the bottleneck leave a gap in the arrivals too. It's no stall, but
@@ -152,19 +153,22 @@ pub fn find(
 }
 
 // A stall is *hidden* if losses leave too little of it for `find`. This returns each other jump in
-// the excess that could be one, and that the packets soon made up.
+// the excess that could be one, and that the packets soon made up. If the delay was already up,
+// someone else's packets are waiting too, and may have filled the queue.
 pub fn find_hidden(records: [Record], lateness: [Micros], timing: Timing) -> List<Halt> {
   noise = F64(2 * (timing.jitter else 0) + Search.any_wait.shortest)
+  is_frozen = frozen_by(timing.halts, records.size, timing.uses_delayed)
   var hidden = List<Halt>(), open: Halt? = none, usual = 0.0, last_sent = records[0].sent
   for at, record in records {
-    if record.arrived is none or lateness[at] > 0 { continue }
+    if record.arrived is none or lateness[at] > 0 or is_frozen[at] { continue }
     Passage { queued, excess } = timing.passages[at]
     if excess - usual <= noise {
       if open.take() is some(halt) { hidden.push(Halt { ..halt, last: at - 1 }) }
     } else if open is some(halt) {
       // Catching up may take as long again as the stall.
       if record.sent > halt.end + halt.length { open = none }
-    } else if Micros.of(rounded(excess - usual)) is some(length)
+    } else if usual <= noise
+        and Micros.of(rounded(excess - usual)) is some(length)
         and length + record.sent - last_sent >= Search.stalls.shortest {
       start = record.sent + rounded(queued - F64(record.size) * micros_per_byte(timing.rate))
       open = Halt {

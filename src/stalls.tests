@@ -467,3 +467,24 @@ test "overflows that hide their own stall are still the queue's" {
 
   expect missed == []
 }
+
+test "the wait in someone else's queue between two stalls isn't a hidden stall" {
+  link = Profile {
+    ..line,
+    jitter: 20,
+    queue: 250_000,
+    stall_every: 2_008_000,
+    stall_length: 230_000,
+  }
+
+  seed = each(1..=5)
+  var packets = evenly(12_000, 5000, 1200)
+  for time in 20 * second..30 * second by 7000 {
+    packets.push(Packet { sent: time + 1, size: 1500 })  // That marks it as theirs.
+  }
+
+  packets.sort_by(packet => packet.sent)
+  records = trace_of(link, seed, packets).filter(record => record.size != 1500)
+  expect is_near(fit.diagnose(records).profile.queue, 250_000, 5)
+  expect causes_in(records).all(loss => loss == :queue)
+}
