@@ -2,8 +2,8 @@ import random
 import ./link { Fate, Link }
 import ./profile { Field }
 import ./samples {
-  any_scale, evenly, fates_of, game, is_near, made_up_link, of_all_sizes, to_whole_milliseconds,
-  trace_of, with_drift,
+  any_scale, evenly, fates_of, game, is_near, made_up_link, of_all_sizes, records_of,
+  to_whole_milliseconds, trace_of, with_drift,
 }
 import ./trace { Packet }
 import ./traffic
@@ -887,4 +887,34 @@ test "made-up links with no stalls are given none" {
   fates = each(fates_of(line, seed, packets), with_bursts_behind(line, seed, packets))
   expect diagnose(List.filled_by(packets.size, at => fates[at].record_of(packets[at]))).stalls
     == Stalls {}
+}
+
+// Loses about one in this many of the packets that got through the bottleneck.
+fn with_losses_behind(fates: [Fate], one_in: Int, seed: Int) -> List<Fate> {
+  var rng = random.stream(seed, 1)
+  fates.map(fate => if fate is :arrived(_) and rng.below(one_in) == 0 {
+    Fate.lost(:random)
+  } else {
+    fate
+  })
+}
+
+test "losses behind a queue that never stops growing don't bend its rate, worked by hand" {
+  link = Profile { delay: 25_000, jitter: 0, rate: 2_000_000 }
+  var records = trace_of(link, 1, evenly(1000, 4000, 1200))
+  for at in [58, 65, 245, 260, 289, 325, 339, 344, 346, 349, 410, 481, 551, 578, 614] {
+    records[at].arrived = none
+  }
+
+  // 15 of the 984 deliveries before the last are followed by a loss.
+  expect fit(records) == Profile { ..link, loss_start: 15_244, loss_end: 1_000_000, reorder: 0 }
+}
+
+test "a speed test that loses a little behind the bottleneck gets about its link" {
+  link = Profile { delay: 25_000, jitter: 3000, rate: 2_000_000, queue: 64_000 }
+  packets = each(evenly(75_000, 4000, 1200), game(60, 1, largest_download: 0, tick_rate: 1300))
+  fitted =
+    fit(records_of(packets, with_losses_behind(fates_of(link, 1, packets), each(300, 50), 1)))
+  expect is_near(fitted.delay, 25_000, 10) and is_near(fitted.jitter, 3000, 35)
+  expect is_near(fitted.rate, 2_000_000, 2) and is_near(fitted.queue, 64_000, 5)
 }
