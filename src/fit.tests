@@ -918,3 +918,34 @@ test "a speed test that loses a little behind the bottleneck gets about its link
   expect is_near(fitted.delay, 25_000, 10) and is_near(fitted.jitter, 3000, 35)
   expect is_near(fitted.rate, 2_000_000, 2) and is_near(fitted.queue, 64_000, 5)
 }
+
+test "made-up links that are never idle are recovered, whatever is lost behind the bottleneck" {
+  var wrong = List<Int>(), missed_overflows = List<Int>()
+  for seed in 0..100 {
+    var rng = random.stream(seed, 3)
+    (jitter, rate) = (any_scale(edit rng, 1, 3000) - 1, any_scale(edit rng, 500_000, 5_000_000))
+    queue = any_scale(edit rng, 30_000, 150_000)
+    link = Profile { delay: 25_000, jitter, rate, queue }
+    sent_rate = rate + rate * any_scale(edit rng, 4, 50) / 100
+    packets = if seed % 2 == 0 {
+      evenly(10_000, 1200 * 8 * second / sent_rate, 1200)
+    } else {
+      of_all_sizes(10_000, 730 * 8 * second / sent_rate, seed)
+    }
+
+    fates = with_losses_behind(fates_of(link, seed, packets), any_scale(edit rng, 20, 500), seed)
+    Diagnosis { profile: fitted, causes, .. } = diagnose(records_of(packets, fates))
+    if not is_near(fitted.delay, 25_000, 10)
+        or ((fitted.jitter else 0) - jitter).abs() > jitter / 2 + 20
+        or not is_near(fitted.rate, rate, 3)
+        or not is_near(fitted.queue, queue, 10) {
+      wrong.push(seed)
+    }
+
+    for at, fate in fates {
+      if fate is :lost(:queue) and causes[at] != :queue { missed_overflows.push_unique(seed) }
+    }
+  }
+
+  expect (wrong, missed_overflows) == ([], [])
+}
