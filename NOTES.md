@@ -41,6 +41,7 @@
 - A queue is counted in bytes, so its size is unknown whenever the rate is, even if losses are put down to it. A queue that never overflowed has an unknown size.
 - A size is ruled out if a delivered packet was larger, or needed more room by over the jitter and the largest delivered packet. The size is then the most room that a delivery needed, if that's at most a quarter more. Otherwise it comes from the losses that needed more room than any delivery, or is unknown if those are too few. The other losses may still be a queue's.
 - A loss is the queue's if it would have met a full one had the earlier random losses taken their room. Packets lost in an outage take none, so a burst that's long enough to pass for an outage keeps the overflows that it caused.
+- The wait behind packets that were lost further on is queueing, and not jitter, even on a link that's never idle.
 - A loss that's within one packet and the trace's noise of a full queue is put down to the queue. No packet that close to a full queue counts for or against random loss, so a link that's overloaded throughout may have unknown random loss.
 - One loss that needed more room than any delivery is enough to suspect a full queue. So on a few in 100 links that never overflow, `compare` blames the queue for some of the other losses, or even most.
 - Delay that jumps about from packet to packet, and keeps coming back near the base, is jitter, and no sign of a full queue. Delay that stays up while packets are lost is a sign. Both are judged by the jitter of nearby packets. That holds even if someone else's traffic in a very shallow queue made it jump, so those overflows are random.

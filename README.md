@@ -72,6 +72,8 @@ The first number counts each loss whose cause (queue, outage or random) the prof
 
 To show the rate and the queue, a trace needs bursts that fill the link, like the downloads that `traffic` makes. The fit is rough if the queue holds only about twice the jitter, or 15 ticks of the trace's clock: the rate and the queue can then be off by half. A trace may not show its queue at all, and its overflows are then taken for random losses. That happens if it's short and noisy with just a few of them, if steady traffic floods a queue that holds little more than the jitter, or if the queue holds packets that the trace doesn't show. Long runs of losses are outages if there are far too many for the shorter bursts to explain. So outages that lose under about 7 times as many packets as a burst does may be taken for bursts, and so may somewhat longer ones if there are only a few. Where their lengths overlap, some of each are taken for the other: at 20 Hz, the example link's outages often come out too rare, most of all beside downloads. A hold that's shorter than most gaps between packets gets too low a chance of reordering, by as much as half or more.
 
+A link that's never idle, as in a speed test, may lose packets behind its bottleneck. It still gets about its delay, jitter, rate and queue, though losses that close to a full queue may be put down to it. The jitter can come out up to twice too high. It can be far too high, and the rate unknown, if the queue holds under about 8 times the jitter, if the jitter swamps a stream that's only 2% too fast, or if the stream is so fast that hardly two packets in a row get through. With stalls too, the queue's size may be unknown.
+
 In a *bad spell*, jitter and random loss rise together, as they often do on wifi. Its losses count as random, and the imitation loses about as much as the trace. But the profile has no spells, so the imitation spreads those losses over the whole run, with one jitter throughout.
 
 Delay that jumps about from packet to packet, and keeps coming back near the base, is taken for jitter. Delay that stays up while packets are lost is taken for a full queue. A trace can't always tell the two apart:

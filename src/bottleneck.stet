@@ -1,5 +1,6 @@
 // Estimates a link's rate, delay and jitter. A packet's *residual* is its delay, less its time at
 // the bottleneck and the clocks' drift.
+import ./downstream
 import ./drift { Baseline, Drift, Point, Trend, max_drift }
 import ./halts { Halt }
 import ./jitter
@@ -7,7 +8,7 @@ import ./link { microbits_per_byte }
 import ./profile { Rate }
 import ./rate_search { best_rate, filling_rate, flooded_rate }
 import ./spacing { Spacing }
-import ./trace { Micros, Record, count_arrived }
+import ./trace { Micros, Record, count_arrived, count_lost }
 import ./reordering
 
 // A rate counts as seen once it explains more delay than noise could, for this many packets.
@@ -115,7 +116,7 @@ fn estimate_from(
   // A replay whose rate is too faint to state may still explain the delays as well as the gaps do.
   hold = reordering.usual_hold(records, replayed.passages, lateness)
   if spacing.estimate(records, lateness, is_frozen, hold) is some(spaced)
-      and has_lost_track(records, is_frozen, replayed, spaced) {
+      and has_lost_track(records, is_frozen, replayed, spaced.jitter) {
     floor = least_idle_residual(records, baseline, spaced.rate)
     timing = Timing {
       ..timing_at(records, lateness, is_frozen, baseline, spaced.rate, floor),
@@ -131,6 +132,46 @@ fn estimate_from(
   }
 
   if shows_rate { replayed } else { timing_at(records, lateness, is_frozen, baseline, none) }
+}
+
+// Returns a better timing, if this one lost track of packets that were lost behind the bottleneck.
+pub fn with_losses_behind(
+  records: [Record],
+  lateness: [Micros],
+  is_frozen: [Bool],
+  timing: Timing,
+) -> Timing? {
+  claim if result is some(better) { better.has_enough_arrivals(records) }
+
+  if timing.goes_by_gaps or count_lost(records) == 0 or not timing.wanders(records, lateness) {
+    return none
+  }
+
+  baseline = try Baseline.under(records, timing.drift)
+  better = try downstream.timing_of(records, lateness, is_frozen, baseline)
+  if not has_lost_track(records, is_frozen, timing, try better.jitter)
+      or not stands_out_from_noise(records, is_frozen, better) {
+    return none
+  }
+
+  Timing { ..better, halts: timing.halts }
+}
+
+// Whether its jitter is more than the jumps from one packet to the next account for.
+pub fn Timing.wanders(self, records: [Record], lateness: [Micros]) -> Bool {
+  var total = 0.0, jumps = 0, previous: F64? = none
+  for at, record in records {
+    if record.arrived is none or lateness[at] > 0 { continue }
+    excess = @passages[at].excess
+    if previous is some(earlier) {
+      (total, jumps) = (total + (excess - earlier).abs(), jumps + 1)
+    }
+
+    previous = excess
+  }
+
+  // Uniform draws differ by a third of their range.
+  F64(@jitter else 0) * F64(jumps) > 4.0 * total
 }
 
 // Any replay builds a queue at a rate this low, so it has to explain the delays better than none.
@@ -153,10 +194,10 @@ fn flooded_timing(
   if (try timing.jitter) < (try without_rate.jitter) { timing } else { none }
 }
 
-// A replay that has lost track of the queue leaves far more noise than the gaps show.
-fn has_lost_track(records: [Record], is_frozen: [Bool], timing: Timing, spaced: Spacing) -> Bool {
+// A replay that has lost track of the queue leaves far more jitter than the real noise.
+fn has_lost_track(records: [Record], is_frozen: [Bool], timing: Timing, noise: Micros) -> Bool {
   F64(timing.jitter else return true)
-    > 2.0 * F64(spaced.jitter) + rounding_error(records, is_frozen, timing)
+    > 2.0 * F64(noise) + rounding_error(records, is_frozen, timing)
 }
 
 // How far rounding can move the difference between two packets' delays. Round times that the replay

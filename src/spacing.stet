@@ -16,6 +16,12 @@ const tolerance = 0.2  // How far a gap may be from a packet's time at the bottl
 // Nine tenths of the differences between two uniform draws are within this share of their range.
 const usual_difference = 0.684
 
+// How many times the ninth decile a gap or its error may be, and still count.
+const max_outlier = 3.0
+
+// How much better a rate has to explain the gaps than the sending does, in variances of one gap.
+const min_evidence = 25.0
+
 pub data Spacing { rate: Rate, jitter: Micros }
 
 // Two packets in a row that both arrived in order. The size is the second one's.
@@ -44,13 +50,48 @@ pub fn estimate(records: [Record], lateness: [Micros], is_frozen: [Bool], hold: 
   changed = waiting.count(pair => pair.error(rate).abs() < (pair.arrival_gap - pair.send_gap).abs())
   if 3 * changed < 2 * waiting.size { return none }
 
-  var errors =
-    Ranking.new(waiting.filter_map(pair => (pair.error(rate).abs() / usual_difference).to_int()))
+  var errors = errors_at(waiting, rate)
   if hold is some(micros) {
     _ = jitter.remove_hidden_holds(edit errors, rounded(F64(micros) / usual_difference))
   }
 
   Spacing { rate, jitter: try Micros.of(try errors.at(90)) }
+}
+
+// Returns the rate at which the packets came, if they plainly came one right behind another. They
+// may have been sent only a little faster, so no one gap has to show it.
+pub fn pace(records: [Record], lateness: [Micros], is_left_out: [Bool]) -> Spacing? {
+  claim if result is not none { count_arrived(records) >= min_pairs }
+
+  var pairs = pairs_of(records, lateness, is_left_out)
+  if pairs.size < min_pairs { return none }
+
+  // A few of the gaps may be pauses, stalls or holds.
+  longest = max_outlier * F64(try Ranking.new(pairs.map(pair => rounded(pair.arrival_gap))).at(90))
+  pairs.retain(pair => pair.arrival_gap <= longest)
+  guess = try mean_rate(pairs)
+  worst = max_outlier * (F64(try errors_at(pairs, guess).at(90)) + 1.0)
+  pairs.retain(pair => pair.error(guess).abs() <= worst)
+
+  rate = try mean_rate(pairs)
+  as_sent = pairs.sum(pair => (pair.arrival_gap - pair.send_gap).powi(2))
+
+  // Jitter that keeps packets in order hides part of what the bottleneck did to their gaps.
+  as_paced =
+    pairs.sum(pair => (pair.arrival_gap - (pair.send_gap + pair.time_at(rate)) / 2.0).powi(2))
+  if as_sent - as_paced <= min_evidence * (as_paced / F64(pairs.size) + 1.0) { return none }
+  Spacing { rate, jitter: try Micros.of(try errors_at(pairs, rate).at(90)) }
+}
+
+fn mean_rate(pairs: [Pair]) -> Rate? {
+  Rate.of(
+    try (pairs.sum(pair => pair.microbits()) / pairs.sum(pair => pair.arrival_gap)).round().to_int()
+  )
+}
+
+// Each is the jitter that a gap's error suggests.
+fn errors_at(pairs: [Pair], rate: Rate) -> Ranking {
+  Ranking.new(pairs.filter_map(pair => (pair.error(rate).abs() / usual_difference).to_int()))
 }
 
 fn pairs_of(records: [Record], lateness: [Micros], is_frozen: [Bool]) -> List<Pair> {

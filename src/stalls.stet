@@ -49,9 +49,23 @@ pub fn measure(records: [Record], found: [Halt], chosen: Stretch) -> Stalls {
   if length < period { Stalls { ..stalls, period, length } } else { stalls }
 }
 
-// Stalls are found by a timing, and spoil it until they're found. So we go back and forth until it
-// settles. Returns none if no packet arrived.
+// Returns none if no packet arrived.
 pub fn timing_of(records: [Record], lateness: [Micros]) -> Timing? {
+  require lateness.size == records.size
+  claim (result is none) == records.all(record => record.arrived is none)
+  claim if result is some(timing) { timing.has_enough_arrivals(records) }
+
+  timing = try settled_timing(records, lateness)
+
+  // Losses behind the bottleneck could explain away any stall there that's missed or mistimed.
+  if timing.halts.any(halt => halt.is_at_bottleneck) { return timing }
+  is_frozen = frozen_by(timing.halts, records.size, timing.uses_delayed)
+  bottleneck.with_losses_behind(records, lateness, is_frozen, timing) else timing
+}
+
+// Stalls are found by a timing, and spoil it until they're found. So we go back and forth until it
+// settles.
+fn settled_timing(records: [Record], lateness: [Micros]) -> Timing? {
   require lateness.size == records.size
   claim (result is none) == records.all(record => record.arrived is none)
   claim if result is some(timing) { timing.has_enough_arrivals(records) }

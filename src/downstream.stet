@@ -1,0 +1,144 @@
+// Replays a busy link that loses some packets behind its bottleneck.
+//
+// Those took their time there, so a replay of just the deliveries falls further behind with each
+// one, until the link is next idle. A trace doesn't say which they were. So here each run of losses
+// takes as much of its time as the later arrivals leave for it.
+import ./bottleneck { Passage, Timing, micros_per_byte, rounded }
+import ./drift { Baseline }
+import ./jitter
+import ./profile { Rate }
+import ./quantile { Ranking }
+import ./spacing
+import ./trace { Micros, Record, count_lost }
+
+// The gaps give only a rough rate, so these multiples are tried until one leaves only noise.
+const factors = [1.0003, 1.001, 0.997, 1.003, 0.99, 1.01, 0.98, 1.03]
+const usual_excess = 0.6  // Even jitter adds half of its width, on average.
+const min_gain = 1.25     // A higher rate always suits noise a little better.
+
+// A rate that's a little too high is made up for by letting lost packets take this much longer.
+const slack = 1.5
+
+// The replay may leave this many times the jitter that the gaps show, and a thousandth of the wait.
+const max_noise = 4
+
+// The queue has to hold this many times that jitter, or it may be someone else's traffic.
+const min_depth = 8
+
+// Returns none unless such a replay explains the delays.
+pub fn timing_of(
+  records: [Record],
+  lateness: [Micros],
+  is_frozen: [Bool],
+  baseline: Baseline,
+) -> Timing? {
+  claim if result is some(timing) { timing.has_enough_arrivals(records) }
+
+  // A packet that's delayed by a good part of the longest wait is taken to have queued.
+  longest = try Ranking.new(records.filter_map(record => baseline.height_of(record))).at(99)
+  is_left_out = List.filled_by(
+    records.size,
+    at => is_frozen[at] or (baseline.height_of(records[at]) else 0) <= longest / 4,
+  )
+  pace = try spacing.pace(records, lateness, is_left_out)
+
+  var best = Replay.at(pace.rate, records, is_frozen, baseline)
+  noise = usual_excess * F64(pace.jitter + 1) * F64(records.size - count_lost(records))
+  for factor in factors {
+    if best.total_excess() <= noise { break }
+    other = Replay.at(try Rate.of(rounded(factor * F64(pace.rate))), records, is_frozen, baseline)
+    if min_gain * other.total_excess() < best.total_excess() { best = other }
+  }
+
+  spread = try jitter.estimate(records, best.passages, lateness, is_frozen)
+  if min_depth * spread > longest
+      or max(spread, best.excess_while_filling(records))
+        > max_noise * (pace.jitter + 1) + longest / 1000 {
+    return none
+  }
+
+  Timing {
+    rate: best.rate,
+    floor: baseline.least_delay + rounded(best.floor),
+    drift: baseline.drift,
+    jitter: spread,
+    passages: best.passages,
+  }
+}
+
+data Replay { rate: Rate, floor: F64, passages: List<Passage> }
+
+fn Replay.at(rate: Rate, records: [Record], is_frozen: [Bool], baseline: Baseline) -> Replay {
+  per_byte = micros_per_byte(rate)
+  floor = least_residual(records, is_frozen, baseline, per_byte)
+  limits = longest_stays(records, is_frozen, baseline, per_byte, floor)
+  var passages = List<Passage>(), now = 0, backlog = 0.0, with_losses = 0.0
+  for at, record in records {
+    elapsed = F64(record.sent - now)
+    (now, backlog, with_losses) =
+      (record.sent, max(backlog - elapsed, 0.0), max(with_losses - elapsed, 0.0))
+    service = F64(record.size) * per_byte
+    if baseline.height_of(record) is some(height) {
+      backlog = min(with_losses + service, limits[at])
+      with_losses = backlog
+      passages.push(Passage {
+        queued: backlog,
+        excess: if is_frozen[at] { 0.0 } else { F64(height) - floor - backlog },
+      })
+    } else {
+      with_losses += slack * service
+      passages.push(Passage { queued: backlog + service, excess: 0.0 })
+    }
+  }
+
+  Replay { rate, floor, passages }
+}
+
+fn Replay.total_excess(self) -> F64 { @passages.sum(passage => passage.excess) }
+
+// The median, where the queue is about half full. Any replay can keep a queue full, even one that
+// someone else filled, so it has to explain the filling too.
+fn Replay.excess_while_filling(self, records: [Record]) -> Int {
+  top = @passages.max_by(passage => passage.queued)?.queued else 0.0
+  var excesses = List<Int>()
+  for at, passage in @passages {
+    if records[at].arrived is not none and 0.25 * top <= passage.queued <= 0.75 * top {
+      excesses.push(rounded(passage.excess))
+    }
+  }
+
+  Ranking.new(excesses).at(50) else 0
+}
+
+// That's if no lost packet took any time.
+fn least_residual(records: [Record], is_frozen: [Bool], baseline: Baseline, per_byte: F64) -> F64 {
+  var least = F64.infinity(), now = 0, backlog = 0.0
+  for at, record in records {
+    height = baseline.height_of(record) else continue
+    backlog = max(backlog - F64(record.sent - now), 0.0) + F64(record.size) * per_byte
+    now = record.sent
+    if not is_frozen[at] { least = min(least, F64(height) - backlog) }
+  }
+
+  least
+}
+
+// How long each delivered packet can have been at the bottleneck, for it and those behind it to
+// arrive when they did.
+fn longest_stays(
+  records: [Record],
+  is_frozen: [Bool],
+  baseline: Baseline,
+  per_byte: F64,
+  floor: F64,
+) -> List<F64> {
+  var stays = List.filled(records.size, 0.0), next_sent = 0, next_wait = F64.infinity()
+  for at, record in reverse records {
+    height = baseline.height_of(record) else continue
+    stays[at] = next_wait + F64(next_sent - record.sent)
+    if not is_frozen[at] { stays[at] = min(stays[at], F64(height) - floor) }
+    (next_sent, next_wait) = (record.sent, stays[at] - F64(record.size) * per_byte)
+  }
+
+  stays
+}
