@@ -1,9 +1,10 @@
 import random
 import ./profile { Profile }
 import ./samples {
-  any_scale, at_50_hz, evenly, made_up_link, fates_of, game, is_near, of_all_sizes, records_of,
-  trace_of, with_drift, with_freezes,
+  RateChange, any_scale, at_50_hz, evenly, made_up_link, fates_of, game, is_near, of_all_sizes,
+  records_of, trace_of, with_drift, with_freezes, with_rate_change,
 }
+import ./ticks
 import ./trace { Packet, count_lost, second }
 
 const clean = Profile { delay: 20_000, jitter: 0, loss_start: 0, reorder: 0 }
@@ -250,4 +251,40 @@ test "stalls at the bottleneck that a stretch cuts are neither measured nor take
   found = diagnose(records, chosen)
   expect_like_narrow(found)
   expect found.stalls.count == 2 and is_near(found.profile.stall_length, 400_000, 5)
+}
+
+test "a stretch of a link that never catches up after a stall gets that link, worked by hand" {
+  link = Profile {
+    delay: 25_000,
+    jitter: 0,
+    rate: 80_000,
+    queue: 6000,
+    reorder: 0,
+    stall_every: 4 * second,
+    stall_length: 300_000,
+  }
+
+  var packets = ticks.every_20_ms(ticks.beside_stalls)
+  packets[412].sent -= 10  // It then overflows by a tenth of a byte, which shows the queue's size.
+  records = trace_of(link, 1, packets, stall_at: 2_015_000)
+  expect diagnose(records, Stretch { from: 4 * second }).profile == link
+}
+
+test "a queue that has been full since the rate doubled hides the delay, worked by hand" {
+  link = Profile { delay: 25_000, rate: 80_000, queue: 6000 }
+  doubled = RateChange { from: 4 * second, until: 99 * second, rate: 160_000 }
+  records = with_rate_change(link, doubled, 1, ticks.every_20_ms(ticks.flood))
+  expect diagnose(records, Stretch { from: 6 * second, until: 10 * second }).profile
+    == Profile { jitter: 0, rate: 160_000, reorder: 0 }
+}
+
+test "a minute or two seconds of a link that downloads keep busy get about that link" {
+  busy = Profile { delay: 25_000, jitter: 3000, rate: 500_000, queue: 256_000 }
+  link = each(busy, Profile { ..busy, stall_every: 10_300_000, stall_length: 300_000 })
+  (from, until) = each((180, 240), (210, 212))
+  records = trace_of(link, 1, game(300, 1, largest_download: 500))
+  fitted = diagnose(records, Stretch { from: from * second, until: until * second }).profile
+  expect is_near(fitted.delay, 25_000, 10) and is_near(fitted.jitter, 3000, 35)
+  expect is_near(fitted.rate, 500_000, 1)
+  expect is_near(fitted.queue, 256_000, 2) or (until - from == 2 and fitted.queue is none)
 }

@@ -63,6 +63,31 @@ pub fn records_of(packets: [Packet], fates: [Fate]) -> List<Record> {
   List.filled_by(packets.size, at => fates[at].record_of(packets[at]))
 }
 
+// For a while, a link's rate is another.
+pub data RateChange { from: Int, until: Int, rate: Int }
+
+// It has only the link's delay, jitter, rate and queue.
+pub fn with_rate_change(link: Profile, change: RateChange, seed: Int, packets: [Packet]) -> List<Record> {
+  (usual, other) = (8e6 / F64(link.rate else panic("it needs a rate")), 8e6 / F64(change.rate))
+  (from, length) = (F64(change.from), F64(change.until - change.from))
+
+  // Both `now` and `free_at` are counted in the bytes that the link could have sent by then.
+  var rng = random.new(seed), free_at = 0.0, latest = 0
+  packets.map(packet => {
+    changed = (F64(packet.sent) - from).clamp(0.0, length)
+    now = (F64(packet.sent) - changed) / usual + changed / other
+    if max(free_at - now, 0.0) + F64(packet.size) > F64(link.queue else Int.max_value()) {
+      return Fate.lost(:queue).record_of(packet)
+    }
+
+    free_at = max(free_at, now) + F64(packet.size)
+    bytes = (free_at - from / usual).clamp(0.0, length / other)
+    left = ((free_at - bytes) * usual + bytes * other).round().to_int() else panic("it's a time")
+    latest = max(latest, left + (link.delay else 0) + rng.between(0, link.jitter else 0))
+    Fate.arrived(latest).record_of(packet)
+  })
+}
+
 // The receiver's clock gains this many microseconds in each second.
 pub fn with_drift(records: [Record], ppm: Int) -> List<Record> {
   records.map(record => Record {
