@@ -288,3 +288,66 @@ test "a minute or two seconds of a link that downloads keep busy get about that 
   expect is_near(fitted.rate, 500_000, 1)
   expect is_near(fitted.queue, 256_000, 2) or (until - from == 2 and fitted.queue is none)
 }
+
+// A link with a queue of 20 packets or more, and 40 s of traffic that's too much for twice its
+// rate.
+fn made_up_flood(edit rng: random.Rng, seed: Int) -> (Profile, List<Packet>) {
+  rate = any_scale(edit rng, 300_000, 1_500_000)
+  link = Profile {
+    delay: any_scale(edit rng, 10_000, 100_000),
+    jitter: any_scale(edit rng, 1, 3000) - 1,
+    rate,
+    queue: any_scale(edit rng, 24_000, 100_000),
+  }
+
+  sent_rate = rate * rng.between(22, 40) / 10
+  gap = (if seed % 2 == 0 { 1200 } else { 730 }) * 8 * second / sent_rate
+  count = 40 * second / gap
+  (link, if seed % 2 == 0 { evenly(count, gap, 1200) } else { of_all_sizes(count, gap, seed) })
+}
+
+// Whether it has about this link's timing and queue, known or not, and only overflows.
+fn is_like(found: Diagnosis, link: Profile) -> Bool {
+  Profile { delay, jitter, rate, queue, .. } = found.profile
+  noise = 2 * (link.jitter else 0) + 50
+  has_delay = if link.delay is some(truth) {
+    delay is some(fitted) and (fitted - truth).abs() <= noise
+  } else {
+    delay is none
+  }
+
+  has_queue = if link.queue is some(truth) { is_near(queue, truth, 6) } else { queue is none }
+  has_delay
+    and has_queue
+    and jitter is some(spread)
+    and spread <= noise
+    and is_near(rate, link.rate else 0, 1)
+    and found.causes.all(loss => loss is none | some(:queue))
+}
+
+test "a stretch of a made-up flood gets its link, but no delay or queue if the rate has changed" {
+  set_time_limit(120s)
+  var wrong = List<Int>()
+  for seed in 0..120 {
+    var rng = random.stream(seed, 3)
+    (link, packets) = made_up_flood(edit rng, seed)
+    from = rng.between(15 * second, 28 * second)
+    chosen = Stretch { from, until: from + any_scale(edit rng, 2 * second, 10 * second) }
+    (records, expected) = if seed % 3 == 0 {
+      rate = (link.rate else 0) * (rng.choice([5, 8, 13, 20]) else never) / 10
+      change = RateChange { from: 15 * second, until: 99 * second, rate }
+      (with_rate_change(link, change, seed, packets), Profile { jitter: link.jitter, rate })
+    } else {
+      stall_length = if seed % 3 == 1 { 0 } else { 300_000 }
+      stalling = Profile { ..link, stall_every: 7 * second, stall_length }
+      whole = trace_of(stalling, seed, packets, stall_at: 6 * second)
+
+      // An error in a stall's start changes the queue's size, for the whole trace too.
+      (whole, Profile { ..link, queue: fit.diagnose(whole).profile.queue else link.queue })
+    }
+
+    if not is_like(diagnose(records, chosen), expected) { wrong.push(seed) }
+  }
+
+  expect wrong == []
+}
