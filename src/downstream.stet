@@ -21,6 +21,7 @@ const slack = 1.5
 
 // The replay may leave this many times the jitter that the gaps show, and a thousandth of the wait.
 const max_noise = 4
+const max_unexplained = 5  // This many deliveries in a row may be later still, as held ones are.
 
 // The queue has to hold this many times that jitter, or it may be someone else's traffic.
 const min_depth = 8
@@ -51,9 +52,9 @@ pub fn timing_of(
   }
 
   spread = try jitter.estimate(records, best.passages, lateness, is_frozen)
-  if min_depth * spread > longest
-      or max(spread, best.excess_while_filling(records))
-        > max_noise * (pace.jitter + 1) + longest / 1000 {
+  limit = max_noise * (pace.jitter + 1) + longest / 1000
+  if spread > min(limit, longest / min_depth)
+      or best.stays_above(F64(limit + longest / min_depth), records) {
     return none
   }
 
@@ -96,18 +97,17 @@ fn Replay.at(rate: Rate, records: [Record], is_frozen: [Bool], baseline: Baselin
 
 fn Replay.total_excess(self) -> F64 { @passages.sum(passage => passage.excess) }
 
-// The median, where the queue is about half full. Any replay can keep a queue full, even one that
-// someone else filled, so it has to explain the filling too.
-fn Replay.excess_while_filling(self, records: [Record]) -> Int {
-  top = @passages.max_by(passage => passage.queued)?.queued else 0.0
-  var excesses = List<Int>()
+// Lost packets can keep any queue full, even one that filled at another rate or with someone else's
+// traffic. So the replay has to explain every part of the trace, including the filling.
+fn Replay.stays_above(self, limit: F64, records: [Record]) -> Bool {
+  var in_a_row = 0
   for at, passage in @passages {
-    if records[at].arrived is not none and 0.25 * top <= passage.queued <= 0.75 * top {
-      excesses.push(rounded(passage.excess))
-    }
+    if records[at].arrived is none { continue }
+    in_a_row = if passage.excess > limit { in_a_row + 1 } else { 0 }
+    if in_a_row > max_unexplained { return true }
   }
 
-  Ranking.new(excesses).at(50) else 0
+  false
 }
 
 // That's if no lost packet took any time.
