@@ -1,7 +1,7 @@
 # Notes
 
 ## Open questions
-- What if a stretch lies wholly in a lossy time whose delay is longer than the rest of the trace's? That may be a new route with random loss, or a queue that someone else keeps full, and rule 2 needs them told apart. We take it for a queue if the delay climbed there bit by bit, and for a new route if it came in one step, though the whole trace's fit blames a queue for both.
+None.
 
 ## Rules that must always hold
 1. The same profile, seed and traffic always give the same fate for every packet.
@@ -19,6 +19,7 @@
 13. A loss outside a stretch is never counted as one of its losses.
 14. In `compare`, choosing a stretch never changes a packet's fate in the imitation.
 15. A wait in a stall doesn't by itself give a queue a size.
+16. The wait in a queue that the trace's earlier packets filled isn't a stretch's base delay.
 
 ## Other rules
 - `fit` and `compare` refuse a trace that ends in an arrival time with no line break, if no earlier packet was as quick as that one. Other cuts that leave a valid line aren't noticed.
@@ -67,9 +68,10 @@
 - A jump in the delay that's soon made up may be a stall that losses hid, if it comes to 100 ms with the gap before it. It isn't counted, and gives the queue no size. If the trace has stalls, the losses beside it are judged as in any stall. If it has none, they may still be a queue's.
 - A stretch is the packets sent at or after `--from`, and before `--until`. Its chances are counted among them, and its time watched runs from the first to the last. A field that it doesn't show is unknown.
 - An outage or a stall that a stretch begins or ends in isn't measured. What's left of it in the stretch isn't random loss or jitter either, however little that is.
-- A stretch may begin with a queue that earlier packets filled. That wait isn't its base delay, and those overflows aren't random. If that queue has stood since the rate was a different one, the delay and the queue's size are unknown.
-- A stretch shows a rate only if 4 of its own packets do, and a queue's size only if it has an overflow. Rule 10 goes by its deliveries and those in the queue that it begins with, since the queue may be another size elsewhere. If stalls delayed all of its deliveries, its delay and jitter are unknown.
+- A stretch may begin with a queue that earlier packets filled. Those overflows aren't random. If that queue has stood since the rate was a different one, or can't be replayed because someone else's packets share it, the delay and the queue's size are unknown.
+- A stretch shows a rate only if 4 of its own packets do, and a queue's size only if it has an overflow. Rule 10 goes by its deliveries and those in the queue that it begins with, since the queue may be another size elsewhere. If stalls delayed all of its deliveries, its delay and jitter are unknown, unless some were sent outside a stall and only queued at the bottleneck through it or after it.
 - If a stretch shows no queue's size, a loss that the whole trace puts down to the queue is still the queue's, unless 20 or more of the deliveries there were as near a full queue, and such packets aren't plainly lossier than the rest. Even then it is, if no rate shows and the delay climbed to most of the losses by over 3 times its steepest step.
+- In a stretch that's lossy and slow throughout, a delay that climbed bit by bit is a queue, and one that came in a step is a new route, though the whole trace's fit blames a queue for both.
 - If nothing in a stretch arrived, every field is unknown, and `compare` gives its losses the causes that the whole trace does.
 - A stretch's packet counts as reordered if one after the stretch overtook it, unless that one was quicker than all of the stretch's, which is a drop in the delay.
 - The whole trace's drift is left out of a stretch, so its base delay is as of the trace's first packet. If the whole trace shows none, a steady rise or fall across the stretch is drift.

@@ -21,6 +21,7 @@ pub data Timing {
   jitter: Micros?,
   passages: List<Passage>,  // One for each record.
   halts: List<Halt> = [],   // The stalls that the rest allows for.
+  first_wait: Micros = 0,   // As in a Baseline.
   // Whether it goes by the packets that they delayed at the bottleneck.
   uses_delayed: Bool = false,
   goes_by_gaps: Bool = false,  // Whether the rate and the jitter come from spacing.stet.
@@ -34,12 +35,19 @@ pub data Passage {
 
 // Returns none if no packet arrived. A *frozen* packet took its room in the queue, but was then
 // delayed by a stall, so its arrival shows nothing.
-pub fn estimate(records: [Record], lateness: [Micros], is_frozen: [Bool]) -> Timing? {
+pub fn estimate(
+  records: [Record],
+  lateness: [Micros],
+  is_frozen: [Bool],
+  first_wait: Micros = 0,
+) -> Timing? {
   require lateness.size == records.size
   claim (result is none) == records.all(record => record.arrived is none)
   claim if result is some(timing) { timing.has_enough_arrivals(records) }
 
-  as_logged = estimate_from(records, lateness, is_frozen, try Baseline.under(records, Drift {}))
+  as_logged =
+    estimate_from(records, lateness, is_frozen, try Baseline.under(records, Drift {}, first_wait))
+  if first_wait > 0 { return as_logged }  // Only packets that didn't queue can show drift.
   without_drift(records, lateness, is_frozen, as_logged) else as_logged
 }
 
@@ -252,7 +260,9 @@ fn timing_at(
   claim if result.jitter is not none { count_arrived(records) >= 2 }
 
   per_byte = micros_per_byte(rate)
-  var passages = List<Passage>(), least = F64.infinity(), now = 0, backlog = 0.0
+  first_wait = if rate is none { 0 } else { baseline.first_wait }
+  var passages = List<Passage>(), least = F64.infinity()
+  var now = records[0].sent, backlog = F64(first_wait)
   for at, record in records {
     backlog = max(backlog - F64(record.sent - now), 0.0)
     now = record.sent
@@ -278,6 +288,7 @@ fn timing_at(
     drift: baseline.drift,
     jitter: jitter.estimate(records, passages, lateness, is_frozen),
     passages,
+    first_wait,
   }
 }
 
@@ -287,7 +298,7 @@ fn stands_out_from_noise(records: [Record], is_frozen: [Bool], timing: Timing) -
 
   bar = noise_bar(records, is_frozen, timing) else return false
   per_byte = micros_per_byte(timing.rate)
-  var witnesses = 0, busy_since = 0
+  var witnesses = 0, busy_since = records[0].sent
   for at, record in records {
     invariant witnesses <= count_arrived(records[..at])
 
@@ -328,7 +339,7 @@ pub fn is_witnessed(
 // Returns the longest time at the bottleneck that jitter and rounding could explain.
 fn noise_bar(records: [Record], is_frozen: [Bool], timing: Timing) -> F64? {
   noise = try timing.jitter
-  var quickest = F64.infinity()
+  var quickest = if timing.first_wait > 0 { 0.0 } else { F64.infinity() }
   for at, record in records {
     if record.arrived is not none { quickest = min(quickest, timing.passages[at].queued) }
   }

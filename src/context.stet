@@ -8,18 +8,19 @@ import ./drift { Drift }
 import ./fit { Diagnosis, Hints }
 import ./halts { Halt }
 import ./overflow
-import ./own_timing
-import ./pauses
+import ./own_timing { OwnTiming }
 import ./profile
 import ./reordering
 import ./stalls
+import ./standing
 import ./stretch { Stretch }
 import ./trace { Micros, Record, all_arrived, count_lost }
 
 // With fewer, a stretch suits a timing of its own so well that it can't speak against another.
 const min_deliveries = 20
 
-const min_busy_share = 0.95  // A link that's busy for this share of its time is never idle.
+const max_rate_error = 0.03  // Of a rate that's read from the gaps.
+const max_slip = 0.05  // Errors in the lengths of stalls may add up to this share of a wait.
 const min_climb = 3  // Jitter can hide part of a step, but can't make it look like this many.
 
 pub fn diagnose(records: [Record], chosen: Stretch) -> Diagnosis uses nothing {
@@ -45,7 +46,11 @@ pub fn diagnose(records: [Record], chosen: Stretch) -> Diagnosis uses nothing {
   // A stretch that takes in every packet changes nothing.
   claim before fit.diagnose(part, _, hints) {
     if chosen.of(records).size == records.size {
-      part == records and hints.drift is none and not hints.hides_base and hints.is_full.is_empty()
+      part == records
+        and hints.drift is none
+        and not hints.hides_base
+        and hints.first_wait == 0
+        and hints.is_full.is_empty()
     }
   }
 
@@ -57,11 +62,12 @@ pub fn diagnose(records: [Record], chosen: Stretch) -> Diagnosis uses nothing {
 
   lateness = reordering.lateness(records)
   whole = stalls.timing_of(records, lateness) else never
-  near = Context.around(records, chosen, whole)
+  near = Context.around(records, lateness, chosen, whole)
   proof stretch.is_same_in_part(chosen, records, near.start, near.finish)
   hints = Hints {
     drift: if whole.drift.slope == 0.0 { none } else { whole.drift },
     hides_base: near.hides_base,
+    first_wait: near.first_wait,
   }
 
   found = fit.diagnose(records[near.start..near.finish], chosen, hints)
@@ -84,60 +90,140 @@ pub fn diagnose(records: [Record], chosen: Stretch) -> Diagnosis uses nothing {
 data Context {
   start: Size,
   finish: Size,
+  first_wait: Micros,
   timing: Timing,
-  misfit: F64,  // The mean delay that it leaves unexplained in the stretch.
+  shown: OwnTiming,
+  keeps_base: Bool,  // Whether its replay carries the first packets' base delay into the stretch.
   hides_base: Bool = false,
 }
 
-fn Context.new(records: [Record], start: Size, finish: Size, chosen: Stretch) -> Context {
+fn Context.new(
+  records: [Record],
+  start: Size,
+  finish: Size,
+  chosen: Stretch,
+  first_wait: Micros = 0,
+) -> Context {
   claim result.start == start and result.finish == finish
 
   part = records[start..finish]
   lateness = reordering.lateness(part)
-  timing = stalls.timing_of(part, lateness) else panic("the stretch has a delivery")
-  Context {
-    start,
-    finish,
-    timing,
-    misfit: own_timing.measure(part, lateness, timing, chosen).misfit,
+  timing = stalls.timing_of(part, lateness, first_wait) else panic("the stretch has a delivery")
+  shown = own_timing.measure(part, lateness, timing, chosen)
+  keeps_base = carries_base(part, lateness, timing, chosen, shown)
+  Context { start, finish, first_wait, timing, shown, keeps_base }
+}
+
+// A replay at the wrong rate slips bit by bit. A new route moves the base delay in one step.
+fn carries_base(
+  records: [Record],
+  lateness: [Micros],
+  timing: Timing,
+  chosen: Stretch,
+  shown: OwnTiming,
+) -> Bool {
+  floor = shown.floor else return true
+  first = chosen.bounds(records).0
+  if is_off_pace(records[..first], lateness[..first], timing) { return false }
+
+  is_frozen = stalls.frozen_by(timing.halts, records.size, timing.uses_delayed)
+  var excesses = List<F64>()
+  for at, record in records {
+    if record.arrived is none or lateness[at] > 0 or is_frozen[at] { continue }
+    excesses.push(timing.passages[at].excess)
+    if at >= first { break }
   }
+
+  change = F64(floor - timing.floor) - (excesses.first() else return true)
+  noise = 2.0 * F64((shown.jitter else 0) + 1)
+  if change.abs() > 2.0 * noise {
+    for at in 1..excesses.size {
+      if (excesses[at] - excesses[at - 1] - change).abs() <= noise + max_slip * change.abs() {
+        return true
+      }
+    }
+  }
+
+  change.abs() <= noise + max_slip * timing.passages[first].queued
 }
 
 // It goes back to where the queue was empty, if a replay from there suits the stretch.
-fn Context.around(records: [Record], chosen: Stretch, whole: Timing) -> Context {
+fn Context.around(
+  records: [Record],
+  lateness: [Micros],
+  chosen: Stretch,
+  whole: Timing,
+) -> Context {
   claim result.start <= chosen.bounds(records).0
     and chosen.bounds(records).1 <= result.finish <= records.size
 
   (first, end) = chosen.bounds(records)
   has_few_deliveries = end - first - count_lost(records[first..end]) < min_deliveries
+  start = lead_in(records, first, whole.halts)
   finish = lead_out(records, past_overtakers(records, first, end), whole.halts)
-  var best = Context.new(records, lead_in(records, first, whole.halts), finish, chosen)
+  var best = Context.new(records, start, finish, chosen)
+  least = records[..start].filter_map(record => whole.drift.delay_of(record)).min() else return best
 
   // The stretch's own base delay may include a queue that never emptied, so the trace's is tried
-  // too.
-  for idle in [last_idle(records, best.start, best.timing), last_idle(records, best.start, whole)] {
-    if idle >= best.start { continue }
+  // too. That's wrong if the rate has changed, and the least of the earlier delays is then nearer.
+  by_own = last_idle(records, start, best.timing.drift, best.timing.floor)
+  by_whole = last_idle(records, start, whole.drift, whole.floor)
+  by_least = last_idle(records, start, whole.drift, least)
+  var tried = Set.of([start])
+  for idle in [by_own, by_whole, by_least] {
+    if tried.has(idle) or (best.shows_base(by_least) and idle >= best.start) { continue }
+    tried.add(idle)
     wider = Context.new(records, lead_in(records, idle, whole.halts), finish, chosen)
-    if not wider.is_busy_at(records, best.start) { continue }
-    if has_few_deliveries or wider.misfit <= 2.0 * best.misfit + 1.0 {
+    if is_off_pace(records[first..end], lateness[first..end], wider.timing)
+        or not (has_few_deliveries or wider.suits_as_well_as(best)) {
+      continue
+    }
+
+    if not wider.is_busy_at(records, start) {
+      if wider.shows_base(by_least) { return best }
+    } else if wider.keeps_base or not best.shows_base(by_least) {
       best = wider
-    } else {
-      // That queue was built at another rate, so it can't be replayed.
-      best.hides_base = best.is_never_idle(records)
     }
   }
 
+  if best.shows_base(by_least) { return best }
+
+  // Any queue that the trace's own packets have kept standing was built at another rate.
+  first_wait =
+    standing.first_wait(records, lateness, start, finish, whole.drift, least) else return best
+  queued = Context.new(records, start, finish, chosen, first_wait)
+  if queued.timing.rate is not none
+      and not is_off_pace(records[first..end], lateness[first..end], queued.timing)
+      and queued.suits_as_well_as(best) {
+    return Context { ..queued, hides_base: true }
+  }
+
+  best.hides_base = best.timing.rate is not none
+    and best.timing.wanders(records[best.start..finish], lateness[best.start..finish])
   best
+}
+
+// `idle` is the last packet before the stretch that found the queue empty.
+fn Context.shows_base(self, idle: Size) -> Bool { @start <= idle and @keeps_base }
+
+// Rates are whole numbers, so even an exact replay may be off by a byte's time or so.
+fn Context.suits_as_well_as(self, other: Context) -> Bool {
+  slack = 1.0 + micros_per_byte(@timing.rate)
+  if @shown.misfit <= 2.0 * other.shown.misfit + slack { return true }
+
+  // The other's misfit is too low if it goes by the gaps, or takes most packets for stalled ones.
+  F64(@shown.jitter else return false) <= 2.0 * F64(other.shown.jitter else return true) + slack
+}
+
+// A timing that goes by the gaps is kept from slipping, so a wrong rate may leave no misfit.
+fn is_off_pace(records: [Record], lateness: [Micros], timing: Timing) -> Bool {
+  if not timing.goes_by_gaps { return false }
+  pace = standing.pace_of(records, lateness) else return false
+  (F64(timing.rate else return false) / F64(pace.rate) - 1.0).abs() > max_rate_error
 }
 
 fn Context.is_busy_at(self, records: [Record], at: Size) -> Bool {
   @timing.passages[at - @start].queued > F64(records[at].size) * micros_per_byte(@timing.rate)
-}
-
-fn Context.is_never_idle(self, records: [Record]) -> Bool {
-  part = records[@start..@finish]
-  bytes = part.sum(record => if record.arrived is none { 0 } else { record.size })
-  F64(bytes) * micros_per_byte(@timing.rate) > min_busy_share * F64(pauses.active_span(part))
 }
 
 // Whether to believe the whole trace's `is_full`, which takes any lossy time with a longer delay
@@ -149,7 +235,7 @@ fn Context.bears_out(
   lateness: [Micros],
   whole: Timing,
 ) -> Bool {
-  (from, to) = (last_idle(records, @start, whole), @finish)
+  (from, to) = (last_idle(records, @start, whole.drift, whole.floor), @finish)
   if overflow.is_borne_out(records[from..to], is_full[from..to]) { return true }
 
   // If the rate shows, then the delay climbs in the trace's own bursts too.
@@ -184,11 +270,10 @@ fn climbs_to_losses(records: [Record], is_full: [Bool], lateness: [Micros], cloc
 
 // Returns the last packet up to `start` that follows a delivery and can't have waited for it, by
 // this base delay.
-fn last_idle(records: [Record], start: Size, timing: Timing) -> Size {
+fn last_idle(records: [Record], start: Size, clocks: Drift, base: Int) -> Size {
   var idle = start
   for at, record in reverse records[..start] {
-    if timing.drift.delay_of(record) is some(delay)
-        and record.sent + delay - timing.floor <= records[idle].sent {
+    if clocks.delay_of(record) is some(delay) and record.sent + delay - base <= records[idle].sent {
       break
     }
 

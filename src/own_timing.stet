@@ -1,12 +1,15 @@
 // What a stretch's own packets show of the timing that was fitted to them and their context.
 import ./bottleneck { Passage, Timing, rounded }
+import ./halts { Halt }
 import ./jitter
 import ./profile { Rate }
 import ./reordering
 import ./spacing
 import ./stalls
 import ./stretch { Stretch }
-import ./trace { Micros, Record, count_arrived }
+import ./trace { Micros, Record, count_arrived, count_lost }
+
+const min_calm = 20  // This many deliveries that no stall delayed are enough to go by.
 
 pub data OwnTiming {
   floor: Int? = none,  // As in a Timing. It's none if stalls delayed every delivery.
@@ -45,9 +48,15 @@ pub fn measure(
 
   (first, end) = chosen.bounds(records)
   (own, own_lateness) = (records[first..end], lateness[first..end])
-  all_frozen = stalls.frozen_by(timing.halts, records.size, timing.uses_delayed)
+  var passages = copy timing.passages[first..end], uses_delayed = timing.uses_delayed
+  if not uses_delayed
+      and is_mostly_queued_beside_stalls(records, timing.halts, first, end)
+      and stalls.thaw(records, timing) is some(thawed) {
+    (passages, uses_delayed) = (copy thawed[first..end], true)
+  }
+
+  all_frozen = stalls.frozen_by(timing.halts, records.size, uses_delayed)
   is_frozen = all_frozen[first..end]
-  var passages = copy timing.passages[first..end]
   least = least_excess(own, passages, is_frozen) else return OwnTiming {}
   for edit passage in passages { passage.excess = max(passage.excess - least, 0.0) }
 
@@ -66,6 +75,27 @@ pub fn measure(
     rate: if shows_rate { timing.rate } else { none },
     misfit: passages.sum(passage => passage.excess) / F64(own.size),
   }
+}
+
+// A link that's never idle never catches up, so a stall delays all that's in the queue with it, or
+// that's sent later. A stretch may then have hardly any other deliveries to go by.
+fn is_mostly_queued_beside_stalls(
+  records: [Record],
+  found: [Halt],
+  first: Size,
+  end: Size,
+) -> Bool {
+  var queued = 0, calm = end - first - count_lost(records[first..end])
+  for halt in found {
+    for at in max(halt.first, first)..min(halt.last + 1, end) {
+      Record { sent, arrived, .. } = records[at]
+      if arrived is none { continue }
+      calm -= 1
+      if halt.is_at_bottleneck and not (halt.start <= sent < halt.end) { queued += 1 }
+    }
+  }
+
+  calm < min(queued, min_calm)
 }
 
 fn least_excess(records: [Record], passages: [Passage], is_frozen: [Bool]) -> F64? {

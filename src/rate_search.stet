@@ -113,10 +113,11 @@ simd fn try_rates(
     micros_per_byte[lane] = F64(microbits_per_byte) / rates[lane]
   }
 
-  var backlog = [0.0; lanes], busy_bytes = [0.0; lanes]  // The bytes are since it was last idle.
+  var backlog = [F64(baseline.first_wait); lanes]
+  var busy_bytes = [0.0; lanes]  // Since it was last idle.
   var least = [F64.infinity(); lanes], bytes_of_least = [0.0; lanes]
   var total = [0.0; lanes], total_bytes = [0.0; lanes]
-  var now = 0, count = 0.0
+  var now = records[0].sent, count = 0.0
   for at, record in records {
     delay = F64(baseline.height_of(record) else continue)
     elapsed = F64(record.sent - now)

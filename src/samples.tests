@@ -67,7 +67,12 @@ pub fn records_of(packets: [Packet], fates: [Fate]) -> List<Record> {
 pub data RateChange { from: Int, until: Int, rate: Int }
 
 // It has only the link's delay, jitter, rate and queue.
-pub fn with_rate_change(link: Profile, change: RateChange, seed: Int, packets: [Packet]) -> List<Record> {
+pub fn with_rate_change(
+  link: Profile,
+  change: RateChange,
+  seed: Int,
+  packets: [Packet],
+) -> List<Record> {
   (usual, other) = (8e6 / F64(link.rate else panic("it needs a rate")), 8e6 / F64(change.rate))
   (from, length) = (F64(change.from), F64(change.until - change.from))
 

@@ -1,5 +1,5 @@
 // Measures a trace's stalls, and keeps their delay out of the rest of the fit.
-import ./bottleneck { Timing }
+import ./bottleneck { Passage, Timing }
 import ./drift { Drift }
 import ./halts { Halt, Search, Stopwatch }
 import ./link { microbits_per_byte }
@@ -50,12 +50,12 @@ pub fn measure(records: [Record], found: [Halt], chosen: Stretch) -> Stalls {
 }
 
 // Returns none if no packet arrived.
-pub fn timing_of(records: [Record], lateness: [Micros]) -> Timing? {
+pub fn timing_of(records: [Record], lateness: [Micros], first_wait: Micros = 0) -> Timing? {
   require lateness.size == records.size
   claim (result is none) == records.all(record => record.arrived is none)
   claim if result is some(timing) { timing.has_enough_arrivals(records) }
 
-  timing = try settled_timing(records, lateness)
+  timing = try settled_timing(records, lateness, first_wait)
 
   // Losses behind the bottleneck could explain away any stall there that's missed or mistimed.
   if timing.halts.any(halt => halt.is_at_bottleneck) { return timing }
@@ -65,13 +65,13 @@ pub fn timing_of(records: [Record], lateness: [Micros]) -> Timing? {
 
 // Stalls are found by a timing, and spoil it until they're found. So we go back and forth until it
 // settles.
-fn settled_timing(records: [Record], lateness: [Micros]) -> Timing? {
+fn settled_timing(records: [Record], lateness: [Micros], first_wait: Micros) -> Timing? {
   require lateness.size == records.size
   claim (result is none) == records.all(record => record.arrived is none)
   claim if result is some(timing) { timing.has_enough_arrivals(records) }
 
   is_frozen = List.filled(records.size, false)
-  timing = try bottleneck.estimate(records, lateness, is_frozen)
+  timing = try bottleneck.estimate(records, lateness, is_frozen, first_wait)
   plain = Attempt {
     noise: halts.noise_in(records, lateness, is_frozen, timing),
     timing,
@@ -79,7 +79,7 @@ fn settled_timing(records: [Record], lateness: [Micros]) -> Timing? {
   }
 
   var noise = min(plain.noise, first_noise), rate = plain.timing.rate
-  var best = refine(records, lateness, plain, noise) else return plain.timing
+  var best = refine(records, lateness, first_wait, plain, noise) else return plain.timing
   for _ in 1..max_rounds {
     if is_within(best.noise, noise, one_in: 10)
         and is_within(best.timing.rate else 0, rate else 0, one_in: 1000) {
@@ -87,7 +87,7 @@ fn settled_timing(records: [Record], lateness: [Micros]) -> Timing? {
     }
 
     (noise, rate) = (best.noise, best.timing.rate)
-    best = refine(records, lateness, best, noise) else return plain.timing
+    best = refine(records, lateness, first_wait, best, noise) else return plain.timing
   }
 
   best.timing
@@ -96,13 +96,19 @@ fn settled_timing(records: [Record], lateness: [Micros]) -> Timing? {
 fn is_within(a: Int, b: Int, one_in: Int) -> Bool { (a - b).abs() <= b / one_in }
 
 // Finds the stalls by a rough timing, and returns a better one, or none if there are no stalls.
-fn refine(records: [Record], lateness: [Micros], rough: Attempt, noise: Int) -> Attempt? {
+fn refine(
+  records: [Record],
+  lateness: [Micros],
+  first_wait: Micros,
+  rough: Attempt,
+  noise: Int,
+) -> Attempt? {
   require lateness.size == records.size
   claim if result is some(attempt) { attempt.timing.has_enough_arrivals(records) }
 
   search: Search = if noise < rough.noise { :suspects } else { :stalls }
   found = halts.find(records, lateness, rough.timing, rough.timing.rate, noise, search)
-  calm = Attempt.of(records, lateness, found, uses_delayed: false)
+  calm = Attempt.of(records, lateness, first_wait, found, uses_delayed: false)
   rate = if calm is some(attempt) { attempt.timing.rate } else { rough.timing.rate }
 
   // The rate may show only in how the packets caught up, or be hidden or slowed by the stalls.
@@ -117,7 +123,7 @@ fn refine(records: [Record], lateness: [Micros], rough: Attempt, noise: Int) -> 
   // An error in a stall's length bends the rate, so the packets that it delayed are used only if
   // the others leave much more unexplained.
   if paced.any(halt => halt.is_at_bottleneck)
-      and Attempt.of(records, lateness, paced, uses_delayed: true) is some(all)
+      and Attempt.of(records, lateness, first_wait, paced, uses_delayed: true) is some(all)
       and all.timing.rate is not none
       and if rate is none {
         all.keeps_track(calm?.noise else rough.noise)
@@ -179,6 +185,7 @@ data Attempt {
 fn Attempt.of(
   records: [Record],
   lateness: [Micros],
+  first_wait: Micros,
   found: [Halt],
   uses_delayed: Bool,
 ) -> Attempt? {
@@ -190,7 +197,7 @@ fn Attempt.of(
   if not has_calm_delivery(records, is_frozen) { return none }
 
   cut = try cut_out(records, found)
-  timing = try bottleneck.estimate(cut, lateness, is_frozen)
+  timing = try bottleneck.estimate(cut, lateness, is_frozen, first_wait)
   is_unexplainable = frozen_by(found, records.size, uses_delayed: true)
   var misfit = 0.0
   for at, record in cut {
@@ -225,6 +232,23 @@ pub fn frozen_by(found: [Halt], packets: Size, uses_delayed: Bool) -> List<Bool>
   }
 
   is_frozen
+}
+
+// Returns the timing's passages, with the excess of the packets that stalls delayed at the
+// bottleneck filled in. That may be negative, since the floor went by the others.
+pub fn thaw(records: [Record], timing: Timing) -> List<Passage>? {
+  is_frozen = frozen_by(timing.halts, records.size, uses_delayed: true)
+  cut = try cut_out(records, timing.halts)
+  drift = Drift { ..timing.drift, start: cut[0].sent }
+  var passages = copy timing.passages
+  for at, record in cut {
+    delay = drift.delay_of(record) else continue
+    if not is_frozen[at] {
+      passages[at].excess = F64(delay - timing.floor) - passages[at].queued
+    }
+  }
+
+  passages
 }
 
 fn has_calm_delivery(records: [Record], is_frozen: [Bool]) -> Bool {

@@ -1,0 +1,69 @@
+// Finds a queue that the trace's own packets keep standing as a stretch begins, with no replay.
+//
+// They then arrive one right behind another, at the bottleneck's pace. On a new route, or in
+// someone else's queue, they arrive about as they were sent.
+import ./bottleneck { micros_per_byte }
+import ./drift { Drift }
+import ./spacing { Spacing }
+import ./trace { Micros, Record }
+
+const gaps_ahead = 3  // One of them may be spoiled by a stall, or a loss further on.
+
+// Returns about how long the packet at `start` would wait, if the base delay is `least`. Returns
+// none unless such a queue stands from there to `finish`.
+pub fn first_wait(
+  records: [Record],
+  lateness: [Micros],
+  start: Size,
+  finish: Size,
+  clocks: Drift,
+  least: Int,
+) -> Micros? {
+  now = records[start].sent
+  ahead = records[..start].find_last_where(
+    record => clocks.delay_of(record) is some(delay) and record.sent + delay - least <= now
+  ) else 0
+  pace = try pace_of(records[ahead..finish], lateness[ahead..finish])
+  delays = records[start..finish].filter_map(record => clocks.delay_of(record))
+  if (try delays.min()) <= least + 2 * pace.jitter { return none }
+
+  first = start + try records[start..finish].find_where(record => record.arrived is not none)
+  if not ends_at_pace(records[..=first], lateness, pace) { return none }
+  Micros.of(records[first].sent + delays[0] - least - now)
+}
+
+// Overflows take no time, so the gaps across them count too. The time that they were sent in is cut
+// out, since a full queue lets packets in only at its own pace.
+pub fn pace_of(records: [Record], lateness: [Micros]) -> Spacing? {
+  var delivered = List<Record>(), their_lateness = List<Micros>(), sent = 0
+  for at, record in records {
+    if record.arrived is none { continue }
+    if at > 0 { sent += record.sent - records[at - 1].sent }
+    delivered.push(Record { ..record, sent })
+    their_lateness.push(lateness[at])
+  }
+
+  spacing.pace(delivered, their_lateness, List.filled(delivered.size, false))
+}
+
+// Whether most of the last few gaps between arrivals match it.
+fn ends_at_pace(records: [Record], lateness: [Micros], pace: Spacing) -> Bool {
+  var later: Micros? = none, bytes = 0, gaps = 0, matching = 0
+  for at, record in reverse records {
+    arrived = record.arrived else continue
+    if lateness[at] == 0 {
+      if later is some(time) {
+        error = F64(time - arrived) - F64(bytes) * micros_per_byte(pace.rate)
+        if error.abs() <= 2.0 * F64(pace.jitter + 1) { matching += 1 }
+        gaps += 1
+        if gaps == gaps_ahead { break }
+      }
+
+      (later, bytes) = (arrived, 0)
+    }
+
+    bytes += record.size
+  }
+
+  2 * matching > gaps
+}
