@@ -351,3 +351,24 @@ test "a stretch of a made-up flood gets its link, but no delay or queue if the r
 
   expect wrong == []
 }
+
+test "a link that speeds up just as the stretch ends gets its slow rate and queue, worked by hand" {
+  link = Profile { delay: 25_000, jitter: 0, rate: 8_000_000, queue: 9000 }
+  var packets = ticks.every_20_ms(ticks.slow_seconds)
+  packets[317].sent -= 10  // It then overflows by a tenth of a byte, which shows the queue's size.
+  slow = RateChange { from: 2 * second, until: 10 * second, rate: 80_000 }
+  found = diagnose(with_rate_change(link, slow, 1, packets), Stretch {
+    from: slow.from,
+    until: slow.until,
+  })
+
+  expect found.profile == Profile { ..link, rate: 80_000, loss_start: 0, reorder: 0 }
+}
+
+test "so do two slow minutes, even if the stretch ends a little later" {
+  link = Profile { delay: 25_000, jitter: 0, rate: 10_000_000, queue: each(64_000, 256_000) }
+  slow = RateChange { from: 240 * second, until: 360 * second, rate: 80_000 }
+  records = with_rate_change(link, slow, 1, game(600, 1, largest_download: 0))
+  found = diagnose(records, Stretch { from: slow.from, until: slow.until + each(0, 2 * second) })
+  expect is_like(found, Profile { ..link, rate: 80_000 }) and found.profile.loss_start == 0
+}

@@ -63,3 +63,32 @@ pub const flood: List<Int> = [
   35, 46, 70, 36, 47, 35, 38, 69, 35, 58, 45, 54, 57, 55, 40, 50, 58, 38, 69, 61, 43, 37, 57, 68,
   64, 56, 37, 48, 47, 45, 54, 65, 30, 42, 63, 58, 67, 31, 31, 70, 68, 45, 46, 43, 41, 48, 39, 64,
 ]
+
+// It's a quarter too much for 80 kbit/s.
+pub const slow_seconds: List<Int> = [
+  17, 19, 13, 33, 22, 25, 14, 12, 12, 10, 22, 27, 39, 19, 35, 34, 11, 17, 26, 27, 21, 18, 34, 15,
+  36, 13, 18, 16, 40, 39, 10, 36, 30, 35, 18, 35, 18, 16, 15, 19, 19, 30, 37, 33, 40, 37, 37, 38,
+  21, 12, 37, 29, 20, 31, 22, 26, 17, 15, 17, 25, 18, 12, 40, 39, 36, 37, 40, 27, 36, 19, 10, 39,
+  19, 28, 32, 38, 19, 37, 34, 26, 16, 23, 23, 29, 19, 23, 24, 15, 17, 19, 18, 36, 35, 11, 12, 11,
+  24, 30, 18, 26, 27, 30, 25, 32, 20, 14, 31, 16, 12, 23, 39, 16, 30, 30, 24, 18, 15, 21, 23, 33,
+  28, 20, 30, 27, 16, 38, 20, 13, 36, 11, 32, 17, 18, 34, 28, 29, 37, 17, 13, 20, 39, 15, 19, 24,
+  10, 11, 21, 32, 12, 38, 40, 40, 19, 33, 31, 40, 20, 10, 20, 19, 20, 40, 14, 34, 30, 23, 37, 40,
+  37, 29, 31, 36, 12, 19, 29, 16, 38, 24, 19, 14, 18, 22, 29, 40, 15, 20, 28, 10, 21, 11, 24, 15,
+  21, 35, 35, 21, 19, 28, 13, 24, 16, 23, 39, 16, 13, 11, 11, 11, 33, 15, 29, 31, 14, 29, 11, 27,
+  25, 28, 17, 20, 11, 13, 36, 26, 19, 34, 23, 30, 16, 25, 16, 17, 24, 23, 25, 11, 17, 23, 24, 17,
+  30, 38, 23, 36, 16, 25, 16, 11, 11, 18, 18, 17, 26, 16, 34, 17, 23, 37, 18, 14, 20, 11, 38, 39,
+  20, 28, 13, 28, 22, 40, 38, 30, 30, 37, 35, 32, 33, 11, 25, 22, 12, 23, 16, 39, 37, 28, 38, 40,
+  39, 15, 20, 19, 31, 25, 35, 38, 30, 20, 36, 23, 26, 16, 30, 32, 31, 35, 18, 20, 39, 22, 40, 25,
+  12, 37, 18, 40, 30, 20, 16, 11, 22, 38, 29, 14, 34, 40, 18, 31, 37, 11, 37, 15, 32, 30, 24, 28,
+  25, 33, 22, 39, 22, 16, 35, 10, 16, 39, 15, 10, 29, 38, 18, 13, 22, 35, 34, 35, 22, 38, 17, 27,
+  11, 38, 40, 16, 15, 31, 29, 20, 36, 38, 27, 34, 35, 25, 39, 26, 24, 10, 12, 11, 32, 29, 13, 25,
+  27, 37, 18, 29, 34, 14, 11, 21, 12, 34, 38, 26, 38, 10, 19, 36, 21, 36, 12, 12, 40, 27, 24, 22,
+  16, 35, 19, 22, 17, 34, 25, 37, 40, 22, 13, 12, 13, 39, 29, 35, 38, 21, 26, 23, 23, 37, 32, 34,
+  24, 12, 30, 38, 40, 16, 30, 19, 39, 36, 25, 23, 13, 35, 27, 15, 21, 37, 15, 15, 32, 14, 20, 25,
+  37, 20, 18, 27, 38, 10, 32, 15, 10, 30, 19, 13, 27, 13, 25, 35, 32, 29, 25, 26, 12, 26, 17, 23,
+  37, 19, 21, 17, 34, 15, 37, 30, 10, 31, 11, 29, 39, 20, 27, 39, 39, 24, 35, 39, 28, 19, 39, 37,
+  26, 35, 24, 29, 29, 24, 22, 14, 18, 34, 29, 21, 31, 20, 14, 23, 12, 29, 14, 31, 35, 29, 15, 19,
+  38, 40, 21, 16, 28, 35, 21, 31, 29, 38, 12, 12, 22, 30, 39, 38, 15, 20, 30, 21, 20, 15, 19, 38,
+  10, 29, 10, 26, 40, 34, 36, 12, 35, 21, 35, 36, 40, 13, 15, 15, 28, 25, 31, 28, 40, 12, 34, 39,
+  40, 13, 15, 30, 25, 31, 38, 33, 17, 29, 35, 36, 31, 19, 37, 39, 32, 22, 38, 29, 17, 38, 25, 32,
+]
