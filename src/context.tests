@@ -372,3 +372,24 @@ test "so do two slow minutes, even if the stretch ends a little later" {
   found = diagnose(records, Stretch { from: slow.from, until: slow.until + each(0, 2 * second) })
   expect is_like(found, Profile { ..link, rate: 80_000 }) and found.profile.loss_start == 0
 }
+
+test "however a made-up link speeds up afterward, a stretch gets that link, with only overflows" {
+  set_time_limit(120s)
+  var wrong = List<Int>()
+  for seed in 0..60 {
+    var rng = random.stream(seed, 3)
+    (link, packets) = made_up_flood(edit rng, seed)
+    rate = (link.rate else 0) * any_scale(edit rng, 12, 1000) / 10
+    faster = RateChange { from: 15 * second, until: 99 * second, rate }
+    chosen = Stretch {
+      from: rng.below(10 * second),
+      until: 15 * second - any_scale(edit rng, 1, second),
+    }
+
+    if not is_like(diagnose(with_rate_change(link, faster, seed, packets), chosen), link) {
+      wrong.push(seed)
+    }
+  }
+
+  expect wrong == []
+}
