@@ -5,7 +5,7 @@ None.
 
 ## Rules that must always hold
 1. The same profile, seed and traffic always give the same fate for every packet.
-2. A loss that a full queue explains is never called random or an outage, on whichever side of the bottleneck the bursts strike, even if a stall filled the queue, and in a bad spell too. Delay that passes for jitter explains none.
+2. A loss that a full queue explains is never called random or an outage, on whichever side of the bottleneck the bursts strike, even if a stall filled the queue, in a bad spell too, and even if the link speeds up as a stretch ends. Delay that passes for jitter explains none.
 3. Anything that the trace gives no evidence for is marked unknown, and what's unknown is never inflicted.
 4. A saved profile is at most a few hundred bytes, and reads back as it was saved.
 5. Each packet costs constant work, however long the traffic, its pauses or the queue, and however many stalls it waits through.
@@ -69,6 +69,7 @@ None.
 - A stretch is the packets sent at or after `--from`, and before `--until`. Its chances are counted among them, and its time watched runs from the first to the last. A field that it doesn't show is unknown.
 - An outage or a stall that a stretch begins or ends in isn't measured. What's left of it in the stretch isn't random loss or jitter either, however little that is.
 - A stretch may begin with a queue that earlier packets filled. Those overflows aren't random. If that queue has stood since the rate was a different one, or can't be replayed because someone else's packets share it, the delay and the queue's size are unknown.
+- If the link speeds up as a stretch ends, the packets that were still queued take their room at the stretch's rate, but show nothing of its delay, jitter or rate. If its last loss is in its last tenth, that goes for all that were queued or sent from then on.
 - A stretch shows a rate only if 4 of its own packets do, and a queue's size only if it has an overflow. Rule 10 goes by its deliveries and those in the queue that it begins with, since the queue may be another size elsewhere. If stalls delayed all of its deliveries, its delay and jitter are unknown, unless some were sent outside a stall and only queued at the bottleneck through it or after it.
 - If a stretch shows no queue's size, a loss that the whole trace puts down to the queue is still the queue's, unless 20 or more of the deliveries there were as near a full queue, and such packets aren't plainly lossier than the rest. Even then it is, if no rate shows and the delay climbed to most of the losses by over 3 times its steepest step.
 - In a stretch that's lossy and slow throughout, a delay that climbed bit by bit is a queue, and one that came in a step is a new route, though the whole trace's fit blames a queue for both.

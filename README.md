@@ -97,6 +97,7 @@ A trace's two clocks may drift apart steadily, by up to 500 ppm, and that's left
 A stretch has a trace's limits, so choose one that's all bad: if it takes in calm time with a shorter delay, its losses may be put down to a queue. It has some of its own too:
 - If someone else keeps a queue full throughout it, that wait counts as its delay. Its overflows are still the queue's if the delay climbed bit by bit beforehand. A queue that filled within a few packets looks like a new route, and they may then be called random.
 - If the trace's own traffic has kept the queue busy since the rate was a different one, the delay and the queue's size are unknown. They're unknown too if it floods a queue that someone else shares. Otherwise the wait in a queue that earlier packets filled isn't the stretch's delay. The fit may miss that queue if only a few dozen deliveries show it, or if the wait is no longer than one packet took at the old rate. The delay then comes out too long and the queue too small.
+- If the link speeds up as it ends, the packets that are still queued show no delay, jitter or rate. So a stretch that's shorter than the queue's wait then shows none. If the link slows down instead, their extra wait can be taken for jitter.
 
 NOTES.md has the finer rules.
 

@@ -14,6 +14,8 @@ import ./reordering
 // A rate counts as seen once it explains more delay than noise could, for this many packets.
 const min_witnesses = 4
 
+const min_speedup = 1.03  // Less than this may be an error in the rate.
+
 pub data Timing {
   rate: Rate?,
   floor: Int,  // The least residual. It includes any offset between the two clocks.
@@ -22,6 +24,7 @@ pub data Timing {
   passages: List<Passage>,  // One for each record.
   halts: List<Halt> = [],   // The stalls that the rest allows for.
   first_wait: Micros = 0,   // As in a Baseline.
+  tail: Size = 0,           // How many of the last records are frozen, for tail.stet's reason.
   // Whether it goes by the packets that they delayed at the bottleneck.
   uses_delayed: Bool = false,
   goes_by_gaps: Bool = false,  // Whether the rate and the jitter come from spacing.stet.
@@ -345,6 +348,31 @@ fn noise_bar(records: [Record], is_frozen: [Bool], timing: Timing) -> F64? {
   }
 
   quickest + 2.0 * F64(noise) + rounding_error(records, is_frozen, timing)
+}
+
+// Whether the packets from `first` on arrived plainly sooner than the timing's rate allows.
+pub fn came_faster(records: [Record], lateness: [Micros], first: Size, timing: Timing) -> Bool {
+  noise = 2.0 * F64(timing.jitter else return false)
+    + rounding_error(records, List.filled(records.size, false), timing)
+  var since: Micros? = none, needed = 0.0
+  for at, record in records {
+    arrived = record.arrived else continue
+    needed += F64(record.size) * micros_per_byte(timing.rate)
+    if at >= first and since is some(time) {
+      if min_speedup * (F64(arrived - time) + noise) < needed { return true }
+    } else if lateness[at] == 0 {
+      (since, needed) = (arrived, 0.0)
+    }
+  }
+
+  false
+}
+
+// Returns the base delay, if some packet didn't wait, and each byte took this long to send.
+pub fn least_base(records: [Record], clocks: Drift, per_byte: F64) -> Int? {
+  records
+    .filter_map(record => (try clocks.delay_of(record)) - rounded(F64(record.size) * per_byte))
+    .min()
 }
 
 pub fn micros_per_byte(rate: Rate?) -> F64 { F64(microbits_per_byte) / F64(rate else return 0.0) }

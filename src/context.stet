@@ -3,7 +3,7 @@
 // A stretch can begin or end partway through an outage, a stall or a queue that earlier packets
 // filled. Cut out by itself, it would show those as random loss, jitter or a longer delay. But the
 // link may be a different one outside the stretch, so the context is no wider than it has to be.
-import ./bottleneck { Timing, micros_per_byte }
+import ./bottleneck { Timing, least_base, micros_per_byte }
 import ./drift { Drift }
 import ./fit { Diagnosis, Hints }
 import ./halts { Halt }
@@ -11,9 +11,10 @@ import ./overflow
 import ./own_timing { OwnTiming }
 import ./profile
 import ./reordering
-import ./stalls
+import ./stalls { Edges }
 import ./standing
 import ./stretch { Stretch }
+import ./tail
 import ./trace { Micros, Record, all_arrived, count_lost }
 
 // With fewer, a stretch suits a timing of its own so well that it can't speak against another.
@@ -49,7 +50,7 @@ pub fn diagnose(records: [Record], chosen: Stretch) -> Diagnosis uses nothing {
       part == records
         and hints.drift is none
         and not hints.hides_base
-        and hints.first_wait == 0
+        and hints.edges == Edges {}
         and hints.is_full.is_empty()
     }
   }
@@ -67,7 +68,7 @@ pub fn diagnose(records: [Record], chosen: Stretch) -> Diagnosis uses nothing {
   hints = Hints {
     drift: if whole.drift.slope == 0.0 { none } else { whole.drift },
     hides_base: near.hides_base,
-    first_wait: near.first_wait,
+    edges: near.edges,
   }
 
   found = fit.diagnose(records[near.start..near.finish], chosen, hints)
@@ -90,7 +91,7 @@ pub fn diagnose(records: [Record], chosen: Stretch) -> Diagnosis uses nothing {
 data Context {
   start: Size,
   finish: Size,
-  first_wait: Micros,
+  edges: Edges,
   timing: Timing,
   shown: OwnTiming,
   keeps_base: Bool,  // Whether its replay carries the first packets' base delay into the stretch.
@@ -102,16 +103,64 @@ fn Context.new(
   start: Size,
   finish: Size,
   chosen: Stretch,
-  first_wait: Micros = 0,
+  edges: Edges,
 ) -> Context {
   claim result.start == start and result.finish == finish
 
   part = records[start..finish]
   lateness = reordering.lateness(part)
-  timing = stalls.timing_of(part, lateness, first_wait) else panic("the stretch has a delivery")
+  timing = stalls.timing_of(part, lateness, edges) else panic("the stretch has a delivery")
   shown = own_timing.measure(part, lateness, timing, chosen)
   keeps_base = carries_base(part, lateness, timing, chosen, shown)
-  Context { start, finish, first_wait, timing, shown, keeps_base }
+  Context { start, finish, edges, timing, shown, keeps_base }
+}
+
+// Where a stretch's context ends, as positions in the trace.
+data Ending {
+  finish: Size,
+  early_finish: Size,  // If the link speeds up as the stretch ends, no later stall is part of it.
+  tail_start: Size,
+}
+
+fn Ending.of(records: [Record], first: Size, end: Size, whole: Timing) -> Ending {
+  require first <= end <= records.size
+  claim end <= result.finish <= records.size and end <= result.early_finish <= records.size
+
+  last = past_overtakers(records, first, end)
+  Ending {
+    finish: lead_out(records, last, whole.halts),
+    early_finish: lead_out(records, last, []),
+    tail_start: tail.start(records[..end], first, whole.drift),
+  }
+}
+
+// Leaves the tail's arrivals out of the timing if they came faster, and would spoil it.
+fn Context.fit(
+  records: [Record],
+  lateness: [Micros],
+  start: Size,
+  ending: Ending,
+  chosen: Stretch,
+  first_wait: Micros = 0,
+) -> Context {
+  claim result.start == start
+    and (result.finish == ending.finish or result.finish == ending.early_finish)
+
+  Ending { finish, early_finish, tail_start } = ending
+  full = Context.new(records, start, finish, chosen, Edges { first_wait })
+  is_sound = full.timing.rate is not none
+    and not full.timing.goes_by_gaps
+    and not full.timing.wanders(records[start..finish], lateness[start..finish])
+  if is_sound or tail_start <= start { return full }
+
+  cut = Context.new(records, start, early_finish, chosen, Edges {
+    first_wait,
+    tail: early_finish - tail_start,
+  })
+
+  is_spoiled = full.timing.goes_by_gaps or (full.timing.jitter else 0) > (cut.timing.jitter else 0)
+  sped_up = bottleneck.came_faster(records[..early_finish], lateness, tail_start, cut.timing)
+  if is_spoiled and sped_up { cut } else { full }
 }
 
 // A replay at the wrong rate slips bit by bit. A new route moves the base delay in one step.
@@ -147,6 +196,13 @@ fn carries_base(
   change.abs() <= noise + max_slip * timing.passages[first].queued
 }
 
+// Where the queue was last empty depends on the base delay, so each of these is tried in turn.
+type Base =
+  | own  // The stretch's. It may include a queue that never emptied.
+  | whole  // The trace's. It's wrong if the rate ever changes.
+  | least  // The least delay before the stretch. It includes that packet's time at the bottleneck.
+  | below_least  // The same without that time, supposing that the rate was the stretch's.
+
 // It goes back to where the queue was empty, if a replay from there suits the stretch.
 fn Context.around(
   records: [Record],
@@ -160,40 +216,55 @@ fn Context.around(
   (first, end) = chosen.bounds(records)
   has_few_deliveries = end - first - count_lost(records[first..end]) < min_deliveries
   start = lead_in(records, first, whole.halts)
-  finish = lead_out(records, past_overtakers(records, first, end), whole.halts)
-  var best = Context.new(records, start, finish, chosen)
-  least = records[..start].filter_map(record => whole.drift.delay_of(record)).min() else return best
-
-  // The stretch's own base delay may include a queue that never emptied, so the trace's is tried
-  // too. That's wrong if the rate has changed, and the least of the earlier delays is then nearer.
-  by_own = last_idle(records, start, best.timing.drift, best.timing.floor)
-  by_whole = last_idle(records, start, whole.drift, whole.floor)
+  ending = Ending.of(records, first, end, whole)
+  var best = Context.fit(records, lateness, start, ending, chosen)
+  least = least_base(records[..start], whole.drift, per_byte: 0.0) else return best
   by_least = last_idle(records, start, whole.drift, least)
   var tried = Set.of([start])
-  for idle in [by_own, by_whole, by_least] {
+  for base in Base.all {
+    idle = match base {
+      :own => last_idle(records, start, best.timing.drift, best.timing.floor)
+      :whole => last_idle(records, start, whole.drift, whole.floor)
+      :least => by_least
+      :below_least => {
+        per_byte = micros_per_byte(best.timing.rate)
+        last_idle(
+          records,
+          start,
+          whole.drift,
+          least_base(records[..start], whole.drift, per_byte) else least,
+        )
+      }
+    }
+
     if tried.has(idle) or (best.shows_base(by_least) and idle >= best.start) { continue }
     tried.add(idle)
-    wider = Context.new(records, lead_in(records, idle, whole.halts), finish, chosen)
-    if is_off_pace(records[first..end], lateness[first..end], wider.timing)
+    wider = Context.fit(records, lateness, lead_in(records, idle, whole.halts), ending, chosen)
+    if wider.is_off_pace(records, lateness, first)
         or not (has_few_deliveries or wider.suits_as_well_as(best)) {
       continue
     }
 
     if not wider.is_busy_at(records, start) {
       if wider.shows_base(by_least) { return best }
-    } else if wider.keeps_base or not best.shows_base(by_least) {
+    } else if not best.shows_base(by_least)
+        or (wider.keeps_base
+          and not bottleneck.came_faster(records[..start], lateness, wider.start, wider.timing)) {
       best = wider
     }
   }
 
   if best.shows_base(by_least) { return best }
 
+  finish = best.finish - best.edges.tail
+  if finish <= start { return best }
+
   // Any queue that the trace's own packets have kept standing was built at another rate.
   first_wait =
     standing.first_wait(records, lateness, start, finish, whole.drift, least) else return best
-  queued = Context.new(records, start, finish, chosen, first_wait)
+  queued = Context.fit(records, lateness, start, ending, chosen, first_wait)
   if queued.timing.rate is not none
-      and not is_off_pace(records[first..end], lateness[first..end], queued.timing)
+      and not queued.is_off_pace(records, lateness, first)
       and queued.suits_as_well_as(best) {
     return Context { ..queued, hides_base: true }
   }
@@ -220,6 +291,12 @@ fn is_off_pace(records: [Record], lateness: [Micros], timing: Timing) -> Bool {
   if not timing.goes_by_gaps { return false }
   pace = standing.pace_of(records, lateness) else return false
   (F64(timing.rate else return false) / F64(pace.rate) - 1.0).abs() > max_rate_error
+}
+
+// It's judged from `first` to the tail.
+fn Context.is_off_pace(self, records: [Record], lateness: [Micros], first: Size) -> Bool {
+  end = max(first, @finish - @edges.tail)
+  is_off_pace(records[first..end], lateness[first..end], @timing)
 }
 
 fn Context.is_busy_at(self, records: [Record], at: Size) -> Bool {

@@ -10,7 +10,7 @@ import ./overflow { queue_size }
 import ./own_timing
 import ./profile { Profile, is_share }
 import ./reordering
-import ./stalls { Stalls }
+import ./stalls { Edges, Stalls }
 import ./stretch { Stretch }
 import ./trace { Micros, Record, all_arrived, count_arrived, count_lost, second }
 
@@ -30,8 +30,8 @@ pub data Diagnosis {
 pub data Hints {
   drift: Drift? = none,      // The whole trace's.
   hides_base: Bool = false,  // Whether it has a queue of unknown length throughout.
-  first_wait: Micros = 0,    // A guess at that queue, which keeps the replay from running dry.
-  is_full: [Bool] = [],      // Whether each record met a full queue. It may be empty.
+  edges: Edges = Edges {},
+  is_full: [Bool] = [],  // Whether each record met a full queue. It may be empty.
 }
 
 fn Hints.added_to(self, is_full: [Bool]) -> List<Bool> {
@@ -62,7 +62,7 @@ pub fn diagnose(
   claim result.is_about(own)
   claim result.causes.size
     == if records.all(record => record.arrived is none) { 0 } else { own.size }
-  claim if stalls.timing_of(records, overtaking, hints.first_wait) is some(timing) {
+  claim if stalls.timing_of(records, overtaking, hints.edges) is some(timing) {
     is_full = hints.added_to(overflow.find(records, timing, overtaking).is_full)
     (result.profile.rate == timing.rate
         or (own.size < records.size and result.profile.rate is none))
@@ -76,7 +76,7 @@ pub fn diagnose(
   }
 
   // A loss that's too much for the queue that's saved is never counted as random too.
-  claim if stalls.timing_of(records, overtaking, hints.first_wait) is some(timing)
+  claim if stalls.timing_of(records, overtaking, hints.edges) is some(timing)
       and result.profile.queue is some(bytes) {
     overflow.find(records, timing, overtaking).depth is some(depth)
       and queue_size(depth, timing.rate) == bytes
@@ -91,13 +91,13 @@ pub fn diagnose(
     every record in records { record.arrived is none or record.size <= bytes }
   }
 
-  claim if stalls.timing_of(records, overtaking, hints.first_wait) is some(timing)
+  claim if stalls.timing_of(records, overtaking, hints.edges) is some(timing)
       and overflow.find(records, timing, overtaking).depth is some(depth) {
     not overflow.is_plainly_exceeded(records, timing, depth)
   }
 
   // The chances of loss are counted from the random losses alone.
-  claim if stalls.timing_of(records, overtaking, hints.first_wait) is some(timing) {
+  claim if stalls.timing_of(records, overtaking, hints.edges) is some(timing) {
     is_full = hints.added_to(overflow.find(records, timing, overtaking).is_full)
     counts_only_random_losses(result, is_full[offset..offset + own.size])
   }
@@ -149,7 +149,7 @@ pub fn diagnose(
 
   (first, end) = chosen.bounds(records)
   lateness = reordering.lateness(records)
-  timing = stalls.timing_of(records, lateness, hints.first_wait)
+  timing = stalls.timing_of(records, lateness, hints.edges)
     else return Diagnosis { profile: Profile {}, causes: [], drift: Drift {}, stalls: Stalls {} }
   shown = own_timing.of(records, lateness, timing, chosen)
   stalled = stalls.measure(records, timing.halts, chosen)

@@ -55,7 +55,8 @@ pub fn measure(
     (passages, uses_delayed) = (copy thawed[first..end], true)
   }
 
-  all_frozen = stalls.frozen_by(timing.halts, records.size, uses_delayed)
+  var all_frozen = stalls.frozen_by(timing.halts, records.size, uses_delayed)
+  all_frozen[records.size - timing.tail..].fill(true)
   is_frozen = all_frozen[first..end]
   least = least_excess(own, passages, is_frozen) else return OwnTiming {}
   for edit passage in passages { passage.excess = max(passage.excess - least, 0.0) }

@@ -6,6 +6,7 @@ import ./link { microbits_per_byte }
 import ./pauses { shortest_pause }
 import ./profile { Period, Rate }
 import ./stretch { Stretch }
+import ./tail
 import ./trace { Micros, Record, count_lost }
 
 const max_rounds = 4
@@ -20,6 +21,12 @@ pub data Stalls {
   longest: Micros = 0,
   period: Period? = none,
   length: Micros? = none,
+}
+
+// What's known of the two ends of a stretch's context.
+pub data Edges {
+  first_wait: Micros = 0,  // A guess at a standing queue, which keeps the replay from running dry.
+  tail: Size = 0,          // How many of the last records may have left at a higher rate.
 }
 
 // Measures those that begin and end within the chosen stretch.
@@ -50,7 +57,21 @@ pub fn measure(records: [Record], found: [Halt], chosen: Stretch) -> Stalls {
 }
 
 // Returns none if no packet arrived.
-pub fn timing_of(records: [Record], lateness: [Micros], first_wait: Micros = 0) -> Timing? {
+pub fn timing_of(records: [Record], lateness: [Micros], edges: Edges = Edges {}) -> Timing? {
+  require lateness.size == records.size
+  claim (result is none) == records.all(record => record.arrived is none)
+  claim if result is some(timing) { timing.has_enough_arrivals(records) }
+
+  end = records.size - edges.tail
+  if 0 < end < records.size
+      and timing_of_all(records[..end], lateness[..end], edges.first_wait) is some(head) {
+    return Timing { ..head, passages: tail.replay(records, head), tail: edges.tail }
+  }
+
+  timing_of_all(records, lateness, edges.first_wait)
+}
+
+fn timing_of_all(records: [Record], lateness: [Micros], first_wait: Micros) -> Timing? {
   require lateness.size == records.size
   claim (result is none) == records.all(record => record.arrived is none)
   claim if result is some(timing) { timing.has_enough_arrivals(records) }

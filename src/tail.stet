@@ -1,0 +1,49 @@
+// A stretch's *tail* is the packets that are still in the queue as it ends. If the link speeds up
+// just then, their arrivals say nothing about the stretch, though they took their room in its
+// queue.
+import ./bottleneck { Passage, Timing, micros_per_byte, rounded }
+import ./drift { Drift }
+import ./halts { Stopwatch }
+import ./trace { Record }
+
+// Returns where the tail begins, if the stretch is these records from `first` on.
+pub fn start(records: [Record], first: Size, clocks: Drift) -> Size {
+  // The stretch may have been chosen a little too long, and the overflows then end before it does.
+  end = records[records.size - 1].sent
+  length = end - records[first].sent
+  last_loss = records.last_where(record => record.arrived is none)?.sent else end
+  change = if end - last_loss <= length / 10 { last_loss } else { end }
+
+  // No packet took longer to send than it would have at the rate of the stretch's deliveries, or
+  // at the lowest rate that there is.
+  bytes = records[first..].sum(record => if record.arrived is none { 0 } else { record.size })
+  base = bottleneck.least_base(records, clocks, min(F64(length) / F64(bytes), micros_per_byte(1)))
+    else panic("the stretch has a delivery")
+  records.find_last_where(
+    record => clocks.delay_of(record) is some(delay) and record.sent + delay - base <= change
+  ) else 0
+}
+
+// Returns a passage for each record, by carrying on the replay of those before the tail.
+pub fn replay(records: [Record], head: Timing) -> List<Passage> {
+  claim result.size == records.size
+
+  last_loss = records.find_last_where(record => record.arrived is none) else 0
+  var passages = List<Passage>(), stalled = Stopwatch.new(head.halts), now = 0, backlog = 0.0
+  for at, record in records {
+    time = record.sent - stalled.at(record.sent)
+    (now, backlog) = (time, max(backlog - F64(time - now), 0.0))
+    var queued = backlog + F64(record.size) * micros_per_byte(head.rate)
+
+    // After the last loss, packets may have found the link faster already.
+    if at > last_loss and head.drift.delay_of(record) is some(delay) {
+      queued = min(queued, F64(delay - head.floor))
+    }
+
+    passage = head.passages.get(at) else Passage { queued, excess: 0.0 }
+    if record.arrived is not none { backlog = passage.queued }
+    passages.push(passage)
+  }
+
+  passages
+}
