@@ -14,6 +14,7 @@ import ./reordering
 // A rate counts as seen once it explains more delay than noise could, for this many packets.
 const min_witnesses = 4
 
+const neighbors = 12      // This many packets show most of the jitter's width.
 const min_speedup = 1.03  // Less than this may be an error in the rate.
 
 pub data Timing {
@@ -168,21 +169,18 @@ pub fn with_losses_behind(
   Timing { ..better, halts: timing.halts }
 }
 
-// Whether its jitter is more than the jumps from one packet to the next account for.
+// Whether its jitter is much wider than the delays of neighboring packets are spread.
 pub fn Timing.wanders(self, records: [Record], lateness: [Micros]) -> Bool {
-  var total = 0.0, jumps = 0, previous: F64? = none
+  var total = 0.0, count = 0, low = 0.0, high = 0.0
   for at, record in records {
     if record.arrived is none or lateness[at] > 0 { continue }
     excess = @passages[at].excess
-    if previous is some(earlier) {
-      (total, jumps) = (total + (excess - earlier).abs(), jumps + 1)
-    }
-
-    previous = excess
+    if count % neighbors == 0 { (low, high) = (excess, excess) }
+    (count, low, high) = (count + 1, min(low, excess), max(high, excess))
+    if count % neighbors == 0 { total += high - low }
   }
 
-  // Uniform draws differ by a third of their range.
-  F64(@jitter else 0) * F64(jumps) > 4.0 * total
+  F64(@jitter else 0) * F64(count / neighbors) > 2.0 * total
 }
 
 // Any replay builds a queue at a rate this low, so it has to explain the delays better than none.

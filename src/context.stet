@@ -148,8 +148,7 @@ fn Context.fit(
 
   Ending { finish, early_finish, tail_start } = ending
   full = Context.new(records, start, finish, chosen, Edges { first_wait })
-  is_sound = full.timing.rate is not none
-    and not full.timing.goes_by_gaps
+  is_sound = not full.timing.goes_by_gaps
     and not full.timing.wanders(records[start..finish], lateness[start..finish])
   if is_sound or tail_start <= start { return full }
 
