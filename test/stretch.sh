@@ -55,3 +55,9 @@ awk 'BEGIN { for (i = 0; i < 1000000; i++) printf "%.0f 1200\n", i * 4000 }' |
   badnet run flooded - > trace
 badnet fit trace --from 3999000000 -o fitted
 is_near flooded fitted
+
+# So it is if 1 packet in 50 is then lost behind the bottleneck.
+awk -v x=1 '(x = x * 16807 % 2147483647) % 50 == 0 { $3 = "lost" } 1' trace |
+  badnet fit - --from 3999000000 -o fitted
+sed 's/^loss_start_ppm .*/loss_start_ppm unknown/' flooded > lossy
+is_near lossy fitted
