@@ -1,7 +1,7 @@
 // A stretch's *tail* is the packets that are still in the queue as it ends. If the link speeds up
 // just then, their arrivals say nothing about the stretch, though they took their room in its
 // queue.
-import ./bottleneck { Passage, Timing, micros_per_byte, rounded }
+import ./bottleneck { Passage, Timing, micros_per_byte }
 import ./drift { Drift }
 import ./halts { Stopwatch }
 import ./trace { Record }
