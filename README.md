@@ -94,12 +94,23 @@ printf '0 200\n16667 200\n' | tmp/main run tmp/wifi.profile - --stall-at 10000
 
 A trace's two clocks may drift apart steadily, by up to 500 ppm, and that's left out of the profile and of `compare`'s delays. A clock that's reset partway can't be told from a new route, so its step is taken for jitter. If the trace keeps the queue busy throughout, its drift can't be told from a slightly different rate, and the queue's size is then off by as much as the clocks drifted.
 
-A stretch has a trace's limits, so choose one that's all bad: if it takes in calm time with a shorter delay, its losses may be put down to a queue. It has some of its own too:
+A stretch has a trace's limits, so choose one that's all bad: if it takes in calm time with a shorter delay, even a second of it, its losses may be put down to a queue, and the step taken for jitter. It has some of its own too:
+- If it takes in a few seconds at a higher rate, the delay can come out far too short, or unknown.
 - If someone else keeps a queue full throughout it, that wait counts as its delay. Its overflows are still the queue's if the delay climbed bit by bit beforehand. A queue that filled within a few packets looks like a new route, and they may then be called random.
 - If the trace's own traffic has kept the queue busy since the rate was a different one, the delay and the queue's size are unknown. They're unknown too if it floods a queue that someone else shares. Otherwise the wait in a queue that earlier packets filled isn't the stretch's delay. The fit may miss that queue if only a few dozen deliveries show it, or if the wait is no longer than one packet took at the old rate. The delay then comes out too long and the queue too small.
 - If the link speeds up as it ends, the packets that are still queued show no delay, jitter or rate. So a stretch that's shorter than the queue's wait then shows none. If the link slows down instead, their extra wait can be taken for jitter.
+- `compare` sends the earlier, calm packets through the bad minutes' link too. If that's too slow for them, a right profile looks wrong.
 
-NOTES.md has the finer rules.
+The fit also gets these wrong, and warns at most of losses that it leaves out:
+- A whole trace whose rate changes, or a shaper that lets a burst through at once, may get no rate and far too much jitter.
+- On a link that's always busy, slight drift between the clocks can turn outages into overflows.
+- An even stream at 98% to 100% of the link's rate can have its stalls taken for jitter, and lose the rate and the queue.
+- A link that's overloaded throughout can get `loss_start_ppm 0`, though it loses a little at random.
+- A path that drops every large packet may be imitated with random loss, which strikes small packets too.
+- A queue that drops its oldest packet, or drops by waiting time as CoDel does, gets no size.
+- A single arrival that's logged too early adds its error to the jitter.
+
+A profile that's cut short in its last number still loads. NOTES.md has the finer rules.
 
 `run` takes about 0.1 µs a packet, in fixed memory. `fit` and `compare` hold the whole trace, and take about 0.3 to 0.8 µs and 100 bytes a packet, or up to 1.5 µs and 120 bytes if the clocks drift. That was measured from a million packets to 40 million. With bad spells, `fit` takes about 0.7 µs and 130 bytes a packet, and `compare` 1.2 µs, measured at 20 million. With stalls, `fit` takes about 1 to 2 µs and 170 bytes a packet, and `compare` twice as long, measured up to 20 million. A short stretch costs about what the whole trace does. A very long one, or one in a flood, takes up to 3 times as long and 1.7 times the memory, measured at 20 million.
 
@@ -120,7 +131,7 @@ These hold for every call that returns. The fit isn't proved never to panic, or 
 - Each loss has one cause, unless nothing arrived. It's the queue if the packet was found to have met a full one. The fit *replays* the deliveries through a queue at the fitted rate. A packet always counts as having met a full one if it needed more room there than every delivered packet, or more than the saved queue's depth.
 - `loss_start_ppm` and `loss_end_ppm` are exactly the shares, rounded up, that come from counting only the random losses and the deliveries with room to spare, or are unknown if those are too few. If no loss is random, the profile inflicts none.
 - The saved queue has room for the largest packet that was delivered. In the fit's replay, no delivery needed more than its depth, beyond the fitted jitter and one such packet. That's checked on every call, and a size that fails is raised or left unknown. That a real queue still gets its size is only tested.
-- These proofs take the replay as right, so if it's wrong, a real overflow can still be called random. The replay and turning its depth into bytes are only tested. So are finding the other overflows, such as those that a burst or a stall caused, and not blaming the queue for too many losses.
+- These proofs take the replay as right, so if it's wrong, a real overflow can still be called random. The replay, the room that it gives to packets that were lost further on, and turning its depth into bytes are only tested. So are finding the other overflows, such as those that a burst or a stall caused, and not blaming the queue for too many losses.
 
 **What's unknown**
 - If nothing arrived, every field is unknown. If nothing was lost, the queue, the outages and the length of bursts are unknown.
@@ -134,7 +145,7 @@ These hold for every call that returns. The fit isn't proved never to panic, or 
 - A stretch is exactly the packets sent at or after `--from`, and before `--until`. Only those are given a cause of loss, or counted in the chances of loss. If it lost none, the profile inflicts no loss. That the message about losses left out counts only its own is only tested.
 - The rules for a full queue's losses and for what's unknown hold for a stretch too. The arrivals and deliveries that a field needs have to be its own, including those on each side of a measured outage.
 - It's fitted with its *context*, which is the stretch and some packets around it. The queue's replay, and the deliveries that the queue must hold, are the context's. An outage's run of losses may reach into the context, and a packet counts as overtaken only by one in it.
-- Choosing the context is only tested, and so is finding the overflows that only the whole trace shows. So a stretch isn't proved to get the delay, rate or queue that the whole trace does, even on a link that never changes.
+- Choosing the context is only tested, with the queue that it begins with and the last arrivals that it leaves out. So is finding the overflows that only the whole trace shows. So a stretch isn't proved to get the delay, rate or queue that the whole trace does, even on a link that never changes.
 - A stretch that takes in every packet is fitted from the whole trace, with nothing added. That every answer is then the same as without the options is only tested.
 
 **Profiles**
@@ -146,12 +157,16 @@ These hold for every call that returns. The fit isn't proved never to panic, or 
 - The same profile, seed and traffic give the same fates, from run to run and from version to version.
 - Fitting a known link's trace gives back about that link, and its overflows aren't called random, on whichever side of the bottleneck its bursts strike. Of 200 made-up links, one has a queue that the fit misses, and none gets a rate that's off by more than a fifth.
 - Of 200 links that never overflow, none is given a queue's size. Of 300 with room to spare, none gets a rate that's off by more than a fifth.
+- Of 100 made-up links that are never idle and lose packets behind the bottleneck, all get about their delay, jitter, rate and queue.
+- Outages that lose 7 to 12 times as many packets as a burst are found on at least 196 of 200 made-up links. At most 20 of 1,000 with only bursts are given any.
+- Of 100 links with stalls and other losses that never overflow, none is given a queue's size.
 - On 200 made-up links with bad spells, the extra jitter never turns more than 5% of the random losses into a queue's. Overflows in a spell or beside it are still the queue's, whether the trace's own traffic fills it or someone else's.
 - If the clocks don't drift, a pause in the traffic gives the same fit whether it lasts a minute or a year.
 - On 200 made-up links, drift moves neither the delay nor the jitter by more than about a quarter of the jitter. Noise, steps, partial ramps and a known bottleneck that fills slowly aren't taken for drift.
 - Holds aren't counted again as jitter. Of 200 made-up links that hold back 5% to 40% of their packets, 5 show holds and still get a jitter that's off by over half, since the hold or the rate is missed.
 - Stalls are found at the bottleneck or behind it, and their delay isn't counted again. With stalls added to 200 made-up links, the period is right to within 30% and the length to within 15%, and no overflow is called random or an outage. Without them, none is given any. Steps, pauses, losses, holds and heavy jitter aren't taken for stalls.
 - A stretch that cuts an outage or a stall doesn't measure it, or take it for random loss or jitter. One that begins with a full queue gets about the link's delay, rate and queue, and the trace's drift is left out. On stretches of 200 made-up links, no overflow that the whole trace shows is called random or an outage. Bad minutes keep their random losses, even with a longer delay, more jitter or a lower rate.
+- Stretches of 120 made-up floods get about their link, with stalls or without, but no delay or queue if the rate has changed. So do 60 whose link speeds up as they end, and all their losses are the queue's.
 - In `compare`, a stretch changes no packet's fate.
 - Stalls change no other condition's luck.
 - Jitter, drifting or coarse clocks and a receiver that polls aren't taken for a bottleneck.

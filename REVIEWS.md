@@ -1,4 +1,5 @@
 # Reviews
+The first review's bugs 1, 2 and 4, and the second's bugs 1 and 2, have since been fixed. README.md gives the rest as limits.
 
 ## 2027-01-08, at 98319bb
 I fitted and compared stretches of 1,200 links from a simulator of my own, most with a bad minute, and 500 steady links from `run`, whole and in stretches. Most came back well, and the bugs below are what I narrowed down from the rest. I found nothing wrong with the options' edges, saving over the trace through a link, empty, doubled, cut or CR LF traces, piping `run` into itself, or a day's trace of 7 million packets. Stretches of 5,000 extreme traces gave no panic.
