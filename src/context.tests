@@ -2,7 +2,7 @@ import random
 import ./profile { Profile }
 import ./samples {
   RateChange, any_scale, at_50_hz, evenly, made_up_link, fates_of, game, is_near, of_all_sizes,
-  records_of, trace_of, with_drift, with_freezes, with_rate_change,
+  records_of, to_whole_milliseconds, trace_of, with_drift, with_freezes, with_rate_change,
 }
 import ./ticks
 import ./trace { Packet, count_lost, second }
@@ -392,4 +392,79 @@ test "however a made-up link speeds up afterward, a stretch gets that link, with
   }
 
   expect wrong == []
+}
+
+// A link that was reported as badly fitted, with the downloads that its trace had.
+data Report { link: Profile, stall_end: Int, downloads: List<Int>, from: Int }
+
+// The downloads are sizes in packets, for each odd second from 2 s before the stretch.
+fn Report.records(self) -> List<Record> {
+  first = @from / second - 2 - (@from / second + 1) % 2
+  var rng = random.new(3), packets = game(first + 15, 3, largest_download: 0)
+  for edit packet in packets { packet.sent += rng.below(500) }
+  for turn, count in @downloads {
+    start = (first + 2 * turn) * second
+    packets.append(List.filled_by(count, at => Packet { sent: start + 100 * at, size: 1200 }))
+  }
+
+  packets.retain(packet => packet.sent >= (@from / second - 3) * second)
+  packets.sort_by(packet => packet.sent)
+  trace_of(@link, 1, packets, stall_at: @stall_end - (@link.stall_length else 0))
+}
+
+fn stalling(delay: Int, rate: Int, queue: Int, stall_every: Int, stall_length: Int) -> Profile {
+  Profile { delay, jitter: 0, rate, queue, stall_every, stall_length }
+}
+
+const reports: List<Report> = [
+  Report {
+    link: stalling(39_892, 3_290_125, 45_067, 3_090_000, 1_483_000),
+    stall_end: 50_920_184,
+    downloads: [32, 96, 17, 9, 88, 51, 73],
+    from: 49_006_600,
+  },
+  Report {
+    link: stalling(65_677, 2_596_198, 38_394, 3_090_000, 892_000),
+    stall_end: 34_880_028,
+    downloads: [74, 78, 89, 32, 35, 56, 52, 65],
+    from: 33_003_500,
+  },
+  Report {
+    link: stalling(131_758, 4_743_902, 37_285, 4_120_000, 1_216_000),
+    stall_end: 42_414_477,
+    downloads: [36, 80, 59, 93, 94, 37, 4, 75],
+    from: 41_004_300,
+  },
+  Report {
+    link: stalling(88_729, 1_561_817, 42_453, 4_120_000, 765_000),
+    stall_end: 21_363_783,
+    downloads: [47, 96, 16, 91, 21, 50, 87, 99],
+    from: 19_004_400,
+  },
+  Report {
+    link: stalling(105_519, 2_984_147, 54_369, 4_120_000, 1_237_000),
+    stall_end: 42_434_507,
+    downloads: [18, 65, 0, 23, 7, 38, 81, 74],
+    from: 38_000_000,
+  },
+]
+
+fn expect_only_overflows(records: [Record], chosen: Stretch, link: Profile) {
+  found = diagnose(records, chosen)
+  expect found.causes.has(:queue) and found.causes.all(loss => loss is none | some(:queue))
+  expect found.profile.loss_start == 0 and found.profile.loss_end is none
+  expect is_near(found.profile.queue, link.queue else 0, 1)
+  expect found.count_left_out(chosen.of(records)) == 0
+}
+
+test "a stretch of a stalling link that begins in a download or its stall has only overflows" {
+  report = reports[each(0..reports.size)]
+  chosen = Stretch { from: report.from, until: report.from + 10 * second }
+  expect_only_overflows(report.records(), chosen, report.link)
+}
+
+test "so does one whose times are in whole milliseconds" {
+  link = stalling(25_000, 1_000_000, 48_000, 5_300_000, second)
+  records = to_whole_milliseconds(trace_of(link, 1, game(60, 9), stall_at: 0))
+  expect_only_overflows(records, Stretch { from: 38 * second, until: 58 * second }, link)
 }
