@@ -468,3 +468,33 @@ test "so does one whose times are in whole milliseconds" {
   records = to_whole_milliseconds(trace_of(link, 1, game(60, 9), stall_at: 0))
   expect_only_overflows(records, Stretch { from: 38 * second, until: 58 * second }, link)
 }
+
+test "every loss in a stretch of a made-up stalling link is the queue's, and shows its size" {
+  set_time_limit(120s)
+  var wrong = List<Int>(), tried = 0
+  for seed in 0..80 {
+    var rng = random.stream(seed, 3)
+    link = stalling(
+      any_scale(edit rng, 5000, 150_000),
+      any_scale(edit rng, 1_000_000, 6_000_000),
+      any_scale(edit rng, 15_000, 60_000),
+      rng.between(3 * second, 6 * second),
+      rng.between(200_000, 1_500_000),
+    )
+
+    exact = trace_of(link, seed, game(30, seed))
+    records = if seed % 2 == 0 { exact } else { to_whole_milliseconds(exact) }
+    lost = records.filter(record => record.arrived is none and record.sent < 20 * second)
+    for _ in 0..4 {
+      from = (rng.choice(lost) else continue).sent
+      found = diagnose(records, Stretch { from, until: from + 10 * second })
+      tried += 1
+      if found.causes.any(loss => loss is some(:random | :outage))
+          or not is_near(found.profile.queue, link.queue else 0, 10) {
+        wrong.push(seed)
+      }
+    }
+  }
+
+  expect tried > 300 and wrong == []
+}
