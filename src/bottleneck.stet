@@ -216,6 +216,11 @@ fn rounding_error(records: [Record], is_frozen: [Bool], timing: Timing) -> F64 {
   2.0 * max(min(F64(clock_tick(records, is_frozen)), unexplained), 1.0)
 }
 
+// The same for records as they were logged, with no stall cut out.
+pub fn Timing.rounding(self, records: [Record]) -> F64 {
+  rounding_error(records, List.filled(records.size, false), self)
+}
+
 fn delays_vary_beyond_rounding(records: [Record], is_frozen: [Bool], baseline: Baseline) -> Bool {
   rounding = 2 * clock_tick(records, is_frozen)
   records.any(record => baseline.height_of(record) is some(delay) and delay > rounding)
@@ -350,8 +355,7 @@ fn noise_bar(records: [Record], is_frozen: [Bool], timing: Timing) -> F64? {
 
 // Whether the packets from `first` on arrived plainly sooner than the timing's rate allows.
 pub fn came_faster(records: [Record], lateness: [Micros], first: Size, timing: Timing) -> Bool {
-  noise = 2.0 * F64(timing.jitter else return false)
-    + rounding_error(records, List.filled(records.size, false), timing)
+  noise = 2.0 * F64(timing.jitter else return false) + timing.rounding(records)
   var since: Micros? = none, needed = 0.0
   for at, record in records {
     arrived = record.arrived else continue
@@ -364,6 +368,17 @@ pub fn came_faster(records: [Record], lateness: [Micros], first: Size, timing: T
   }
 
   false
+}
+
+// Whether each packet may have found the bottleneck idle. It goes by their delays, since a replay
+// at too high a rate runs dry. A timing that begins with a standing queue supposes that none did.
+pub fn Timing.found_idle(self, records: [Record]) -> List<Bool> {
+  noise = 2.0 * F64(@jitter else 0) + @rounding(records)
+  records.map(
+    record => @first_wait == 0
+      and @drift.delay_of(record) is some(delay)
+      and F64(delay - @floor) <= F64(record.size) * micros_per_byte(@rate) + noise
+  )
 }
 
 // Returns the base delay, if some packet didn't wait, and each byte took this long to send.

@@ -15,7 +15,7 @@ import ./stalls { Edges }
 import ./standing
 import ./stretch { Stretch }
 import ./tail
-import ./trace { Micros, Record, all_arrived, count_lost }
+import ./trace { Micros, Record, all_arrived, count_lost, largest_delivered }
 
 // With fewer, a stretch suits a timing of its own so well that it can't speak against another.
 const min_deliveries = 20
@@ -288,8 +288,12 @@ fn Context.suits_as_well_as(self, other: Context) -> Bool {
 // A timing that goes by the gaps is kept from slipping, so a wrong rate may leave no misfit.
 fn is_off_pace(records: [Record], lateness: [Micros], timing: Timing) -> Bool {
   if not timing.goes_by_gaps { return false }
-  pace = standing.pace_of(records, lateness) else return false
-  (F64(timing.rate else return false) / F64(pace.rate) - 1.0).abs() > max_rate_error
+  pace = standing.pace_of(records, lateness, timing.found_idle(records)) else return false
+  per_byte = micros_per_byte(timing.rate)
+
+  // Its rate comes from one typical gap, which a coarse clock can move by half a tick.
+  rounding = timing.rounding(records) / 4.0 / F64(largest_delivered(records))
+  (micros_per_byte(pace.rate) - per_byte).abs() > max(max_rate_error * per_byte, rounding)
 }
 
 // It's judged from `first` to the tail.

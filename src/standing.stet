@@ -33,17 +33,20 @@ pub fn first_wait(
 }
 
 // Overflows take no time, so the gaps across them count too. The time that they were sent in is cut
-// out, since a full queue lets packets in only at its own pace.
-pub fn pace_of(records: [Record], lateness: [Micros]) -> Spacing? {
+// out, since a full queue lets packets in only at its own pace. Where the link was idle, the
+// gaps are the sender's, so those are left out. `was_idle` may be empty.
+pub fn pace_of(records: [Record], lateness: [Micros], was_idle: [Bool] = []) -> Spacing? {
   var delivered = List<Record>(), their_lateness = List<Micros>(), sent = 0
+  var is_left_out = List<Bool>()
   for at, record in records {
     if record.arrived is none { continue }
     if at > 0 { sent += record.sent - records[at - 1].sent }
     delivered.push(Record { ..record, sent })
     their_lateness.push(lateness[at])
+    is_left_out.push(was_idle.get(at) == true)
   }
 
-  spacing.pace(delivered, their_lateness, List.filled(delivered.size, false))
+  spacing.pace(delivered, their_lateness, is_left_out)
 }
 
 // Whether most of the last few gaps between arrivals match it.
