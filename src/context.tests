@@ -1,4 +1,5 @@
 import random
+import ./link { Fate }
 import ./profile { Profile }
 import ./samples {
   RateChange, any_scale, at_50_hz, evenly, made_up_link, fates_of, game, is_near, of_all_sizes,
@@ -497,4 +498,27 @@ test "every loss in a stretch of a made-up stalling link is the queue's, and sho
   }
 
   expect tried > 300 and wrong == []
+}
+
+// Counts its overflows that the whole trace's fit finds, and its own doesn't.
+fn count_missed(records: [Record], fates: [Fate], whole: Diagnosis, chosen: Stretch) -> Size {
+  (first, end) = chosen.bounds(records)
+  found = diagnose(records, chosen)
+  List
+    .filled_by(end - first, at => first + at)
+    .count(
+      at => fates[at] is :lost(:queue)
+        and whole.causes[at] == :queue
+        and found.causes[at - first] != :queue
+    )
+}
+
+test "a stretch of a flood keeps the overflows of a queue that's too shallow to show a rate" {
+  link = Profile { delay: 1200, jitter: 2200, rate: 3_900_000, queue: 2250 }
+  packets = of_all_sizes(2000, 250, 51)
+  fates = fates_of(link, 51, packets)
+  records = records_of(packets, fates)
+  whole = fit.diagnose(records)
+  expect not whole.causes.has(:random)
+  expect count_missed(records, fates, whole, Stretch { from: 40_000, until: 440_000 }) == 0
 }
