@@ -522,3 +522,45 @@ test "a stretch of a flood keeps the overflows of a queue that's too shallow to 
   expect not whole.causes.has(:random)
   expect count_missed(records, fates, whole, Stretch { from: 40_000, until: 440_000 }) == 0
 }
+
+test "wherever a stretch of an unchanging link ends, it keeps the whole trace's overflows" {
+  set_time_limit(120s)
+  var wrong = List<Int>(), tried = 0
+  for seed in 0..280 {
+    var rng = random.stream(seed, 4)
+    (line, packets) = made_up_link(seed)
+    link = Profile { ..line, stall_every: 4 * second, stall_length: seed % 3 * 400_000 }
+    fates = fates_of(link, seed, packets, stall_at: rng.below(3 * second))
+    exact = records_of(packets, fates)
+    records = if rng.chance(0.25) { to_whole_milliseconds(exact) } else { exact }
+    whole = fit.diagnose(records)
+    lost = records.filter(record => record.arrived is none)
+    for _ in 0..3 {
+      // It begins with that loss, ends with it, or has it somewhere inside.
+      length = any_scale(edit rng, 10_000, 10 * second)
+      from = (rng.choice(lost) else continue).sent
+        - (rng.choice([0, length - 1, rng.below(length)]) else never)
+      chosen = Stretch { from: max(from, 0), until: from + length }
+      tried += 1
+      if count_missed(records, fates, whole, chosen) > 0 { wrong.push(seed) }
+    }
+  }
+
+  expect tried > 700 and wrong == []
+}
+
+test "bad minutes keep their random losses if the queue is larger, or the delay a little longer" {
+  usual = Profile { delay: 20_000, jitter: 10, rate: 2_000_000, queue: 30_000 }
+  lossy = Profile { ..usual, loss_start: 50_000, loss_end: 400_000 }
+  bad = each(
+    Profile { ..lossy, queue: 90_000 },
+    Profile { ..lossy, queue: 300_000 },
+    Profile { ..lossy, delay: 20_300 },
+  )
+
+  (seed, chosen) = (each(1..=3), Stretch { from: 20 * second, until: 40 * second })
+  packets = game(60, seed)
+  records =
+    spliced(trace_of(usual, seed, packets), trace_of(bad, seed, packets), 20 * second, 40 * second)
+  expect is_near(diagnose(records, chosen).profile.loss_start, 50_000, 35)
+}
