@@ -4,6 +4,7 @@
 // filled. Cut out by itself, it would show those as random loss, jitter or a longer delay. But the
 // link may be a different one outside the stretch, so the context is no wider than it has to be.
 import ./bottleneck { Timing, least_base, micros_per_byte }
+import ./change
 import ./drift { Drift }
 import ./fit { Diagnosis, Hints }
 import ./halts { Halt }
@@ -72,18 +73,22 @@ pub fn diagnose(records: [Record], chosen: Stretch) -> Diagnosis uses nothing {
   }
 
   found = fit.diagnose(records[near.start..near.finish], chosen, hints)
-  if found.profile.queue is not none { return found }
+  if not found.causes.any(loss => loss is some(:random | :outage)) { return found }
 
-  // A stretch may have too few overflows to show them, so we ask the whole trace too.
-  is_full = overflow.find(records, whole, lateness).is_full
-  if not misses_overflows(found, is_full[first..end])
-      or not near.bears_out(records, is_full, lateness, whole) {
+  // A stretch may show too little of its overflows, so we ask the whole trace too.
+  queue = overflow.find(records, whole, lateness)
+  if not misses_overflows(found, queue.is_full[first..end]) { return found }
+
+  // If the link has changed, a stretch that shows a queue of its own knows better.
+  if change.shows_in(records, lateness, chosen, found.profile.rate, whole, queue)
+      and (found.profile.queue is not none
+        or not near.bears_out(records, queue.is_full, lateness, whole)) {
     return found
   }
 
   fit.diagnose(records[near.start..near.finish], chosen, Hints {
     ..hints,
-    is_full: is_full[near.start..near.finish],
+    is_full: queue.is_full[near.start..near.finish],
   })
 }
 
@@ -319,8 +324,11 @@ fn Context.bears_out(
   if overflow.is_borne_out(records[from..to], is_full[from..to]) { return true }
 
   // If the rate shows, then the delay climbs in the trace's own bursts too.
-  @timing.rate is none
-    and climbs_to_losses(records[from..to], is_full[from..to], lateness[from..to], whole.drift)
+  if @timing.rate is not none { return false }
+
+  // With no rate anywhere, delay that wanders may be the trace's own queue, behind a missed stall.
+  (whole.rate is none and @timing.wanders(records[@start..to], lateness[@start..to]))
+    or climbs_to_losses(records[from..to], is_full[from..to], lateness[from..to], whole.drift)
 }
 
 fn misses_overflows(found: Diagnosis, is_full: [Bool]) -> Bool {

@@ -37,6 +37,7 @@ const guessed_speedup = 4.0
 pub data Overflow {
   depth: F64?,          // In microseconds.
   is_full: List<Bool>,  // Whether each packet met a queue that was full, as far as we can tell.
+  wall_level: F64,      // It's infinite if there's no wall.
 }
 
 // Replayed levels are free of jitter, so any loss above the highest delivery suggests a wall. Seen
@@ -123,7 +124,7 @@ pub fn find(records: [Record], timing: Timing, lateness: [Micros]) -> Overflow {
     none
   }
 
-  if explains_all or timing.rate is none { return Overflow { depth, is_full } }
+  if explains_all or timing.rate is none { return Overflow { depth, is_full, wall_level } }
 
   room = wall?.level else longest_stay(records, timing, lateness)
   queue = crowding.Queue {
@@ -132,7 +133,13 @@ pub fn find(records: [Record], timing: Timing, lateness: [Micros]) -> Overflow {
     is_certain: wall?.is_certain else false,
   }
 
-  Overflow { depth, is_full: crowding.add_crowded_out(records, timing, queue, is_full) }
+  Overflow { depth, is_full: crowding.add_crowded_out(records, timing, queue, is_full), wall_level }
+}
+
+// Whether the deliveries show that the queue is plainly deeper than the wall somewhere.
+pub fn Overflow.is_outgrown(self, records: [Record], timing: Timing) -> Bool {
+  highest_delivered(records, replayed_levels(timing))
+    > max_deepening * @wall_level + level_blur(records, timing)
 }
 
 // Whether the packets that are said to have met a full queue plainly lose more than the others, or
