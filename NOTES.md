@@ -20,6 +20,7 @@ None.
 14. In `compare`, choosing a stretch never changes a packet's fate in the imitation.
 15. A wait in a stall doesn't by itself give a queue a size.
 16. The wait in a queue that the trace's earlier packets filled isn't a stretch's base delay.
+17. On a link that never changes, a loss that the whole trace rightly puts down to a full queue is never called random or an outage in a stretch, wherever that ends.
 
 ## Other rules
 - `fit` and `compare` refuse a trace that ends in an arrival time with no line break, if no earlier packet was as quick as that one. Other cuts that leave a valid line aren't noticed.
@@ -71,7 +72,8 @@ None.
 - A stretch may begin with a queue that earlier packets filled. Those overflows aren't random. If that queue has stood since the rate was a different one, or can't be replayed because someone else's packets share it, the delay and the queue's size are unknown.
 - If the link speeds up as a stretch ends, the packets that were still queued take their room at the stretch's rate, but show nothing of its delay, jitter or rate. If its last loss is in its last tenth, that goes for all that were queued or sent from then on.
 - A stretch shows a rate only if 4 of its own packets do, and a queue's size only if it has an overflow. Rule 10 goes by its deliveries and those in the queue that it begins with, since the queue may be another size elsewhere. If stalls delayed all of its deliveries, its delay and jitter are unknown, unless some were sent outside a stall and only queued at the bottleneck through it or after it.
-- If a stretch shows no queue's size, a loss that the whole trace puts down to the queue is still the queue's, unless 20 or more of the deliveries there were as near a full queue, and such packets aren't plainly lossier than the rest. Even then it is, if no rate shows and the delay climbed to most of the losses by over 3 times its steepest step.
+- A loss that the whole trace puts down to the queue is the queue's in a stretch too, unless the link has plainly changed. It has if the stretch's rate and the whole trace's differ by over a quarter. If over a tenth of the deliveries find the link idle, it also has if some delivery needed over a quarter more room than where the overflows begin, beyond noise, or if most of the stretch's have over twice the extra delay that any of the trace's calmest 32 in a row have.
+- If the link has changed, a stretch that shows a queue's size goes by its own overflows. In one that shows none, the whole trace's still count, unless 20 or more of the deliveries there were as near a full queue, and such packets aren't plainly lossier than the rest. Even then they do, if no rate shows and the delay climbed to most of the losses by over 3 times its steepest step, or if the whole trace shows no rate either and the stretch's delay wanders far beyond its jitter.
 - In a stretch that's lossy and slow throughout, a delay that climbed bit by bit is a queue, and one that came in a step is a new route, though the whole trace's fit blames a queue for both.
 - If nothing in a stretch arrived, every field is unknown, and `compare` gives its losses the causes that the whole trace does.
 - A stretch's packet counts as reordered if one after the stretch overtook it, unless that one was quicker than all of the stretch's, which is a drop in the delay.

@@ -95,6 +95,8 @@ printf '0 200\n16667 200\n' | tmp/main run tmp/wifi.profile - --stall-at 10000
 A trace's two clocks may drift apart steadily, by up to 500 ppm, and that's left out of the profile and of `compare`'s delays. A clock that's reset partway can't be told from a new route, so its step is taken for jitter. If the trace keeps the queue busy throughout, its drift can't be told from a slightly different rate, and the queue's size is then off by as much as the clocks drifted.
 
 A stretch has a trace's limits, so choose one that's all bad: if it takes in calm time with a shorter delay, even a second of it, its losses may be put down to a queue, and the step taken for jitter. It has some of its own too:
+- It keeps the overflows that the whole trace shows, unless the link has plainly changed: the stretch has another rate or more delay, or the queue is deeper somewhere. So with a smaller change, or none, it also keeps any losses that the whole trace wrongly puts down to the queue. And delay that the whole trace's fit can't explain looks like a change, as behind a missed stall or losses past the bottleneck. Some overflows may then be called random: in about 1 of 10,000 stretches of made-up links that never change, mostly slow and busy ones.
+- If the queue shrinks while it's busy, just before the stretch, its size may be unknown, and its overflows called random.
 - If it takes in a few seconds at a higher rate, the delay can come out far too short, or unknown.
 - If someone else keeps a queue full throughout it, that wait counts as its delay. Its overflows are still the queue's if the delay climbed bit by bit beforehand. A queue that filled within a few packets looks like a new route, and they may then be called random.
 - If the trace's own traffic has kept the queue busy since the rate was a different one, the delay and the queue's size are unknown. They're unknown too if it floods a queue that someone else shares. Otherwise the wait in a queue that earlier packets filled isn't the stretch's delay. The fit may miss that queue if only a few dozen deliveries show it, or if the wait is no longer than one packet took at the old rate. The delay then comes out too long and the queue too small.
@@ -112,7 +114,7 @@ The fit also gets these wrong, and warns at most of losses that it leaves out:
 
 A profile that's cut short in its last number still loads. NOTES.md has the finer rules.
 
-`run` takes about 0.1 µs a packet, in fixed memory. `fit` and `compare` hold the whole trace, and take about 0.3 to 0.8 µs and 100 bytes a packet, or up to 1.5 µs and 120 bytes if the clocks drift. That was measured from a million packets to 40 million. With bad spells, `fit` takes about 0.7 µs and 130 bytes a packet, and `compare` 1.2 µs, measured at 20 million. With stalls, `fit` takes about 1 to 2 µs and 170 bytes a packet, and `compare` twice as long, measured up to 20 million. A short stretch costs about what the whole trace does. A very long one, or one in a flood, takes up to 3 times as long and 1.7 times the memory, measured at 20 million.
+`run` takes about 0.1 µs a packet, in fixed memory. `fit` and `compare` hold the whole trace, and take about 0.3 to 0.8 µs and 100 bytes a packet, or up to 1.5 µs and 120 bytes if the clocks drift. That was measured from a million packets to 40 million. With bad spells, `fit` takes about 0.7 µs and 130 bytes a packet, and `compare` 1.2 µs, measured at 20 million. With stalls, `fit` takes about 1 to 2 µs and 170 bytes a packet, and `compare` twice as long, measured up to 20 million. A short stretch costs about what the whole trace does. A very long one, or one in a flood, takes up to 4 times as long and 1.7 times the memory, measured at 20 million.
 
 ## What's proved
 These hold for every call that returns. The fit isn't proved never to panic, or to give back a link like the real one. Reading the options and the packets, and all that `run` and `compare` print, are only tested. REVIEWS.md has cases that the fit gets wrong.
@@ -145,7 +147,7 @@ These hold for every call that returns. The fit isn't proved never to panic, or 
 - A stretch is exactly the packets sent at or after `--from`, and before `--until`. Only those are given a cause of loss, or counted in the chances of loss. If it lost none, the profile inflicts no loss. That the message about losses left out counts only its own is only tested.
 - The rules for a full queue's losses and for what's unknown hold for a stretch too. The arrivals and deliveries that a field needs have to be its own, including those on each side of a measured outage.
 - It's fitted with its *context*, which is the stretch and some packets around it. The queue's replay, and the deliveries that the queue must hold, are the context's. An outage's run of losses may reach into the context, and a packet counts as overtaken only by one in it.
-- Choosing the context is only tested, with the queue that it begins with and the last arrivals that it leaves out. So is finding the overflows that only the whole trace shows. So a stretch isn't proved to get the delay, rate or queue that the whole trace does, even on a link that never changes.
+- Choosing the context is only tested, with the queue that it begins with and the last arrivals that it leaves out. So are finding the overflows that only the whole trace shows, and telling whether the link has changed. So a stretch isn't proved to get the delay, rate or queue that the whole trace does, even on a link that never changes.
 - A stretch that takes in every packet is fitted from the whole trace, with nothing added. That every answer is then the same as without the options is only tested.
 
 **Profiles**
@@ -166,6 +168,7 @@ These hold for every call that returns. The fit isn't proved never to panic, or 
 - Holds aren't counted again as jitter. Of 200 made-up links that hold back 5% to 40% of their packets, 5 show holds and still get a jitter that's off by over half, since the hold or the rate is missed.
 - Stalls are found at the bottleneck or behind it, and their delay isn't counted again. With stalls added to 200 made-up links, the period is right to within 30% and the length to within 15%, and no overflow is called random or an outage. Without them, none is given any. Steps, pauses, losses, holds and heavy jitter aren't taken for stalls.
 - A stretch that cuts an outage or a stall doesn't measure it, or take it for random loss or jitter. One that begins with a full queue gets about the link's delay, rate and queue, and the trace's drift is left out. On stretches of 200 made-up links, no overflow that the whole trace shows is called random or an outage. Bad minutes keep their random losses, even with a longer delay, more jitter or a lower rate.
+- Stretches of 80 made-up links that stall and overflow get about the queue's size, and no other kind of loss, in whole milliseconds too. Three stretches of each of 280 links that never change keep every overflow that the whole trace rightly shows. Bad minutes with a larger queue, or a slightly longer delay, keep their random losses.
 - Stretches of 120 made-up floods get about their link, with stalls or without, but no delay or queue if the rate has changed. So do 60 whose link speeds up as they end, and all their losses are the queue's.
 - In `compare`, a stretch changes no packet's fate.
 - Stalls change no other condition's luck.
