@@ -117,7 +117,7 @@ A profile that's cut short in its last number still loads. NOTES.md has the fine
 `run` takes about 0.1 µs a packet, in fixed memory. `fit` and `compare` hold the whole trace, and take about 0.3 to 0.8 µs and 100 bytes a packet, or up to 1.5 µs and 120 bytes if the clocks drift. That was measured from a million packets to 40 million. With bad spells, `fit` takes about 0.7 µs and 130 bytes a packet, and `compare` 1.2 µs, measured at 20 million. With stalls, `fit` takes about 1 to 2 µs and 170 bytes a packet, and `compare` twice as long, measured up to 20 million. A short stretch costs about what the whole trace does. A very long one, or one in a flood, takes up to 4 times as long and 1.7 times the memory, measured at 20 million.
 
 ## What's proved
-These hold for every call that returns. The fit isn't proved never to panic, or to give back a link like the real one. Reading the options and the packets, and all that `run` and `compare` print, are only tested. REVIEWS.md has cases that the fit gets wrong.
+These hold for every call that returns. The fit isn't proved never to panic, or to give back a link like the real one. Reading the options and the packets, and all that `run` and `compare` print, are only tested.
 
 **The link**
 - It uses no clock, file or outside randomness, and nor does the fit.
