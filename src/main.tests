@@ -95,6 +95,42 @@ test "fit prints or saves a profile, but never over its trace" with scenarios {
   })
 }
 
+test "a profile that fit saves is one that run imitates" with scenarios {
+  with_tool(() => {
+    write_file("customer.trace", text_of(losing(30, 20_000, [])))
+    expect run_command("fit customer.trace -o saved.profile") == CommandResult {}
+    expect read_file_bytes("saved.profile") == profile.encode(clean)
+
+    packets = "0 1200\n# a comment\n5 64 lost\n1000000 65535\n"
+    expect run_command("run saved.profile -", input: packets)
+      == CommandResult { stdout: "0 1200 20000\n5 64 20005\n1000000 65535 1020000\n" }
+  })
+}
+
+test "fit leaves a trace as it was, if it's asked to save over it by the same name" with scenarios {
+  with_tool(() => {
+    text = text_of(losing(30, 20_000, []))
+    write_file("customer.trace", text)
+    expect run_command("fit customer.trace -o customer.trace") == CommandResult {
+      exit_code: 1,
+      stderr: "badnet: customer.trace: the profile would overwrite this trace\n",
+    }
+
+    expect read_file_bytes("customer.trace") == text
+  })
+}
+
+test "fit names the line of a trace that's cut short or out of order" with scenarios {
+  with_tool(() => {
+    (input, problem) = each(
+      ("0 100 20000\n20000 100 40000\n40000 100 600", trace.Problem.cut_short),
+      ("0 100 20000\n40000 100 60000\n20000 100 40000\n", trace.Problem.out_of_order),
+    )
+    expect run_command("fit -", input: input)
+      == CommandResult { exit_code: 1, stderr: "badnet: -: line 3: {problem.message}\n" }
+  })
+}
+
 test "compare sets a trace beside its imitation" with scenarios {
   with_tool(() => {
     result =
@@ -357,6 +393,25 @@ test "--stall-at is refused if the profile has no stalls, or the time is out of 
     write_file("link", profile.encode(model))
     result = run_command("{each("run", "compare")} link - --stall-at {time}", input: "0 100 5\n")
     expect result.exit_code == 2 and result.stdout == "" and result.stderr.contains("--stall-at")
+  })
+}
+
+test "a field that's given twice, or an outage that's longer than its period, is refused by name"
+    with scenarios {
+  with_tool(() => {
+    (text, problem) = each(
+      (
+        concat([profile.encode(Profile { delay: 20_000 }), "delay_us 30000\n"]),
+        "delay_us is given twice",
+      ),
+      (
+        profile.encode(Profile { outage_every: 1_000_000, outage_length: 1_000_001 }),
+        "outage_length_us is more than outage_every_us",
+      ),
+    )
+    write_file("link.profile", text)
+    expect run_command("run link.profile -", input: "0 100\n")
+      == CommandResult { exit_code: 1, stderr: "badnet: link.profile: {problem}\n" }
   })
 }
 
