@@ -1,41 +1,19 @@
-// Estimates a link's rate, delay and jitter. A packet's *residual* is its delay, less its time at
-// the bottleneck and the clocks' drift.
+// Estimates a link's rate, delay and jitter.
 import ./downstream
 import ./drift { Baseline, Drift, Point, Trend, max_drift }
-import ./halts { Halt }
 import ./jitter
-import ./link { microbits_per_byte }
 import ./profile { Rate }
 import ./rate_search { best_rate, filling_rate, flooded_rate }
-import ./spacing { Spacing }
-import ./trace { Micros, Record, count_arrived, count_lost }
 import ./reordering
+import ./spacing
+import ./timing { Passage, Timing, clock_tick, rounding_error }
+import ./trace { Micros, Record, count_arrived, count_lost }
+import ./units { micros_per_byte, rounded }
 
 // A rate counts as seen once it explains more delay than noise could, for this many packets.
 const min_witnesses = 4
 
-const neighbors = 12      // This many packets show most of the jitter's width.
 const min_speedup = 1.03  // Less than this may be an error in the rate.
-
-pub data Timing {
-  rate: Rate?,
-  floor: Int,  // The least residual. It includes any offset between the two clocks.
-  drift: Drift,
-  jitter: Micros?,
-  passages: List<Passage>,  // One for each record.
-  halts: List<Halt> = [],   // The stalls that the rest allows for.
-  first_wait: Micros = 0,   // As in a Baseline.
-  tail: Size = 0,           // How many of the last records are frozen, for tail.stet's reason.
-  // Whether it goes by the packets that they delayed at the bottleneck.
-  uses_delayed: Bool = false,
-  goes_by_gaps: Bool = false,  // Whether the rate and the jitter come from spacing.stet.
-}
-
-// Both are in microseconds.
-pub data Passage {
-  queued: F64,  // Its time at the bottleneck, or for a lost packet, what that would have been.
-  excess: F64,  // How far its residual is above the floor, or 0 for a lost or a frozen packet.
-}
 
 // Returns none if no packet arrived. A *frozen* packet took its room in the queue, but was then
 // delayed by a stall, so its arrival shows nothing.
@@ -55,11 +33,6 @@ pub fn estimate(
   without_drift(records, lateness, is_frozen, as_logged) else as_logged
 }
 
-pub spec fn Timing.has_enough_arrivals(self, records: [Record]) -> Bool {
-  (@rate is none or count_arrived(records) >= 4)
-    and (@jitter is none or count_arrived(records) >= 2)
-}
-
 // Returns none unless the residuals show a drift. One can hide the rate or bend it, so the first
 // trend is only a guess, and we judge the one that shows once the rate has been found again.
 fn without_drift(
@@ -71,41 +44,44 @@ fn without_drift(
   require lateness.size == records.size
   claim if result is some(timing) { timing.has_enough_arrivals(records) }
 
-  guess = try as_logged.trend(records, is_frozen)
+  guess = try trend_of(records, is_frozen, as_logged)
   if not guess.is_plausible() { return none }
 
-  trend = try estimate_from(records, lateness, is_frozen, try Baseline.under(records, guess.drift))
-    .trend(records, is_frozen)
+  trend = try trend_of(
+    records,
+    is_frozen,
+    estimate_from(records, lateness, is_frozen, try Baseline.under(records, guess.drift)),
+  )
   if not trend.is_steady() { return none }
 
   timing = estimate_from(records, lateness, is_frozen, try Baseline.under(records, trend.drift))
 
   // The trace's own queueing may explain the slope as well. The search can miss the one rate at
   // which the queue would grow just so, so that's tried too, if the delays show a bottleneck.
-  var otherwise = as_logged.mean_excess(records)
+  var otherwise = mean_excess(records, as_logged)
   if timing.rate is not none and filling_rate(records, trend.drift.slope) is some(rate) {
     filling = timing_at(records, lateness, is_frozen, try Baseline.under(records, Drift {}), rate)
-    otherwise = min(otherwise, filling.mean_excess(records))
+    otherwise = min(otherwise, mean_excess(records, filling))
   }
 
-  if trend.is_borne_out_by(otherwise - timing.mean_excess(records)) { timing } else { none }
+  if trend.is_borne_out_by(otherwise - mean_excess(records, timing)) { timing } else { none }
 }
 
 // It goes by the packets that didn't wait, since an error in the rate hardly moves their residuals.
-fn Timing.trend(self, records: [Record], is_frozen: [Bool]) -> Trend? {
-  per_byte = micros_per_byte(@rate)
+fn trend_of(records: [Record], is_frozen: [Bool], timing: Timing) -> Trend? {
+  per_byte = micros_per_byte(timing.rate)
   var points = List<Point>()
   for at, record in records {
-    Passage { queued, excess } = @passages[at]
+    Passage { queued, excess } = timing.passages[at]
     if record.arrived is none or is_frozen[at] or queued > F64(record.size) * per_byte { continue }
-    points.push(Point { time: record.sent, height: excess + F64(@drift.at(record.sent)) })
+    points.push(Point { time: record.sent, height: excess + F64(timing.drift.at(record.sent)) })
   }
 
   Trend.of(points, start: (try records.first()).sent)
 }
 
-fn Timing.mean_excess(self, records: [Record]) -> F64 {
-  @passages.sum(passage => passage.excess)
+fn mean_excess(records: [Record], timing: Timing) -> F64 {
+  timing.passages.sum(passage => passage.excess)
     / F64(records.count(record => record.arrived is not none))
 }
 
@@ -169,20 +145,6 @@ pub fn with_losses_behind(
   Timing { ..better, halts: timing.halts }
 }
 
-// Whether its jitter is much wider than the delays of neighboring packets are spread.
-pub fn Timing.wanders(self, records: [Record], lateness: [Micros]) -> Bool {
-  var total = 0.0, count = 0, low = 0.0, high = 0.0
-  for at, record in records {
-    if record.arrived is none or lateness[at] > 0 { continue }
-    excess = @passages[at].excess
-    if count % neighbors == 0 { (low, high) = (excess, excess) }
-    (count, low, high) = (count + 1, min(low, excess), max(high, excess))
-    if count % neighbors == 0 { total += high - low }
-  }
-
-  F64(@jitter else 0) * F64(count / neighbors) > 2.0 * total
-}
-
 // Any replay builds a queue at a rate this low, so it has to explain the delays better than none.
 fn flooded_timing(
   records: [Record],
@@ -209,36 +171,9 @@ fn has_lost_track(records: [Record], is_frozen: [Bool], timing: Timing, noise: M
     > 2.0 * F64(noise) + rounding_error(records, is_frozen, timing)
 }
 
-// How far rounding can move the difference between two packets' delays. Round times that the replay
-// explains exactly weren't rounded.
-fn rounding_error(records: [Record], is_frozen: [Bool], timing: Timing) -> F64 {
-  unexplained = timing.passages.max_by(passage => passage.excess)?.excess else 0.0
-  2.0 * max(min(F64(clock_tick(records, is_frozen)), unexplained), 1.0)
-}
-
-// The same for records as they were logged, with no stall cut out.
-pub fn Timing.rounding(self, records: [Record]) -> F64 {
-  rounding_error(records, List.filled(records.size, false), self)
-}
-
 fn delays_vary_beyond_rounding(records: [Record], is_frozen: [Bool], baseline: Baseline) -> Bool {
   rounding = 2 * clock_tick(records, is_frozen)
   records.any(record => baseline.height_of(record) is some(delay) and delay > rounding)
-}
-
-// Many programs log whole milliseconds. Returns 0 if no two arrival times differ.
-fn clock_tick(records: [Record], is_frozen: [Bool]) -> Int {
-  var tick = 0, previous: Micros? = none
-  for at, record in records {
-    arrived = record.arrived else continue
-
-    // A stall that was cut out just before a packet needn't have been whole ticks.
-    if not is_frozen[at] { tick = tick.gcd((arrived - (previous else arrived)).abs()) }
-    previous = arrived
-    if tick == 1 { break }
-  }
-
-  tick
 }
 
 // Returns what the least residual would be if no packet had waited for another.
@@ -370,26 +305,9 @@ pub fn came_faster(records: [Record], lateness: [Micros], first: Size, timing: T
   false
 }
 
-// Whether each packet may have found the bottleneck idle. It goes by their delays, since a replay
-// at too high a rate runs dry. A timing that begins with a standing queue supposes that none did.
-pub fn Timing.found_idle(self, records: [Record]) -> List<Bool> {
-  noise = 2.0 * F64(@jitter else 0) + @rounding(records)
-  records.map(
-    record => @first_wait == 0
-      and @drift.delay_of(record) is some(delay)
-      and F64(delay - @floor) <= F64(record.size) * micros_per_byte(@rate) + noise
-  )
-}
-
 // Returns the base delay, if some packet didn't wait, and each byte took this long to send.
 pub fn least_base(records: [Record], clocks: Drift, per_byte: F64) -> Int? {
   records
     .filter_map(record => (try clocks.delay_of(record)) - rounded(F64(record.size) * per_byte))
     .min()
-}
-
-pub fn micros_per_byte(rate: Rate?) -> F64 { F64(microbits_per_byte) / F64(rate else return 0.0) }
-
-pub fn rounded(micros: F64) -> Int {
-  micros.round().to_int() else panic("a fitted delay is on the scale of the trace's own times")
 }

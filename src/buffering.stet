@@ -3,9 +3,11 @@
 //
 // Nothing leaves in a stall, so all that it delayed was waiting at once. The most that any stall
 // held is the room that we know of, whether that's counted in bytes or in packets.
-import ./bottleneck { Timing, micros_per_byte, rounded }
+import ./halt_search
 import ./halts { Halt }
+import ./timing { Timing }
 import ./trace { Micros, Record }
+import ./units { micros_per_byte, rounded }
 
 data Load { bytes: Int = 0, packets: Int = 0 }
 
@@ -55,8 +57,8 @@ fn halts_of_any_length(records: [Record], timing: Timing, lateness: [Micros]) ->
 
   if timing.halts.is_empty() { return [] }
   timing.halts
-    + halts.find(records, lateness, timing, timing.rate, timing.jitter else 0, :any_wait)
-    + halts.find_hidden(records, lateness, timing)
+    + halt_search.find(records, lateness, timing, timing.rate, timing.jitter else 0, :any_wait)
+    + halt_search.find_hidden(records, lateness, timing)
 }
 
 fn visits_in(halt: Halt, records: [Record], timing: Timing) -> List<Visit> {

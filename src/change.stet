@@ -1,11 +1,12 @@
 // Tells whether a stretch's link is plainly another than the rest of the trace's. The whole trace's
 // fit supposes one link, so it may then blame the queue for the stretch's random losses.
-import ./bottleneck { Timing, micros_per_byte }
+import ./halts { frozen_by }
 import ./overflow { Overflow }
 import ./profile { Rate }
-import ./stalls
 import ./stretch { Stretch }
+import ./timing { Timing }
 import ./trace { Micros, Record }
+import ./units { micros_per_byte }
 
 const block = 32             // This many deliveries in a row show most of the jitter's width.
 const max_rate_ratio = 1.25  // A stretch's own rate can be this rough.
@@ -46,7 +47,7 @@ fn are_far_apart(own_rate: Rate?, whole_rate: Rate?) -> Bool {
 // Whether most of its deliveries have over twice the excess that any has in the calmest block.
 fn has_more_delay(records: [Record], lateness: [Micros], chosen: Stretch, whole: Timing) -> Bool {
   (first, end) = chosen.bounds(records)
-  is_frozen = stalls.frozen_by(whole.halts, records.size, whole.uses_delayed)
+  is_frozen = frozen_by(whole.halts, records.size, whole.uses_delayed)
   var own = List<F64>(), calmest = F64.infinity(), count = 0, highest = 0.0
   for at, record in records {
     if record.arrived is none or lateness[at] > 0 or is_frozen[at] { continue }

@@ -3,11 +3,11 @@
 // A stretch can begin or end partway through an outage, a stall or a queue that earlier packets
 // filled. Cut out by itself, it would show those as random loss, jitter or a longer delay. But the
 // link may be a different one outside the stretch, so the context is no wider than it has to be.
-import ./bottleneck { Timing, least_base, micros_per_byte }
+import ./bottleneck { least_base }
 import ./change
 import ./drift { Drift }
 import ./fit { Diagnosis, Hints }
-import ./halts { Halt }
+import ./halts { Halt, frozen_by }
 import ./overflow
 import ./own_timing { OwnTiming }
 import ./profile
@@ -16,7 +16,9 @@ import ./stalls { Edges }
 import ./standing
 import ./stretch { Stretch }
 import ./tail
+import ./timing { Timing }
 import ./trace { Micros, Record, all_arrived, count_lost, largest_delivered }
+import ./units { micros_per_byte }
 
 // With fewer, a stretch suits a timing of its own so well that it can't speak against another.
 const min_deliveries = 20
@@ -179,7 +181,7 @@ fn carries_base(
   first = chosen.bounds(records).0
   if is_off_pace(records[..first], lateness[..first], timing) { return false }
 
-  is_frozen = stalls.frozen_by(timing.halts, records.size, timing.uses_delayed)
+  is_frozen = frozen_by(timing.halts, records.size, timing.uses_delayed)
   var excesses = List<F64>()
   for at, record in records {
     if record.arrived is none or lateness[at] > 0 or is_frozen[at] { continue }

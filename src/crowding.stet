@@ -2,10 +2,11 @@
 //
 // A burst can strike behind the bottleneck, as on wifi that follows a slow line. Its packets have
 // then taken their room in the queue, which a replay of just the deliveries doesn't show.
-import ./bottleneck { Timing, micros_per_byte }
 import ./halts { Stopwatch }
 import ./outages
+import ./timing { Timing }
 import ./trace { Record, in_sending_order }
+import ./units { micros_per_byte }
 
 // Its levels are times at the bottleneck, in microseconds.
 pub data Queue {

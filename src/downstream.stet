@@ -3,13 +3,14 @@
 // Those took their time there, so a replay of just the deliveries falls further behind with each
 // one, until the link is next idle. A trace doesn't say which they were. So here each run of losses
 // takes as much of its time as the later arrivals leave for it.
-import ./bottleneck { Passage, Timing, micros_per_byte, rounded }
 import ./drift { Baseline }
 import ./jitter
 import ./profile { Rate }
 import ./quantile { Ranking }
 import ./spacing
+import ./timing { Passage, Timing }
 import ./trace { Micros, Record, count_lost }
+import ./units { micros_per_byte, rounded }
 
 // The gaps give only a rough rate, so these multiples are tried until one leaves only noise.
 const factors = [1.0003, 1.001, 0.997, 1.003, 0.99, 1.01, 0.98, 1.03]

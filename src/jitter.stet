@@ -2,10 +2,11 @@
 //
 // Overtaken packets were held back, so they're left out. But a hold is *hidden* if nothing followed
 // closely enough to overtake the packet, and the profile's reordering inflicts those holds too.
-import ./bottleneck { Passage, rounded }
 import ./quantile { Ranking }
 import ./reordering
+import ./timing { Passage }
 import ./trace { Micros, Record, count_arrived }
+import ./units { rounded }
 
 const usual_rank = 90   // The highest tenth of the delays is ignored.
 const min_share = 0.05  // So fewer hidden holds than this hardly matter.

@@ -2,16 +2,17 @@
 //
 // A packet's *level* is how long it spent at the bottleneck, or would have. A queue that overflows
 // shows as a *wall*: a level above which losses are much more common than below it.
-import ./bottleneck { Passage, Timing, micros_per_byte }
 import ./buffering
 import ./crowding
+import ./halt_search
 import ./likelihood
 import ./link { microbits_per_byte }
 import ./pauses
 import ./profile { QueueSize, Rate }
 import ./spells { Sighting }
+import ./timing { Passage, Timing }
 import ./trace { Micros, Record, all_arrived, in_sending_order, largest_delivered }
-import ./halts
+import ./units { micros_per_byte }
 
 const bins = 256  // Levels up to the highest delivered one are counted in this many bins.
 
@@ -229,7 +230,7 @@ fn best_measurement(records: [Record], timing: Timing, lateness: [Micros]) -> (R
   require timing.passages.size == records.size, lateness.size == records.size
   claim if all_arrived(records) { result.0.wall is none }
 
-  hidden = halts.find_hidden(records, lateness, timing)
+  hidden = halt_search.find_hidden(records, lateness, timing)
   if hidden.is_empty() { return measure(records, timing, timing.passages, lateness) }
 
   // Stalls are hidden just where losses are, so their waits would make a wall.

@@ -1,13 +1,15 @@
 // What a stretch's own packets show of the timing that was fitted to them and their context.
-import ./bottleneck { Passage, Timing, rounded }
-import ./halts { Halt }
+import ./bottleneck
+import ./halts { Halt, frozen_by }
 import ./jitter
 import ./profile { Rate }
 import ./reordering
 import ./spacing
 import ./stalls
 import ./stretch { Stretch }
+import ./timing { Passage, Timing }
 import ./trace { Micros, Record, count_arrived, count_lost }
+import ./units { rounded }
 
 const min_calm = 20  // This many deliveries that no stall delayed are enough to go by.
 
@@ -55,7 +57,7 @@ pub fn measure(
     (passages, uses_delayed) = (copy thawed[first..end], true)
   }
 
-  var all_frozen = stalls.frozen_by(timing.halts, records.size, uses_delayed)
+  var all_frozen = frozen_by(timing.halts, records.size, uses_delayed)
   all_frozen[records.size - timing.tail..].fill(true)
   is_frozen = all_frozen[first..end]
   least = least_excess(own, passages, is_frozen) else return OwnTiming {}

@@ -1,8 +1,9 @@
 // Estimates how often a packet is held back, and for how long.
-import ./bottleneck { Passage, rounded }
 import ./profile { Chance, is_share, share }
 import ./quantile { Ranking }
+import ./timing { Passage }
 import ./trace { Micros, Record, count_lost }
+import ./units { rounded }
 
 // If no packet was overtaken, only those that arrived this close together count as evidence.
 const plausible_delay = 50_000

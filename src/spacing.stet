@@ -3,12 +3,12 @@
 // This needs the jitter to be small, and is less exact than rate_search.stet. But its errors don't
 // add up, so it still works if the queue holds packets that the trace doesn't show, such as other
 // people's, or ones that were lost further on.
-import ./bottleneck { rounded }
 import ./jitter
 import ./link { microbits_per_byte }
 import ./profile { Rate }
 import ./quantile { Ranking }
 import ./trace { Micros, PacketSize, Record, count_arrived }
+import ./units { rounded }
 
 const min_pairs = 20
 const tolerance = 0.2  // How far a gap may be from a packet's time at the bottleneck, and match it.

@@ -2,7 +2,7 @@
 //
 // Jitter jumps about from packet to packet, and keeps coming back near the base. A queue's delay
 // stays up. Both are judged by the *usual jump* among nearby packets, since a spell has its own.
-import ./bottleneck { Passage }
+import ./timing { Passage }
 import ./trace { Micros, Record }
 
 // Packets that leave the bottleneck together hold each other up, and so share their jitter. So we

@@ -1,12 +1,14 @@
 // Measures a trace's stalls, and keeps their delay out of the rest of the fit.
-import ./bottleneck { Passage, Timing }
+import ./bottleneck
 import ./drift { Drift }
-import ./halts { Halt, Search, Stopwatch }
+import ./halt_search { Search }
+import ./halts { Halt, Stopwatch, frozen_by }
 import ./link { microbits_per_byte }
 import ./pauses { shortest_pause }
 import ./profile { Period, Rate }
 import ./stretch { Stretch }
 import ./tail
+import ./timing { Passage, Timing }
 import ./trace { Micros, Record, count_lost }
 
 const max_rounds = 4
@@ -94,7 +96,7 @@ fn settled_timing(records: [Record], lateness: [Micros], first_wait: Micros) -> 
   is_frozen = List.filled(records.size, false)
   timing = try bottleneck.estimate(records, lateness, is_frozen, first_wait)
   plain = Attempt {
-    noise: halts.noise_in(records, lateness, is_frozen, timing),
+    noise: halt_search.noise_in(records, lateness, is_frozen, timing),
     timing,
     misfit: 0.0,
   }
@@ -128,7 +130,7 @@ fn refine(
   claim if result is some(attempt) { attempt.timing.has_enough_arrivals(records) }
 
   search: Search = if noise < rough.noise { :suspects } else { :stalls }
-  found = halts.find(records, lateness, rough.timing, rough.timing.rate, noise, search)
+  found = halt_search.find(records, lateness, rough.timing, rough.timing.rate, noise, search)
   calm = Attempt.of(records, lateness, first_wait, found, uses_delayed: false)
   rate = if calm is some(attempt) { attempt.timing.rate } else { rough.timing.rate }
 
@@ -136,7 +138,7 @@ fn refine(
   pace = busy_rate(records, lateness, found, noise)
   if rate is none and pace is none { return calm }
   paced = if rate is none or (pace else 0) * 10 > (rough.timing.rate else 0) * 11 {
-    halts.find(records, lateness, rough.timing, pace, noise, search)
+    halt_search.find(records, lateness, rough.timing, pace, noise, search)
   } else {
     found
   }
@@ -228,7 +230,7 @@ fn Attempt.of(
   }
 
   drift = Drift { ..timing.drift, start: (try records.first()).sent }
-  noise = halts.noise_in(records, lateness, is_frozen, timing)
+  noise = halt_search.noise_in(records, lateness, is_frozen, timing)
   Attempt { timing: Timing { ..timing, drift, halts: found, uses_delayed }, noise, misfit }
 }
 
@@ -242,17 +244,6 @@ fn Attempt.is_far_better_than(self, other: Attempt?) -> Bool {
   rival = other else return true
   (jitter, rival_jitter) = (@timing.jitter else 0, rival.timing.jitter else 0)
   2 * jitter < rival_jitter or (1.5 * @misfit < rival.misfit and jitter <= 3 * (rival_jitter + 1))
-}
-
-// A stall's first packet is always frozen, since its arrival went to measure the stall.
-pub fn frozen_by(found: [Halt], packets: Size, uses_delayed: Bool) -> List<Bool> {
-  var is_frozen = List.filled(packets, false)
-  for halt in found {
-    last = if uses_delayed and halt.is_at_bottleneck { halt.first } else { halt.last }
-    is_frozen[halt.first..=last].fill(true)
-  }
-
-  is_frozen
 }
 
 // Returns the timing's passages, with the excess of the packets that stalls delayed at the

@@ -2,10 +2,10 @@
 //
 // They then arrive one right behind another, at the bottleneck's pace. On a new route, or in
 // someone else's queue, they arrive about as they were sent.
-import ./bottleneck { micros_per_byte }
 import ./drift { Drift }
 import ./spacing { Spacing }
 import ./trace { Micros, Record }
+import ./units { micros_per_byte }
 
 const gaps_ahead = 3  // One of them may be spoiled by a stall, or a loss further on.
 

@@ -1,10 +1,12 @@
 // A stretch's *tail* is the packets that are still in the queue as it ends. If the link speeds up
 // just then, their arrivals say nothing about the stretch, though they took their room in its
 // queue.
-import ./bottleneck { Passage, Timing, micros_per_byte }
+import ./bottleneck
 import ./drift { Drift }
 import ./halts { Stopwatch }
+import ./timing { Passage, Timing }
 import ./trace { Record }
+import ./units { micros_per_byte }
 
 // Returns where the tail begins, if the stretch is these records from `first` on.
 pub fn start(records: [Record], first: Size, clocks: Drift) -> Size {
@@ -29,7 +31,10 @@ pub fn replay(records: [Record], head: Timing) -> List<Passage> {
   claim result.size == records.size
 
   last_loss = records.find_last_where(record => record.arrived is none) else 0
-  var passages = List<Passage>(), stalled = Stopwatch.new(head.halts), now = 0, backlog = 0.0
+  var passages = List<Passage>()
+  var stalled = Stopwatch.new(head.halts)
+  var now = 0
+  var backlog = 0.0
   for at, record in records {
     time = record.sent - stalled.at(record.sent)
     (now, backlog) = (time, max(backlog - F64(time - now), 0.0))

@@ -1,0 +1,86 @@
+// What the fit makes of a trace's delays. A packet's *residual* is its delay, less its time at the
+// bottleneck and the clocks' drift.
+import ./drift { Drift }
+import ./halts { Halt }
+import ./profile { Rate }
+import ./trace { Micros, Record, count_arrived }
+import ./units { micros_per_byte }
+
+const neighbors = 12  // This many packets show most of the jitter's width.
+
+pub data Timing {
+  rate: Rate?,
+  floor: Int,  // The least residual. It includes any offset between the two clocks.
+  drift: Drift,
+  jitter: Micros?,
+  passages: List<Passage>,  // One for each record.
+  halts: List<Halt> = [],   // The stalls that the rest allows for.
+  first_wait: Micros = 0,   // As in a Baseline.
+  tail: Size = 0,           // How many of the last records are frozen, for tail.stet's reason.
+  // Whether it goes by the packets that they delayed at the bottleneck.
+  uses_delayed: Bool = false,
+  goes_by_gaps: Bool = false,  // Whether the rate and the jitter come from spacing.stet.
+}
+
+// Both are in microseconds.
+pub data Passage {
+  queued: F64,  // Its time at the bottleneck, or for a lost packet, what that would have been.
+  excess: F64,  // How far its residual is above the floor, or 0 for a lost or a frozen packet.
+}
+
+pub spec fn Timing.has_enough_arrivals(self, records: [Record]) -> Bool {
+  (@rate is none or count_arrived(records) >= 4)
+    and (@jitter is none or count_arrived(records) >= 2)
+}
+
+// Whether its jitter is much wider than the delays of neighboring packets are spread.
+pub fn Timing.wanders(self, records: [Record], lateness: [Micros]) -> Bool {
+  var total = 0.0, count = 0, low = 0.0, high = 0.0
+  for at, record in records {
+    if record.arrived is none or lateness[at] > 0 { continue }
+    excess = @passages[at].excess
+    if count % neighbors == 0 { (low, high) = (excess, excess) }
+    (count, low, high) = (count + 1, min(low, excess), max(high, excess))
+    if count % neighbors == 0 { total += high - low }
+  }
+
+  F64(@jitter else 0) * F64(count / neighbors) > 2.0 * total
+}
+
+// How far rounding can move the difference between two packets' delays. Round times that the replay
+// explains exactly weren't rounded.
+pub fn rounding_error(records: [Record], is_frozen: [Bool], timing: Timing) -> F64 {
+  unexplained = timing.passages.max_by(passage => passage.excess)?.excess else 0.0
+  2.0 * max(min(F64(clock_tick(records, is_frozen)), unexplained), 1.0)
+}
+
+// Many programs log whole milliseconds. Returns 0 if no two arrival times differ.
+pub fn clock_tick(records: [Record], is_frozen: [Bool]) -> Int {
+  var tick = 0, previous: Micros? = none
+  for at, record in records {
+    arrived = record.arrived else continue
+
+    // A stall that was cut out just before a packet needn't have been whole ticks.
+    if not is_frozen[at] { tick = tick.gcd((arrived - (previous else arrived)).abs()) }
+    previous = arrived
+    if tick == 1 { break }
+  }
+
+  tick
+}
+
+// The same for records as they were logged, with no stall cut out.
+pub fn Timing.rounding(self, records: [Record]) -> F64 {
+  rounding_error(records, List.filled(records.size, false), self)
+}
+
+// Whether each packet may have found the bottleneck idle. It goes by their delays, since a replay
+// at too high a rate runs dry. A timing that begins with a standing queue supposes that none did.
+pub fn Timing.found_idle(self, records: [Record]) -> List<Bool> {
+  noise = 2.0 * F64(@jitter else 0) + @rounding(records)
+  records.map(
+    record => @first_wait == 0
+      and @drift.delay_of(record) is some(delay)
+      and F64(delay - @floor) <= F64(record.size) * micros_per_byte(@rate) + noise
+  )
+}
