@@ -1,4 +1,5 @@
 // Estimates a link's rate, delay and jitter.
+import ./arrivals { Arrivals }
 import ./downstream
 import ./drift { Baseline, Drift, Point, Trend, max_drift }
 import ./jitter
@@ -6,7 +7,7 @@ import ./profile { Rate }
 import ./rate_search { best_rate, filling_rate, flooded_rate }
 import ./reordering
 import ./spacing
-import ./timing { Passage, Timing, clock_tick, rounding_error }
+import ./timing { Passage, Timing }
 import ./trace { Micros, Record, count_arrived, count_lost }
 import ./units { micros_per_byte, rounded }
 
@@ -15,52 +16,35 @@ const min_witnesses = 4
 
 const min_speedup = 1.03  // Less than this may be an error in the rate.
 
-// Returns none if no packet arrived. A *frozen* packet took its room in the queue, but was then
-// delayed by a stall, so its arrival shows nothing.
-pub fn estimate(
-  records: [Record],
-  lateness: [Micros],
-  is_frozen: [Bool],
-  first_wait: Micros = 0,
-) -> Timing? {
-  require lateness.size == records.size
-  claim (result is none) == records.all(record => record.arrived is none)
-  claim if result is some(timing) { timing.has_enough_arrivals(records) }
+// Returns none if no packet arrived.
+pub fn estimate(arrivals: Arrivals, first_wait: Micros = 0) -> Timing? {
+  claim (result is none) == arrivals.records.all(record => record.arrived is none)
+  claim if result is some(timing) { timing.has_enough_arrivals(arrivals.records) }
 
-  as_logged =
-    estimate_from(records, lateness, is_frozen, try Baseline.under(records, Drift {}, first_wait))
+  as_logged = estimate_from(arrivals, try Baseline.under(arrivals.records, Drift {}, first_wait))
   if first_wait > 0 { return as_logged }  // Only packets that didn't queue can show drift.
-  without_drift(records, lateness, is_frozen, as_logged) else as_logged
+  without_drift(arrivals, as_logged) else as_logged
 }
 
 // Returns none unless the residuals show a drift. One can hide the rate or bend it, so the first
 // trend is only a guess, and we judge the one that shows once the rate has been found again.
-fn without_drift(
-  records: [Record],
-  lateness: [Micros],
-  is_frozen: [Bool],
-  as_logged: Timing,
-) -> Timing? {
-  require lateness.size == records.size
-  claim if result is some(timing) { timing.has_enough_arrivals(records) }
+fn without_drift(arrivals: Arrivals, as_logged: Timing) -> Timing? {
+  claim if result is some(timing) { timing.has_enough_arrivals(arrivals.records) }
 
-  guess = try trend_of(records, is_frozen, as_logged)
+  records = arrivals.records
+  guess = try trend_of(arrivals, as_logged)
   if not guess.is_plausible() { return none }
 
-  trend = try trend_of(
-    records,
-    is_frozen,
-    estimate_from(records, lateness, is_frozen, try Baseline.under(records, guess.drift)),
-  )
+  trend = try trend_of(arrivals, estimate_from(arrivals, try Baseline.under(records, guess.drift)))
   if not trend.is_steady() { return none }
 
-  timing = estimate_from(records, lateness, is_frozen, try Baseline.under(records, trend.drift))
+  timing = estimate_from(arrivals, try Baseline.under(records, trend.drift))
 
   // The trace's own queueing may explain the slope as well. The search can miss the one rate at
   // which the queue would grow just so, so that's tried too, if the delays show a bottleneck.
   var otherwise = mean_excess(records, as_logged)
   if timing.rate is not none and filling_rate(records, trend.drift.slope) is some(rate) {
-    filling = timing_at(records, lateness, is_frozen, try Baseline.under(records, Drift {}), rate)
+    filling = timing_at(arrivals, try Baseline.under(records, Drift {}), rate)
     otherwise = min(otherwise, mean_excess(records, filling))
   }
 
@@ -68,16 +52,19 @@ fn without_drift(
 }
 
 // It goes by the packets that didn't wait, since an error in the rate hardly moves their residuals.
-fn trend_of(records: [Record], is_frozen: [Bool], timing: Timing) -> Trend? {
+fn trend_of(arrivals: Arrivals, timing: Timing) -> Trend? {
   per_byte = micros_per_byte(timing.rate)
   var points = List<Point>()
-  for at, record in records {
+  for at, record in arrivals.records {
     Passage { queued, excess } = timing.passages[at]
-    if record.arrived is none or is_frozen[at] or queued > F64(record.size) * per_byte { continue }
+    if record.arrived is none or arrivals.is_frozen(at) or queued > F64(record.size) * per_byte {
+      continue
+    }
+
     points.push(Point { time: record.sent, height: excess + F64(timing.drift.at(record.sent)) })
   }
 
-  Trend.of(points, start: (try records.first()).sent)
+  Trend.of(points, start: (try arrivals.records.first()).sent)
 }
 
 fn mean_excess(records: [Record], timing: Timing) -> F64 {
@@ -85,95 +72,70 @@ fn mean_excess(records: [Record], timing: Timing) -> F64 {
     / F64(records.count(record => record.arrived is not none))
 }
 
-fn estimate_from(
-  records: [Record],
-  lateness: [Micros],
-  is_frozen: [Bool],
-  baseline: Baseline,
-) -> Timing {
-  require lateness.size == records.size
-  claim result.has_enough_arrivals(records)
+fn estimate_from(arrivals: Arrivals, baseline: Baseline) -> Timing {
+  claim result.has_enough_arrivals(arrivals.records)
 
-  var replayed =
-    timing_at(records, lateness, is_frozen, baseline, best_rate(records, is_frozen, baseline))
-  var shows_rate = replayed.rate is not none and stands_out_from_noise(records, is_frozen, replayed)
-  if not shows_rate and flooded_timing(records, lateness, is_frozen, baseline) is some(flooded) {
+  var replayed = timing_at(arrivals, baseline, best_rate(arrivals, baseline))
+  var shows_rate = replayed.rate is not none and stands_out_from_noise(arrivals, replayed)
+  if not shows_rate and flooded_timing(arrivals, baseline) is some(flooded) {
     (replayed, shows_rate) = (flooded, true)
   }
 
   // A replay whose rate is too faint to state may still explain the delays as well as the gaps do.
-  hold = reordering.usual_hold(records, replayed.passages, lateness)
-  if spacing.estimate(records, lateness, is_frozen, hold) is some(spaced)
-      and has_lost_track(records, is_frozen, replayed, spaced.jitter) {
-    floor = least_idle_residual(records, baseline, spaced.rate)
+  hold = reordering.usual_hold(arrivals.records, replayed.passages, arrivals.lateness)
+  if spacing.estimate(arrivals, hold) is some(spaced)
+      and has_lost_track(arrivals, replayed, spaced.jitter) {
+    floor = least_idle_residual(arrivals.records, baseline, spaced.rate)
     timing = Timing {
-      ..timing_at(records, lateness, is_frozen, baseline, spaced.rate, floor),
+      ..timing_at(arrivals, baseline, spaced.rate, floor),
       jitter: spaced.jitter,
       goes_by_gaps: true,
     }
 
     // The gaps only suggest a rate. The delays have to show it too.
-    if delays_vary_beyond_rounding(records, is_frozen, baseline)
-        and stands_out_from_noise(records, is_frozen, timing) {
+    if delays_vary_beyond_rounding(arrivals, baseline) and stands_out_from_noise(arrivals, timing) {
       return timing
     }
   }
 
-  if shows_rate { replayed } else { timing_at(records, lateness, is_frozen, baseline, none) }
+  if shows_rate { replayed } else { timing_at(arrivals, baseline, none) }
 }
 
 // Returns a better timing, if this one lost track of packets that were lost behind the bottleneck.
-pub fn with_losses_behind(
-  records: [Record],
-  lateness: [Micros],
-  is_frozen: [Bool],
-  timing: Timing,
-) -> Timing? {
-  claim if result is some(better) { better.has_enough_arrivals(records) }
+pub fn with_losses_behind(arrivals: Arrivals, timing: Timing) -> Timing? {
+  claim if result is some(better) { better.has_enough_arrivals(arrivals.records) }
 
-  if timing.goes_by_gaps or count_lost(records) == 0 or not timing.wanders(records, lateness) {
+  if timing.goes_by_gaps or count_lost(arrivals.records) == 0 or not timing.wanders(arrivals) {
     return none
   }
 
-  baseline = try Baseline.under(records, timing.drift)
-  better = try downstream.timing_of(records, lateness, is_frozen, baseline)
-  if not has_lost_track(records, is_frozen, timing, try better.jitter)
-      or not stands_out_from_noise(records, is_frozen, better) {
+  baseline = try Baseline.under(arrivals.records, timing.drift)
+  better = try downstream.timing_of(arrivals, baseline)
+  if not has_lost_track(arrivals, timing, try better.jitter)
+      or not stands_out_from_noise(arrivals, better) {
     return none
   }
 
-  Timing { ..better, halts: timing.halts }
+  Timing { ..better, halts: timing.halts, frozen: timing.frozen }
 }
 
 // Any replay builds a queue at a rate this low, so it has to explain the delays better than none.
-fn flooded_timing(
-  records: [Record],
-  lateness: [Micros],
-  is_frozen: [Bool],
-  baseline: Baseline,
-) -> Timing? {
-  timing = timing_at(
-    records,
-    lateness,
-    is_frozen,
-    baseline,
-    try flooded_rate(records, is_frozen, baseline),
-  )
-  if not stands_out_from_noise(records, is_frozen, timing) { return none }
+fn flooded_timing(arrivals: Arrivals, baseline: Baseline) -> Timing? {
+  timing = timing_at(arrivals, baseline, try flooded_rate(arrivals, baseline))
+  if not stands_out_from_noise(arrivals, timing) { return none }
 
-  without_rate = timing_at(records, lateness, is_frozen, baseline, none)
+  without_rate = timing_at(arrivals, baseline, none)
   if (try timing.jitter) < (try without_rate.jitter) { timing } else { none }
 }
 
 // A replay that has lost track of the queue leaves far more jitter than the real noise.
-fn has_lost_track(records: [Record], is_frozen: [Bool], timing: Timing, noise: Micros) -> Bool {
-  F64(timing.jitter else return true)
-    > 2.0 * F64(noise) + rounding_error(records, is_frozen, timing)
+fn has_lost_track(arrivals: Arrivals, timing: Timing, noise: Micros) -> Bool {
+  F64(timing.jitter else return true) > 2.0 * F64(noise) + timing.rounding(arrivals)
 }
 
-fn delays_vary_beyond_rounding(records: [Record], is_frozen: [Bool], baseline: Baseline) -> Bool {
-  rounding = 2 * clock_tick(records, is_frozen)
-  records.any(record => baseline.height_of(record) is some(delay) and delay > rounding)
+fn delays_vary_beyond_rounding(arrivals: Arrivals, baseline: Baseline) -> Bool {
+  rounding = 2 * arrivals.clock_tick()
+  arrivals.records.any(record => baseline.height_of(record) is some(delay) and delay > rounding)
 }
 
 // Returns what the least residual would be if no packet had waited for another.
@@ -190,63 +152,61 @@ fn least_idle_residual(records: [Record], baseline: Baseline, rate: Rate) -> F64
 // Replays the trace, with residuals measured from the baseline. If their floor is known, no packet
 // is taken to have queued for longer than that allows, which keeps a rate's error from adding up.
 fn timing_at(
-  records: [Record],
-  lateness: [Micros],
-  is_frozen: [Bool],
+  arrivals: Arrivals,
   baseline: Baseline,
   rate: Rate?,
   known_floor: F64? = none,
 ) -> Timing {
   claim result.rate == rate
-  claim if result.jitter is not none { count_arrived(records) >= 2 }
+  claim if result.jitter is not none { count_arrived(arrivals.records) >= 2 }
 
   per_byte = micros_per_byte(rate)
   first_wait = if rate is none { 0 } else { baseline.first_wait }
   var passages = List<Passage>(), least = F64.infinity()
-  var now = records[0].sent, backlog = F64(first_wait)
-  for at, record in records {
+  var now = arrivals.records[0].sent, backlog = F64(first_wait)
+  for at, record in arrivals.records {
     backlog = max(backlog - F64(record.sent - now), 0.0)
     now = record.sent
     queued = backlog + F64(record.size) * per_byte
     if baseline.height_of(record) is some(height) {
       delay = F64(height)
       backlog = if known_floor is some(floor) { min(queued, delay - floor) } else { queued }
-      if not is_frozen[at] { least = min(least, delay - backlog) }
+      if not arrivals.is_frozen(at) { least = min(least, delay - backlog) }
       passages.push(Passage { queued: backlog, excess: delay - backlog })
     } else {
       passages.push(Passage { queued, excess: 0.0 })
     }
   }
 
-  for at, record in records {
+  for at, record in arrivals.records {
     if record.arrived is none { continue }
-    passages[at].excess = if is_frozen[at] { 0.0 } else { passages[at].excess - least }
+    passages[at].excess = if arrivals.is_frozen(at) { 0.0 } else { passages[at].excess - least }
   }
 
   Timing {
     rate,
     floor: baseline.least_delay + rounded(least),
     drift: baseline.drift,
-    jitter: jitter.estimate(records, passages, lateness, is_frozen),
+    jitter: jitter.estimate(arrivals, passages),
     passages,
     first_wait,
   }
 }
 
 // Jitter can pass for a short queue, and clocks that drift apart for one that fills very slowly.
-fn stands_out_from_noise(records: [Record], is_frozen: [Bool], timing: Timing) -> Bool {
-  claim if result { count_arrived(records) >= min_witnesses }
+fn stands_out_from_noise(arrivals: Arrivals, timing: Timing) -> Bool {
+  claim if result { count_arrived(arrivals.records) >= min_witnesses }
 
-  bar = noise_bar(records, is_frozen, timing) else return false
+  bar = noise_bar(arrivals, timing) else return false
   per_byte = micros_per_byte(timing.rate)
-  var witnesses = 0, busy_since = records[0].sent
-  for at, record in records {
-    invariant witnesses <= count_arrived(records[..at])
+  var witnesses = 0, busy_since = arrivals.records[0].sent
+  for at, record in arrivals.records {
+    invariant witnesses <= count_arrived(arrivals.records[..at])
 
     if record.arrived is none { continue }
     queued = timing.passages[at].queued
     if queued <= F64(record.size) * per_byte { busy_since = record.sent }
-    if not is_frozen[at] and queued > bar + max_drift * F64(record.sent - busy_since) {
+    if not arrivals.is_frozen(at) and queued > bar + max_drift * F64(record.sent - busy_since) {
       witnesses += 1
     }
   }
@@ -255,22 +215,16 @@ fn stands_out_from_noise(records: [Record], is_frozen: [Bool], timing: Timing) -
 }
 
 // Whether enough of the packets from `first` to `end` show a rate that the whole of these do.
-pub fn is_witnessed(
-  records: [Record],
-  is_frozen: [Bool],
-  timing: Timing,
-  first: Size,
-  end: Size,
-) -> Bool {
-  require first <= end <= records.size
-  claim if result { count_arrived(records[first..end]) >= min_witnesses }
+pub fn is_witnessed(arrivals: Arrivals, timing: Timing, first: Size, end: Size) -> Bool {
+  require first <= end <= arrivals.records.size
+  claim if result { count_arrived(arrivals.records[first..end]) >= min_witnesses }
 
-  bar = noise_bar(records, is_frozen, timing) else return false
+  bar = noise_bar(arrivals, timing) else return false
   var witnesses = 0
-  for at, record in records[first..end] {
-    invariant witnesses <= count_arrived(records[first..end][..at])
+  for at, record in arrivals.records[first..end] {
+    invariant witnesses <= count_arrived(arrivals.records[first..end][..at])
 
-    if record.arrived is none or is_frozen[first + at] { continue }
+    if record.arrived is none or arrivals.is_frozen(first + at) { continue }
     if timing.passages[first + at].queued > bar { witnesses += 1 }
   }
 
@@ -278,26 +232,26 @@ pub fn is_witnessed(
 }
 
 // Returns the longest time at the bottleneck that jitter and rounding could explain.
-fn noise_bar(records: [Record], is_frozen: [Bool], timing: Timing) -> F64? {
+fn noise_bar(arrivals: Arrivals, timing: Timing) -> F64? {
   noise = try timing.jitter
   var quickest = if timing.first_wait > 0 { 0.0 } else { F64.infinity() }
-  for at, record in records {
+  for at, record in arrivals.records {
     if record.arrived is not none { quickest = min(quickest, timing.passages[at].queued) }
   }
 
-  quickest + 2.0 * F64(noise) + rounding_error(records, is_frozen, timing)
+  quickest + 2.0 * F64(noise) + timing.rounding(arrivals)
 }
 
 // Whether the packets from `first` on arrived plainly sooner than the timing's rate allows.
-pub fn came_faster(records: [Record], lateness: [Micros], first: Size, timing: Timing) -> Bool {
-  noise = 2.0 * F64(timing.jitter else return false) + timing.rounding(records)
+pub fn came_faster(arrivals: Arrivals, first: Size, timing: Timing) -> Bool {
+  noise = 2.0 * F64(timing.jitter else return false) + timing.rounding(arrivals)
   var since: Micros? = none, needed = 0.0
-  for at, record in records {
+  for at, record in arrivals.records {
     arrived = record.arrived else continue
     needed += F64(record.size) * micros_per_byte(timing.rate)
     if at >= first and since is some(time) {
       if min_speedup * (F64(arrived - time) + noise) < needed { return true }
-    } else if lateness[at] == 0 {
+    } else if arrivals.lateness[at] == 0 {
       (since, needed) = (arrived, 0.0)
     }
   }

@@ -3,6 +3,7 @@
 //
 // Nothing leaves in a stall, so all that it delayed was waiting at once. The most that any stall
 // held is the room that we know of, whether that's counted in bytes or in packets.
+import ./arrivals { Arrivals }
 import ./halt_search
 import ./halts { Halt }
 import ./timing { Timing }
@@ -23,7 +24,7 @@ pub fn find_full(records: [Record], timing: Timing, lateness: [Micros]) -> List<
   require lateness.size == records.size
   claim result.size == records.size
 
-  visits = halts_of_any_length(records, timing, lateness)
+  visits = halts_of_any_length(Arrivals { records, lateness }, timing)
     .flat_map(halt => visits_in(halt, records, timing))
   var room = Load {}, largest = 0
   for visit in visits {
@@ -52,13 +53,11 @@ pub fn find_full(records: [Record], timing: Timing, lateness: [Micros]) -> List<
 }
 
 // If the link has stalls, the trace's start or an outage may leave only the last part of one.
-fn halts_of_any_length(records: [Record], timing: Timing, lateness: [Micros]) -> List<Halt> {
-  require lateness.size == records.size
-
+fn halts_of_any_length(arrivals: Arrivals, timing: Timing) -> List<Halt> {
   if timing.halts.is_empty() { return [] }
   timing.halts
-    + halt_search.find(records, lateness, timing, timing.rate, timing.jitter else 0, :any_wait)
-    + halt_search.find_hidden(records, lateness, timing)
+    + halt_search.find(arrivals, timing, timing.rate, timing.jitter else 0, :any_wait)
+    + halt_search.find_hidden(arrivals, timing)
 }
 
 fn visits_in(halt: Halt, records: [Record], timing: Timing) -> List<Visit> {

@@ -1,11 +1,11 @@
 // Tells whether a stretch's link is plainly another than the rest of the trace's. The whole trace's
 // fit supposes one link, so it may then blame the queue for the stretch's random losses.
-import ./halts { frozen_by }
+import ./arrivals { Arrivals }
 import ./overflow { Overflow }
 import ./profile { Rate }
 import ./stretch { Stretch }
 import ./timing { Timing }
-import ./trace { Micros, Record }
+import ./trace { Record }
 import ./units { micros_per_byte }
 
 const block = 32             // This many deliveries in a row show most of the jitter's width.
@@ -14,8 +14,7 @@ const max_percent_idle = 10  // Of a flood's deliveries, this many may find the 
 
 // `whole` and `queue` were fitted to all of the records, and `own_rate` to the stretch.
 pub fn shows_in(
-  records: [Record],
-  lateness: [Micros],
+  arrivals: Arrivals,
   chosen: Stretch,
   own_rate: Rate?,
   whole: Timing,
@@ -24,8 +23,8 @@ pub fn shows_in(
   if are_far_apart(own_rate, whole.rate) { return true }
 
   // A flood's replay carries any error along, such as the wait in a stall that the trace begins in.
-  if is_flooded(records, whole) { return false }
-  queue.is_outgrown(records, whole) or has_more_delay(records, lateness, chosen, whole)
+  if is_flooded(arrivals.records, whole) { return false }
+  queue.is_outgrown(arrivals.records, whole) or has_more_delay(arrivals, chosen, whole)
 }
 
 fn is_flooded(records: [Record], whole: Timing) -> Bool {
@@ -45,18 +44,18 @@ fn are_far_apart(own_rate: Rate?, whole_rate: Rate?) -> Bool {
 }
 
 // Whether most of its deliveries have over twice the excess that any has in the calmest block.
-fn has_more_delay(records: [Record], lateness: [Micros], chosen: Stretch, whole: Timing) -> Bool {
-  (first, end) = chosen.bounds(records)
-  is_frozen = frozen_by(whole.halts, records.size, whole.uses_delayed)
+fn has_more_delay(arrivals: Arrivals, chosen: Stretch, whole: Timing) -> Bool {
+  (first, end) = chosen.bounds(arrivals.records)
+  marked = whole.freeze(arrivals)
   var own = List<F64>(), calmest = F64.infinity(), count = 0, highest = 0.0
-  for at, record in records {
-    if record.arrived is none or lateness[at] > 0 or is_frozen[at] { continue }
+  for at in 0..arrivals.records.size {
+    if not marked.is_undisturbed(at) { continue }
     excess = whole.passages[at].excess
     if first <= at < end { own.push(excess) }
     (count, highest) = (count + 1, max(highest, excess))
     if count == block { (calmest, count, highest) = (min(calmest, highest), 0, 0.0) }
   }
 
-  noise = 2.0 * calmest + whole.rounding(records)
+  noise = 2.0 * calmest + whole.rounding(arrivals)
   2 * own.count(excess => excess > noise) > own.size
 }

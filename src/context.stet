@@ -3,11 +3,12 @@
 // A stretch can begin or end partway through an outage, a stall or a queue that earlier packets
 // filled. Cut out by itself, it would show those as random loss, jitter or a longer delay. But the
 // link may be a different one outside the stretch, so the context is no wider than it has to be.
+import ./arrivals { Arrivals }
 import ./bottleneck { least_base }
 import ./change
 import ./drift { Drift }
 import ./fit { Diagnosis, Hints }
-import ./halts { Halt, frozen_by }
+import ./halts { Halt }
 import ./overflow
 import ./own_timing { OwnTiming }
 import ./profile
@@ -66,7 +67,8 @@ pub fn diagnose(records: [Record], chosen: Stretch) -> Diagnosis uses nothing {
 
   lateness = reordering.lateness(records)
   whole = stalls.timing_of(records, lateness) else never
-  near = Context.around(records, lateness, chosen, whole)
+  arrivals = Arrivals { records, lateness }
+  near = Context.around(arrivals, chosen, whole)
   proof stretch.is_same_in_part(chosen, records, near.start, near.finish)
   hints = Hints {
     drift: if whole.drift.slope == 0.0 { none } else { whole.drift },
@@ -82,9 +84,8 @@ pub fn diagnose(records: [Record], chosen: Stretch) -> Diagnosis uses nothing {
   if not misses_overflows(found, queue.is_full[first..end]) { return found }
 
   // If the link has changed, a stretch that shows a queue of its own knows better.
-  if change.shows_in(records, lateness, chosen, found.profile.rate, whole, queue)
-      and (found.profile.queue is not none
-        or not near.bears_out(records, queue.is_full, lateness, whole)) {
+  if change.shows_in(arrivals, chosen, found.profile.rate, whole, queue)
+      and (found.profile.queue is not none or not near.bears_out(arrivals, queue.is_full, whole)) {
     return found
   }
 
@@ -117,8 +118,9 @@ fn Context.new(
   part = records[start..finish]
   lateness = reordering.lateness(part)
   timing = stalls.timing_of(part, lateness, edges) else panic("the stretch has a delivery")
-  shown = own_timing.measure(part, lateness, timing, chosen)
-  keeps_base = carries_base(part, lateness, timing, chosen, shown)
+  arrivals = Arrivals { records: part, lateness }
+  shown = own_timing.measure(arrivals, timing, chosen)
+  keeps_base = carries_base(arrivals, timing, chosen, shown)
   Context { start, finish, edges, timing, shown, keeps_base }
 }
 
@@ -143,8 +145,7 @@ fn Ending.of(records: [Record], first: Size, end: Size, whole: Timing) -> Ending
 
 // Leaves the tail's arrivals out of the timing if they came faster, and would spoil it.
 fn Context.fit(
-  records: [Record],
-  lateness: [Micros],
+  arrivals: Arrivals,
   start: Size,
   ending: Ending,
   chosen: Stretch,
@@ -154,37 +155,30 @@ fn Context.fit(
     and (result.finish == ending.finish or result.finish == ending.early_finish)
 
   Ending { finish, early_finish, tail_start } = ending
-  full = Context.new(records, start, finish, chosen, Edges { first_wait })
-  is_sound = not full.timing.goes_by_gaps
-    and not full.timing.wanders(records[start..finish], lateness[start..finish])
+  full = Context.new(arrivals.records, start, finish, chosen, Edges { first_wait })
+  is_sound = not full.timing.goes_by_gaps and not full.timing.wanders(arrivals.part(start, finish))
   if is_sound or tail_start <= start { return full }
 
-  cut = Context.new(records, start, early_finish, chosen, Edges {
+  cut = Context.new(arrivals.records, start, early_finish, chosen, Edges {
     first_wait,
     tail: early_finish - tail_start,
   })
 
   is_spoiled = full.timing.goes_by_gaps or (full.timing.jitter else 0) > (cut.timing.jitter else 0)
-  sped_up = bottleneck.came_faster(records[..early_finish], lateness, tail_start, cut.timing)
+  sped_up = bottleneck.came_faster(arrivals.part(0, early_finish), tail_start, cut.timing)
   if is_spoiled and sped_up { cut } else { full }
 }
 
 // A replay at the wrong rate slips bit by bit. A new route moves the base delay in one step.
-fn carries_base(
-  records: [Record],
-  lateness: [Micros],
-  timing: Timing,
-  chosen: Stretch,
-  shown: OwnTiming,
-) -> Bool {
+fn carries_base(arrivals: Arrivals, timing: Timing, chosen: Stretch, shown: OwnTiming) -> Bool {
   floor = shown.floor else return true
-  first = chosen.bounds(records).0
-  if is_off_pace(records[..first], lateness[..first], timing) { return false }
+  first = chosen.bounds(arrivals.records).0
+  if is_off_pace(arrivals.part(0, first), timing) { return false }
 
-  is_frozen = frozen_by(timing.halts, records.size, timing.uses_delayed)
+  marked = timing.freeze(arrivals)
   var excesses = List<F64>()
-  for at, record in records {
-    if record.arrived is none or lateness[at] > 0 or is_frozen[at] { continue }
+  for at in 0..arrivals.records.size {
+    if not marked.is_undisturbed(at) { continue }
     excesses.push(timing.passages[at].excess)
     if at >= first { break }
   }
@@ -210,20 +204,16 @@ type Base =
   | below_least  // The same without that time, supposing that the rate was the stretch's.
 
 // It goes back to where the queue was empty, if a replay from there suits the stretch.
-fn Context.around(
-  records: [Record],
-  lateness: [Micros],
-  chosen: Stretch,
-  whole: Timing,
-) -> Context {
-  claim result.start <= chosen.bounds(records).0
-    and chosen.bounds(records).1 <= result.finish <= records.size
+fn Context.around(arrivals: Arrivals, chosen: Stretch, whole: Timing) -> Context {
+  claim result.start <= chosen.bounds(arrivals.records).0
+    and chosen.bounds(arrivals.records).1 <= result.finish <= arrivals.records.size
 
+  records = arrivals.records
   (first, end) = chosen.bounds(records)
   has_few_deliveries = end - first - count_lost(records[first..end]) < min_deliveries
   start = lead_in(records, first, whole.halts)
   ending = Ending.of(records, first, end, whole)
-  var best = Context.fit(records, lateness, start, ending, chosen)
+  var best = Context.fit(arrivals, start, ending, chosen)
   least = least_base(records[..start], whole.drift, per_byte: 0.0) else return best
   by_least = last_idle(records, start, whole.drift, least)
   var tried = Set.of([start])
@@ -245,8 +235,8 @@ fn Context.around(
 
     if tried.has(idle) or (best.shows_base(by_least) and idle >= best.start) { continue }
     tried.add(idle)
-    wider = Context.fit(records, lateness, lead_in(records, idle, whole.halts), ending, chosen)
-    if wider.is_off_pace(records, lateness, first)
+    wider = Context.fit(arrivals, lead_in(records, idle, whole.halts), ending, chosen)
+    if wider.is_off_pace(arrivals, first)
         or not (has_few_deliveries or wider.suits_as_well_as(best)) {
       continue
     }
@@ -255,7 +245,7 @@ fn Context.around(
       if wider.shows_base(by_least) { return best }
     } else if not best.shows_base(by_least)
         or (wider.keeps_base
-          and not bottleneck.came_faster(records[..start], lateness, wider.start, wider.timing)) {
+          and not bottleneck.came_faster(arrivals.part(0, start), wider.start, wider.timing)) {
       best = wider
     }
   }
@@ -266,17 +256,16 @@ fn Context.around(
   if finish <= start { return best }
 
   // Any queue that the trace's own packets have kept standing was built at another rate.
-  first_wait =
-    standing.first_wait(records, lateness, start, finish, whole.drift, least) else return best
-  queued = Context.fit(records, lateness, start, ending, chosen, first_wait)
+  first_wait = standing.first_wait(arrivals, start, finish, whole.drift, least) else return best
+  queued = Context.fit(arrivals, start, ending, chosen, first_wait)
   if queued.timing.rate is not none
-      and not queued.is_off_pace(records, lateness, first)
+      and not queued.is_off_pace(arrivals, first)
       and queued.suits_as_well_as(best) {
     return Context { ..queued, hides_base: true }
   }
 
-  best.hides_base = best.timing.rate is not none
-    and best.timing.wanders(records[best.start..finish], lateness[best.start..finish])
+  best.hides_base =
+    best.timing.rate is not none and best.timing.wanders(arrivals.part(best.start, finish))
   best
 }
 
@@ -293,20 +282,20 @@ fn Context.suits_as_well_as(self, other: Context) -> Bool {
 }
 
 // A timing that goes by the gaps is kept from slipping, so a wrong rate may leave no misfit.
-fn is_off_pace(records: [Record], lateness: [Micros], timing: Timing) -> Bool {
+fn is_off_pace(arrivals: Arrivals, timing: Timing) -> Bool {
   if not timing.goes_by_gaps { return false }
-  pace = standing.pace_of(records, lateness, timing.found_idle(records)) else return false
+  pace = standing.pace_of(arrivals, timing.found_idle(arrivals)) else return false
   per_byte = micros_per_byte(timing.rate)
 
   // Its rate comes from one typical gap, which a coarse clock can move by half a tick.
-  rounding = timing.rounding(records) / 4.0 / F64(largest_delivered(records))
+  rounding = timing.rounding(arrivals) / 4.0 / F64(largest_delivered(arrivals.records))
   (micros_per_byte(pace.rate) - per_byte).abs() > max(max_rate_error * per_byte, rounding)
 }
 
 // It's judged from `first` to the tail.
-fn Context.is_off_pace(self, records: [Record], lateness: [Micros], first: Size) -> Bool {
+fn Context.is_off_pace(self, arrivals: Arrivals, first: Size) -> Bool {
   end = max(first, @finish - @edges.tail)
-  is_off_pace(records[first..end], lateness[first..end], @timing)
+  is_off_pace(arrivals.part(first, end), @timing)
 }
 
 fn Context.is_busy_at(self, records: [Record], at: Size) -> Bool {
@@ -315,13 +304,8 @@ fn Context.is_busy_at(self, records: [Record], at: Size) -> Bool {
 
 // Whether to believe the whole trace's `is_full`, which takes any lossy time with a longer delay
 // for a full queue. It's judged by the packets since the delay was last near the trace's base.
-fn Context.bears_out(
-  self,
-  records: [Record],
-  is_full: [Bool],
-  lateness: [Micros],
-  whole: Timing,
-) -> Bool {
+fn Context.bears_out(self, arrivals: Arrivals, is_full: [Bool], whole: Timing) -> Bool {
+  records = arrivals.records
   (from, to) = (last_idle(records, @start, whole.drift, whole.floor), @finish)
   if overflow.is_borne_out(records[from..to], is_full[from..to]) { return true }
 
@@ -329,8 +313,8 @@ fn Context.bears_out(
   if @timing.rate is not none { return false }
 
   // With no rate anywhere, delay that wanders may be the trace's own queue, behind a missed stall.
-  (whole.rate is none and @timing.wanders(records[@start..to], lateness[@start..to]))
-    or climbs_to_losses(records[from..to], is_full[from..to], lateness[from..to], whole.drift)
+  (whole.rate is none and @timing.wanders(arrivals.part(@start, to)))
+    or climbs_to_losses(arrivals.part(from, to), is_full[from..to], whole.drift)
 }
 
 fn misses_overflows(found: Diagnosis, is_full: [Bool]) -> Bool {
@@ -343,7 +327,8 @@ fn misses_overflows(found: Diagnosis, is_full: [Bool]) -> Bool {
 
 // Whether most losses met a full queue after the delay had climbed bit by bit, as it does when
 // someone else fills one. A new route's delay comes in one step.
-fn climbs_to_losses(records: [Record], is_full: [Bool], lateness: [Micros], clocks: Drift) -> Bool {
+fn climbs_to_losses(arrivals: Arrivals, is_full: [Bool], clocks: Drift) -> Bool {
+  Arrivals { records, lateness, .. } = arrivals
   var previous: Int? = none, least = Int.max_value(), steepest = 0, climbed = 0
   for at, record in records {
     if lateness[at] > 0 { continue }

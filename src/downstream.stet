@@ -3,13 +3,14 @@
 // Those took their time there, so a replay of just the deliveries falls further behind with each
 // one, until the link is next idle. A trace doesn't say which they were. So here each run of losses
 // takes as much of its time as the later arrivals leave for it.
+import ./arrivals { Arrivals }
 import ./drift { Baseline }
 import ./jitter
 import ./profile { Rate }
 import ./quantile { Ranking }
 import ./spacing
 import ./timing { Passage, Timing }
-import ./trace { Micros, Record, count_lost }
+import ./trace { Record, count_lost }
 import ./units { micros_per_byte, rounded }
 
 // The gaps give only a rough rate, so these multiples are tried until one leaves only noise.
@@ -28,31 +29,24 @@ const max_unexplained = 5  // This many deliveries in a row may be later still, 
 const min_depth = 8
 
 // Returns none unless such a replay explains the delays.
-pub fn timing_of(
-  records: [Record],
-  lateness: [Micros],
-  is_frozen: [Bool],
-  baseline: Baseline,
-) -> Timing? {
-  claim if result is some(timing) { timing.has_enough_arrivals(records) }
+pub fn timing_of(arrivals: Arrivals, baseline: Baseline) -> Timing? {
+  claim if result is some(timing) { timing.has_enough_arrivals(arrivals.records) }
 
   // A packet that's delayed by a good part of the longest wait is taken to have queued.
+  records = arrivals.records
   longest = try Ranking.new(records.filter_map(record => baseline.height_of(record))).at(99)
-  is_left_out = List.filled_by(
-    records.size,
-    at => is_frozen[at] or (baseline.height_of(records[at]) else 0) <= longest / 4,
-  )
-  pace = try spacing.pace(records, lateness, is_left_out)
+  is_left_out = records.map(record => (baseline.height_of(record) else 0) <= longest / 4)
+  pace = try spacing.pace(arrivals, is_left_out)
 
-  var best = Replay.at(pace.rate, records, is_frozen, baseline)
+  var best = Replay.at(pace.rate, arrivals, baseline)
   noise = usual_excess * F64(pace.jitter + 1) * F64(records.size - count_lost(records))
   for factor in factors {
     if best.total_excess() <= noise { break }
-    other = Replay.at(try Rate.of(rounded(factor * F64(pace.rate))), records, is_frozen, baseline)
+    other = Replay.at(try Rate.of(rounded(factor * F64(pace.rate))), arrivals, baseline)
     if min_gain * other.total_excess() < best.total_excess() { best = other }
   }
 
-  spread = try jitter.estimate(records, best.passages, lateness, is_frozen)
+  spread = try jitter.estimate(arrivals, best.passages)
   limit = max_noise * (pace.jitter + 1) + longest / 1000
   if spread > min(limit, longest / min_depth)
       or best.stays_above(F64(limit + longest / min_depth), records) {
@@ -70,12 +64,12 @@ pub fn timing_of(
 
 data Replay { rate: Rate, floor: F64, passages: List<Passage> }
 
-fn Replay.at(rate: Rate, records: [Record], is_frozen: [Bool], baseline: Baseline) -> Replay {
+fn Replay.at(rate: Rate, arrivals: Arrivals, baseline: Baseline) -> Replay {
   per_byte = micros_per_byte(rate)
-  floor = least_residual(records, is_frozen, baseline, per_byte)
-  limits = longest_stays(records, is_frozen, baseline, per_byte, floor)
+  floor = least_residual(arrivals, baseline, per_byte)
+  limits = longest_stays(arrivals, baseline, per_byte, floor)
   var passages = List<Passage>(), now = 0, backlog = 0.0, with_losses = 0.0
-  for at, record in records {
+  for at, record in arrivals.records {
     elapsed = F64(record.sent - now)
     (now, backlog, with_losses) =
       (record.sent, max(backlog - elapsed, 0.0), max(with_losses - elapsed, 0.0))
@@ -85,7 +79,7 @@ fn Replay.at(rate: Rate, records: [Record], is_frozen: [Bool], baseline: Baselin
       with_losses = backlog
       passages.push(Passage {
         queued: backlog,
-        excess: if is_frozen[at] { 0.0 } else { F64(height) - floor - backlog },
+        excess: if arrivals.is_frozen(at) { 0.0 } else { F64(height) - floor - backlog },
       })
     } else {
       with_losses += slack * service
@@ -112,13 +106,13 @@ fn Replay.stays_above(self, limit: F64, records: [Record]) -> Bool {
 }
 
 // That's if no lost packet took any time.
-fn least_residual(records: [Record], is_frozen: [Bool], baseline: Baseline, per_byte: F64) -> F64 {
+fn least_residual(arrivals: Arrivals, baseline: Baseline, per_byte: F64) -> F64 {
   var least = F64.infinity(), now = 0, backlog = 0.0
-  for at, record in records {
+  for at, record in arrivals.records {
     height = baseline.height_of(record) else continue
     backlog = max(backlog - F64(record.sent - now), 0.0) + F64(record.size) * per_byte
     now = record.sent
-    if not is_frozen[at] { least = min(least, F64(height) - backlog) }
+    if not arrivals.is_frozen(at) { least = min(least, F64(height) - backlog) }
   }
 
   least
@@ -126,18 +120,12 @@ fn least_residual(records: [Record], is_frozen: [Bool], baseline: Baseline, per_
 
 // How long each delivered packet can have been at the bottleneck, for it and those behind it to
 // arrive when they did.
-fn longest_stays(
-  records: [Record],
-  is_frozen: [Bool],
-  baseline: Baseline,
-  per_byte: F64,
-  floor: F64,
-) -> List<F64> {
-  var stays = List.filled(records.size, 0.0), next_sent = 0, next_wait = F64.infinity()
-  for at, record in reverse records {
+fn longest_stays(arrivals: Arrivals, baseline: Baseline, per_byte: F64, floor: F64) -> List<F64> {
+  var stays = List.filled(arrivals.records.size, 0.0), next_sent = 0, next_wait = F64.infinity()
+  for at, record in reverse arrivals.records {
     height = baseline.height_of(record) else continue
     stays[at] = next_wait + F64(next_sent - record.sent)
-    if not is_frozen[at] { stays[at] = min(stays[at], F64(height) - floor) }
+    if not arrivals.is_frozen(at) { stays[at] = min(stays[at], F64(height) - floor) }
     (next_sent, next_wait) = (record.sent, stays[at] - F64(record.size) * per_byte)
   }
 

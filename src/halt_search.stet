@@ -3,7 +3,8 @@
 // We replay the deliveries, and watch each one's *excess* delay. A halt makes that jump. If it was
 // a stall, the excess then falls again as fast as the link has time to spare, and if it was a step
 // in the delay, it stays. Only nearby packets are compared, so a rough timing is enough.
-import ./halts { Halt, frozen_by }
+import ./arrivals { Arrivals }
+import ./halts { Halt }
 import ./profile { Rate }
 import ./quantile { Ranking }
 import ./reordering
@@ -42,10 +43,11 @@ data Scene {
 
 // Returns how far jitter may spread the delays. The fitted jitter takes in steps and congestion
 // too, so it counts for no more than 4 times the spread in a typical block of the trace.
-pub fn noise_in(records: [Record], lateness: [Micros], is_frozen: [Bool], timing: Timing) -> Int {
+pub fn noise_in(arrivals: Arrivals, timing: Timing) -> Int {
+  Arrivals { records, lateness, .. } = arrivals
   var spreads = List<Int>(), count = 0, from = 0, low = 0.0, high = 0.0
   for at, record in records {
-    if record.arrived is none or lateness[at] > 0 or is_frozen[at] { continue }
+    if not arrivals.is_undisturbed(at) { continue }
     excess = timing.passages[at].excess
     if count == 0 { (from, low, high) = (record.sent, excess, excess) }
     (count, low, high) = (count + 1, min(low, excess), max(high, excess))
@@ -66,15 +68,13 @@ pub fn noise_in(records: [Record], lateness: [Micros], is_frozen: [Bool], timing
 
 // `rate` may stand in for the timing's own.
 pub fn find(
-  records: [Record],
-  lateness: [Micros],
+  arrivals: Arrivals,
   timing: Timing,
   rate: Rate?,
   noise: Int,
   search: Search,
 ) -> List<Halt> {
-  require lateness.size == records.size
-
+  Arrivals { records, lateness, .. } = arrivals
   scene = Scene {
     records,
     lateness,
@@ -128,15 +128,15 @@ pub fn find(
 // A stall is *hidden* if losses leave too little of it for `find`. This returns each other jump in
 // the excess that could be one, and that the packets soon made up. If the delay was already up,
 // someone else's packets are waiting too, and may have filled the queue.
-pub fn find_hidden(records: [Record], lateness: [Micros], timing: Timing) -> List<Halt> {
+pub fn find_hidden(as_logged: Arrivals, timing: Timing) -> List<Halt> {
+  (records, arrivals) = (as_logged.records, timing.freeze(as_logged))
   noise = F64(2 * (timing.jitter else 0) + Search.any_wait.shortest)
-  is_frozen = frozen_by(timing.halts, records.size, timing.uses_delayed)
   var hidden = List<Halt>()
   var open: Halt? = none
   var usual = 0.0
   var last_sent = records[0].sent
   for at, record in records {
-    if record.arrived is none or lateness[at] > 0 or is_frozen[at] { continue }
+    if not arrivals.is_undisturbed(at) { continue }
     Passage { queued, excess } = timing.passages[at]
     if excess - usual <= noise {
       if open.take() is some(halt) { hidden.push(Halt { ..halt, last: at - 1 }) }

@@ -2,30 +2,25 @@
 //
 // Overtaken packets were held back, so they're left out. But a hold is *hidden* if nothing followed
 // closely enough to overtake the packet, and the profile's reordering inflicts those holds too.
+import ./arrivals { Arrivals }
 import ./quantile { Ranking }
 import ./reordering
 import ./timing { Passage }
-import ./trace { Micros, Record, count_arrived }
+import ./trace { Micros, count_arrived }
 import ./units { rounded }
 
 const usual_rank = 90   // The highest tenth of the delays is ignored.
 const min_share = 0.05  // So fewer hidden holds than this hardly matter.
 
-pub fn estimate(
-  records: [Record],
-  passages: [Passage],
-  lateness: [Micros],
-  is_frozen: [Bool],
-) -> Micros? {
-  claim if result is not none { count_arrived(records) >= 2 }
+pub fn estimate(arrivals: Arrivals, passages: [Passage]) -> Micros? {
+  claim if result is not none { count_arrived(arrivals.records) >= 2 }
 
+  Arrivals { records, lateness, .. } = arrivals
   var values = List<Int>()
-  for at, record in records {
+  for at in 0..records.size {
     invariant values.size <= count_arrived(records[..at])
 
-    if record.arrived is not none and lateness[at] == 0 and not is_frozen[at] {
-      values.push(rounded(passages[at].excess))
-    }
+    if arrivals.is_undisturbed(at) { values.push(rounded(passages[at].excess)) }
   }
 
   if values.size < 2 { return none }

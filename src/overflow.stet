@@ -2,6 +2,7 @@
 //
 // A packet's *level* is how long it spent at the bottleneck, or would have. A queue that overflows
 // shows as a *wall*: a level above which losses are much more common than below it.
+import ./arrivals { Arrivals }
 import ./buffering
 import ./crowding
 import ./halt_search
@@ -230,7 +231,7 @@ fn best_measurement(records: [Record], timing: Timing, lateness: [Micros]) -> (R
   require timing.passages.size == records.size, lateness.size == records.size
   claim if all_arrived(records) { result.0.wall is none }
 
-  hidden = halt_search.find_hidden(records, lateness, timing)
+  hidden = halt_search.find_hidden(Arrivals { records, lateness }, timing)
   if hidden.is_empty() { return measure(records, timing, timing.passages, lateness) }
 
   // Stalls are hidden just where losses are, so their waits would make a wall.

@@ -1,6 +1,7 @@
 // What a stretch's own packets show of the timing that was fitted to them and their context.
+import ./arrivals { Arrivals }
 import ./bottleneck
-import ./halts { Halt, frozen_by }
+import ./halts { Halt }
 import ./jitter
 import ./profile { Rate }
 import ./reordering
@@ -32,51 +33,48 @@ pub fn of(records: [Record], lateness: [Micros], timing: Timing, chosen: Stretch
     result.floor is none and result.jitter is none and result.rate is none
   }
 
-  if chosen.of(records).size < records.size { return measure(records, lateness, timing, chosen) }
+  if chosen.of(records).size < records.size {
+    return measure(Arrivals { records, lateness }, timing, chosen)
+  }
+
   OwnTiming { floor: timing.floor, jitter: timing.jitter, rate: timing.rate }
 }
 
-pub fn measure(
-  records: [Record],
-  lateness: [Micros],
-  timing: Timing,
-  chosen: Stretch,
-) -> OwnTiming {
-  require lateness.size == records.size, timing.passages.size == records.size
-  spec arrivals = count_arrived(chosen.of(records))
-  claim result.rate is none or (result.rate == timing.rate and arrivals >= 4)
-  claim result.jitter is none or arrivals >= 2
-  claim if chosen.of(records).all(record => record.arrived is none) { result.floor is none }
+pub fn measure(arrivals: Arrivals, timing: Timing, chosen: Stretch) -> OwnTiming {
+  require timing.passages.size == arrivals.records.size
+  spec chosen_records = chosen.of(arrivals.records)
+  claim result.rate is none or (result.rate == timing.rate and count_arrived(chosen_records) >= 4)
+  claim result.jitter is none or count_arrived(chosen_records) >= 2
+  claim if chosen_records.all(record => record.arrived is none) { result.floor is none }
 
+  records = arrivals.records
   (first, end) = chosen.bounds(records)
-  (own, own_lateness) = (records[first..end], lateness[first..end])
-  var passages = copy timing.passages[first..end], uses_delayed = timing.uses_delayed
-  if not uses_delayed
+  var passages = copy timing.passages[first..end], frozen = copy timing.frozen
+  if not timing.uses_delayed
       and is_mostly_queued_beside_stalls(records, timing.halts, first, end)
       and stalls.thaw(records, timing) is some(thawed) {
-    (passages, uses_delayed) = (copy thawed[first..end], true)
+    (passages, frozen) = (copy thawed.passages[first..end], thawed.frozen)
   }
 
-  var all_frozen = frozen_by(timing.halts, records.size, uses_delayed)
-  all_frozen[records.size - timing.tail..].fill(true)
-  is_frozen = all_frozen[first..end]
-  least = least_excess(own, passages, is_frozen) else return OwnTiming {}
+  frozen.grow_to(records.size, false)
+  frozen[records.size - timing.tail..].fill(true)
+  around = Arrivals { ..arrivals, frozen }
+  own = around.part(first, end)
+  least = least_excess(own, passages) else return OwnTiming {}
   for edit passage in passages { passage.excess = max(passage.excess - least, 0.0) }
 
-  var spread = jitter.estimate(own, passages, own_lateness, is_frozen)
+  var spread = jitter.estimate(own, passages)
   if timing.goes_by_gaps {
-    hold = reordering.usual_hold(own, passages, own_lateness)
-    if spacing.estimate(own, own_lateness, is_frozen, hold) is some(spaced) {
-      spread = spaced.jitter
-    }
+    hold = reordering.usual_hold(own.records, passages, own.lateness)
+    if spacing.estimate(own, hold) is some(spaced) { spread = spaced.jitter }
   }
 
-  shows_rate = bottleneck.is_witnessed(records, all_frozen, timing, first, end)
+  shows_rate = bottleneck.is_witnessed(around, timing, first, end)
   OwnTiming {
     floor: timing.floor + rounded(least),
     jitter: spread,
     rate: if shows_rate { timing.rate } else { none },
-    misfit: passages.sum(passage => passage.excess) / F64(own.size),
+    misfit: passages.sum(passage => passage.excess) / F64(end - first),
   }
 }
 
@@ -101,12 +99,12 @@ fn is_mostly_queued_beside_stalls(
   calm < min(queued, min_calm)
 }
 
-fn least_excess(records: [Record], passages: [Passage], is_frozen: [Bool]) -> F64? {
-  claim if records.all(record => record.arrived is none) { result is none }
+fn least_excess(arrivals: Arrivals, passages: [Passage]) -> F64? {
+  claim if arrivals.records.all(record => record.arrived is none) { result is none }
 
   var least: F64? = none
-  for at, record in records {
-    if record.arrived is none or is_frozen[at] { continue }
+  for at, record in arrivals.records {
+    if record.arrived is none or arrivals.is_frozen(at) { continue }
     least = min(least else F64.infinity(), passages[at].excess)
   }
 

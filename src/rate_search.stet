@@ -4,11 +4,13 @@
 // rest of its delay is its *residual*. Noise only ever adds delay, so the right rate is the one
 // that leaves the residuals closest, on average, to the least of them. A packet that was late for
 // some other reason doesn't move that minimum, however late it was.
+import ./arrivals { Arrivals }
 import ./drift { Baseline }
 import ./link { microbits_per_byte }
 import ./pauses
 import ./profile { Rate, max_rate }
 import ./trace { Record, count_lost }
+import ./units { micros_per_byte }
 
 const lanes = 16         // How many rates one pass over the trace tries.
 const passes = 10        // Each narrows the range 8 times, so the last has 7 digits right.
@@ -25,27 +27,20 @@ data Trial {
 }
 
 // Returns none if no rate is fast enough. Any other answer may still be due to noise.
-pub fn best_rate(records: [Record], is_frozen: [Bool], baseline: Baseline) -> Rate? {
-  search(records, is_frozen, baseline, 1.0, F64(max_rate), first_pass: 0)
+pub fn best_rate(arrivals: Arrivals, baseline: Baseline) -> Rate? {
+  search(arrivals, baseline, 1.0, F64(max_rate), first_pass: 0)
 }
 
 // A small queue that's flooded throughout has so narrow a minimum that the coarse passes can step
 // over it. But that link is hardly ever idle, so its rate is near the rate of its deliveries.
-pub fn flooded_rate(records: [Record], is_frozen: [Bool], baseline: Baseline) -> Rate? {
-  if F64(count_lost(records)) < min_flood_loss * F64(records.size) { return none }
+pub fn flooded_rate(arrivals: Arrivals, baseline: Baseline) -> Rate? {
+  if F64(count_lost(arrivals.records)) < min_flood_loss * F64(arrivals.records.size) { return none }
 
-  span = pauses.busy_span(records)
+  span = pauses.busy_span(arrivals.records)
   if span == 0 { return none }
 
-  delivery_rate = delivered_microbits(records) / F64(span)
-  search(
-    records,
-    is_frozen,
-    baseline,
-    0.9 * delivery_rate,
-    2.0 * delivery_rate,
-    first_pass: coarse_passes,
-  )
+  delivery_rate = delivered_microbits(arrivals.records) / F64(span)
+  search(arrivals, baseline, 0.9 * delivery_rate, 2.0 * delivery_rate, first_pass: coarse_passes)
 }
 
 // Returns the rate at which the deliveries would build a queue whose delay rises at this slope.
@@ -62,8 +57,7 @@ fn delivered_microbits(records: [Record]) -> F64 {
 }
 
 fn search(
-  records: [Record],
-  is_frozen: [Bool],
+  arrivals: Arrivals,
   baseline: Baseline,
   slowest: F64,
   fastest: F64,
@@ -75,7 +69,7 @@ fn search(
     var rates = [0.0; lanes]
     for lane in 0..lanes { rates[lane] = low * step.powi(lane + 1) }
 
-    trials = try_rates(records, is_frozen, baseline, rates)
+    trials = try_rates(arrivals, baseline, rates)
     chosen = choose(trials, is_coarse: pass < coarse_passes) else {
       // The coarse passes favor low rates, so the first fine one may have to look higher.
       if best is none or pass != coarse_passes { break }
@@ -102,12 +96,7 @@ fn choose(trials: [Trial], is_coarse: Bool) -> Int? {
 
 // Raising the rate raises each residual in proportion to the bytes that its packet waited for. So
 // it narrows the gap if the packet with the least residual waited for more bytes than the average.
-simd fn try_rates(
-  records: [Record],
-  is_frozen: [Bool],
-  baseline: Baseline,
-  rates: [F64; lanes],
-) -> [Trial; lanes] {
+simd fn try_rates(arrivals: Arrivals, baseline: Baseline, rates: [F64; lanes]) -> [Trial; lanes] {
   var micros_per_byte = [0.0; lanes]
   for lane in 0..lanes {
     micros_per_byte[lane] = F64(microbits_per_byte) / rates[lane]
@@ -117,8 +106,8 @@ simd fn try_rates(
   var busy_bytes = [0.0; lanes]  // Since it was last idle.
   var least = [F64.infinity(); lanes], bytes_of_least = [0.0; lanes]
   var total = [0.0; lanes], total_bytes = [0.0; lanes]
-  var now = records[0].sent, count = 0.0
-  for at, record in records {
+  var now = arrivals.records[0].sent, count = 0.0
+  for at, record in arrivals.records {
     delay = F64(baseline.height_of(record) else continue)
     elapsed = F64(record.sent - now)
     size = F64(record.size)
@@ -130,7 +119,7 @@ simd fn try_rates(
       busy_bytes[lane] = size + if is_busy { busy_bytes[lane] } else { 0.0 }
     }
 
-    if is_frozen[at] { continue }
+    if arrivals.is_frozen(at) { continue }
     count += 1.0
     for lane in 0..lanes {
       residual = delay - backlog[lane]

@@ -3,11 +3,12 @@
 // This needs the jitter to be small, and is less exact than rate_search.stet. But its errors don't
 // add up, so it still works if the queue holds packets that the trace doesn't show, such as other
 // people's, or ones that were lost further on.
+import ./arrivals { Arrivals }
 import ./jitter
 import ./link { microbits_per_byte }
 import ./profile { Rate }
 import ./quantile { Ranking }
-import ./trace { Micros, PacketSize, Record, count_arrived }
+import ./trace { Micros, PacketSize, count_arrived }
 import ./units { rounded }
 
 const min_pairs = 20
@@ -28,11 +29,11 @@ pub data Spacing { rate: Rate, jitter: Micros }
 data Pair { send_gap: F64, arrival_gap: F64, size: PacketSize }
 
 // Returns none unless the gaps agree on a rate. `hold` is how long reordered packets are held back.
-pub fn estimate(records: [Record], lateness: [Micros], is_frozen: [Bool], hold: Int?) -> Spacing? {
-  claim if result is not none { count_arrived(records) >= min_pairs }
+pub fn estimate(arrivals: Arrivals, hold: Int?) -> Spacing? {
+  claim if result is not none { count_arrived(arrivals.records) >= min_pairs }
 
   // Pairs that were pulled apart give a first guess, which is biased toward long gaps.
-  pairs = pairs_of(records, lateness, is_frozen)
+  pairs = pairs_of(arrivals)
   guess =
     try median_rate(pairs.filter(pair => pair.send_gap < (1.0 - tolerance) * pair.arrival_gap))
   rate = try median_rate(pairs.filter(pair => pair.must_wait(guess)))
@@ -60,10 +61,10 @@ pub fn estimate(records: [Record], lateness: [Micros], is_frozen: [Bool], hold: 
 
 // Returns the rate at which the packets came, if they plainly came one right behind another. They
 // may have been sent only a little faster, so no one gap has to show it.
-pub fn pace(records: [Record], lateness: [Micros], is_left_out: [Bool]) -> Spacing? {
-  claim if result is not none { count_arrived(records) >= min_pairs }
+pub fn pace(arrivals: Arrivals, is_left_out: [Bool]) -> Spacing? {
+  claim if result is not none { count_arrived(arrivals.records) >= min_pairs }
 
-  var pairs = pairs_of(records, lateness, is_left_out)
+  var pairs = pairs_of(arrivals, is_left_out)
   if pairs.size < min_pairs { return none }
 
   // A few of the gaps may be pauses, stalls or holds.
@@ -94,16 +95,19 @@ fn errors_at(pairs: [Pair], rate: Rate) -> Ranking {
   Ranking.new(pairs.filter_map(pair => (pair.error(rate).abs() / usual_difference).to_int()))
 }
 
-fn pairs_of(records: [Record], lateness: [Micros], is_frozen: [Bool]) -> List<Pair> {
-  require lateness.size == records.size
-  claim result.size <= count_arrived(records)
+// `is_left_out` may be empty.
+fn pairs_of(arrivals: Arrivals, is_left_out: [Bool] = []) -> List<Pair> {
+  claim result.size <= count_arrived(arrivals.records)
 
-  var pairs = List<Pair>()
-  for at in 1..records.size {
-    invariant pairs.size <= count_arrived(records[..min(at, records.size)])
+  records = arrivals.records
+  var pairs = List<Pair>(), is_usable = false
+  for at, second in records {
+    invariant pairs.size <= count_arrived(records[..at])
 
-    (first, second) = (records[at - 1], records[at])
-    if lateness[at - 1] > 0 or lateness[at] > 0 or is_frozen[at - 1] or is_frozen[at] { continue }
+    follows_usable = is_usable
+    is_usable = arrivals.is_undisturbed(at) and is_left_out.get(at) != true
+    if not follows_usable or not is_usable { continue }
+    first = records[at - 1]
     arrival_gap = (second.arrived else continue) - (first.arrived else continue)
     pairs.push(Pair {
       send_gap: F64(second.sent - first.sent),

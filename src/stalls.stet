@@ -1,4 +1,5 @@
 // Measures a trace's stalls, and keeps their delay out of the rest of the fit.
+import ./arrivals { Arrivals }
 import ./bottleneck
 import ./drift { Drift }
 import ./halt_search { Search }
@@ -8,7 +9,7 @@ import ./pauses { shortest_pause }
 import ./profile { Period, Rate }
 import ./stretch { Stretch }
 import ./tail
-import ./timing { Passage, Timing }
+import ./timing { Timing }
 import ./trace { Micros, Record, count_lost }
 
 const max_rounds = 4
@@ -64,45 +65,39 @@ pub fn timing_of(records: [Record], lateness: [Micros], edges: Edges = Edges {})
   claim (result is none) == records.all(record => record.arrived is none)
   claim if result is some(timing) { timing.has_enough_arrivals(records) }
 
+  arrivals = Arrivals { records, lateness }
   end = records.size - edges.tail
   if 0 < end < records.size
-      and timing_of_all(records[..end], lateness[..end], edges.first_wait) is some(head) {
-    return Timing { ..head, passages: tail.replay(records, head), tail: edges.tail }
+      and timing_of_all(arrivals.part(0, end), edges.first_wait) is some(head) {
+    frozen = frozen_by(head.halts, records.size, head.uses_delayed)
+    return Timing { ..head, passages: tail.replay(records, head), frozen, tail: edges.tail }
   }
 
-  timing_of_all(records, lateness, edges.first_wait)
+  timing_of_all(arrivals, edges.first_wait)
 }
 
-fn timing_of_all(records: [Record], lateness: [Micros], first_wait: Micros) -> Timing? {
-  require lateness.size == records.size
-  claim (result is none) == records.all(record => record.arrived is none)
-  claim if result is some(timing) { timing.has_enough_arrivals(records) }
+fn timing_of_all(arrivals: Arrivals, first_wait: Micros) -> Timing? {
+  claim (result is none) == arrivals.records.all(record => record.arrived is none)
+  claim if result is some(timing) { timing.has_enough_arrivals(arrivals.records) }
 
-  timing = try settled_timing(records, lateness, first_wait)
+  timing = try settled_timing(arrivals, first_wait)
 
   // Losses behind the bottleneck could explain away any stall there that's missed or mistimed.
   if timing.halts.any(halt => halt.is_at_bottleneck) { return timing }
-  is_frozen = frozen_by(timing.halts, records.size, timing.uses_delayed)
-  bottleneck.with_losses_behind(records, lateness, is_frozen, timing) else timing
+  bottleneck.with_losses_behind(timing.freeze(arrivals), timing) else timing
 }
 
 // Stalls are found by a timing, and spoil it until they're found. So we go back and forth until it
 // settles.
-fn settled_timing(records: [Record], lateness: [Micros], first_wait: Micros) -> Timing? {
-  require lateness.size == records.size
-  claim (result is none) == records.all(record => record.arrived is none)
-  claim if result is some(timing) { timing.has_enough_arrivals(records) }
+fn settled_timing(arrivals: Arrivals, first_wait: Micros) -> Timing? {
+  claim (result is none) == arrivals.records.all(record => record.arrived is none)
+  claim if result is some(timing) { timing.has_enough_arrivals(arrivals.records) }
 
-  is_frozen = List.filled(records.size, false)
-  timing = try bottleneck.estimate(records, lateness, is_frozen, first_wait)
-  plain = Attempt {
-    noise: halt_search.noise_in(records, lateness, is_frozen, timing),
-    timing,
-    misfit: 0.0,
-  }
+  timing = try bottleneck.estimate(arrivals, first_wait)
+  plain = Attempt { noise: halt_search.noise_in(arrivals, timing), timing, misfit: 0.0 }
 
   var noise = min(plain.noise, first_noise), rate = plain.timing.rate
-  var best = refine(records, lateness, first_wait, plain, noise) else return plain.timing
+  var best = refine(arrivals, first_wait, plain, noise) else return plain.timing
   for _ in 1..max_rounds {
     if is_within(best.noise, noise, one_in: 10)
         and is_within(best.timing.rate else 0, rate else 0, one_in: 1000) {
@@ -110,7 +105,7 @@ fn settled_timing(records: [Record], lateness: [Micros], first_wait: Micros) -> 
     }
 
     (noise, rate) = (best.noise, best.timing.rate)
-    best = refine(records, lateness, first_wait, best, noise) else return plain.timing
+    best = refine(arrivals, first_wait, best, noise) else return plain.timing
   }
 
   best.timing
@@ -119,26 +114,19 @@ fn settled_timing(records: [Record], lateness: [Micros], first_wait: Micros) -> 
 fn is_within(a: Int, b: Int, one_in: Int) -> Bool { (a - b).abs() <= b / one_in }
 
 // Finds the stalls by a rough timing, and returns a better one, or none if there are no stalls.
-fn refine(
-  records: [Record],
-  lateness: [Micros],
-  first_wait: Micros,
-  rough: Attempt,
-  noise: Int,
-) -> Attempt? {
-  require lateness.size == records.size
-  claim if result is some(attempt) { attempt.timing.has_enough_arrivals(records) }
+fn refine(arrivals: Arrivals, first_wait: Micros, rough: Attempt, noise: Int) -> Attempt? {
+  claim if result is some(attempt) { attempt.timing.has_enough_arrivals(arrivals.records) }
 
   search: Search = if noise < rough.noise { :suspects } else { :stalls }
-  found = halt_search.find(records, lateness, rough.timing, rough.timing.rate, noise, search)
-  calm = Attempt.of(records, lateness, first_wait, found, uses_delayed: false)
+  found = halt_search.find(arrivals, rough.timing, rough.timing.rate, noise, search)
+  calm = Attempt.of(arrivals, first_wait, found, uses_delayed: false)
   rate = if calm is some(attempt) { attempt.timing.rate } else { rough.timing.rate }
 
   // The rate may show only in how the packets caught up, or be hidden or slowed by the stalls.
-  pace = busy_rate(records, lateness, found, noise)
+  pace = busy_rate(arrivals, found, noise)
   if rate is none and pace is none { return calm }
   paced = if rate is none or (pace else 0) * 10 > (rough.timing.rate else 0) * 11 {
-    halt_search.find(records, lateness, rough.timing, pace, noise, search)
+    halt_search.find(arrivals, rough.timing, pace, noise, search)
   } else {
     found
   }
@@ -146,7 +134,7 @@ fn refine(
   // An error in a stall's length bends the rate, so the packets that it delayed are used only if
   // the others leave much more unexplained.
   if paced.any(halt => halt.is_at_bottleneck)
-      and Attempt.of(records, lateness, first_wait, paced, uses_delayed: true) is some(all)
+      and Attempt.of(arrivals, first_wait, paced, uses_delayed: true) is some(all)
       and all.timing.rate is not none
       and if rate is none {
         all.keeps_track(calm?.noise else rough.noise)
@@ -161,7 +149,8 @@ fn refine(
 
 // Returns the rate at which packets arrived while the link must have been busy. That's as they
 // caught up, or throughout if it's so flooded that losses keep coming between the deliveries.
-fn busy_rate(records: [Record], lateness: [Micros], found: [Halt], jitter: Int) -> Rate? {
+fn busy_rate(arrivals: Arrivals, found: [Halt], jitter: Int) -> Rate? {
+  Arrivals { records, lateness, .. } = arrivals
   var loss_runs = 0
   for at in 1..records.size {
     if records[at].arrived is none and records[at - 1].arrived is not none { loss_runs += 1 }
@@ -206,21 +195,20 @@ data Attempt {
 // `uses_delayed` is whether it goes by the packets that stalls delayed at the bottleneck, too.
 // Returns none if there are no halts, or nothing else.
 fn Attempt.of(
-  records: [Record],
-  lateness: [Micros],
+  arrivals: Arrivals,
   first_wait: Micros,
   found: [Halt],
   uses_delayed: Bool,
 ) -> Attempt? {
-  require lateness.size == records.size
-  claim if result is some(attempt) { attempt.timing.has_enough_arrivals(records) }
+  claim if result is some(attempt) { attempt.timing.has_enough_arrivals(arrivals.records) }
 
   if found.is_empty() { return none }
-  is_frozen = frozen_by(found, records.size, uses_delayed)
-  if not has_calm_delivery(records, is_frozen) { return none }
+  Arrivals { records, lateness, .. } = arrivals
+  frozen = frozen_by(found, records.size, uses_delayed)
+  if not has_calm_delivery(records, frozen) { return none }
 
   cut = try cut_out(records, found)
-  timing = try bottleneck.estimate(cut, lateness, is_frozen, first_wait)
+  timing = try bottleneck.estimate(Arrivals { ..arrivals, records: cut, frozen }, first_wait)
   is_unexplainable = frozen_by(found, records.size, uses_delayed: true)
   var misfit = 0.0
   for at, record in cut {
@@ -230,8 +218,8 @@ fn Attempt.of(
   }
 
   drift = Drift { ..timing.drift, start: (try records.first()).sent }
-  noise = halt_search.noise_in(records, lateness, is_frozen, timing)
-  Attempt { timing: Timing { ..timing, drift, halts: found, uses_delayed }, noise, misfit }
+  noise = halt_search.noise_in(Arrivals { ..arrivals, frozen }, timing)
+  Attempt { timing: Timing { ..timing, drift, halts: found, frozen, uses_delayed }, noise, misfit }
 }
 
 // A made-up bottleneck that's never idle can explain a step, but the delays then wander off from
@@ -246,21 +234,21 @@ fn Attempt.is_far_better_than(self, other: Attempt?) -> Bool {
   2 * jitter < rival_jitter or (1.5 * @misfit < rival.misfit and jitter <= 3 * (rival_jitter + 1))
 }
 
-// Returns the timing's passages, with the excess of the packets that stalls delayed at the
-// bottleneck filled in. That may be negative, since the floor went by the others.
-pub fn thaw(records: [Record], timing: Timing) -> List<Passage>? {
-  is_frozen = frozen_by(timing.halts, records.size, uses_delayed: true)
+// Fills in the excess of the packets that stalls delayed at the bottleneck, so that they're no
+// longer frozen. It may be negative, since the floor went by the others.
+pub fn thaw(records: [Record], timing: Timing) -> Timing? {
+  frozen = frozen_by(timing.halts, records.size, uses_delayed: true)
   cut = try cut_out(records, timing.halts)
   drift = Drift { ..timing.drift, start: cut[0].sent }
   var passages = copy timing.passages
   for at, record in cut {
     delay = drift.delay_of(record) else continue
-    if not is_frozen[at] {
+    if not frozen[at] {
       passages[at].excess = F64(delay - timing.floor) - passages[at].queued
     }
   }
 
-  passages
+  Timing { ..timing, passages, frozen, uses_delayed: true }
 }
 
 fn has_calm_delivery(records: [Record], is_frozen: [Bool]) -> Bool {

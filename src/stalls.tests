@@ -7,7 +7,7 @@ import ./samples {
   any_scale, at_50_hz, cafe, evenly, game, is_near, of_all_sizes, trace_of, with_drift,
   with_freezes,
 }
-import ./trace { Packet, count_lost, max_time, second }
+import ./trace { Packet, max_time, second }
 
 fn stalls_in(records: [Record]) -> Stalls { fit.diagnose(records).stalls }
 
@@ -80,7 +80,7 @@ test "a step on a lossy link isn't a stall at a bottleneck that's never idle" {
   stepped = with_step(records, 8 * second, 99 * second, each(300_000, second))
   lateness = reordering.lateness(stepped)
   expect timing_of(stepped, lateness)
-    == bottleneck.estimate(stepped, lateness, List.filled(stepped.size, false))
+    == bottleneck.estimate(Arrivals { records: stepped, lateness })
 }
 
 test "nor is a step that's undone while the link is busy" {

@@ -2,6 +2,7 @@
 //
 // They then arrive one right behind another, at the bottleneck's pace. On a new route, or in
 // someone else's queue, they arrive about as they were sent.
+import ./arrivals { Arrivals }
 import ./drift { Drift }
 import ./spacing { Spacing }
 import ./trace { Micros, Record }
@@ -12,30 +13,31 @@ const gaps_ahead = 3  // One of them may be spoiled by a stall, or a loss furthe
 // Returns about how long the packet at `start` would wait, if the base delay is `least`. Returns
 // none unless such a queue stands from there to `finish`.
 pub fn first_wait(
-  records: [Record],
-  lateness: [Micros],
+  arrivals: Arrivals,
   start: Size,
   finish: Size,
   clocks: Drift,
   least: Int,
 ) -> Micros? {
+  records = arrivals.records
   now = records[start].sent
   ahead = records[..start].find_last_where(
     record => clocks.delay_of(record) is some(delay) and record.sent + delay - least <= now
   ) else 0
-  pace = try pace_of(records[ahead..finish], lateness[ahead..finish])
+  pace = try pace_of(arrivals.part(ahead, finish))
   delays = records[start..finish].filter_map(record => clocks.delay_of(record))
   if (try delays.min()) <= least + 2 * pace.jitter { return none }
 
   first = start + try records[start..finish].find_where(record => record.arrived is not none)
-  if not ends_at_pace(records[..=first], lateness, pace) { return none }
+  if not ends_at_pace(arrivals.part(0, first + 1), pace) { return none }
   Micros.of(records[first].sent + delays[0] - least - now)
 }
 
 // Overflows take no time, so the gaps across them count too. The time that they were sent in is cut
 // out, since a full queue lets packets in only at its own pace. Where the link was idle, the
 // gaps are the sender's, so those are left out. `was_idle` may be empty.
-pub fn pace_of(records: [Record], lateness: [Micros], was_idle: [Bool] = []) -> Spacing? {
+pub fn pace_of(arrivals: Arrivals, was_idle: [Bool] = []) -> Spacing? {
+  Arrivals { records, lateness, .. } = arrivals
   var delivered = List<Record>(), their_lateness = List<Micros>(), sent = 0
   var is_left_out = List<Bool>()
   for at, record in records {
@@ -46,15 +48,15 @@ pub fn pace_of(records: [Record], lateness: [Micros], was_idle: [Bool] = []) -> 
     is_left_out.push(was_idle.get(at) == true)
   }
 
-  spacing.pace(delivered, their_lateness, is_left_out)
+  spacing.pace(Arrivals { records: delivered, lateness: their_lateness }, is_left_out)
 }
 
 // Whether most of the last few gaps between arrivals match it.
-fn ends_at_pace(records: [Record], lateness: [Micros], pace: Spacing) -> Bool {
+fn ends_at_pace(arrivals: Arrivals, pace: Spacing) -> Bool {
   var later: Micros? = none, bytes = 0, gaps = 0, matching = 0
-  for at, record in reverse records {
+  for at, record in reverse arrivals.records {
     arrived = record.arrived else continue
-    if lateness[at] == 0 {
+    if arrivals.lateness[at] == 0 {
       if later is some(time) {
         error = F64(time - arrived) - F64(bytes) * micros_per_byte(pace.rate)
         if error.abs() <= 2.0 * F64(pace.jitter + 1) { matching += 1 }

@@ -1,5 +1,6 @@
 // What the fit makes of a trace's delays. A packet's *residual* is its delay, less its time at the
 // bottleneck and the clocks' drift.
+import ./arrivals { Arrivals }
 import ./drift { Drift }
 import ./halts { Halt }
 import ./profile { Rate }
@@ -15,9 +16,10 @@ pub data Timing {
   jitter: Micros?,
   passages: List<Passage>,  // One for each record.
   halts: List<Halt> = [],   // The stalls that the rest allows for.
+  frozen: List<Bool> = [],  // Whether they froze each record. It may be empty if there are none.
   first_wait: Micros = 0,   // As in a Baseline.
   tail: Size = 0,           // How many of the last records are frozen, for tail.stet's reason.
-  // Whether it goes by the packets that they delayed at the bottleneck.
+  // Whether it goes by the packets that stalls delayed at the bottleneck.
   uses_delayed: Bool = false,
   goes_by_gaps: Bool = false,  // Whether the rate and the jitter come from spacing.stet.
 }
@@ -33,11 +35,16 @@ pub spec fn Timing.has_enough_arrivals(self, records: [Record]) -> Bool {
     and (@jitter is none or count_arrived(records) >= 2)
 }
 
+// Marks the packets that it found to be frozen. These are the ones that it was fitted to.
+pub fn Timing.freeze(self, arrivals: Arrivals) -> Arrivals {
+  Arrivals { ..arrivals, frozen: @frozen }
+}
+
 // Whether its jitter is much wider than the delays of neighboring packets are spread.
-pub fn Timing.wanders(self, records: [Record], lateness: [Micros]) -> Bool {
+pub fn Timing.wanders(self, arrivals: Arrivals) -> Bool {
   var total = 0.0, count = 0, low = 0.0, high = 0.0
-  for at, record in records {
-    if record.arrived is none or lateness[at] > 0 { continue }
+  for at, record in arrivals.records {
+    if record.arrived is none or arrivals.lateness[at] > 0 { continue }
     excess = @passages[at].excess
     if count % neighbors == 0 { (low, high) = (excess, excess) }
     (count, low, high) = (count + 1, min(low, excess), max(high, excess))
@@ -49,36 +56,16 @@ pub fn Timing.wanders(self, records: [Record], lateness: [Micros]) -> Bool {
 
 // How far rounding can move the difference between two packets' delays. Round times that the replay
 // explains exactly weren't rounded.
-pub fn rounding_error(records: [Record], is_frozen: [Bool], timing: Timing) -> F64 {
-  unexplained = timing.passages.max_by(passage => passage.excess)?.excess else 0.0
-  2.0 * max(min(F64(clock_tick(records, is_frozen)), unexplained), 1.0)
-}
-
-// Many programs log whole milliseconds. Returns 0 if no two arrival times differ.
-pub fn clock_tick(records: [Record], is_frozen: [Bool]) -> Int {
-  var tick = 0, previous: Micros? = none
-  for at, record in records {
-    arrived = record.arrived else continue
-
-    // A stall that was cut out just before a packet needn't have been whole ticks.
-    if not is_frozen[at] { tick = tick.gcd((arrived - (previous else arrived)).abs()) }
-    previous = arrived
-    if tick == 1 { break }
-  }
-
-  tick
-}
-
-// The same for records as they were logged, with no stall cut out.
-pub fn Timing.rounding(self, records: [Record]) -> F64 {
-  rounding_error(records, List.filled(records.size, false), self)
+pub fn Timing.rounding(self, arrivals: Arrivals) -> F64 {
+  unexplained = @passages.max_by(passage => passage.excess)?.excess else 0.0
+  2.0 * max(min(F64(arrivals.clock_tick()), unexplained), 1.0)
 }
 
 // Whether each packet may have found the bottleneck idle. It goes by their delays, since a replay
 // at too high a rate runs dry. A timing that begins with a standing queue supposes that none did.
-pub fn Timing.found_idle(self, records: [Record]) -> List<Bool> {
-  noise = 2.0 * F64(@jitter else 0) + @rounding(records)
-  records.map(
+pub fn Timing.found_idle(self, arrivals: Arrivals) -> List<Bool> {
+  noise = 2.0 * F64(@jitter else 0) + @rounding(arrivals)
+  arrivals.records.map(
     record => @first_wait == 0
       and @drift.delay_of(record) is some(delay)
       and F64(delay - @floor) <= F64(record.size) * micros_per_byte(@rate) + noise
