@@ -1,5 +1,5 @@
 // Estimates a link's rate, delay and jitter.
-import ./arrivals { Arrivals }
+import ./arrivals { Arrivals, Edges }
 import ./downstream
 import ./drift { Baseline, Drift, Point, Trend, max_drift }
 import ./jitter
@@ -17,12 +17,14 @@ const min_witnesses = 4
 const min_speedup = 1.03  // Less than this may be an error in the rate.
 
 // Returns none if no packet arrived.
-pub fn estimate(arrivals: Arrivals, first_wait: Micros = 0) -> Timing? {
+pub fn estimate(arrivals: Arrivals) -> Timing? {
   claim (result is none) == arrivals.records.all(record => record.arrived is none)
   claim if result is some(timing) { timing.has_enough_arrivals(arrivals.records) }
 
-  as_logged = estimate_from(arrivals, try Baseline.under(arrivals.records, Drift {}, first_wait))
-  if first_wait > 0 { return as_logged }  // Only packets that didn't queue can show drift.
+  as_logged = estimate_from(arrivals, try Baseline.under(arrivals.records, Drift {}))
+
+  // Only packets that didn't queue can show drift.
+  if arrivals.edges.first_wait > 0 { return as_logged }
   without_drift(arrivals, as_logged) else as_logged
 }
 
@@ -161,7 +163,7 @@ fn timing_at(
   claim if result.jitter is not none { count_arrived(arrivals.records) >= 2 }
 
   per_byte = micros_per_byte(rate)
-  first_wait = if rate is none { 0 } else { baseline.first_wait }
+  first_wait = if rate is none { 0 } else { arrivals.edges.first_wait }
   var passages = List<Passage>(), least = F64.infinity()
   var now = arrivals.records[0].sent, backlog = F64(first_wait)
   for at, record in arrivals.records {
@@ -189,7 +191,7 @@ fn timing_at(
     drift: baseline.drift,
     jitter: jitter.estimate(arrivals, passages),
     passages,
-    first_wait,
+    edges: Edges { first_wait },
   }
 }
 
@@ -234,7 +236,7 @@ pub fn is_witnessed(arrivals: Arrivals, timing: Timing, first: Size, end: Size) 
 // Returns the longest time at the bottleneck that jitter and rounding could explain.
 fn noise_bar(arrivals: Arrivals, timing: Timing) -> F64? {
   noise = try timing.jitter
-  var quickest = if timing.first_wait > 0 { 0.0 } else { F64.infinity() }
+  var quickest = if timing.edges.first_wait > 0 { 0.0 } else { F64.infinity() }
   for at, record in arrivals.records {
     if record.arrived is not none { quickest = min(quickest, timing.passages[at].queued) }
   }

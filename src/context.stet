@@ -3,7 +3,7 @@
 // A stretch can begin or end partway through an outage, a stall or a queue that earlier packets
 // filled. Cut out by itself, it would show those as random loss, jitter or a longer delay. But the
 // link may be a different one outside the stretch, so the context is no wider than it has to be.
-import ./arrivals { Arrivals }
+import ./arrivals { Arrivals, Edges }
 import ./bottleneck { least_base }
 import ./change
 import ./drift { Drift }
@@ -13,7 +13,7 @@ import ./overflow
 import ./own_timing { OwnTiming }
 import ./profile
 import ./reordering
-import ./stalls { Edges }
+import ./stalls
 import ./standing
 import ./stretch { Stretch }
 import ./tail
@@ -161,7 +161,7 @@ fn Context.fit(
 
   cut = Context.new(arrivals.records, start, early_finish, chosen, Edges {
     first_wait,
-    tail: early_finish - tail_start,
+    tail_start: tail_start - start,
   })
 
   is_spoiled = full.timing.goes_by_gaps or (full.timing.jitter else 0) > (cut.timing.jitter else 0)
@@ -252,7 +252,7 @@ fn Context.around(arrivals: Arrivals, chosen: Stretch, whole: Timing) -> Context
 
   if best.shows_base(by_least) { return best }
 
-  finish = best.finish - best.edges.tail
+  finish = best.head_end()
   if finish <= start { return best }
 
   // Any queue that the trace's own packets have kept standing was built at another rate.
@@ -268,6 +268,9 @@ fn Context.around(arrivals: Arrivals, chosen: Stretch, whole: Timing) -> Context
     best.timing.rate is not none and best.timing.wanders(arrivals.part(best.start, finish))
   best
 }
+
+// Returns where its tail begins in the trace, or where it ends if it has none.
+fn Context.head_end(self) -> Size { @start + (@edges.tail_start else return @finish) }
 
 // `idle` is the last packet before the stretch that found the queue empty.
 fn Context.shows_base(self, idle: Size) -> Bool { @start <= idle and @keeps_base }
@@ -294,7 +297,7 @@ fn is_off_pace(arrivals: Arrivals, timing: Timing) -> Bool {
 
 // It's judged from `first` to the tail.
 fn Context.is_off_pace(self, arrivals: Arrivals, first: Size) -> Bool {
-  end = max(first, @finish - @edges.tail)
+  end = max(first, @head_end())
   is_off_pace(arrivals.part(first, end), @timing)
 }
 

@@ -24,21 +24,13 @@ pub fn Drift.at(self, time: Micros) -> Int {
 pub fn Drift.delay_of(self, record: Record) -> Int? { (try record.delay()) - @at(record.sent) }
 
 // Delays are measured from this, so that they're small however far apart the clocks were set.
-pub data Baseline {
-  drift: Drift,
-  least_delay: Int,
-  first_wait: Micros,  // How long the queue already is when the first packet is sent.
-}
+pub data Baseline { drift: Drift, least_delay: Int }
 
 // Returns none if no packet arrived.
-pub fn Baseline.under(records: [Record], drift: Drift, first_wait: Micros = 0) -> Baseline? {
+pub fn Baseline.under(records: [Record], drift: Drift) -> Baseline? {
   claim (result is none) == records.all(record => record.arrived is none)
 
-  Baseline {
-    drift,
-    least_delay: try records.filter_map(record => drift.delay_of(record)).min(),
-    first_wait,
-  }
+  Baseline { drift, least_delay: try records.filter_map(record => drift.delay_of(record)).min() }
 }
 
 pub fn Baseline.height_of(self, record: Record) -> Int? {

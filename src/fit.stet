@@ -2,6 +2,7 @@
 
 part proofs/fit
 
+import ./arrivals { Edges }
 import ./bursts { State, steps_between }
 import ./drift { Drift }
 import ./link { Loss }
@@ -10,7 +11,7 @@ import ./overflow { queue_size }
 import ./own_timing
 import ./profile { Profile, is_share }
 import ./reordering
-import ./stalls { Edges, Stalls }
+import ./stalls { Stalls }
 import ./stretch { Stretch }
 import ./trace { Micros, Record, all_arrived, count_arrived, count_lost, second }
 

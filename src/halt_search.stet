@@ -86,7 +86,7 @@ pub fn find(
   }
 
   deepest = if search.allows_for_losses { scene.deepest_queue() } else { 0.0 }
-  var replay = Replay { now: records[0].sent, backlog: F64(timing.first_wait) }
+  var replay = Replay { now: records[0].sent, backlog: F64(timing.edges.first_wait) }
   var halts = List<Halt>(), followed_to = 0, frozen_to = 0
   var recent = [F64.infinity(); history]
   var seen = 0

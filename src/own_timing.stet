@@ -57,7 +57,7 @@ pub fn measure(arrivals: Arrivals, timing: Timing, chosen: Stretch) -> OwnTiming
   }
 
   frozen.grow_to(records.size, false)
-  frozen[records.size - timing.tail..].fill(true)
+  if timing.edges.tail_start is some(start) { frozen[start..].fill(true) }
   around = Arrivals { ..arrivals, frozen }
   own = around.part(first, end)
   least = least_excess(own, passages) else return OwnTiming {}

@@ -102,7 +102,7 @@ simd fn try_rates(arrivals: Arrivals, baseline: Baseline, rates: [F64; lanes]) -
     micros_per_byte[lane] = F64(microbits_per_byte) / rates[lane]
   }
 
-  var backlog = [F64(baseline.first_wait); lanes]
+  var backlog = [F64(arrivals.edges.first_wait); lanes]
   var busy_bytes = [0.0; lanes]  // Since it was last idle.
   var least = [F64.infinity(); lanes], bytes_of_least = [0.0; lanes]
   var total = [0.0; lanes], total_bytes = [0.0; lanes]

@@ -1,5 +1,5 @@
 // Measures a trace's stalls, and keeps their delay out of the rest of the fit.
-import ./arrivals { Arrivals }
+import ./arrivals { Arrivals, Edges }
 import ./bottleneck
 import ./drift { Drift }
 import ./halt_search { Search }
@@ -24,12 +24,6 @@ pub data Stalls {
   longest: Micros = 0,
   period: Period? = none,
   length: Micros? = none,
-}
-
-// What's known of the two ends of a stretch's context.
-pub data Edges {
-  first_wait: Micros = 0,  // A guess at a standing queue, which keeps the replay from running dry.
-  tail: Size = 0,          // How many of the last records may have left at a higher rate.
 }
 
 // Measures those that begin and end within the chosen stretch.
@@ -65,22 +59,26 @@ pub fn timing_of(records: [Record], lateness: [Micros], edges: Edges = Edges {})
   claim (result is none) == records.all(record => record.arrived is none)
   claim if result is some(timing) { timing.has_enough_arrivals(records) }
 
-  arrivals = Arrivals { records, lateness }
-  end = records.size - edges.tail
-  if 0 < end < records.size
-      and timing_of_all(arrivals.part(0, end), edges.first_wait) is some(head) {
-    frozen = frozen_by(head.halts, records.size, head.uses_delayed)
-    return Timing { ..head, passages: tail.replay(records, head), frozen, tail: edges.tail }
+  if edges.tail_start is some(end) and 0 < end < records.size {
+    before_tail = Arrivals { records: records[..end], lateness: lateness[..end], edges }
+    if timing_of_all(before_tail) is some(head) {
+      return Timing {
+        ..head,
+        passages: tail.replay(records, head),
+        frozen: frozen_by(head.halts, records.size, head.uses_delayed),
+        edges: Edges { ..head.edges, tail_start: end },
+      }
+    }
   }
 
-  timing_of_all(arrivals, edges.first_wait)
+  timing_of_all(Arrivals { records, lateness, edges })
 }
 
-fn timing_of_all(arrivals: Arrivals, first_wait: Micros) -> Timing? {
+fn timing_of_all(arrivals: Arrivals) -> Timing? {
   claim (result is none) == arrivals.records.all(record => record.arrived is none)
   claim if result is some(timing) { timing.has_enough_arrivals(arrivals.records) }
 
-  timing = try settled_timing(arrivals, first_wait)
+  timing = try settled_timing(arrivals)
 
   // Losses behind the bottleneck could explain away any stall there that's missed or mistimed.
   if timing.halts.any(halt => halt.is_at_bottleneck) { return timing }
@@ -89,15 +87,15 @@ fn timing_of_all(arrivals: Arrivals, first_wait: Micros) -> Timing? {
 
 // Stalls are found by a timing, and spoil it until they're found. So we go back and forth until it
 // settles.
-fn settled_timing(arrivals: Arrivals, first_wait: Micros) -> Timing? {
+fn settled_timing(arrivals: Arrivals) -> Timing? {
   claim (result is none) == arrivals.records.all(record => record.arrived is none)
   claim if result is some(timing) { timing.has_enough_arrivals(arrivals.records) }
 
-  timing = try bottleneck.estimate(arrivals, first_wait)
+  timing = try bottleneck.estimate(arrivals)
   plain = Attempt { noise: halt_search.noise_in(arrivals, timing), timing, misfit: 0.0 }
 
   var noise = min(plain.noise, first_noise), rate = plain.timing.rate
-  var best = refine(arrivals, first_wait, plain, noise) else return plain.timing
+  var best = refine(arrivals, plain, noise) else return plain.timing
   for _ in 1..max_rounds {
     if is_within(best.noise, noise, one_in: 10)
         and is_within(best.timing.rate else 0, rate else 0, one_in: 1000) {
@@ -105,7 +103,7 @@ fn settled_timing(arrivals: Arrivals, first_wait: Micros) -> Timing? {
     }
 
     (noise, rate) = (best.noise, best.timing.rate)
-    best = refine(arrivals, first_wait, best, noise) else return plain.timing
+    best = refine(arrivals, best, noise) else return plain.timing
   }
 
   best.timing
@@ -114,12 +112,12 @@ fn settled_timing(arrivals: Arrivals, first_wait: Micros) -> Timing? {
 fn is_within(a: Int, b: Int, one_in: Int) -> Bool { (a - b).abs() <= b / one_in }
 
 // Finds the stalls by a rough timing, and returns a better one, or none if there are no stalls.
-fn refine(arrivals: Arrivals, first_wait: Micros, rough: Attempt, noise: Int) -> Attempt? {
+fn refine(arrivals: Arrivals, rough: Attempt, noise: Int) -> Attempt? {
   claim if result is some(attempt) { attempt.timing.has_enough_arrivals(arrivals.records) }
 
   search: Search = if noise < rough.noise { :suspects } else { :stalls }
   found = halt_search.find(arrivals, rough.timing, rough.timing.rate, noise, search)
-  calm = Attempt.of(arrivals, first_wait, found, uses_delayed: false)
+  calm = Attempt.of(arrivals, found, uses_delayed: false)
   rate = if calm is some(attempt) { attempt.timing.rate } else { rough.timing.rate }
 
   // The rate may show only in how the packets caught up, or be hidden or slowed by the stalls.
@@ -134,7 +132,7 @@ fn refine(arrivals: Arrivals, first_wait: Micros, rough: Attempt, noise: Int) ->
   // An error in a stall's length bends the rate, so the packets that it delayed are used only if
   // the others leave much more unexplained.
   if paced.any(halt => halt.is_at_bottleneck)
-      and Attempt.of(arrivals, first_wait, paced, uses_delayed: true) is some(all)
+      and Attempt.of(arrivals, paced, uses_delayed: true) is some(all)
       and all.timing.rate is not none
       and if rate is none {
         all.keeps_track(calm?.noise else rough.noise)
@@ -194,12 +192,7 @@ data Attempt {
 
 // `uses_delayed` is whether it goes by the packets that stalls delayed at the bottleneck, too.
 // Returns none if there are no halts, or nothing else.
-fn Attempt.of(
-  arrivals: Arrivals,
-  first_wait: Micros,
-  found: [Halt],
-  uses_delayed: Bool,
-) -> Attempt? {
+fn Attempt.of(arrivals: Arrivals, found: [Halt], uses_delayed: Bool) -> Attempt? {
   claim if result is some(attempt) { attempt.timing.has_enough_arrivals(arrivals.records) }
 
   if found.is_empty() { return none }
@@ -208,7 +201,7 @@ fn Attempt.of(
   if not has_calm_delivery(records, frozen) { return none }
 
   cut = try cut_out(records, found)
-  timing = try bottleneck.estimate(Arrivals { ..arrivals, records: cut, frozen }, first_wait)
+  timing = try bottleneck.estimate(Arrivals { ..arrivals, records: cut, frozen })
   is_unexplainable = frozen_by(found, records.size, uses_delayed: true)
   var misfit = 0.0
   for at, record in cut {

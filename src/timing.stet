@@ -1,6 +1,6 @@
 // What the fit makes of a trace's delays. A packet's *residual* is its delay, less its time at the
 // bottleneck and the clocks' drift.
-import ./arrivals { Arrivals }
+import ./arrivals { Arrivals, Edges }
 import ./drift { Drift }
 import ./halts { Halt }
 import ./profile { Rate }
@@ -17,8 +17,7 @@ pub data Timing {
   passages: List<Passage>,  // One for each record.
   halts: List<Halt> = [],   // The stalls that the rest allows for.
   frozen: List<Bool> = [],  // Whether they froze each record. It may be empty if there are none.
-  first_wait: Micros = 0,   // As in a Baseline.
-  tail: Size = 0,           // How many of the last records are frozen, for tail.stet's reason.
+  edges: Edges = Edges {},  // Those of the arrivals' edges that it could allow for.
   // Whether it goes by the packets that stalls delayed at the bottleneck.
   uses_delayed: Bool = false,
   goes_by_gaps: Bool = false,  // Whether the rate and the jitter come from spacing.stet.
@@ -66,7 +65,7 @@ pub fn Timing.rounding(self, arrivals: Arrivals) -> F64 {
 pub fn Timing.found_idle(self, arrivals: Arrivals) -> List<Bool> {
   noise = 2.0 * F64(@jitter else 0) + @rounding(arrivals)
   arrivals.records.map(
-    record => @first_wait == 0
+    record => @edges.first_wait == 0
       and @drift.delay_of(record) is some(delay)
       and F64(delay - @floor) <= F64(record.size) * micros_per_byte(@rate) + noise
   )
