@@ -1,5 +1,6 @@
 // Estimates a link's rate, delay and jitter.
 import ./arrivals { Arrivals, Edges }
+import ./backlog { Backlog }
 import ./downstream
 import ./drift { Baseline, Drift, Point, Trend, max_drift }
 import ./jitter
@@ -55,14 +56,13 @@ fn without_drift(arrivals: Arrivals, as_logged: Timing) -> Timing? {
 
 // It goes by the packets that didn't wait, since an error in the rate hardly moves their residuals.
 fn trend_of(arrivals: Arrivals, timing: Timing) -> Trend? {
-  per_byte = micros_per_byte(timing.rate)
   var points = List<Point>()
   for at, record in arrivals.records {
-    Passage { queued, excess } = timing.passages[at]
-    if record.arrived is none or arrivals.is_frozen(at) or queued > F64(record.size) * per_byte {
+    if record.arrived is none or arrivals.is_frozen(at) or not timing.found_idle(at, record) {
       continue
     }
 
+    excess = timing.passages[at].excess
     points.push(Point { time: record.sent, height: excess + F64(timing.drift.at(record.sent)) })
   }
 
@@ -151,8 +151,9 @@ fn least_idle_residual(records: [Record], baseline: Baseline, rate: Rate) -> F64
   least
 }
 
-// Replays the trace, with residuals measured from the baseline. If their floor is known, no packet
-// is taken to have queued for longer than that allows, which keeps a rate's error from adding up.
+// Replays the deliveries, with residuals measured from the baseline. If their floor is known, no
+// packet is taken to have queued for longer than that allows, which keeps a rate's error from
+// adding up. Any stalls have already been cut out of the records' times.
 fn timing_at(
   arrivals: Arrivals,
   baseline: Baseline,
@@ -165,18 +166,22 @@ fn timing_at(
   per_byte = micros_per_byte(rate)
   first_wait = if rate is none { 0 } else { arrivals.edges.first_wait }
   var passages = List<Passage>(), least = F64.infinity()
-  var now = arrivals.records[0].sent, backlog = F64(first_wait)
+  var backlog = Backlog { now: arrivals.records[0].sent, wait: F64(first_wait) }
   for at, record in arrivals.records {
-    backlog = max(backlog - F64(record.sent - now), 0.0)
-    now = record.sent
-    queued = backlog + F64(record.size) * per_byte
+    backlog.drain_to(record.sent)
+    service = F64(record.size) * per_byte
     if baseline.height_of(record) is some(height) {
       delay = F64(height)
-      backlog = if known_floor is some(floor) { min(queued, delay - floor) } else { queued }
-      if not arrivals.is_frozen(at) { least = min(least, delay - backlog) }
-      passages.push(Passage { queued: backlog, excess: delay - backlog })
+      if known_floor is some(floor) {
+        backlog.add_within(service, delay - floor)
+      } else {
+        backlog.add(service)
+      }
+
+      if not arrivals.is_frozen(at) { least = min(least, delay - backlog.wait) }
+      passages.push(Passage { queued: backlog.wait, excess: delay - backlog.wait })
     } else {
-      passages.push(Passage { queued, excess: 0.0 })
+      passages.push(Passage { queued: backlog.wait + service, excess: 0.0 })
     }
   }
 
@@ -200,14 +205,13 @@ fn stands_out_from_noise(arrivals: Arrivals, timing: Timing) -> Bool {
   claim if result { count_arrived(arrivals.records) >= min_witnesses }
 
   bar = noise_bar(arrivals, timing) else return false
-  per_byte = micros_per_byte(timing.rate)
   var witnesses = 0, busy_since = arrivals.records[0].sent
   for at, record in arrivals.records {
     invariant witnesses <= count_arrived(arrivals.records[..at])
 
     if record.arrived is none { continue }
     queued = timing.passages[at].queued
-    if queued <= F64(record.size) * per_byte { busy_since = record.sent }
+    if timing.found_idle(at, record) { busy_since = record.sent }
     if not arrivals.is_frozen(at) and queued > bar + max_drift * F64(record.sent - busy_since) {
       witnesses += 1
     }

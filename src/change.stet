@@ -6,7 +6,6 @@ import ./profile { Rate }
 import ./stretch { Stretch }
 import ./timing { Timing }
 import ./trace { Record }
-import ./units { micros_per_byte }
 
 const block = 32             // This many deliveries in a row show most of the jitter's width.
 const max_rate_ratio = 1.25  // A stretch's own rate can be this rough.
@@ -32,7 +31,7 @@ fn is_flooded(records: [Record], whole: Timing) -> Bool {
   for at, record in records {
     if record.arrived is none { continue }
     deliveries += 1
-    if whole.passages[at].queued <= F64(record.size) * micros_per_byte(whole.rate) { idle += 1 }
+    if whole.found_idle(at, record) { idle += 1 }
   }
 
   100 * idle <= max_percent_idle * deliveries

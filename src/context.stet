@@ -287,7 +287,7 @@ fn Context.suits_as_well_as(self, other: Context) -> Bool {
 // A timing that goes by the gaps is kept from slipping, so a wrong rate may leave no misfit.
 fn is_off_pace(arrivals: Arrivals, timing: Timing) -> Bool {
   if not timing.goes_by_gaps { return false }
-  pace = standing.pace_of(arrivals, timing.found_idle(arrivals)) else return false
+  pace = standing.pace_of(arrivals, timing.may_have_found_idle(arrivals)) else return false
   per_byte = micros_per_byte(timing.rate)
 
   // Its rate comes from one typical gap, which a coarse clock can move by half a tick.
@@ -302,7 +302,7 @@ fn Context.is_off_pace(self, arrivals: Arrivals, first: Size) -> Bool {
 }
 
 fn Context.is_busy_at(self, records: [Record], at: Size) -> Bool {
-  @timing.passages[at - @start].queued > F64(records[at].size) * micros_per_byte(@timing.rate)
+  not @timing.found_idle(at - @start, records[at])
 }
 
 // Whether to believe the whole trace's `is_full`, which takes any lossy time with a longer delay

@@ -2,6 +2,7 @@
 //
 // A burst can strike behind the bottleneck, as on wifi that follows a slow line. Its packets have
 // then taken their room in the queue, which a replay of just the deliveries doesn't show.
+import ./backlog { Backlog }
 import ./halts { Stopwatch }
 import ./outages
 import ./timing { Timing }
@@ -47,6 +48,7 @@ spec fn includes(more: [Bool], fewer: [Bool]) -> Bool {
 // The supposed backlog has every random loss in it. The possible one is cut back to what each
 // delivery's delay allows, and only it gets the margin for noise. Otherwise a busy link whose
 // bursts strike before the bottleneck would always seem nearly full, and show no random loss.
+// The clock stops for stalls.
 fn replay(
   records: [Record],
   timing: Timing,
@@ -58,25 +60,24 @@ fn replay(
   claim includes(result, is_full)
 
   per_byte = micros_per_byte(timing.rate)
-  var crowded = copy is_full, now = 0, supposed = 0.0, possible = 0.0
+  var crowded = copy is_full, supposed = Backlog {}, possible = Backlog {}
   var stalled = Stopwatch.new(timing.halts)
   for at, record in records {
     time = record.sent - stalled.at(record.sent)
-    supposed = max(supposed - F64(time - now), 0.0)
-    possible = max(possible - F64(time - now), 0.0)
-    now = time
+    supposed.drain_to(time)
+    possible.drain_to(time)
 
     needed = F64(record.size) * per_byte
-    if queue.is_certain and supposed + needed > queue.room { crowded[at] = true }
+    if queue.is_certain and supposed.wait + needed > queue.room { crowded[at] = true }
     if is_down[at] { continue }
-    if possible + needed > queue.safe_level { crowded[at] = true }
+    if possible.wait + needed > queue.safe_level { crowded[at] = true }
 
     if record.arrived is none {
-      if supposed + needed <= queue.room { supposed += needed }
-      if possible + needed <= queue.room { possible += needed }
+      if supposed.wait + needed <= queue.room { supposed.add(needed) }
+      if possible.wait + needed <= queue.room { possible.add(needed) }
     } else {
-      supposed = min(supposed + needed, queue.room)
-      possible = min(possible + needed, timing.passages[at].queued + timing.passages[at].excess)
+      supposed.add_within(needed, queue.room)
+      possible.add_within(needed, timing.passages[at].queued + timing.passages[at].excess)
     }
   }
 

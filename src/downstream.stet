@@ -4,6 +4,7 @@
 // one, until the link is next idle. A trace doesn't say which they were. So here each run of losses
 // takes as much of its time as the later arrivals leave for it.
 import ./arrivals { Arrivals }
+import ./backlog { Backlog }
 import ./drift { Baseline }
 import ./jitter
 import ./profile { Rate }
@@ -64,26 +65,27 @@ pub fn timing_of(arrivals: Arrivals, baseline: Baseline) -> Timing? {
 
 data Replay { rate: Rate, floor: F64, passages: List<Passage> }
 
+// Losses take room only as far as the next delivery's arrival allows, so they have a backlog of
+// their own until then.
 fn Replay.at(rate: Rate, arrivals: Arrivals, baseline: Baseline) -> Replay {
   per_byte = micros_per_byte(rate)
   floor = least_residual(arrivals, baseline, per_byte)
   limits = longest_stays(arrivals, baseline, per_byte, floor)
-  var passages = List<Passage>(), now = 0, backlog = 0.0, with_losses = 0.0
+  var passages = List<Passage>(), backlog = Backlog {}, with_losses = Backlog {}
   for at, record in arrivals.records {
-    elapsed = F64(record.sent - now)
-    (now, backlog, with_losses) =
-      (record.sent, max(backlog - elapsed, 0.0), max(with_losses - elapsed, 0.0))
+    backlog.drain_to(record.sent)
+    with_losses.drain_to(record.sent)
     service = F64(record.size) * per_byte
     if baseline.height_of(record) is some(height) {
-      backlog = min(with_losses + service, limits[at])
-      with_losses = backlog
+      with_losses.add_within(service, limits[at])
+      backlog.wait = with_losses.wait
       passages.push(Passage {
-        queued: backlog,
-        excess: if arrivals.is_frozen(at) { 0.0 } else { F64(height) - floor - backlog },
+        queued: backlog.wait,
+        excess: if arrivals.is_frozen(at) { 0.0 } else { F64(height) - floor - backlog.wait },
       })
     } else {
-      with_losses += slack * service
-      passages.push(Passage { queued: backlog + service, excess: 0.0 })
+      with_losses.add(slack * service)
+      passages.push(Passage { queued: backlog.wait + service, excess: 0.0 })
     }
   }
 
@@ -105,14 +107,15 @@ fn Replay.stays_above(self, limit: F64, records: [Record]) -> Bool {
   false
 }
 
-// That's if no lost packet took any time.
+// That's if no lost packet took any room. bottleneck.timing_at finds it too, but this keeps no
+// passages and needs no jitter, which is much faster.
 fn least_residual(arrivals: Arrivals, baseline: Baseline, per_byte: F64) -> F64 {
-  var least = F64.infinity(), now = 0, backlog = 0.0
+  var least = F64.infinity(), backlog = Backlog {}
   for at, record in arrivals.records {
     height = baseline.height_of(record) else continue
-    backlog = max(backlog - F64(record.sent - now), 0.0) + F64(record.size) * per_byte
-    now = record.sent
-    if not arrivals.is_frozen(at) { least = min(least, F64(height) - backlog) }
+    backlog.drain_to(record.sent)
+    backlog.add(F64(record.size) * per_byte)
+    if not arrivals.is_frozen(at) { least = min(least, F64(height) - backlog.wait) }
   }
 
   least

@@ -4,6 +4,7 @@
 // a stall, the excess then falls again as fast as the link has time to spare, and if it was a step
 // in the delay, it stays. Only nearby packets are compared, so a rough timing is enough.
 import ./arrivals { Arrivals }
+import ./backlog { Backlog }
 import ./halts { Halt }
 import ./profile { Rate }
 import ./quantile { Ranking }
@@ -86,7 +87,10 @@ pub fn find(
   }
 
   deepest = if search.allows_for_losses { scene.deepest_queue() } else { 0.0 }
-  var replay = Replay { now: records[0].sent, backlog: F64(timing.edges.first_wait) }
+  var replay = Replay {
+    backlog: Backlog { now: records[0].sent, wait: F64(timing.edges.first_wait) },
+  }
+
   var halts = List<Halt>(), followed_to = 0, frozen_to = 0
   var recent = [F64.infinity(); history]
   var seen = 0
@@ -94,7 +98,7 @@ pub fn find(
   var previous_delay = 0.0
   for at, record in records {
     wait = replay.wait_at(record.sent)
-    with_losses = replay.with_losses
+    with_losses = replay.with_losses.wait
     var excess = replay.add(scene, at) else continue
 
     // Lost packets explain a gap only as far as the queue had room for them.
@@ -116,7 +120,7 @@ pub fn find(
     }
 
     if at >= frozen_to and lateness[at] == 0 and not scene.is_hold(at, excess - previous) {
-      (previous, previous_delay) = (excess, excess + replay.backlog)
+      (previous, previous_delay) = (excess, excess + replay.backlog.wait)
       recent[seen % history] = excess
       seen += 1
     }
@@ -193,24 +197,24 @@ fn Scene.is_hold(self, at: Size, excess: F64) -> Bool {
   (excess + F64(@lateness[at]) - hold).abs() <= min(2.0 * @noise + 1.0, hold / 4.0)
 }
 
+// Only deliveries take room. The stalls aren't known yet, so each is added as it's found.
 data Replay {
-  now: Micros = 0,
-  backlog: F64 = 0.0,
-  with_losses: F64 = 0.0,  // The backlog, had the losses since the last delivery taken room.
-  idle: F64 = 0.0,         // How long the bottleneck has had nothing to send.
+  backlog: Backlog,
+  // The backlog, had the losses since the last delivery taken room.
+  with_losses: Backlog = Backlog {},
+  idle: F64 = 0.0,  // How long the bottleneck has had nothing to send.
 }
 
 // Moves on to this time, and returns how long a packet would then wait.
 fn Replay.wait_at(edit self, time: Micros) -> F64 {
-  elapsed = F64(time - @now)
-  @idle += max(elapsed - @backlog, 0.0)
-  (@now, @backlog) = (time, max(@backlog - elapsed, 0.0))
-  @with_losses = max(@with_losses - elapsed, 0.0)
-  @backlog
+  @idle += @backlog.idle_before(time)
+  @backlog.drain_to(time)
+  @with_losses.drain_to(time)
+  @backlog.wait
 }
 
 fn Replay.stall(edit self, length: F64) {
-  @backlog += length
+  @backlog.add(length)
   @with_losses = @backlog
 }
 
@@ -218,13 +222,13 @@ fn Replay.stall(edit self, length: F64) {
 fn Replay.add(edit self, scene: Scene, at: Size) -> F64? {
   record = scene.records[at]
   service = F64(record.size) * scene.per_byte
-  @with_losses += service
+  @with_losses.add(service)
   delay = F64((try scene.timing.drift.delay_of(record)) - scene.lateness[at] - scene.timing.floor)
 
   // No packet queued for longer than its delay, which keeps a rate's error from adding up.
-  @backlog = min(@backlog + service, max(delay, service))
+  @backlog.add_within(service, max(delay, service))
   @with_losses = @backlog
-  if scene.lateness[at] >= max_shuffle { none } else { delay - @backlog }
+  if scene.lateness[at] >= max_shuffle { none } else { delay - @backlog.wait }
 }
 
 type Ending = caught_up | settled | undone | next_halt | end_of_trace
@@ -300,7 +304,7 @@ fn Scene.follow(
       return Course { ..course, next: at, ending: :settled }
     }
 
-    if excess + base + replay.backlog <= delay_before + @noise { course.is_back = true }
+    if excess + base + replay.backlog.wait <= delay_before + @noise { course.is_back = true }
     if excess > @noise and not @is_hold(at, excess) { delayed += 1 }
     (previous, idle_before) = (excess, replay.idle)
   }

@@ -3,6 +3,7 @@
 // A packet's *level* is how long it spent at the bottleneck, or would have. A queue that overflows
 // shows as a *wall*: a level above which losses are much more common than below it.
 import ./arrivals { Arrivals }
+import ./backlog { Backlog }
 import ./buffering
 import ./crowding
 import ./halt_search
@@ -393,12 +394,11 @@ fn guessed_levels(records: [Record]) -> List<F64> {
 
   span = pauses.active_span(records)
   per_byte = F64(span) / F64(records.sum(record => record.size)) / guessed_speedup
-  var levels = List<F64>(), now = 0, backlog = 0.0
+  var levels = List<F64>(), backlog = Backlog {}
   for record in records {
-    backlog = max(backlog - F64(record.sent - now), 0.0)
-    now = record.sent
-    levels.push(backlog)
-    backlog += F64(record.size) * per_byte
+    backlog.drain_to(record.sent)
+    levels.push(backlog.wait)
+    backlog.add(F64(record.size) * per_byte)
   }
 
   levels

@@ -96,6 +96,9 @@ fn choose(trials: [Trial], is_coarse: Bool) -> Int? {
 
 // Raising the rate raises each residual in proportion to the bytes that its packet waited for. So
 // it narrows the gap if the packet with the least residual waited for more bytes than the average.
+//
+// This is bottleneck.timing_at's replay. For speed it keeps the waits in an array, and not in a
+// Backlog for each rate, so that vector instructions can try all the rates at once.
 simd fn try_rates(arrivals: Arrivals, baseline: Baseline, rates: [F64; lanes]) -> [Trial; lanes] {
   var micros_per_byte = [0.0; lanes]
   for lane in 0..lanes {

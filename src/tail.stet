@@ -1,6 +1,7 @@
 // A stretch's *tail* is the packets that are still in the queue as it ends. If the link speeds up
 // just then, their arrivals say nothing about the stretch, though they took their room in its
 // queue.
+import ./backlog { Backlog }
 import ./bottleneck
 import ./drift { Drift }
 import ./halts { Stopwatch }
@@ -26,19 +27,18 @@ pub fn start(records: [Record], first: Size, clocks: Drift) -> Size {
   ) else 0
 }
 
-// Returns a passage for each record, by carrying on the replay of those before the tail.
+// Returns a passage for each record, by carrying on the replay of those before the tail. Only
+// deliveries take room, and the clock stops for stalls.
 pub fn replay(records: [Record], head: Timing) -> List<Passage> {
   claim result.size == records.size
 
   last_loss = records.find_last_where(record => record.arrived is none) else 0
   var passages = List<Passage>()
   var stalled = Stopwatch.new(head.halts)
-  var now = 0
-  var backlog = 0.0
+  var backlog = Backlog {}
   for at, record in records {
-    time = record.sent - stalled.at(record.sent)
-    (now, backlog) = (time, max(backlog - F64(time - now), 0.0))
-    var queued = backlog + F64(record.size) * micros_per_byte(head.rate)
+    backlog.drain_to(record.sent - stalled.at(record.sent))
+    var queued = backlog.wait + F64(record.size) * micros_per_byte(head.rate)
 
     // After the last loss, packets may have found the link faster already.
     if at > last_loss and head.drift.delay_of(record) is some(delay) {
@@ -46,7 +46,7 @@ pub fn replay(records: [Record], head: Timing) -> List<Passage> {
     }
 
     passage = head.passages.get(at) else Passage { queued, excess: 0.0 }
-    if record.arrived is not none { backlog = passage.queued }
+    if record.arrived is not none { backlog.wait = passage.queued }
     passages.push(passage)
   }
 

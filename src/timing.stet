@@ -39,6 +39,11 @@ pub fn Timing.freeze(self, arrivals: Arrivals) -> Arrivals {
   Arrivals { ..arrivals, frozen: @frozen }
 }
 
+// Whether the record at this position waited for no other in the replay.
+pub fn Timing.found_idle(self, at: Size, record: Record) -> Bool {
+  @passages[at].queued <= F64(record.size) * micros_per_byte(@rate)
+}
+
 // Whether its jitter is much wider than the delays of neighboring packets are spread.
 pub fn Timing.wanders(self, arrivals: Arrivals) -> Bool {
   var total = 0.0, count = 0, low = 0.0, high = 0.0
@@ -62,7 +67,7 @@ pub fn Timing.rounding(self, arrivals: Arrivals) -> F64 {
 
 // Whether each packet may have found the bottleneck idle. It goes by their delays, since a replay
 // at too high a rate runs dry. A timing that begins with a standing queue supposes that none did.
-pub fn Timing.found_idle(self, arrivals: Arrivals) -> List<Bool> {
+pub fn Timing.may_have_found_idle(self, arrivals: Arrivals) -> List<Bool> {
   noise = 2.0 * F64(@jitter else 0) + @rounding(arrivals)
   arrivals.records.map(
     record => @edges.first_wait == 0
