@@ -2,7 +2,7 @@
 import ./arrivals { Arrivals, Edges }
 import ./backlog { Backlog }
 import ./downstream
-import ./drift { Baseline, Drift, Point, Trend, max_drift }
+import ./drift { Baseline, Drift, Point, Trend }
 import ./jitter
 import ./profile { Rate }
 import ./rate_search { best_rate, filling_rate, flooded_rate }
@@ -11,11 +11,7 @@ import ./spacing
 import ./timing { Passage, Timing }
 import ./trace { Micros, Record, count_arrived, count_lost }
 import ./units { micros_per_byte, rounded }
-
-// A rate counts as seen once it explains more delay than noise could, for this many packets.
-const min_witnesses = 4
-
-const min_speedup = 1.03  // Less than this may be an error in the rate.
+import ./witnesses
 
 // Returns none if no packet arrived.
 pub fn estimate(arrivals: Arrivals) -> Timing? {
@@ -78,7 +74,7 @@ fn estimate_from(arrivals: Arrivals, baseline: Baseline) -> Timing {
   claim result.has_enough_arrivals(arrivals.records)
 
   var replayed = timing_at(arrivals, baseline, best_rate(arrivals, baseline))
-  var shows_rate = replayed.rate is not none and stands_out_from_noise(arrivals, replayed)
+  var shows_rate = replayed.rate is not none and witnesses.show_rate(arrivals, replayed)
   if not shows_rate and flooded_timing(arrivals, baseline) is some(flooded) {
     (replayed, shows_rate) = (flooded, true)
   }
@@ -95,7 +91,7 @@ fn estimate_from(arrivals: Arrivals, baseline: Baseline) -> Timing {
     }
 
     // The gaps only suggest a rate. The delays have to show it too.
-    if delays_vary_beyond_rounding(arrivals, baseline) and stands_out_from_noise(arrivals, timing) {
+    if delays_vary_beyond_rounding(arrivals, baseline) and witnesses.show_rate(arrivals, timing) {
       return timing
     }
   }
@@ -114,7 +110,7 @@ pub fn with_losses_behind(arrivals: Arrivals, timing: Timing) -> Timing? {
   baseline = try Baseline.under(arrivals.records, timing.drift)
   better = try downstream.timing_of(arrivals, baseline)
   if not has_lost_track(arrivals, timing, try better.jitter)
-      or not stands_out_from_noise(arrivals, better) {
+      or not witnesses.show_rate(arrivals, better) {
     return none
   }
 
@@ -124,7 +120,7 @@ pub fn with_losses_behind(arrivals: Arrivals, timing: Timing) -> Timing? {
 // Any replay builds a queue at a rate this low, so it has to explain the delays better than none.
 fn flooded_timing(arrivals: Arrivals, baseline: Baseline) -> Timing? {
   timing = timing_at(arrivals, baseline, try flooded_rate(arrivals, baseline))
-  if not stands_out_from_noise(arrivals, timing) { return none }
+  if not witnesses.show_rate(arrivals, timing) { return none }
 
   without_rate = timing_at(arrivals, baseline, none)
   if (try timing.jitter) < (try without_rate.jitter) { timing } else { none }
@@ -198,76 +194,4 @@ fn timing_at(
     passages,
     edges: Edges { first_wait },
   }
-}
-
-// Jitter can pass for a short queue, and clocks that drift apart for one that fills very slowly.
-fn stands_out_from_noise(arrivals: Arrivals, timing: Timing) -> Bool {
-  claim if result { count_arrived(arrivals.records) >= min_witnesses }
-
-  bar = noise_bar(arrivals, timing) else return false
-  var witnesses = 0, busy_since = arrivals.records[0].sent
-  for at, record in arrivals.records {
-    invariant witnesses <= count_arrived(arrivals.records[..at])
-
-    if record.arrived is none { continue }
-    queued = timing.passages[at].queued
-    if timing.found_idle(at, record) { busy_since = record.sent }
-    if not arrivals.is_frozen(at) and queued > bar + max_drift * F64(record.sent - busy_since) {
-      witnesses += 1
-    }
-  }
-
-  witnesses >= min_witnesses
-}
-
-// Whether enough of the packets from `first` to `end` show a rate that the whole of these do.
-pub fn is_witnessed(arrivals: Arrivals, timing: Timing, first: Size, end: Size) -> Bool {
-  require first <= end <= arrivals.records.size
-  claim if result { count_arrived(arrivals.records[first..end]) >= min_witnesses }
-
-  bar = noise_bar(arrivals, timing) else return false
-  var witnesses = 0
-  for at, record in arrivals.records[first..end] {
-    invariant witnesses <= count_arrived(arrivals.records[first..end][..at])
-
-    if record.arrived is none or arrivals.is_frozen(first + at) { continue }
-    if timing.passages[first + at].queued > bar { witnesses += 1 }
-  }
-
-  witnesses >= min_witnesses
-}
-
-// Returns the longest time at the bottleneck that jitter and rounding could explain.
-fn noise_bar(arrivals: Arrivals, timing: Timing) -> F64? {
-  noise = try timing.jitter
-  var quickest = if timing.edges.first_wait > 0 { 0.0 } else { F64.infinity() }
-  for at, record in arrivals.records {
-    if record.arrived is not none { quickest = min(quickest, timing.passages[at].queued) }
-  }
-
-  quickest + 2.0 * F64(noise) + timing.rounding(arrivals)
-}
-
-// Whether the packets from `first` on arrived plainly sooner than the timing's rate allows.
-pub fn came_faster(arrivals: Arrivals, first: Size, timing: Timing) -> Bool {
-  noise = 2.0 * F64(timing.jitter else return false) + timing.rounding(arrivals)
-  var since: Micros? = none, needed = 0.0
-  for at, record in arrivals.records {
-    arrived = record.arrived else continue
-    needed += F64(record.size) * micros_per_byte(timing.rate)
-    if at >= first and since is some(time) {
-      if min_speedup * (F64(arrived - time) + noise) < needed { return true }
-    } else if arrivals.lateness[at] == 0 {
-      (since, needed) = (arrived, 0.0)
-    }
-  }
-
-  false
-}
-
-// Returns the base delay, if some packet didn't wait, and each byte took this long to send.
-pub fn least_base(records: [Record], clocks: Drift, per_byte: F64) -> Int? {
-  records
-    .filter_map(record => (try clocks.delay_of(record)) - rounded(F64(record.size) * per_byte))
-    .min()
 }

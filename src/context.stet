@@ -4,13 +4,14 @@
 // filled. Cut out by itself, it would show those as random loss, jitter or a longer delay. But the
 // link may be a different one outside the stretch, so the context is no wider than it has to be.
 import ./arrivals { Arrivals, Edges }
-import ./bottleneck { least_base }
+import ./base_delay { last_idle, least_base }
 import ./change
 import ./drift { Drift }
 import ./fit { Diagnosis, Hints }
 import ./halts { Halt }
 import ./overflow
 import ./own_timing { OwnTiming }
+import ./pace
 import ./profile
 import ./reordering
 import ./stalls
@@ -18,15 +19,14 @@ import ./standing
 import ./stretch { Stretch }
 import ./tail
 import ./timing { Timing }
-import ./trace { Micros, Record, all_arrived, count_lost, largest_delivered }
+import ./trace { Micros, Record, all_arrived, count_lost }
 import ./units { micros_per_byte }
 
 // With fewer, a stretch suits a timing of its own so well that it can't speak against another.
 const min_deliveries = 20
 
-const max_rate_error = 0.03  // Of a rate that's read from the gaps.
 const max_slip = 0.05  // Errors in the lengths of stalls may add up to this share of a wait.
-const min_climb = 3  // Jitter can hide part of a step, but can't make it look like this many.
+const min_climb = 3    // Jitter can hide part of a step, but can't make it look like this many.
 
 pub fn diagnose(records: [Record], chosen: Stretch) -> Diagnosis uses nothing {
   require records.is_sorted_by(record => record.sent)
@@ -165,7 +165,7 @@ fn Context.fit(
   })
 
   is_spoiled = full.timing.goes_by_gaps or (full.timing.jitter else 0) > (cut.timing.jitter else 0)
-  sped_up = bottleneck.came_faster(arrivals.part(0, early_finish), tail_start, cut.timing)
+  sped_up = pace.came_faster(arrivals.part(0, early_finish), tail_start, cut.timing)
   if is_spoiled and sped_up { cut } else { full }
 }
 
@@ -173,7 +173,7 @@ fn Context.fit(
 fn carries_base(arrivals: Arrivals, timing: Timing, chosen: Stretch, shown: OwnTiming) -> Bool {
   floor = shown.floor else return true
   first = chosen.bounds(arrivals.records).0
-  if is_off_pace(arrivals.part(0, first), timing) { return false }
+  if pace.is_off(arrivals.part(0, first), timing) { return false }
 
   marked = timing.freeze(arrivals)
   var excesses = List<F64>()
@@ -245,7 +245,7 @@ fn Context.around(arrivals: Arrivals, chosen: Stretch, whole: Timing) -> Context
       if wider.shows_base(by_least) { return best }
     } else if not best.shows_base(by_least)
         or (wider.keeps_base
-          and not bottleneck.came_faster(arrivals.part(0, start), wider.start, wider.timing)) {
+          and not pace.came_faster(arrivals.part(0, start), wider.start, wider.timing)) {
       best = wider
     }
   }
@@ -284,21 +284,10 @@ fn Context.suits_as_well_as(self, other: Context) -> Bool {
   F64(@shown.jitter else return false) <= 2.0 * F64(other.shown.jitter else return true) + slack
 }
 
-// A timing that goes by the gaps is kept from slipping, so a wrong rate may leave no misfit.
-fn is_off_pace(arrivals: Arrivals, timing: Timing) -> Bool {
-  if not timing.goes_by_gaps { return false }
-  pace = standing.pace_of(arrivals, timing.may_have_found_idle(arrivals)) else return false
-  per_byte = micros_per_byte(timing.rate)
-
-  // Its rate comes from one typical gap, which a coarse clock can move by half a tick.
-  rounding = timing.rounding(arrivals) / 4.0 / F64(largest_delivered(arrivals.records))
-  (micros_per_byte(pace.rate) - per_byte).abs() > max(max_rate_error * per_byte, rounding)
-}
-
 // It's judged from `first` to the tail.
 fn Context.is_off_pace(self, arrivals: Arrivals, first: Size) -> Bool {
   end = max(first, @head_end())
-  is_off_pace(arrivals.part(first, end), @timing)
+  pace.is_off(arrivals.part(first, end), @timing)
 }
 
 fn Context.is_busy_at(self, records: [Record], at: Size) -> Bool {
@@ -344,21 +333,6 @@ fn climbs_to_losses(arrivals: Arrivals, is_full: [Bool], clocks: Drift) -> Bool 
   }
 
   2 * climbed > count_lost(records)
-}
-
-// Returns the last packet up to `start` that follows a delivery and can't have waited for it, by
-// this base delay.
-fn last_idle(records: [Record], start: Size, clocks: Drift, base: Int) -> Size {
-  var idle = start
-  for at, record in reverse records[..start] {
-    if clocks.delay_of(record) is some(delay) and record.sent + delay - base <= records[idle].sent {
-      break
-    }
-
-    idle = at
-  }
-
-  idle
 }
 
 // Returns the position after the last packet that overtook one of the stretch's. One that was

@@ -1,6 +1,5 @@
 // What a stretch's own packets show of the timing that was fitted to them and their context.
 import ./arrivals { Arrivals }
-import ./bottleneck
 import ./halts { Halt }
 import ./jitter
 import ./profile { Rate }
@@ -11,6 +10,7 @@ import ./stretch { Stretch }
 import ./timing { Passage, Timing }
 import ./trace { Micros, Record, count_arrived, count_lost }
 import ./units { rounded }
+import ./witnesses
 
 const min_calm = 20  // This many deliveries that no stall delayed are enough to go by.
 
@@ -69,7 +69,7 @@ pub fn measure(arrivals: Arrivals, timing: Timing, chosen: Stretch) -> OwnTiming
     if spacing.estimate(own, hold) is some(spaced) { spread = spaced.jitter }
   }
 
-  shows_rate = bottleneck.is_witnessed(around, timing, first, end)
+  shows_rate = witnesses.show_rate_within(around, timing, first, end)
   OwnTiming {
     floor: timing.floor + rounded(least),
     jitter: spread,

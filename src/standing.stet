@@ -4,8 +4,9 @@
 // someone else's queue, they arrive about as they were sent.
 import ./arrivals { Arrivals }
 import ./drift { Drift }
+import ./pace
 import ./spacing { Spacing }
-import ./trace { Micros, Record }
+import ./trace { Micros }
 import ./units { micros_per_byte }
 
 const gaps_ahead = 3  // One of them may be spoiled by a stall, or a loss further on.
@@ -24,42 +25,24 @@ pub fn first_wait(
   ahead = records[..start].find_last_where(
     record => clocks.delay_of(record) is some(delay) and record.sent + delay - least <= now
   ) else 0
-  pace = try pace_of(arrivals.part(ahead, finish))
+  spaced = try pace.of(arrivals.part(ahead, finish))
   delays = records[start..finish].filter_map(record => clocks.delay_of(record))
-  if (try delays.min()) <= least + 2 * pace.jitter { return none }
+  if (try delays.min()) <= least + 2 * spaced.jitter { return none }
 
   first = start + try records[start..finish].find_where(record => record.arrived is not none)
-  if not ends_at_pace(arrivals.part(0, first + 1), pace) { return none }
+  if not ends_at_pace(arrivals.part(0, first + 1), spaced) { return none }
   Micros.of(records[first].sent + delays[0] - least - now)
 }
 
-// Overflows take no time, so the gaps across them count too. The time that they were sent in is cut
-// out, since a full queue lets packets in only at its own pace. Where the link was idle, the
-// gaps are the sender's, so those are left out. `was_idle` may be empty.
-pub fn pace_of(arrivals: Arrivals, was_idle: [Bool] = []) -> Spacing? {
-  Arrivals { records, lateness, .. } = arrivals
-  var delivered = List<Record>(), their_lateness = List<Micros>(), sent = 0
-  var is_left_out = List<Bool>()
-  for at, record in records {
-    if record.arrived is none { continue }
-    if at > 0 { sent += record.sent - records[at - 1].sent }
-    delivered.push(Record { ..record, sent })
-    their_lateness.push(lateness[at])
-    is_left_out.push(was_idle.get(at) == true)
-  }
-
-  spacing.pace(Arrivals { records: delivered, lateness: their_lateness }, is_left_out)
-}
-
 // Whether most of the last few gaps between arrivals match it.
-fn ends_at_pace(arrivals: Arrivals, pace: Spacing) -> Bool {
+fn ends_at_pace(arrivals: Arrivals, spaced: Spacing) -> Bool {
   var later: Micros? = none, bytes = 0, gaps = 0, matching = 0
   for at, record in reverse arrivals.records {
     arrived = record.arrived else continue
     if arrivals.lateness[at] == 0 {
       if later is some(time) {
-        error = F64(time - arrived) - F64(bytes) * micros_per_byte(pace.rate)
-        if error.abs() <= 2.0 * F64(pace.jitter + 1) { matching += 1 }
+        error = F64(time - arrived) - F64(bytes) * micros_per_byte(spaced.rate)
+        if error.abs() <= 2.0 * F64(spaced.jitter + 1) { matching += 1 }
         gaps += 1
         if gaps == gaps_ahead { break }
       }

@@ -2,7 +2,7 @@
 // just then, their arrivals say nothing about the stretch, though they took their room in its
 // queue.
 import ./backlog { Backlog }
-import ./bottleneck
+import ./base_delay { least_base }
 import ./drift { Drift }
 import ./halts { Stopwatch }
 import ./timing { Passage, Timing }
@@ -20,7 +20,7 @@ pub fn start(records: [Record], first: Size, clocks: Drift) -> Size {
   // No packet took longer to send than it would have at the rate of the stretch's deliveries, or
   // at the lowest rate that there is.
   bytes = records[first..].sum(record => if record.arrived is none { 0 } else { record.size })
-  base = bottleneck.least_base(records, clocks, min(F64(length) / F64(bytes), micros_per_byte(1)))
+  base = least_base(records, clocks, min(F64(length) / F64(bytes), micros_per_byte(1)))
     else panic("the stretch has a delivery")
   records.find_last_where(
     record => clocks.delay_of(record) is some(delay) and record.sent + delay - base <= change

@@ -64,14 +64,3 @@ pub fn Timing.rounding(self, arrivals: Arrivals) -> F64 {
   unexplained = @passages.max_by(passage => passage.excess)?.excess else 0.0
   2.0 * max(min(F64(arrivals.clock_tick()), unexplained), 1.0)
 }
-
-// Whether each packet may have found the bottleneck idle. It goes by their delays, since a replay
-// at too high a rate runs dry. A timing that begins with a standing queue supposes that none did.
-pub fn Timing.may_have_found_idle(self, arrivals: Arrivals) -> List<Bool> {
-  noise = 2.0 * F64(@jitter else 0) + @rounding(arrivals)
-  arrivals.records.map(
-    record => @edges.first_wait == 0
-      and @drift.delay_of(record) is some(delay)
-      and F64(delay - @floor) <= F64(record.size) * micros_per_byte(@rate) + noise
-  )
-}
