@@ -1,72 +1,32 @@
 // Finds the losses that a full queue explains, and the queue's depth.
-//
-// A packet's *level* is how long it spent at the bottleneck, or would have. A queue that overflows
-// shows as a *wall*: a level above which losses are much more common than below it.
 import ./arrivals { Arrivals }
-import ./backlog { Backlog }
 import ./buffering
 import ./crowding
 import ./halt_search
-import ./likelihood
+import ./levels { highest_delivered }
 import ./link { microbits_per_byte }
-import ./pauses
 import ./profile { QueueSize, Rate }
 import ./spells { Sighting }
+import ./tally { Tally, best_split }
 import ./timing { Passage, Timing }
 import ./trace { Micros, Record, all_arrived, in_sending_order, largest_delivered }
 import ./units { micros_per_byte }
+import ./wall { Reading }
 
-const bins = 256  // Levels up to the highest delivered one are counted in this many bins.
-
-// How much likelier a wall has to make the trace, as a natural logarithm.
-const min_evidence = 12.0
-const min_suspicion = 8.0     // For a wall that only keeps losses out of the random ones.
 const min_confirmation = 3.0  // For one that a longer trace has already shown.
 const min_objections = 20     // Fewer deliveries above such a wall don't speak against it.
-const many_overflows = 10
-const max_deepening = 1.25  // A wall can still be the end of a queue this many times as deep.
+const max_deepening = 1.25    // A wall can still be the end of a queue this many times as deep.
 
 // In a bad spell, the delay is near the base beside at least this share of the runs of losses. For
 // even jitter it's over half.
 const min_percent_near_base = 20
-
-// After a loss, what the last delivered packet showed of the queue is trusted for this much longer.
-const sighting_lifetime = 100_000.0
-
-// If the rate is unknown, we guess that it's this many times the sender's average. A low guess is
-// the safer one, since a high one would drain in the middle of an overflow.
-const guessed_speedup = 4.0
+const min_spell_evidence = 6.0
+const jump_bins = 256
 
 pub data Overflow {
   depth: F64?,          // In microseconds.
   is_full: List<Bool>,  // Whether each packet met a queue that was full, as far as we can tell.
   wall_level: F64,      // It's infinite if there's no wall.
-}
-
-// Replayed levels are free of jitter, so any loss above the highest delivery suggests a wall. Seen
-// ones include other people's traffic and don't need the rate, but the queue may have risen since
-// the last delivery, by a share of its depth that we call their staleness. Held ones are seen in
-// overtaken packets too, and only confirm a seen wall. Guessed levels are for a queue that's too
-// shallow to show in the delays, and go only by how densely packets were sent. Topmost ones are
-// replayed too, but can show a wall only above the highest delivery. Usual jumps in the delay
-// aren't levels, but a wall in them shows a bad spell.
-table Source | needed: F64    | needed_at_top: F64 | staleness: F64 {
-  replayed   | min_evidence   | 0.0                | 0.0
-  seen       | min_evidence   | min_evidence       | 0.1
-  held       | min_suspicion  | min_suspicion      | 0.1
-  guessed    | min_suspicion  | min_suspicion      | 0.5
-  topmost    | F64.infinity() | 0.0                | 0.0
-  jumps      | 6.0            | 6.0                | 0.0
-}
-
-// Each packet's level by one source, and the wall that they show.
-data Reading { levels: List<F64> = [], wall: Wall? = none, shows_depth: Bool = true }
-
-data Wall {
-  level: F64,
-  evidence: F64,
-  is_certain: Bool,
-  safe_level: F64,  // Noise can't have moved a level above the wall to below this.
 }
 
 pub fn find(records: [Record], timing: Timing, lateness: [Micros]) -> Overflow {
@@ -100,13 +60,13 @@ pub fn find(records: [Record], timing: Timing, lateness: [Micros]) -> Overflow {
   // since jitter can hide some of a shallow queue's overflows from the others.
   guess = guessed_reading(records, timing)
   (measured, standing) = best_measurement(records, timing, lateness)
-  Reading { levels, wall, shows_depth } = if guess.is_better_than(measured) {
+  Reading { levels: best_levels, wall, shows_depth } = if guess.is_better_than(measured) {
     guess
   } else {
     measured
   }
 
-  replayed = replayed_levels(timing)
+  replayed = levels.replayed(timing)
   top = highest_delivered(records, replayed)
   wall_level = wall?.level else F64.infinity()
   safe_level = wall?.safe_level else F64.infinity()
@@ -114,7 +74,7 @@ pub fn find(records: [Record], timing: Timing, lateness: [Micros]) -> Overflow {
   var is_full = List<Bool>(), explains_all = true
   for at, record in records {
     had_no_room = replayed[at] > top or replayed[at] > wall_level
-    is_near_wall = levels[at] > safe_level or guess.is_full(at) or standing.is_full(at)
+    is_near_wall = best_levels[at] > safe_level or guess.is_full(at) or standing.is_full(at)
     is_full.push(had_no_room or is_near_wall or in_full_stall[at])
     if record.arrived is none and not is_full[at] { explains_all = false }
   }
@@ -141,8 +101,8 @@ pub fn find(records: [Record], timing: Timing, lateness: [Micros]) -> Overflow {
 
 // Whether the deliveries show that the queue is plainly deeper than the wall somewhere.
 pub fn Overflow.is_outgrown(self, records: [Record], timing: Timing) -> Bool {
-  highest_delivered(records, replayed_levels(timing))
-    > max_deepening * @wall_level + level_blur(records, timing)
+  highest_delivered(records, levels.replayed(timing))
+    > max_deepening * @wall_level + levels.blur(records, timing)
 }
 
 // Whether the packets that are said to have met a full queue plainly lose more than the others, or
@@ -156,9 +116,8 @@ pub fn is_borne_out(records: [Record], is_full: [Bool]) -> Bool {
     if is_full[at] { full.count(record) } else { others.count(record) }
   }
 
-  evidence = full.log_likelihood() + others.log_likelihood() - full.plus(others).log_likelihood()
   full.deliveries < min_objections
-    or (full.is_lossier_than(others) and evidence >= min_confirmation)
+    or (full.is_lossier_than(others) and full.evidence_against(others) >= min_confirmation)
 }
 
 pub fn queue_size(depth: F64?, rate: Rate?) -> QueueSize? {
@@ -171,10 +130,10 @@ fn believable_depth(records: [Record], timing: Timing, wall_level: F64) -> F64? 
   require timing.passages.size == records.size
 
   if holds_deliveries(records, timing, wall_level) { return wall_level }
-  levels = replayed_levels(timing)
-  var depth = highest_delivered(records, levels)
+  replayed = levels.replayed(timing)
+  var depth = highest_delivered(records, replayed)
   if depth > max_deepening * wall_level {
-    higher = try find_wall(records, levels, 0.0, :topmost)
+    higher = try wall.find(records, replayed, 0.0, :topmost)
     if not higher.is_certain { return none }
     depth = higher.level
   }
@@ -264,15 +223,15 @@ fn measure(
     lateness.size == records.size
   claim if all_arrived(records) { result.0.wall is none }
 
-  blur = level_blur(records, timing)
-  replayed = Reading.new(records, replayed_levels(timing), blur, :replayed)
-  seen = Reading.new(records, seen_levels(records, shown, lateness), blur, :seen)
+  blur = levels.blur(records, timing)
+  replayed = Reading.new(records, levels.replayed(timing), blur, :replayed)
+  seen = Reading.new(records, levels.seen(records, shown, lateness), blur, :seen)
   if not seen.is_better_than(replayed) { return (replayed, Reading {}) }
 
   // Nothing overtakes a held packet if those behind it are lost. So leaving out the overtaken ones
   // leaves just the holds that come before losses, and the wall has to show with them all in too.
-  with_holds = seen_levels(records, shown, List.filled(records.size, 0))
-  if find_wall(records, with_holds, blur, :held) is none { return (replayed, Reading {}) }
+  with_holds = levels.seen(records, shown, List.filled(records.size, 0))
+  if wall.find(records, with_holds, blur, :held) is none { return (replayed, Reading {}) }
 
   // A bad spell makes a wall of its own, just above the calm jitter. So if there is one, we look
   // again without the jitter.
@@ -280,34 +239,34 @@ fn measure(
   if not has_bad_spell(records, sightings) { return (seen, Reading {}) }
 
   passages = spells.without_jitter(shown, sightings)
-  steady = Reading.new(records, seen_levels(records, passages, lateness), blur, :seen)
-  standing = seen.where_delay_stays_up(records, passages, sightings)
+  steady = Reading.new(records, levels.seen(records, passages, lateness), blur, :seen)
+  standing = where_delay_stays_up(seen, records, passages, sightings)
   (if steady.is_better_than(replayed) { steady } else { replayed }, standing)
 }
 
 // Whether jitter and loss rise together. A very shallow queue makes the delay jump about too, but
 // it's seldom near the base just as that overflows.
 fn has_bad_spell(records: [Record], sightings: [Sighting]) -> Bool {
-  var tallies = [Tally {}; bins], near_base = [Tally {}; bins]
+  var tallies = [Tally {}; jump_bins], near_base = [Tally {}; jump_bins]
   for next in 1..sightings.size {
     (before, after) = (sightings[next - 1], sightings[next])
     if before.stays_up or after.stays_up { continue }
 
     // Jitter comes on any scale, so each bin is about an eighth higher than the last.
-    bin = (8.0 * before.usual_jump.ln()).to_int_clamped(0, bins - 1)
+    bin = (8.0 * before.usual_jump.ln()).to_int_clamped(0, jump_bins - 1)
     tallies[bin].count(records[before.at + 1])
     if before.is_near_base or after.is_near_base { near_base[bin].count(records[before.at + 1]) }
   }
 
-  (rough, _) = best_split(tallies, :jumps) else return false
+  rough = (best_split(tallies, _ => min_spell_evidence) else return false).bin
   100 * near_base[rough..].sum(tally => tally.loss_runs)
     >= min_percent_near_base * tallies[rough..].sum(tally => tally.loss_runs)
 }
 
-// A few overflows make no wall beside a spell's many losses. So this reading's wall still counts
+// A few overflows make no wall beside a spell's many losses. So the seen wall still counts
 // where the delay stays up above any replayed delivery, unless more is lost below the wall.
-fn Reading.where_delay_stays_up(
-  self,
+fn where_delay_stays_up(
+  seen: Reading,
   records: [Record],
   steady: [Passage],
   sightings: [Sighting],
@@ -315,18 +274,18 @@ fn Reading.where_delay_stays_up(
   require steady.size == records.size
 
   top = highest_delivered(records, steady.map(passage => passage.queued))
-  var standing = Reading { levels: List.filled(records.size, -F64.infinity()), wall: @wall }
+  var standing = Reading { levels: List.filled(records.size, -F64.infinity()), wall: seen.wall }
   var up = Tally {}, calm = Tally {}
   for index, sighting in sightings {
     (before, after) = (sighting.at, sightings.get(index + 1)?.at else (records.size - 1))
     if before == after { break }
     excess = max(steady[before].excess, steady[after].excess)
     for at in before + 1..=after {
-      if steady[at].queued + excess > top { standing.levels[at] = @levels[at] }
+      if steady[at].queued + excess > top { standing.levels[at] = seen.levels[at] }
     }
 
     if standing.is_full(before + 1) { up.count(records[before + 1]) }
-    if not @is_full(before + 1) { calm.count(records[before + 1]) }
+    if not seen.is_full(before + 1) { calm.count(records[before + 1]) }
   }
 
   // A wall can be so low that nothing is below it.
@@ -338,171 +297,5 @@ fn guessed_reading(records: [Record], timing: Timing) -> Reading {
   claim if all_arrived(records) { result.wall is none }
 
   if timing.rate is not none { return Reading {} }
-  Reading.new(records, guessed_levels(records), 0.0, :guessed)
-}
-
-fn Reading.new(records: [Record], take levels: List<F64>, blur: F64, source: Source) -> Reading {
-  require levels.size == records.size
-  claim if all_arrived(records) { result.wall is none }
-
-  wall = find_wall(records, levels, blur, source)
-  Reading { levels, wall }
-}
-
-fn Reading.is_better_than(self, other: Reading) -> Bool {
-  (@wall?.evidence else 0.0) > (other.wall?.evidence else 0.0)
-}
-
-fn Reading.is_full(self, at: Size) -> Bool { @wall is some(wall) and @levels[at] > wall.safe_level }
-
-// How far a level can be from what the queue counted. Most routers free a packet's room only once
-// all of it has been sent.
-fn level_blur(records: [Record], timing: Timing) -> F64 {
-  largest = records.max_by(record => record.size)?.size else 0
-  F64(timing.jitter else 0) + F64(largest) * micros_per_byte(timing.rate)
-}
-
-fn replayed_levels(timing: Timing) -> List<F64> { timing.passages.map(passage => passage.queued) }
-
-// Adds to each replayed level the extra delay of the last packet that arrived in order.
-fn seen_levels(records: [Record], passages: [Passage], lateness: [Micros]) -> List<F64> {
-  require passages.size == records.size, lateness.size == records.size
-  claim result.size == records.size
-
-  var levels = List<F64>(), excess = 0.0, lost_since: Micros? = none
-  for at, record in records {
-    if lost_since is some(time) and F64(record.sent - time) > excess + sighting_lifetime {
-      excess = 0.0
-    }
-
-    levels.push(passages[at].queued + excess)
-
-    if record.arrived is none {
-      lost_since = lost_since else record.sent
-    } else if lateness[at] == 0 {
-      (excess, lost_since) = (passages[at].excess, none)
-    }
-  }
-
-  levels
-}
-
-// How long each packet would have waited at the guessed rate, if none were lost. Its own size is
-// left out, since radio noise also loses more of the large ones.
-fn guessed_levels(records: [Record]) -> List<F64> {
-  claim result.size == records.size
-
-  span = pauses.active_span(records)
-  per_byte = F64(span) / F64(records.sum(record => record.size)) / guessed_speedup
-  var levels = List<F64>(), backlog = Backlog {}
-  for record in records {
-    backlog.drain_to(record.sent)
-    levels.push(backlog.wait)
-    backlog.add(F64(record.size) * per_byte)
-  }
-
-  levels
-}
-
-fn highest_delivered(records: [Record], levels: [F64]) -> F64 {
-  require levels.size == records.size
-  claim identical(result, 0.0) or any at in 0..records.size {
-    records[at].arrived is not none and identical(result, levels[at])
-  }
-
-  var top = 0.0
-  for at, record in records {
-    if record.arrived is not none and levels[at] > top { top = levels[at] }
-  }
-
-  top
-}
-
-// What became of the packets that followed a delivery. So a run of losses counts once, and one
-// random burst can't pass for a wall.
-data Tally { deliveries: Int = 0, loss_runs: Int = 0 }
-
-fn Tally.count(edit self, record: Record) {
-  if record.arrived is none { @loss_runs += 1 } else { @deliveries += 1 }
-}
-
-fn Tally.plus(self, other: Tally) -> Tally {
-  Tally { deliveries: @deliveries + other.deliveries, loss_runs: @loss_runs + other.loss_runs }
-}
-
-fn Tally.minus(self, other: Tally) -> Tally {
-  Tally { deliveries: @deliveries - other.deliveries, loss_runs: @loss_runs - other.loss_runs }
-}
-
-fn Tally.is_lossier_than(self, other: Tally) -> Bool {
-  F64(@loss_runs) * F64(other.deliveries) > F64(other.loss_runs) * F64(@deliveries)
-}
-
-fn Tally.log_likelihood(self) -> F64 { likelihood.of_counts(@deliveries, @loss_runs) }
-
-fn find_wall(records: [Record], levels: [F64], blur: F64, source: Source) -> Wall? {
-  require levels.size == records.size
-  claim if all_arrived(records) { result is none }
-
-  top = highest_delivered(records, levels)
-  if top == 0.0 { return none }
-
-  // The extra bin is for levels above the top.
-  var tallies = [Tally {}; bins + 1], least_above_top = F64.infinity()
-  for at, record in records {
-    invariant if all_arrived(records) {
-      every tally in tallies { tally.loss_runs == 0 }
-    }
-
-    level = levels[at]
-    bin = if level > top { bins } else { (level / top * F64(bins)).to_int_clamped(0, bins - 1) }
-    if level > top { least_above_top = min(least_above_top, level) }
-    if at == 0 or records[at - 1].arrived is none { continue }
-    tallies[bin].count(record)
-  }
-
-  (wall_bin, evidence) = try best_split(tallies, source)
-  bin_width = top / F64(bins)
-  edge = F64(wall_bin) * bin_width
-
-  // If the levels are noisy, losses begin to rise some way below the wall.
-  var foot = wall_bin
-  while best_split(tallies[..foot], source) is some((lower, _)) { foot = lower }
-
-  // Noise that let deliveries get above the wall may have put its losses as far below.
-  noise = min(blur + (top - edge) + source.staleness * edge, edge / 2.0)
-
-  // If a queue grows until something else is lost, then one loss is bound to be at its top. A tiny
-  // queue that's flooded gives little to compare with, but loses packet after packet above its top.
-  overflows = tallies[wall_bin..].sum(tally => tally.loss_runs)
-  is_certain =
-    (evidence >= min_evidence and overflows > 1) or tallies[bins].loss_runs >= many_overflows
-  Wall {
-    level: if wall_bin == bins { (top + least_above_top) / 2.0 } else { edge },
-    evidence,
-    is_certain,
-    safe_level: F64(foot - 1) * bin_width - noise,
-  }
-}
-
-// Returns the first bin of the lossier side, and the evidence that the two sides differ. Ties go to
-// the higher bin.
-fn best_split(tallies: [Tally], source: Source) -> (Int, F64)? {
-  claim if tallies.all(tally => tally.loss_runs == 0) { result is none }
-
-  var whole = Tally {}, below = Tally {}, best: (Int, F64)? = none
-  for tally in tallies { whole = whole.plus(tally) }
-  if whole.loss_runs == 0 { return none }
-
-  for bin in 1..tallies.size {
-    below = below.plus(tallies[bin - 1])
-    above = whole.minus(below)
-    evidence = below.log_likelihood() + above.log_likelihood() - whole.log_likelihood()
-    needed = if bin == bins { source.needed_at_top } else { source.needed }
-    if above.is_lossier_than(below) and evidence >= needed and evidence >= (best?.1 else 0.0) {
-      best = (bin, evidence)
-    }
-  }
-
-  best
+  Reading.new(records, levels.guessed(records), 0.0, :guessed)
 }
