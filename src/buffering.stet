@@ -6,6 +6,7 @@
 import ./arrivals { Arrivals }
 import ./halt_search
 import ./halts { Halt }
+import ./hidden_stalls
 import ./timing { Timing }
 import ./trace { Micros, Record }
 import ./units { micros_per_byte, rounded }
@@ -57,7 +58,7 @@ fn halts_of_any_length(arrivals: Arrivals, timing: Timing) -> List<Halt> {
   if timing.halts.is_empty() { return [] }
   timing.halts
     + halt_search.find(arrivals, timing, timing.rate, timing.jitter else 0, :any_wait)
-    + halt_search.find_hidden(arrivals, timing)
+    + hidden_stalls.find(arrivals, timing)
 }
 
 fn visits_in(halt: Halt, records: [Record], timing: Timing) -> List<Visit> {

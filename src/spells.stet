@@ -2,8 +2,11 @@
 //
 // Jitter jumps about from packet to packet, and keeps coming back near the base. A queue's delay
 // stays up. Both are judged by the *usual jump* among nearby packets, since a spell has its own.
+import ./levels { highest_delivered }
+import ./tally { Tally, best_split }
 import ./timing { Passage }
 import ./trace { Micros, Record }
+import ./wall { Reading }
 
 // Packets that leave the bottleneck together hold each other up, and so share their jitter. So we
 // go by the least delay in each *slot* of this many microseconds.
@@ -12,6 +15,14 @@ const block = 16  // How many slots show a usual jump.
 
 // Heights are counted in usual jumps. Even jitter is about 4 of those wide.
 const near_base = 1.3
+
+// In a bad spell, the delay is near the base beside at least this share of the runs of losses. For
+// even jitter it's over half.
+const min_percent_near_base = 20
+
+// How much likelier it has to make the trace that larger jumps lose more, as a natural logarithm.
+const min_evidence = 6.0
+const jump_bins = 256
 
 // A *rise* is a stretch of delay above some level. It's more than jitter if its heights above that
 // add up to over the limit. Each slot counts once, and for no more than the cap.
@@ -105,4 +116,54 @@ pub fn without_jitter(passages: [Passage], sightings: [Sighting]) -> List<Passag
   }
 
   steady
+}
+
+// Whether jitter and loss rise together. A very shallow queue makes the delay jump about too, but
+// it's seldom near the base just as that overflows.
+pub fn has_bad_spell(records: [Record], sightings: [Sighting]) -> Bool {
+  var tallies = [Tally {}; jump_bins], near_base_tallies = [Tally {}; jump_bins]
+  for next in 1..sightings.size {
+    (before, after) = (sightings[next - 1], sightings[next])
+    if before.stays_up or after.stays_up { continue }
+
+    // Jitter comes on any scale, so each bin is about an eighth higher than the last.
+    bin = (8.0 * before.usual_jump.ln()).to_int_clamped(0, jump_bins - 1)
+    tallies[bin].count(records[before.at + 1])
+    if before.is_near_base or after.is_near_base {
+      near_base_tallies[bin].count(records[before.at + 1])
+    }
+  }
+
+  rough = (best_split(tallies, _ => min_evidence) else return false).bin
+  100 * near_base_tallies[rough..].sum(tally => tally.loss_runs)
+    >= min_percent_near_base * tallies[rough..].sum(tally => tally.loss_runs)
+}
+
+// A few overflows make no wall beside a spell's many losses. So the seen wall still counts
+// where the delay stays up above any replayed delivery, unless more is lost below the wall.
+pub fn where_delay_stays_up(
+  seen: Reading,
+  records: [Record],
+  steady: [Passage],
+  sightings: [Sighting],
+) -> Reading {
+  require steady.size == records.size
+
+  top = highest_delivered(records, steady.map(passage => passage.queued))
+  var staying_up = Reading { levels: List.filled(records.size, -F64.infinity()), wall: seen.wall }
+  var up = Tally {}, calm = Tally {}
+  for index, sighting in sightings {
+    (before, after) = (sighting.at, sightings.get(index + 1)?.at else (records.size - 1))
+    if before == after { break }
+    excess = max(steady[before].excess, steady[after].excess)
+    for at in before + 1..=after {
+      if steady[at].queued + excess > top { staying_up.levels[at] = seen.levels[at] }
+    }
+
+    if staying_up.is_full(before + 1) { up.count(records[before + 1]) }
+    if not seen.is_full(before + 1) { calm.count(records[before + 1]) }
+  }
+
+  // A wall can be so low that nothing is below it.
+  if up.loss_runs > 0 and not calm.is_lossier_than(up) { staying_up } else { Reading {} }
 }
