@@ -1,11 +1,11 @@
 // Measures a trace and its imitation in the same way, and sets them side by side.
 import unicode
-import ./context
 import ./fit
 import ./link { Link, Loss }
 import ./profile { Profile }
 import ./quantile { Percent, Ranking }
 import ./stretch { Stretch }
+import ./stretch_fit
 import ./trace { Micros, Packet, Record, second }
 
 const unknown = "unknown"
@@ -38,7 +38,7 @@ fn imitate(records: [Record], model: Profile, seed: Int, stall_at: Micros? = non
 // Returns a label and a value for each statistic.
 fn measure(whole: [Record], chosen: Stretch = Stretch {}) -> List<(Text, Text)> {
   records = chosen.of(whole)
-  fit.Diagnosis { causes, drift, stalls, overtaken, .. } = context.diagnose(whole, chosen)
+  fit.Diagnosis { causes, drift, stalls, overtaken, .. } = stretch_fit.diagnose(whole, chosen)
   runs = loss_runs(records)
   delays = records.filter_map(record => drift.delay_of(record))
   (delivered, least) = (delays.size, delays.min())

@@ -1,102 +1,29 @@
-// Fits a stretch with the packets around it, its *context*.
+// A stretch is fitted with the packets around it, its *context*.
 //
 // A stretch can begin or end partway through an outage, a stall or a queue that earlier packets
 // filled. Cut out by itself, it would show those as random loss, jitter or a longer delay. But the
 // link may be a different one outside the stretch, so the context is no wider than it has to be.
 import ./arrivals { Arrivals, Edges }
 import ./base_delay { last_idle, least_base }
-import ./change
-import ./drift { Drift }
-import ./fit { Diagnosis, Hints }
 import ./halts { Halt }
-import ./overflow
 import ./own_timing { OwnTiming }
 import ./pace
-import ./profile
 import ./reordering
 import ./stalls
 import ./standing
 import ./stretch { Stretch }
 import ./tail
 import ./timing { Timing }
-import ./trace { Micros, Record, all_arrived, count_lost }
+import ./trace { Micros, Record, count_lost }
 import ./units { micros_per_byte }
 
 // With fewer, a stretch suits a timing of its own so well that it can't speak against another.
 const min_deliveries = 20
 
 const max_slip = 0.05  // Errors in the lengths of stalls may add up to this share of a wait.
-const min_climb = 3    // Jitter can hide part of a step, but can't make it look like this many.
-
-pub fn diagnose(records: [Record], chosen: Stretch) -> Diagnosis uses nothing {
-  require records.is_sorted_by(record => record.sent)
-
-  // The answer is a fit of just the stretch's packets, so fit.diagnose's claims hold for them.
-  claim before fit.diagnose(part, given, _) {
-    given == chosen and chosen.of(part) == chosen.of(records)
-  }
-
-  claim last fit.diagnose returned fitted and identical(fitted, result)
-
-  // Its losses are the ones that are given a cause, and no others.
-  claim result.is_about(chosen.of(records))
-  claim if all_arrived(chosen.of(records)) {
-    (result.profile.loss_start else 0) == 0
-      and result.profile.queue is none
-      and result.profile.outage_every is none
-  }
-
-  claim profile.decode(profile.encode(result.profile)) == result.profile
-
-  // A stretch that takes in every packet changes nothing.
-  claim before fit.diagnose(part, _, hints) {
-    if chosen.of(records).size == records.size {
-      part == records
-        and hints.drift is none
-        and not hints.hides_base
-        and hints.edges == Edges {}
-        and hints.is_full.is_empty()
-    }
-  }
-
-  (first, end) = chosen.bounds(records)
-  if end - first == records.size { return fit.diagnose(records, chosen) }
-
-  // With no delivery of its own, only the rest of the trace can say why its packets were lost.
-  if count_lost(records[first..end]) == end - first { return fit.diagnose(records, chosen) }
-
-  lateness = reordering.lateness(records)
-  whole = stalls.timing_of(records, lateness) else never
-  arrivals = Arrivals { records, lateness }
-  near = Context.around(arrivals, chosen, whole)
-  proof stretch.is_same_in_part(chosen, records, near.start, near.finish)
-  hints = Hints {
-    drift: if whole.drift.slope == 0.0 { none } else { whole.drift },
-    hides_base: near.hides_base,
-    edges: near.edges,
-  }
-
-  found = fit.diagnose(records[near.start..near.finish], chosen, hints)
-  if not found.causes.any(loss => loss is some(:random | :outage)) { return found }
-
-  // A stretch may show too little of its overflows, so we ask the whole trace too.
-  queue = overflow.find(records, whole, lateness)
-  if not misses_overflows(found, queue.is_full[first..end]) { return found }
-
-  // If the link has changed, a stretch that shows a queue of its own knows better.
-  if change.shows_in(arrivals, chosen, found.profile.rate, whole, queue)
-      and (found.profile.queue is not none or not near.bears_out(arrivals, queue.is_full, whole)) {
-    return found
-  }
-
-  fit.diagnose(records[near.start..near.finish], chosen, Hints {
-    ..hints,
-    is_full: queue.is_full[near.start..near.finish],
-  })
-}
 
 // The trace's records from `start` to `finish`, and the timing that was fitted to them.
-data Context {
+pub data Context {
   start: Size,
   finish: Size,
   edges: Edges,
@@ -204,7 +131,7 @@ type Base =
   | below_least  // The same without that time, supposing that the rate was the stretch's.
 
 // It goes back to where the queue was empty, if a replay from there suits the stretch.
-fn Context.around(arrivals: Arrivals, chosen: Stretch, whole: Timing) -> Context {
+pub fn Context.around(arrivals: Arrivals, chosen: Stretch, whole: Timing) -> Context {
   claim result.start <= chosen.bounds(arrivals.records).0
     and chosen.bounds(arrivals.records).1 <= result.finish <= arrivals.records.size
 
@@ -292,47 +219,6 @@ fn Context.is_off_pace(self, arrivals: Arrivals, first: Size) -> Bool {
 
 fn Context.is_busy_at(self, records: [Record], at: Size) -> Bool {
   not @timing.found_idle(at - @start, records[at])
-}
-
-// Whether to believe the whole trace's `is_full`, which takes any lossy time with a longer delay
-// for a full queue. It's judged by the packets since the delay was last near the trace's base.
-fn Context.bears_out(self, arrivals: Arrivals, is_full: [Bool], whole: Timing) -> Bool {
-  records = arrivals.records
-  (from, to) = (last_idle(records, @start, whole.drift, whole.floor), @finish)
-  if overflow.is_borne_out(records[from..to], is_full[from..to]) { return true }
-
-  // If the rate shows, then the delay climbs in the trace's own bursts too.
-  if @timing.rate is not none { return false }
-
-  // With no rate anywhere, delay that wanders may be the trace's own queue, behind a missed stall.
-  (whole.rate is none and @timing.wanders(arrivals.part(@start, to)))
-    or climbs_to_losses(arrivals.part(from, to), is_full[from..to], whole.drift)
-}
-
-fn misses_overflows(found: Diagnosis, is_full: [Bool]) -> Bool {
-  for at, loss in found.causes {
-    if is_full[at] and loss is some(:random | :outage) { return true }
-  }
-
-  false
-}
-
-// Whether most losses met a full queue after the delay had climbed bit by bit, as it does when
-// someone else fills one. A new route's delay comes in one step.
-fn climbs_to_losses(arrivals: Arrivals, is_full: [Bool], clocks: Drift) -> Bool {
-  Arrivals { records, lateness, .. } = arrivals
-  var previous: Int? = none, least = Int.max_value(), steepest = 0, climbed = 0
-  for at, record in records {
-    if lateness[at] > 0 { continue }
-    if clocks.delay_of(record) is some(delay) {
-      (least, steepest) = (min(least, delay), max(steepest, delay - (previous else delay)))
-      previous = delay
-    } else if is_full[at] and previous is some(delay) and delay - least > min_climb * steepest {
-      climbed += 1
-    }
-  }
-
-  2 * climbed > count_lost(records)
 }
 
 // Returns the position after the last packet that overtook one of the stretch's. One that was

@@ -4,11 +4,11 @@ import io
 import streams
 import system
 import ./comparison
-import ./context
 import ./fit
 import ./link { Link }
 import ./profile { Profile }
 import ./stretch { Stretch }
+import ./stretch_fit
 import ./trace { Record }
 import ./traffic
 
@@ -146,7 +146,7 @@ fn print_traffic(options: TrafficOptions) {
 fn save_fit(file: cli.FileOrDash, out: Path?, chosen: Stretch) {
   // The fit's claims are about its own answer, so nothing may change that before it's encoded.
   claim before profile.encode(saved) {
-    last context.diagnose returned found and found.profile == saved
+    last stretch_fit.diagnose returned found and found.profile == saved
   }
 
   // No loss is left out of a saved profile without a warning.
@@ -160,7 +160,7 @@ fn save_fit(file: cli.FileOrDash, out: Path?, chosen: Stretch) {
 
   whole = load_trace(file, chosen)
   records = chosen.of(whole)
-  diagnosis = context.diagnose(whole, chosen)
+  diagnosis = stretch_fit.diagnose(whole, chosen)
   text = profile.encode(diagnosis.profile)
   io.save_or_print(out, print => print(text))
 

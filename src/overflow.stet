@@ -6,15 +6,12 @@ import ./levels { highest_delivered }
 import ./link { microbits_per_byte }
 import ./profile { QueueSize, Rate }
 import ./readings { Readings }
-import ./tally { Tally }
 import ./timing { Timing }
 import ./trace { Micros, Record, all_arrived, in_sending_order, largest_delivered }
 import ./units { micros_per_byte }
 import ./wall { Reading }
 
-const min_confirmation = 3.0  // For one that a longer trace has already shown.
-const min_objections = 20     // Fewer deliveries above such a wall don't speak against it.
-const max_deepening = 1.25    // A wall can still be the end of a queue this many times as deep.
+const max_deepening = 1.25  // A wall can still be the end of a queue this many times as deep.
 
 pub data Overflow {
   depth: F64?,          // In microseconds.
@@ -97,21 +94,6 @@ pub fn find(records: [Record], timing: Timing, lateness: [Micros]) -> Overflow {
 pub fn Overflow.is_outgrown(self, records: [Record], timing: Timing) -> Bool {
   highest_delivered(records, levels.replayed(timing))
     > max_deepening * @wall_level + levels.blur(records, timing)
-}
-
-// Whether the packets that are said to have met a full queue plainly lose more than the others, or
-// are too few to say otherwise.
-pub fn is_borne_out(records: [Record], is_full: [Bool]) -> Bool {
-  require is_full.size == records.size
-
-  var full = Tally {}, others = Tally {}
-  for at, record in records {
-    if at > 0 and records[at - 1].arrived is none { continue }
-    if is_full[at] { full.count(record) } else { others.count(record) }
-  }
-
-  full.deliveries < min_objections
-    or (full.is_lossier_than(others) and full.evidence_against(others) >= min_confirmation)
 }
 
 pub fn queue_size(depth: F64?, rate: Rate?) -> QueueSize? {

@@ -2,11 +2,11 @@ import random
 import ./link { Fate }
 import ./profile { Profile }
 import ./samples {
-  RateChange, any_scale, at_50_hz, evenly, made_up_link, fates_of, game, is_near, of_all_sizes,
+  RateChange, any_scale, at_50_hz, evenly, fates_of, game, is_near, made_up_link, of_all_sizes,
   records_of, to_whole_milliseconds, trace_of, with_drift, with_freezes, with_rate_change,
 }
 import ./ticks
-import ./trace { Packet, count_lost, second }
+import ./trace { Packet, second }
 
 const clean = Profile { delay: 20_000, jitter: 0, loss_start: 0, reorder: 0 }
 
