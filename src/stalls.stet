@@ -233,15 +233,15 @@ pub fn thaw(records: [Record], timing: Timing) -> Timing? {
   frozen = frozen_by(timing.halts, records.size, uses_delayed: true)
   cut = try cut_out(records, timing.halts)
   drift = Drift { ..timing.drift, start: cut[0].sent }
-  var passages = copy timing.passages
+  var thawed = copy timing
   for at, record in cut {
     delay = drift.delay_of(record) else continue
     if not frozen[at] {
-      passages[at].excess = F64(delay - timing.floor) - passages[at].queued
+      thawed.passages[at].excess = F64(delay - timing.floor) - timing.passages[at].queued
     }
   }
 
-  Timing { ..timing, passages, frozen, uses_delayed: true }
+  Timing { ..thawed, frozen, uses_delayed: true }
 }
 
 fn has_calm_delivery(records: [Record], is_frozen: [Bool]) -> Bool {

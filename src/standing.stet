@@ -20,6 +20,7 @@ pub fn first_wait(
   clocks: Drift,
   least: Int,
 ) -> Micros? {
+  if finish <= start { return none }
   records = arrivals.records
   now = records[start].sent
   ahead = records[..start].find_last_where(

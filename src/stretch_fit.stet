@@ -1,6 +1,6 @@
 // Fits the chosen stretch of a trace, with its context and with what the whole trace shows.
 import ./arrivals { Arrivals, Edges }
-import ./context { Context }
+import ./context_search
 import ./fit { Diagnosis, Hints }
 import ./profile
 import ./reordering
@@ -49,7 +49,7 @@ pub fn diagnose(records: [Record], chosen: Stretch) -> Diagnosis uses nothing {
   lateness = reordering.lateness(records)
   whole = stalls.timing_of(records, lateness) else never
   arrivals = Arrivals { records, lateness }
-  near = Context.around(arrivals, chosen, whole)
+  near = context_search.around(arrivals, whole, chosen)
   proof stretch.is_same_in_part(chosen, records, near.start, near.finish)
   hints = Hints {
     drift: if whole.drift.slope == 0.0 { none } else { whole.drift },

@@ -1,10 +1,12 @@
 // A stretch's *tail* is the packets that are still in the queue as it ends. If the link speeds up
 // just then, their arrivals say nothing about the stretch, though they took their room in its
 // queue.
+import ./arrivals { Arrivals }
 import ./backlog { Backlog }
 import ./base_delay { least_base }
 import ./drift { Drift }
 import ./halts { Stopwatch }
+import ./pace
 import ./timing { Passage, Timing }
 import ./trace { Record }
 import ./units { micros_per_byte }
@@ -25,6 +27,22 @@ pub fn start(records: [Record], first: Size, clocks: Drift) -> Size {
   records.find_last_where(
     record => clocks.delay_of(record) is some(delay) and record.sent + delay - base <= change
   ) else 0
+}
+
+// Whether a timing that was fitted to these arrivals is so rough that a tail may be to blame.
+pub fn may_have_spoiled(arrivals: Arrivals, timing: Timing) -> Bool {
+  timing.goes_by_gaps or timing.wanders(arrivals)
+}
+
+// Whether the arrivals from `first` on came faster than the others, and made the timing worse.
+pub fn has_spoiled(
+  arrivals: Arrivals,
+  first: Size,
+  with_tail: Timing,
+  without_tail: Timing,
+) -> Bool {
+  (with_tail.goes_by_gaps or (with_tail.jitter else 0) > (without_tail.jitter else 0))
+    and pace.came_faster(arrivals, first, without_tail)
 }
 
 // Returns a passage for each record, by carrying on the replay of those before the tail. Only
