@@ -1,7 +1,7 @@
 // Two clocks seldom tick at quite the same speed, so a trace's delays rise or fall steadily.
 //
 // Noise and queueing only ever add delay, so the drift is the slope of the line that lies closest
-// under all the delays. To judge that line, we cut the trace into *stretches* of equal active time,
+// under all the delays. To judge that line, we cut the trace into *sections* of equal active time,
 // and see how near it each one comes.
 import ./pauses { shortest_pause }
 import ./quantile { Ranking }
@@ -9,8 +9,8 @@ import ./trace { Micros, Record }
 
 pub const max_drift = 0.0005  // It's the most that NTP will correct.
 
-const stretches = 8
-const max_raised = 2  // How many stretches congestion may lift clear of the line.
+const sections = 8
+const max_raised = 2  // How many sections congestion may lift clear of the line.
 
 // How fast the delays rise. A delay at the start is taken as it is.
 pub data Drift { start: Micros = 0, slope: F64 = 0.0 }
@@ -40,9 +40,9 @@ pub fn Baseline.height_of(self, record: Record) -> Int? {
 // The line under a trace's delays, and how well they keep to it, in microseconds.
 pub type Trend {
   pub readonly drift: Drift,
-  gaps: [F64; stretches],  // From the line to the lowest delay of each stretch.
-  climb: F64,              // How far the line rises or falls in a stretch of median length.
-  noise: F64,              // About how widely delays vary from one packet to the next.
+  gaps: [F64; sections],  // From the line to the lowest delay of each section.
+  climb: F64,             // How far the line rises or falls in a section of median length.
+  noise: F64,             // About how widely delays vary from one packet to the next.
   span: F64,
 }
 
@@ -51,21 +51,21 @@ pub data Point { time: Micros, height: F64 }
 
 // Returns none if the points are too few, or all at one time. They come in order of time.
 pub fn Trend.of(points: [Point], start: Micros) -> Trend? {
-  if points.size < stretches { return none }
+  if points.size < sections { return none }
   (left, right) = try closest_line_under(points)
   slope = left.slope_to(right)
 
   var active_span = 0
   for at in 1..points.size { active_span += points[at - 1].active_time_to(points[at]) }
 
-  var gaps = [F64.infinity(); stretches], durations = List.filled(stretches, 0)
-  var stretch = 0, active_time = 0, variation = 0.0, previous = points[0]
+  var gaps = [F64.infinity(); sections], durations = List.filled(sections, 0)
+  var section = 0, active_time = 0, variation = 0.0, previous = points[0]
   for point in points {
     active_time += previous.active_time_to(point)
-    while active_time * stretches > active_span * (stretch + 1) { stretch += 1 }
+    while active_time * sections > active_span * (section + 1) { section += 1 }
 
-    gaps[stretch] = min(gaps[stretch], point.height_above(left, slope))
-    durations[stretch] += point.time - previous.time
+    gaps[section] = min(gaps[section], point.height_above(left, slope))
+    durations[section] += point.time - previous.time
     variation += point.height_above(previous, slope).abs()
     previous = point
   }
@@ -109,18 +109,18 @@ fn Point.height_above(self, other: Point, slope: F64) -> F64 {
   @height - other.height - slope * F64(@time - other.time)
 }
 
-// Whether clocks could give this slope, and it stands out from the noise in most stretches.
+// Whether clocks could give this slope, and it stands out from the noise in most sections.
 pub fn Trend.is_plausible(self) -> Bool {
   clear_gaps = @gaps.filter(gap => @stands_out_from(gap))
   error = (clear_gaps.max() else return false) + 1.0  // Times are whole microseconds.
-  clear_gaps.size > stretches / 2 and @drift.slope.abs() <= max_drift + error / @span
+  clear_gaps.size > sections / 2 and @drift.slope.abs() <= max_drift + error / @span
 }
 
 // Whether the delays also keep to the line from one end of the trace to the other.
 pub fn Trend.is_steady(self) -> Bool {
   @is_plausible()
     and not @is_raised(@gaps[0])
-    and not @is_raised(@gaps[stretches - 1])
+    and not @is_raised(@gaps[sections - 1])
     and @gaps.count(gap => @is_raised(gap)) <= max_raised
     and @gaps.all(gap => @is_raised(gap) or @stands_out_from(gap))
 }

@@ -753,7 +753,7 @@ test "the base delay is the one at the trace's start, whatever is lost or paused
   expect ((fitted.delay else 0) - 380_000).abs() < 20 and is_near(fitted.jitter, 1000, 5)
 }
 
-test "drift is found across a spell of congestion" {
+test "drift is found across a time of congestion" {
   records = trace_of(quiet_link, 1, ticks(120)).map(record => Record {
     ..record,
     arrived: record.arrived.map(

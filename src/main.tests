@@ -235,22 +235,22 @@ test "fit says so too if the only outage has no end, or nothing arrived" with sc
   })
 }
 
-table Spell | packets: Int | gap: Int | size: Int | is_lost: Bool {
+table Phase | packets: Int | gap: Int | size: Int | is_lost: Bool {
   calm      | 25           | 20_000   | 100       | false
   download  | 8            | 0        | 1000      | false
   burst     | 2            | 20_000   | 100       | true
   outage    | 40           | 20_000   | 100       | true
 }
 
-type Spells = List<Spell> where it.size <= 12
+type Phases = List<Phase> where it.size <= 12
 
-fn trace_of_spells(spells: [Spell], line: Profile) -> List<Record> {
+fn trace_of_phases(phases: [Phase], line: Profile) -> List<Record> {
   var bottleneck = Link.new(line, 1), records = List<Record>(), now = 0
-  for spell in spells {
-    for _ in 0..spell.packets {
-      now += spell.gap
-      packet = trace.Packet { sent: now, size: spell.size }
-      fate: link.Fate = if spell.is_lost { :lost(:random) } else { bottleneck.send(packet) }
+  for phase in phases {
+    for _ in 0..phase.packets {
+      now += phase.gap
+      packet = trace.Packet { sent: now, size: phase.size }
+      fate: link.Fate = if phase.is_lost { :lost(:random) } else { bottleneck.send(packet) }
       records.push(fate.record_of(packet))
     }
   }
@@ -259,10 +259,10 @@ fn trace_of_spells(spells: [Spell], line: Profile) -> List<Record> {
 }
 
 // We find out what the saved profile inflicts by sending it plenty of packets, some of them huge.
-test "fit counts just the losses of the kinds that its imitation lacks" (spells: Spells)
+test "fit counts just the losses of the kinds that its imitation lacks" (phases: Phases)
     with scenarios {
   with_tool(() => {
-    records = trace_of_spells(spells, Profile { rate: 8_000_000, queue: each(1000, 5500) })
+    records = trace_of_phases(phases, Profile { rate: 8_000_000, queue: each(1000, 5500) })
     write_file("trace", text_of(records))
     result = run_command("fit trace")
 

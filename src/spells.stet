@@ -24,8 +24,8 @@ const min_percent_near_base = 20
 const min_evidence = 6.0
 const jump_bins = 256
 
-// A *rise* is a stretch of delay above some level. It's more than jitter if its heights above that
-// add up to over the limit. Each slot counts once, and for no more than the cap.
+// A *rise* is a time in which the delay is above some level. It's more than jitter if its heights
+// above that add up to over the limit. Each slot counts once, and for no more than the cap.
 table Rise | level: F64 | cap: F64       | limit: F64 {
   high     | 3.0        | F64.infinity() | 20.0
   long     | 2.0        | 0.25           | 10.0
