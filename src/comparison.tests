@@ -1,6 +1,4 @@
-import ./samples { at_50_hz, game, is_near, of_all_sizes, trace_of, with_drift, with_freezes }
-
-const cafe: [u8] = embed "../examples/cafe.profile"
+import ./samples { at_50_hz, cafe, game, is_near, of_all_sizes, trace_of, with_drift, with_freezes }
 
 test "the statistics, worked by hand" {
   arrivals: List<Int?> = [10_000, none, none, 390_000, 380_000, none]
@@ -32,11 +30,10 @@ test "what can't be measured is unknown" {
 }
 
 test "a fitted profile treats other traffic as the original link does" {
-  original = profile.decode(cafe)
-  fitted = fit.diagnose(trace_of(original, 1, game(600, 1))).profile
+  fitted = fit.diagnose(trace_of(cafe, 1, game(600, 1))).profile
 
   // Both links get the same seed, since where the outages fall can change the losses by a tenth.
-  real = trace_of(original, 2, game(600, 2))
+  real = trace_of(cafe, 2, game(600, 2))
   imitated = imitate(real, fitted, 2)
 
   expect is_near(loss_runs(imitated).sum(), loss_runs(real).sum(), 3)
@@ -104,7 +101,7 @@ fn imitated_value(report: Str, label: Str) -> Text {
 }
 
 test "choosing a stretch changes no packet's fate in the imitation" {
-  link = Profile { ..profile.decode(cafe), stall_every: 1_700_000, stall_length: 300_000 }
+  link = Profile { ..cafe, stall_every: 1_700_000, stall_length: 300_000 }
   (seed, stall_at) = each<(Int, Micros?)>((1, none), (2, 900_000))
   packets = game(6, 1)
   records = trace_of(Profile { delay: 5000 }, 1, packets)

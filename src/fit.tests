@@ -2,11 +2,10 @@ import random
 import ./link { Fate, Link }
 import ./profile { Field }
 import ./samples {
-  any_scale, evenly, fates_of, game, is_near, made_up_link, of_all_sizes, records_of,
-  to_whole_milliseconds, trace_of, with_drift,
+  any_scale, evenly, fates_of, game, is_near, made_up_link, of_all_sizes, quiet_link, records_of,
+  their_size, to_whole_milliseconds, trace_of, with_drift, with_extra_delay,
 }
 import ./trace { Packet }
-import ./traffic
 
 fn fit(records: [Record]) -> Profile { diagnose(records).profile }
 
@@ -45,10 +44,7 @@ test "clocks that were set differently spoil only the delay" {
   unix_time = 1_800_000_000_000_000
   shifted = each(
     records.map(record => Record { ..record, sent: record.sent + unix_time }),
-    records.map(record => Record {
-      ..record,
-      arrived: record.arrived.map(time => time + unix_time),
-    }),
+    with_extra_delay(records, _ => unix_time),
   )
   expect fit(shifted) == Profile { ..fit(records), delay: none }
 }
@@ -264,10 +260,10 @@ test "an overflow isn't called random because the packet that filled the queue w
 }
 
 test "someone else's downloads don't hide the bottleneck" {
-  // Theirs are marked by their size, and left out of the trace.
-  theirs = evenly(15_000, 4000, 1500).filter(packet => packet.sent % (7 * second) < second)
+  theirs = evenly(15_000, 4000, their_size).filter(packet => packet.sent % (7 * second) < second)
   packets = (game(60, 1) + theirs).sorted_by(packet => packet.sent)
-  found = diagnose(trace_of(bare_bottleneck, 1, packets).filter(record => record.size != 1500))
+  found =
+    diagnose(trace_of(bare_bottleneck, 1, packets).filter(record => record.size != their_size))
   expect is_near(found.profile.rate, 2_000_000, 1) and is_near(found.profile.queue, 40_000, 15)
   expect not found.causes.has(:random)
 }
@@ -594,9 +590,7 @@ test "made-up links that never overflow are given no queue" {
 
 // Large packets take longer, which widens the gaps before them, though none has to wait.
 test "a slow link that game traffic never fills isn't taken for a much slower one" {
-  var packets = List<Packet>()
-  pattern = traffic.Pattern { seconds: 60, tick_rate: 128, largest_download: 0 }
-  traffic.generate(pattern, 1, packet => packets.push(packet))
+  packets = game(60, 1, largest_download: 0, tick_rate: 128)
   rate = fit(trace_of(Profile { delay: 20_000, jitter: 2000, rate: 700_000 }, 1, packets)).rate
   expect rate is none or is_near(rate, 700_000, 20)
 }
@@ -617,8 +611,6 @@ test "a rate that's stated for a link with room to spare is about right" {
 
   expect wrong_rate == [] and rates >= 197
 }
-
-const quiet_link = Profile { delay: 20_000, jitter: 1000 }
 
 test "overflows aren't called random when wifi follows a slow line" {
   var records = trace_of(Profile { ..quiet_link, rate: 2_000_000, queue: 12_000 }, 1, game(600, 1))
@@ -654,7 +646,7 @@ test "made-up links' overflows aren't called random if bursts strike behind the 
   for seed in 0..200 {
     (line, packets) = made_up_link(seed)
     fates = with_bursts_behind(line, seed, packets)
-    found = diagnose(List.filled_by(packets.size, at => fates[at].record_of(packets[at])))
+    found = diagnose(records_of(packets, fates))
     for at, fate in fates {
       if fate is :lost(:random) { lost_at_random += 1 }
       if found.causes[at] != :random { continue }
@@ -673,7 +665,7 @@ test "no loss is random if it would have overflowed had the earlier ones taken t
   seed = each(0..200)
   (line, packets) = made_up_link(seed)
   fates = each(fates_of(line, seed, packets), with_bursts_behind(line, seed, packets))
-  found = diagnose(List.filled_by(packets.size, at => fates[at].record_of(packets[at])))
+  found = diagnose(records_of(packets, fates))
   (some(rate), some(queue)) = (found.profile.rate, found.profile.queue) else return
 
   var free_at = 0  // When the bottleneck will be free, multiplied by the rate.
@@ -705,7 +697,7 @@ test "a burst's packets take room in the queue, and an outage's take none, worke
   expect diagnose(records).causes.count(loss => loss == :queue) == overflows
 }
 
-fn ticks(seconds: Int) -> List<Packet> { game(seconds, 1, largest_download: 0) }
+fn ticks(length: Int) -> List<Packet> { game(length, 1, largest_download: 0) }
 
 test "clock drift isn't saved as jitter" {
   fitted = fit(with_drift(trace_of(quiet_link, 1, ticks(600)), each(50, -50)))
@@ -754,13 +746,8 @@ test "the base delay is the one at the trace's start, whatever is lost or paused
 }
 
 test "drift is found across a time of congestion" {
-  records = trace_of(quiet_link, 1, ticks(120)).map(record => Record {
-    ..record,
-    arrived: record.arrived.map(
-      time => time + max(20 * second - (record.sent - 60 * second).abs(), 0) / 200
-    ),
-  })
-
+  calm = trace_of(quiet_link, 1, ticks(120))
+  records = with_extra_delay(calm, sent => max(20 * second - (sent - 60 * second).abs(), 0) / 200)
   expect (diagnose(with_drift(records, -100)).drift.slope + 0.0001).abs() < 0.000001
 }
 
@@ -781,12 +768,8 @@ fn Unsteady.delay_at(self, time: Int) -> Int {
 
 test "only a steady slope of up to 500 ppm is taken for drift" {
   shape = each(Unsteady.all)
-  records = trace_of(quiet_link, each(1..=3), ticks(60)).map(record => Record {
-    ..record,
-    arrived: record.arrived.map(time => time + shape.delay_at(record.sent)),
-  })
-
-  expect_nothing_removed(records)
+  records = trace_of(quiet_link, each(1..=3), ticks(60))
+  expect_nothing_removed(with_extra_delay(records, sent => shape.delay_at(sent)))
 }
 
 test "noise isn't taken for drift" {
@@ -885,8 +868,7 @@ test "made-up links with no stalls are given none" {
   seed = each(0..200)
   (line, packets) = made_up_link(seed)
   fates = each(fates_of(line, seed, packets), with_bursts_behind(line, seed, packets))
-  expect diagnose(List.filled_by(packets.size, at => fates[at].record_of(packets[at]))).stalls
-    == Stalls {}
+  expect diagnose(records_of(packets, fates)).stalls == Stalls {}
 }
 
 // Loses about one in this many of the packets that got through the bottleneck.

@@ -1,4 +1,4 @@
-import ./samples { evenly, fates_of }
+import ./samples { evenly, fates_of, stalling }
 
 fn arrivals(fates: [Fate]) -> List<Int> {
   fates.filter_map(fate => if fate is :arrived(time) { time } else { none })
@@ -205,8 +205,6 @@ test "a condition is left out if any part of it is unknown" {
   expect fates_of(partly_unknown, 1, packets) == fates_of(without, 1, packets)
   expect fates_of(partly_unknown, 1, packets) != fates_of(lossy, 1, packets)
 }
-
-const stalling = Profile { delay: 20_000, stall_every: 1_000_000, stall_length: 300_000 }
 
 test "with no rate, a packet that's sent in a stall leaves at its end" {
   sent = [0, 99_999, 100_000, 799_999, 800_000, 950_000, 1_099_999, 1_100_000, 1_800_000, 5_900_000]

@@ -2,7 +2,7 @@
 import server/scenarios {
   CommandResult, read_file, read_file_bytes, run_command, start_command, write_file,
 }
-import ./samples { fates_of, game, with_freezes }
+import ./samples { clean, evenly, fates_of, game, stalling, trace_of, with_freezes, with_losses }
 
 fn with_tool(scene: fn()) {
   scenarios.run(main, autostart: false, () => {
@@ -97,7 +97,7 @@ test "fit prints or saves a profile, but never over its trace" with scenarios {
 
 test "a profile that fit saves is one that run imitates" with scenarios {
   with_tool(() => {
-    write_file("customer.trace", text_of(losing(30, 20_000, [])))
+    write_file("customer.trace", text_of(steady(30, 20_000)))
     expect run_command("fit customer.trace -o saved.profile") == CommandResult {}
     expect read_file_bytes("saved.profile") == profile.encode(clean)
 
@@ -109,7 +109,7 @@ test "a profile that fit saves is one that run imitates" with scenarios {
 
 test "fit leaves a trace as it was, if it's asked to save over it by the same name" with scenarios {
   with_tool(() => {
-    text = text_of(losing(30, 20_000, []))
+    text = text_of(steady(30, 20_000))
     write_file("customer.trace", text)
     expect run_command("fit customer.trace -o customer.trace") == CommandResult {
       exit_code: 1,
@@ -211,17 +211,13 @@ test "fit says that the profile leaves out a limiter's losses" with scenarios {
     write_file("trace", text_of(through_limiter(game(600, 1))))
     expect run_command("fit trace -o saved")
       == CommandResult { stderr: "badnet: the profile leaves out 11469 of 11469 losses\n" }
-    expect read_file_bytes("saved")
-      == profile.encode(Profile { delay: 20_000, jitter: 0, loss_start: 0, reorder: 0 })
+    expect read_file_bytes("saved") == profile.encode(clean)
   })
 }
 
 test "fit says so too if the only outage has no end, or nothing arrived" with scenarios {
   with_tool(() => {
-    (arrived, lost, expected) = each(
-      (100, 60, Profile { delay: 20_000, jitter: 0, loss_start: 0, reorder: 0 }),
-      (0, 3, Profile {}),
-    )
+    (arrived, lost, expected) = each((100, 60, clean), (0, 3, Profile {}))
     write_file("trace", text_of(List.filled_by(arrived + lost, at => Record {
       sent: at * 20_000,
       size: 200,
@@ -365,8 +361,6 @@ test "every file reads the same, however an editor marks it and ends its lines" 
   })
 }
 
-const stalling = Profile { delay: 20_000, stall_every: 1_000_000, stall_length: 300_000 }
-
 test "--stall-at aims a stall" with scenarios {
   with_tool(() => {
     write_file("stalling", profile.encode(stalling))
@@ -425,20 +419,15 @@ test "a stall that's as long as its period is refused by name" with scenarios {
   })
 }
 
-// Packets of 100 bytes that each take 20 ms, unless they're sent at one of these milliseconds.
-fn losing(count: Size, gap: Int, lost_at: [Int]) -> List<Record> {
-  List.filled_by(count, at => Record {
-    sent: at * gap,
-    size: 100,
-    arrived: if lost_at.has(at * gap / 1000) { none } else { at * gap + 20_000 },
-  })
+// Packets of 100 bytes that each take 20 ms.
+fn steady(count: Size, gap: Int) -> List<Record> {
+  trace_of(Profile { delay: 20_000 }, 1, evenly(count, gap, 100))
 }
 
 fn with_bad_second() -> List<Record> {
-  losing(300, 10_000, [400, 1100, 1110, 1300, 1500, 1510, 1520, 1700, 2000, 2600])
+  lost_ms = [400, 1100, 1110, 1300, 1500, 1510, 1520, 1700, 2000, 2600]
+  with_losses(steady(300, 10_000), sent => lost_ms.has(sent / 1000))
 }
-
-const clean = Profile { delay: 20_000, jitter: 0, loss_start: 0, reorder: 0 }
 
 fn expect_fit(options: Str, records: [Record], expected: Profile, stderr: Str = "") {
   expect run_command("fit - {options}", input: text_of(records).utf8_lossy())
@@ -454,7 +443,7 @@ test "a stretch's chances are counted among its packets" with scenarios {
 
 test "a stretch has its own delay" with scenarios {
   with_tool(() => {
-    var records = losing(200, 20_000, [200, 600, 620])
+    var records = with_losses(steady(200, 20_000), sent => sent / 1000 is 200 | 600 | 620)
     for edit record in records[100..] { record.arrived = record.sent + 35_000 }
     expect_fit("--from 2500000", records, Profile { ..clean, delay: 35_000 })
   })
@@ -463,7 +452,7 @@ test "a stretch has its own delay" with scenarios {
 test "an outage that a stretch ends in isn't measured, and only its own losses are left out"
     with scenarios {
   with_tool(() => {
-    records = losing(200, 20_000, List.filled_by(50, at => 2000 + 20 * at))
+    records = with_losses(steady(200, 20_000), sent => 2_000_000 <= sent < 3_000_000)
     expect_fit(
       "--until 2600000",
       records,
@@ -476,7 +465,7 @@ test "an outage that a stretch ends in isn't measured, and only its own losses a
 test "a stretch is watched from its first packet to its last" with scenarios {
   with_tool(() => {
     freezes = [(500_000, 200_000), (3_000_000, 400_000), (5_000_000, 200_000)]
-    records = with_freezes(losing(300, 20_000, []), freezes)
+    records = with_freezes(steady(300, 20_000), freezes)
     expected = Profile { ..clean, stall_every: 2_000_000, stall_length: 400_000 }
     expect_fit("--from 1990000 --until 4010000", records, expected)
   })

@@ -3,45 +3,19 @@ import ./fit { Diagnosis, diagnose }
 import ./link { Fate }
 import ./profile { Profile }
 import ./samples {
-  any_scale, evenly, fates_of, game, is_near, made_up_link, records_of, to_whole_milliseconds,
-  trace_of,
+  Span, any_scale, evenly, game, is_near, made_up_link, quiet_link, records_of, seconds, spliced,
+  their_size, to_whole_milliseconds, trace_of, with_extra_delay, with_other_traffic,
 }
 import ./trace { Packet, count_lost, second }
-
-const calm = Profile { delay: 20_000, jitter: 1000 }
 
 fn roughened(link: Profile, jitter: Micros = 8000) -> Profile {
   Profile { ..link, jitter, loss_start: 50_000, loss_end: 400_000 }
 }
 
-data Span { start: Int, length: Int }
-
-fn Span.has(self, time: Int) -> Bool { @start <= time < @start + @length }
-
-fn seconds(from: Int, to: Int) -> Span {
-  Span { start: from * second, length: (to - from) * second }
-}
-
-// Takes the rough link's fates for what's sent in the spells, and the usual link's for the rest.
-fn with_spells(
-  usual: Profile,
-  rough: Profile,
-  spans: [Span],
-  seed: Int,
-  packets: [Packet],
-) -> List<Fate> {
-  var fates = fates_of(usual, seed, packets)
-  for at, fate in fates_of(rough, seed, packets) {
-    if spans.any(span => span.has(packets[at].sent)) { fates[at] = fate }
-  }
-
-  fates
-}
-
 test "a bad spell doesn't give a size to a queue that never overflowed" {
-  link = Profile { ..calm, rate: each(2_000_000, 10_000_000) }
+  link = Profile { ..quiet_link, rate: each(2_000_000, 10_000_000) }
   packets = game(300, 1)
-  fates = with_spells(link, roughened(link), [seconds(120, 180)], 1, packets)
+  fates = spliced(link, roughened(link), [seconds(120, 180)], 1, packets)
   fitted = diagnose(records_of(packets, fates)).profile
   expect fitted.rate is not none
   expect fitted.queue == none
@@ -61,7 +35,7 @@ test "no delivery plainly exceeds the saved queue, whatever changes for a while"
 
   fifth = (packets.last()?.sent else 0) / 5
   spell = Span { start: 2 * fifth, length: fifth }
-  records = records_of(packets, with_spells(link, changed, [spell], seed, packets))
+  records = records_of(packets, spliced(link, changed, [spell], seed, packets))
   Profile { rate: some(rate), queue: some(queue), jitter: some(jitter), .. } =
     diagnose(records).profile else return
 
@@ -81,10 +55,10 @@ test "no delivery plainly exceeds the saved queue, whatever changes for a while"
 
 test "a queue keeps its size if losses also rise well below it" {
   // The spell's delay stays up, so it passes for someone else's traffic in a shallower queue.
-  link = Profile { ..calm, rate: 2_000_000, queue: 100_000 }
+  link = Profile { ..quiet_link, rate: 2_000_000, queue: 100_000 }
   longer = Profile { ..roughened(link), delay: 40_000 }
   packets = game(300, 1)
-  fates = with_spells(link, longer, [seconds(120, 180)], 1, packets)
+  fates = spliced(link, longer, [seconds(120, 180)], 1, packets)
   expect is_near(diagnose(records_of(packets, fates)).profile.queue, 100_000, 2)
 }
 
@@ -105,9 +79,9 @@ test "a bad spell's losses are random, and the imitation loses about as many" {
     (none, 100, 8000, List.filled_by(6, i => seconds(20 + 45 * i, 25 + 45 * i))),
     (none, 100, 2000, one_minute),
   )
-  link = Profile { ..calm, rate }
+  link = Profile { ..quiet_link, rate }
   packets = game(300, 1, largest_download)
-  records = records_of(packets, with_spells(link, roughened(link, jitter), spans, 1, packets))
+  records = records_of(packets, spliced(link, roughened(link, jitter), spans, 1, packets))
   fitted = expect_all_random(records)
   expect is_near(count_lost(trace_of(fitted, 1, packets)), count_lost(records), 20)
 }
@@ -129,11 +103,11 @@ test "so are a short trace's, with one spell or three" {
   one: List<Span> = [seconds(14, 26)]
   three: List<Span> = [seconds(6, 9), seconds(18, 21), seconds(30, 34)]
   (link, packets, jitter, spans) = each(
-    (Profile { ..calm, rate: 8_000_000 }, short_session(), 8000, one),
-    (calm, ticks, 8000, one),
-    (calm, ticks, 4000, three),
+    (Profile { ..quiet_link, rate: 8_000_000 }, short_session(), 8000, one),
+    (quiet_link, ticks, 8000, one),
+    (quiet_link, ticks, 4000, three),
   )
-  fates = with_spells(link, roughened(link, jitter), spans, each(1..=10), packets)
+  fates = spliced(link, roughened(link, jitter), spans, each(1..=10), packets)
   _ = expect_all_random(records_of(packets, fates))
 }
 
@@ -161,7 +135,7 @@ test "more jitter in made-up spells doesn't turn their random losses into a queu
     packets = game(60, seed, largest_download: if rng.chance(0.5) { 100 } else { 0 })
     spans = made_up_spans(edit rng)
     at_random = [link.jitter else 0, any_scale(edit rng, 2000, 30_000)].map(jitter => {
-      fates = with_spells(link, roughened(link, jitter), spans, seed, packets)
+      fates = spliced(link, roughened(link, jitter), spans, seed, packets)
       diagnose(records_of(packets, fates)).causes.count(loss => loss == :random)
     })
 
@@ -188,20 +162,20 @@ fn expect_most_random_found(found: Diagnosis, fates: [Fate]) {
 }
 
 test "a spell of jitter alone leaves a queue's overflows and its size as they are" {
-  link = Profile { ..calm, rate: 2_000_000, queue: 32_000 }
+  link = Profile { ..quiet_link, rate: 2_000_000, queue: 32_000 }
   jittery = Profile { ..link, jitter: 8000 }
   packets = short_session()
-  fates = with_spells(link, jittery, [seconds(12, 22)], each(1..=10), packets)
+  fates = spliced(link, jittery, [seconds(12, 22)], each(1..=10), packets)
   fitted = expect_overflows_found(packets, fates).profile
   expect is_near(fitted.queue, 32_000, 2) and fitted.loss_start == 0
 }
 
 test "downloads' overflows are told from a bad spell's losses" {
   (rate, queue) = each((2_000_000, 30_000), (2_000_000, 90_000), (10_000_000, 80_000))
-  link = Profile { ..calm, rate, queue }
+  link = Profile { ..quiet_link, rate, queue }
   seed = each(1..=10)
   packets = game(120, seed)
-  fates = with_spells(link, roughened(link), [seconds(40, 80)], seed, packets)
+  fates = spliced(link, roughened(link), [seconds(40, 80)], seed, packets)
   found = expect_overflows_found(packets, fates)
   expect_most_random_found(found, fates)
   expect is_near(found.profile.queue, queue, 5)
@@ -210,22 +184,17 @@ test "downloads' overflows are told from a bad spell's losses" {
 // Returns our packets' fates, if someone else sends 5 Mbit/s for a while, and there's a bad spell
 // from 20 s to 40 s.
 fn beside_other_traffic(link: Profile, busy: Span, seed: Int, ours: [Packet]) -> List<Fate> {
-  var rng = random.stream(seed, 3), packets = copy ours
-  for time in busy.start..busy.start + busy.length by 2400 {
-    packets.push(Packet { sent: time + rng.below(2400), size: 1500 })  // That marks it as theirs.
-  }
-
-  packets.sort_by(packet => packet.sent)
+  packets = with_other_traffic(ours, busy, seed)
   var fates = List<Fate>()
-  for at, fate in with_spells(link, roughened(link), [seconds(20, 40)], seed, packets) {
-    if packets[at].size != 1500 { fates.push(fate) }
+  for at, fate in spliced(link, roughened(link), [seconds(20, 40)], seed, packets) {
+    if packets[at].size != their_size { fates.push(fate) }
   }
 
   fates
 }
 
 test "a queue that someone else fills explains its losses, in a bad spell or apart from it" {
-  link = Profile { ..calm, rate: 4_000_000, queue: each(20_000, 40_000, 100_000) }
+  link = Profile { ..quiet_link, rate: 4_000_000, queue: each(20_000, 40_000, 100_000) }
   ours = evenly(5000, 20_000, 1200)
   fates = beside_other_traffic(link, each(seconds(30, 32), seconds(60, 68)), each(1..=10), ours)
   expect_most_random_found(expect_overflows_found(ours, fates), fates)
@@ -233,30 +202,29 @@ test "a queue that someone else fills explains its losses, in a bad spell or apa
 
 // Small packets mostly slip into a full queue.
 test "it does even if it loses fewer than the spell does" {
-  link = Profile { ..calm, rate: 4_000_000, queue: each(40_000, 300_000) }
+  link = Profile { ..quiet_link, rate: 4_000_000, queue: each(40_000, 300_000) }
   ours = evenly(5000, 20_000, 300)
   fates = beside_other_traffic(link, seconds(60, 68), each(1..=10), ours)
   expect_most_random_found(expect_overflows_found(ours, fates), fates)
 }
 
 test "a spell doesn't make a lasting step in the delay pass for a queue" {
-  link = Profile { ..calm, loss_start: 3000, loss_end: 400_000 }
+  link = Profile { ..quiet_link, loss_start: 3000, loss_end: 400_000 }
   seed = each(1..=10)
   packets = game(300, seed)
-  fates = with_spells(link, roughened(link), [seconds(60, 120)], seed, packets)
-  _ = expect_all_random(records_of(packets, fates).map(record => Record {
-    ..record,
-    arrived: record.arrived.map(time => if record.sent < 240 * second {
-      time
+  fates = spliced(link, roughened(link), [seconds(60, 120)], seed, packets)
+  _ = expect_all_random(
+    with_extra_delay(records_of(packets, fates), sent => if sent < 240 * second {
+      0
     } else {
-      time + 10_000
-    }),
-  }))
+      10_000
+    })
+  )
 }
 
 test "a slight spell is found on a clock that counts milliseconds" {
   seed = each(1..=10)
   packets = game(120, seed)
-  fates = with_spells(calm, roughened(calm, 3000), [seconds(40, 70)], seed, packets)
+  fates = spliced(quiet_link, roughened(quiet_link, 3000), [seconds(40, 70)], seed, packets)
   _ = expect_all_random(to_whole_milliseconds(records_of(packets, fates)))
 }

@@ -1,19 +1,8 @@
-const cafe: [u8] = embed "../examples/cafe.profile"
+import ./samples { cafe }
 
-test "each line sets its own field" {
-  expect decode(cafe) == Profile {
-    delay: 25_000,
-    jitter: 3000,
-    rate: 2_000_000,
-    queue: 64_000,
-    outage_every: 30_000_000,
-    outage_length: 1_000_000,
-    loss_start: 5000,
-    loss_end: 300_000,
-    reorder: 10_000,
-    reorder_delay: 25_000,
-  }
-}
+const cafe_file: [u8] = embed "../examples/cafe.profile"
+
+test "each line sets its own field" { expect decode(cafe_file) == cafe }
 
 test "a profile reads back as it was saved" (profile: Profile) {
   if profile.outages_overlap() {
@@ -37,28 +26,28 @@ test "the largest profile is a few hundred bytes" {
 test "a damaged profile is refused with its reason" {
   expect decode(each("", "0 100 200\n", "badnet-profile 2\n")) fails :not_a_profile
   expect decode(
-    cafe.replace("jitter_us 3000", each("jitter 3000", "jitter_us", "jitter_us 3 ms"))
+    cafe_file.replace("jitter_us 3000", each("jitter 3000", "jitter_us", "jitter_us 3 ms"))
   ) fails :bad_line(4)
   expect decode(
-    cafe.replace("s 2000000", each("s 0", "s -1", "s 2M", "s 1000000000001"))
+    cafe_file.replace("s 2000000", each("s 0", "s -1", "s 2M", "s 1000000000001"))
   ) fails :bad_value(:rate_bits_per_s)
-  expect decode(cafe.replace("jitter_us", "delay_us")) fails :repeated(:delay_us)
-  expect decode(cafe.replace("queue_bytes", "#")) fails :missing(:queue_bytes)
-  expect decode(cafe.replace("30000000", "999999")) fails :outages_overlap
+  expect decode(cafe_file.replace("jitter_us", "delay_us")) fails :repeated(:delay_us)
+  expect decode(cafe_file.replace("queue_bytes", "#")) fails :missing(:queue_bytes)
+  expect decode(cafe_file.replace("30000000", "999999")) fails :outages_overlap
 }
 
 test "either stall field may be left out" {
-  plain = decode(cafe)
-  expect decode(concat([cafe, "stall_every_us 9\n"])) == Profile { ..plain, stall_every: 9 }
-  expect decode(concat([cafe, "stall_length_us 9\n"])) == Profile { ..plain, stall_length: 9 }
-  expect decode(concat([cafe, "stall_length_us 8\nstall_every_us 9\n"]))
+  plain = decode(cafe_file)
+  expect decode(concat([cafe_file, "stall_every_us 9\n"])) == Profile { ..plain, stall_every: 9 }
+  expect decode(concat([cafe_file, "stall_length_us 9\n"])) == Profile { ..plain, stall_length: 9 }
+  expect decode(concat([cafe_file, "stall_length_us 8\nstall_every_us 9\n"]))
     == Profile { ..plain, stall_every: 9, stall_length: 8 }
 }
 
 test "a stall has to be shorter than its period" {
   expect decode(concat([
-    cafe,
+    cafe_file,
     "stall_every_us 9\nstall_length_us {each(9, 10)}\n",
   ])) fails :endless_stall
-  expect decode(concat([cafe, "stall_every_us 0\n"])) fails :bad_value(:stall_every_us)
+  expect decode(concat([cafe_file, "stall_every_us 0\n"])) fails :bad_value(:stall_every_us)
 }

@@ -19,6 +19,19 @@ pub const cafe = Profile {
   reorder_delay: 25_000,
 }
 
+// What a trace of packets that each take 20 ms is fitted as.
+pub const clean = Profile { delay: 20_000, jitter: 0, loss_start: 0, reorder: 0 }
+
+pub const quiet_link = Profile { delay: 20_000, jitter: 1000 }
+pub const stalling = Profile { delay: 20_000, stall_every: 1_000_000, stall_length: 300_000 }
+
+// A time on the sender's clock.
+pub data Span { start: Int, length: Int }
+
+pub fn seconds(from: Int, to: Int) -> Span {
+  Span { start: from * second, length: (to - from) * second }
+}
+
 pub fn evenly(count: Size, gap: Int, size: Int) -> List<Packet> {
   List.filled_by(count, i => Packet { sent: i * gap, size })
 }
@@ -28,14 +41,15 @@ pub fn of_all_sizes(count: Size, gap: Int, seed: Int) -> List<Packet> {
   List.filled_by(count, i => Packet { sent: i * gap, size: rng.between(60, 1400) })
 }
 
+// It lasts this many seconds.
 pub fn game(
-  seconds: Int,
+  duration: Int,
   seed: Int,
   largest_download: Int = 100,
   tick_rate: Int = 60,
 ) -> List<Packet> {
   var packets = List<Packet>()
-  pattern = traffic.Pattern { seconds, tick_rate, largest_download }
+  pattern = traffic.Pattern { seconds: duration, tick_rate, largest_download }
   traffic.generate(pattern, seed, packet => packets.push(packet))
   packets
 }
@@ -61,6 +75,36 @@ pub fn trace_of(
 
 pub fn records_of(packets: [Packet], fates: [Fate]) -> List<Record> {
   List.filled_by(packets.size, at => fates[at].record_of(packets[at]))
+}
+
+// Takes the other link's fates for what's sent in the spans, and the usual link's for the rest.
+pub fn spliced(
+  usual: Profile,
+  other: Profile,
+  spans: [Span],
+  seed: Int,
+  packets: [Packet],
+) -> List<Fate> {
+  var fates = fates_of(usual, seed, packets)
+  for at, fate in fates_of(other, seed, packets) {
+    if spans.any(span => 0 <= packets[at].sent - span.start < span.length) { fates[at] = fate }
+  }
+
+  fates
+}
+
+// Someone else's packets are marked by their size, so that they can be left out of a trace.
+pub const their_size = 1500
+
+// Someone else sends 5 Mbit/s for a while.
+pub fn with_other_traffic(ours: [Packet], busy: Span, seed: Int) -> List<Packet> {
+  var rng = random.stream(seed, 3), packets = copy ours
+  for time in busy.start..busy.start + busy.length by 2400 {
+    packets.push(Packet { sent: time + rng.below(2400), size: their_size })
+  }
+
+  packets.sort_by(packet => packet.sent)
+  packets
 }
 
 // For a while, a link's rate is another.
@@ -93,12 +137,26 @@ pub fn with_rate_change(
   })
 }
 
-// The receiver's clock gains this many microseconds in each second.
-pub fn with_drift(records: [Record], ppm: Int) -> List<Record> {
+// Loses the packets that are chosen by their send times.
+pub fn with_losses(records: [Record], is_lost: fn(Micros) -> Bool) -> List<Record> {
+  records.map(record => if is_lost(record.sent) {
+    Record { ..record, arrived: none }
+  } else {
+    record
+  })
+}
+
+// Delays each delivery by an amount that goes by its send time.
+pub fn with_extra_delay(records: [Record], extra: fn(Micros) -> Int) -> List<Record> {
   records.map(record => Record {
     ..record,
-    arrived: record.arrived.map(time => time + record.sent * ppm / 1_000_000),
+    arrived: record.arrived.map(time => time + extra(record.sent)),
   })
+}
+
+// The receiver's clock gains this many microseconds in each second.
+pub fn with_drift(records: [Record], ppm: Int) -> List<Record> {
+  with_extra_delay(records, sent => sent * ppm / 1_000_000)
 }
 
 pub fn to_whole_milliseconds(records: [Record]) -> List<Record> {
@@ -109,9 +167,9 @@ pub fn to_whole_milliseconds(records: [Record]) -> List<Record> {
   })
 }
 
-// Small packets that each take 20 ms.
-pub fn at_50_hz(seconds: Int) -> List<Record> {
-  trace_of(Profile { delay: 20_000 }, 1, evenly(50 * seconds + 1, 20_000, 200))
+// Small packets that each take 20 ms, for this many seconds.
+pub fn at_50_hz(duration: Int) -> List<Record> {
+  trace_of(Profile { delay: 20_000 }, 1, evenly(50 * duration + 1, 20_000, 200))
 }
 
 // Each freeze is a start and a length. What was due in it, 20 ms later, arrives at its end.

@@ -4,8 +4,8 @@ import ./link { Loss }
 import ./profile { Field, Profile }
 import ./reordering
 import ./samples {
-  any_scale, at_50_hz, cafe, evenly, game, is_near, of_all_sizes, trace_of, with_drift,
-  with_freezes,
+  any_scale, at_50_hz, cafe, clean, evenly, game, is_near, of_all_sizes, quiet_link, their_size,
+  trace_of, with_drift, with_extra_delay, with_freezes, with_losses,
 }
 import ./trace { Packet, max_time, second }
 
@@ -13,18 +13,7 @@ fn stalls_in(records: [Record]) -> Stalls { fit.diagnose(records).stalls }
 
 // Adds to the delay of each packet that was sent in this time.
 fn with_step(records: [Record], from: Int, to: Int, step: Int) -> List<Record> {
-  records.map(record => Record {
-    ..record,
-    arrived: record.arrived.map(time => time + if from <= record.sent < to { step } else { 0 }),
-  })
-}
-
-fn with_losses(records: [Record], from: Int, to: Int) -> List<Record> {
-  records.map(record => if from <= record.sent < to {
-    Record { ..record, arrived: none }
-  } else {
-    record
-  })
+  with_extra_delay(records, sent => if from <= sent < to { step } else { 0 })
 }
 
 test "the period and the length are averages, worked by hand" {
@@ -47,8 +36,8 @@ test "a stall delays at least 3 packets" {
 }
 
 test "an outage, a held packet and a pause aren't stalls" {
-  records =
-    with_step(with_losses(at_50_hz(4)[..176], 500_000, 900_000), 1_400_000, 1_400_001, 300_000)
+  lossy = with_losses(at_50_hz(4)[..176], sent => 500_000 <= sent < 900_000)
+  records = with_step(lossy, 1_400_000, 1_400_001, 300_000)
   expect fit.diagnose(records.filter(record => not (2_000_000 < record.sent < 2_500_000))).profile
     == Profile {
       delay: 20_000,
@@ -163,7 +152,7 @@ test "the link's stalls are recovered" (seed: u8) {
   expect is_near(found.period, 10_300_000, 10) and is_near(found.length, 300_000, 5)
 }
 
-const line = Profile { delay: 20_000, jitter: 1000, rate: 2_000_000, queue: 64_000 }
+const line = Profile { ..quiet_link, rate: 2_000_000, queue: 64_000 }
 
 fn regular_freezes(period: Int, length: Int) -> List<(Int, Int)> {
   List.filled_by(60 * second / period - 1, at => ((at + 1) * period, length))
@@ -183,8 +172,7 @@ test "a freeze's delay isn't jitter, worked by hand" {
 
 test "nor is it if the trace begins or ends in the freeze" {
   records = with_freezes(at_50_hz(2), [each((0, second), (1_200_000, second))])
-  expect fit.diagnose(records).profile
-    == Profile { delay: 20_000, jitter: 0, loss_start: 0, reorder: 0 }
+  expect fit.diagnose(records).profile == clean
 }
 
 test "freezes behind the bottleneck leave its rate, queue and jitter as they were" {
@@ -296,15 +284,15 @@ fn causes_in(records: [Record]) -> List<Loss> {
 test "a freeze that fills a buffer loses packets to a queue, even if no rate shows" {
   // The buffer holds 10 packets, or too few for the freeze to be counted as a stall.
   (room, count) = each((10, 1), (2, 0), (1, 0))
-  records =
-    with_losses(with_freezes(at_50_hz(10), [(second, second)]), second + room * 20_000, 2 * second)
+  stalled = with_freezes(at_50_hz(10), [(second, second)])
+  records = with_losses(stalled, sent => second + room * 20_000 <= sent < 2 * second)
   expect causes_in(records) == List.filled(50 - room, Loss.queue)
   expect stalls_in(records).count == count
 }
 
 test "so does one that the trace ends in, or one behind a deeper queue" {
   var records = with_freezes(trace_of(line, 1, game(each(30, 60), 1)), [(29_500_000, second)])
-  records = with_losses(records, 29_700_000, 30_490_000)
+  records = with_losses(records, sent => 29_700_000 <= sent < 30_490_000)
   expect causes_in(records).all(loss => loss == :queue)
 }
 
@@ -317,7 +305,8 @@ test "so does a stall of which the trace shows only the last moments" {
 
 test "an outage or a burst that a stall had room for isn't the queue's" {
   stalled = with_freezes(at_50_hz(10), [(second, 500_000), (5 * second, 500_000)])
-  records = with_losses(with_losses(stalled, 1_200_000, 1_240_000), 5_200_000, 6 * second)
+  records =
+    with_losses(stalled, sent => 1_200_000 <= sent < 1_240_000 or 5_200_000 <= sent < 6 * second)
   expect causes_in(records) == List.filled(2, Loss.random) + List.filled(40, Loss.outage)
 }
 
@@ -378,19 +367,15 @@ test "stalls that a queue drains through in a pause may leave no period that cou
 
 // Ticks at 25 Hz for 36 s, with a small download and a stall every 3 s. In these seconds, an outage
 // follows the stall's first packet.
-fn with_outages_in_stalls(seconds: [Int]) -> List<Record> {
+fn with_outages_in_stalls(starts: [Int]) -> List<Record> {
   var packets = evenly(901, 40_000, 100)
   for start in 10_000..36 * second by 3 * second {
     packets += evenly(6, 100, 1000).map(packet => Packet { ..packet, sent: packet.sent + start })
   }
 
   link = Profile { delay: 25_000, rate: 2_000_000, stall_every: 3 * second, stall_length: 200_000 }
-  var records = trace_of(link, 1, packets.sorted_by(packet => packet.sent), stall_at: second)
-  for start in seconds {
-    records = with_losses(records, start * second + 1, (start + 1) * second + 1)
-  }
-
-  records
+  records = trace_of(link, 1, packets.sorted_by(packet => packet.sent), stall_at: second)
+  with_losses(records, sent => starts.any(start => 0 < sent - start * second <= second))
 }
 
 test "the wait in a stall that an outage hides isn't a full queue's" {
@@ -437,9 +422,9 @@ fn made_up_stalls(seed: Int) -> (Profile, List<Packet>) {
 test "made-up links with stalls and losses are given no queue if they never overflow" {
   var given_size = List<Int>(), blamed = List<Int>()
   for seed in 0..100 {
-    (stalling, packets) = made_up_stalls(seed)
+    (lossless, packets) = made_up_stalls(seed)
     link = Profile {
-      ..stalling,
+      ..lossless,
       outage_every: 5 * second,
       outage_length: if seed % 3 == 0 { 0 } else { second },
       loss_start: if seed % 3 == 1 { 0 } else { 20_000 },
@@ -480,11 +465,11 @@ test "the wait in someone else's queue between two stalls isn't a hidden stall" 
   seed = each(1..=5)
   var packets = evenly(12_000, 5000, 1200)
   for time in 20 * second..30 * second by 7000 {
-    packets.push(Packet { sent: time + 1, size: 1500 })  // That marks it as theirs.
+    packets.push(Packet { sent: time + 1, size: their_size })
   }
 
   packets.sort_by(packet => packet.sent)
-  records = trace_of(link, seed, packets).filter(record => record.size != 1500)
+  records = trace_of(link, seed, packets).filter(record => record.size != their_size)
   expect is_near(fit.diagnose(records).profile.queue, 250_000, 5)
   expect causes_in(records).all(loss => loss == :queue)
 }

@@ -2,24 +2,15 @@ import random
 import ./link { Fate }
 import ./profile { Profile }
 import ./samples {
-  RateChange, any_scale, at_50_hz, evenly, fates_of, game, is_near, made_up_link, of_all_sizes,
-  records_of, to_whole_milliseconds, trace_of, with_drift, with_freezes, with_rate_change,
+  RateChange, any_scale, at_50_hz, clean, evenly, fates_of, game, is_near, made_up_link,
+  of_all_sizes, quiet_link, records_of, seconds, spliced, their_size, to_whole_milliseconds,
+  trace_of, with_drift, with_freezes, with_losses, with_other_traffic, with_rate_change,
 }
 import ./ticks
 import ./trace { Packet, second }
 
-const clean = Profile { delay: 20_000, jitter: 0, loss_start: 0, reorder: 0 }
-
-// Each outage takes one whole second.
-fn with_outages(records: [Record], seconds: [Int]) -> List<Record> {
-  records.map(record => Record {
-    ..record,
-    arrived: if seconds.has(record.sent / second) { none } else { record.arrived },
-  })
-}
-
 test "however little of an outage a stretch has, it isn't random loss, and isn't measured" {
-  records = with_outages(at_50_hz(10), [2, 7])
+  records = with_losses(at_50_hz(10), sent => sent / second is 2 | 7)
   (early, late) = (each(0, 1, 4, 9, 50), each(0, 1, 4, 9, 50))
   chosen = Stretch { from: 3 * second - early * 20_000, until: 7 * second + late * 20_000 }
   found = diagnose(records, chosen)
@@ -29,7 +20,7 @@ test "however little of an outage a stretch has, it isn't random loss, and isn't
 }
 
 test "a stretch's whole outages are measured over its own time, less those at its ends" {
-  records = with_outages(at_50_hz(20), [2, 7, 12, 15])
+  records = with_losses(at_50_hz(20), sent => sent / second is 2 | 7 | 12 | 15)
   (from, until, period) = each(
     (5_000_000, 10_000_001, 5_000_000),
     (2_960_000, 10_000_001, 7_020_000),
@@ -72,16 +63,7 @@ test "a stretch's whole stalls are measured, though it begins and ends in others
   expect found.stalls.count == 1 and found.stalls.longest == 200_000
 }
 
-const narrow = Profile { delay: 20_000, jitter: 1000, rate: 2_000_000, queue: 30_000 }
-
-// Takes what's sent from `from` to `until` from another trace of the same packets.
-fn spliced(usual: [Record], other: [Record], from: Int, until: Int) -> List<Record> {
-  List.filled_by(usual.size, at => if from <= usual[at].sent < until {
-    other[at]
-  } else {
-    usual[at]
-  })
-}
+const narrow = Profile { ..quiet_link, rate: 2_000_000, queue: 30_000 }
 
 fn expect_like_narrow(found: Diagnosis) {
   Profile { delay, jitter, rate, queue, loss_start, .. } = found.profile
@@ -132,8 +114,8 @@ test "a queue that overflowed only before the stretch has no size in it" {
 
 test "a queue that has stood since the rate was another hides the delay and its own size" {
   packets = of_all_sizes(20_000, 2000, 1)
-  slower = trace_of(Profile { ..narrow, rate: 1_000_000 }, 1, packets)
-  records = spliced(trace_of(narrow, 1, packets), slower, 30 * second, 40 * second)
+  slower = Profile { ..narrow, rate: 1_000_000 }
+  records = records_of(packets, spliced(narrow, slower, [seconds(30, 40)], 1, packets))
   found = diagnose(records, Stretch { from: 32 * second, until: 38 * second })
   expect found.profile.delay is none and found.profile.queue is none
   expect is_near(found.profile.rate, 1_000_000, 2) and not found.causes.has(:random)
@@ -180,13 +162,8 @@ test "a stretch of a made-up link calls no overflow random or an outage" {
 test "a stretch in a queue that someone else keeps full has no random loss" {
   link = Profile { delay: 20_000, jitter: 1000, rate: 4_000_000, queue: each(60_000, 200_000) }
   seed = each(1..=5)
-  var rng = random.stream(seed, 3), packets = evenly(3000, 20_000, 1200)
-  for time in 20 * second..30 * second by 2400 {
-    packets.push(Packet { sent: time + rng.below(2400), size: 1500 })  // That marks it as theirs.
-  }
-
-  packets.sort_by(packet => packet.sent)
-  records = trace_of(link, seed, packets).filter(record => record.size != 1500)
+  packets = with_other_traffic(evenly(3000, 20_000, 1200), seconds(20, 30), seed)
+  records = trace_of(link, seed, packets).filter(record => record.size != their_size)
   found = diagnose(records, Stretch { from: 24 * second, until: 28 * second })
   expect found.causes.has(:queue) and not found.causes.has(:random)
 }
@@ -201,8 +178,7 @@ test "bad minutes have random losses, whatever else is worse in them" {
     Profile { ..lossy, delay: 60_000, rate: 2_000_000 },
   )
   packets = game(300, 1)
-  records =
-    spliced(trace_of(usual, 1, packets), trace_of(bad, 1, packets), 60 * second, 180 * second)
+  records = records_of(packets, spliced(usual, bad, [seconds(60, 180)], 1, packets))
   chosen = Stretch { from: each(60 * second, 91_005_000), until: 180 * second }
   found = diagnose(records, chosen)
 
@@ -235,8 +211,9 @@ test "a stretch's last packet is reordered if one after the stretch overtook it"
 }
 
 test "it isn't if the delay just drops as the stretch ends" {
-  slow = trace_of(Profile { delay: 90_000 }, 1, evenly(201, 20_000, 200))
-  records = spliced(at_50_hz(4), slow, second, 2 * second)
+  (usual, slow) = (Profile { delay: 20_000 }, Profile { delay: 90_000 })
+  packets = evenly(201, 20_000, 200)
+  records = records_of(packets, spliced(usual, slow, [seconds(1, 2)], 1, packets))
   expect diagnose(records, Stretch { from: second, until: 2 * second }).profile
     == Profile { ..clean, delay: 90_000 }
 }
@@ -340,8 +317,8 @@ test "a stretch of a made-up flood gets its link, but no delay or queue if the r
       (with_rate_change(link, change, seed, packets), Profile { jitter: link.jitter, rate })
     } else {
       stall_length = if seed % 3 == 1 { 0 } else { 300_000 }
-      stalling = Profile { ..link, stall_every: 7 * second, stall_length }
-      whole = trace_of(stalling, seed, packets, stall_at: 6 * second)
+      stalled = Profile { ..link, stall_every: 7 * second, stall_length }
+      whole = trace_of(stalled, seed, packets, stall_at: 6 * second)
 
       // An error in a stall's start changes the queue's size, for the whole trace too.
       (whole, Profile { ..link, queue: fit.diagnose(whole).profile.queue else link.queue })
@@ -413,37 +390,68 @@ fn Report.records(self) -> List<Record> {
   trace_of(@link, 1, packets, stall_at: @stall_end - (@link.stall_length else 0))
 }
 
-fn stalling(delay: Int, rate: Int, queue: Int, stall_every: Int, stall_length: Int) -> Profile {
-  Profile { delay, jitter: 0, rate, queue, stall_every, stall_length }
-}
-
 const reports: List<Report> = [
   Report {
-    link: stalling(39_892, 3_290_125, 45_067, 3_090_000, 1_483_000),
+    link: Profile {
+      delay: 39_892,
+      jitter: 0,
+      rate: 3_290_125,
+      queue: 45_067,
+      stall_every: 3_090_000,
+      stall_length: 1_483_000,
+    },
     stall_end: 50_920_184,
     downloads: [32, 96, 17, 9, 88, 51, 73],
     from: 49_006_600,
   },
   Report {
-    link: stalling(65_677, 2_596_198, 38_394, 3_090_000, 892_000),
+    link: Profile {
+      delay: 65_677,
+      jitter: 0,
+      rate: 2_596_198,
+      queue: 38_394,
+      stall_every: 3_090_000,
+      stall_length: 892_000,
+    },
     stall_end: 34_880_028,
     downloads: [74, 78, 89, 32, 35, 56, 52, 65],
     from: 33_003_500,
   },
   Report {
-    link: stalling(131_758, 4_743_902, 37_285, 4_120_000, 1_216_000),
+    link: Profile {
+      delay: 131_758,
+      jitter: 0,
+      rate: 4_743_902,
+      queue: 37_285,
+      stall_every: 4_120_000,
+      stall_length: 1_216_000,
+    },
     stall_end: 42_414_477,
     downloads: [36, 80, 59, 93, 94, 37, 4, 75],
     from: 41_004_300,
   },
   Report {
-    link: stalling(88_729, 1_561_817, 42_453, 4_120_000, 765_000),
+    link: Profile {
+      delay: 88_729,
+      jitter: 0,
+      rate: 1_561_817,
+      queue: 42_453,
+      stall_every: 4_120_000,
+      stall_length: 765_000,
+    },
     stall_end: 21_363_783,
     downloads: [47, 96, 16, 91, 21, 50, 87, 99],
     from: 19_004_400,
   },
   Report {
-    link: stalling(105_519, 2_984_147, 54_369, 4_120_000, 1_237_000),
+    link: Profile {
+      delay: 105_519,
+      jitter: 0,
+      rate: 2_984_147,
+      queue: 54_369,
+      stall_every: 4_120_000,
+      stall_length: 1_237_000,
+    },
     stall_end: 42_434_507,
     downloads: [18, 65, 0, 23, 7, 38, 81, 74],
     from: 38_000_000,
@@ -465,7 +473,15 @@ test "a stretch of a stalling link that begins in a download or its stall has on
 }
 
 test "so does one whose times are in whole milliseconds" {
-  link = stalling(25_000, 1_000_000, 48_000, 5_300_000, second)
+  link = Profile {
+    delay: 25_000,
+    jitter: 0,
+    rate: 1_000_000,
+    queue: 48_000,
+    stall_every: 5_300_000,
+    stall_length: second,
+  }
+
   records = to_whole_milliseconds(trace_of(link, 1, game(60, 9), stall_at: 0))
   expect_only_overflows(records, Stretch { from: 38 * second, until: 58 * second }, link)
 }
@@ -475,13 +491,14 @@ test "every loss in a stretch of a made-up stalling link is the queue's, and sho
   var wrong = List<Int>(), tried = 0
   for seed in 0..80 {
     var rng = random.stream(seed, 3)
-    link = stalling(
-      any_scale(edit rng, 5000, 150_000),
-      any_scale(edit rng, 1_000_000, 6_000_000),
-      any_scale(edit rng, 15_000, 60_000),
-      rng.between(3 * second, 6 * second),
-      rng.between(200_000, 1_500_000),
-    )
+    link = Profile {
+      delay: any_scale(edit rng, 5000, 150_000),
+      jitter: 0,
+      rate: any_scale(edit rng, 1_000_000, 6_000_000),
+      queue: any_scale(edit rng, 15_000, 60_000),
+      stall_every: rng.between(3 * second, 6 * second),
+      stall_length: rng.between(200_000, 1_500_000),
+    }
 
     exact = trace_of(link, seed, game(30, seed))
     records = if seed % 2 == 0 { exact } else { to_whole_milliseconds(exact) }
@@ -560,7 +577,6 @@ test "bad minutes keep their random losses if the queue is larger, or the delay 
 
   (seed, chosen) = (each(1..=3), Stretch { from: 20 * second, until: 40 * second })
   packets = game(60, seed)
-  records =
-    spliced(trace_of(usual, seed, packets), trace_of(bad, seed, packets), 20 * second, 40 * second)
+  records = records_of(packets, spliced(usual, bad, [seconds(20, 40)], seed, packets))
   expect is_near(diagnose(records, chosen).profile.loss_start, 50_000, 35)
 }
