@@ -409,7 +409,7 @@ test "jitter on evenly sent packets of all sizes isn't taken for a bottleneck" {
   expect fit(trace_of(link, seed, of_all_sizes(2000, 1100, seed))).rate is none
 }
 
-test "nor is the rounding of their times to milliseconds" {
+test "rounding even packets' times to milliseconds isn't taken for a bottleneck" {
   link = Profile {
     delay: each(633, 1614),
     jitter: each(5, 60),
@@ -814,7 +814,7 @@ test "made-up links' holds don't change their jitter" {
   expect differing == [26, 53, 73, 121, 147] and reordered >= 170
 }
 
-test "nor do they if the rate is read from the gaps, as when packets are lost further on" {
+test "holds don't change the jitter if the rate is read from the gaps" {
   link = Profile {
     ..bare_bottleneck,
     jitter: 200,

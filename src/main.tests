@@ -215,7 +215,8 @@ test "fit says that the profile leaves out a limiter's losses" with scenarios {
   })
 }
 
-test "fit says so too if the only outage has no end, or nothing arrived" with scenarios {
+test "fit says what it leaves out if the only outage has no end, or nothing arrived"
+    with scenarios {
   with_tool(() => {
     (arrived, lost, expected) = each((100, 60, clean), (0, 3, Profile {}))
     write_file("trace", text_of(List.filled_by(arrived + lost, at => Record {

@@ -84,7 +84,7 @@ test "long runs are outages if there are far too many for the shorter bursts to 
   }
 }
 
-test "they aren't if the bursts thin out steadily to that length" {
+test "long runs aren't outages if the bursts thin out steadily to that length" {
   lengths = [
     6, 1, 3, 1, 18, 11, 1, 2, 4, 9, 13, 5, 22, 6, 8, 6, 2, 12, 5, 15, 29, 3, 8, 5, 3, 3, 1, 4, 1, 2,
     7, 7, 10, 9, 11, 2, 4, 1, 16, 2,

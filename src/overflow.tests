@@ -98,7 +98,7 @@ fn short_session() -> List<Packet> {
   packets.sorted_by(packet => packet.sent)
 }
 
-test "so are a short trace's, with one spell or three" {
+test "a short trace's losses are random, with one bad spell or three" {
   ticks = evenly(2000, 20_000, 200)
   one: List<Span> = [seconds(14, 26)]
   three: List<Span> = [seconds(6, 9), seconds(18, 21), seconds(30, 34)]
@@ -201,7 +201,7 @@ test "a queue that someone else fills explains its losses, in a bad spell or apa
 }
 
 // Small packets mostly slip into a full queue.
-test "it does even if it loses fewer than the spell does" {
+test "a queue that someone else fills explains its losses even if a spell loses more" {
   link = Profile { ..quiet_link, rate: 4_000_000, queue: each(40_000, 300_000) }
   ours = evenly(5000, 20_000, 300)
   fates = beside_other_traffic(link, seconds(60, 68), each(1..=10), ours)

@@ -41,7 +41,7 @@ test "a queue that keeps filling and emptying stays up, though it comes back to 
   expect staying_up(excesses) == List.filled_by(400, at => at).filter(at => at % 8 > 0)
 }
 
-test "so does one that a single burst fills" {
+test "a queue that a single burst fills stays up" {
   excesses = List.filled(4000, 0) + List.filled_by(20, at => 100 + 100 * at) + List.filled(4000, 0)
   expect staying_up(excesses, gap: 100) == List.filled_by(20, at => 4000 + at)
 }

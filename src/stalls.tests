@@ -16,7 +16,7 @@ fn with_step(records: [Record], from: Int, to: Int, step: Int) -> List<Record> {
   with_extra_delay(records, sent => if from <= sent < to { step } else { 0 })
 }
 
-test "the period and the length are averages, worked by hand" {
+test "the stalls' period and length are averages, worked by hand" {
   expect stalls_in(with_freezes(at_50_hz(4), [(second, 200_000), (3 * second, 400_000)]))
     == Stalls { count: 2, longest: 400_000, period: 2 * second, length: 300_000 }
 }
@@ -72,7 +72,7 @@ test "a step on a lossy link isn't a stall at a bottleneck that's never idle" {
     == bottleneck.estimate(Arrivals { records: stepped, lateness })
 }
 
-test "nor is a step that's undone while the link is busy" {
+test "a step that's undone while the link is busy isn't a stall" {
   records =
     trace_of(Profile { jitter: 100, rate: 2_000_000, queue: 200_000 }, 1, evenly(7000, 3000, 1000))
   expect stalls_in(with_step(records, 5 * second, 10 * second, 300_000)) == Stalls {}
@@ -109,7 +109,7 @@ test "heavy jitter and slow links halt the arrivals too, but aren't stalls" {
   expect stalls_in(trace_of(link, seed, packets)) == Stalls {}
 }
 
-test "nor is heavy jitter that shuffles most packets" {
+test "heavy jitter that shuffles most packets isn't a stall" {
   (seed, spread) = (each(1..=5), each(180_000, 400_000))
   var records =
     trace_of(Profile { outage_every: 5 * second, outage_length: 500_000 }, seed, game(60, seed))
@@ -121,7 +121,7 @@ test "nor is heavy jitter that shuffles most packets" {
   expect stalls_in(records) == Stalls {}
 }
 
-test "nor are long holds, even if the packets behind them are lost" {
+test "long holds aren't stalls, even if the packets behind them are lost" {
   link = Profile {
     jitter: 1000,
     outage_every: second,
@@ -134,7 +134,7 @@ test "nor are long holds, even if the packets behind them are lost" {
   expect stalls_in(trace_of(link, seed, game(60, seed))) == Stalls {}
 }
 
-test "nor is the gap that packets leave if they're lost behind the bottleneck" {
+test "the gap that packets leave if they're lost behind the bottleneck isn't a stall" {
   var records = trace_of(Profile { jitter: 1000, rate: 2_000_000 }, 1, game(60, 1))
   var large = 0
   for edit record in records {
@@ -170,7 +170,7 @@ test "a freeze's delay isn't jitter, worked by hand" {
   }
 }
 
-test "nor is it if the trace begins or ends in the freeze" {
+test "a freeze's delay isn't jitter if the trace begins or ends in it" {
   records = with_freezes(at_50_hz(2), [each((0, second), (1_200_000, second))])
   expect fit.diagnose(records).profile == clean
 }
@@ -228,7 +228,7 @@ test "wifi that scans for networks is recovered to within a tenth" {
   expect_like(fit.diagnose(trace_of(scanning, each(1, 3, 31), game(600, 1))).profile, scanning, 10)
 }
 
-test "so are long or frequent stalls, a slow line, a small queue and no bottleneck" {
+test "long or frequent stalls are recovered, on a slow line, a small queue or no bottleneck" {
   link = each(
     Profile { ..scanning, stall_length: 2 * second },
     Profile { ..scanning, stall_every: 700_000 },
@@ -290,13 +290,13 @@ test "a freeze that fills a buffer loses packets to a queue, even if no rate sho
   expect stalls_in(records).count == count
 }
 
-test "so does one that the trace ends in, or one behind a deeper queue" {
+test "a freeze loses packets to a queue if the trace ends in it, or it's behind a deeper queue" {
   var records = with_freezes(trace_of(line, 1, game(each(30, 60), 1)), [(29_500_000, second)])
   records = with_losses(records, sent => 29_700_000 <= sent < 30_490_000)
   expect causes_in(records).all(loss => loss == :queue)
 }
 
-test "so does a stall of which the trace shows only the last moments" {
+test "a stall loses packets to a queue even if the trace shows only its last moments" {
   link = Profile { ..scanning, queue: 6000, stall_every: 2 * second }
   records =
     trace_of(link, 1, of_all_sizes(5000, 4000, 1), stall_at: each(1_730_000, 1_760_000, 1_790_000))
@@ -394,7 +394,7 @@ test "the wait in a stall that an outage hides isn't a full queue's" {
   }
 }
 
-test "nor does it give the queue a size if outages hide every stall" {
+test "the wait in a stall gives the queue no size if outages hide every stall" {
   records = with_outages_in_stalls(List.filled_by(12, at => 1 + 3 * at))
   expect fit.diagnose(records).profile.queue is none
 }

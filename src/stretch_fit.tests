@@ -80,12 +80,12 @@ test "a stretch that begins in a download finds the queue that's already there" 
   expect_like_narrow(diagnose(records_of(packets, fates), Stretch { from, until: from + second }))
 }
 
-test "so does one in a flood that keeps the queue full" {
+test "a stretch in a flood finds the queue that's kept full" {
   records = trace_of(narrow, 1, evenly(10_000, each(2400, 4000), 1200))
   expect_like_narrow(diagnose(records, Stretch { from: 10 * second, until: 11 * second }))
 }
 
-test "so does one in which the link is slower than in the rest of the trace" {
+test "a stretch finds the queue that it begins with if the link is slower than elsewhere" {
   fast = Profile { delay: each(20_000, 5000), jitter: 300, rate: 20_000_000, queue: 90_000 }
   packets = if each(true, false) { game(60, 1) } else { evenly(15_000, 4000, 1200) }
   slow = trace_of(narrow, 1, packets.filter(packet => 20 * second <= packet.sent < 30 * second))
@@ -210,7 +210,7 @@ test "a stretch's last packet is reordered if one after the stretch overtook it"
   expect diagnose(records, Stretch { from: 2 * second }).profile == clean
 }
 
-test "it isn't if the delay just drops as the stretch ends" {
+test "a stretch's last packet isn't reordered if the delay just drops as it ends" {
   (usual, slow) = (Profile { delay: 20_000 }, Profile { delay: 90_000 })
   packets = evenly(201, 20_000, 200)
   records = records_of(packets, spliced(usual, slow, [seconds(1, 2)], 1, packets))
@@ -343,7 +343,7 @@ test "a link that speeds up just as the stretch ends gets its slow rate and queu
   expect found.profile == Profile { ..link, rate: 80_000, loss_start: 0, reorder: 0 }
 }
 
-test "so do two slow minutes, even if the stretch ends a little later" {
+test "two slow minutes get their rate and queue, even if the stretch ends a little later" {
   link = Profile { delay: 25_000, jitter: 0, rate: 10_000_000, queue: each(64_000, 256_000) }
   slow = RateChange { from: 240 * second, until: 360 * second, rate: 80_000 }
   records = with_rate_change(link, slow, 1, game(600, 1, largest_download: 0))
@@ -472,7 +472,7 @@ test "a stretch of a stalling link that begins in a download or its stall has on
   expect_only_overflows(report.records(), chosen, report.link)
 }
 
-test "so does one whose times are in whole milliseconds" {
+test "a stretch of a stalling link has only overflows if its times are in whole milliseconds" {
   link = Profile {
     delay: 25_000,
     jitter: 0,
