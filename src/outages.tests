@@ -1,7 +1,8 @@
 import random
 import ./fit
+import ./link { Loss }
 import ./profile { Profile }
-import ./samples { any_scale, cafe, evenly, game, is_near, trace_of }
+import ./samples { any_scale, cafe, evenly, game, is_near, profile_of, trace_of }
 import ./trace { Packet, second }
 
 // Reads . as a delivery, x as a loss, and q as a loss at a full queue.
@@ -142,4 +143,44 @@ test "made-up links that have only bursts are seldom given outages" {
   }
 
   expect given <= 20
+}
+
+test "outages are recovered, and aren't counted as random loss" {
+  link = Profile {
+    outage_every: 10 * second,
+    outage_length: second,
+    loss_start: 20_000,
+    loss_end: 400_000,
+  }
+
+  fitted = profile_of(trace_of(link, 1, evenly(30_000, 10_000, 100)))
+  expect is_near(fitted.outage_every, 10 * second, 10) and is_near(fitted.outage_length, second, 15)
+  expect is_near(fitted.loss_start, 20_000, 15) and is_near(fitted.loss_end, 400_000, 15)
+}
+
+test "a trace that ends in its only outage, with a large packet, gives no length for it" {
+  link = Profile { delay: 20_000, jitter: 1000, rate: 2_000_000 }
+  records = trace_of(link, 1, evenly(30, 0, 200) + evenly(200, 20_000, 200)[1..])
+  lost = evenly(100, 20_000, 200) + [Packet { sent: 2 * second, size: 9000 }]
+  found = fit.diagnose(
+    records + lost.map(packet => Record {
+      sent: packet.sent + 4 * second,
+      size: packet.size,
+      arrived: none,
+    })
+  )
+  expect found.causes.last() == some(some(Loss.queue))
+    and found.causes.count(loss => loss == :outage) == 100
+  expect found.profile.outage_every is none and found.profile.outage_length is none
+}
+
+test "bursts on sparse traffic aren't taken for outages" {
+  fitted = profile_of(
+    trace_of(
+      Profile { loss_start: 20_000, loss_end: 250_000 },
+      each(1..=5),
+      evenly(5000, 100_000, 100),
+    )
+  )
+  expect fitted.outage_every is none and fitted.outage_length is none
 }

@@ -1,15 +1,228 @@
 import random
-import ./fit { Diagnosis, diagnose }
-import ./link { Fate }
+import ./fit { diagnose }
 import ./profile { Profile }
 import ./samples {
-  Span, any_scale, evenly, game, is_near, made_up_link, quiet_link, records_of, seconds, spliced,
-  their_size, to_whole_milliseconds, trace_of, with_extra_delay, with_other_traffic,
+  Span, any_scale, evenly, fates_of, game, is_near, made_up_link, of_all_sizes, profile_of,
+  quiet_link, records_of, roughened, scattered, seconds, shallow_queue, spliced,
+  to_whole_milliseconds, trace_of,
 }
-import ./trace { Packet, count_lost, second }
+import ./trace { Packet, second }
 
-fn roughened(link: Profile, jitter: Micros = 8000) -> Profile {
-  Profile { ..link, jitter, loss_start: 50_000, loss_end: 400_000 }
+// Which losses are the queue's.
+
+test "a link that only overflows has no random loss" (seed: u8) {
+  link = Profile {
+    delay: 25_000,
+    jitter: each(0, 3000),
+    rate: each(500_000, 5_000_000),
+    queue: 30_000,
+  }
+
+  fitted = profile_of(trace_of(link, seed, game(30, seed)))
+  expect is_near(fitted.queue, 30_000, 5)
+  expect fitted.loss_start == 0 and fitted.loss_end is none
+}
+
+// The link knows why it dropped each packet, and the fit sees only the trace.
+test "no packet that the queue dropped is put down to random loss" (seed: u8) {
+  link = Profile {
+    delay: 25_000,
+    jitter: 3000,
+    rate: 2_000_000,
+    queue: 30_000,
+    loss_start: 20_000,
+    loss_end: 400_000,
+    reorder: 10_000,
+    reorder_delay: 25_000,
+  }
+
+  packets = each(game(40, seed), evenly(5000, 3000, 1000))
+  found = diagnose(trace_of(link, seed, packets))
+  for at, fate in fates_of(link, seed, packets) {
+    if fate is :lost(:queue) { expect found.causes[at] == :queue }
+  }
+
+  expect is_near(found.profile.queue, 30_000, 5)
+}
+
+test "random loss is recovered beside a queue that drops more" {
+  link = Profile {
+    jitter: 3000,
+    rate: 2_000_000,
+    queue: 20_000,
+    loss_start: 20_000,
+    loss_end: 400_000,
+  }
+
+  fitted = profile_of(trace_of(link, 1, game(300, 1)))
+  expect is_near(fitted.loss_start, 20_000, 15) and is_near(fitted.loss_end, 400_000, 15)
+}
+
+test "a queue that someone else fills explains losses, though its size is unknown" {
+  // The delay climbs to 100 ms and stays there, while every third packet is lost.
+  records = List.filled_by(3000, i => {
+    phase = i % 300
+    arrived: Micros? = if 250 <= phase < 290 and i % 3 == 0 {
+      none
+    } else {
+      i * 20_000 + 10_000 + 2000 * (phase - 200).clamp(0, 50) - 10_000 * max(phase - 290, 0)
+    }
+
+    Record { sent: i * 20_000, size: 100, arrived }
+  })
+
+  found = diagnose(records)
+  expect found.causes.has(:queue) and not found.causes.has(:random)
+  expect found.profile.queue is none and found.profile.loss_start == 0
+}
+
+// Unlike our link, most routers free a packet's room only once all of it has been sent.
+fn through_router(packets: [Packet], micros_per_byte: Int, room: Int) -> List<Record> {
+  var records = List<Record>(), waiting = List<(Int, Int)>()
+  for packet in packets {
+    waiting.retain(((leaves, _)) => leaves > packet.sent)
+    var arrived: Micros? = none
+    if waiting.sum(((_, size)) => size) + packet.size <= room {
+      leaves = (waiting.last()?.0 else packet.sent) + packet.size * micros_per_byte
+      waiting.push((leaves, packet.size))
+      arrived = leaves
+    }
+
+    records.push(Record { sent: packet.sent, size: packet.size, arrived })
+  }
+
+  records
+}
+
+test "a queue that frees a whole packet at a time has no random loss" {
+  found = diagnose(through_router(game(30, each(1..=10)), 22, each(3800, 5200, 6700, 40_000)))
+  expect found.causes.has(:queue) and not found.causes.has(:random)
+}
+
+// The claims take the fit's replay of the queue on trust. This one is in whole numbers.
+test "no loss that the saved queue would drop is also counted as random" {
+  seed = each(0..200)
+  (link, packets) = made_up_link(seed)
+  records = trace_of(link, seed, packets)
+  found = diagnose(records)
+  (some(rate), some(queue)) = (found.profile.rate, found.profile.queue) else return
+  expect found.causes.has(:queue)
+
+  var free_at = 0  // When the bottleneck will be free, multiplied by the rate.
+  for at, record in records {
+    done_at = max(free_at, record.sent * rate) + record.size * 8_000_000
+    if record.arrived is not none {
+      free_at = done_at
+    } else if done_at - record.sent * rate > queue * 8_000_000 {
+      expect found.causes[at] == :queue
+    }
+  }
+}
+
+// Queues that are too shallow to show in the delays.
+
+test "overflows of a queue that's too shallow to show in the delays aren't random loss" {
+  seed = each(1..=10)
+  records = scattered(shallow_queue, seed, game(30, seed))
+  found = diagnose(each(records, to_whole_milliseconds(records)))
+  expect found.causes.has(:queue) and not found.causes.has(:random)
+  expect found.profile.rate is none and found.profile.loss_start == 0
+}
+
+test "random loss is recovered beside a queue that's too shallow to show, or with no queue" {
+  link = Profile { ..each(shallow_queue, Profile {}), loss_start: 20_000, loss_end: 400_000 }
+  fitted = profile_of(scattered(link, 1, game(300, 1)))
+  expect is_near(fitted.loss_start, 20_000, 15) and is_near(fitted.loss_end, 400_000, 15)
+}
+
+test "random losses during downloads aren't put down to a queue that isn't there" {
+  link = Profile { jitter: 15_000, loss_start: 20_000, loss_end: 400_000 }
+  seed = each(1..=10)
+  expect not diagnose(scattered(link, seed, game(30, seed))).causes.has(:queue)
+}
+
+// The queue's size.
+
+test "one overflow shows the queue, worked by hand" {
+  // 30 packets fit, and a 31st wouldn't have, so the depth is put halfway between.
+  link = Profile { delay: 10_000, rate: 8_000_000, queue: 30_200 }
+  found = diagnose(trace_of(link, 1, evenly(50, 0, 1000)))
+  expect found.profile.queue == 30_500
+  expect found.profile.loss_start == 0 and found.profile.loss_end is none
+  expect found.causes.count(loss => loss == :queue) == 20
+}
+
+test "a flooded queue of two packets shows its depth beside outages" {
+  link = Profile { rate: 200_000, queue: 2500, outage_every: 3 * second, outage_length: second }
+  expect is_near(profile_of(trace_of(link, each(1..=5), evenly(9000, 1000, 1000))).queue, 2500, 20)
+}
+
+test "a queue that never overflows has an unknown depth" {
+  link = Profile {
+    jitter: 3000,
+    rate: 2_000_000,
+    queue: 500_000,
+    loss_start: each(0, 5000),
+    loss_end: 300_000,
+  }
+
+  seed = each(1..=10)
+  fitted = profile_of(trace_of(link, seed, game(30, seed)))
+  expect fitted.rate is not none and fitted.queue is none
+}
+
+test "a growing queue that only other losses drain has an unknown depth" {
+  link = each(
+    Profile { jitter: 100, rate: 305_000, loss_start: 60_000, loss_end: 200_000 },
+    Profile { jitter: 100, rate: 305_000, loss_start: 100_000, loss_end: 1_000_000 },
+    Profile { jitter: 100, rate: 305_000, outage_every: 10 * second, outage_length: second },
+  )
+  fitted = profile_of(trace_of(link, each(1..=5), evenly(6000, 5000, 200)))
+  expect fitted.queue is none and fitted.loss_start is not none
+}
+
+test "random losses near the top of a queue that never stops growing don't give it a depth" {
+  link = Profile { rate: 417_637, loss_start: 60_000, loss_end: 200_000 }
+  expect profile_of(trace_of(link, each(1..=10), evenly(6000, 1000, 200))).queue is none
+}
+
+// Nothing overtakes a held packet if those behind it are lost, so it looks like a rise in a queue.
+test "a packet that's held back just before an outage doesn't show a queue" {
+  link = Profile {
+    delay: 10_000,
+    rate: 12_000_000,
+    outage_every: 8 * second,
+    outage_length: 2 * second,
+    reorder: 150_000,
+    reorder_delay: 50_000,
+  }
+
+  seed = each(1..=10)
+  found = diagnose(trace_of(link, seed, of_all_sizes(12_000, 8000, seed)))
+  expect found.profile.queue is none and not found.causes.has(:queue)
+}
+
+// Their traffic is light, so these links' losses have nothing to do with how long a packet waits.
+test "made-up links that never overflow are given no queue" {
+  var given_size = List<Int>(), blamed = List<Int>()
+  for seed in 0..200 {
+    var rng = random.new(seed)
+    link = Profile {
+      ..made_up_link(seed).0,
+      rate: any_scale(edit rng, 2_000_000, 50_000_000),
+      queue: none,
+      reorder: any_scale(edit rng, 10_000, 200_000),
+      reorder_delay: any_scale(edit rng, 2000, 200_000),
+    }
+
+    found = diagnose(trace_of(link, seed, of_all_sizes(4000, 8000, seed)))
+    if found.profile.queue is not none { given_size.push(seed) }
+    if found.causes.has(:queue) { blamed.push(seed) }
+  }
+
+  // In these two, a lost packet happened to need more room than any that was delivered. That's
+  // enough to suspect a full queue, but not to state its size.
+  expect (given_size, blamed) == ([], [35, 150])
 }
 
 test "a bad spell doesn't give a size to a queue that never overflowed" {
@@ -60,171 +273,4 @@ test "a queue keeps its size if losses also rise well below it" {
   packets = game(300, 1)
   fates = spliced(link, longer, [seconds(120, 180)], 1, packets)
   expect is_near(diagnose(records_of(packets, fates)).profile.queue, 100_000, 2)
-}
-
-fn expect_all_random(records: [Record]) -> Profile {
-  found = diagnose(records)
-  expect found.causes.count(loss => loss == :random) == count_lost(records)
-  expect found.profile.queue is none and found.count_left_out(records) == 0
-  found.profile
-}
-
-test "a bad spell's losses are random, and the imitation loses about as many" {
-  one_minute: List<Span> = [seconds(120, 180)]
-  (rate, largest_download, jitter, spans) = each<(Rate?, Int, Int, List<Span>)>(
-    (2_000_000, 100, 8000, one_minute),
-    (10_000_000, 100, 8000, one_minute),
-    (none, 100, 8000, one_minute),
-    (none, 0, 8000, one_minute),
-    (none, 100, 8000, List.filled_by(6, i => seconds(20 + 45 * i, 25 + 45 * i))),
-    (none, 100, 2000, one_minute),
-  )
-  link = Profile { ..quiet_link, rate }
-  packets = game(300, 1, largest_download)
-  records = records_of(packets, spliced(link, roughened(link, jitter), spans, 1, packets))
-  fitted = expect_all_random(records)
-  expect is_near(count_lost(trace_of(fitted, 1, packets)), count_lost(records), 20)
-}
-
-// Ticks at 50 Hz for 40 s, with a download every 2 s.
-fn short_session() -> List<Packet> {
-  var packets = evenly(2000, 20_000, 200)
-  for i in 0..20 {
-    for packet in evenly([40, 60, 20, 50, 30][i % 5], 100, 1200) {
-      packets.push(Packet { ..packet, sent: packet.sent + (2 * i + 1) * second })
-    }
-  }
-
-  packets.sorted_by(packet => packet.sent)
-}
-
-test "a short trace's losses are random, with one bad spell or three" {
-  ticks = evenly(2000, 20_000, 200)
-  one: List<Span> = [seconds(14, 26)]
-  three: List<Span> = [seconds(6, 9), seconds(18, 21), seconds(30, 34)]
-  (link, packets, jitter, spans) = each(
-    (Profile { ..quiet_link, rate: 8_000_000 }, short_session(), 8000, one),
-    (quiet_link, ticks, 8000, one),
-    (quiet_link, ticks, 4000, three),
-  )
-  fates = spliced(link, roughened(link, jitter), spans, each(1..=10), packets)
-  _ = expect_all_random(records_of(packets, fates))
-}
-
-// From one spell to eight, each of 1 to 12 s, in a minute.
-fn made_up_spans(edit rng: random.Rng) -> List<Span> {
-  length = any_scale(edit rng, second, 12 * second)
-  List.filled_by(rng.between(1, 8), _ => Span { start: rng.below(60 * second), length })
-}
-
-// Each link is also fitted with the same losses, but no more jitter in its spells.
-test "more jitter in made-up spells doesn't turn their random losses into a queue's" {
-  var turned = List<Int>()
-  for seed in 0..200 {
-    var rng = random.stream(seed, 3)
-    link = Profile {
-      delay: any_scale(edit rng, 100, 200_000),
-      jitter: any_scale(edit rng, 1, 2000) - 1,
-      rate: if rng.chance(0.5) { any_scale(edit rng, 1_000_000, 10_000_000) } else { none },
-      loss_start: if rng.chance(0.3) { 2000 } else { 0 },
-      loss_end: 400_000,
-      reorder: if rng.chance(0.3) { 20_000 } else { 0 },
-      reorder_delay: 20_000,
-    }
-
-    packets = game(60, seed, largest_download: if rng.chance(0.5) { 100 } else { 0 })
-    spans = made_up_spans(edit rng)
-    at_random = [link.jitter else 0, any_scale(edit rng, 2000, 30_000)].map(jitter => {
-      fates = spliced(link, roughened(link, jitter), spans, seed, packets)
-      diagnose(records_of(packets, fates)).causes.count(loss => loss == :random)
-    })
-
-    // A loss that's within the jitter of the highest delivery is still suspect.
-    if at_random[1] < at_random[0] * 95 / 100 { turned.push(seed) }
-  }
-
-  expect turned == []
-}
-
-fn expect_overflows_found(packets: [Packet], fates: [Fate]) -> Diagnosis {
-  found = diagnose(records_of(packets, fates))
-  expect fates.has(:lost(:queue))
-  for at, fate in fates {
-    if fate is :lost(:queue) { expect found.causes[at] == :queue }
-  }
-
-  found
-}
-
-fn expect_most_random_found(found: Diagnosis, fates: [Fate]) {
-  expect found.causes.count(loss => loss == :random)
-    >= fates.count(fate => fate is :lost(:random)) * 3 / 4
-}
-
-test "a spell of jitter alone leaves a queue's overflows and its size as they are" {
-  link = Profile { ..quiet_link, rate: 2_000_000, queue: 32_000 }
-  jittery = Profile { ..link, jitter: 8000 }
-  packets = short_session()
-  fates = spliced(link, jittery, [seconds(12, 22)], each(1..=10), packets)
-  fitted = expect_overflows_found(packets, fates).profile
-  expect is_near(fitted.queue, 32_000, 2) and fitted.loss_start == 0
-}
-
-test "downloads' overflows are told from a bad spell's losses" {
-  (rate, queue) = each((2_000_000, 30_000), (2_000_000, 90_000), (10_000_000, 80_000))
-  link = Profile { ..quiet_link, rate, queue }
-  seed = each(1..=10)
-  packets = game(120, seed)
-  fates = spliced(link, roughened(link), [seconds(40, 80)], seed, packets)
-  found = expect_overflows_found(packets, fates)
-  expect_most_random_found(found, fates)
-  expect is_near(found.profile.queue, queue, 5)
-}
-
-// Returns our packets' fates, if someone else sends 5 Mbit/s for a while, and there's a bad spell
-// from 20 s to 40 s.
-fn beside_other_traffic(link: Profile, busy: Span, seed: Int, ours: [Packet]) -> List<Fate> {
-  packets = with_other_traffic(ours, busy, seed)
-  var fates = List<Fate>()
-  for at, fate in spliced(link, roughened(link), [seconds(20, 40)], seed, packets) {
-    if packets[at].size != their_size { fates.push(fate) }
-  }
-
-  fates
-}
-
-test "a queue that someone else fills explains its losses, in a bad spell or apart from it" {
-  link = Profile { ..quiet_link, rate: 4_000_000, queue: each(20_000, 40_000, 100_000) }
-  ours = evenly(5000, 20_000, 1200)
-  fates = beside_other_traffic(link, each(seconds(30, 32), seconds(60, 68)), each(1..=10), ours)
-  expect_most_random_found(expect_overflows_found(ours, fates), fates)
-}
-
-// Small packets mostly slip into a full queue.
-test "a queue that someone else fills explains its losses even if a spell loses more" {
-  link = Profile { ..quiet_link, rate: 4_000_000, queue: each(40_000, 300_000) }
-  ours = evenly(5000, 20_000, 300)
-  fates = beside_other_traffic(link, seconds(60, 68), each(1..=10), ours)
-  expect_most_random_found(expect_overflows_found(ours, fates), fates)
-}
-
-test "a spell doesn't make a lasting step in the delay pass for a queue" {
-  link = Profile { ..quiet_link, loss_start: 3000, loss_end: 400_000 }
-  seed = each(1..=10)
-  packets = game(300, seed)
-  fates = spliced(link, roughened(link), [seconds(60, 120)], seed, packets)
-  _ = expect_all_random(
-    with_extra_delay(records_of(packets, fates), sent => if sent < 240 * second {
-      0
-    } else {
-      10_000
-    })
-  )
-}
-
-test "a slight spell is found on a clock that counts milliseconds" {
-  seed = each(1..=10)
-  packets = game(120, seed)
-  fates = spliced(quiet_link, roughened(quiet_link, 3000), [seconds(40, 70)], seed, packets)
-  _ = expect_all_random(to_whole_milliseconds(records_of(packets, fates)))
 }

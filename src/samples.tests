@@ -1,5 +1,6 @@
 // Traffic and traces that several modules' tests share.
 import random
+import ./fit { diagnose }
 import ./link { Fate, Link }
 import ./profile { Profile }
 import ./trace { Micros, Packet, Record, second }
@@ -208,4 +209,50 @@ pub fn made_up_link(seed: Int) -> (Profile, List<Packet>) {
 
   gap = any_scale(edit rng, 200, 10_000)
   (link, if rng.chance(0.5) { game(20, seed) } else { of_all_sizes(2000, gap, seed) })
+}
+
+pub fn roughened(link: Profile, jitter: Micros = 8000) -> Profile {
+  Profile { ..link, jitter, loss_start: 50_000, loss_end: 400_000 }
+}
+
+pub fn profile_of(records: [Record]) -> Profile { diagnose(records).profile }
+
+pub const bare_bottleneck = Profile { delay: 20_000, rate: 2_000_000, queue: 40_000 }
+
+// The queue holds half a millisecond, which the jitter hides.
+pub const shallow_queue = Profile { jitter: 15_000, rate: 60_000_000, queue: 4000 }
+
+// Each packet gets its own jitter, so one's delay says nothing about the next one's.
+pub fn scattered(link: Profile, seed: Int, packets: [Packet]) -> List<Record> {
+  var rng = random.new(seed)
+  trace_of(Profile { ..link, jitter: 0 }, seed, packets).map(record => Record {
+    ..record,
+    arrived: record.arrived.map(time => time + rng.between(0, link.jitter else 0)),
+  })
+}
+
+// Puts off every packet from `first` on, as if the game had been closed for a while.
+pub fn with_pause(records: [Record], first: Size, pause: Micros) -> List<Record> {
+  records[..first] + records[first..].map(record => Record {
+    sent: record.sent + pause,
+    size: record.size,
+    arrived: record.arrived.map(time => time + pause),
+  })
+}
+
+pub const hour = 3600 * second
+
+// Each packet that gets through the link then has to cross a second one, which loses bursts.
+pub fn with_bursts_behind(line: Profile, seed: Int, packets: [Packet]) -> List<Fate> {
+  var rng = random.stream(seed, 1)
+  wifi = Profile {
+    loss_start: any_scale(edit rng, 2000, 20_000),
+    loss_end: any_scale(edit rng, 100_000, 1_000_000),
+  }
+
+  var first = Link.new(line, seed), next = Link.new(wifi, seed + 1)
+  packets.map(packet => {
+    fate = first.send(packet)
+    if fate is :arrived(_) and next.send(packet) is :lost(loss) { Fate.lost(loss) } else { fate }
+  })
 }

@@ -4,8 +4,9 @@ import ./link { Loss }
 import ./profile { Field, Profile }
 import ./reordering
 import ./samples {
-  any_scale, at_50_hz, cafe, clean, evenly, game, is_near, of_all_sizes, quiet_link, their_size,
-  trace_of, with_drift, with_extra_delay, with_freezes, with_losses,
+  any_scale, at_50_hz, cafe, clean, evenly, fates_of, game, is_near, made_up_link, of_all_sizes,
+  quiet_link, records_of, their_size, trace_of, with_bursts_behind, with_drift, with_extra_delay,
+  with_freezes, with_losses,
 }
 import ./trace { Packet, max_time, second }
 
@@ -152,7 +153,7 @@ test "the link's stalls are recovered" (seed: u8) {
   expect is_near(found.period, 10_300_000, 10) and is_near(found.length, 300_000, 5)
 }
 
-const line = Profile { ..quiet_link, rate: 2_000_000, queue: 64_000 }
+const slow_line = Profile { ..quiet_link, rate: 2_000_000, queue: 64_000 }
 
 fn regular_freezes(period: Int, length: Int) -> List<(Int, Int)> {
   List.filled_by(60 * second / period - 1, at => ((at + 1) * period, length))
@@ -177,7 +178,7 @@ test "a freeze's delay isn't jitter if the trace begins or ends in it" {
 
 test "freezes behind the bottleneck leave its rate, queue and jitter as they were" {
   (seed, period) = (each(1..=3), each(730_000, 5_100_000))
-  link = Profile { ..line, rate: each(2_000_000, 20_000_000), queue: 40_000 }
+  link = Profile { ..slow_line, rate: each(2_000_000, 20_000_000), queue: 40_000 }
   fitted = fit.diagnose(
     with_freezes(trace_of(link, seed, game(60, seed)), regular_freezes(period, 300_000))
   ).profile
@@ -203,7 +204,7 @@ test "a freeze isn't a hold, even if jitter shuffles the packets that catch up" 
   expect is_near((fitted.reorder_delay else 0) + (fitted.jitter else 0), 1000, 10)
 }
 
-const scanning = Profile { ..line, stall_every: 10_300_000, stall_length: 300_000 }
+const scanning = Profile { ..slow_line, stall_every: 10_300_000, stall_length: 300_000 }
 
 fn expect_like(fitted: Profile, link: Profile, percent: Int) {
   for field in [
@@ -291,7 +292,7 @@ test "a freeze that fills a buffer loses packets to a queue, even if no rate sho
 }
 
 test "a freeze loses packets to a queue if the trace ends in it, or it's behind a deeper queue" {
-  var records = with_freezes(trace_of(line, 1, game(each(30, 60), 1)), [(29_500_000, second)])
+  var records = with_freezes(trace_of(slow_line, 1, game(each(30, 60), 1)), [(29_500_000, second)])
   records = with_losses(records, sent => 29_700_000 <= sent < 30_490_000)
   expect causes_in(records).all(loss => loss == :queue)
 }
@@ -455,7 +456,7 @@ test "overflows that hide their own stall are still the queue's" {
 
 test "the wait in someone else's queue between two stalls isn't a hidden stall" {
   link = Profile {
-    ..line,
+    ..slow_line,
     jitter: 20,
     queue: 250_000,
     stall_every: 2_008_000,
@@ -472,4 +473,43 @@ test "the wait in someone else's queue between two stalls isn't a hidden stall" 
   records = trace_of(link, seed, packets).filter(record => record.size != their_size)
   expect is_near(fit.diagnose(records).profile.queue, 250_000, 5)
   expect causes_in(records).all(loss => loss == :queue)
+}
+
+fn with_stalls(link: Profile, seed: Int) -> Profile {
+  var rng = random.stream(seed, 2)
+  length = any_scale(edit rng, 160_000, 600_000)
+  Profile {
+    ..link,
+    stall_every: length * any_scale(edit rng, 300, 800) / 100,
+    stall_length: length,
+  }
+}
+
+test "made-up links' stalls are recovered, and their overflows aren't called anything else" {
+  var missed_overflows = List<Int>(), wrong_rate = List<Int>(), wrong_stalls = List<Int>()
+  for seed in 0..200 {
+    link = with_stalls(made_up_link(seed).0, seed)
+    packets = if seed % 2 == 0 { game(30, seed) } else { of_all_sizes(5000, 6000, seed) }
+    found = fit.diagnose(trace_of(link, seed, packets))
+    for at, fate in fates_of(link, seed, packets) {
+      if fate is :lost(:queue) and found.causes[at] != :queue { missed_overflows.push_unique(seed) }
+    }
+
+    // An outage can hide a stall, or a part of one.
+    Profile { rate, stall_every, stall_length, .. } = found.profile
+    if rate is not none and not is_near(rate, link.rate else 0, 20) { wrong_rate.push(seed) }
+    if not is_near(stall_every, link.stall_every else 0, 30)
+        or not is_near(stall_length, link.stall_length else 0, 15) {
+      wrong_stalls.push(seed)
+    }
+  }
+
+  expect (missed_overflows, wrong_rate, wrong_stalls) == ([], [], [])
+}
+
+test "made-up links with no stalls are given none" {
+  seed = each(0..200)
+  (line, packets) = made_up_link(seed)
+  fates = each(fates_of(line, seed, packets), with_bursts_behind(line, seed, packets))
+  expect fit.diagnose(records_of(packets, fates)).stalls == Stalls {}
 }
