@@ -1,8 +1,9 @@
 // Traffic and traces that several modules' tests share.
 import random
 import ./fit { diagnose }
-import ./link { Fate, Link }
+import ./link { Fate, Link, Loss }
 import ./profile { Profile }
+import ./stalls { Stalls }
 import ./trace { Micros, Packet, Record, second }
 import ./traffic
 
@@ -255,4 +256,14 @@ pub fn with_bursts_behind(line: Profile, seed: Int, packets: [Packet]) -> List<F
     fate = first.send(packet)
     if fate is :arrived(_) and next.send(packet) is :lost(loss) { Fate.lost(loss) } else { fate }
   })
+}
+
+pub fn stalls_in(records: [Record]) -> Stalls { fit.diagnose(records).stalls }
+
+pub const slow_line = Profile { ..quiet_link, rate: 2_000_000, queue: 64_000 }
+
+pub const scanning = Profile { ..slow_line, stall_every: 10_300_000, stall_length: 300_000 }
+
+pub fn causes_in(records: [Record]) -> List<Loss> {
+  fit.diagnose(records).causes.filter_map(loss => loss)
 }
