@@ -1,13 +1,13 @@
 import random
 import ./fit
 import ./profile { Profile }
+import ./reported
 import ./samples {
   RateChange, any_scale, evenly, fates_of, game, is_near, of_all_sizes, records_of, seconds,
   spliced, to_whole_milliseconds, trace_of, with_rate_change,
 }
 import ./stretch_fit
 import ./stretch_samples { expect_like_narrow, is_like, made_up_flood, narrow }
-import ./ticks
 import ./trace { Packet, Record, second }
 
 // A queue that's already there.
@@ -66,7 +66,7 @@ test "a stretch of a link that never catches up after a stall gets that link, wo
     stall_length: 300_000,
   }
 
-  var packets = ticks.every_20_ms(ticks.beside_stalls)
+  var packets = reported.packets_in(reported.beside_stalls)
   packets[412].sent -= 10  // It then overflows by a tenth of a byte, which shows the queue's size.
   records = trace_of(link, 1, packets, stall_at: 2_015_000)
   expect stretch_fit.diagnose(records, Stretch { from: 4 * second }).profile == link
@@ -86,7 +86,7 @@ test "a queue that has stood since the rate was another hides the delay and its 
 test "a queue that has been full since the rate doubled hides the delay, worked by hand" {
   link = Profile { delay: 25_000, rate: 80_000, queue: 6000 }
   doubled = RateChange { from: 4 * second, until: 99 * second, rate: 160_000 }
-  records = with_rate_change(link, doubled, 1, ticks.every_20_ms(ticks.flood))
+  records = with_rate_change(link, doubled, 1, reported.packets_in(reported.flood))
   expect stretch_fit.diagnose(records, Stretch { from: 6 * second, until: 10 * second }).profile
     == Profile { jitter: 0, rate: 160_000, reorder: 0 }
 }

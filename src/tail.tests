@@ -1,15 +1,15 @@
 import random
 import ./profile { Profile }
+import ./reported
 import ./samples { RateChange, any_scale, game, with_rate_change }
 import ./stretch { Stretch }
 import ./stretch_fit
 import ./stretch_samples { is_like, made_up_flood }
-import ./ticks
 import ./trace { second }
 
 test "a link that speeds up just as the stretch ends gets its slow rate and queue, worked by hand" {
   link = Profile { delay: 25_000, jitter: 0, rate: 8_000_000, queue: 9000 }
-  var packets = ticks.every_20_ms(ticks.slow_seconds)
+  var packets = reported.packets_in(reported.slow_seconds)
   packets[317].sent -= 10  // It then overflows by a tenth of a byte, which shows the queue's size.
   slow = RateChange { from: 2 * second, until: 10 * second, rate: 80_000 }
   found = stretch_fit.diagnose(with_rate_change(link, slow, 1, packets), Stretch {
