@@ -44,6 +44,12 @@ test "either stall field may be left out" {
     == Profile { ..plain, stall_every: 9, stall_length: 8 }
 }
 
+test "the stall fields may come before the others" {
+  text =
+    cafe_file.replace("outage_every_us", "stall_every_us 9\nstall_length_us 8\noutage_every_us")
+  expect decode(text) == Profile { ..cafe, stall_every: 9, stall_length: 8 }
+}
+
 test "a stall has to be shorter than its period" {
   expect decode(concat([
     cafe_file,

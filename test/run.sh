@@ -1,24 +1,12 @@
 #!/bin/sh
 # Runs the built program, $PROGRAM, on a million packets, through real files and pipes.
 set -eu
+. "$(dirname "$0")/profiles.sh"
 
 # Each command takes under a second. One whose work for each packet could grow would take hours.
 badnet() { timeout 30 "$PROGRAM" "$@"; }
 
-cat > original <<END
-badnet-profile 1
-delay_us 25000
-jitter_us 3000
-rate_bits_per_s 2000000
-queue_bytes 64000
-outage_every_us 30000000
-outage_length_us 1000000
-loss_start_ppm 5000
-loss_end_ppm 300000
-reorder_ppm 10000
-reorder_delay_us 25000
-END
-
+cafe > original
 badnet traffic --seconds 12000 > traffic
 packets=$(wc -l < traffic)
 test "$packets" -gt 1000000
@@ -49,14 +37,12 @@ badnet compare fitted trace > table
 awk '$1 == "lost" { agrees = ($2 - $3) ^ 2 < 0.25 } END { exit !agrees }' table
 
 # A queue that holds most of the million packets costs no more.
-sed 's/^rate_bits_per_s .*/rate_bits_per_s 1000/; s/^queue_bytes .*/queue_bytes 500000000000/' \
-  original > deep
+cafe rate_bits_per_s 1000 queue_bytes 500000000000 > deep
 badnet run deep traffic > trace
 badnet fit trace | grep -qx 'rate_bits_per_s 1000'
 
 # Nor do pauses that each span a billion outages.
-sed 's/^outage_every_us .*/outage_every_us 2/; s/^outage_length_us .*/outage_length_us 1/' \
-  original > flickering
+cafe outage_every_us 2 outage_length_us 1 > flickering
 awk 'BEGIN { for (i = 1; i <= 1000000; i++) print 2 * i "000000000 100" }' > sparse
 badnet run flickering sparse > trace
 test "$(wc -l < trace)" -eq 1000000

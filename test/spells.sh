@@ -1,25 +1,14 @@
 #!/bin/sh
 # Runs the built program, $PROGRAM, on a million packets with a bad spell every five minutes.
 set -eu
+. "$(dirname "$0")/profiles.sh"
 
 # Each command takes about a second. One whose work for each packet could grow would take hours.
 badnet() { timeout 60 "$PROGRAM" "$@"; }
 
 # link RATE JITTER LOSS_START prints a profile.
 link() {
-  cat <<END
-badnet-profile 1
-delay_us 20000
-jitter_us $2
-rate_bits_per_s $1
-queue_bytes unknown
-outage_every_us unknown
-outage_length_us unknown
-loss_start_ppm $3
-loss_end_ppm 400000
-reorder_ppm unknown
-reorder_delay_us unknown
-END
+  profile delay_us 20000 rate_bits_per_s "$1" jitter_us "$2" loss_start_ppm "$3" loss_end_ppm 400000
 }
 
 badnet traffic --seconds 12000 > traffic

@@ -1,16 +1,15 @@
 #!/bin/sh
 # Runs the built program, $PROGRAM, on a million packets that meet stalls.
 set -eu
+. "$(dirname "$0")/profiles.sh"
 
 # Each command takes a few seconds at most. One whose work for each packet could grow takes hours.
 badnet() { timeout 30 "$PROGRAM" "$@"; }
 
 # link RATE QUEUE PERIOD LENGTH prints a profile.
 link() {
-  printf 'badnet-profile 1\ndelay_us 20000\njitter_us 1000\n'
-  printf 'rate_bits_per_s %s\nqueue_bytes %s\nstall_every_us %s\nstall_length_us %s\n' "$@"
-  printf '%s unknown\n' outage_every_us outage_length_us loss_start_ppm loss_end_ppm reorder_ppm \
-    reorder_delay_us
+  profile delay_us 20000 jitter_us 1000 rate_bits_per_s "$1" queue_bytes "$2" \
+    stall_every_us "$3" stall_length_us "$4"
 }
 
 # Each field that's known is fitted to within 5%, and no loss is random or an outage.

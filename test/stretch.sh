@@ -1,25 +1,15 @@
 #!/bin/sh
 # Runs the built program, $PROGRAM, on a million packets, of which two minutes are bad.
 set -eu
+. "$(dirname "$0")/profiles.sh"
 
 # Each command takes a second or two. One whose work for each packet could grow would take hours.
 badnet() { timeout 60 "$PROGRAM" "$@"; }
 
 # link DELAY JITTER RATE LOSS_START prints a profile.
 link() {
-  cat <<END
-badnet-profile 1
-delay_us $1
-jitter_us $2
-rate_bits_per_s $3
-queue_bytes 64000
-outage_every_us unknown
-outage_length_us unknown
-loss_start_ppm $4
-loss_end_ppm 400000
-reorder_ppm 0
-reorder_delay_us unknown
-END
+  profile delay_us "$1" jitter_us "$2" rate_bits_per_s "$3" queue_bytes 64000 \
+    loss_start_ppm "$4" loss_end_ppm 400000 reorder_ppm 0
 }
 
 # is_near ORIGINAL FITTED checks that each known field is within 10%.
@@ -50,7 +40,7 @@ badnet fit trace > whole 2>&1
 badnet fit trace --from 0 --until 12000000000 2>&1 | cmp - whole
 
 # A flood keeps the queue full, so the last second's context is the whole trace.
-link 60000 1000 2000000 0 | sed 's/^loss_end_ppm .*/loss_end_ppm unknown/' > flooded
+link 60000 1000 2000000 0 | with_fields loss_end_ppm unknown > flooded
 awk 'BEGIN { for (i = 0; i < 1000000; i++) printf "%.0f 1200\n", i * 4000 }' |
   badnet run flooded - > trace
 badnet fit trace --from 3999000000 -o fitted
@@ -59,5 +49,5 @@ is_near flooded fitted
 # So it is if 1 packet in 50 is then lost behind the bottleneck.
 awk -v x=1 '(x = x * 16807 % 2147483647) % 50 == 0 { $3 = "lost" } 1' trace |
   badnet fit - --from 3999000000 -o fitted
-sed 's/^loss_start_ppm .*/loss_start_ppm unknown/' flooded > lossy
+with_fields loss_start_ppm unknown < flooded > lossy
 is_near lossy fitted

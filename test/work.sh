@@ -2,25 +2,14 @@
 # Counts the instructions that the built program, $PROGRAM, spends on each packet. Unlike a time, a
 # count doesn't depend on the machine's load, so its bounds can be tight.
 set -eu
+. "$(dirname "$0")/profiles.sh"
 
 if ! command -v valgrind > /dev/null; then
   echo "counting instructions needs valgrind" > "$SKIP_FILE"
   exit 0
 fi
 
-cat > cafe <<END
-badnet-profile 1
-delay_us 25000
-jitter_us 3000
-rate_bits_per_s 2000000
-queue_bytes 64000
-outage_every_us 3000000
-outage_length_us 300000
-loss_start_ppm 5000
-loss_end_ppm 300000
-reorder_ppm 10000
-reorder_delay_us 25000
-END
+cafe outage_every_us 3000000 outage_length_us 300000 > usual
 
 # Prints how many instructions a command runs.
 count() {
@@ -29,7 +18,7 @@ count() {
   awk '$1 == "totals:" { print $2 }' counts
 }
 
-idle=$(count run cafe - < /dev/null)
+idle=$(count run usual - < /dev/null)
 
 # measure PACKETS GAP SIZE sets run, fit and compare to each command's instructions for a packet.
 # Every send time has 16 digits, so that each line costs the same to read.
@@ -43,7 +32,7 @@ measure() {
   run=$(((run - idle) / $1)) fit=$(((fit - idle) / $1)) compare=$(((compare - idle) / $1))
 }
 
-cp cafe link
+cp usual link
 measure 5000 4000 1200
 test "$run" -gt 0
 
@@ -55,13 +44,7 @@ echo "the most for a packet: run $most_run, fit $most_fit, compare $most_compare
 check() {
   name=$1 gap=$2 size=$3
   shift 3
-  cp cafe link
-  while [ $# -gt 0 ]; do
-    sed "s/^$1 .*/$1 $2/" link > changed
-    mv changed link
-    shift 2
-  done
-
+  with_fields "$@" < usual > link
   measure 40000 "$gap" "$size"
   echo "$name: run $run, fit $fit, compare $compare"
   test "$run" -le "$most_run"
