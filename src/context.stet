@@ -49,7 +49,7 @@ fn carries_base(arrivals: Arrivals, timing: Timing, chosen: Stretch, shown: OwnT
   first = chosen.bounds(arrivals.records).0
   if pace.is_off(arrivals.part(0, first), timing) { return false }
 
-  marked = timing.freeze(arrivals)
+  marked = timing.mark_frozen(arrivals)
   var excesses = List<F64>()
   for at in 0..arrivals.records.size {
     if not marked.is_undisturbed(at) { continue }

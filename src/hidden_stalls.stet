@@ -9,7 +9,7 @@ import ./units { micros_per_byte, rounded }
 // Returns each jump in the excess that could be one, and that the packets soon made up. If the
 // delay was already up, someone else's packets are waiting too, and may have filled the queue.
 pub fn find(as_logged: Arrivals, timing: Timing) -> List<Halt> {
-  (records, arrivals) = (as_logged.records, timing.freeze(as_logged))
+  (records, arrivals) = (as_logged.records, timing.mark_frozen(as_logged))
   noise = F64(2 * (timing.jitter else 0) + Search.any_wait.shortest)
   var hidden = List<Halt>()
   var open: Halt? = none

@@ -82,7 +82,7 @@ fn timing_of_all(arrivals: Arrivals) -> Timing? {
 
   // Losses behind the bottleneck could explain away any stall there that's missed or mistimed.
   if timing.halts.any(halt => halt.is_at_bottleneck) { return timing }
-  bottleneck.with_losses_behind(timing.freeze(arrivals), timing) else timing
+  bottleneck.with_losses_behind(timing.mark_frozen(arrivals), timing) else timing
 }
 
 // Stalls are found by a timing, and spoil it until they're found. So we go back and forth until it

@@ -34,8 +34,8 @@ pub spec fn Timing.has_enough_arrivals(self, records: [Record]) -> Bool {
     and (@jitter is none or count_arrived(records) >= 2)
 }
 
-// Marks the packets that it found to be frozen. These are the ones that it was fitted to.
-pub fn Timing.freeze(self, arrivals: Arrivals) -> Arrivals {
+// Returns the arrivals that it was fitted to, with the packets that its stalls froze.
+pub fn Timing.mark_frozen(self, arrivals: Arrivals) -> Arrivals {
   Arrivals { ..arrivals, frozen: @frozen }
 }
 

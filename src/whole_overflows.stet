@@ -88,7 +88,7 @@ fn are_far_apart(own_rate: Rate?, whole_rate: Rate?) -> Bool {
 // Whether most of its deliveries have over twice the excess that any has in the calmest block.
 fn has_more_delay(arrivals: Arrivals, chosen: Stretch, whole: Timing) -> Bool {
   (first, end) = chosen.bounds(arrivals.records)
-  marked = whole.freeze(arrivals)
+  marked = whole.mark_frozen(arrivals)
   var own = List<F64>(), calmest = F64.infinity(), count = 0, highest = 0.0
   for at in 0..arrivals.records.size {
     if not marked.is_undisturbed(at) { continue }
