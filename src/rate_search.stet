@@ -63,13 +63,17 @@ fn search(
   fastest: F64,
   first_pass: Int,
 ) -> Rate? {
+  // The passes are faster with an entry for every packet, even if none is frozen.
+  var is_frozen = copy arrivals.frozen
+  is_frozen.grow_to(arrivals.records.size, false)
+
   var best: F64? = none, low = slowest, high = fastest
   for pass in first_pass..passes {
     step = (high / low).pow(1.0 / F64(lanes))
     var rates = [0.0; lanes]
     for lane in 0..lanes { rates[lane] = low * step.powi(lane + 1) }
 
-    trials = try_rates(arrivals, baseline, rates)
+    trials = try_rates(arrivals, is_frozen, baseline, rates)
     chosen = choose(trials, is_coarse: pass < coarse_passes) else {
       // The coarse passes favor low rates, so the first fine one may have to look higher.
       if best is none or pass != coarse_passes { break }
@@ -99,7 +103,12 @@ fn choose(trials: [Trial], is_coarse: Bool) -> Int? {
 //
 // This is bottleneck.timing_at's replay. For speed it keeps the waits in an array, and not in a
 // Backlog for each rate, so that vector instructions can try all the rates at once.
-simd fn try_rates(arrivals: Arrivals, baseline: Baseline, rates: [F64; lanes]) -> [Trial; lanes] {
+simd fn try_rates(
+  arrivals: Arrivals,
+  is_frozen: [Bool],
+  baseline: Baseline,
+  rates: [F64; lanes],
+) -> [Trial; lanes] {
   var micros_per_byte = [0.0; lanes]
   for lane in 0..lanes {
     micros_per_byte[lane] = F64(microbits_per_byte) / rates[lane]
@@ -122,7 +131,7 @@ simd fn try_rates(arrivals: Arrivals, baseline: Baseline, rates: [F64; lanes]) -
       busy_bytes[lane] = size + if is_busy { busy_bytes[lane] } else { 0.0 }
     }
 
-    if arrivals.is_frozen(at) { continue }
+    if is_frozen[at] { continue }
     count += 1.0
     for lane in 0..lanes {
       residual = delay - backlog[lane]
