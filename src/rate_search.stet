@@ -9,7 +9,7 @@ import ./drift { Baseline }
 import ./link { microbits_per_byte }
 import ./pauses
 import ./profile { Rate, max_rate }
-import ./trace { Record, count_lost }
+import ./trace { Micros, Record, count_lost }
 import ./units { micros_per_byte }
 
 const lanes = 16         // How many rates one pass over the trace tries.
@@ -64,8 +64,8 @@ fn search(
   first_pass: Int,
 ) -> Rate? {
   // The passes are faster with an entry for every packet, even if none is frozen.
-  var is_frozen = copy arrivals.frozen
-  is_frozen.grow_to(arrivals.records.size, false)
+  none_frozen = List.filled(arrivals.records.size - arrivals.frozen.size, false)
+  is_frozen = if arrivals.frozen.is_empty() { none_frozen[..] } else { arrivals.frozen }
 
   var best: F64? = none, low = slowest, high = fastest
   for pass in first_pass..passes {
@@ -73,7 +73,7 @@ fn search(
     var rates = [0.0; lanes]
     for lane in 0..lanes { rates[lane] = low * step.powi(lane + 1) }
 
-    trials = try_rates(arrivals, is_frozen, baseline, rates)
+    trials = try_rates(arrivals.records, is_frozen, arrivals.edges.first_wait, baseline, rates)
     chosen = choose(trials, is_coarse: pass < coarse_passes) else {
       // The coarse passes favor low rates, so the first fine one may have to look higher.
       if best is none or pass != coarse_passes { break }
@@ -102,10 +102,12 @@ fn choose(trials: [Trial], is_coarse: Bool) -> Int? {
 // it narrows the gap if the packet with the least residual waited for more bytes than the average.
 //
 // This is bottleneck.timing_at's replay. For speed it keeps the waits in an array, and not in a
-// Backlog for each rate, so that vector instructions can try all the rates at once.
+// Backlog for each rate, so that vector instructions can try all the rates at once. It takes plain
+// lists in place of Arrivals for speed too.
 simd fn try_rates(
-  arrivals: Arrivals,
+  records: [Record],
   is_frozen: [Bool],
+  first_wait: Micros,
   baseline: Baseline,
   rates: [F64; lanes],
 ) -> [Trial; lanes] {
@@ -114,12 +116,12 @@ simd fn try_rates(
     micros_per_byte[lane] = F64(microbits_per_byte) / rates[lane]
   }
 
-  var backlog = [F64(arrivals.edges.first_wait); lanes]
+  var backlog = [F64(first_wait); lanes]
   var busy_bytes = [0.0; lanes]  // Since it was last idle.
   var least = [F64.infinity(); lanes], bytes_of_least = [0.0; lanes]
   var total = [0.0; lanes], total_bytes = [0.0; lanes]
-  var now = arrivals.records[0].sent, count = 0.0
-  for at, record in arrivals.records {
+  var now = records[0].sent, count = 0.0
+  for at, record in records {
     delay = F64(baseline.height_of(record) else continue)
     elapsed = F64(record.sent - now)
     size = F64(record.size)
