@@ -26,6 +26,7 @@ README.md's limits say where the fit is known to fall short of these.
 - `fit` and `compare` refuse a trace that ends in an arrival time with no line break, if no earlier packet was as quick as that one. Other cuts that leave a valid line aren't noticed.
 - They also refuse an arrival of 0 if its send time and an earlier line's arrival are both above 0. They name the line, and say to write `lost`. `run` accepts every 0.
 - `fit` won't save over the file that it reads, even as standard input. It can't tell if that file comes through a pipe.
+- `fit`'s warning counts each loss whose cause the profile never inflicts, or all of them if nothing arrived. That count, and both of `compare`'s columns, cover only the stretch if one is given.
 - A profile may omit `stall_every_us` or `stall_length_us`, which means unknown. If either is unknown, or the length is 0, there are no stalls, and `--stall-at` is refused.
 - `--from` has to be less than `--until`. A stretch of no packets exits with 2, even in an empty trace. The whole file is checked first.
 
