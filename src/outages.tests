@@ -2,7 +2,7 @@ import random
 import ./fit
 import ./link { Loss }
 import ./profile { Profile }
-import ./samples { any_scale, cafe, evenly, game, is_near, profile_of, trace_of }
+import ./samples { any_scale, cafe, evenly, game, is_near, profile_of, quiet_link, trace_of }
 import ./trace { Packet, second }
 
 // Reads . as a delivery, x as a loss, and q as a loss at a full queue.
@@ -159,7 +159,7 @@ test "outages are recovered, and aren't counted as random loss" {
 }
 
 test "a trace that ends in its only outage, with a large packet, gives no length for it" {
-  link = Profile { delay: 20_000, jitter: 1000, rate: 2_000_000 }
+  link = Profile { ..quiet_link, rate: 2_000_000 }
   records = trace_of(link, 1, evenly(30, 0, 200) + evenly(200, 20_000, 200)[1..])
   lost = evenly(100, 20_000, 200) + [Packet { sent: 2 * second, size: 9000 }]
   found = fit.diagnose(

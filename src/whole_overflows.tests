@@ -2,8 +2,8 @@ import random
 import ./link { Fate }
 import ./profile { Profile }
 import ./samples {
-  any_scale, evenly, fates_of, game, is_near, made_up_link, of_all_sizes, records_of, seconds,
-  spliced, their_size, to_whole_milliseconds, trace_of, with_other_traffic,
+  any_scale, evenly, fates_of, game, is_near, made_up_link, of_all_sizes, quiet_link, records_of,
+  seconds, spliced, their_size, to_whole_milliseconds, trace_of, with_other_traffic,
 }
 import ./stretch_fit
 import ./trace { second }
@@ -11,7 +11,7 @@ import ./trace { second }
 // Overflows that a stretch keeps.
 
 test "a stretch in a queue that someone else keeps full has no random loss" {
-  link = Profile { delay: 20_000, jitter: 1000, rate: 4_000_000, queue: each(60_000, 200_000) }
+  link = Profile { ..quiet_link, rate: 4_000_000, queue: each(60_000, 200_000) }
   seed = each(1..=5)
   packets = with_other_traffic(evenly(3000, 20_000, 1200), seconds(20, 30), seed)
   records = trace_of(link, seed, packets).filter(record => record.size != their_size)
@@ -109,7 +109,7 @@ test "wherever a stretch of an unchanging link ends, it keeps the whole trace's 
 // Random losses that it keeps on a link that has changed.
 
 test "bad minutes have random losses, whatever else is worse in them" {
-  usual = Profile { delay: 20_000, jitter: 1000, rate: each<profile.Rate?>(none, 8_000_000) }
+  usual = Profile { ..quiet_link, rate: each<profile.Rate?>(none, 8_000_000) }
   lossy = Profile { ..usual, loss_start: 50_000, loss_end: 400_000 }
   bad = each(
     Profile { ..lossy, jitter: 30_000 },
